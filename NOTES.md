@@ -1,0 +1,16 @@
+# Notes
+
+## Open questions
+- **Is a color one set, or a page's worth of sets?** It's one set, as SPEC.md says. So a block can have no more lines than its group has colors, and a large buffer has to be allocated in pieces.
+- **May bulk data share a color with a hot group that isn't exclusive?** No, since bulk data is confined "to the sets that remain".
+- **What does "least loaded" measure, for a block of several lines?** A color's load is the number of live blocks that have a line in it. A block takes the run of colors with the smallest total.
+- **Who gives way when the hot blocks outnumber the colors?** Bulk groups do, down to the length of their longest block. That shrinks their share of the region too.
+
+## Rules that always hold
+1. Every cache line of a block lies within its group's colors.
+2. An exclusive group shares no color with another group, and bulk data shares none with hot data.
+3. A hot block takes the least loaded colors that have room for it.
+4. A block that's too long for its group's colors is refused, and a refusal changes nothing.
+5. Every block is inside the region, and no two live blocks share a byte, or even a line.
+6. A block isn't refused for lack of room while its group has a place for it.
+7. The simulation counts what a direct-mapped cache would do, with the same blocks and accesses for both placements.
