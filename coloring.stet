@@ -3,9 +3,14 @@
 
 pub module
 
+import ./layout/division
 import ./layout/shape
 
 pub type Width = shape.Width
 
 pub type Shape = shape.Shape
 pub type ShapeError = shape.ShapeError
+pub type Heat = division.Heat
+pub type Group = division.Group
+pub type GroupError = division.GroupError
+pub type Colors = division.Colors

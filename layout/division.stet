@@ -1,0 +1,134 @@
+// Divides a cache's colors among groups of blocks.
+//
+// The colors are cut into zones, each a run of neighbors, so that a block of several lines can lie
+// within one. An exclusive group has a zone to itself. The other hot groups share one zone, and the
+// other bulk groups share another.
+
+import ./shape { Shape, Width }
+
+pub type Heat = hot | bulk
+
+// `blocks` has the size in bytes of each block that the group expects to hold at once. They decide
+// how many colors it gets, and don't limit what it may allocate later.
+pub data Group { name: Text, heat: Heat, is_exclusive: Bool = false, blocks: List<Size> }
+
+// The colors from `first` up to, but not including, `first + count`.
+pub data Colors { first: Size, count: Width }
+
+pub fn Colors.has(self, color: Int) -> Bool { @first <= color and color - @first < @count }
+
+pub data Zone { heat: Heat, colors: Colors }
+
+// `zone_of` has an index into `zones` for each group.
+pub data Division { zones: List<Zone>, zone_of: List<Size> }
+
+pub type GroupError = no_groups | repeated_name(Text) | block_too_long(Text) | too_few_colors(Int)
+
+pub GroupError is Shown {
+  fn text(self) -> Text {
+    match self {
+      :no_groups => "there has to be at least one group"
+      :repeated_name(name) => "two groups are named {name}"
+      :block_too_long(name) => "a block of {name} has more lines than the cache has colors"
+      :too_few_colors(needed) =>
+        "the groups' longest blocks need {needed} colors, which is too many"
+    }
+  }
+}
+
+// What a zone's groups expect to hold, in lines. Even a zone with no blocks asks for one line.
+data Demand { heat: Heat, longest: Width, total: Size }
+
+pub fn divide(shape: Shape, groups: [Group]) -> Division fails GroupError {
+  check_groups(shape, groups)
+  zone_of = assign_zones(groups)
+  demands = demands_of(shape, groups, zone_of)
+  Division { zones: lay_out(demands, widths_for(demands, shape.sets)), zone_of }
+}
+
+fn check_groups(shape: Shape, groups: [Group]) fails GroupError {
+  if groups.is_empty() { fail :no_groups }
+  var names = Set<Text>()
+  for group in groups {
+    if not names.add(group.name) { fail :repeated_name(group.name) }
+    if group.blocks.any(size => shape.lines_in(size) > shape.sets) {
+      fail :block_too_long(group.name)
+    }
+  }
+}
+
+// Returns each group's zone. Zones are numbered in the order of their first groups.
+fn assign_zones(groups: [Group]) -> List<Size> {
+  var zone_of = List<Size>(), shared_zones = Map<Heat, Size>(), zone_count: Size = 0
+  for group in groups {
+    if not group.is_exclusive and shared_zones.get(group.heat) is some(zone) {
+      zone_of.push(zone)
+    } else {
+      if not group.is_exclusive { shared_zones[group.heat] = zone_count }
+      zone_of.push(zone_count)
+      zone_count += 1
+    }
+  }
+
+  zone_of
+}
+
+fn demands_of(shape: Shape, groups: [Group], zone_of: [Size]) -> List<Demand> {
+  var demands = List<Demand>()
+  for at, group in groups {
+    if zone_of[at] == demands.size {
+      demands.push(Demand { heat: group.heat, longest: 1, total: 0 })
+    }
+
+    edit demand = demands[zone_of[at]]
+    for size in group.blocks {
+      demand.longest = max(demand.longest, shape.lines_in(size))
+      demand.total += shape.lines_in(size)
+    }
+  }
+
+  for edit demand in demands { demand.total = max(demand.total, 1) }
+  demands
+}
+
+// Every zone first gets enough colors for its longest block. Hot zones then get a color for each of
+// their other lines, as far as the colors go. Bulk zones share what remains, or if there are none,
+// the hot ones do.
+fn widths_for(demands: [Demand], sets: Width) -> List<Int> fails GroupError {
+  needed = demands.sum(demand => demand.longest)
+  if needed > sets { fail :too_few_colors(needed) }
+  var widths = demands.map(demand => Int(demand.longest))
+
+  wishes =
+    demands.map(demand => if demand.heat is :hot { demand.total - demand.longest } else { 0 })
+  granted = min(wishes.sum(), sets - needed)
+  if granted > 0 { share_out(edit widths, granted, wishes) }
+
+  heir: Heat = if demands.any(demand => demand.heat is :bulk) { :bulk } else { :hot }
+  weights = demands.map(demand => if demand.heat == heir { Int(demand.total) } else { 0 })
+  share_out(edit widths, sets - needed - granted, weights)
+  widths
+}
+
+// Adds `colors` to the widths, in proportion to the weights. Rounding the running total, and not
+// each share, means that the shares add up exactly.
+fn share_out(edit widths: [Int], colors: Int, weights: [Int]) {
+  whole = weights.sum()
+  var weight_so_far = 0, given = 0
+  for at, weight in weights {
+    weight_so_far += weight
+    due = colors.mul_div(weight_so_far, whole, :floor) else panic("some zone has a weight")
+    widths[at] += due - given
+    given = due
+  }
+}
+
+fn lay_out(demands: [Demand], widths: [Int]) -> List<Zone> {
+  var zones = List<Zone>(), first = 0
+  for at, demand in demands {
+    zones.push(Zone { heat: demand.heat, colors: Colors { first, count: widths[at] } })
+    first += widths[at]
+  }
+
+  zones
+}
