@@ -1,0 +1,45 @@
+import random
+import ./plain_pool { pool_and_grid }
+
+fn whole_rows(width: Width, rows: Size) -> BulkPool {
+  BulkPool.new(Grid { width, rows, first_row_from: 0, last_row_to: width })
+}
+
+test "freed neighbors merge into one run" {
+  var pool = whole_rows(6, 1)
+  for column in [0, 2, 4] { expect pool.allocate(2) == Spot { row: 0, column } }
+  expect pool.release(Spot { row: 0, column: 0 }, 2) and pool.release(Spot { row: 0, column: 4 }, 2)
+  expect pool.allocate(3) is none
+  expect pool.release(Spot { row: 0, column: 2 }, 2)
+  expect pool.allocate(6) == Spot { row: 0, column: 0 }
+}
+
+test "lines that aren't in use can't be released" {
+  var pool = BulkPool.new(Grid { width: 4, rows: 2, first_row_from: 1, last_row_to: 3 })
+  expect pool.allocate(2) == Spot { row: 0, column: 1 }
+  before = copy pool
+  for (row, column) in [(0, 0), (0, 2), (1, 0), (1, 3), (2, 0)] {
+    expect not pool.release(Spot { row, column }, 2)
+  }
+
+  expect pool == before
+}
+
+test "it agrees with a plain first fit" (seed: u32) {
+  var rng = random.new(seed)
+  width = [1, 2, 7, 63, 64, 65, 128, 150][rng.below(8)]
+  var (plain, grid) = pool_and_grid(width, rng.below(7), rng.below(width + 1), rng.below(width + 1))
+  var pool = BulkPool.new(grid)
+
+  for _ in 0..150 {
+    if plain.live.size > 0 and rng.below(5) < 2 {
+      (spot, lines) = plain.remove(rng.below(plain.live.size))
+      expect pool.release(spot, lines)
+    } else {
+      lines = 1 + rng.below(1 + rng.below(width))
+      spot = pool.allocate(lines)
+      expect spot == plain.first_fit(lines)
+      if spot is some(found) { plain.add(found, lines) }
+    }
+  }
+}

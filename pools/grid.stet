@@ -1,0 +1,24 @@
+// The lines of the region that have one zone's colors.
+//
+// Picture memory folded into rows of one line for each color. A zone then owns some neighboring
+// columns of every row, and a block is a run of lines within one row.
+
+import ../layout/shape { Width }
+
+// The region may start and end partway through a row. So the first row only has the columns from
+// `first_row_from` on, and the last only has those before `last_row_to`.
+pub data Grid { width: Width, rows: Size, first_row_from: Size, last_row_to: Size }
+  where first_row_from <= width and last_row_to <= width
+
+// Where a block starts. Column 0 is the zone's first color.
+pub data Spot { row: Size, column: Size }
+
+// Returns the columns `from..to` that the region has in a row. It has none if `from >= to`.
+pub fn Grid.columns_in(self, row: Size) -> (Size, Size) {
+  (if row == 0 { @first_row_from } else { 0 }, if row == @rows - 1 { @last_row_to } else { @width })
+}
+
+pub fn Grid.contains(self, spot: Spot, lines: Width) -> Bool {
+  (from, to) = @columns_in(spot.row)
+  spot.row < @rows and from <= spot.column and spot.column + lines <= to
+}
