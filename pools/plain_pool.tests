@@ -42,3 +42,17 @@ pub fn PlainPool.remove(edit self, index: Size) -> (Spot, Int) {
   @rows[spot.row][spot.column..spot.column + lines].fill(:free)
   (spot, lines)
 }
+
+// Returns the first of the least loaded runs that are free in some row.
+pub fn PlainPool.lightest_column(self, lines: Int) -> Int? {
+  width = @rows.first()?.size else 0
+  loads = List.filled_by(width, column => @rows.count(row => row[column] is :taken))
+  var best: (Int, Int)? = none
+  for column in 0..width - lines + 1 {
+    load = loads[column..column + lines].sum()
+    if best is some((_, best_load)) and best_load <= load { continue }
+    if any row in 0..@rows.size { @fits(Spot { row, column }, lines) } { best = (column, load) }
+  }
+
+  best.map(((column, _)) => column)
+}
