@@ -1,16 +1,176 @@
 // An allocator that keeps hot blocks out of each other's cache sets, and confines bulk data to the
 // sets that remain.
+//
+// An Arena decides where blocks go in a region of bytes that its caller owns, and never touches
+// those bytes itself.
 
 pub module
 
-import ./layout/division
+import ./layout/division { divide }
 import ./layout/shape
-
-pub type Width = shape.Width
+import ./pools/bulk_pool { BulkPool }
+import ./pools/grid { Grid, Spot }
+import ./pools/hot_pool { HotPool, max_lines }
 
 pub type Shape = shape.Shape
 pub type ShapeError = shape.ShapeError
+pub type Width = shape.Width
 pub type Heat = division.Heat
 pub type Group = division.Group
 pub type GroupError = division.GroupError
 pub type Colors = division.Colors
+
+// `size` bytes of memory, of which the first is at the address `start`. Only the lines that are
+// wholly inside it are used.
+pub data Region { size: Size, start: Size = 0 }
+
+// Use a GroupId only with the arena that it came from.
+pub type GroupId { pub readonly index: Size }
+
+pub GroupId is Equal
+
+// `size` bytes that start on a line's first byte. `offset` counts from the start of the region.
+// A Block can't be copied, so it can't be freed twice.
+pub unique type Block {
+  pub readonly group: GroupId,
+  pub readonly address: Size,
+  pub readonly offset: Size,
+  pub readonly size: Size,
+}
+
+// Returns the offset just after the block's last byte.
+pub fn Block.end(self) -> Size { @offset + @size }
+
+// It's unique because a copy would hand out the same bytes again.
+pub unique type Arena {
+  pub readonly shape: Shape,
+  pub readonly region: Region,
+  members: List<Member>,
+  pools: List<Pool>,
+  // The number of the region's first row, counting from address 0.
+  first_row: Size,
+}
+
+// A group that has been given its colors. `pool` is an index into the arena's pools.
+type Member { name: Text, colors: Colors, pool: Size }
+type Pool = hot(HotPool) | bulk(BulkPool)
+
+pub data RegionTooLarge {}
+pub data UnknownGroup { name: Text }
+pub data ForeignBlock {}
+pub type Refusal = empty | too_long | no_room
+
+RegionTooLarge is Shown {
+  fn text(self) -> Text {
+    "a region can have at most {max_lines} lines, and has to end by 2^56"
+  }
+}
+
+UnknownGroup is Shown {
+  fn text(self) -> Text { "no group is named {@name}" }
+}
+
+ForeignBlock is Shown {
+  fn text(self) -> Text { "the block didn't come from this arena" }
+}
+
+Refusal is Shown {
+  fn text(self) -> Text {
+    match self {
+      :empty => "a block needs at least one byte"
+      :too_long => "the block has more lines than its group has colors"
+      :no_room => "the region has no room for the block in its group's colors"
+    }
+  }
+}
+
+// Divides the cache's colors among the groups, and the region's lines along with them. So a group
+// that gets a quarter of the colors can use a quarter of the region.
+pub fn Arena.new(shape: Shape, groups: [Group], region: Region) -> Arena
+    fails GroupError | RegionTooLarge {
+  end = Size.of(region.start + region.size) else fail RegionTooLarge {}
+  if region.size / shape.line_size > max_lines { fail RegionTooLarge {} }
+  (first_line, end_line) = (shape.lines_in(region.start), end / shape.line_size)
+
+  plan = divide(shape, groups)
+  members = List.filled_by(groups.size, at => {
+    pool = plan.zone_of[at]
+    Member { name: groups[at].name, colors: plan.zones[pool].colors, pool }
+  })
+
+  pools = plan.zones.map(zone => {
+    grid = grid_of(zone.colors, shape.sets, first_line, end_line)
+    match zone.heat {
+      :hot => Pool.hot(HotPool.new(grid))
+      :bulk => Pool.bulk(BulkPool.new(grid))
+    }
+  })
+
+  Arena { shape, region, members, pools, first_row: first_line / shape.sets }
+}
+
+// Returns the part of the lines `first_line..end_line` that has the given colors.
+fn grid_of(colors: Colors, sets: Width, first_line: Size, end_line: Size) -> Grid {
+  width = colors.count
+  if first_line >= end_line {
+    return Grid { width, rows: 0, first_row_from: 0, last_row_to: 0 }
+  }
+
+  // The region's edges may be to either side of these colors, as well as among them.
+  last_line = end_line - 1
+  Grid {
+    width,
+    rows: last_line / sets - first_line / sets + 1,
+    first_row_from: (first_line % sets - colors.first).clamp(0, width),
+    last_row_to: (last_line % sets + 1 - colors.first).clamp(0, width),
+  }
+}
+
+// Look each group up once, and keep its id.
+pub fn Arena.group(self, name: Str) -> GroupId fails UnknownGroup {
+  index = @members.find_where(member => member.name == name) else fail UnknownGroup { name }
+  GroupId { index }
+}
+
+pub fn Arena.group_names(self) -> List<Text> { @members.map(member => member.name) }
+
+pub fn Arena.colors(self, group: GroupId) -> Colors { @members[group.index].colors }
+
+// Returns the size in bytes of the longest block that the group can have.
+pub fn Arena.longest_block(self, group: GroupId) -> Size { @colors(group).count * @shape.line_size }
+
+// Returns a block of `size` bytes, all of whose lines have the group's colors. A hot block takes
+// the least loaded colors that have room, and a bulk block takes the lowest address.
+pub fn Arena.allocate(edit self, group: GroupId, size: Size) -> Block fails Refusal {
+  if size == 0 { fail :empty }
+  colors = @colors(group)
+  lines = @shape.lines_in(size)
+  if lines > colors.count { fail :too_long }
+
+  found = match edit @pools[@members[group.index].pool] {
+    :hot(pool) => pool.allocate(lines)
+    :bulk(pool) => pool.allocate(lines)
+  }
+
+  spot = found else fail :no_room
+  line = (@first_row + spot.row) * @shape.sets + colors.first + spot.column
+  address = line * @shape.line_size
+  Block { group, address, offset: address - @region.start, size }
+}
+
+// Makes a block's lines available again. A block from another arena is refused, unless this arena
+// has lines of the same group in use at the same addresses.
+pub fn Arena.free(edit self, take block: Block) fails ForeignBlock {
+  member = @members.get(block.group.index) else fail ForeignBlock {}
+  line = @shape.lines_in(block.address)
+  lines = Width.of(@shape.lines_in(block.size)) else fail ForeignBlock {}
+  row = Size.of(line / @shape.sets - @first_row) else fail ForeignBlock {}
+  column = Size.of(line % @shape.sets - member.colors.first) else fail ForeignBlock {}
+
+  was_in_use = match edit @pools[member.pool] {
+    :hot(pool) => pool.release(Spot { row, column }, lines)
+    :bulk(pool) => pool.release(Spot { row, column }, lines)
+  }
+
+  if not was_in_use { fail ForeignBlock {} }
+}
