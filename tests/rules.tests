@@ -1,0 +1,128 @@
+// Checks the rules in NOTES.md from outside, by addresses alone. Nothing here knows about zones,
+// rows or pools.
+
+import coloring { Arena, Block, Group, GroupId, Region, Shape }
+import random
+
+// What the test knows about an arena, apart from its groups' colors.
+data World { line_size: Int, sets: Int, region: Region, groups: List<Group> }
+
+fn random_world(edit rng: random.Rng) -> World {
+  line_size = [1, 8, 64][rng.below(3)]
+  sets = [12, 13, 16, 80][rng.below(4)]
+  row_size = sets * line_size
+  groups = List.filled_by(1 + rng.below(4), at => Group {
+    name: "g{at}",
+    heat: if rng.below(2) == 0 { :hot } else { :bulk },
+    is_exclusive: rng.below(2) == 0,
+    blocks: List.filled_by(rng.below(5), _ => Size(1 + rng.below(3 * line_size))),
+  })
+
+  region = Region { start: rng.below(3 * row_size), size: rng.below(4 * row_size) }
+  World { line_size, sets, region, groups }
+}
+
+fn World.lines_of(self, address: Int, size: Int) -> List<Int> {
+  first = address / @line_size
+  List.filled_by((address + size - 1) / @line_size - first + 1, at => first + at)
+}
+
+// Returns the address and the load of every place where a block could go, lowest address first.
+fn World.places(self, arena: Arena, used: Set<Int>, group: GroupId, size: Int) -> List<(Int, Int)> {
+  var loads = List.filled(@sets, 0), places = List<(Int, Int)>()
+  for line in used { loads[line % @sets] += 1 }
+
+  end = @region.start + @region.size
+  colors = arena.colors(group)
+  for address in @region.start.round_up(@line_size)..end by @line_size {
+    lines = @lines_of(address, size)
+    last = lines[lines.size - 1]
+    if (last + 1) * @line_size > end or last / @sets != lines[0] / @sets { continue }
+    if lines.all(line => colors.has(line % @sets) and not used.has(line)) {
+      places.push((address, lines.sum(line => loads[line % @sets])))
+    }
+  }
+
+  places
+}
+
+fn expect_kept_apart(world: World, blocks: [Block]) {
+  var users = Map<Int, Set<Int>>()
+  for block in blocks {
+    for line in world.lines_of(block.address, block.size) {
+      users.get_or_insert(line % world.sets, Set()).add(block.group.index)
+    }
+  }
+
+  for _, indexes in users {
+    groups = indexes.keys().map(index => world.groups[index])
+    expect groups.size == 1 or not groups.any(group => group.is_exclusive)
+    expect groups.all(group => group.heat == groups[0].heat)
+  }
+}
+
+test "any run of allocations and frees keeps the rules" (seed: u32) {
+  var rng = random.new(seed)
+  world = random_world(edit rng)
+  shape = Shape.new(world.sets * world.line_size, world.line_size)
+  var arena = Arena.new(shape, world.groups, world.region)
+  var blocks = List<Block>(), used = Set<Int>()
+
+  for _ in 0..60 {
+    if blocks.size > 0 and rng.below(4) == 0 {
+      block = blocks.swap_remove(rng.below(blocks.size))
+      for line in world.lines_of(block.address, block.size) { _ = used.swap_remove(line) }
+      arena.free(block)
+      continue
+    }
+
+    declared = world.groups[rng.below(world.groups.size)]
+    group = arena.group(declared.name)
+    longest = arena.colors(group).count * world.line_size
+    size = 1 + rng.below(1 + rng.below(longest + 2 * world.line_size))
+    if size > longest {
+      expect arena.allocate(group, size) fails :too_long
+      continue
+    }
+
+    places = world.places(arena, used, group, size)
+    if places.is_empty() {
+      expect arena.allocate(group, size) fails :no_room
+      continue
+    }
+
+    block = arena.allocate(group, size)
+    expect block.size == size and block.offset == block.address - world.region.start
+    (_, load) = places.first_where(((address, _)) => address == block.address)
+      else panic("the block isn't in a free place of its group's colors")
+    match declared.heat {
+      :hot => expect places.all(((_, other_load)) => load <= other_load)
+      :bulk => expect block.address == places[0].0
+    }
+
+    used.extend(world.lines_of(block.address, size))
+    blocks.push(block)
+    expect_kept_apart(world, blocks)
+  }
+}
+
+test "the listed hot blocks have their sets to themselves, if the cache has room" (seed: u32) {
+  var rng = random.new(seed)
+  drawn = random_world(edit rng)
+
+  // Four groups of four blocks of three lines need 48 sets. The region holds a whole row.
+  region = Region { start: drawn.region.start, size: 2 * 48 * drawn.line_size }
+  world = World { ..drawn, sets: 48, region }
+  var arena = Arena.new(Shape.new(48 * world.line_size, world.line_size), world.groups, region)
+
+  var hot_blocks = world.groups
+    .filter(group => group.heat is :hot)
+    .flat_map(group => group.blocks.map(size => (arena.group(group.name), size)))
+  rng.shuffle(edit hot_blocks)
+
+  var sets_in_use = Set<Int>()
+  for (group, size) in hot_blocks {
+    block = arena.allocate(group, size)
+    for line in world.lines_of(block.address, size) { expect sets_in_use.add(line % 48) }
+  }
+}
