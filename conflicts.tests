@@ -1,0 +1,84 @@
+import ./coloring { Group, Region }
+
+// There are 4 sets. Prices has a block of two lines, and then log has three blocks of two lines.
+fn desk(start: Size) -> (Arena, List<Block>) {
+  groups = [
+    Group { name: "prices", heat: :hot, is_exclusive: true, blocks: [100] },
+    Group { name: "log", heat: :bulk, blocks: [128] },
+  ]
+
+  var arena = Arena.new(Shape.new(256, 64), groups, Region { start, size: 2048 })
+  var blocks: List<Block> = [arena.allocate(arena.group("prices"), 100)]
+  for _ in 0..3 { blocks.push(arena.allocate(arena.group("log"), 128)) }
+  (arena, blocks)
+}
+
+// In the plain placement, the log's second block lands on the prices, and its third on its first.
+// Colored, all three land on each other. The first of the three rounds only has first misses.
+test "a log pushes prices out of the cache only in the plain placement" {
+  (arena, blocks) = desk(0)
+  var simulation = Simulation.new(arena, blocks)
+  for _ in 0..3 {
+    for index in 0..4 { simulation.touch_all(index) }
+  }
+
+  expect "{simulation.report}" == """
+    group   accesses  colored conflicts  plain conflicts
+    prices         6                  0                4
+    log           18                 12               12
+    total         24                 12               16
+    """
+}
+
+test "an access counts each line that it covers" {
+  (arena, blocks) = desk(0)
+  for (offset, size, lines) in [(0, 64, 1), (63, 2, 2), (64, 36, 1), (5, 0, 0), (100, 0, 0)] {
+    var simulation = Simulation.new(arena, blocks)
+    simulation.touch(0, offset, size)
+    expect simulation.report.total() == Tally { name: "total", accesses: lines }
+  }
+}
+
+test "an access outside the blocks is refused, and isn't counted" {
+  (arena, blocks) = desk(0)
+  var simulation = Simulation.new(arena, blocks)
+  expect simulation.touch(0, 99, 2) fails OutsideBlock {}
+  expect simulation.touch(0, 1 << 56, 1 << 56) fails OutsideBlock {}
+  expect simulation.touch(4, 0, 1) fails OutsideBlock {}
+  expect simulation.touch_all(4) fails OutsideBlock {}
+  expect simulation.report.total().accesses == 0
+}
+
+type BlockIndex = Int where 0 <= it < 4
+type Offset = Int where 0 <= it < 100
+
+// Whether the line at `address` was used before, and another line of its set has been used since.
+fn is_conflict(history: [Int], address: Int) -> Bool {
+  last_use = history.find_last_where(earlier => earlier / 64 == address / 64) else return false
+  history[last_use + 1..].any(later => later / 64 % 4 == address / 64 % 4)
+}
+
+test "the counts agree with a search of the history" (
+  start: u8,
+  reads: List<(BlockIndex, Offset)>,
+) {
+  (arena, blocks) = desk(start)
+  var simulation = Simulation.new(arena, blocks)
+  var expected: List<Tally> = [Tally { name: "prices" }, Tally { name: "log" }]
+  var colored_history = List<Int>(), plain_history = List<Int>()
+
+  for (index, offset) in reads {
+    simulation.touch(index, offset, 1)
+
+    colored = blocks[index].address + offset
+    plain = Int(start).round_up(64) + 128 * index + offset
+    edit tally = expected[if index == 0 { 0 } else { 1 }]
+    tally.accesses += 1
+    tally.colored_conflicts += Int(is_conflict(colored_history, colored))
+    tally.plain_conflicts += Int(is_conflict(plain_history, plain))
+    colored_history.push(colored)
+    plain_history.push(plain)
+  }
+
+  expect simulation.report.groups == expected
+}
