@@ -65,7 +65,8 @@ fn row_bit(row: Size) -> u64 { u64(1) << (row % 64) }
 pub fn HotPool.allocate(edit self, lines: Width) -> Spot? {
   require lines <= @grid.width
 
-  spot = @free_spot(lightest(@load_before, lines), lines) else {
+  first_choice = lightest(@load_before[..@load_before.size - lines], @load_before[lines..])
+  spot = @free_spot(first_choice, lines) else {
     column = try @lightest_with_room(lines)
     @free_spot(column, lines) else panic("those columns have room")
   }
@@ -142,27 +143,44 @@ simd fn unblock_free_runs(edit blocked: [u64], edit band: [u64], lines: Width) {
   for column in 0..blocked.size { blocked[column] &= band[column] }
 }
 
-// Returns the first column of the least loaded run, whether or not it has room.
-simd fn lightest(load_before: [u32], lines: Width) -> Size {
-  require lines < load_before.size
-
-  count = load_before.size - lines
-  (starts, ends) = (load_before[..count], load_before[lines..])
+// Returns the first column of the least loaded run, whether or not it has room. The two slices have
+// the total load before each run's start, and before its end.
+simd fn lightest(starts: [u32], ends: [u32]) -> Size {
+  require starts.size == ends.size
 
   // The totals never fall, so these differences don't wrap.
   var least = u32.max_value()
-  for column in 0..count { least = min(least, ends[column] -% starts[column]) }
-  for column in 0..count {
+  for column in 0..starts.size { least = min(least, ends[column] -% starts[column]) }
+
+  // A loop that stops at the first match isn't vectorized, so this one tests 32 runs at a time.
+  var at: Size = 0
+  while at + 32 <= starts.size {
+    var found: u32 = 0
+    for k in 0..32 {
+      found |= if ends[at + k] -% starts[at + k] == least { u32(1) << k } else { 0 }
+    }
+
+    if found != 0 { return at + found.trailing_zeros() }
+    at += 32
+  }
+
+  for column in at..starts.size {
     if ends[column] -% starts[column] == least { return column }
   }
 
-  panic("some run has the least load")
+  panic("there's at least one run")
 }
 
 const minus_one = u32.max_value()
 
-// Adds `change`, modulo 2^32, to the load of a run of columns. `totals` starts with the total that
-// includes the run's first column.
+// Adds `change`, modulo 2^32, to the load of each column of a run. `totals` starts with the first
+// total that includes the run's first column.
 simd fn add_load(edit totals: [u32], lines: Width, change: u32) {
-  for at in 0..totals.size { totals[at] +%= min(u32.wrap(at + 1), u32(lines)) *% change }
+  var added: u32 = 0
+  for edit total in totals[..lines] {
+    added +%= change
+    total +%= added
+  }
+
+  for edit total in totals[lines..] { total +%= added }
 }
