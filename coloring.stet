@@ -95,7 +95,7 @@ pub fn Arena.new(shape: Shape, groups: [Group], region: Region) -> Arena
   plan = divide(shape, groups)
   members = List.filled_by(groups.size, at => {
     pool = plan.zone_of[at]
-    Member { name: groups[at].name, colors: plan.zones[pool].colors, pool }
+    Member { name: groups[at].name, colors: plan.colors_of(at), pool }
   })
 
   pools = plan.zones.map(zone => {

@@ -39,7 +39,36 @@ pub GroupError is Shown {
 // What a zone's groups expect to hold, in lines. Even a zone with no blocks asks for one line.
 data Demand { heat: Heat, longest: Width, total: Size }
 
+pub spec fn must_be_apart(a: Group, b: Group) -> Bool {
+  a.is_exclusive or b.is_exclusive or a.heat != b.heat
+}
+
+pub spec fn Colors.is_apart_from(self, other: Colors) -> Bool {
+  @first + @count <= other.first or other.first + other.count <= @first
+}
+
+pub fn Division.colors_of(self, group: Size) -> Colors { @zones[@zone_of[group]].colors }
+
 pub fn divide(shape: Shape, groups: [Group]) -> Division fails GroupError {
+  claim if succeeds { result.zone_of.size == groups.size }
+  claim if succeeds {
+    every zone in result.zones { zone.colors.first + zone.colors.count <= shape.sets }
+  }
+
+  claim if succeeds {
+    every zone in result.zone_of { zone < result.zones.size }
+  }
+
+  claim if succeeds {
+    every a in 0..groups.size {
+      every b in 0..a {
+        if must_be_apart(groups[a], groups[b]) {
+          result.colors_of(a).is_apart_from(result.colors_of(b))
+        }
+      }
+    }
+  }
+
   check_groups(shape, groups)
   zone_of = assign_zones(groups)
   demands = demands_of(shape, groups, zone_of)
@@ -59,8 +88,29 @@ fn check_groups(shape: Shape, groups: [Group]) fails GroupError {
 
 // Returns each group's zone. Zones are numbered in the order of their first groups.
 fn assign_zones(groups: [Group]) -> List<Size> {
+  claim result.size == groups.size
+  claim every a in 0..groups.size {
+    every b in 0..a {
+      if must_be_apart(groups[a], groups[b]) { result[a] != result[b] }
+    }
+  }
+
   var zone_of = List<Size>(), shared_zones = Map<Heat, Size>(), zone_count: Size = 0
-  for group in groups {
+  for at, group in groups {
+    invariant zone_of.size == at and every zone in zone_of { zone < zone_count }
+    invariant every heat, zone in shared_zones {
+      zone < zone_count and every a in 0..at {
+        if zone_of[a] == zone { groups[a].heat == heat and not groups[a].is_exclusive }
+      }
+    }
+
+    invariant if shared_zones.get(:hot) is some(zone) { shared_zones.get(:bulk) != zone }
+    invariant every a in 0..at {
+      every b in 0..a {
+        if must_be_apart(groups[a], groups[b]) { zone_of[a] != zone_of[b] }
+      }
+    }
+
     if not group.is_exclusive and shared_zones.get(group.heat) is some(zone) {
       zone_of.push(zone)
     } else {
@@ -74,6 +124,8 @@ fn assign_zones(groups: [Group]) -> List<Size> {
 }
 
 fn demands_of(shape: Shape, groups: [Group], zone_of: [Size]) -> List<Demand> {
+  claim every zone in zone_of[..groups.size] { zone < result.size }
+
   var demands = List<Demand>()
   for at, group in groups {
     if zone_of[at] == demands.size {
@@ -95,6 +147,10 @@ fn demands_of(shape: Shape, groups: [Group], zone_of: [Size]) -> List<Demand> {
 // their other lines, as far as the colors go. Bulk zones share what remains, or if there are none,
 // the hot ones do.
 fn widths_for(demands: [Demand], sets: Width) -> List<Int> fails GroupError {
+  require demands.all(demand => demand.longest <= demand.total)
+  claim if succeeds { result.size == demands.size }
+  claim if succeeds and demands.size > 0 { result.sum() == sets }
+
   needed = demands.sum(demand => demand.longest)
   if needed > sets { fail :too_few_colors(needed) }
   var widths = demands.map(demand => Int(demand.longest))
@@ -113,19 +169,43 @@ fn widths_for(demands: [Demand], sets: Width) -> List<Int> fails GroupError {
 // Adds `colors` to the widths, in proportion to the weights. Rounding the running total, and not
 // each share, means that the shares add up exactly.
 fn share_out(edit widths: [Int], colors: Int, weights: [Int]) {
+  require widths.size == weights.size
+  claim if weights.size > 0 { widths.sum() == (old widths).sum() + colors }
+
   whole = weights.sum()
+  if whole <= 0 { panic("some zone has a weight") }
   var weight_so_far = 0, given = 0
   for at, weight in weights {
+    invariant weight_so_far == weights[..at].sum() and widths.sum() == (old widths).sum() + given
+    invariant if at > 0 and weight_so_far == whole { given == colors }
+
     weight_so_far += weight
-    due = colors.mul_div(weight_so_far, whole, :floor) else panic("some zone has a weight")
+    due = colors.mul_div(weight_so_far, whole, :floor) else panic("a share is at most the whole")
     widths[at] += due - given
     given = due
   }
 }
 
 fn lay_out(demands: [Demand], widths: [Int]) -> List<Zone> {
+  require widths.size == demands.size
+  claim result.size == demands.size
+  claim every zone in result { zone.colors.first + zone.colors.count <= widths.sum() }
+  claim every a in 0..result.size {
+    every b in 0..a {
+      result[b].colors.first + result[b].colors.count <= result[a].colors.first
+    }
+  }
+
   var zones = List<Zone>(), first = 0
   for at, demand in demands {
+    invariant zones.size == at and first == widths[..at].sum()
+    invariant every zone in zones { zone.colors.first + zone.colors.count <= first }
+    invariant every a in 0..at {
+      every b in 0..a {
+        zones[b].colors.first + zones[b].colors.count <= zones[a].colors.first
+      }
+    }
+
     zones.push(Zone { heat: demand.heat, colors: Colors { first, count: widths[at] } })
     first += widths[at]
   }
