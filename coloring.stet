@@ -6,7 +6,7 @@
 
 pub module
 
-import ./layout/division { divide }
+import ./layout/division { divide, must_be_apart }
 import ./layout/shape
 import ./pools/bulk_pool { BulkPool }
 import ./pools/grid { Grid, Spot }
@@ -50,6 +50,12 @@ pub unique type Arena {
   // The number of the region's first row, counting from address 0.
   first_row: Size,
 }
+  claim every member in @members { member.colors.first + member.colors.count <= @shape.sets }
+
+  // A group keeps its name and its colors for as long as the arena lives.
+  claim every pub method {
+    @members == old @members and @shape == old @shape and @region == old @region
+  }
 
 // A group that has been given its colors. `pool` is an index into the arena's pools.
 type Member { name: Text, colors: Colors, pool: Size }
@@ -88,6 +94,21 @@ Refusal is Shown {
 // that gets a quarter of the colors can use a quarter of the region.
 pub fn Arena.new(shape: Shape, groups: [Group], region: Region) -> Arena
     fails GroupError | RegionTooLarge {
+  claim if succeeds { result.shape == shape and result.members.size == groups.size }
+  claim if succeeds {
+    every a in 0..groups.size { result.members[a].name == groups[a].name }
+  }
+
+  claim if succeeds {
+    every a in 0..groups.size {
+      every b in 0..a {
+        if must_be_apart(groups[a], groups[b]) {
+          result.colors(GroupId { index: a }).is_apart_from(result.colors(GroupId { index: b }))
+        }
+      }
+    }
+  }
+
   end = Size.of(region.start + region.size) else fail RegionTooLarge {}
   if region.size / shape.line_size > max_lines { fail RegionTooLarge {} }
   (first_line, end_line) = (shape.lines_in(region.start), end / shape.line_size)
@@ -128,6 +149,8 @@ fn grid_of(colors: Colors, sets: Width, first_line: Size, end_line: Size) -> Gri
 
 // Look each group up once, and keep its id.
 pub fn Arena.group(self, name: Str) -> GroupId fails UnknownGroup {
+  claim if succeeds { @members[result.index].name == name }
+
   index = @members.find_where(member => member.name == name) else fail UnknownGroup { name }
   GroupId { index }
 }
@@ -142,6 +165,16 @@ pub fn Arena.longest_block(self, group: GroupId) -> Size { @colors(group).count 
 // Returns a block of `size` bytes, all of whose lines have the group's colors. A hot block takes
 // the least loaded colors that have room, and a bulk block takes the lowest address.
 pub fn Arena.allocate(edit self, group: GroupId, size: Size) -> Block fails Refusal {
+  claim never allocates
+  claim (fails :too_long) == (size > @colors(group).count * @shape.line_size)
+  claim if succeeds { result.group == group and result.size == size }
+  claim if succeeds { result.address == @region.start + result.offset }
+  claim if succeeds {
+    every byte in result.address..result.address + size {
+      @colors(group).has(byte / @shape.line_size % @shape.sets)
+    }
+  }
+
   if size == 0 { fail :empty }
   colors = @colors(group)
   lines = @shape.lines_in(size)
@@ -153,14 +186,25 @@ pub fn Arena.allocate(edit self, group: GroupId, size: Size) -> Block fails Refu
   }
 
   spot = found else fail :no_room
-  line = (@first_row + spot.row) * @shape.sets + colors.first + spot.column
-  address = line * @shape.line_size
+
+  // The pools aren't proved, and a block that strayed would silently slow another group down.
+  if spot.column + lines > colors.count { panic("a pool keeps a block within its colors") }
+  (row, color) = (@first_row + spot.row, colors.first + spot.column)
+  address = (row * @shape.sets + color) * @shape.line_size
+  prove every byte in address..address + size {
+    color <= byte / @shape.line_size % @shape.sets < color + lines
+  } by {
+    color_in_row(byte, @shape.line_size, @shape.sets, row, color, lines)
+  }
+
   Block { group, address, offset: address - @region.start, size }
 }
 
 // Makes a block's lines available again. A block from another arena is refused, unless this arena
 // has lines of the same group in use at the same addresses.
 pub fn Arena.free(edit self, take block: Block) fails ForeignBlock {
+  claim never allocates
+
   member = @members.get(block.group.index) else fail ForeignBlock {}
   line = @shape.lines_in(block.address)
   lines = Width.of(@shape.lines_in(block.size)) else fail ForeignBlock {}
@@ -173,4 +217,14 @@ pub fn Arena.free(edit self, take block: Block) fails ForeignBlock {
   }
 
   if not was_in_use { fail ForeignBlock {} }
+}
+
+// Lines that start at `color` in some row, and end within that row, have consecutive colors.
+proof fn color_in_row(address: Int, line_size: Int, sets: Int, row: Int, color: Int, lines: Int) {
+  require line_size >= 1, row >= 0, color >= 0, color + lines <= sets
+  require (row * sets + color) * line_size <= address < (row * sets + color + lines) * line_size
+  claim color <= address / line_size % sets < color + lines
+
+  prove row * sets + color <= address / line_size < row * sets + color + lines
+  prove address / line_size / sets == row
 }

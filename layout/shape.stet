@@ -44,5 +44,7 @@ pub fn Shape.color_of(self, address: Size) -> Size { address / @line_size % @set
 
 // Returns the number of lines in a block that starts on a line's first byte.
 pub fn Shape.lines_in(self, size: Size) -> Size {
+  claim (result - 1) * @line_size < size <= result * @line_size
+
   (size + @line_size - 1) >> @line_size.trailing_zeros()
 }
