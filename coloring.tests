@@ -77,3 +77,16 @@ test "a block from another arena is refused" {
   expect arena.free(other.allocate(other.group(name), 64)) fails ForeignBlock {}
   expect fill(edit arena, name).is_empty()
 }
+
+test "a block from an arena with other groups or another shape is refused" {
+  groups = ["a", "b", "c"].map(name => Group { name, heat: :bulk, blocks: [] })
+  var other = Arena.new(Shape.new(1 << 40, 1 << 40), groups, Region { size: 1 << 42 })
+  var twin = Arena.new(Shape.new(512, 64), groups, Region { size: 512 })
+  var arena = small_arena(Region { size: 512 })
+  expect fill(edit arena, "prices").size == 4 and fill(edit arena, "log").size == 4
+
+  expect arena.free(other.allocate(other.group("a"), 1 << 40)) fails ForeignBlock {}
+  expect arena.free(twin.allocate(twin.group("b"), 1)) fails ForeignBlock {}
+  expect arena.free(twin.allocate(twin.group("c"), 1)) fails ForeignBlock {}
+  expect fill(edit arena, "prices").is_empty() and fill(edit arena, "log").is_empty()
+}

@@ -1,0 +1,74 @@
+// Fills a large region to its last line, and then tries the largest cache and region there can be.
+
+import bitset { BitSet }
+import coloring { Arena, Block, Group, Region, Shape }
+import random
+
+data Broken { rule: Text }
+
+fn insist(holds: Bool, rule: Str) {
+  if not holds { fail Broken { rule } }
+}
+
+// The hot group gets the first quarter of the colors, and the bulk group gets the rest.
+fn new_arena(shape: Shape, region: Region) -> Arena {
+  groups = [
+    Group { name: "hot", heat: :hot, blocks: [shape.sets / 4 * shape.line_size] },
+    Group { name: "bulk", heat: :bulk, blocks: [] },
+  ]
+
+  Arena.new(shape, groups, region)
+}
+
+// Allocates blocks of mixed sizes, and ever smaller ones, until not even one line is left.
+fn fill(edit arena: Arena, name: Str, edit blocks: List<Block>) {
+  group = arena.group(name)
+  var rng = random.new(1)
+  for longest in [1024, 256, 64] {
+    loop {
+      blocks.push(arena.allocate(group, 1 + rng.below(longest)) catch :no_room { break })
+    }
+  }
+}
+
+fn fill_and_empty(shape: Shape, region: Region) {
+  var arena = new_arena(shape, region)
+  for _ in 0..2 {
+    var blocks = List<Block>(), used = BitSet.new()
+    for name in ["hot", "bulk"] { fill(edit arena, name, edit blocks) }
+
+    for block in take blocks {
+      insist(block.end() <= region.size, "a block is inside the region")
+      for line in block.address / 64..(block.address + block.size).ceil_div(64) {
+        insist(used.add(line), "no line is in two blocks")
+        is_hot_color = line % shape.sets < shape.sets / 4
+        insist(is_hot_color == (block.group.index == 0), "a line has its group's colors")
+      }
+
+      arena.free(block)
+    }
+
+    whole_lines = (region.start + region.size) / 64 - region.start.ceil_div(64)
+    insist(used.count() == whole_lines, "every whole line can be used")
+  }
+}
+
+fn use_the_limits() {
+  var arena = new_arena(Shape.new(64 << 24, 64), Region { size: (64 << 32) - 1 })
+  for name in ["hot", "bulk"] {
+    group = arena.group(name)
+    size = arena.longest_block(group)
+    first = arena.allocate(group, size)
+    second = arena.allocate(group, size)
+    insist(second.address == first.address + (64 << 24), "the longest blocks take a row each")
+    arena.free(first)
+    arena.free(second)
+  }
+}
+
+fn main() {
+  region = Region { start: 70_001, size: 64 << 20 }
+  fill_and_empty(Shape.new(48 << 10, 64, ways: 12), region)
+  fill_and_empty(Shape.new(2 << 20, 64, ways: 16), region)
+  use_the_limits()
+}
