@@ -14,3 +14,15 @@
 5. Every block is inside the region, and no two live blocks share a byte, or even a line.
 6. A block isn't refused for lack of room while its group has a place for it.
 7. The simulation counts what a direct-mapped cache would do, with the same blocks and accesses for both placements.
+
+## Other rules
+- A block takes whole lines, so two small blocks never share one. Lines that are only partly in the region aren't used.
+- A block never wraps from the last color to the first, even if its group has every color.
+- Of equally loaded colors, a hot block takes the lowest. Which of the free places with those colors it gets isn't promised.
+- A bulk block takes the lowest address where it fits.
+- Runs of colors are laid out from color 0, in the order of their first groups. A group that lists no blocks still has a color.
+- A group's `blocks` only size its colors. They aren't allocated for it, and nothing promises that they fit in the region.
+- `free` refuses another arena's block, unless the same group has those very lines in use in this arena. Arenas whose regions don't overlap can't be confused. Using another arena's GroupId, or simulating its blocks, is a mistake that may panic.
+- A cache has at most 2^24 sets. A region has fewer than 2^32 lines, and ends by address 2^56.
+- The simulated caches have one line in each set, whatever the shape's `ways`. Their conflicts include the misses of data that's simply larger than the cache.
+- The plain placement starts each block on a new line, in the order that the blocks were given.
