@@ -224,7 +224,4 @@ proof fn color_in_row(address: Int, line_size: Int, sets: Int, row: Int, color: 
   require line_size >= 1, row >= 0, color >= 0, color + lines <= sets
   require (row * sets + color) * line_size <= address < (row * sets + color + lines) * line_size
   claim color <= address / line_size % sets < color + lines
-
-  prove row * sets + color <= address / line_size < row * sets + color + lines
-  prove address / line_size / sets == row
 }

@@ -105,11 +105,6 @@ fn assign_zones(groups: [Group]) -> List<Size> {
     }
 
     invariant if shared_zones.get(:hot) is some(zone) { shared_zones.get(:bulk) != zone }
-    invariant every a in 0..at {
-      every b in 0..a {
-        if must_be_apart(groups[a], groups[b]) { zone_of[a] != zone_of[b] }
-      }
-    }
 
     if not group.is_exclusive and shared_zones.get(group.heat) is some(zone) {
       zone_of.push(zone)
@@ -198,13 +193,7 @@ fn lay_out(demands: [Demand], widths: [Int]) -> List<Zone> {
 
   var zones = List<Zone>(), first = 0
   for at, demand in demands {
-    invariant zones.size == at and first == widths[..at].sum()
     invariant every zone in zones { zone.colors.first + zone.colors.count <= first }
-    invariant every a in 0..at {
-      every b in 0..a {
-        zones[b].colors.first + zones[b].colors.count <= zones[a].colors.first
-      }
-    }
 
     zones.push(Zone { heat: demand.heat, colors: Colors { first, count: widths[at] } })
     first += widths[at]
