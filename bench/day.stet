@@ -109,25 +109,23 @@ fn Desk.close(edit self, take prices: Block) -> Simulation {
   simulation
 }
 
-fn run_day(shape: Shape) {
+// Returns what happened, which doesn't depend on the machine.
+pub fn run_day(shape: Shape) -> Text {
   opening = Clock.monotonic()
   var desk = Desk.new(shape)
   group = desk.arena.group("prices")
   prices = desk.arena.allocate(group, desk.arena.longest_block(group))
   desk.trade()
-  Console.print(
-    "{shape.sets} sets: {desk.hot.size} hot blocks in {desk.hot_lines} lines, "
-      + "{desk.refusals} refusals, checksum {desk.checksum}"
-  )
+  summary = "{desk.hot.size} hot blocks, {desk.refusals} refusals, checksum {desk.checksum}"
 
   closing = Clock.monotonic()
-  Console.print("{desk.close(prices).report}\n")
-  Log.line(
-    "trading: {(closing - opening).ms()} ms, report: {(Clock.monotonic() - closing).ms()} ms"
-  )
+  report = desk.close(prices).report
+  (trading, reporting) = (closing - opening, Clock.monotonic() - closing)
+  Log.line("{shape.sets} sets: {trading.ms()} ms of trading, {reporting.ms()} ms for the report")
+  "{summary}\n{report}"
 }
 
 fn main() {
-  run_day(Shape.new(48 << 10, 64, ways: 12))
-  run_day(Shape.new(2 << 20, 64, ways: 16))
+  Console.print(run_day(Shape.new(48 << 10, 64, ways: 12)))
+  Console.print(run_day(Shape.new(2 << 20, 64, ways: 16)))
 }

@@ -49,7 +49,7 @@ test "lines that aren't in use can't be released" {
   expect pool == before
 }
 
-test "it takes the colors that a plain search does" (seed: u32) {
+test "it takes the places that a plain search does" (seed: u32) {
   var rng = random.new(seed)
   (width, rows) =
     [(1, 0), (5, 1), (8, 3), (19, 4), (70, 2), (2, 64), (3, 66), (2, 129)][rng.below(8)]
@@ -64,7 +64,7 @@ test "it takes the colors that a plain search does" (seed: u32) {
     } else {
       lines = 1 + rng.below(if rows > 60 { width } else { 1 + rng.below(width) })
       spot = pool.allocate(lines)
-      expect spot.map(found => Int(found.column)) == plain.lightest_column(lines)
+      expect spot == plain.lightest_fit(lines)
       if spot is some(found) {
         expect plain.fits(found, lines)
         plain.add(found, lines)

@@ -3,7 +3,14 @@
 import ./grid { Grid, Spot }
 
 pub type Line = outside | free | taken
-pub data PlainPool { rows: List<List<Line>>, live: List<(Spot, Int)> = [] }
+
+pub data PlainPool {
+  rows: List<List<Line>>,
+  loads: List<Int>,
+  live: List<(Spot, Int)> = [],
+  // The row that the last block went into.
+  last_row: Size = 0,
+}
 
 // The last `cut_end` lines and the first `cut_start` are outside the region.
 pub fn pool_and_grid(width: Int, rows: Int, cut_start: Int, cut_end: Int) -> (PlainPool, Grid) {
@@ -13,7 +20,7 @@ pub fn pool_and_grid(width: Int, rows: Int, cut_start: Int, cut_end: Int) -> (Pl
   }))
 
   grid = Grid { width, rows, first_row_from: cut_start, last_row_to: width - cut_end }
-  (PlainPool { rows: lines }, grid)
+  (PlainPool { rows: lines, loads: List.filled(width, 0) }, grid)
 }
 
 pub fn PlainPool.fits(self, spot: Spot, lines: Int) -> Bool {
@@ -34,25 +41,34 @@ pub fn PlainPool.first_fit(self, lines: Int) -> Spot? {
 
 pub fn PlainPool.add(edit self, spot: Spot, lines: Int) {
   @rows[spot.row][spot.column..spot.column + lines].fill(:taken)
+  for edit load in @loads[spot.column..spot.column + lines] { load += 1 }
   @live.push((spot, lines))
+  @last_row = spot.row
 }
 
 pub fn PlainPool.remove(edit self, index: Size) -> (Spot, Int) {
   (spot, lines) = @live.swap_remove(index)
   @rows[spot.row][spot.column..spot.column + lines].fill(:free)
+  for edit load in @loads[spot.column..spot.column + lines] { load -= 1 }
   (spot, lines)
 }
 
-// Returns the first of the least loaded runs that are free in some row.
-pub fn PlainPool.lightest_column(self, lines: Int) -> Int? {
-  width = @rows.first()?.size else 0
-  loads = List.filled_by(width, column => @rows.count(row => row[column] is :taken))
-  var best: (Int, Int)? = none
-  for column in 0..width - lines + 1 {
-    load = loads[column..column + lines].sum()
-    if best is some((_, best_load)) and best_load <= load { continue }
-    if any row in 0..@rows.size { @fits(Spot { row, column }, lines) } { best = (column, load) }
+// Goes once around the rows, from the first of the 64 that the last block went into.
+fn PlainPool.next_fit(self, column: Size, lines: Int) -> Spot? {
+  for step in 0..@rows.size {
+    spot = Spot { row: (@last_row / 64 * 64 + step) % @rows.size, column }
+    if @fits(spot, lines) { return spot }
   }
 
-  best.map(((column, _)) => column)
+  none
+}
+
+// Returns a place in the first of the least loaded runs that are free in some row.
+pub fn PlainPool.lightest_fit(self, lines: Int) -> Spot? {
+  columns = List.filled_by(@loads.size - lines + 1, column => column)
+  for column in columns.sorted_by(first => @loads[first..first + lines].sum()) {
+    if @next_fit(column, lines) is some(spot) { return spot }
+  }
+
+  none
 }
