@@ -110,7 +110,7 @@ fn Desk.close(edit self, take prices: Block) -> Simulation {
 }
 
 // Returns what happened, which doesn't depend on the machine.
-pub fn run_day(shape: Shape) -> Text {
+fn run_day(shape: Shape) -> Text {
   opening = Clock.monotonic()
   var desk = Desk.new(shape)
   group = desk.arena.group("prices")

@@ -10,6 +10,9 @@ import ../layout/shape { Width }
 pub data Grid { width: Width, rows: Size, first_row_from: Size, last_row_to: Size }
   where first_row_from <= width and last_row_to <= width
 
+// A region has fewer than 2^32 lines, but may start partway through a row.
+pub type Row = Int where 0 <= it <= 1 << 32
+
 // Where a block starts. Column 0 is the zone's first color.
 pub data Spot { row: Size, column: Size }
 
@@ -22,3 +25,6 @@ pub fn Grid.contains(self, spot: Spot, lines: Width) -> Bool {
   (from, to) = @columns_in(spot.row)
   spot.row < @rows and from <= spot.column and spot.column + lines <= to
 }
+
+// A hot pool keeps a band of 64 rows in each word.
+pub fn row_bit(row: Size) -> u64 { u64(1) << (row % 64) }

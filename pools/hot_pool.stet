@@ -2,10 +2,13 @@
 //
 // A color's load is the number of live blocks that have a line in it. The colors are chosen first,
 // and then a row where they're all free. Only in a zone that's nearly full can there be no such
-// row, and then every row is searched.
+// row, and then every row is searched. Short blocks usually skip the searches, by way of tables.
 
 import ../layout/shape { Width }
-import ./grid { Grid, Spot }
+import ./grid { Grid, Spot, row_bit }
+import ./short_runs { Short, reach }
+import ./tables { Tables }
+import ./vacancies { Band, window }
 
 const all_ones = u64.max_value()
 
@@ -14,15 +17,18 @@ pub const max_lines = (1 << 32) - 1
 
 pub type HotPool {
   pub readonly grid: Grid,
-  // Item c is the total load of the columns before c, so a run's load takes one subtraction.
+  // Item c is the total load of the columns before c, so a run's load takes one subtraction. It
+  // isn't kept up to date while the tables are in use.
   load_before: List<u32>,
   // A band is 64 rows, and has a word for each column, with a bit for each row. So joining the
   // words of a run of columns tests 64 rows at once. A bit is 0 if its line is in the region and
-  // free.
+  // free. So that the tables can read a whole window around any column, there are `reach` spare
+  // words before the first band, and the rest of a window after the last.
   taken: List<u64>,
-  band_count: Size,
+  band_count: Band,
   // The band that the last block went into. Searches start here, and so skip those that filled up.
-  current_band: Size,
+  current_band: Band,
+  tables: Tables?,
   // These are only used within `lightest_with_room`, and are kept so that it needn't allocate.
   joined: List<u64>,
   blocked: List<u64>,
@@ -31,12 +37,12 @@ pub type HotPool {
 // The grid can have at most `max_lines` lines in the region.
 pub fn HotPool.new(grid: Grid) -> HotPool {
   band_count = grid.rows.ceil_div(64)
-  var taken = List.filled(band_count * grid.width, u64(0))
+  var taken = List.filled(band_count * grid.width + window, u64(0))
 
   // Only the first row, the last and the padding after it can have lines outside the region.
   if grid.rows > 0 {
-    mark_outside(edit taken, grid, 0)
-    for row in grid.rows - 1..band_count * 64 { mark_outside(edit taken, grid, row) }
+    mark_outside(edit taken[reach..], grid, 0)
+    for row in grid.rows - 1..band_count * 64 { mark_outside(edit taken[reach..], grid, row) }
   }
 
   HotPool {
@@ -45,6 +51,7 @@ pub fn HotPool.new(grid: Grid) -> HotPool {
     taken,
     band_count,
     current_band: 0,
+    tables: Tables.new(grid, band_count),
     joined: List.filled(grid.width, u64(0)),
     blocked: List.filled(grid.width, u64(0)),
   }
@@ -58,45 +65,68 @@ fn mark_outside(edit taken: [u64], grid: Grid, row: Size) {
   }
 }
 
-fn row_bit(row: Size) -> u64 { u64(1) << (row % 64) }
-
 // Of equally loaded runs, it takes the first. Returns none if no row has that many free lines
 // together.
-pub fn HotPool.allocate(edit self, lines: Width) -> Spot? {
+pub inline fn HotPool.allocate(edit self, lines: Width) -> Spot? {
   require lines <= @grid.width
 
+  spot = try if edit @tables is some(tables)
+      and tables.are_in_use
+      and Short.of(lines) is some(short) {
+    tables.allocate(edit @taken, @current_band, short)
+  } else {
+    @allocate_by_search(lines)
+  }
+
+  @current_band = spot.row / 64
+  spot
+}
+
+fn HotPool.allocate_by_search(edit self, lines: Width) -> Spot? {
+  require lines <= @grid.width
+
+  if edit @tables is some(tables) { tables.before_search(lines, @taken, edit @load_before) }
   first_choice = lightest(@load_before[..@load_before.size - lines], @load_before[lines..])
   spot = @free_spot(first_choice, lines) else {
     column = try @lightest_with_room(lines)
     @free_spot(column, lines) else panic("those columns have room")
   }
 
-  @current_band = spot.row / 64
-  at = @word_of(spot)
-  for edit word in @taken[at..at + lines] { word |= row_bit(spot.row) }
-  add_load(edit @load_before[spot.column + 1..], lines, 1)
+  @flip(spot, lines, is_added: true)
   spot
 }
 
 // Returns false, and changes nothing, unless all of those lines are in use.
-pub fn HotPool.release(edit self, spot: Spot, lines: Width) -> Bool {
+pub inline fn HotPool.release(edit self, spot: Spot, lines: Width) -> Bool {
   if not @grid.contains(spot, lines) { return false }
-  at = @word_of(spot)
-  bit = row_bit(spot.row)
-  if @taken[at..at + lines].any(word => (word & bit) == 0) { return false }
+  if edit @tables is some(tables) and tables.are_in_use and Short.of(lines) is some(short) {
+    return tables.release(edit @taken, spot.row, spot.column, short)
+  }
 
-  for edit word in @taken[at..at + lines] { word &= ~bit }
-  add_load(edit @load_before[spot.column + 1..], lines, minus_one)
+  at = @word_of(spot)
+  if @taken[at..at + lines].any(word => (word & row_bit(spot.row)) == 0) { return false }
+  @flip(spot, lines, is_added: false)
   true
 }
 
-fn HotPool.word_of(self, spot: Spot) -> Size { spot.row / 64 * @grid.width + spot.column }
+// Marks a block's lines as taken or as free, and changes the loads to match.
+fn HotPool.flip(edit self, spot: Spot, lines: Width, is_added: Bool) {
+  at = @word_of(spot)
+  for edit word in @taken[at..at + lines] { word ^= row_bit(spot.row) }
+  if edit @tables is some(tables) and tables.are_in_use {
+    tables.enter(@taken, spot, lines, is_added)
+  } else {
+    add_load(edit @load_before[spot.column + 1..], lines, if is_added { 1 } else { minus_one })
+  }
+}
+
+fn HotPool.word_of(self, spot: Spot) -> Size { reach + spot.row / 64 * @grid.width + spot.column }
 
 // Finds a row in which the run of columns that starts at `column` is free.
 fn HotPool.free_spot(self, column: Size, lines: Width) -> Spot? {
   var band = @current_band
   for _ in 0..@band_count {
-    at = band * @grid.width + column
+    at = reach + band * @grid.width + column
     var rows: u64 = 0
     for word in @taken[at..at + lines] { rows |= word }
     if rows != all_ones {
@@ -115,7 +145,7 @@ fn HotPool.lightest_with_room(edit self, lines: Width) -> Size? {
   edit blocked = @blocked[..width - lines + 1]
   blocked.fill(all_ones)
   for band in 0..@band_count {
-    @joined.copy_from(@taken[band * width..(band + 1) * width])
+    @joined.copy_from(@taken[reach + band * width..][..width])
     unblock_free_runs(edit blocked, edit @joined, lines)
   }
 

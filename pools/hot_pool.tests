@@ -1,5 +1,6 @@
 import random
-import ./plain_pool { pool_and_grid }
+import ./run_loads { has_keys_for }
+import ./plain_pool { PlainPool, pool_and_grid }
 
 fn whole_rows(width: Width, rows: Size) -> HotPool {
   HotPool.new(Grid { width, rows, first_row_from: 0, last_row_to: width })
@@ -70,5 +71,73 @@ test "it takes the places that a plain search does" (seed: u32) {
         plain.add(found, lines)
       }
     }
+  }
+}
+
+fn HotPool.uses_tables(self) -> Bool { @tables is some(tables) and tables.are_in_use }
+
+fn allocate_in_both(edit pool: HotPool, edit plain: PlainPool, lines: Width) -> Bool {
+  found = pool.allocate(lines)
+  expect found == plain.lightest_fit(lines)
+  plain.add(found else return false, lines)
+  true
+}
+
+// It also tries to release the block with a free neighbor, and to release it twice.
+fn release_in_both(edit pool: HotPool, edit plain: PlainPool, index: Size) {
+  (spot, lines) = plain.live[index]
+  if plain.fits(Spot { ..spot, column: spot.column + lines }, 1) {
+    expect not pool.release(spot, lines + 1)
+  }
+
+  _ = plain.remove(index)
+  expect pool.release(spot, lines) and not pool.release(spot, lines)
+}
+
+test "places are the same while the tables are built, used and set aside" (seed: u32) {
+  var rng = random.new(seed)
+  (width, rows) = [(9, 70), (15, 20), (16, 9), (17, 30), (24, 12), (32, 8), (47, 5)][rng.below(7)]
+  var (plain, grid) = pool_and_grid(width, rows, rng.below(width + 1), rng.below(width + 1))
+  var pool = HotPool.new(grid)
+
+  for (long_in_ten, steps) in [(0, 60), (2, 90), (10, 50), (0, 60)] {
+    for _ in 0..steps {
+      if plain.live.size > 0 and rng.below(3) == 0 {
+        release_in_both(edit pool, edit plain, rng.below(plain.live.size))
+      }
+
+      lines = if rng.below(10) < long_in_ten { rng.between(9, width) } else { rng.between(1, 8) }
+      _ = allocate_in_both(edit pool, edit plain, lines)
+    }
+
+    if long_in_ten != 2 { expect pool.uses_tables() == (long_in_ten == 0) }
+  }
+}
+
+test "the tables lead to the only room, in any of several thousand rows" {
+  set_time_limit(120s)
+  var rng = random.new(1)
+  var (plain, grid) = pool_and_grid(3, each(2048, 2049, 6200), 1, 1)
+  var pool = HotPool.new(grid)
+  for lines in [2, 1] {
+    while allocate_in_both(edit pool, edit plain, lines) {}
+  }
+
+  expect pool.uses_tables()
+  for _ in 0..60 {
+    for _ in 0..2 {
+      release_in_both(edit pool, edit plain, rng.below(plain.live.size))
+    }
+
+    for _ in 0..2 {
+      _ = allocate_in_both(edit pool, edit plain, rng.between(1, 2))
+    }
+  }
+}
+
+test "a zone has tables exactly when its loads fit in their keys" {
+  for (width, rows) in [(1, 1 << 28), (24, 1 << 23), (1 << 20, 1 << 8)] {
+    grid = Grid { width, rows, first_row_from: 0, last_row_to: width }
+    expect has_keys_for(Grid { ..grid, rows: rows - 1 }) and not has_keys_for(grid)
   }
 }

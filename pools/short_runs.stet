@@ -1,0 +1,31 @@
+// The layout of a hot pool's tables, which have an entry for every run of up to 8 columns.
+//
+// A table has a strip for each length of run, with an entry for each first column. The runs that a
+// short block overlaps start within 16 neighboring columns, so it changes one vector of each strip.
+// That vector starts 7 columns before the block, so the strips have padding on both sides.
+
+import ../layout/shape { Width, max_sets }
+
+pub const max_short = 8
+pub const lanes = 16
+
+// How far before a column a short run can start, and still reach it.
+pub const reach = max_short - 1
+
+pub type Short = Int where 1 <= it <= max_short
+pub type Column = Int where 0 <= it < max_sets
+
+// The distance from one strip to the next.
+pub type Stride = Int where 2 * lanes <= it <= max_sets + lanes
+
+pub fn stride_for(width: Width) -> Stride { width.round_up(lanes) + lanes }
+
+pub inline fn entry_of(stride: Stride, column: Column, lines: Short) -> Size {
+  (lines - 1) * stride + lanes + column
+}
+
+// Returns the vector of each strip that a short block at `column` can change. The first is at 0,
+// and the others follow at intervals of `stride`.
+pub inline fn around(edit table: [u32], stride: Stride, column: Column) -> edit [u32] {
+  table[lanes - reach + column..][..reach * stride + lanes]
+}

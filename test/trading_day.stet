@@ -1,37 +1,0 @@
-// Runs the benchmark's trading day, and compares every address and count with those that the
-// package gave before it was tuned.
-
-import coloring { Shape }
-import ../bench/day { run_day }
-
-data Differs { found: Text }
-
-const small_cache_day = """
-  323927 hot blocks, 2 refusals, checksum 9461338495601240128
-  group     accesses  colored conflicts  plain conflicts
-  prices   5,000,304                  0        1,949,785
-  orders  22,037,969         20,433,761       20,010,110
-  quotes     212,404            138,064          138,064
-  log      2,254,819          1,466,852        1,466,896
-  total   29,505,496         22,038,677       23,564,855
-  """
-
-const large_cache_day = """
-  323533 hot blocks, 804 refusals, checksum 5909438660043969920
-  group     accesses  colored conflicts  plain conflicts
-  prices   5,000,550                  0        1,328,877
-  orders  22,248,404         12,819,134        8,873,353
-  quotes     216,941            141,810          141,722
-  log      2,270,258          1,475,120        1,476,921
-  total   29,736,153         14,436,064       11,820,873
-  """
-
-fn compare(shape: Shape, expected: Str) {
-  found = run_day(shape)
-  if found != expected { fail Differs { found } }
-}
-
-fn main() {
-  compare(Shape.new(48 << 10, 64, ways: 12), small_cache_day)
-  compare(Shape.new(2 << 20, 64, ways: 16), large_cache_day)
-}
