@@ -1,78 +1,66 @@
 // Places the blocks of a bulk zone, each at the lowest address where it fits.
 //
-// All that it keeps is a bit for each line, and a tree that leads to the first row with enough
+// All that it keeps is a bit for each line, and a tree that leads to the first word with enough
 // room. That's small, which matters because it passes through the same cache as the hot blocks.
 
+import cpu/simd512
 import ../layout/shape { Width }
-import ./grid { Grid, Spot }
+import ./grid { Column, Grid, Row, Spot }
+import ./max_tree { MaxTree }
 import ./runs
+
+// The first word of `free` is padding.
+const first_bit = 64
 
 pub type BulkPool {
   pub readonly grid: Grid,
-  words_per_row: Size,
-  // A bit is 1 if its line is in the region and free.
+  // A bit is 1 if its line is in the region and free. The rows follow each other, with a 0 after
+  // each one, so that no run goes on into the next.
   free: List<u64>,
-  // Node 1 is the root, node n has children 2n and 2n + 1, and row r is node `first_leaf + r`. Each
-  // holds the longest run of free lines in the rows below it.
-  longest: List<u32>,
-  first_leaf: Size,
+  // For each word of `free`, that many lines are free from one of its bits on, and no run that
+  // starts in it is longer. So when runs merge, only the word of the first has to be told.
+  longest: MaxTree,
 }
 
 pub fn BulkPool.new(grid: Grid) -> BulkPool {
-  words_per_row = grid.width.ceil_div(64)
-  first_leaf = 1 << max(grid.rows - 1, 0).bit_width()
-  var free = List.filled(grid.rows * words_per_row, u64(0))
-  var longest = List.filled(2 * first_leaf, u32(0))
-
+  words = (first_bit + grid.rows * (grid.width + 1)) / 64 + 3
+  var pool = BulkPool { grid, free: List.filled(words, u64(0)), longest: MaxTree.new(words) }
   for row in 0..grid.rows {
     (from, to) = grid.columns_in(row)
     if from >= to { continue }
-    runs.flip(edit free[row * words_per_row..(row + 1) * words_per_row], from, to)
-    longest[first_leaf + row] = u32(to - from)
+    start = pool.bit_of(row, from)
+    runs.flip(edit pool.free, start, start + to - from)
+    pool.longest.raise(start / 64, u32(to - from))
   }
 
-  for node in reverse 1..first_leaf {
-    longest[node] = max(longest[2 * node], longest[2 * node + 1])
-  }
+  pool
+}
 
-  BulkPool { grid, words_per_row, free, longest, first_leaf }
+inline fn BulkPool.bit_of(self, row: Row, column: Column) -> Size {
+  first_bit + row * (@grid.width + 1) + column
 }
 
 // Returns none if no row has that many free lines together.
-pub fn BulkPool.allocate(edit self, lines: Width) -> Spot? {
-  if @longest[1] < lines { return none }
-  var node = 1
-  while node < @first_leaf { node = 2 * node + Int(@longest[2 * node] < lines) }
+pub simd fn BulkPool.allocate(edit self, lines: Width) -> Spot? {
+  simd512.enable()
+  word = try @longest.find(u32(lines))
+  start = word * 64 + runs.find(@free[word], lines)
+  runs.flip(edit @free, start, start + lines)
+  for at in word..=(start + lines) / 64 { @longest.set(at, u32(runs.longest_from(@free, at))) }
 
-  row = node - @first_leaf
-  edit bits = @free[row * @words_per_row..(row + 1) * @words_per_row]
-  column = runs.find(bits, lines) else panic("the tree only leads to a row that has room")
-  cuts_longest = runs.end_of_run(bits, column) - column == @longest[node]
-  runs.flip(edit bits, column, column + lines)
-  if cuts_longest { set_leaf(edit @longest, node, u32(runs.longest(bits))) }
-  Spot { row, column }
+  row = (start - first_bit) / (@grid.width + 1)
+  Spot { row, column: start - @bit_of(row, 0) }
 }
 
 // Returns false, and changes nothing, unless all of those lines are in use.
 pub fn BulkPool.release(edit self, spot: Spot, lines: Width) -> Bool {
   if not @grid.contains(spot, lines) { return false }
-  edit bits = @free[spot.row * @words_per_row..(spot.row + 1) * @words_per_row]
-  end = spot.column + lines
-  if not runs.are_zeros(bits, spot.column, end) { return false }
+  start = @bit_of(spot.row, spot.column)
+  end = start + lines
+  if not runs.are_zeros(@free, start, end) { return false }
 
-  runs.flip(edit bits, spot.column, end)
-  merged = runs.end_of_run(bits, end) - runs.start_of_run(bits, spot.column)
-  leaf = @first_leaf + spot.row
-  if merged > @longest[leaf] { set_leaf(edit @longest, leaf, u32(merged)) }
+  (before, after) = (runs.ones_before(@free, start), runs.ones_from(@free, end))
+  runs.flip(edit @free, start, end)
+  @longest.raise((start - before) / 64, u32(before + lines + after))
   true
-}
-
-// Sets a leaf, and updates its ancestors up to the first that doesn't change.
-fn set_leaf(edit tree: [u32], leaf: Size, value: u32) {
-  var node = leaf, longest = value
-  while node >= 1 and tree[node] != longest {
-    tree[node] = longest
-    longest = max(longest, tree[node ^ 1])
-    node /= 2
-  }
 }

@@ -27,7 +27,7 @@ test "lines that aren't in use can't be released" {
 
 test "it agrees with a plain first fit" (seed: u32) {
   var rng = random.new(seed)
-  width = [1, 2, 7, 63, 64, 65, 128, 150][rng.below(8)]
+  width = [1, 2, 7, 32, 63, 64, 65, 128, 150, 300][rng.below(10)]
   var (plain, grid) = pool_and_grid(width, rng.below(7), rng.below(width + 1), rng.below(width + 1))
   var pool = BulkPool.new(grid)
 
@@ -42,4 +42,13 @@ test "it agrees with a plain first fit" (seed: u32) {
       if spot is some(found) { plain.add(found, lines) }
     }
   }
+}
+
+test "a run that was merged across words isn't offered again once it's taken" {
+  var pool = whole_rows(300, 1)
+  for column in [0, 100, 200] { expect pool.allocate(100) == Spot { row: 0, column } }
+  for column in [200, 100, 0] { expect pool.release(Spot { row: 0, column }, 100) }
+  expect pool.allocate(290) == Spot { row: 0, column: 0 }
+  expect pool.allocate(11) is none
+  expect pool.allocate(10) == Spot { row: 0, column: 290 }
 }

@@ -3,7 +3,7 @@
 // Picture memory folded into rows of one line for each color. A zone then owns some neighboring
 // columns of every row, and a block is a run of lines within one row.
 
-import ../layout/shape { Width }
+import ../layout/shape { Width, max_sets }
 
 // The region may start and end partway through a row. So the first row only has the columns from
 // `first_row_from` on, and the last only has those before `last_row_to`.
@@ -12,6 +12,7 @@ pub data Grid { width: Width, rows: Size, first_row_from: Size, last_row_to: Siz
 
 // A region has fewer than 2^32 lines, but may start partway through a row.
 pub type Row = Int where 0 <= it <= 1 << 32
+pub type Column = Int where 0 <= it < max_sets
 
 // Where a block starts. Column 0 is the zone's first color.
 pub data Spot { row: Size, column: Size }

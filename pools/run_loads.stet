@@ -1,8 +1,8 @@
 // Keeps the load of every short run of columns, so that finding the lightest takes one pass.
 
 import ../layout/shape { Width }
-import ./grid { Grid }
-import ./short_runs { Column, Short, Stride, around, entry_of, lanes, max_short, reach, stride_for }
+import ./grid { Column, Grid }
+import ./short_runs { Short, Stride, around, entry_of, lanes, max_short, reach, stride_for }
 
 // The key of a run that passes the zone's last column has this bit, so it's never the least.
 const no_run: u32 = 1 << 31

@@ -1,105 +1,100 @@
-// Finds runs of 1s in a row of bits, a word at a time. Bit `n` is bit `n % 64` of word `n / 64`.
+// Finds runs of 1s in a string of bits, 64 at a time. Bit `n` is bit `n % 64` of word `n / 64`.
+//
+// A string's first word and its last two have to stay 0, so that 64 bits can be read to either side
+// of any run.
+// Nothing here branches on where a run crosses into the next word, which is hard to predict.
 
 const all_ones = u64.max_value()
 
-// Returns where the first run of at least `length` 1s starts.
-pub fn find(row: [u64], length: Size) -> Size? {
+type InWord = Int where 1 <= it <= 64
+
+// Returns where the word's first run of at least `length` 1s starts. If there's none, it returns
+// where the run that reaches the word's end does, since that one may go on in the next word.
+pub inline fn find(word: u64, length: Size) -> Size {
   require length >= 1
 
-  var carried = 0  // The length of the run that reaches the end of the previous word.
-  for at, word in row {
-    if carried + (~word).trailing_zeros() >= length { return at * 64 - carried }
-    if length < 64 {
-      starts = run_starts(word, length)
-      if starts != 0 { return at * 64 + starts.trailing_zeros() }
+  // Each pass halves the length that's left to check.
+  var starts = word, left: InWord = min(length, 64)
+  for _ in 0..6 {
+    starts &= starts >> (left / 2)
+    left -= left / 2
+  }
+
+  min(starts.trailing_zeros(), 64 - (~word).leading_zeros())
+}
+
+// Returns the length of the longest run of 1s that has its start in word `at`. A run that comes
+// from the word before counts from this word's first bit.
+pub inline fn longest_from(bits: [u64], at: Size) -> Size {
+  word = bits[at]
+  last = (~word).leading_zeros()
+  beyond = ones_from(bits, (at + 1) * 64)
+  max(longest_within(word), last + beyond * Int(last > 0))
+}
+
+// It takes four runs at a time, which is usually all of them.
+inline fn longest_within(word: u64) -> Size {
+  var rest = word, longest = 0
+  loop {
+    for _ in 0..4 {
+      // Adding the lowest bit carries through the first run, and so clears it.
+      later = rest & (rest +% (rest & (0 -% rest)))
+      longest = max(longest, (rest ^ later).count_ones())
+      rest = later
     }
 
-    carried = if word == all_ones { carried + 64 } else { (~word).leading_zeros() }
+    if rest == 0 { return longest }
   }
-
-  none
 }
 
-// Keeps the bits that start a run of `length` 1s. Each pass doubles the length that's been checked.
-fn run_starts(word: u64, length: Size) -> u64 {
-  require length < 64
-
-  var starts = word, checked = 1
-  while checked < length {
-    step = min(checked, length - checked)
-    starts &= starts >> step
-    checked += step
+// Returns the number of 1s from bit `from` up to the next 0.
+pub inline fn ones_from(bits: [u64], from: Size) -> Size {
+  var count = 0
+  loop {
+    ones = (~word_from(bits, from + count)).trailing_zeros()
+    count += ones
+    if ones < 64 { return count }
   }
-
-  starts
 }
 
-pub fn longest(row: [u64]) -> Size {
-  var best = 0, carried = 0
-  for word in row {
-    if word == all_ones {
-      carried += 64
-      continue
-    }
-
-    low_ones = (~word).trailing_zeros()
-    best = max(best, carried + low_ones)
-    carried = (~word).leading_zeros()
-
-    var rest = word >> low_ones
-    while rest != 0 {
-      rest >>= rest.trailing_zeros()
-      ones = (~rest).trailing_zeros()
-      best = max(best, ones)
-      rest >>= ones
-    }
+// Returns the number of 1s between bit `before` and the last 0 that comes before it.
+pub inline fn ones_before(bits: [u64], before: Size) -> Size {
+  var count = 0
+  loop {
+    ones = (~word_from(bits, before - count - 64)).leading_zeros()
+    count += ones
+    if ones < 64 { return count }
   }
-
-  max(best, carried)
 }
 
-// Returns the position of the first 0 at or after `from`, or the row's length if there's none.
-pub fn end_of_run(row: [u64], from: Size) -> Size {
-  var wanted = all_ones <<% (from % 64)
-  for at in from / 64..row.size {
-    zeros = ~row[at] & wanted
-    if zeros != 0 { return at * 64 + zeros.trailing_zeros() }
-    wanted = all_ones
-  }
-
-  row.size * 64
-}
-
-// Returns the position just after the last 0 that's before `before`, or 0 if there's none.
-pub fn start_of_run(row: [u64], before: Size) -> Size {
-  if before == 0 { return 0 }
-  var wanted = all_ones >> (63 - (before - 1) % 64)
-  for at in reverse 0..(before - 1) / 64 + 1 {
-    zeros = ~row[at] & wanted
-    if zeros != 0 { return at * 64 + 64 - zeros.leading_zeros() }
-    wanted = all_ones
-  }
-
-  0
-}
-
-pub fn are_zeros(row: [u64], from: Size, to: Size) -> Bool {
-  require from < to
-
-  for at in from / 64..(to - 1) / 64 + 1 {
-    if (row[at] & bits_within(at, from, to)) != 0 { return false }
+pub inline fn are_zeros(bits: [u64], from: Size, to: Size) -> Bool {
+  var at = from
+  while at < to {
+    if (word_from(bits, at) & low_bits(to - at)) != 0 { return false }
+    at += 64
   }
 
   true
 }
 
-pub fn flip(edit row: [u64], from: Size, to: Size) {
-  require from < to
-
-  for at in from / 64..(to - 1) / 64 + 1 { row[at] ^= bits_within(at, from, to) }
+pub inline fn flip(edit bits: [u64], from: Size, to: Size) {
+  var at = from
+  while at < to {
+    mask = low_bits(to - at)
+    bits[at / 64] ^= mask <<% (at % 64)
+    bits[at / 64 + 1] ^= mask >> 1 >> (63 - at % 64)
+    at += 64
+  }
 }
 
-// Returns the bits of word `at` that are in `from..to`. There has to be at least one.
-inline fn bits_within(at: Size, from: Size, to: Size) -> u64 {
-  (all_ones <<% max(from - at * 64, 0)) & (all_ones >> max(at * 64 + 64 - to, 0))
+// Returns the 64 bits that start at any bit. The second word is shifted twice, since it may have to
+// move by 64.
+inline fn word_from(bits: [u64], from: Size) -> u64 {
+  (bits[from / 64] >> (from % 64)) | (bits[from / 64 + 1] <<% 1 <<% (63 - from % 64))
+}
+
+inline fn low_bits(count: Size) -> u64 {
+  require count >= 1
+
+  all_ones >> max(64 - count, 0)
 }

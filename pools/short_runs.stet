@@ -5,6 +5,7 @@
 // That vector starts 7 columns before the block, so the strips have padding on both sides.
 
 import ../layout/shape { Width, max_sets }
+import ./grid { Column }
 
 pub const max_short = 8
 pub const lanes = 16
@@ -13,7 +14,6 @@ pub const lanes = 16
 pub const reach = max_short - 1
 
 pub type Short = Int where 1 <= it <= max_short
-pub type Column = Int where 0 <= it < max_sets
 
 // The distance from one strip to the next.
 pub type Stride = Int where 2 * lanes <= it <= max_sets + lanes

@@ -8,9 +8,9 @@ import hint
 import masks
 import cpu/simd512
 import ../layout/shape { Width }
-import ./grid { Grid, Row, Spot, row_bit }
+import ./grid { Column, Grid, Row, Spot, row_bit }
 import ./run_loads { RunLoads, has_keys_for }
-import ./short_runs { Column, Short, max_short, reach }
+import ./short_runs { Short, max_short, reach }
 import ./vacancies { Band, Vacancies, window }
 
 // Time is counted in what it takes to enter one line of a long block. This is roughly what the

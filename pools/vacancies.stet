@@ -1,7 +1,8 @@
 // Records which bands have room for each short run of columns, so that none has to be searched.
 
 import ../layout/shape { Width }
-import ./short_runs { Column, Short, Stride, around, entry_of, lanes, max_short, reach, stride_for }
+import ./grid { Column }
+import ./short_runs { Short, Stride, around, entry_of, lanes, max_short, reach, stride_for }
 
 // A region has fewer than 2^32 lines, and a band is 64 rows.
 pub type Band = Int where 0 <= it <= 1 << 26
