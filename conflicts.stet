@@ -3,9 +3,10 @@
 
 pub module
 
-import bitset { BitSet }
 import unicode
 import ./coloring { Arena, Block, Shape }
+import ./simulation/cache { Cache, Count, lanes }
+import ./simulation/placements { Placed, Placements }
 
 // `accesses` counts each line that an access covers. A conflict is a miss on a line that was in the
 // cache until another took its set, so a line's first miss doesn't count.
@@ -46,27 +47,16 @@ OutsideBlock is Shown {
   fn text(self) -> Text { "the access isn't within one of the simulation's blocks" }
 }
 
-// Each set holds one line, whose number is its address divided by the line size.
-type Cache { sets: List<Size?> }
-
-fn Cache.new(shape: Shape) -> Cache { Cache { sets: List<Size?>.filled(shape.sets, none) } }
-
-// Brings a line into the cache, and returns whether that was a miss.
-fn Cache.load(edit self, line: Size) -> Bool {
-  replace(edit @sets[line % @sets.size], line) != line
-}
-
-// `lines_before` counts the lines of the earlier blocks.
-type Placed { group: Size, size: Size, colored_line: Size, lines_before: Size }
-
+// Lines are numbered through all the blocks in order. Live blocks never share a line, so a line's
+// number identifies it in both caches, and is less than 2^32 - 1.
 pub type Simulation {
   shape: Shape,
-  blocks: List<Placed>,
+  blocks: Placements,
   first_plain_line: Size,
   colored: Cache,
   plain: Cache,
-  // The lines that have been touched, numbered through all the blocks in order.
-  touched: BitSet,
+  // A bit for each line, which is 1 if it has been touched.
+  touched: List<u8>,
   pub readonly report: Report,
 }
 
@@ -74,43 +64,71 @@ pub type Simulation {
 // the start of the region. It too starts each on a new line, so that only the colors differ.
 pub fn Simulation.new(arena: Arena, blocks: [Block]) -> Simulation {
   shape = arena.shape
-  var placed = List<Placed>(), lines_before: Size = 0
+  var largest = Placed { group: 0, size: 0, color: shape.sets - 1, lines_before: 0 }
   for block in blocks {
-    colored_line = block.address / shape.line_size
-    placed.push(Placed { group: block.group.index, size: block.size, colored_line, lines_before })
+    largest.group = max(largest.group, block.group.index)
+    largest.size = max(largest.size, block.size)
+    largest.lines_before += shape.lines_in(block.size)
+  }
+
+  var placements = Placements.new(blocks.size, largest), lines_before: Size = 0
+  for block in blocks {
+    color = shape.color_of(block.address)
+    placements.push(Placed { group: block.group.index, size: block.size, color, lines_before })
     lines_before += shape.lines_in(block.size)
   }
 
   Simulation {
     shape,
-    blocks: placed,
+    blocks: placements,
     first_plain_line: shape.lines_in(arena.region.start),
-    colored: Cache.new(shape),
-    plain: Cache.new(shape),
-    touched: BitSet.new(),
+    colored: Cache.new(shape.sets),
+    plain: Cache.new(shape.sets),
+    touched: List.filled(lines_before / 8 + 2, u8(0)),
     report: Report { groups: arena.group_names().map(name => Tally { name }) },
   }
 }
 
 // Reads or writes `size` bytes at `offset` in a block, which is named by its position in the list.
-pub fn Simulation.touch(edit self, index: Size, offset: Size, size: Size) fails OutsideBlock {
+pub simd fn Simulation.touch(edit self, index: Size, offset: Size, size: Size) fails OutsideBlock {
   block = @blocks.get(index) else fail OutsideBlock {}
   if offset + size > block.size { fail OutsideBlock {} }
-  if size == 0 { return }
-
-  edit tally = @report.groups[block.group]
-  for line in offset / @shape.line_size..@shape.lines_in(offset + size) {
-    is_first = @touched.add(block.lines_before + line)
-    colored_miss = @colored.load(block.colored_line + line)
-    plain_miss = @plain.load(@first_plain_line + block.lines_before + line)
-
-    tally.accesses += 1
-    if colored_miss and not is_first { tally.colored_conflicts += 1 }
-    if plain_miss and not is_first { tally.plain_conflicts += 1 }
+  if size > 0 {
+    @touch_lines(block, @shape.line_of(offset), @shape.lines_in(offset + size))
   }
 }
 
 // Reads or writes the whole of a block, from start to end.
-pub fn Simulation.touch_all(edit self, index: Size) fails OutsideBlock {
-  @touch(index, 0, @blocks.get(index)?.size else fail OutsideBlock {})
+pub simd fn Simulation.touch_all(edit self, index: Size) fails OutsideBlock {
+  block = @blocks.get(index) else fail OutsideBlock {}
+  @touch_lines(block, 0, @shape.lines_in(block.size))
+}
+
+// Touches the lines `from..to` of a block.
+inline fn Simulation.touch_lines(edit self, block: Placed, from: Size, to: Size) {
+  edit tally = @report.groups[block.group]
+  tally.accesses += to - from
+
+  var line = from
+  while line < to {
+    // A block's colors never wrap around, but its plain sets can.
+    number = block.lines_before + line
+    (_, plain_set) = @shape.row_and_color(@first_plain_line + number)
+    count: Count = min(min(to - line, lanes), @shape.sets - plain_set)
+
+    // A line's first touch misses in both caches, and isn't a conflict.
+    firsts = mark(edit @touched, number, count)
+    tag = u32(number + 1)
+    tally.colored_conflicts += @colored.load(block.color + line, tag, count) - firsts
+    tally.plain_conflicts += @plain.load(plain_set, tag, count) - firsts
+    line += count
+  }
+}
+
+// Sets `count` bits, and returns how many of them were 0.
+inline fn mark(edit bits: [u8], from: Size, count: Count) -> Int {
+  wanted = ((u16(1) << count) - 1) << (from % 8)
+  before = bits.load_le16(from / 8)
+  bits.store_le16(from / 8, before | wanted)
+  (wanted & ~before).count_ones()
 }

@@ -1,4 +1,5 @@
-import ./coloring { Group, Region }
+import random
+import ./coloring { Group, Heat, Region }
 
 // There are 4 sets. Prices has a block of two lines, and then log has three blocks of two lines.
 fn desk(start: Size) -> (Arena, List<Block>) {
@@ -81,4 +82,57 @@ test "the counts agree with a search of the history" (
   }
 
   expect simulation.report.groups == expected
+}
+
+// The plain version, which goes a line at a time and tells lines apart by their addresses.
+data PlainCache { sets: Int, held: Map<Int, Int> = Map(), seen: Set<Int> = Set() }
+
+fn PlainCache.is_conflict(edit self, line: Int) -> Bool {
+  is_miss = @held.get(line % @sets) != line
+  @held[line % @sets] = line
+  not @seen.add(line) and is_miss
+}
+
+test "accesses of any length agree with going a line at a time" (seed: u32) {
+  var rng = random.new(seed)
+  line_size = [1, 64, 1 << 40][rng.below(3)]
+  sets = [2, 7, 16, 43, 64, 300][rng.below(6)]
+  groups = Heat.all.map(heat => Group { name: heat.name, heat, blocks: [sets / 2 * line_size] })
+  region = Region { start: rng.below(2 * sets * line_size), size: 16 * sets * line_size }
+  var arena = Arena.new(Shape.new(sets * line_size, line_size), groups, region)
+
+  var blocks = List<Block>(), plain_starts = List<Int>(), next = region.start.ceil_div(line_size)
+  for _ in 0..rng.between(1, 12) {
+    group = arena.group(groups[rng.below(2)].name)
+    size = rng.between(1, min(arena.longest_block(group), 40 * line_size))
+    blocks.push(arena.allocate(group, size))
+    plain_starts.push(next)
+    next += size.ceil_div(line_size)
+  }
+
+  var simulation = Simulation.new(arena, blocks)
+  var colored = PlainCache { sets }, plain = PlainCache { sets }
+  var expected = groups.map(group => Tally { name: group.name })
+  for _ in 0..30 {
+    index = rng.below(blocks.size)
+    block = blocks[index]
+    is_whole = rng.below(3) == 0
+    offset = if is_whole { 0 } else { rng.below(block.size) }
+    size = if is_whole { block.size } else { rng.between(1, block.size - offset) }
+    if is_whole { simulation.touch_all(index) } else { simulation.touch(index, offset, size) }
+
+    edit tally = expected[block.group.index]
+    for line in offset / line_size..=(offset + size - 1) / line_size {
+      tally.accesses += 1
+      tally.colored_conflicts += Int(colored.is_conflict(block.address / line_size + line))
+      tally.plain_conflicts += Int(plain.is_conflict(plain_starts[index] + line))
+    }
+
+    expect simulation.report.groups == expected
+  }
+}
+
+test "a simulation can have no blocks" {
+  var simulation = Simulation.new(desk(0).0, [])
+  expect simulation.touch_all(0) fails OutsideBlock {}
 }

@@ -42,6 +42,15 @@ pub fn Shape.new(capacity: Size, line_size: Size, ways: Size = 1) -> Shape fails
 
 pub fn Shape.color_of(self, address: Size) -> Size { address / @line_size % @sets }
 
+// Returns the number of the line that an address is in.
+pub fn Shape.line_of(self, address: Size) -> Size { address >> @line_size.trailing_zeros() }
+
+// Returns `line / sets` and `line % sets`, without dividing if it can.
+pub fn Shape.row_and_color(self, line: Size) -> (Size, Size) {
+  if @sets.is_power_of_two() { return (line >> @sets.trailing_zeros(), line & (@sets - 1)) }
+  (line / @sets, line % @sets)
+}
+
 // Returns the number of lines in a block that starts on a line's first byte.
 pub fn Shape.lines_in(self, size: Size) -> Size {
   claim (result - 1) * @line_size < size <= result * @line_size

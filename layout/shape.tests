@@ -25,3 +25,8 @@ test "a shape that no cache has is refused" {
   expect Shape.new(max_sets * 64, 64).sets == max_sets
   expect Shape.new((max_sets + 1) * 64, 64) fails :too_many_sets
 }
+
+test "a line's row and color are a quotient and a remainder" (line: u32) {
+  sets = each(1, 3, 64, 100, max_sets)
+  expect Shape.new(sets * 64, 64).row_and_color(line) == (Int(line) / sets, Int(line) % sets)
+}
