@@ -206,10 +206,10 @@ pub fn Arena.free(edit self, take block: Block) fails ForeignBlock {
   claim never allocates
 
   member = @members.get(block.group.index) else fail ForeignBlock {}
-  line = @shape.lines_in(block.address)
+  (row_in_memory, color) = @shape.row_and_color(@shape.lines_in(block.address))
   lines = Width.of(@shape.lines_in(block.size)) else fail ForeignBlock {}
-  row = Size.of(line / @shape.sets - @first_row) else fail ForeignBlock {}
-  column = Size.of(line % @shape.sets - member.colors.first) else fail ForeignBlock {}
+  row = Size.of(row_in_memory - @first_row) else fail ForeignBlock {}
+  column = Size.of(color - member.colors.first) else fail ForeignBlock {}
 
   was_in_use = match edit @pools[member.pool] {
     :hot(pool) => pool.release(Spot { row, column }, lines)

@@ -76,12 +76,12 @@ pub simd fn Tables.allocate(edit self, edit taken: [u64], from: Band, lines: Sho
   edit words = taken[band * @width + column..][..window]
   var rows: u64 = 0
   for k in 0..max_short { rows |= words[reach + min(k, lines - 1)] }
-  row = (~rows).trailing_zeros()
-  flip(edit words, lines, ~rows & (rows +% 1))
+  bit = ~rows & (rows +% 1)
 
   @run_loads.add(column, lines)
-  @vacancies.refresh(band, column, words)
-  Spot { row: band * 64 + row, column }
+  @vacancies.close(band, column, lines, bit, words)
+  flip(edit words, lines, bit)
+  Spot { row: band * 64 + bit.trailing_zeros(), column }
 }
 
 simd fn Tables.lightest_with_room(edit self, lines: Short) -> Column? {

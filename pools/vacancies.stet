@@ -53,6 +53,41 @@ pub inline fn Vacancies.refresh(edit self, band: Band, column: Column, taken: [u
   }
 }
 
+// Does what `refresh` would once a block has taken `row_bit` at this column, but before it does so.
+// Words that have just been stored are slow to load at other offsets.
+pub inline fn Vacancies.close(
+  edit self,
+  band: Band,
+  column: Column,
+  lines: Short,
+  row_bit: u64,
+  taken: [u64],
+) {
+  require taken.size == window
+
+  (stride, bit) = (@stride, u32(1) << (band % 32))
+  edit entries = around(edit @tables[band / 32 * max_short * stride..], stride, column)
+  var rows = [u64(0); lanes], cleared = [u32(0); lanes]
+  for k in 0..lanes {
+    cleared[k] = if u32(k) < u32(reach + lines) { bit } else { 0 }
+  }
+
+  // A run loses the band if it overlaps the block, and was only free in the block's row.
+  for strip in 0..max_short {
+    for k in 0..lanes { rows[k] |= taken[k + strip] }
+    for k in 0..lanes {
+      entry = entries[strip * stride + k]
+      kept = entry & ~(cleared[k] & reaches[strip * lanes + k])
+      entries[strip * stride + k] = if rows[k] == ~row_bit { kept } else { entry }
+    }
+  }
+}
+
+// For each strip and lane, this is all 1s if that run doesn't end before the window's column.
+const reaches: List<u32> = List.filled_by(max_short * lanes, at => {
+  if at / lanes + at % lanes >= reach { u32.max_value() } else { 0 }
+})
+
 // Does what `refresh` would after lines were freed in one row, from that row's bits in the window.
 pub inline fn Vacancies.open(edit self, band: Band, column: Column, taken: u32) {
   (stride, bit) = (@stride, u32(1) << (band % 32))
