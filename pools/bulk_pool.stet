@@ -46,7 +46,12 @@ pub simd fn BulkPool.allocate(edit self, lines: Width) -> Spot? {
   word = try @longest.find(u32(lines))
   start = word * 64 + runs.find(@free[word], lines)
   runs.flip(edit @free, start, start + lines)
-  for at in word..=(start + lines) / 64 { @longest.set(at, u32(runs.longest_from(@free, at))) }
+  last = (start + lines) / 64
+  for at in word..=last {
+    // The words inside a long block seldom had a run of their own.
+    if (word < at) & (at < last) and @longest.get(at) == 0 { continue }
+    @longest.set(at, u32(runs.longest_from(@free, at)))
+  }
 
   row = (start - first_bit) / (@grid.width + 1)
   Spot { row, column: start - @bit_of(row, 0) }

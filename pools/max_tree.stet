@@ -22,6 +22,8 @@ pub fn MaxTree.new(size: Size) -> MaxTree {
   MaxTree { nodes: List.filled(first_leaf + max(size, 1).round_up(fan_out), u32(0)), first_leaf }
 }
 
+pub fn MaxTree.get(self, at: Size) -> u32 { @nodes[@first_leaf + at] }
+
 // Returns the position of the first number that's at least `least`, which isn't 0.
 pub inline fn MaxTree.find(self, least: u32) -> Size? {
   var first: Size = 0

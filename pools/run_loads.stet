@@ -48,8 +48,9 @@ pub simd fn RunLoads.total_up(self, edit load_before: [u32]) {
   var totals = [u32(0); max_short], at: Size = 0
   for lines in 1..max_short { totals[lines] = @strip(lines)[0] >> @column_bits }
 
-  keys = @strip(max_short)
-  while at + max_short <= load_before.size {
+  // With a guard on `keys` inside it, this loop would run a lane at a time for some widths.
+  keys = @strip(max_short)[..load_before.size / max_short * max_short]
+  while at + max_short <= keys.size {
     for k in 0..max_short { load_before[at + k] = totals[k] }
     for k in 0..max_short { totals[k] +%= keys[at + k] >> @column_bits }
     at += max_short

@@ -49,22 +49,22 @@ inline fn longest_within(word: u64) -> Size {
 
 // Returns the number of 1s from bit `from` up to the next 0.
 pub inline fn ones_from(bits: [u64], from: Size) -> Size {
-  var count = 0
-  loop {
-    ones = (~word_from(bits, from + count)).trailing_zeros()
-    count += ones
-    if ones < 64 { return count }
-  }
+  zeros = ~word_from(bits, from)
+  if zeros != 0 { return zeros.trailing_zeros() }
+
+  var at = from / 64 + 1
+  while bits[at] == all_ones { at += 1 }
+  at * 64 + (~bits[at]).trailing_zeros() - from
 }
 
 // Returns the number of 1s between bit `before` and the last 0 that comes before it.
 pub inline fn ones_before(bits: [u64], before: Size) -> Size {
-  var count = 0
-  loop {
-    ones = (~word_from(bits, before - count - 64)).leading_zeros()
-    count += ones
-    if ones < 64 { return count }
-  }
+  zeros = ~word_from(bits, before - 64)
+  if zeros != 0 { return zeros.leading_zeros() }
+
+  var at = before / 64 - 1
+  while bits[at] == all_ones { at -= 1 }
+  before - (at + 1) * 64 + (~bits[at]).leading_zeros()
 }
 
 pub inline fn are_zeros(bits: [u64], from: Size, to: Size) -> Bool {
