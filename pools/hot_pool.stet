@@ -4,7 +4,6 @@
 // and then a row where they're all free. Only in a zone that's nearly full can there be no such
 // row, and then every row is searched. Short blocks usually skip the searches, by way of tables.
 
-import hint
 import ../layout/shape { Width }
 import ./grid { Grid, Spot, row_bit }
 import ./short_runs { Short, reach }
@@ -83,10 +82,10 @@ pub inline fn HotPool.allocate(edit self, lines: Width) -> Spot? {
   spot
 }
 
-fn HotPool.allocate_by_search(edit self, lines: Width) -> Spot? {
+// `simd` also keeps this and `release_by_words` from being inlined into the path of short blocks.
+simd fn HotPool.allocate_by_search(edit self, lines: Width) -> Spot? {
   require lines <= @grid.width
 
-  hint.no_inline()
   if edit @tables is some(tables) { tables.before_search(lines, @taken, edit @load_before) }
   first_choice = lightest(@load_before[..@load_before.size - lines], @load_before[lines..])
   spot = @free_spot(first_choice, lines) else {
@@ -108,8 +107,7 @@ pub inline fn HotPool.release(edit self, spot: Spot, lines: Width) -> Bool {
   @release_by_words(spot, lines)
 }
 
-fn HotPool.release_by_words(edit self, spot: Spot, lines: Width) -> Bool {
-  hint.no_inline()
+simd fn HotPool.release_by_words(edit self, spot: Spot, lines: Width) -> Bool {
   at = @word_of(spot)
   if @taken[at..at + lines].any(word => (word & row_bit(spot.row)) == 0) { return false }
   @flip(spot, lines, is_added: false)

@@ -56,6 +56,7 @@ test "it takes the places that a plain search does" (seed: u32) {
     [(1, 0), (5, 1), (8, 3), (19, 4), (70, 2), (2, 64), (3, 66), (2, 129)][rng.below(8)]
   var (plain, grid) = pool_and_grid(width, rows, rng.below(width + 1), rng.below(width + 1))
   var pool = HotPool.new(grid)
+  if each(false, true) { pool.tables = none }  // The largest zones have none.
 
   // There are enough steps to fill the pool, and then to go on while it's nearly full.
   for _ in 0..80 + 3 * rows {
@@ -139,5 +140,6 @@ test "a zone has tables exactly when its loads fit in their keys" {
   for (width, rows) in [(1, 1 << 28), (24, 1 << 23), (1 << 20, 1 << 8)] {
     grid = Grid { width, rows, first_row_from: 0, last_row_to: width }
     expect has_keys_for(Grid { ..grid, rows: rows - 1 }) and not has_keys_for(grid)
+    expect Tables.new(grid, rows / 64) is none
   }
 }

@@ -4,7 +4,6 @@
 // they're only built once enough short blocks have been allocated to pay for that, and they're set
 // aside again if long blocks take over. A block gets the same place either way.
 
-import hint
 import masks
 import cpu/simd512
 import ../layout/shape { Width }
@@ -85,7 +84,6 @@ pub simd fn Tables.allocate(edit self, edit taken: [u64], from: Band, lines: Sho
 }
 
 simd fn Tables.lightest_with_room(edit self, lines: Short) -> Column? {
-  hint.no_inline()
   simd512.enable()
   @run_loads.lightest_among(lines, @vacancies.anywhere(lines))
 }
