@@ -73,12 +73,16 @@ These are nanoseconds on a shared Xeon, from bench/main.stet, for blocks of 1 to
 
 | Sets | Heat | Free and allocate, with 64 blocks live | The same in a full 16 MiB | The same in a full 1 GiB |
 |-|-|-:|-:|-:|
-| 64 | hot | 130 | 700 | 10,000 |
-| 64 | bulk | 140 | 250 | 700 |
-| 2,048 | hot | 330 | 1,500 | 50,000 |
-| 2,048 | bulk | 100 | 500 | 600 |
+| 64 | hot | 100 | 110 | 290 |
+| 64 | bulk | 100 | 100 | 280 |
+| 2,048 | hot | 120 | 160 | 430 |
+| 2,048 | bulk | 100 | 100 | 290 |
 
-A hot allocation looks at each of its group's colors. If the least loaded ones have no room, it reads a bit for every line that the group can use, which took up to 0.2 ms in a gigabyte. So leave hot groups some slack.
+bench/day.stet is a trading day in 256 MiB, with 15 million frees and allocations and then 10 million simulated accesses. It takes about 3 seconds for either of those caches, and 20 MB, most of which is its own list of blocks. Both benchmarks used AVX-512, and the day takes about a tenth longer with only AVX2.
+
+A hot allocation looks at each of its group's colors. Blocks of up to 8 lines then find their place in tables, even in a full region. The tables are built during one allocation, once enough such blocks have been allocated to repay a pass over the group's lines. They're set aside while longer blocks dominate, and the largest groups, from 2^27 lines up, may have none.
+
+Without the tables, or for a longer block, there's a search. If the least loaded colors have no room, it reads a bit for every line that the group can use, which took up to 0.2 ms in a gigabyte. So leave some slack in hot groups that have long blocks.
 
 ## What's proved
 - An exclusive group shares no color with another group, and a bulk group shares none with a hot one. A group's colors never change.
@@ -88,8 +92,11 @@ A hot allocation looks at each of its group's colors. If the least loaded ones h
 **Checked on every call:** every line of a block lies within its group's colors. `allocate` checks the place that its search chose, and would panic if it strayed. It's proved that every byte of a block that passes has one of the group's colors.
 
 **Only tested,** against slow and obvious models:
-- A hot block takes the least loaded colors that have room.
+- A hot block takes the least loaded colors that have room, and gets the same place with or without the tables.
+- A bulk block takes the lowest address where it fits.
 - Blocks are inside the region, and no two live ones share a line.
 - A block is refused for lack of room only if there's none, and a refusal changes nothing.
 - How many colors each group gets, and that the listed hot blocks get sets of their own when the cache has enough.
 - The simulation's counts.
+
+test/trading_day.sh also compares an optimized build's whole trading day with the addresses and counts that the package gave before it was tuned.
