@@ -44,6 +44,31 @@ test "it agrees with a plain first fit" (seed: u32) {
   }
 }
 
+// Both zones have over 256 words, so their trees have three levels.
+test "it agrees with a plain first fit in a tall zone that's full" {
+  set_time_limit(120s)
+  var rng = random.new(1)
+  (width, rows) = each((9, 1700), (150, 120))
+  var (plain, grid) = pool_and_grid(width, rows, 3, 2)
+  var pool = BulkPool.new(grid)
+  for row in 1..rows - 1 {
+    expect pool.allocate(width) == Spot { row, column: 0 }
+    cut = rng.between(1, width - 1)
+    plain.add(Spot { row, column: 0 }, cut)
+    plain.add(Spot { row, column: cut }, width - cut)
+  }
+
+  for _ in 0..200 {
+    (freed, freed_lines) = plain.remove(rng.below(plain.live.size))
+    expect pool.release(freed, freed_lines) and not pool.release(freed, freed_lines)
+
+    lines = rng.between(1, width)
+    spot = pool.allocate(lines)
+    expect spot == plain.first_fit(lines)
+    if spot is some(found) { plain.add(found, lines) }
+  }
+}
+
 test "a run that was merged across words isn't offered again once it's taken" {
   var pool = whole_rows(300, 1)
   for column in [0, 100, 200] { expect pool.allocate(100) == Spot { row: 0, column } }

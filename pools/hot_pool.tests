@@ -136,6 +136,26 @@ test "the tables lead to the only room, in any of several thousand rows" {
   }
 }
 
+// Above 2,048 rows the tables have several shelves. The zone is full, so each hole that's made has
+// to be found, and the holes that long blocks leave are missed unless the tables are built again.
+test "a tall zone's tables are set aside and built again, with blocks of every length" {
+  set_time_limit(120s)
+  var rng = random.new(2)
+  (width, rows) = each((11, 4200), (18, 2100))
+  var (plain, grid) = pool_and_grid(width, rows, 3, 2)
+  var pool = HotPool.new(grid)
+  while allocate_in_both(edit pool, edit plain, rng.between(1, width)) {}
+
+  for (least, most, steps) in [(1, 8, 80), (1, width, 40), (9, width, 160), (1, 8, 80)] {
+    for _ in 0..steps {
+      release_in_both(edit pool, edit plain, rng.below(plain.live.size))
+      _ = allocate_in_both(edit pool, edit plain, rng.between(least, most))
+    }
+
+    expect pool.uses_tables() == (least == 1)
+  }
+}
+
 test "a zone has tables exactly when its loads fit in their keys" {
   for (width, rows) in [(1, 1 << 28), (24, 1 << 23), (1 << 20, 1 << 8)] {
     grid = Grid { width, rows, first_row_from: 0, last_row_to: width }

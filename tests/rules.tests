@@ -61,48 +61,84 @@ fn expect_kept_apart(world: World, blocks: [Block]) {
   }
 }
 
-test "any run of allocations and frees keeps the rules" (seed: u32) {
-  var rng = random.new(seed)
-  world = random_world(edit rng)
+// An arena, with the blocks that it has handed out and the lines that they cover.
+type Trial { world: World, arena: Arena, blocks: List<Block> = [], used: Set<Int> = Set() }
+
+fn Trial.new(world: World) -> Trial {
   shape = Shape.new(world.sets * world.line_size, world.line_size)
-  var arena = Arena.new(shape, world.groups, world.region)
-  var blocks = List<Block>(), used = Set<Int>()
+  Trial { world, arena: Arena.new(shape, world.groups, world.region) }
+}
 
+fn Trial.keep(edit self, take block: Block) {
+  for line in @world.lines_of(block.address, block.size) { expect @used.add(line) }
+  @blocks.push(block)
+}
+
+fn Trial.free_any(edit self, edit rng: random.Rng) {
+  block = @blocks.swap_remove(rng.below(@blocks.size))
+  for line in @world.lines_of(block.address, block.size) { _ = @used.swap_remove(line) }
+  @arena.free(block)
+}
+
+fn Trial.allocate_any(edit self, edit rng: random.Rng) {
+  declared = @world.groups[rng.below(@world.groups.size)]
+  group = @arena.group(declared.name)
+  longest = @arena.colors(group).count * @world.line_size
+  size = 1 + rng.below(1 + rng.below(longest + 2 * @world.line_size))
+  if size > longest {
+    expect @arena.allocate(group, size) fails :too_long
+    return
+  }
+
+  places = @world.places(@arena, @used, group, size)
+  if places.is_empty() {
+    expect @arena.allocate(group, size) fails :no_room
+    return
+  }
+
+  block = @arena.allocate(group, size)
+  expect block.size == size and block.offset == block.address - @world.region.start
+  (_, load) = places.first_where(((address, _)) => address == block.address)
+    else panic("the block isn't in a free place of its group's colors")
+  match declared.heat {
+    :hot => expect places.all(((_, other_load)) => load <= other_load)
+    :bulk => expect block.address == places[0].0
+  }
+
+  @keep(block)
+  expect_kept_apart(@world, @blocks)
+}
+
+test "any run of allocations and frees keeps the rules" (seed: u32) {
+  var rng = random.new(seed), trial = Trial.new(random_world(edit rng))
   for _ in 0..60 {
-    if blocks.size > 0 and rng.below(4) == 0 {
-      block = blocks.swap_remove(rng.below(blocks.size))
-      for line in world.lines_of(block.address, block.size) { _ = used.swap_remove(line) }
-      arena.free(block)
-      continue
+    if trial.blocks.size > 0 and rng.below(4) == 0 {
+      trial.free_any(edit rng)
+    } else {
+      trial.allocate_any(edit rng)
     }
+  }
+}
 
-    declared = world.groups[rng.below(world.groups.size)]
-    group = arena.group(declared.name)
-    longest = arena.colors(group).count * world.line_size
-    size = 1 + rng.below(1 + rng.below(longest + 2 * world.line_size))
-    if size > longest {
-      expect arena.allocate(group, size) fails :too_long
-      continue
+test "so does a run in a crowded region of two or three bands of 64 rows" (seed: u32) {
+  set_time_limit(120s)
+  var rng = random.new(seed)
+  drawn = random_world(edit rng)
+  sets = min(drawn.sets, 16)
+  region = Region { ..drawn.region, size: rng.between(65 * sets, 140 * sets) * drawn.line_size }
+  var trial = Trial.new(World { ..drawn, sets, region })
+
+  for declared in drawn.groups {
+    group = trial.arena.group(declared.name)
+    loop {
+      size = rng.between(1, trial.arena.longest_block(group))
+      trial.keep(trial.arena.allocate(group, size) catch :no_room { break })
     }
+  }
 
-    places = world.places(arena, used, group, size)
-    if places.is_empty() {
-      expect arena.allocate(group, size) fails :no_room
-      continue
-    }
-
-    block = arena.allocate(group, size)
-    expect block.size == size and block.offset == block.address - world.region.start
-    (_, load) = places.first_where(((address, _)) => address == block.address)
-      else panic("the block isn't in a free place of its group's colors")
-    match declared.heat {
-      :hot => expect places.all(((_, other_load)) => load <= other_load)
-      :bulk => expect block.address == places[0].0
-    }
-
-    used.extend(world.lines_of(block.address, size))
-    blocks.push(block)
-    expect_kept_apart(world, blocks)
+  for _ in 0..10 {
+    for _ in 0..rng.below(4) { trial.free_any(edit rng) }
+    for _ in 0..2 { trial.allocate_any(edit rng) }
   }
 }
 
