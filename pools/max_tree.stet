@@ -34,14 +34,14 @@ pub fn MaxTree.new(size: Size) -> MaxTree {
 }
 
 pub fn MaxTree.get(self, at: Size) -> u32 {
-  require at < @size
+  proved require at < @size
 
   @nodes[@first_leaf + at]
 }
 
 // Returns the position of the first number that's at least `least`.
 pub inline fn MaxTree.find(self, least: u32) -> Size? {
-  require least > 0
+  proved require least > 0
   claim never panics
   claim terminates
   claim if result is some(at) { at < @size and @get(at) >= least }
@@ -79,7 +79,7 @@ pub inline fn MaxTree.find(self, least: u32) -> Size? {
 
 // Makes a number at least `value`. This is quicker than `set`.
 pub inline fn MaxTree.raise(edit self, at: Size, value: u32) {
-  require at < @size
+  proved require at < @size
   claim never panics
   claim terminates
   claim @size == old @size and @get(at) == max((old self).get(at), value)
@@ -115,7 +115,7 @@ pub inline fn MaxTree.raise(edit self, at: Size, value: u32) {
 
 // It always goes to the top, since where it could stop is hard to predict.
 pub inline fn MaxTree.set(edit self, at: Size, value: u32) {
-  require at < @size
+  proved require at < @size
   claim never panics
   claim terminates
   claim @size == old @size and @get(at) == value
