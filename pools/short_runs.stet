@@ -18,7 +18,11 @@ pub type Short = Int where 1 <= it <= max_short
 // The distance from one strip to the next.
 pub type Stride = Int where 2 * lanes <= it <= max_sets + lanes
 
-pub fn stride_for(width: Width) -> Stride { width.round_up(lanes) + lanes }
+pub fn stride_for(width: Width) -> Stride {
+  claim result % lanes == 0 and width + lanes <= result < width + 2 * lanes
+
+  width.round_up(lanes) + lanes
+}
 
 pub inline fn entry_of(stride: Stride, column: Column, lines: Short) -> Size {
   (lines - 1) * stride + lanes + column
@@ -28,4 +32,72 @@ pub inline fn entry_of(stride: Stride, column: Column, lines: Short) -> Size {
 // and the others follow at intervals of `stride`.
 pub inline fn around(edit table: [u32], stride: Stride, column: Column) -> edit [u32] {
   table[lanes - reach + column..][..reach * stride + lanes]
+}
+
+// The number of columns that the run of `length` at `first` shares with a block.
+pub spec fn overlap(first: Int, length: Int, column: Int, lines: Int) -> Int {
+  max(min(first + length, column + lines) - max(first, column), 0)
+}
+
+// Where a run's entry is, in a list that has several tables.
+pub spec fn slot(stride: Int, table: Int, first: Int, length: Int) -> Int {
+  (table * max_short + length - 1) * stride + lanes + first
+}
+
+// Where what `around` returns starts, in such a list.
+pub spec fn around_start(stride: Int, table: Int, column: Int) -> Int {
+  table * max_short * stride + lanes - reach + column
+}
+
+// Whether the lists differ only in one vector of each strip, of which the first is at `start`.
+pub spec fn differ_in_vectors(before: [u32], after: [u32], stride: Stride, start: Int) -> Bool {
+  before.size == after.size and every at in 0..before.size {
+    before[at] == after[at]
+      or (start <= at < start + reach * stride + lanes and (at - start) % stride < lanes)
+  }
+}
+
+// A change around a column only reaches the entries of runs that start near it, in that table.
+pub proof fn others_are_kept(
+  before: [u32],
+  after: [u32],
+  stride: Stride,
+  table: Int,
+  column: Int,
+  other: Int,
+  first: Int,
+  length: Int,
+) {
+  spec at = slot(stride, other, first, length)
+
+  require 0 <= column < stride - lanes, 0 <= first < stride - lanes, 1 <= length <= max_short
+  require 0 <= at < before.size,
+    differ_in_vectors(before, after, stride, around_start(stride, table, column))
+
+  claim if other != table or first < column - reach or first >= column - reach + lanes {
+    after[at] == before[at]
+  }
+
+  spec strip = (other - table) * max_short + length - 1
+  spec lane = first - column + reach
+  prove at - around_start(stride, table, column) == strip * stride + lane
+  if strip < 0 {
+    mul_monotonic(strip, -1, stride)
+  } else if strip >= max_short {
+    mul_monotonic(max_short, strip, stride)
+  } else if lane >= 0 {
+    index_splits(strip, lane, stride)
+  } else if strip > 0 {
+    index_splits(strip - 1, lane + stride, stride)
+  }
+}
+
+pub proof fn vector_of(stride: Stride, strip: Int) {
+  require 0 <= strip < max_short
+  claim 0 <= strip * stride <= reach * stride
+  claim every at in strip * stride..strip * stride + lanes { at % stride < lanes } by {
+    index_splits(strip, at - strip * stride, stride)
+  }
+
+  claim every earlier in 0..strip { earlier * stride + stride <= strip * stride }
 }
