@@ -35,6 +35,14 @@ pub spec fn Grid.has(self, row: Int, column: Int) -> Bool {
     and (row < @rows - 1 or column < @last_row_to)
 }
 
+pub spec fn Grid.line_count(self) -> Int {
+  if @rows == 0 {
+    0
+  } else {
+    max((@rows - 1) * @width + @last_row_to - @first_row_from, 0)
+  }
+}
+
 pub fn Grid.contains(self, spot: Spot, lines: Width) -> Bool {
   claim result == (@has(spot.row, spot.column) and @has(spot.row, spot.column + lines - 1))
 

@@ -5,12 +5,10 @@
 // row, and then every row is searched. Short blocks usually skip the searches, by way of tables.
 
 import ../layout/shape { Width }
+import ./bands { Band, all_ones, window }
 import ./grid { Grid, Spot, row_bit }
 import ./short_runs { Short, reach }
 import ./tables { Tables }
-import ./vacancies { Band, window }
-
-const all_ones = u64.max_value()
 
 // The loads are added up in 32 bits, so that a vector holds more of them.
 pub const max_lines = (1 << 32) - 1
@@ -20,10 +18,7 @@ pub type HotPool {
   // Item c is the total load of the columns before c, so a run's load takes one subtraction. It
   // isn't kept up to date while the tables are in use.
   load_before: List<u32>,
-  // A band is 64 rows, and has a word for each column, with a bit for each row. So joining the
-  // words of a run of columns tests 64 rows at once. A bit is 0 if its line is in the region and
-  // free. So that the tables can read a whole window around any column, there are `reach` spare
-  // words before the first band, and the rest of a window after the last.
+  // A bit for each line, laid out as bands.stet says.
   taken: List<u64>,
   band_count: Band,
   // The band that the last block went into. Searches start here, and so skip those that filled up.

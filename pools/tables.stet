@@ -7,10 +7,11 @@
 import masks
 import cpu/simd512
 import ../layout/shape { Width }
+import ./bands { Band, window }
 import ./grid { Column, Grid, Row, Spot, row_bit }
 import ./run_loads { RunLoads, has_keys_for }
 import ./short_runs { Short, max_short, reach }
-import ./vacancies { Band, Vacancies, window }
+import ./vacancies { Vacancies }
 
 // Time is counted in what it takes to enter one line of a long block. This is roughly what the
 // tables save on a short block.

@@ -1,15 +1,11 @@
 // Records which bands have room for each short run of columns, so that none has to be searched.
 
 import ../layout/shape { Width }
+import ./bands { Band, window }
 import ./grid { Column }
 import ./short_runs { Short, Stride, around, entry_of, lanes, max_short, reach, stride_for }
 
-// A region has fewer than 2^32 lines, and a band is 64 rows.
-pub type Band = Int where 0 <= it <= 1 << 26
 type Shelf = Int where 0 <= it <= (1 << 21) + 1
-
-// The words of a band that the runs around a column cover. They start `reach` columns before it.
-pub const window = 24
 
 pub type Vacancies {
   stride: Stride,

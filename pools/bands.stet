@@ -1,0 +1,135 @@
+// What a hot pool's bitmap means. The search and the tables are both proved against these terms.
+//
+// A band is 64 rows, and has a word for each column, with a bit for each row. So joining the words
+// of a run of columns tests 64 rows at once. A bit is 0 if its line is in the region and free. So
+// that the tables can read a whole window around any column, there are `reach` spare words before
+// the first band, and the rest of a window after the last.
+
+part proofs/bands
+
+import ./grid { Grid, Spot, row_bit }
+import ./short_runs { overlap, reach }
+
+// A region has fewer than 2^32 lines, and a band is 64 rows.
+pub type Band = Int where 0 <= it <= 1 << 26
+
+// The words of a band that the runs around a column cover. They start `reach` columns before it.
+pub const window = 24
+
+pub const all_ones = u64.max_value()
+
+pub spec fn band_count_of(grid: Grid) -> Int { (grid.rows + 63) / 64 }
+
+pub spec fn word_at(grid: Grid, band: Int, column: Int) -> Int {
+  reach + band * grid.width + column
+}
+
+pub spec fn is_set(grid: Grid, taken: [u64], row: Int, column: Int) -> Bool {
+  opaque
+
+  has_bit(taken.get(word_at(grid, row / 64, column)) else 0, row % 64)
+}
+
+// Whether `taken` has the right size, and has a 1 for each line that's outside the region.
+pub spec fn is_bitmap(grid: Grid, taken: [u64]) -> Bool {
+  taken.size == band_count_of(grid) * grid.width + window
+    and every row in 0..band_count_of(grid) * 64 {
+      every column in 0..grid.width { grid.has(row, column) or is_set(grid, taken, row, column) }
+    }
+}
+
+pub spec fn is_free(grid: Grid, taken: [u64], row: Int, column: Int) -> Bool {
+  grid.has(row, column) and not is_set(grid, taken, row, column)
+}
+
+pub spec fn is_in_use(grid: Grid, taken: [u64], row: Int, column: Int) -> Bool {
+  grid.has(row, column) and is_set(grid, taken, row, column)
+}
+
+pub spec fn fits(grid: Grid, taken: [u64], row: Int, column: Int, lines: Int) -> Bool {
+  every at in column..column + lines { is_free(grid, taken, row, at) }
+}
+
+// The number of a column's lines that are in use.
+pub spec fn load(grid: Grid, taken: [u64], column: Int) -> Int {
+  opaque
+
+  range_list(0, grid.rows).count(row => is_in_use(grid, taken, row, column))
+}
+
+// The total load of the columns before this one.
+pub spec fn total(grid: Grid, taken: [u64], column: Int) -> Int {
+  opaque
+
+  decreases max(column, 0)
+
+  if column <= 0 {
+    0
+  } else {
+    total(grid, taken, column - 1) + load(grid, taken, column - 1)
+  }
+}
+
+// A run may pass the last column.
+pub spec fn run_load(grid: Grid, taken: [u64], column: Int, lines: Int) -> Int {
+  total(grid, taken, min(column + lines, grid.width)) - total(grid, taken, column)
+}
+
+pub spec fn has_totals(grid: Grid, taken: [u64], load_before: [u32]) -> Bool {
+  load_before.size == grid.width + 1
+    and every column in 0..grid.width + 1 { load_before[column] == total(grid, taken, column) }
+}
+
+// Has a 1 for each row in which any of these words does.
+pub spec fn joined(words: [u64], from: Int, count: Int) -> u64 {
+  opaque
+
+  decreases max(count, 0)
+
+  if count <= 0 {
+    0
+  } else {
+    joined(words, from, count - 1) | (words.get(from + count - 1) else 0)
+  }
+}
+
+// Whether a run of columns is free in one of a band's rows.
+pub spec fn has_room(grid: Grid, taken: [u64], band: Int, column: Int, lines: Int) -> Bool {
+  joined(taken, word_at(grid, band, column), lines) != all_ones
+}
+
+// Whether `choice` is the first of the least loaded runs that have room, or none if none has.
+pub spec fn is_lightest(grid: Grid, taken: [u64], lines: Int, choice: Size?) -> Bool {
+  opaque
+
+  every band in 0..band_count_of(grid) {
+    every column in 0..grid.width - lines + 1 {
+      if has_room(grid, taken, band, column, lines) {
+        choice is some(chosen) and prefers(grid, taken, chosen, column, lines)
+      }
+    }
+  }
+}
+
+// Whether the run at `a` is lighter than the one at `b`, or as light and no later.
+pub spec fn prefers(grid: Grid, taken: [u64], a: Int, b: Int, lines: Int) -> Bool {
+  (load_a, load_b) = (run_load(grid, taken, a, lines), run_load(grid, taken, b, lines))
+  load_a < load_b or (load_a == load_b and a <= b)
+}
+
+// Whether `after` is `before` with a block added, in lines that were free.
+pub spec fn adds_block(grid: Grid, before: [u64], after: [u64], spot: Spot, lines: Int) -> Bool {
+  opaque
+
+  first = word_at(grid, spot.row / 64, spot.column)
+  lines >= 1
+    and is_bitmap(grid, before)
+    and fits(grid, before, spot.row, spot.column, lines)
+    and is_flipped(before, after, first, lines, row_bit(spot.row))
+}
+
+pub spec fn is_flipped(before: [u64], after: [u64], first: Int, count: Int, bit: u64) -> Bool {
+  before.size == after.size and every at in 0..before.size {
+    after[at] == if first <= at < first + count { before[at] ^ bit } else { before[at] }
+  }
+}
