@@ -86,6 +86,7 @@ pub simd fn Tables.allocate(edit self, edit taken: [u64], from: Band, lines: Sho
 
 simd fn Tables.lightest_with_room(edit self, lines: Short) -> Column? {
   simd512.enable()
+  @vacancies.merge_shelves(lines)
   @run_loads.lightest_among(lines, @vacancies.anywhere(lines))
 }
 
