@@ -7,6 +7,7 @@
 
 part proofs/bands
 
+import ../layout/shape { Width }
 import ./grid { Grid, Spot, row_bit }
 import ./short_runs { overlap, reach }
 
@@ -132,4 +133,50 @@ pub spec fn is_flipped(before: [u64], after: [u64], first: Int, count: Int, bit:
   before.size == after.size and every at in 0..before.size {
     after[at] == if first <= at < first + count { before[at] ^ bit } else { before[at] }
   }
+}
+
+// Whether a block was added, or else one that was there has been taken away.
+pub spec fn changes_block(
+  grid: Grid,
+  before: [u64],
+  after: [u64],
+  spot: Spot,
+  lines: Int,
+  is_added: Bool,
+) -> Bool {
+  if is_added {
+    adds_block(grid, before, after, spot, lines)
+  } else {
+    adds_block(grid, after, before, spot, lines)
+  }
+}
+
+// Whether a block's lines are all free if it's to be added, and otherwise all in use.
+pub spec fn can_change(grid: Grid, taken: [u64], spot: Spot, lines: Int, is_added: Bool) -> Bool {
+  if is_added {
+    fits(grid, taken, spot.row, spot.column, lines)
+  } else {
+    are_in_use(grid, taken, spot, lines)
+  }
+}
+
+pub spec fn are_in_use(grid: Grid, taken: [u64], spot: Spot, lines: Int) -> Bool {
+  every column in spot.column..spot.column + lines { is_in_use(grid, taken, spot.row, column) }
+}
+
+// Returns where the word of a block's first line is.
+pub inline fn word_of(grid: Grid, spot: Spot) -> Size {
+  reach + spot.row / 64 * grid.width + spot.column
+}
+
+// Marks a block's lines as taken or as free.
+pub inline fn flip(grid: Grid, edit taken: [u64], spot: Spot, lines: Width, is_added: Bool) {
+  proved require is_bitmap(grid, taken) and can_change(grid, taken, spot, lines, is_added)
+  claim never panics
+  claim changes_block(grid, old taken, taken, spot, lines, is_added)
+
+  proof block_is_inside(grid, taken, spot, lines, is_added)
+  at = word_of(grid, spot)
+  for edit word in taken[at..at + lines] { word ^= row_bit(spot.row) }
+  proof flip_changes_block(grid, old taken, taken, spot, lines, is_added)
 }

@@ -46,7 +46,7 @@ pub fn HotPool.new(grid: Grid) -> HotPool {
     taken,
     band_count,
     current_band: 0,
-    tables: Tables.new(grid, band_count),
+    tables: Tables.new(grid),
     joined: List.filled(grid.width, u64(0)),
     blocked: List.filled(grid.width, u64(0)),
   }
@@ -103,7 +103,7 @@ pub inline fn HotPool.release(edit self, spot: Spot, lines: Width) -> Bool {
 }
 
 simd fn HotPool.release_by_words(edit self, spot: Spot, lines: Width) -> Bool {
-  at = @word_of(spot)
+  at = bands.word_of(@grid, spot)
   if @taken[at..at + lines].any(word => (word & row_bit(spot.row)) == 0) { return false }
   @flip(spot, lines, is_added: false)
   true
@@ -111,16 +111,13 @@ simd fn HotPool.release_by_words(edit self, spot: Spot, lines: Width) -> Bool {
 
 // Marks a block's lines as taken or as free, and changes the loads to match.
 fn HotPool.flip(edit self, spot: Spot, lines: Width, is_added: Bool) {
-  at = @word_of(spot)
-  for edit word in @taken[at..at + lines] { word ^= row_bit(spot.row) }
   if edit @tables is some(tables) and tables.are_in_use {
-    tables.enter(@taken, spot, lines, is_added)
+    tables.enter(edit @taken, spot, lines, is_added)
   } else {
+    bands.flip(@grid, edit @taken, spot, lines, is_added)
     add_load(edit @load_before[spot.column + 1..], lines, if is_added { 1 } else { minus_one })
   }
 }
-
-fn HotPool.word_of(self, spot: Spot) -> Size { reach + spot.row / 64 * @grid.width + spot.column }
 
 // Finds a row in which the run of columns that starts at `column` is free.
 fn HotPool.free_spot(self, column: Size, lines: Width) -> Spot? {

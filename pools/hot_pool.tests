@@ -160,6 +160,6 @@ test "a zone has tables exactly when its loads fit in their keys" {
   for (width, rows) in [(1, 1 << 28), (24, 1 << 23), (1 << 20, 1 << 8)] {
     grid = Grid { width, rows, first_row_from: 0, last_row_to: width }
     expect has_keys_for(Grid { ..grid, rows: rows - 1 }) and not has_keys_for(grid)
-    expect Tables.new(grid, rows / 64) is none
+    expect Tables.new(grid) is none
   }
 }

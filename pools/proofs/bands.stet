@@ -163,7 +163,7 @@ pub proof fn flip_changes_lines(grid: Grid, before: [u64], after: [u64], spot: S
 }
 
 // Flipping the bits of lines that are in use takes a block away.
-pub proof fn flip_removes_block(grid: Grid, before: [u64], after: [u64], spot: Spot, lines: Int) {
+proof fn flip_removes_block(grid: Grid, before: [u64], after: [u64], spot: Spot, lines: Int) {
   require is_bitmap(grid, before),
     lines >= 1,
     every column in spot.column..spot.column + lines { is_in_use(grid, before, spot.row, column) }
@@ -183,6 +183,45 @@ pub proof fn flip_removes_block(grid: Grid, before: [u64], after: [u64], spot: S
   prove is_bitmap(grid, after)
   prove fits(grid, after, spot.row, spot.column, lines)
   unfold adds_block(grid, after, before, spot, lines)
+}
+
+pub proof fn flip_changes_block(
+  grid: Grid,
+  before: [u64],
+  after: [u64],
+  spot: Spot,
+  lines: Width,
+  is_added: Bool,
+) {
+  require is_bitmap(grid, before), can_change(grid, before, spot, lines, is_added)
+  require is_flipped(
+    before,
+    after,
+    word_at(grid, spot.row / 64, spot.column),
+    lines,
+    row_bit(spot.row),
+  )
+  claim changes_block(grid, before, after, spot, lines, is_added)
+
+  if is_added {
+    unfold adds_block(grid, before, after, spot, lines)
+  } else {
+    flip_removes_block(grid, before, after, spot, lines)
+  }
+}
+
+pub proof fn block_is_inside(grid: Grid, taken: [u64], spot: Spot, lines: Width, is_added: Bool) {
+  require is_bitmap(grid, taken), can_change(grid, taken, spot, lines, is_added)
+  claim spot.row < grid.rows and spot.column + lines <= grid.width
+  claim reach <= word_at(grid, spot.row / 64, 0)
+    and word_at(grid, spot.row / 64, grid.width) + window - reach <= taken.size
+
+  prove grid.has(spot.row, spot.column + lines - 1) by {
+    prove is_free(grid, taken, spot.row, spot.column + lines - 1)
+      or is_in_use(grid, taken, spot.row, spot.column + lines - 1)
+  }
+
+  band_is_inside(grid, spot.row / 64)
 }
 
 pub proof fn block_changes_lines(grid: Grid, before: [u64], after: [u64], spot: Spot, lines: Int) {
