@@ -164,6 +164,65 @@ pub spec fn are_in_use(grid: Grid, taken: [u64], spot: Spot, lines: Int) -> Bool
   every column in spot.column..spot.column + lines { is_in_use(grid, taken, spot.row, column) }
 }
 
+// Returns a bitmap in which every line of the region is free.
+pub fn empty_bitmap(grid: Grid) -> List<u64> {
+  claim is_bitmap(grid, result)
+  claim every row in 0..grid.rows {
+    every column in 0..grid.width { not is_in_use(grid, result, row, column) }
+  }
+
+  band_count = grid.rows.ceil_div(64)
+  var taken = List.filled(band_count * grid.width + window, u64(0))
+  prove every row in 0..band_count * 64 {
+    every column in 0..grid.width { not is_set(grid, taken, row, column) }
+  }
+
+  if grid.rows == 0 { return taken }
+
+  // Only the first row, the last and the padding after it can have lines outside the region.
+  mark_outside(grid, edit taken, 0)
+  for last in grid.rows - 1..band_count * 64 {
+    invariant taken.size == band_count * grid.width + window
+    invariant every row in 0..band_count * 64 {
+      every column in 0..grid.width {
+        is_set(grid, taken, row, column) == (not grid.has(row, column) and (row == 0 or row < last))
+      }
+    }
+
+    mark_outside(grid, edit taken, last)
+  }
+
+  taken
+}
+
+fn mark_outside(grid: Grid, edit taken: [u64], row: Size) {
+  proved require taken.size == band_count_of(grid) * grid.width + window
+    and row < band_count_of(grid) * 64
+  claim every other in 0..band_count_of(grid) * 64 {
+    every column in 0..grid.width {
+      is_set(grid, taken, other, column)
+        == (is_set(grid, old taken, other, column) or (other == row and not grid.has(row, column)))
+    }
+  }
+
+  for at in 0..grid.width {
+    invariant every other in 0..band_count_of(grid) * 64 {
+      every column in 0..grid.width {
+        is_set(grid, taken, other, column)
+          == (is_set(grid, old taken, other, column)
+            or (other == row and column < at and not grid.has(row, column)))
+      }
+    }
+
+    spot = Spot { row, column: at }
+    if not grid.contains(spot, 1) {
+      spec before = taken
+      taken[word_of(grid, spot)] |= row_bit(row)
+      proof one_line_is_set(grid, before, taken, spot)
+    }
+  }
+}
+
 // Returns where the word of a block's first line is.
 pub inline fn word_of(grid: Grid, spot: Spot) -> Size {
   reach + spot.row / 64 * grid.width + spot.column

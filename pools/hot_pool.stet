@@ -5,9 +5,12 @@
 // row, and then every row is searched. Short blocks usually skip the searches, by way of tables.
 
 import ../layout/shape { Width }
-import ./bands { Band, all_ones, window }
+import ./bands {
+  Band, adds_block, all_ones, are_in_use, band_count_of, can_change, changes_block, has_room,
+  has_totals, is_bitmap, is_lightest, is_set, joined, prefers, run_load, window, word_at,
+}
 import ./grid { Grid, Spot, row_bit }
-import ./short_runs { Short, reach }
+import ./short_runs { Short, overlap, reach }
 import ./tables { Tables }
 
 // The loads are added up in 32 bits, so that a vector holds more of them.
@@ -25,38 +28,78 @@ pub type HotPool {
   current_band: Band,
   tables: Tables?,
   // These are only used within `lightest_with_room`, and are kept so that it needn't allocate.
-  joined: List<u64>,
+  band_words: List<u64>,
   blocked: List<u64>,
 }
+  claim @grid.line_count() <= max_lines and is_bitmap(@grid, @taken)
+  claim @band_count == band_count_of(@grid) and @current_band < max(@band_count, 1)
+  claim @load_before.size == @grid.width + 1
+  claim @band_words.size == @grid.width and @blocked.size == @grid.width
+  claim if @tables is some(tables) { tables.grid == @grid }
 
-// The grid can have at most `max_lines` lines in the region.
+  // Whichever way the next block is placed, the loads that it goes by are the true ones.
+  claim if @tables is some(tables) and tables.are_in_use {
+    tables.agree_with(@taken)
+  } else {
+    has_totals(@grid, @taken, @load_before)
+  }
+
+// Whether this line is in the region, and no block has it.
+pub spec fn HotPool.is_free(self, row: Int, column: Int) -> Bool {
+  bands.is_free(@grid, @taken, row, column)
+}
+
+pub spec fn HotPool.fits(self, row: Int, column: Int, lines: Int) -> Bool {
+  bands.fits(@grid, @taken, row, column, lines)
+}
+
+// The number of lines that are in use, in the run of `lines` columns that starts at `column`.
+pub spec fn HotPool.load(self, column: Int, lines: Int) -> Int {
+  run_load(@grid, @taken, column, lines)
+}
+
+pub proof fn load_counts_lines(pool: HotPool, column: Int, lines: Int) {
+  require column >= 0, lines >= 0, column + lines <= pool.grid.width
+
+  spec last = column + lines - 1
+  claim pool.load(column, lines)
+    == if lines == 0 {
+      0
+    } else {
+      pool.load(column, lines - 1) + range_list(0, pool.grid.rows)
+        .count(row => pool.grid.has(row, last) and not pool.is_free(row, last))
+    }
+
+  unfold bands.total(pool.grid, pool.taken, column + lines)
+  unfold bands.load(pool.grid, pool.taken, last)
+  count_same(
+    range_list(0, pool.grid.rows),
+    row => bands.is_in_use(pool.grid, pool.taken, row, last),
+    row => pool.grid.has(row, last) and not pool.is_free(row, last),
+  )
+}
+
 pub fn HotPool.new(grid: Grid) -> HotPool {
-  band_count = grid.rows.ceil_div(64)
-  var taken = List.filled(band_count * grid.width + window, u64(0))
+  proved require grid.line_count() <= max_lines
+  claim result.grid == grid
+  claim every row in 0..grid.rows {
+    every column in 0..grid.width { result.is_free(row, column) == grid.has(row, column) }
+  }
 
-  // Only the first row, the last and the padding after it can have lines outside the region.
-  if grid.rows > 0 {
-    mark_outside(edit taken[reach..], grid, 0)
-    for row in grid.rows - 1..band_count * 64 { mark_outside(edit taken[reach..], grid, row) }
+  taken = bands.empty_bitmap(grid)
+  prove every column in 0..grid.width + 1 { bands.total(grid, taken, column) == 0 } by {
+    bands.empty_has_no_load(grid, taken, column)
   }
 
   HotPool {
     grid,
     load_before: List.filled(grid.width + 1, u32(0)),
     taken,
-    band_count,
+    band_count: grid.rows.ceil_div(64),
     current_band: 0,
     tables: Tables.new(grid),
-    joined: List.filled(grid.width, u64(0)),
+    band_words: List.filled(grid.width, u64(0)),
     blocked: List.filled(grid.width, u64(0)),
-  }
-}
-
-fn mark_outside(edit taken: [u64], grid: Grid, row: Size) {
-  for column in 0..grid.width {
-    if not grid.contains(Spot { row, column }, 1) {
-      taken[row / 64 * grid.width + column] |= row_bit(row)
-    }
   }
 }
 
@@ -64,6 +107,32 @@ fn mark_outside(edit taken: [u64], grid: Grid, row: Size) {
 // together.
 pub inline fn HotPool.allocate(edit self, lines: Width) -> Spot? {
   require lines <= @grid.width
+  claim never panics
+  claim terminates
+  claim @grid == old @grid
+  claim if result is some(spot) { (old self).fits(spot.row, spot.column, lines) }
+
+  // No place that would do is lighter, and if the block is refused, there's none.
+  claim every row in 0..@grid.rows {
+    every column in 0..@grid.width {
+      if (old self).fits(row, column, lines) {
+        result is some(spot)
+          and (old self).load(spot.column, lines) <= (old self).load(column, lines)
+          and (spot.column <= column
+            or (old self).load(spot.column, lines) < (old self).load(column, lines))
+      }
+    }
+  } by {
+    bands.lightest_beats(@grid, old @taken, lines, result?.column, row, column)
+  }
+
+  claim every row in 0..@grid.rows {
+    every column in 0..@grid.width {
+      @is_free(row, column)
+        == ((old self).is_free(row, column)
+          and not (result is some(spot) and spot.covers(lines, row, column)))
+    }
+  }
 
   spot = try if edit @tables is some(tables)
       and tables.are_in_use
@@ -73,6 +142,7 @@ pub inline fn HotPool.allocate(edit self, lines: Width) -> Spot? {
     @allocate_by_search(lines)
   }
 
+  proof bands.block_changes_lines(@grid, old @taken, @taken, spot, lines)
   @current_band = spot.row / 64
   spot
 }
@@ -80,9 +150,34 @@ pub inline fn HotPool.allocate(edit self, lines: Width) -> Spot? {
 // `simd` also keeps this and `release_by_words` from being inlined into the path of short blocks.
 simd fn HotPool.allocate_by_search(edit self, lines: Width) -> Spot? {
   require lines <= @grid.width
+  proved require if @tables is some(tables) and tables.are_in_use { Short.of(lines) is none }
+  claim never panics
+  claim terminates
+  claim @grid == old @grid and is_lightest(@grid, old @taken, lines, result?.column)
+  claim if result is some(spot) {
+    adds_block(@grid, old @taken, @taken, spot, lines)
+  } else {
+    @taken == old @taken
+  }
 
   if edit @tables is some(tables) { tables.before_search(lines, @taken, edit @load_before) }
-  first_choice = lightest(@load_before[..@load_before.size - lines], @load_before[lines..])
+  prove has_totals(@grid, @taken, @load_before)
+  (starts, ends) = (@load_before[..@load_before.size - lines], @load_before[lines..])
+  prove every column in 0..starts.size {
+    ends[column] -% starts[column] == run_load(@grid, @taken, column, lines)
+  } by {
+    bands.run_load_is_limited(@grid, @taken, column, column + lines)
+  }
+
+  first_choice = lightest(starts, ends)
+  prove every column in 0..@grid.width - lines + 1 {
+    prefers(@grid, @taken, first_choice, column, lines)
+  }
+
+  prove is_lightest(@grid, @taken, lines, first_choice) by {
+    unfold is_lightest(@grid, @taken, lines, first_choice)
+  }
+
   spot = @free_spot(first_choice, lines) else {
     column = try @lightest_with_room(lines)
     @free_spot(column, lines) else panic("those columns have room")
@@ -94,16 +189,56 @@ simd fn HotPool.allocate_by_search(edit self, lines: Width) -> Spot? {
 
 // Returns false, and changes nothing, unless all of those lines are in use.
 pub inline fn HotPool.release(edit self, spot: Spot, lines: Width) -> Bool {
-  if not @grid.contains(spot, lines) { return false }
-  if edit @tables is some(tables) and tables.are_in_use and Short.of(lines) is some(short) {
-    return tables.release(edit @taken, spot.row, spot.column, short)
+  claim never panics
+  claim terminates
+  claim @grid == old @grid
+  claim result == every column in spot.column..spot.column + lines {
+    @grid.has(spot.row, column) and not (old self).is_free(spot.row, column)
   }
 
-  @release_by_words(spot, lines)
+  claim every row in 0..@grid.rows {
+    every column in 0..@grid.width {
+      @is_free(row, column)
+        == ((old self).is_free(row, column) or result and spot.covers(lines, row, column))
+    }
+  }
+
+  if not @grid.contains(spot, lines) { return false }
+  was_in_use = if edit @tables is some(tables)
+      and tables.are_in_use
+      and Short.of(lines) is some(short) {
+    tables.release(edit @taken, spot.row, spot.column, short)
+  } else {
+    @release_by_words(spot, lines)
+  }
+
+  proof if was_in_use {
+    bands.block_changes_lines(@grid, @taken, old @taken, spot, lines)
+  }
+
+  was_in_use
 }
 
 simd fn HotPool.release_by_words(edit self, spot: Spot, lines: Width) -> Bool {
+  proved require @grid.contains(spot, lines)
+  claim never panics
+  claim terminates
+  claim @grid == old @grid and result == are_in_use(@grid, old @taken, spot, lines)
+  claim if result {
+    adds_block(@grid, @taken, old @taken, spot, lines)
+  } else {
+    @taken == old @taken
+  }
+
+  proof bands.band_is_inside(@grid, spot.row / 64)
+  proof bands.words_of_row(@grid, @taken, spot.row, spot.column, lines)
   at = bands.word_of(@grid, spot)
+  prove every word in at..at + lines {
+    ((@taken[word] & row_bit(spot.row)) != 0) == has_bit(@taken[word], spot.row % 64)
+  } by {
+    bands.row_bit_is(spot.row, @taken[word], 0)
+  }
+
   if @taken[at..at + lines].any(word => (word & row_bit(spot.row)) == 0) { return false }
   @flip(spot, lines, is_added: false)
   true
@@ -111,22 +246,57 @@ simd fn HotPool.release_by_words(edit self, spot: Spot, lines: Width) -> Bool {
 
 // Marks a block's lines as taken or as free, and changes the loads to match.
 fn HotPool.flip(edit self, spot: Spot, lines: Width, is_added: Bool) {
+  proved require can_change(@grid, @taken, spot, lines, is_added)
+  claim never panics
+  claim terminates
+  claim @grid == old @grid and changes_block(@grid, old @taken, @taken, spot, lines, is_added)
+
   if edit @tables is some(tables) and tables.are_in_use {
     tables.enter(edit @taken, spot, lines, is_added)
   } else {
     bands.flip(@grid, edit @taken, spot, lines, is_added)
+    spec (without, within) = if is_added { (old @taken, @taken) } else { (@taken, old @taken) }
+    proof bands.block_changes_lines(@grid, without, within, spot, lines)
+    proof bands.block_changes_totals(@grid, without, within, spot, lines)
+    proof bands.totals_are_limited(@grid, @taken)
     add_load(edit @load_before[spot.column + 1..], lines, if is_added { 1 } else { minus_one })
+    prove has_totals(@grid, @taken, @load_before)
   }
 }
 
 // Finds a row in which the run of columns that starts at `column` is free.
 fn HotPool.free_spot(self, column: Size, lines: Width) -> Spot? {
+  proved require column + lines <= @grid.width
+  claim never panics
+  claim if result is some(spot) {
+    spot.column == column and @fits(spot.row, column, lines)
+  } else {
+    every band in 0..@band_count { not has_room(@grid, @taken, band, column, lines) }
+  }
+
   var band = @current_band
-  for _ in 0..@band_count {
+  for step in 0..@band_count {
+    invariant band < max(@band_count, 1)
+      and (band == @current_band + step or band == @current_band + step - @band_count)
+    invariant every seen in 0..@band_count {
+      if @current_band <= seen < @current_band + step or seen < @current_band + step - @band_count {
+        not has_room(@grid, @taken, seen, column, lines)
+      }
+    }
+
+    proof bands.band_is_inside(@grid, band)
     at = reach + band * @grid.width + column
     var rows: u64 = 0
-    for word in @taken[at..at + lines] { rows |= word }
+    for count, word in @taken[at..at + lines] {
+      invariant rows == joined(@taken, at, count)
+
+      proof unfold joined(@taken, at, count + 1)
+      rows |= word
+    }
+
     if rows != all_ones {
+      proof bands.first_clear_row(rows)
+      proof bands.fits_if_clear(@grid, @taken, band * 64 + (~rows).trailing_zeros(), column, lines)
       return Spot { row: band * 64 + (~rows).trailing_zeros(), column }
     }
 
@@ -138,33 +308,124 @@ fn HotPool.free_spot(self, column: Size, lines: Width) -> Spot? {
 
 // Returns the first column of the least loaded run, among those that are free in some row.
 fn HotPool.lightest_with_room(edit self, lines: Width) -> Size? {
-  width = @grid.width
-  edit blocked = @blocked[..width - lines + 1]
-  blocked.fill(all_ones)
-  for band in 0..@band_count {
-    @joined.copy_from(@taken[reach + band * width..][..width])
-    unblock_free_runs(edit blocked, edit @joined, lines)
+  proved require lines <= @grid.width and has_totals(@grid, @taken, @load_before)
+  claim never panics
+  claim terminates
+  claim @grid == old @grid and @taken == old @taken and is_lightest(@grid, @taken, lines, result)
+  claim if result is some(column) {
+    column + lines <= @grid.width
+      and any band in 0..@band_count { has_room(@grid, @taken, band, column, lines) }
   }
+
+  edit blocked = @blocked[..@grid.width - lines + 1]
+  find_room(edit blocked, edit @band_words, @grid, @taken, lines)
 
   var best: Size? = none, best_load = Int.max_value()
   for column, rows in blocked {
+    invariant if best is some(chosen) {
+      chosen < column
+        and blocked[chosen] != all_ones
+        and best_load == run_load(@grid, @taken, chosen, lines)
+    } else {
+      best_load == Int.max_value()
+    }
+
+    invariant every other in 0..column {
+      blocked[other] == all_ones
+        or (best is some(chosen) and prefers(@grid, @taken, chosen, other, lines))
+    }
+
+    proof bands.run_load_is_limited(@grid, @taken, column, column + lines)
     load = Int(@load_before[column + lines] - @load_before[column])
     if rows != all_ones and load < best_load { (best, best_load) = (column, load) }
   }
 
+  proof unfold is_lightest(@grid, @taken, lines, best)
   best
+}
+
+// Leaves `blocked[c]` as all 1s unless the run at column c is free in some row.
+inline fn find_room(
+  edit blocked: [u64],
+  edit band_words: [u64],
+  grid: Grid,
+  taken: [u64],
+  lines: Width,
+) {
+  proved require is_bitmap(grid, taken)
+    and band_words.size == grid.width
+    and lines <= grid.width
+    and blocked.size == grid.width - lines + 1
+  claim never panics
+  claim terminates
+  claim every column in 0..blocked.size {
+    (blocked[column] != all_ones)
+      == any band in 0..band_count_of(grid) { has_room(grid, taken, band, column, lines) }
+  }
+
+  blocked.fill(all_ones)
+  for band in 0..grid.rows.ceil_div(64) {
+    invariant every column in 0..blocked.size {
+      (blocked[column] != all_ones)
+        == any seen in 0..band { has_room(grid, taken, seen, column, lines) }
+    }
+
+    proof bands.band_is_inside(grid, band)
+    band_words.copy_from(taken[reach + band * grid.width..][..grid.width])
+    prove every column in 0..blocked.size {
+      joined(band_words, column, lines) == joined(taken, word_at(grid, band, column), lines)
+    } by {
+      bands.joined_is_same(band_words, column, taken, word_at(grid, band, column), lines)
+    }
+
+    spec before = blocked
+    unblock_free_runs(edit blocked, edit band_words, lines)
+    prove every column in 0..blocked.size {
+      (blocked[column] != all_ones)
+        == (before[column] != all_ones or has_room(grid, taken, band, column, lines))
+    }
+  }
 }
 
 // Clears a bit of `blocked[c]` for each row of the band in which the run at column c is free. Each
 // pass doubles the number of columns that have been joined into each of the band's words.
 simd fn unblock_free_runs(edit blocked: [u64], edit band: [u64], lines: Width) {
   require blocked.size == band.size - lines + 1
+  claim never panics
+  claim terminates
+  claim every column in 0..blocked.size {
+    blocked[column] == (old blocked)[column] & joined(old band, column, lines)
+  }
 
-  var joined = 1
-  while joined < lines {
-    step = min(joined, lines - joined)
-    for column in 0..band.size - step { band[column] |= band[column + step] }
-    joined += step
+  var count = 1
+  prove every column in 0..band.size { band[column] == joined(old band, column, 1) } by {
+    unfold joined(old band, column, 1) 2
+  }
+
+  while count < lines {
+    invariant 1 <= count <= lines and every column in 0..band.size - count + 1 {
+      band[column] == joined(old band, column, count)
+    }
+
+    decreases lines - count
+
+    step = min(count, lines - count)
+    spec before = band
+    for column in 0..band.size - step {
+      invariant every at in 0..band.size {
+        band[at] == if at < column { before[at] | before[at + step] } else { before[at] }
+      }
+
+      band[column] |= band[column + step]
+    }
+
+    prove every column in 0..band.size - count - step + 1 {
+      band[column] == joined(old band, column, count + step)
+    } by {
+      bands.joined_overlaps(old band, column, count, step)
+    }
+
+    count += step
   }
 
   for column in 0..blocked.size { blocked[column] &= band[column] }
@@ -174,24 +435,58 @@ simd fn unblock_free_runs(edit blocked: [u64], edit band: [u64], lines: Width) {
 // the total load before each run's start, and before its end.
 simd fn lightest(starts: [u32], ends: [u32]) -> Size {
   require starts.size == ends.size
+  proved require starts.size > 0
+  claim never panics
+  claim terminates
+  claim result < starts.size
+  claim every column in 0..starts.size {
+    ends[result] -% starts[result] <= ends[column] -% starts[column]
+  }
+
+  claim every column in 0..result {
+    ends[result] -% starts[result] != ends[column] -% starts[column]
+  }
 
   // The totals never fall, so these differences don't wrap.
   var least = u32.max_value()
-  for column in 0..starts.size { least = min(least, ends[column] -% starts[column]) }
+  for column in 0..starts.size {
+    invariant every seen in 0..column { least <= ends[seen] -% starts[seen] }
+    invariant if column == 0 {
+      least == u32.max_value()
+    } else {
+      any seen in 0..column { least == ends[seen] -% starts[seen] }
+    }
+
+    least = min(least, ends[column] -% starts[column])
+  }
 
   // A loop that stops at the first match isn't vectorized, so this one tests 32 runs at a time.
   var at: Size = 0
   while at + 32 <= starts.size {
+    invariant at <= starts.size and every seen in 0..at { ends[seen] -% starts[seen] != least }
+
     var found: u32 = 0
     for k in 0..32 {
+      invariant every j in 0..32 {
+        has_bit32(found, j) == (j < k and ends[at + j] -% starts[at + j] == least)
+      }
+
       found |= if ends[at + k] -% starts[at + k] == least { u32(1) << k } else { 0 }
     }
 
+    prove every seen in at..at + 32 {
+      has_bit32(found, seen - at) == (ends[seen] -% starts[seen] == least)
+    }
+
+    prove found == 0 or has_bit32(found, found.trailing_zeros()) by bits
+    prove every j in 0..32 { j >= found.trailing_zeros() or not has_bit32(found, j) } by bits
     if found != 0 { return at + found.trailing_zeros() }
     at += 32
   }
 
   for column in at..starts.size {
+    invariant every seen in 0..column { ends[seen] -% starts[seen] != least }
+
     if ends[column] -% starts[column] == least { return column }
   }
 
@@ -203,11 +498,27 @@ const minus_one = u32.max_value()
 // Adds `change`, modulo 2^32, to the load of each column of a run. `totals` starts with the first
 // total that includes the run's first column.
 simd fn add_load(edit totals: [u32], lines: Width, change: u32) {
+  proved require lines <= totals.size and (change == 1 or change == minus_one)
+  claim never panics
+  claim every at in 0..totals.size {
+    totals[at] == moved((old totals)[at], min(at + 1, lines), change)
+  }
+
   var added: u32 = 0
-  for edit total in totals[..lines] {
+  for done, edit total in totals[..lines] {
+    invariant added == moved(0, done, change)
+    invariant every at in 0..totals.size {
+      totals[at]
+        == if at < done { moved((old totals)[at], at + 1, change) } else { (old totals)[at] }
+    }
+
     added +%= change
     total +%= added
   }
 
   for edit total in totals[lines..] { total +%= added }
+}
+
+spec fn moved(total: u32, count: Int, change: u32) -> u32 {
+  if change == 1 { total +% u32.wrap(count) } else { total -% u32.wrap(count) }
 }

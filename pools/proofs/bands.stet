@@ -20,14 +20,14 @@ proof fn bit_of_either(a: u64, b: u64, k: Int) {
   claim has_bit(a | b, k) == (has_bit(a, k) or has_bit(b, k)) by bits
 }
 
-pub proof fn joins_in_any_order(a: u64, b: u64, c: u64) {
+proof fn joins_in_any_order(a: u64, b: u64, c: u64) {
   claim (a | c) | b == (a | b) | c
     and a | (b | c) == (a | b) | c
     and (a | c) | (b | c) == (a | b) | c by bits
   claim (a | b) | (b | c) == (a | b) | c by bits
 }
 
-pub proof fn joined_splits(words: [u64], from: Int, first: Int, second: Int) {
+proof fn joined_splits(words: [u64], from: Int, first: Int, second: Int) {
   require first >= 0, second >= 0
   claim joined(words, from, first + second)
     == joined(words, from, first) | joined(words, from + first, second)
@@ -38,6 +38,21 @@ pub proof fn joined_splits(words: [u64], from: Int, first: Int, second: Int) {
     joined_splits(words, from, first, second - 1)
     unfold joined(words, from, first + second)
   }
+}
+
+pub proof fn joined_overlaps(words: [u64], from: Int, count: Int, step: Int) {
+  require 0 <= step <= count
+  claim joined(words, from, count + step)
+    == joined(words, from, count) | joined(words, from + step, count)
+
+  joined_splits(words, from, step, count - step)
+  joined_splits(words, from + step, count - step, step)
+  joined_splits(words, from, count, step)
+  joins_in_any_order(
+    joined(words, from, step),
+    joined(words, from + step, count - step),
+    joined(words, from + count, step),
+  )
 }
 
 pub proof fn joined_is_same(a: [u64], from_a: Int, b: [u64], from_b: Int, count: Int) {
@@ -412,4 +427,43 @@ pub proof fn totals_are_limited(grid: Grid, taken: [u64]) {
   }
 
   unfold total(grid, taken, 0)
+}
+
+pub proof fn empty_has_no_load(grid: Grid, taken: [u64], column: Int) {
+  require 0 <= column <= grid.width
+  require every row in 0..grid.rows {
+    every at in 0..grid.width { not is_in_use(grid, taken, row, at) }
+  }
+
+  claim total(grid, taken, column) == 0
+  decreases column
+
+  unfold total(grid, taken, column)
+  if column > 0 {
+    empty_has_no_load(grid, taken, column - 1)
+    unfold load(grid, taken, column - 1)
+    count_range(range_list(0, grid.rows), row => is_in_use(grid, taken, row, column - 1))
+  }
+}
+
+proof fn one_line_is_set(grid: Grid, before: [u64], after: [u64], spot: Spot) {
+  spec at = word_at(grid, spot.row / 64, spot.column)
+
+  require before.size == band_count_of(grid) * grid.width + window,
+    at < before.size,
+    spot.column < grid.width
+  require after == before.with_item_at(at, before[at] | row_bit(spot.row))
+
+  claim every row in 0..band_count_of(grid) * 64 {
+    every column in 0..grid.width {
+      is_set(grid, after, row, column)
+        == (is_set(grid, before, row, column) or spot.covers(1, row, column))
+    }
+  } by {
+    unfold is_set(grid, after, row, column)
+    unfold is_set(grid, before, row, column)
+    band_is_inside(grid, row / 64)
+    bands_are_apart(grid, row / 64, spot.row / 64)
+    row_bit_is(spot.row, before[at], row % 64)
+  }
 }
