@@ -206,7 +206,9 @@ pub fn Arena.free(edit self, take block: Block) fails ForeignBlock {
   claim never allocates
 
   member = @members.get(block.group.index) else fail ForeignBlock {}
-  (row_in_memory, color) = @shape.row_and_color(@shape.lines_in(block.address))
+  line = @shape.line_of(block.address)
+  if line * @shape.line_size != block.address { fail ForeignBlock {} }
+  (row_in_memory, color) = @shape.row_and_color(line)
   lines = Width.of(@shape.lines_in(block.size)) else fail ForeignBlock {}
   row = Size.of(row_in_memory - @first_row) else fail ForeignBlock {}
   column = Size.of(color - member.colors.first) else fail ForeignBlock {}

@@ -90,3 +90,14 @@ test "a block from an arena with other groups or another shape is refused" {
   expect arena.free(twin.allocate(twin.group("c"), 1)) fails ForeignBlock {}
   expect fill(edit arena, "prices").is_empty() and fill(edit arena, "log").is_empty()
 }
+
+// The block's address is inside a line of this arena's size, just before one that's in use.
+test "a block from a neighboring region with shorter lines is refused" {
+  groups = ["a", "b"].map(name => Group { name, heat: :bulk, blocks: [] })
+  var other = Arena.new(Shape.new(64, 8), groups, Region { start: 1000, size: 24 })
+  var arena = small_arena(Region { start: 1024, size: 512 })
+  expect fill(edit arena, "prices").size == 4
+
+  expect arena.free(other.allocate(other.group("a"), 8)) fails ForeignBlock {}
+  expect fill(edit arena, "prices").is_empty()
+}
