@@ -6,11 +6,13 @@
 
 pub module
 
+part proofs/coloring
+
 import ./layout/division { divide, must_be_apart }
 import ./layout/shape
-import ./pools/bulk_pool { BulkPool }
 import ./pools/grid { Grid, Spot }
-import ./pools/hot_pool { HotPool, max_lines }
+import ./pools/hot_pool { max_lines }
+import ./pools/pool { Pool }
 
 pub type Shape = shape.Shape
 pub type ShapeError = shape.ShapeError
@@ -52,14 +54,16 @@ pub unique type Arena {
 }
   claim every member in @members { member.colors.first + member.colors.count <= @shape.sets }
 
+  // Each group's pool has the region's lines of its colors, and no other pool has any of them.
+  claim is_laid_out(@shape, @region, @first_row, @members, @pools)
+
   // A group keeps its name and its colors for as long as the arena lives.
   claim every pub method {
     @members == old @members and @shape == old @shape and @region == old @region
   }
 
 // A group that has been given its colors. `pool` is an index into the arena's pools.
-type Member { name: Text, colors: Colors, pool: Size }
-type Pool = hot(HotPool) | bulk(BulkPool)
+type Member { name: Text, heat: Heat, colors: Colors, pool: Size }
 
 pub data RegionTooLarge {}
 pub data UnknownGroup { name: Text }
@@ -90,13 +94,92 @@ Refusal is Shown {
   }
 }
 
+// The claims below are written in these terms. Line n is the one at the address `n * line_size`,
+// and its color is `n % sets`.
+
+// Whether all of a line's bytes are in the region.
+pub spec fn Arena.has_line(self, line: Int) -> Bool {
+  @region.start <= line * @shape.line_size
+    and (line + 1) * @shape.line_size <= @region.start + @region.size
+}
+
+// Whether a line has been allocated, and hasn't been freed since.
+pub spec fn Arena.is_in_use(self, line: Int) -> Bool {
+  opaque
+
+  line >= 0 and any member in @members {
+    @pools[member.pool].is_in_use(
+      line / @shape.sets - @first_row,
+      line % @shape.sets - member.colors.first,
+    )
+  }
+}
+
+// Whether `count` lines from `first` on have the group's colors, without wrapping around.
+pub spec fn Arena.has_colors(self, group: GroupId, first: Int, count: Int) -> Bool {
+  member = @members.get(group.index) else return false
+  first >= 0
+    and member.colors.first
+      <= first % @shape.sets
+      <= member.colors.first + member.colors.count - count
+}
+
+// Whether the group could have a block of `count` lines at the line `first`.
+pub spec fn Arena.is_place(self, group: GroupId, first: Int, count: Int) -> Bool {
+  @has_colors(group, first, count)
+    and every line in first..first + count { @has_line(line) and not @is_in_use(line) }
+}
+
+// The number of lines in use that have any of the `count` colors from `color` on. The rows are all
+// those that the region reaches.
+pub spec fn Arena.load(self, color: Int, count: Int) -> Int {
+  opaque
+
+  decreases max(count, 0)
+
+  if count <= 0 { return 0 }
+  @load(color, count - 1) + range_list(0, row_count(@shape, @region))
+    .count(row => @is_in_use((@first_row + row) * @shape.sets + color + count - 1))
+}
+
+// Whether a block in this group should go at the line `a` rather than `b`, or either would do.
+pub spec fn Arena.prefers(self, group: GroupId, a: Int, b: Int, count: Int) -> Bool {
+  (color_a, color_b) = (a % @shape.sets, b % @shape.sets)
+  match @heat(group) {
+    :hot => @load(color_a, count) < @load(color_b, count)
+      or (@load(color_a, count) == @load(color_b, count) and color_a <= color_b)
+    :bulk => a <= b
+  }
+}
+
+pub spec fn Arena.has_group(self, group: GroupId) -> Bool { group.index < @members.size }
+
+pub spec fn Arena.heat(self, group: GroupId) -> Heat {
+  if @members.get(group.index) is some(member) { member.heat } else { :bulk }
+}
+
+// Whether one of a block's bytes is in this line. The block has to start on a line.
+pub spec fn Block.covers(self, shape: Shape, line: Int) -> Bool {
+  @address <= line * shape.line_size < @address + @size
+}
+
 // Divides the cache's colors among the groups, and the region's lines along with them. So a group
 // that gets a quarter of the colors can use a quarter of the region.
 pub fn Arena.new(shape: Shape, groups: [Group], region: Region) -> Arena
     fails GroupError | RegionTooLarge {
-  claim if succeeds { result.shape == shape and result.members.size == groups.size }
   claim if succeeds {
-    every a in 0..groups.size { result.members[a].name == groups[a].name }
+    result.shape == shape and result.region == region and result.members.size == groups.size
+  }
+
+  claim if succeeds {
+    every line: Int { not result.is_in_use(line) }
+  }
+
+  claim if succeeds {
+    every a in 0..groups.size {
+      result.members[a].name == groups[a].name
+        and result.heat(GroupId { index: a }) == groups[a].heat
+    }
   }
 
   claim if succeeds {
@@ -112,26 +195,37 @@ pub fn Arena.new(shape: Shape, groups: [Group], region: Region) -> Arena
   end = Size.of(region.start + region.size) else fail RegionTooLarge {}
   if region.size / shape.line_size > max_lines { fail RegionTooLarge {} }
   (first_line, end_line) = (shape.lines_in(region.start), end / shape.line_size)
+  proof lines_of_region(shape, region, first_line)
 
   plan = divide(shape, groups)
   members = List.filled_by(groups.size, at => {
-    pool = plan.zone_of[at]
-    Member { name: groups[at].name, colors: plan.colors_of(at), pool }
+    (name, heat) = (groups[at].name, groups[at].heat)
+    Member { name, heat, colors: plan.colors_of(at), pool: plan.zone_of[at] }
   })
 
-  pools = plan.zones.map(zone => {
-    grid = grid_of(zone.colors, shape.sets, first_line, end_line)
-    match zone.heat {
-      :hot => Pool.hot(HotPool.new(grid))
-      :bulk => Pool.bulk(BulkPool.new(grid))
+  var pools = List<Pool>()
+  for at, zone in plan.zones {
+    invariant pools.size == at
+    invariant every done in 0..at {
+      is_pool_for(pools[done], shape, region, plan.zones[done].heat, plan.zones[done].colors)
+        and pools[done].is_unused()
     }
-  })
+
+    pools.push(Pool.new(zone.heat, grid_of(zone.colors, shape.sets, first_line, end_line)))
+  }
 
   Arena { shape, region, members, pools, first_row: first_line / shape.sets }
 }
 
 // Returns the part of the lines `first_line..end_line` that has the given colors.
 fn grid_of(colors: Colors, sets: Width, first_line: Size, end_line: Size) -> Grid {
+  claim is_grid_of(result, colors, sets, first_line, end_line)
+  claim if colors.first + colors.count <= sets {
+    result.line_count() <= max(end_line - first_line, 0)
+  } by {
+    grid_has_no_more_lines(result, colors, sets, first_line, end_line)
+  }
+
   width = colors.count
   if first_line >= end_line {
     return Grid { width, rows: 0, first_row_from: 0, last_row_to: 0 }
@@ -165,31 +259,56 @@ pub fn Arena.longest_block(self, group: GroupId) -> Size { @colors(group).count 
 // Returns a block of `size` bytes, all of whose lines have the group's colors. A hot block takes
 // the least loaded colors that have room, and a bulk block takes the lowest address.
 pub fn Arena.allocate(edit self, group: GroupId, size: Size) -> Block fails Refusal {
+  require group.index < @members.size
+  spec count = (size + old @shape.line_size - 1) / old @shape.line_size
   claim never allocates
+  claim never panics
+  claim terminates
+  claim (fails :empty) == (size == 0)
   claim (fails :too_long) == (size > @colors(group).count * @shape.line_size)
   claim if succeeds { result.group == group and result.size == size }
-  claim if succeeds { result.address == @region.start + result.offset }
+  claim if succeeds {
+    result.address == @region.start + result.offset and result.offset + size <= @region.size
+  }
+
   claim if succeeds {
     every byte in result.address..result.address + size {
       @colors(group).has(byte / @shape.line_size % @shape.sets)
     }
   }
 
+  // The block starts on a line, in a place that was free. It's the best that there was.
+  claim if succeeds {
+    result.address % @shape.line_size == 0
+      and (old self).is_place(group, result.address / @shape.line_size, count)
+  }
+
+  claim if size > 0 {
+    every line: Int {
+      if (old self).is_place(group, line, count) {
+        succeeds and (old self).prefers(group, result.address / @shape.line_size, line, count)
+      }
+    }
+  }
+
+  // Only its own lines change, and a refusal changes none.
+  claim every line: Int {
+    @is_in_use(line) == ((old self).is_in_use(line) or succeeds and result.covers(@shape, line))
+  }
+
   if size == 0 { fail :empty }
   colors = @colors(group)
   lines = @shape.lines_in(size)
+  prove lines == count
   if lines > colors.count { fail :too_long }
 
-  found = match edit @pools[@members[group.index].pool] {
-    :hot(pool) => pool.allocate(lines)
-    :bulk(pool) => pool.allocate(lines)
-  }
-
+  found = @pools[@members[group.index].pool].allocate(lines)
+  proof takes_best_place(old self, group, lines, found)
+  proof one_pool_changes(old self, self, group, found, lines, true)
   spot = found else fail :no_room
 
-  // The pools aren't proved, and a block that strayed would silently slow another group down.
-  if spot.column + lines > colors.count { panic("a pool keeps a block within its colors") }
   (row, color) = (@first_row + spot.row, colors.first + spot.column)
+  proof block_is_at(self, row * @shape.sets + color, size, lines)
   address = (row * @shape.sets + color) * @shape.line_size
   prove every byte in address..address + size {
     color <= byte / @shape.line_size % @shape.sets < color + lines
@@ -201,29 +320,46 @@ pub fn Arena.allocate(edit self, group: GroupId, size: Size) -> Block fails Refu
 }
 
 // Makes a block's lines available again. A block from another arena is refused, unless this arena
-// has lines of the same group in use at the same addresses.
+// has those very lines in use, in the colors of the block's group.
 pub fn Arena.free(edit self, take block: Block) fails ForeignBlock {
+  spec first = (old block).address / old @shape.line_size
+  spec count = ((old block).size + old @shape.line_size - 1) / old @shape.line_size
   claim never allocates
+  claim never panics
+  claim terminates
+  claim succeeds
+    == (@has_group(block.group)
+      and block.size > 0
+      and block.address % @shape.line_size == 0
+      and @has_colors(block.group, first, count)
+      and every line in first..first + count { (old self).is_in_use(line) })
+
+  // Only its own lines change, and a refusal changes none.
+  claim every line: Int {
+    @is_in_use(line)
+      == ((old self).is_in_use(line) and not (succeeds and block.covers(@shape, line)))
+  }
 
   member = @members.get(block.group.index) else fail ForeignBlock {}
-  line = @shape.line_of(block.address)
-  if line * @shape.line_size != block.address { fail ForeignBlock {} }
-  (row_in_memory, color) = @shape.row_and_color(line)
+  start = @shape.line_of(block.address)
+  if start * @shape.line_size != block.address { fail ForeignBlock {} }
+  (row_in_memory, color) = @shape.row_and_color(start)
+  prove @shape.lines_in(block.size) == count
   lines = Width.of(@shape.lines_in(block.size)) else fail ForeignBlock {}
+  proof run_is_in_use(self, block.group, start, lines)
   row = Size.of(row_in_memory - @first_row) else fail ForeignBlock {}
   column = Size.of(color - member.colors.first) else fail ForeignBlock {}
 
-  was_in_use = match edit @pools[member.pool] {
-    :hot(pool) => pool.release(Spot { row, column }, lines)
-    :bulk(pool) => pool.release(Spot { row, column }, lines)
-  }
-
+  spot = Spot { row, column }
+  was_in_use = @pools[member.pool].release(spot, lines)
+  proof one_pool_changes(
+    old self,
+    self,
+    block.group,
+    if was_in_use { spot } else { none },
+    lines,
+    false,
+  )
+  proof block_is_at(self, start, block.size, lines)
   if not was_in_use { fail ForeignBlock {} }
-}
-
-// Lines that start at `color` in some row, and end within that row, have consecutive colors.
-proof fn color_in_row(address: Int, line_size: Int, sets: Int, row: Int, color: Int, lines: Int) {
-  require line_size >= 1, row >= 0, color >= 0, color + lines <= sets
-  require (row * sets + color) * line_size <= address < (row * sets + color + lines) * line_size
-  claim color <= address / line_size % sets < color + lines
 }

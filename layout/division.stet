@@ -69,6 +69,16 @@ pub fn divide(shape: Shape, groups: [Group]) -> Division fails GroupError {
     }
   }
 
+  claim if succeeds {
+    every a in 0..groups.size { result.zones[result.zone_of[a]].heat == groups[a].heat }
+  }
+
+  claim if succeeds {
+    every a in 0..result.zones.size {
+      every b in 0..a { result.zones[a].colors.is_apart_from(result.zones[b].colors) }
+    }
+  }
+
   check_groups(shape, groups)
   zone_of = assign_zones(groups)
   demands = demands_of(shape, groups, zone_of)
@@ -120,9 +130,16 @@ fn assign_zones(groups: [Group]) -> List<Size> {
 
 fn demands_of(shape: Shape, groups: [Group], zone_of: [Size]) -> List<Demand> {
   claim every zone in zone_of[..groups.size] { zone < result.size }
+  claim every zone, demand in result {
+    any at in 0..groups.size { zone_of[at] == zone and groups[at].heat == demand.heat }
+  }
 
   var demands = List<Demand>()
   for at, group in groups {
+    invariant every zone, demand in demands {
+      any seen in 0..at { zone_of[seen] == zone and groups[seen].heat == demand.heat }
+    }
+
     if zone_of[at] == demands.size {
       demands.push(Demand { heat: group.heat, longest: 1, total: 0 })
     }
@@ -183,7 +200,7 @@ fn share_out(edit widths: [Int], colors: Int, weights: [Int]) {
 
 fn lay_out(demands: [Demand], widths: [Int]) -> List<Zone> {
   require widths.size == demands.size
-  claim result.size == demands.size
+  claim result.size == demands.size and every at, zone in result { zone.heat == demands[at].heat }
   claim every zone in result { zone.colors.first + zone.colors.count <= widths.sum() }
   claim every a in 0..result.size {
     every b in 0..a {

@@ -43,10 +43,16 @@ pub fn Shape.new(capacity: Size, line_size: Size, ways: Size = 1) -> Shape fails
 pub fn Shape.color_of(self, address: Size) -> Size { address / @line_size % @sets }
 
 // Returns the number of the line that an address is in.
-pub fn Shape.line_of(self, address: Size) -> Size { address >> @line_size.trailing_zeros() }
+pub fn Shape.line_of(self, address: Size) -> Size {
+  claim result == address / @line_size
+
+  address >> @line_size.trailing_zeros()
+}
 
 // Returns `line / sets` and `line % sets`, without dividing if it can.
 pub fn Shape.row_and_color(self, line: Size) -> (Size, Size) {
+  claim result.0 == line / @sets and result.1 == line % @sets
+
   if @sets.is_power_of_two() { return (line >> @sets.trailing_zeros(), line & (@sets - 1)) }
   (line / @sets, line % @sets)
 }

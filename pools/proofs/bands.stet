@@ -41,7 +41,7 @@ proof fn joined_splits(words: [u64], from: Int, first: Int, second: Int) {
 }
 
 pub proof fn joined_overlaps(words: [u64], from: Int, count: Int, step: Int) {
-  require 0 <= step <= count
+  require 0 <= step <= count, 0 <= from, from + count + step <= words.size <= 1 << 48
   claim joined(words, from, count + step)
     == joined(words, from, count) | joined(words, from + step, count)
 

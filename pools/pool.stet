@@ -1,0 +1,137 @@
+// A zone's pool, of either heat, with what the two kinds promise in the same terms.
+
+import ../layout/division { Heat }
+import ../layout/shape { Width }
+import ./bulk_pool { BulkPool }
+import ./grid { Grid, Spot }
+import ./hot_pool { HotPool, max_lines }
+
+pub type Pool = hot(HotPool) | bulk(BulkPool)
+
+pub spec fn Pool.heat(self) -> Heat {
+  if self is :hot(_) { :hot } else { :bulk }
+}
+
+pub spec fn Pool.grid(self) -> Grid {
+  match self {
+    :hot(pool) => pool.grid
+    :bulk(pool) => pool.grid
+  }
+}
+
+// Whether this line is in the region, and a block has it.
+pub spec fn Pool.is_in_use(self, row: Int, column: Int) -> Bool {
+  opaque
+
+  claim if result { @grid().has(row, column) }
+
+  match self {
+    :hot(pool) => pool.grid.has(row, column) and not pool.is_free(row, column)
+    :bulk(pool) => pool.grid.has(row, column) and not pool.is_free(row, column)
+  }
+}
+
+pub spec fn Pool.is_unused(self) -> Bool {
+  every row in 0..@grid().rows {
+    every column in 0..@grid().width { not @is_in_use(row, column) }
+  }
+}
+
+pub spec fn Pool.fits(self, row: Int, column: Int, lines: Int) -> Bool {
+  opaque
+
+  every at in column..column + lines { @grid().has(row, at) and not @is_in_use(row, at) }
+}
+
+// Whether a block should go at `spot` rather than in this row and column, or either would do.
+pub spec fn Pool.prefers(self, spot: Spot, row: Int, column: Int, lines: Int) -> Bool {
+  match self {
+    :hot(pool) => pool.load(spot.column, lines) < pool.load(column, lines)
+      or (pool.load(spot.column, lines) == pool.load(column, lines) and spot.column <= column)
+    :bulk(_) => spot.row < row or (spot.row == row and spot.column <= column)
+  }
+}
+
+// Whether `found` is the best place for a block, or none if there's no place.
+pub spec fn Pool.is_best(self, found: Spot?, lines: Int) -> Bool {
+  (if found is some(spot) { @fits(spot.row, spot.column, lines) } else { true })
+    and every row in 0..@grid().rows {
+      every column in 0..@grid().width {
+        if @fits(row, column, lines) { found is some(spot) and @prefers(spot, row, column, lines) }
+      }
+    }
+}
+
+// Whether the lines at `changed` are now in use, or are now free, and all others are as they were.
+pub spec fn Pool.follows(self, before: Pool, changed: Spot?, lines: Int, are_in_use: Bool) -> Bool {
+  @heat() == before.heat() and @grid() == before.grid() and every row in 0..@grid().rows {
+    every column in 0..@grid().width {
+      @is_in_use(row, column)
+        == if changed is some(spot) and spot.covers(lines, row, column) {
+          are_in_use
+        } else {
+          before.is_in_use(row, column)
+        }
+    }
+  }
+}
+
+pub fn Pool.new(heat: Heat, grid: Grid) -> Pool {
+  proved require grid.line_count() <= max_lines
+  claim result.heat() == heat and result.grid() == grid and result.is_unused()
+
+  match heat {
+    :hot => :hot(HotPool.new(grid))
+    :bulk => :bulk(BulkPool.new(grid))
+  }
+}
+
+pub inline fn Pool.allocate(edit self, lines: Width) -> Spot? {
+  proved require lines <= @grid().width
+  claim never panics
+  claim terminates
+  claim (old self).is_best(result, lines) and @follows(old self, result, lines, true)
+
+  prove every row in 0..@grid().rows {
+    every column in 0..@grid().width {
+      @fits(row, column, lines) == fits_in(self, row, column, lines)
+    }
+  } by {
+    fits_is(self, row, column, lines)
+  }
+
+  found = match edit self {
+    :hot(pool) => pool.allocate(lines)
+    :bulk(pool) => pool.allocate(lines)
+  }
+
+  proof if found is some(spot) { fits_is(old self, spot.row, spot.column, lines) }
+  found
+}
+
+// Returns false, and changes nothing, unless all of those lines are in use.
+pub inline fn Pool.release(edit self, spot: Spot, lines: Width) -> Bool {
+  claim never panics
+  claim terminates
+  claim result
+    == every column in spot.column..spot.column + lines { (old self).is_in_use(spot.row, column) }
+  claim @follows(old self, if result { spot } else { none }, lines, false)
+
+  match edit self {
+    :hot(pool) => pool.release(spot, lines)
+    :bulk(pool) => pool.release(spot, lines)
+  }
+}
+
+spec fn fits_in(either: Pool, row: Int, column: Int, lines: Int) -> Bool {
+  match either {
+    :hot(pool) => pool.fits(row, column, lines)
+    :bulk(pool) => pool.fits(row, column, lines)
+  }
+}
+
+proof fn fits_is(pool: Pool, row: Int, column: Int, lines: Int) {
+  claim pool.fits(row, column, lines) == fits_in(pool, row, column, lines)
+
+  unfold pool.fits(row, column, lines)
+}
