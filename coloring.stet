@@ -251,7 +251,12 @@ pub fn Arena.group(self, name: Str) -> GroupId fails UnknownGroup {
 
 pub fn Arena.group_names(self) -> List<Text> { @members.map(member => member.name) }
 
-pub fn Arena.colors(self, group: GroupId) -> Colors { @members[group.index].colors }
+pub fn Arena.colors(self, group: GroupId) -> Colors {
+  require group.index < @members.size
+  claim never panics
+
+  @members[group.index].colors
+}
 
 // Returns the size in bytes of the longest block that the group can have.
 pub fn Arena.longest_block(self, group: GroupId) -> Size { @colors(group).count * @shape.line_size }

@@ -1,0 +1,138 @@
+// This file is only here for its proofs, and the package's users can't import it. The claims on
+// `allocate` and `free` are each about one call. Those here are about any run of calls, and say
+// what a user mustn't ever see in the blocks that they hold.
+
+import ./coloring { Arena, Block, Group, GroupId, Region, Shape }
+import ./layout/division { must_be_apart }
+
+// An arena, with every block that it has handed out and hasn't been given back.
+pub unique type Ledger { groups: List<Group>, arena: Arena, live: List<Block> }
+  claim has_groups(@arena, @groups) and every block in @live { is_placed(@arena, block) }
+  claim every a in 0..@live.size {
+    every b in 0..a { share_no_line(@arena.shape, @live[a], @live[b]) }
+  }
+
+  // No line leaks, so the loads and the room that `allocate` goes by are those of the live blocks.
+  claim every line: Int {
+    @arena.is_in_use(line) == any block in @live { block.covers(@arena.shape, line) }
+  }
+
+pub fn Ledger.new(shape: Shape, groups: [Group], region: Region) -> Ledger {
+  Ledger { groups, arena: Arena.new(shape, groups, region), live: [] }
+}
+
+pub fn Ledger.allocate(edit self, group: GroupId, size: Size) {
+  block = @arena.allocate(group, size)
+  proof covers_lines(@arena.shape, block)
+  prove is_placed(@arena, block)
+  prove every other in @live { share_no_line(@arena.shape, block, other) } by {
+    covers_lines(@arena.shape, other)
+  }
+
+  @live.push(block)
+}
+
+// A block that's live can always be freed.
+pub fn Ledger.free(edit self, index: Size) {
+  require index < @live.size
+  claim succeeds
+
+  block = @live.swap_remove(index)
+  proof covers_lines(@arena.shape, block)
+  prove every other in @live { share_no_line(@arena.shape, block, other) }
+  prove every other in @live {
+    every line: Int {
+      not (block.covers(@arena.shape, line) and other.covers(@arena.shape, line))
+    }
+  } by {
+    covers_lines(@arena.shape, other)
+  }
+
+  @arena.free(block)
+}
+
+// Take a byte of one live block and a byte of another. Both are in the region, and they're in
+// different lines. If the blocks' groups have to be kept apart, they're in different sets too.
+pub proof fn blocks_do_no_harm(ledger: Ledger, i: Size, j: Size, x: Size, y: Size) {
+  require i < ledger.live.size, j < ledger.live.size, i != j
+
+  spec (a, b) = (ledger.live[i], ledger.live[j])
+  spec (shape, region) = (ledger.arena.shape, ledger.arena.region)
+
+  require a.address <= x < a.address + a.size, b.address <= y < b.address + b.size
+
+  claim region.start <= x < region.start + region.size
+  claim x / shape.line_size != y / shape.line_size
+  claim if a.group != b.group
+      and must_be_apart(ledger.groups[a.group.index], ledger.groups[b.group.index]) {
+    x / shape.line_size % shape.sets != y / shape.line_size % shape.sets
+  }
+
+  prove is_placed(ledger.arena, a) and is_placed(ledger.arena, b) and share_no_line(shape, a, b)
+  byte_is_in_lines(shape, a, x)
+  byte_is_in_lines(shape, b, y)
+  colors_count_up(first_line(shape, a), x / shape.line_size, shape.sets)
+  colors_count_up(first_line(shape, b), y / shape.line_size, shape.sets)
+}
+
+spec fn has_groups(arena: Arena, groups: [Group]) -> Bool {
+  (every group: GroupId { arena.has_group(group) == (group.index < groups.size) })
+    and every a: GroupId {
+      every b: GroupId {
+        if a != b
+            and a.index < groups.size
+            and b.index < groups.size
+            and must_be_apart(groups[a.index], groups[b.index]) {
+          arena.colors(a).is_apart_from(arena.colors(b))
+        }
+      }
+    }
+}
+
+spec fn is_placed(arena: Arena, block: Block) -> Bool {
+  block.size > 0
+    and block.address % arena.shape.line_size == 0
+    and block.address == arena.region.start + block.offset
+    and block.offset + block.size <= arena.region.size
+    and arena.has_colors(
+      block.group,
+      first_line(arena.shape, block),
+      line_count(arena.shape, block),
+    )
+}
+
+spec fn first_line(shape: Shape, block: Block) -> Int { block.address / shape.line_size }
+
+spec fn line_count(shape: Shape, block: Block) -> Int {
+  (block.size + shape.line_size - 1) / shape.line_size
+}
+
+spec fn share_no_line(shape: Shape, a: Block, b: Block) -> Bool {
+  first_line(shape, a) + line_count(shape, a) <= first_line(shape, b)
+    or first_line(shape, b) + line_count(shape, b) <= first_line(shape, a)
+}
+
+proof fn covers_lines(shape: Shape, block: Block) {
+  require block.address % shape.line_size == 0, block.size > 0
+
+  spec (first, count) = (first_line(shape, block), line_count(shape, block))
+  claim count > 0 and block.covers(shape, first)
+  claim every line: Int { block.covers(shape, line) == (first <= line < first + count) }
+}
+
+proof fn byte_is_in_lines(shape: Shape, block: Block, byte: Size) {
+  require block.address % shape.line_size == 0, block.address <= byte < block.address + block.size
+  claim 0 <= byte / shape.line_size - first_line(shape, block) < line_count(shape, block)
+
+  covers_lines(shape, block)
+  prove block.covers(shape, byte / shape.line_size)
+}
+
+proof fn colors_count_up(first: Int, line: Int, sets: Int) {
+  require 0 <= first <= line, sets > 0
+  claim if first % sets + line - first < sets { line % sets == first % sets + line - first }
+
+  if first % sets + line - first < sets {
+    division_is_unique(line, sets, first / sets, first % sets + line - first)
+  }
+}
