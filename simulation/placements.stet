@@ -20,38 +20,108 @@ pub type Placements {
   record_size: RecordSize,
   // There are spare bytes at the end, so that the last record can be read like the others.
   bytes: List<u8>,
+  pub readonly items: ProofOnly<List<Placed>>,
 }
+  claim @items.size == @count and is_layout(@offsets, @masks, @record_size)
+  claim every index, placed in @items {
+    every field in 0..field_count {
+      holds(@bytes, index * @record_size + @offsets[field], @masks[field], placed.fields()[field])
+    }
+  }
 
 fn Placed.fields(self) -> [Size; field_count] { [@group, @size, @color, @lines_before] }
 
 // Makes room for `capacity` blocks, none of which has a field that's larger than in `largest`.
 pub fn Placements.new(capacity: Size, largest: Placed) -> Placements {
+  claim result.items.size == 0
+
   var offsets = [Offset(0); field_count]
   var masks = [Mask(0); field_count]
   var record_size: RecordSize = 0
   for field, value in largest.fields() {
+    invariant every done in 0..field {
+      offsets[done] + width_of(masks[done])
+        <= if done + 1 < field { offsets[done + 1] } else { record_size }
+    }
+
     width = value.bit_width().ceil_div(8)
     offsets[field] = record_size
     masks[field] = (1 << value.bit_width()) - 1
+    prove width_of(masks[field]) == width by bits
     record_size += width
   }
 
   bytes = List.filled(capacity * record_size + max_record_size, u8(0))
-  Placements { count: 0, offsets, masks, record_size, bytes }
+  Placements { count: 0, offsets, masks, record_size, bytes, items: proof_only([]) }
 }
 
+// Each field's store spills into the bytes after it, so they have to be written in order.
 pub fn Placements.push(edit self, placed: Placed) {
+  claim @items == old @items + [placed]
+
+  start = @count * @record_size
   for field, value in placed.fields() {
-    if value > @masks[field] { panic("no field is larger than it was said to be") }
-    @bytes.store_le64(@count * @record_size + @offsets[field], u64(value))
+    invariant @bytes.size == old @bytes.size
+      and every at in 0..min(start, @bytes.size) { @bytes[at] == (old @bytes)[at] }
+    invariant every done in 0..field {
+      holds(@bytes, start + @offsets[done], @masks[done], placed.fields()[done])
+    }
+
+    if (value & @masks[field]) != value { panic("no field is larger than it was said to be") }
+    spec before = @bytes
+    store(edit @bytes, start + @offsets[field], value, proof_only(@masks[field]))
+    prove every done in 0..field {
+      holds(@bytes, start + @offsets[done], @masks[done], placed.fields()[done])
+    } by {
+      still_holds(before, @bytes, start + @offsets[done], @masks[done], placed.fields()[done])
+    }
+  }
+
+  prove every index, earlier in @items {
+    every field in 0..field_count {
+      holds(@bytes, index * @record_size + @offsets[field], @masks[field], earlier.fields()[field])
+    }
+  } by {
+    mul_monotonic(index + 1, @count, @record_size)
+    still_holds(
+      old @bytes,
+      @bytes,
+      index * @record_size + @offsets[field],
+      @masks[field],
+      earlier.fields()[field],
+    )
   }
 
   @count += 1
+  @items = proof_only(@items + [placed])
+}
+
+inline fn store(edit bytes: [u8], at: Size, value: Size, mask: ProofOnly<Mask>) {
+  proved require value & mask == value
+  claim holds(bytes, at, mask, value) by { unfold holds(bytes, at, mask, value) }
+  claim every earlier in 0..at { bytes[earlier] == (old bytes)[earlier] }
+
+  bytes.store_le64(at, u64(value))
+  prove bytes.load_le64(at) == value
 }
 
 pub inline fn Placements.get(self, index: Size) -> Placed? {
+  claim result == @items.get(index)
+
   if index >= @count { return none }
   record = @bytes[index * @record_size..][..max_record_size]
+  prove every field in 0..field_count {
+    record.load_le64(@offsets[field]) & u64(@masks[field]) == @items[index].fields()[field]
+  } by {
+    unfold holds(
+      @bytes,
+      index * @record_size + @offsets[field],
+      @masks[field],
+      @items[index].fields()[field],
+    )
+    loads_same(record, @offsets[field], @bytes, index * @record_size + @offsets[field])
+  }
+
   Placed {
     group: @field(record, 0),
     size: @field(record, 1),
@@ -64,4 +134,52 @@ inline fn Placements.field(self, record: [u8], field: Size) -> Size {
   require record.size == max_record_size
 
   Int(record.load_le64(@offsets[field]) & u64(@masks[field]))
+}
+
+// The number of bytes that a field with this mask needs.
+spec fn width_of(mask: Mask) -> Int { (mask.bit_width() + 7) / 8 }
+
+// Each field ends before the next starts.
+spec fn is_layout(
+  offsets: [Offset; field_count],
+  masks: [Mask; field_count],
+  record_size: Int,
+) -> Bool {
+  every field in 0..field_count {
+    offsets[field] + width_of(masks[field])
+      <= if field + 1 < field_count { offsets[field + 1] } else { record_size }
+  }
+}
+
+spec fn holds(bytes: [u8], at: Int, mask: Mask, value: Int) -> Bool {
+  opaque
+
+  0 <= at <= bytes.size - 8 and bytes.load_le64(at) & u64(mask) == value
+}
+
+proof fn still_holds(before: [u8], after: [u8], at: Int, mask: Mask, value: Int) {
+  require holds(before, at, mask, value), before.size == after.size
+  require every byte in 0..min(at + width_of(mask), before.size) { before[byte] == after[byte] }
+  claim holds(after, at, mask, value)
+
+  unfold holds(before, at, mask, value)
+  unfold holds(after, at, mask, value)
+  prove every k in 0..8 {
+    byte_of(before.load_le64(at), k) == before[at + k]
+      and byte_of(after.load_le64(at), k) == after[at + k]
+  } by {
+    cases k
+  }
+
+  low_bytes_decide(before.load_le64(at), after.load_le64(at), mask)
+}
+
+spec fn byte_of(word: u64, k: Int) -> Int {
+  if 0 <= k < 8 { (word >> (8 * k)) & 255 } else { 0 }
+}
+
+proof fn low_bytes_decide(a: u64, b: u64, mask: Mask) {
+  claim if every k in 0..8 { k >= width_of(mask) or byte_of(a, k) == byte_of(b, k) } {
+    a & u64(mask) == b & u64(mask)
+  } by bits
 }
