@@ -3,9 +3,13 @@
 
 pub module
 
+part proofs/conflicts
+
 import unicode
-import ./coloring { Arena, Block, Shape }
+import ./coloring { Arena, Block, Shape, Width }
+import ./pools/hot_pool { max_lines }
 import ./simulation/cache { Cache, Count, lanes }
+import ./simulation/history { Access, Placement, accesses, conflicts, held, was_used, with_run }
 import ./simulation/placements { Placed, Placements }
 
 // `accesses` counts each line that an access covers. A conflict is a miss on a line that was in the
@@ -47,6 +51,8 @@ OutsideBlock is Shown {
   fn text(self) -> Text { "the access isn't within one of the simulation's blocks" }
 }
 
+type LineCount = Int where 0 <= it <= max_lines
+
 // Lines are numbered through all the blocks in order. Live blocks never share a line, so a line's
 // number identifies it in both caches, and is less than 2^32 - 1.
 pub type Simulation {
@@ -58,11 +64,75 @@ pub type Simulation {
   // A bit for each line, which is 1 if it has been touched.
   touched: List<u8>,
   pub readonly report: Report,
+  // Each access to a line so far, in order.
+  history: ProofOnly<List<Access>>,
 }
+  claim every block in @blocks.items {
+    block.lines_before + lines_of(@shape, block.size) <= max_lines
+  }
+  claim has_state(@colored, @plain, @touched, @history)
+  claim every method {
+    @blocks.items == old @blocks.items
+      and @shape == old @shape
+      and @first_plain_line == old @first_plain_line
+  }
+
+  // The report counts what a direct-mapped cache would do with those accesses, in each placement.
+  claim every group, tally in @report.groups { is_tally_of(tally, @history, group) }
+
+spec fn is_tally_of(tally: Tally, so_far: [Access], group: Int) -> Bool {
+  tally.accesses == accesses(so_far, group)
+    and tally.colored_conflicts == conflicts(so_far, :colored, group)
+    and tally.plain_conflicts == conflicts(so_far, :plain, group)
+}
+
+// The access to a block's line. A block's colors never wrap around, but its plain sets can.
+spec fn access_to(block: Placed, line: Int, first_plain_line: Int, sets: Width) -> Access {
+  number = block.lines_before + line
+  Access {
+    group: block.group,
+    line: number,
+    colored_set: block.color + line,
+    plain_set: (first_plain_line + number) % sets,
+  }
+}
+
+// Whether the history is that of `before`, and then an access to each of a block's lines
+// `from..to`.
+spec fn Simulation.adds_lines(self, before: Simulation, index: Int, from: Int, to: Int) -> Bool {
+  @blocks.items.get(index) is some(block)
+    and extends(before.history, @history, block, from, to, @first_plain_line, @shape.sets)
+}
+
+spec fn extends(
+  before: [Access],
+  after: [Access],
+  block: Placed,
+  from: Int,
+  to: Int,
+  first_plain_line: Int,
+  sets: Width,
+) -> Bool {
+  after.size == before.size + to - from and every at in 0..after.size {
+    after[at]
+      == if at < before.size {
+        before[at]
+      } else {
+        access_to(block, from + at - before.size, first_plain_line, sets)
+      }
+  }
+}
+
+spec fn lines_of(shape: Shape, size: Int) -> Int { (size + shape.line_size - 1) / shape.line_size }
 
 // The blocks have to come from this arena. The plain placement takes them in the order given, from
 // the start of the region. It too starts each on a new line, so that only the colors differ.
 pub fn Simulation.new(arena: Arena, blocks: [Block]) -> Simulation {
+  claim result.history.size == 0 and result.shape == arena.shape
+  claim result.first_plain_line == lines_of(arena.shape, arena.region.start)
+  claim result.blocks.items.size == blocks.size
+  claim every at in 0..blocks.size { is_placed(result.blocks.items[at], arena.shape, blocks, at) }
+
   shape = arena.shape
   var largest = Placed { group: 0, size: 0, color: shape.sets - 1, lines_before: 0 }
   for block in blocks {
@@ -71,8 +141,15 @@ pub fn Simulation.new(arena: Arena, blocks: [Block]) -> Simulation {
     largest.lines_before += shape.lines_in(block.size)
   }
 
-  var placements = Placements.new(blocks.size, largest), lines_before: Size = 0
-  for block in blocks {
+  var placements = Placements.new(blocks.size, largest), lines_before: LineCount = 0
+  for done, block in blocks {
+    invariant placements.items.size == done
+      and lines_before == blocks[..done].sum(earlier => lines_of(shape, earlier.size))
+    invariant every at in 0..done { is_placed(placements.items[at], shape, blocks, at) }
+    invariant every placed in placements.items {
+      placed.lines_before + lines_of(shape, placed.size) <= max_lines
+    }
+
     color = shape.color_of(block.address)
     placements.push(Placed { group: block.group.index, size: block.size, color, lines_before })
     lines_before += shape.lines_in(block.size)
@@ -86,11 +163,27 @@ pub fn Simulation.new(arena: Arena, blocks: [Block]) -> Simulation {
     plain: Cache.new(shape.sets),
     touched: List.filled(lines_before / 8 + 2, u8(0)),
     report: Report { groups: arena.group_names().map(name => Tally { name }) },
+    history: proof_only([]),
   }
+}
+
+spec fn is_placed(placed: Placed, shape: Shape, blocks: [Block], at: Int) -> Bool {
+  blocks.get(at) is some(block)
+    and placed.group == block.group.index
+    and placed.size == block.size
+    and placed.color == block.address / shape.line_size % shape.sets
+    and placed.lines_before == blocks[..at].sum(earlier => lines_of(shape, earlier.size))
 }
 
 // Reads or writes `size` bytes at `offset` in a block, which is named by its position in the list.
 pub simd fn Simulation.touch(edit self, index: Size, offset: Size, size: Size) fails OutsideBlock {
+  claim succeeds == (@blocks.items.get(index) is some(block) and offset + size <= block.size)
+  claim if succeeds and size > 0 {
+    @adds_lines(old self, index, offset / @shape.line_size, lines_of(@shape, offset + size))
+  } else {
+    @history == old @history
+  }
+
   block = @blocks.get(index) else fail OutsideBlock {}
   if offset + size > block.size { fail OutsideBlock {} }
   if size > 0 {
@@ -100,35 +193,89 @@ pub simd fn Simulation.touch(edit self, index: Size, offset: Size, size: Size) f
 
 // Reads or writes the whole of a block, from start to end.
 pub simd fn Simulation.touch_all(edit self, index: Size) fails OutsideBlock {
+  claim succeeds == (index < @blocks.items.size)
+  claim if succeeds {
+    @adds_lines(old self, index, 0, lines_of(@shape, @blocks.items[index].size))
+  } else {
+    @history == old @history
+  }
+
   block = @blocks.get(index) else fail OutsideBlock {}
   @touch_lines(block, 0, @shape.lines_in(block.size))
 }
 
 // Touches the lines `from..to` of a block.
 inline fn Simulation.touch_lines(edit self, block: Placed, from: Size, to: Size) {
-  edit tally = @report.groups[block.group]
-  tally.accesses += to - from
+  proved require from <= to and block.lines_before + to <= max_lines
+  claim extends(old @history, @history, block, from, to, @first_plain_line, @shape.sets)
 
+  edit tally = @report.groups[block.group]
   var line = from
   while line < to {
-    // A block's colors never wrap around, but its plain sets can.
+    invariant from <= line <= to and has_state(@colored, @plain, @touched, @history)
+    invariant extends(old @history, @history, block, from, line, @first_plain_line, @shape.sets)
+    invariant is_tally_of(tally, @history, block.group)
+    invariant every group, other in old @report.groups {
+      group == block.group or is_tally_of(other, @history, group)
+    }
+
     number = block.lines_before + line
     (_, plain_set) = @shape.row_and_color(@first_plain_line + number)
     count: Count = min(min(to - line, lanes), @shape.sets - plain_set)
+    spec first = access_to(block, line, @first_plain_line, @shape.sets)
+    spec (colored, plain, touched, before) = (@colored, @plain, @touched, @history)
 
     // A line's first touch misses in both caches, and isn't a conflict.
     firsts = mark(edit @touched, number, count)
     tag = u32(number + 1)
+    tally.accesses += count
     tally.colored_conflicts += @colored.load(block.color + line, tag, count) - firsts
     tally.plain_conflicts += @plain.load(plain_set, tag, count) - firsts
+
+    @history = proof_only(with_run(@history, first, count))
+    proof cache_follows(colored, @colored, before, first, count, :colored)
+    proof cache_follows(plain, @plain, before, first, count, :plain)
+    proof marks_follow(touched, @touched, before, first, count)
+    proof run_extends(
+      old @history,
+      before,
+      block,
+      from,
+      line,
+      count,
+      @first_plain_line,
+      @shape.sets,
+    )
+    proof tallies_follow(before, first, count)
     line += count
   }
 }
 
 // Sets `count` bits, and returns how many of them were 0.
 inline fn mark(edit bits: [u8], from: Size, count: Count) -> Int {
+  claim from + count <= bits.size * 8
+  claim result == range_list(0, count).count(k => not is_marked(old bits, from + k))
+  claim every at in 0..bits.size * 8 {
+    is_marked(bits, at) == (is_marked(old bits, at) or from <= at < from + count)
+  }
+
   wanted = ((u16(1) << count) - 1) << (from % 8)
   before = bits.load_le16(from / 8)
   bits.store_le16(from / 8, before | wanted)
+  proof pair_has_marks(old bits, from / 8)
+  proof pair_has_marks(bits, from / 8)
+  proof marks_run(before, from % 8, count)
+  proof history.ones_are_counted(
+    ~before >> (from % 8),
+    count,
+    k => not is_marked(old bits, from + k),
+  )
+  prove every at in 0..bits.size * 8 {
+    from / 8 <= at / 8 < from / 8 + 2 or is_marked(bits, at) == is_marked(old bits, at)
+  } by {
+    unfold is_marked(bits, at)
+    unfold is_marked(old bits, at)
+  }
+
   (wanted & ~before).count_ones()
 }

@@ -60,6 +60,7 @@ pub fn Shape.row_and_color(self, line: Size) -> (Size, Size) {
 // Returns the number of lines in a block that starts on a line's first byte.
 pub fn Shape.lines_in(self, size: Size) -> Size {
   claim (result - 1) * @line_size < size <= result * @line_size
+  claim result == (size + @line_size - 1) / @line_size
 
   (size + @line_size - 1) >> @line_size.trailing_zeros()
 }
