@@ -81,8 +81,11 @@ pub type Simulation {
   claim every group, tally in @report.groups { is_tally_of(tally, @history, group) }
 
 spec fn is_tally_of(tally: Tally, so_far: [Access], group: Int) -> Bool {
-  tally.accesses == accesses(so_far, group)
-    and tally.colored_conflicts == conflicts(so_far, :colored, group)
+  tally.accesses == accesses(so_far, group) and has_conflicts_of(tally, so_far, group)
+}
+
+spec fn has_conflicts_of(tally: Tally, so_far: [Access], group: Int) -> Bool {
+  tally.colored_conflicts == conflicts(so_far, :colored, group)
     and tally.plain_conflicts == conflicts(so_far, :plain, group)
 }
 
@@ -210,13 +213,21 @@ inline fn Simulation.touch_lines(edit self, block: Placed, from: Size, to: Size)
   claim extends(old @history, @history, block, from, to, @first_plain_line, @shape.sets)
 
   edit tally = @report.groups[block.group]
+  tally.accesses += to - from
+
   var line = from
   while line < to {
     invariant from <= line <= to and has_state(@colored, @plain, @touched, @history)
     invariant extends(old @history, @history, block, from, line, @first_plain_line, @shape.sets)
-    invariant is_tally_of(tally, @history, block.group)
-    invariant every group, other in old @report.groups {
-      group == block.group or is_tally_of(other, @history, group)
+    invariant tally.accesses == accesses(@history, block.group) + to - line
+    invariant has_conflicts_of(tally, @history, block.group)
+    invariant every group in 0..old @report.groups.size {
+      group == block.group or is_tally_of((old @report.groups)[group], @history, group)
+    }
+
+    invariant @report.groups.size == old @report.groups.size
+    invariant every group in 0..@report.groups.size {
+      group == block.group or @report.groups[group] == (old @report.groups)[group]
     }
 
     number = block.lines_before + line
@@ -228,7 +239,6 @@ inline fn Simulation.touch_lines(edit self, block: Placed, from: Size, to: Size)
     // A line's first touch misses in both caches, and isn't a conflict.
     firsts = mark(edit @touched, number, count)
     tag = u32(number + 1)
-    tally.accesses += count
     tally.colored_conflicts += @colored.load(block.color + line, tag, count) - firsts
     tally.plain_conflicts += @plain.load(plain_set, tag, count) - firsts
 
@@ -249,6 +259,8 @@ inline fn Simulation.touch_lines(edit self, block: Placed, from: Size, to: Size)
     proof tallies_follow(before, first, count)
     line += count
   }
+
+  prove is_tally_of(@report.groups[block.group], @history, block.group)
 }
 
 // Sets `count` bits, and returns how many of them were 0.

@@ -249,12 +249,13 @@ inline fn take_run(
   prove bit == row_bit(spot.row)
   proof bands.fits_if_clear(grid, old taken, spot.row, column, lines)
 
+  proof loads_can_change(grid, old taken, spot, lines, true)
+  run_loads.add(column, lines)
   vacancies.close(band, column, lines, bit, words)
   flip(edit words, lines, bit)
   proof bands.flip_changes_block(grid, old taken, taken, spot, lines, true)
   proof bands.block_changes_lines(grid, old taken, taken, spot, lines)
   proof loads_follow(grid, old taken, taken, spot, lines)
-  run_loads.add(column, lines)
   prove every other in 0..band_count_of(grid) {
     every first in 0..grid.width {
       every length in 1..max_short + 1 { is_right(vacancies, grid, taken, other, first, length) }
@@ -328,6 +329,8 @@ pub simd fn Tables.release(
   prove ((in_use & block) == block) == bands.are_in_use(@grid, old taken, spot, lines)
   if (in_use & block) != block { return false }
 
+  proof loads_can_change(@grid, old taken, spot, lines, false)
+  @run_loads.remove(column, lines)
   flip(edit words, lines, bit)
   proof bands.flip_changes_block(@grid, old taken, taken, spot, lines, false)
   proof bands.block_changes_lines(@grid, taken, old taken, spot, lines)
@@ -338,7 +341,6 @@ pub simd fn Tables.release(
   }
 
   proof loads_follow(@grid, taken, old taken, spot, lines)
-  @run_loads.remove(column, lines)
   @vacancies.open(band, column, in_use ^ block)
   prove every other in 0..band_count_of(@grid) {
     every first in 0..@grid.width {

@@ -139,6 +139,33 @@ proof fn loads_follow(grid: Grid, before: [u64], after: [u64], spot: Spot, lines
   bands.block_changes_totals(grid, before, after, spot, lines)
 }
 
+// The keys change before the bitmap does, so this asks what the bitmap's loads are going to be.
+proof fn loads_can_change(grid: Grid, taken: [u64], spot: Spot, lines: Short, is_added: Bool) {
+  require is_bitmap(grid, taken),
+    taken.size <= 1 << 48,
+    can_change(grid, taken, spot, lines, is_added)
+  claim every length in 1..max_short + 1 {
+    every first in 0..grid.width {
+      if is_added {
+        run_load(grid, taken, first, length) + overlap(first, length, spot.column, lines)
+          <= grid.rows * max_short
+      } else {
+        run_load(grid, taken, first, length) >= overlap(first, length, spot.column, lines)
+      }
+    }
+  }
+
+  spec start = word_at(grid, spot.row / 64, spot.column)
+  spec after = range_list(0, taken.size)
+    .map(at => if start <= at < start + lines { taken[at] ^ row_bit(spot.row) } else { taken[at] })
+  bands.flip_changes_block(grid, taken, after, spot, lines, is_added)
+  if is_added {
+    loads_follow(grid, taken, after, spot, lines)
+  } else {
+    loads_follow(grid, after, taken, spot, lines)
+  }
+}
+
 proof fn room_follows(
   grid: Grid,
   before: [u64],
