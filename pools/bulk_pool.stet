@@ -222,8 +222,9 @@ inline fn take_run(grid: Grid, edit free: [u64], edit longest: MaxTree, start: S
   }
 }
 
-// Returns false, and changes nothing, unless all of those lines are in use.
-pub fn BulkPool.release(edit self, spot: Spot, lines: Width) -> Bool {
+// Returns false, and changes nothing, unless all of those lines are in use. `simd` keeps it from
+// being inlined into the path of hot blocks.
+pub simd fn BulkPool.release(edit self, spot: Spot, lines: Width) -> Bool {
   claim never panics
   claim terminates
   claim @grid == old @grid
