@@ -192,6 +192,13 @@ pub fn Arena.new(shape: Shape, groups: [Group], region: Region) -> Arena
     }
   }
 
+  // A block that a group lists is never too long for it.
+  claim if succeeds {
+    every a in 0..groups.size {
+      division.fits(shape, groups[a].blocks, result.colors(GroupId { index: a }).count)
+    }
+  }
+
   end = Size.of(region.start + region.size) else fail RegionTooLarge {}
   if region.size / shape.line_size > max_lines { fail RegionTooLarge {} }
   (first_line, end_line) = (shape.lines_in(region.start), end / shape.line_size)

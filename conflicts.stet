@@ -72,6 +72,11 @@ pub type Simulation {
   }
   claim has_state(@colored, @plain, @touched, @history)
   claim every method {
+    @report.groups.size == old @report.groups.size
+      and every group, tally in @report.groups { tally.name == (old @report.groups)[group].name }
+  }
+
+  claim every method {
     @blocks.items == old @blocks.items
       and @shape == old @shape
       and @first_plain_line == old @first_plain_line
@@ -133,6 +138,7 @@ spec fn lines_of(shape: Shape, size: Int) -> Int { (size + shape.line_size - 1) 
 pub fn Simulation.new(arena: Arena, blocks: [Block]) -> Simulation {
   claim result.history.size == 0 and result.shape == arena.shape
   claim result.first_plain_line == lines_of(arena.shape, arena.region.start)
+  claim result.report.groups.map(tally => tally.name) == arena.group_names()
   claim result.blocks.items.size == blocks.size
   claim every at in 0..blocks.size { is_placed(result.blocks.items[at], arena.shape, blocks, at) }
 
@@ -226,6 +232,7 @@ inline fn Simulation.touch_lines(edit self, block: Placed, from: Size, to: Size)
     }
 
     invariant @report.groups.size == old @report.groups.size
+    invariant tally.name == (old @report.groups)[block.group].name
     invariant every group in 0..@report.groups.size {
       group == block.group or @report.groups[group] == (old @report.groups)[group]
     }

@@ -79,6 +79,10 @@ pub fn divide(shape: Shape, groups: [Group]) -> Division fails GroupError {
     }
   }
 
+  claim if succeeds {
+    every a in 0..groups.size { fits(shape, groups[a].blocks, result.colors_of(a).count) }
+  }
+
   check_groups(shape, groups)
   zone_of = assign_zones(groups)
   demands = demands_of(shape, groups, zone_of)
@@ -128,14 +132,26 @@ fn assign_zones(groups: [Group]) -> List<Size> {
   zone_of
 }
 
+// Whether none of these blocks is too long for that many colors.
+pub spec fn fits(shape: Shape, blocks: [Size], colors: Int) -> Bool {
+  every size in blocks { size <= colors * shape.line_size }
+}
+
 fn demands_of(shape: Shape, groups: [Group], zone_of: [Size]) -> List<Demand> {
   claim every zone in zone_of[..groups.size] { zone < result.size }
   claim every zone, demand in result {
     any at in 0..groups.size { zone_of[at] == zone and groups[at].heat == demand.heat }
   }
 
+  claim every at in 0..groups.size { fits(shape, groups[at].blocks, result[zone_of[at]].longest) }
+
   var demands = List<Demand>()
   for at, group in groups {
+    invariant every seen in 0..at {
+      zone_of[seen] < demands.size
+        and fits(shape, groups[seen].blocks, demands[zone_of[seen]].longest)
+    }
+
     invariant every zone, demand in demands {
       any seen in 0..at { zone_of[seen] == zone and groups[seen].heat == demand.heat }
     }
@@ -145,7 +161,11 @@ fn demands_of(shape: Shape, groups: [Group], zone_of: [Size]) -> List<Demand> {
     }
 
     edit demand = demands[zone_of[at]]
-    for size in group.blocks {
+    spec longest_before = demand.longest
+    for done, size in group.blocks {
+      invariant demand.longest >= longest_before
+        and fits(shape, group.blocks[..done], demand.longest)
+
       demand.longest = max(demand.longest, shape.lines_in(size))
       demand.total += shape.lines_in(size)
     }
@@ -161,6 +181,10 @@ fn demands_of(shape: Shape, groups: [Group], zone_of: [Size]) -> List<Demand> {
 fn widths_for(demands: [Demand], sets: Width) -> List<Int> fails GroupError {
   require demands.all(demand => demand.longest <= demand.total)
   claim if succeeds { result.size == demands.size }
+  claim if succeeds {
+    every at in 0..demands.size { result[at] >= demands[at].longest }
+  }
+
   claim if succeeds and demands.size > 0 { result.sum() == sets }
 
   needed = demands.sum(demand => demand.longest)
@@ -182,6 +206,8 @@ fn widths_for(demands: [Demand], sets: Width) -> List<Int> fails GroupError {
 // each share, means that the shares add up exactly.
 fn share_out(edit widths: [Int], colors: Int, weights: [Int]) {
   require widths.size == weights.size
+  proved require colors >= 0 and every weight in weights { weight >= 0 }
+  claim every at in 0..widths.size { widths[at] >= (old widths)[at] }
   claim if weights.size > 0 { widths.sum() == (old widths).sum() + colors }
 
   whole = weights.sum()
@@ -190,6 +216,8 @@ fn share_out(edit widths: [Int], colors: Int, weights: [Int]) {
   for at, weight in weights {
     invariant weight_so_far == weights[..at].sum() and widths.sum() == (old widths).sum() + given
     invariant if at > 0 and weight_so_far == whole { given == colors }
+    invariant given * whole <= colors * weight_so_far
+    invariant every zone in 0..widths.size { widths[zone] >= (old widths)[zone] }
 
     weight_so_far += weight
     due = colors.mul_div(weight_so_far, whole, :floor) else panic("a share is at most the whole")
@@ -201,6 +229,7 @@ fn share_out(edit widths: [Int], colors: Int, weights: [Int]) {
 fn lay_out(demands: [Demand], widths: [Int]) -> List<Zone> {
   require widths.size == demands.size
   claim result.size == demands.size and every at, zone in result { zone.heat == demands[at].heat }
+  claim every at, zone in result { zone.colors.count == widths[at] }
   claim every zone in result { zone.colors.first + zone.colors.count <= widths.sum() }
   claim every a in 0..result.size {
     every b in 0..a {
