@@ -1,0 +1,34 @@
+#!/bin/sh
+# The proofs are about one arena and the blocks that it handed out, so they rely on the compiler to
+# refuse a copy or a forgery. Each program here differs in one line from one that compiles.
+set -e
+mkdir -p tmp
+trap 'rm -f tmp/misuse.stet' EXIT
+check() {
+  cat > tmp/misuse.stet <<END
+import ../coloring { Arena, Block, Group, Region, Shape }
+
+fn main() {
+  groups = [Group { name: "a", heat: :hot, blocks: [] }]
+  var arena = Arena.new(Shape.new(512, 64), groups, Region { size: 512 })
+  block = arena.allocate(arena.group("a"), 1)
+  $1
+  arena.free(block)
+}
+END
+  stet check tmp/misuse.stet > tmp/misuse.txt 2>&1
+}
+
+refused() {
+  if check "$1" || ! grep -q "error: $2" tmp/misuse.txt; then
+    echo "expected the error $2 from: $1"
+    cat tmp/misuse.txt
+    exit 1
+  fi
+}
+
+check 'Console.print("{block.address}")'
+refused 'arena.free(block)' use-after-move
+refused 'arena.free(copy block)' unmet-trait
+refused 'var twin = copy arena; _ = twin.allocate(twin.group("a"), 1)' unmet-trait
+refused 'arena.free(Block { group: block.group, address: 0, offset: 0, size: 1 })' private-field
