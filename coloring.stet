@@ -321,7 +321,9 @@ pub fn Arena.allocate(edit self, group: GroupId, size: Size) -> Block fails Refu
 
   (row, color) = (@first_row + spot.row, colors.first + spot.column)
   proof block_is_at(self, row * @shape.sets + color, size, lines)
+  prove @has_line(row * @shape.sets + color) and @has_line(row * @shape.sets + color + lines - 1)
   address = (row * @shape.sets + color) * @shape.line_size
+  prove @region.start <= address and address + size <= @region.start + @region.size
   prove every byte in address..address + size {
     color <= byte / @shape.line_size % @shape.sets < color + lines
   } by {
