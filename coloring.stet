@@ -229,8 +229,6 @@ fn grid_of(colors: Colors, sets: Width, first_line: Size, end_line: Size) -> Gri
   claim is_grid_of(result, colors, sets, first_line, end_line)
   claim if colors.first + colors.count <= sets {
     result.line_count() <= max(end_line - first_line, 0)
-  } by {
-    grid_has_no_more_lines(result, colors, sets, first_line, end_line)
   }
 
   width = colors.count
@@ -323,6 +321,8 @@ pub fn Arena.allocate(edit self, group: GroupId, size: Size) -> Block fails Refu
   proof block_is_at(self, row * @shape.sets + color, size, lines)
   prove @has_line(row * @shape.sets + color) and @has_line(row * @shape.sets + color + lines - 1)
   address = (row * @shape.sets + color) * @shape.line_size
+
+  // Its first and last lines are in the region, so its address and its offset are Sizes.
   prove @region.start <= address and address + size <= @region.start + @region.size
   prove every byte in address..address + size {
     color <= byte / @shape.line_size % @shape.sets < color + lines

@@ -154,7 +154,6 @@ pub fn Simulation.new(arena: Arena, blocks: [Block]) -> Simulation {
   for done, block in blocks {
     invariant placements.items.size == done
       and lines_before == blocks[..done].sum(earlier => lines_of(shape, earlier.size))
-    invariant every at in 0..done { is_placed(placements.items[at], shape, blocks, at) }
     invariant every placed in placements.items {
       placed.lines_before + lines_of(shape, placed.size) <= max_lines
     }
@@ -223,16 +222,12 @@ inline fn Simulation.touch_lines(edit self, block: Placed, from: Size, to: Size)
 
   var line = from
   while line < to {
-    invariant from <= line <= to and has_state(@colored, @plain, @touched, @history)
-    invariant extends(old @history, @history, block, from, line, @first_plain_line, @shape.sets)
     invariant tally.accesses == accesses(@history, block.group) + to - line
     invariant has_conflicts_of(tally, @history, block.group)
     invariant every group in 0..old @report.groups.size {
       group == block.group or is_tally_of((old @report.groups)[group], @history, group)
     }
 
-    invariant @report.groups.size == old @report.groups.size
-    invariant tally.name == (old @report.groups)[block.group].name
     invariant every group in 0..@report.groups.size {
       group == block.group or @report.groups[group] == (old @report.groups)[group]
     }
@@ -266,8 +261,6 @@ inline fn Simulation.touch_lines(edit self, block: Placed, from: Size, to: Size)
     proof tallies_follow(before, first, count)
     line += count
   }
-
-  prove is_tally_of(@report.groups[block.group], @history, block.group)
 }
 
 // Sets `count` bits, and returns how many of them were 0.
@@ -282,19 +275,12 @@ inline fn mark(edit bits: [u8], from: Size, count: Count) -> Int {
   before = bits.load_le16(from / 8)
   bits.store_le16(from / 8, before | wanted)
   proof pair_has_marks(old bits, from / 8)
-  proof pair_has_marks(bits, from / 8)
   proof marks_run(before, from % 8, count)
   proof history.ones_are_counted(
     ~before >> (from % 8),
     count,
     k => not is_marked(old bits, from + k),
   )
-  prove every at in 0..bits.size * 8 {
-    from / 8 <= at / 8 < from / 8 + 2 or is_marked(bits, at) == is_marked(old bits, at)
-  } by {
-    unfold is_marked(bits, at)
-    unfold is_marked(old bits, at)
-  }
 
   (wanted & ~before).count_ones()
 }

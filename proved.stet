@@ -39,7 +39,6 @@ pub fn Ledger.free(edit self, index: Size) {
 
   block = @live.swap_remove(index)
   proof covers_lines(@arena.shape, block)
-  prove every other in @live { share_no_line(@arena.shape, block, other) }
   prove every other in @live {
     every line: Int {
       not (block.covers(@arena.shape, line) and other.covers(@arena.shape, line))
@@ -68,11 +67,8 @@ pub proof fn blocks_do_no_harm(ledger: Ledger, i: Size, j: Size, x: Size, y: Siz
     x / shape.line_size % shape.sets != y / shape.line_size % shape.sets
   }
 
-  prove is_placed(ledger.arena, a) and is_placed(ledger.arena, b) and share_no_line(shape, a, b)
   byte_is_in_lines(shape, a, x)
   byte_is_in_lines(shape, b, y)
-  colors_count_up(first_line(shape, a), x / shape.line_size, shape.sets)
-  colors_count_up(first_line(shape, b), y / shape.line_size, shape.sets)
 }
 
 spec fn has_groups(arena: Arena, groups: [Group]) -> Bool {
@@ -123,16 +119,4 @@ proof fn covers_lines(shape: Shape, block: Block) {
 proof fn byte_is_in_lines(shape: Shape, block: Block, byte: Size) {
   require block.address % shape.line_size == 0, block.address <= byte < block.address + block.size
   claim 0 <= byte / shape.line_size - first_line(shape, block) < line_count(shape, block)
-
-  covers_lines(shape, block)
-  prove block.covers(shape, byte / shape.line_size)
-}
-
-proof fn colors_count_up(first: Int, line: Int, sets: Int) {
-  require 0 <= first <= line, sets > 0
-  claim if first % sets + line - first < sets { line % sets == first % sets + line - first }
-
-  if first % sets + line - first < sets {
-    division_is_unique(line, sets, first / sets, first % sets + line - first)
-  }
 }

@@ -147,15 +147,6 @@ fn demands_of(shape: Shape, groups: [Group], zone_of: [Size]) -> List<Demand> {
 
   var demands = List<Demand>()
   for at, group in groups {
-    invariant every seen in 0..at {
-      zone_of[seen] < demands.size
-        and fits(shape, groups[seen].blocks, demands[zone_of[seen]].longest)
-    }
-
-    invariant every zone, demand in demands {
-      any seen in 0..at { zone_of[seen] == zone and groups[seen].heat == demand.heat }
-    }
-
     if zone_of[at] == demands.size {
       demands.push(Demand { heat: group.heat, longest: 1, total: 0 })
     }
@@ -217,7 +208,6 @@ fn share_out(edit widths: [Int], colors: Int, weights: [Int]) {
     invariant weight_so_far == weights[..at].sum() and widths.sum() == (old widths).sum() + given
     invariant if at > 0 and weight_so_far == whole { given == colors }
     invariant given * whole <= colors * weight_so_far
-    invariant every zone in 0..widths.size { widths[zone] >= (old widths)[zone] }
 
     weight_so_far += weight
     due = colors.mul_div(weight_so_far, whole, :floor) else panic("a share is at most the whole")
@@ -239,8 +229,6 @@ fn lay_out(demands: [Demand], widths: [Int]) -> List<Zone> {
 
   var zones = List<Zone>(), first = 0
   for at, demand in demands {
-    invariant every zone in zones { zone.colors.first + zone.colors.count <= first }
-
     zones.push(Zone { heat: demand.heat, colors: Colors { first, count: widths[at] } })
     first += widths[at]
   }

@@ -181,16 +181,7 @@ pub fn empty_bitmap(grid: Grid) -> List<u64> {
 
   // Only the first row, the last and the padding after it can have lines outside the region.
   mark_outside(grid, edit taken, 0)
-  for last in grid.rows - 1..band_count * 64 {
-    invariant taken.size == band_count * grid.width + window
-    invariant every row in 0..band_count * 64 {
-      every column in 0..grid.width {
-        is_set(grid, taken, row, column) == (not grid.has(row, column) and (row == 0 or row < last))
-      }
-    }
-
-    mark_outside(grid, edit taken, last)
-  }
+  for last in grid.rows - 1..band_count * 64 { mark_outside(grid, edit taken, last) }
 
   taken
 }
@@ -215,11 +206,7 @@ fn mark_outside(grid: Grid, edit taken: [u64], row: Size) {
     }
 
     spot = Spot { row, column: at }
-    if not grid.contains(spot, 1) {
-      spec before = taken
-      taken[word_of(grid, spot)] |= row_bit(row)
-      proof one_line_is_set(grid, before, taken, spot)
-    }
+    if not grid.contains(spot, 1) { taken[word_of(grid, spot)] |= row_bit(row) }
   }
 }
 

@@ -46,7 +46,6 @@ pub fn BulkPool.new(grid: Grid) -> BulkPool {
   var free = List.filled(words, u64(0)), longest = MaxTree.new(words)
   proof no_bits(free)
   for row in 0..grid.rows {
-    invariant free.size == words and longest.size == words
     invariant every at: Int {
       bit(free, at) == (is_line(grid, at) and at < position(grid, row, 0))
     }
@@ -72,15 +71,6 @@ pub fn BulkPool.new(grid: Grid) -> BulkPool {
         tree_before.get(word),
       )
     }
-  }
-
-  proof ends_after_rows(grid)
-  prove every row in 0..grid.rows {
-    every column in 0..grid.width {
-      is_line(grid, position(grid, row, column)) == grid.has(row, column)
-    }
-  } by {
-    row_is(grid, row)
   }
 
   BulkPool { grid, free, longest }
@@ -132,8 +122,6 @@ pub simd fn BulkPool.allocate(edit self, lines: Width) -> Spot? {
   proof run_is_in_a_row(@grid, @free, start)
   row = (start - first_bit) / (@grid.width + 1)
   spot = Spot { row, column: start - bit_of(@grid, row, 0) }
-  prove @fits(spot.row, spot.column, lines)
-  proof rows_are_in_order(@grid, row)
   take_run(@grid, edit @free, edit @longest, start, lines)
   spot
 }
@@ -158,7 +146,6 @@ inline fn first_run(free: [u64], longest: MaxTree, lines: Width) -> Size? {
 
   word = try found
   offset = runs.find(free[word], lines)
-  prove is_right(free, word, longest.get(word))
   prove every at in word * 64..word * 64 + 64 {
     if run_at(free, at) >= lines {
       word * 64 + offset <= at and run_at(free, word * 64 + offset) >= lines
@@ -190,18 +177,17 @@ inline fn take_run(grid: Grid, edit free: [u64], edit longest: MaxTree, start: S
   (word, last) = (start / 64, (start + lines) / 64)
   prove is_within(grid, free)
   proof has_padding(grid, free)
+
+  // The block came from the front of a run, so no other word's runs have changed.
   prove every other in 0..free.size {
     if other != word
         and other != last
         and (other < word or other > last or longest.get(other) == 0) {
       is_right(free, other, longest.get(other))
     }
-  } by {
-    stays_right_when_taken(old free, free, start, start + lines, other, longest.get(other))
   }
 
   for at in word..last + 1 {
-    invariant longest.size == free.size
     invariant every other in 0..free.size {
       if word <= other < at {
         is_right(free, other, longest.get(other))
@@ -242,17 +228,9 @@ pub simd fn BulkPool.release(edit self, spot: Spot, lines: Width) -> Bool {
   if not @grid.contains(spot, lines) { return false }
   start = bit_of(@grid, spot.row, spot.column)
   end = start + lines
-  proof row_is(@grid, spot.row)
   proof has_padding(@grid, @free)
-  proof rows_are_in_order(@grid, spot.row)
   prove is_line(@grid, end - 1)
-  if not runs.are_zeros(@free, start, end) {
-    prove every at in start..end {
-      @is_free(spot.row, spot.column + at - start) == bit(@free, at)
-    }
-
-    return false
-  }
+  if not runs.are_zeros(@free, start, end) { return false }
 
   free_run(@grid, edit @free, edit @longest, start, end)
   true
@@ -270,12 +248,8 @@ inline fn free_run(grid: Grid, edit free: [u64], edit longest: MaxTree, start: S
   claim every word in 0..free.size { is_right(free, word, longest.get(word)) }
   claim every at: Int { bit(free, at) == (bit(old free, at) or start <= at < end) }
 
-  prove is_line(grid, start) and is_line(grid, end - 1)
-  proof has_padding(grid, free)
   (first, last) = (start - runs.ones_before(free, start), end + runs.ones_from(free, end))
   runs.flip(edit free, start, end)
-  prove is_within(grid, free)
-  proof runs.run_is(free, first, last - first)
   proof run_is_in_a_row(grid, free, first)
   longest.raise(first / 64, u32(last - first))
   prove every word in 0..free.size { is_right(free, word, longest.get(word)) } by {

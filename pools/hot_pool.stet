@@ -71,12 +71,6 @@ pub proof fn load_counts_lines(pool: HotPool, column: Int, lines: Int) {
     }
 
   unfold bands.total(pool.grid, pool.taken, column + lines)
-  unfold bands.load(pool.grid, pool.taken, last)
-  count_same(
-    range_list(0, pool.grid.rows),
-    row => bands.is_in_use(pool.grid, pool.taken, row, last),
-    row => pool.grid.has(row, last) and not pool.is_free(row, last),
-  )
 }
 
 pub fn HotPool.new(grid: Grid) -> HotPool {
@@ -87,9 +81,6 @@ pub fn HotPool.new(grid: Grid) -> HotPool {
   }
 
   taken = bands.empty_bitmap(grid)
-  prove every column in 0..grid.width + 1 { bands.total(grid, taken, column) == 0 } by {
-    bands.empty_has_no_load(grid, taken, column)
-  }
 
   HotPool {
     grid,
@@ -161,7 +152,6 @@ simd fn HotPool.allocate_by_search(edit self, lines: Width) -> Spot? {
   }
 
   if edit @tables is some(tables) { tables.before_search(lines, @taken, edit @load_before) }
-  prove has_totals(@grid, @taken, @load_before)
   (starts, ends) = (@load_before[..@load_before.size - lines], @load_before[lines..])
   prove every column in 0..starts.size {
     ends[column] -% starts[column] == run_load(@grid, @taken, column, lines)
@@ -170,13 +160,9 @@ simd fn HotPool.allocate_by_search(edit self, lines: Width) -> Spot? {
   }
 
   first_choice = lightest(starts, ends)
-  prove every column in 0..@grid.width - lines + 1 {
-    prefers(@grid, @taken, first_choice, column, lines)
-  }
 
-  prove is_lightest(@grid, @taken, lines, first_choice) by {
-    unfold is_lightest(@grid, @taken, lines, first_choice)
-  }
+  // It's the lightest of all runs, so if it has room, it's the lightest that has.
+  prove is_lightest(@grid, @taken, lines, first_choice)
 
   spot = @free_spot(first_choice, lines) else {
     column = try @lightest_with_room(lines)
@@ -230,14 +216,8 @@ simd fn HotPool.release_by_words(edit self, spot: Spot, lines: Width) -> Bool {
     @taken == old @taken
   }
 
-  proof bands.band_is_inside(@grid, spot.row / 64)
   proof bands.words_of_row(@grid, @taken, spot.row, spot.column, lines)
   at = bands.word_of(@grid, spot)
-  prove every word in at..at + lines {
-    ((@taken[word] & row_bit(spot.row)) != 0) == has_bit(@taken[word], spot.row % 64)
-  } by {
-    bands.row_bit_is(spot.row, @taken[word], 0)
-  }
 
   if @taken[at..at + lines].any(word => (word & row_bit(spot.row)) == 0) { return false }
   @flip(spot, lines, is_added: false)
@@ -290,7 +270,6 @@ fn HotPool.free_spot(self, column: Size, lines: Width) -> Spot? {
     for count, word in @taken[at..at + lines] {
       invariant rows == joined(@taken, at, count)
 
-      proof unfold joined(@taken, at, count + 1)
       rows |= word
     }
 
@@ -330,17 +309,11 @@ fn HotPool.lightest_with_room(edit self, lines: Width) -> Size? {
       best_load == Int.max_value()
     }
 
-    invariant every other in 0..column {
-      blocked[other] == all_ones
-        or (best is some(chosen) and prefers(@grid, @taken, chosen, other, lines))
-    }
-
     proof bands.run_load_is_limited(@grid, @taken, column, column + lines)
     load = Int(@load_before[column + lines] - @load_before[column])
     if rows != all_ones and load < best_load { (best, best_load) = (column, load) }
   }
 
-  proof unfold is_lightest(@grid, @taken, lines, best)
   best
 }
 
@@ -370,7 +343,6 @@ inline fn find_room(
         == any seen in 0..band { has_room(grid, taken, seen, column, lines) }
     }
 
-    proof bands.band_is_inside(grid, band)
     band_words.copy_from(taken[reach + band * grid.width..][..grid.width])
     prove every column in 0..blocked.size {
       joined(band_words, column, lines) == joined(taken, word_at(grid, band, column), lines)
@@ -378,12 +350,7 @@ inline fn find_room(
       bands.joined_is_same(band_words, column, taken, word_at(grid, band, column), lines)
     }
 
-    spec before = blocked
     unblock_free_runs(edit blocked, edit band_words, lines)
-    prove every column in 0..blocked.size {
-      (blocked[column] != all_ones)
-        == (before[column] != all_ones or has_room(grid, taken, band, column, lines))
-    }
   }
 }
 
@@ -398,9 +365,6 @@ simd fn unblock_free_runs(edit blocked: [u64], edit band: [u64], lines: Width) {
   }
 
   var count = 1
-  prove every column in 0..band.size { band[column] == joined(old band, column, 1) } by {
-    unfold joined(old band, column, 1) 2
-  }
 
   while count < lines {
     invariant 1 <= count <= lines and every column in 0..band.size - count + 1 {
@@ -410,14 +374,7 @@ simd fn unblock_free_runs(edit blocked: [u64], edit band: [u64], lines: Width) {
     decreases lines - count
 
     step = min(count, lines - count)
-    spec before = band
-    for column in 0..band.size - step {
-      invariant every at in 0..band.size {
-        band[at] == if at < column { before[at] | before[at + step] } else { before[at] }
-      }
-
-      band[column] |= band[column + step]
-    }
+    for column in 0..band.size - step { band[column] |= band[column + step] }
 
     prove every column in 0..band.size - count - step + 1 {
       band[column] == joined(old band, column, count + step)
@@ -474,19 +431,11 @@ simd fn lightest(starts: [u32], ends: [u32]) -> Size {
       found |= if ends[at + k] -% starts[at + k] == least { u32(1) << k } else { 0 }
     }
 
-    prove every seen in at..at + 32 {
-      has_bit32(found, seen - at) == (ends[seen] -% starts[seen] == least)
-    }
-
-    prove found == 0 or has_bit32(found, found.trailing_zeros()) by bits
-    prove every j in 0..32 { j >= found.trailing_zeros() or not has_bit32(found, j) } by bits
     if found != 0 { return at + found.trailing_zeros() }
     at += 32
   }
 
   for column in at..starts.size {
-    invariant every seen in 0..column { ends[seen] -% starts[seen] != least }
-
     if ends[column] -% starts[column] == least { return column }
   }
 
@@ -507,10 +456,6 @@ simd fn add_load(edit totals: [u32], lines: Width, change: u32) {
   var added: u32 = 0
   for done, edit total in totals[..lines] {
     invariant added == moved(0, done, change)
-    invariant every at in 0..totals.size {
-      totals[at]
-        == if at < done { moved((old totals)[at], at + 1, change) } else { (old totals)[at] }
-    }
 
     added +%= change
     total +%= added

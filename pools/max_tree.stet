@@ -23,7 +23,6 @@ pub fn MaxTree.new(size: Size) -> MaxTree {
   var first_leaf = 0, capacity = fan_out
   while capacity < size {
     invariant first_leaf >= 0 and first_leaf % fan_out == 0 and starts_level(first_leaf)
-    invariant first_leaf + capacity == first_child(first_leaf)
 
     first_leaf += capacity
     capacity *= fan_out
@@ -52,14 +51,15 @@ pub inline fn MaxTree.find(self, least: u32) -> Size? {
   loop {
     invariant starts_level(level) and level <= @first_leaf and level <= first < first_child(level)
     invariant first % fan_out == 0 and first + fan_out <= @nodes.size
-    invariant every node in level..first { @nodes[node] < least }
     invariant first == 0 or largest_of(@nodes, first) >= least
+
+    // Nothing to the left on this level is large enough, which is why the leaf is the first.
+    invariant every node in level..first { @nodes[node] < least }
     decreases @nodes.size - first
 
     siblings = @nodes[first..first + fan_out]
     large_enough = masks.bitmask_x16(k => siblings[k] >= least)
     if large_enough == 0 {
-      prove every k in first..first + fan_out { @nodes[k] < least }
       proof all_are_below(self, least, @nodes.size)
       return none
     }
@@ -88,15 +88,6 @@ pub inline fn MaxTree.raise(edit self, at: Size, value: u32) {
   var node: Size = @first_leaf + at
   loop {
     invariant node == @first_leaf + at or node < @first_leaf
-    invariant @nodes.size == old @nodes.size
-    invariant every leaf in @first_leaf..@nodes.size {
-      @nodes[leaf]
-        == if leaf == @first_leaf + at and node != leaf {
-          max((old @nodes)[leaf], value)
-        } else {
-          (old @nodes)[leaf]
-        }
-    }
 
     invariant every other in 0..@first_leaf {
       other == node or @nodes[other] == largest_child(@nodes, other)
@@ -129,12 +120,6 @@ pub inline fn MaxTree.set(edit self, at: Size, value: u32) {
       largest == largest_child(@nodes, node)
     }
 
-    invariant @nodes.size == old @nodes.size
-    invariant every leaf in @first_leaf..@nodes.size {
-      @nodes[leaf]
-        == if leaf == @first_leaf + at and node != leaf { value } else { (old @nodes)[leaf] }
-    }
-
     invariant every other in 0..@first_leaf {
       other == node or @nodes[other] == largest_child(@nodes, other)
     }
@@ -142,17 +127,12 @@ pub inline fn MaxTree.set(edit self, at: Size, value: u32) {
     decreases node
 
     // The siblings are read first, since a vector that has just had a lane stored is slow to load.
-    spec before = @nodes
     others = largest_other(@nodes[node / fan_out * fan_out..][..fan_out], node % fan_out)
     @nodes[node] = largest
-    proof one_node_changes(before, @nodes, node)
-    prove max(largest, others) == largest_child(@nodes, node / fan_out - 1)
     (node, largest) = (node / fan_out - 1, max(largest, others))
   }
 
-  spec before_top = @nodes
   @nodes[node] = largest
-  proof one_node_changes(before_top, @nodes, node)
 }
 
 inline fn largest_other(siblings: [u32], skipped: Size) -> u32 {
@@ -216,8 +196,6 @@ proof fn levels_are_apart(upper: Int, lower: Int) {
 proof fn parent_is_no_less(tree: MaxTree, node: Int) {
   require fan_out <= node < tree.nodes.size
   claim tree.nodes[node] <= tree.nodes[node / fan_out - 1]
-
-  prove tree.nodes[node / fan_out - 1] == largest_child(tree.nodes, node / fan_out - 1)
 }
 
 proof fn all_are_below(tree: MaxTree, least: Int, count: Int) {

@@ -132,6 +132,4 @@ spec fn fits_in(either: Pool, row: Int, column: Int, lines: Int) -> Bool {
 
 proof fn fits_is(pool: Pool, row: Int, column: Int, lines: Int) {
   claim pool.fits(row, column, lines) == fits_in(pool, row, column, lines)
-
-  unfold pool.fits(row, column, lines)
 }

@@ -5,8 +5,8 @@ part proofs/run_loads
 import ../layout/shape { Width }
 import ./grid { Column, Grid }
 import ./short_runs {
-  Short, Stride, around, around_start, differ_in_vectors, others_are_kept, overlap, slot, entry_of,
-  lanes, max_short, reach, stride_for,
+  Short, Stride, around, around_start, differ_in_vectors, entry_of, lanes, max_short,
+  others_are_kept, overlap, reach, slot, stride_for,
 }
 
 // The key of a run that passes the zone's last column has this bit, so it's never the least.
@@ -83,21 +83,7 @@ pub fn RunLoads.reset(edit self, load_before: [u32]) {
   (width, stride, bits) = (@width, @stride, @column_bits)
   @keys.fill(no_run)
   for lines in 1..max_short + 1 {
-    invariant @keys.size == old @keys.size
-    invariant every length in 1..max_short + 1 {
-      every first in 0..stride - lanes {
-        is_key(
-          @keys[slot(stride, 0, first, length)],
-          bits,
-          tag_of(width, first, length),
-          load_between(load_before, first, length),
-          length < lines and first < width,
-        )
-      }
-    }
-
     for column in 0..width {
-      invariant @keys.size == old @keys.size
       invariant every length in 1..max_short + 1 {
         every first in 0..stride - lanes {
           is_key(
@@ -114,7 +100,6 @@ pub fn RunLoads.reset(edit self, load_before: [u32]) {
       prove 0 <= load_between(load_before, column, lines) < load_limit(width)
       load = load_before[min(column + lines, width)] - load_before[column]
       tag = if column + lines <= width { u32(column) } else { no_run }
-      proof columns_fit(width)
       proof makes_key(load, tag, bits)
       proof slots_differ(stride, column, lines)
       @keys[entry_of(stride, column, lines)] = (load << bits) | tag
@@ -134,8 +119,6 @@ pub simd fn RunLoads.total_up(self, edit load_before: [u32]) {
 
   var totals = [u32(0); max_short], at: Size = 0
   for lines in 1..max_short {
-    invariant every k in 0..lines { totals[k] == @total(k) % (1 << 32) }
-
     proof whole_run(self, 0, lines)
     totals[lines] = @strip(lines)[0] >> @column_bits
   }
@@ -148,16 +131,7 @@ pub simd fn RunLoads.total_up(self, edit load_before: [u32]) {
     invariant every k in 0..max_short { at + k > @width or totals[k] == @total(at + k) % (1 << 32) }
 
     for k in 0..max_short { load_before[at + k] = totals[k] }
-    spec before = totals
     for k in 0..max_short { totals[k] +%= keys[at + k] >> @column_bits }
-    prove every k in 0..max_short {
-      at + max_short + k > @width or totals[k] == @total(at + max_short + k) % (1 << 32)
-    } by {
-      whole_run(self, at + k, max_short)
-      prove totals[k] == (before[k] + @load(at + k, max_short)) % (1 << 32)
-      prove @total(at + max_short + k) == @total(at + k) + @load(at + k, max_short)
-    }
-
     at += max_short
   }
 
@@ -255,35 +229,7 @@ inline fn change(
   shifts = [u32(column_bits); lanes]
   loads = overlaps[(lines - 1) * max_short * lanes..][..max_short * lanes]
   for strip in 0..max_short {
-    invariant differ_in_vectors(old keys, keys, stride, 0)
-    invariant every at in strip * stride..keys.size { keys[at] == (old keys)[at] }
-    invariant every s in 0..strip {
-      every j in 0..lanes {
-        keys[s * stride + j] == changed(
-          (old keys)[s * stride + j],
-          column_bits,
-          overlap(j, s + 1, reach, lines),
-          is_added,
-        )
-      }
-    }
-
-    spec before = keys
     for k in 0..lanes {
-      invariant every at in 0..keys.size {
-        keys[at]
-          == if strip * stride <= at < strip * stride + k {
-            changed(
-              before[at],
-              column_bits,
-              overlap(at - strip * stride, strip + 1, reach, lines),
-              is_added,
-            )
-          } else {
-            before[at]
-          }
-      }
-
       prove loads[strip * lanes + k] == overlap(k, strip + 1, reach, lines)
       (at, load) = (strip * stride + k, loads[strip * lanes + k] <<% (shifts[k] & 31))
       keys[at] = if is_added { keys[at] +% load } else { keys[at] -% load }
@@ -312,7 +258,6 @@ pub inline fn RunLoads.lightest(self, lines: Short) -> Column {
   keys = @strip(lines)
   key = least_key(keys.size, at => keys[at])
   proof keys_are_in_order(self, keys, lines, key)
-  prove keys[0] < no_run
   @column_of(key)
 }
 
@@ -343,7 +288,11 @@ inline fn least_key(count: Size, key_at: fn(Size) -> u32) -> u32 {
   var least = [no_run; lanes], at: Size = 0
   while at + lanes <= count {
     invariant at % lanes == 0 and at <= count
+
+    // Each lane has the least of the keys that it has seen.
     invariant every seen in 0..at { least[seen % lanes] <= key_at(seen) }
+
+    // It's one of them, unless all were `no_run`.
     invariant every k in 0..lanes {
       least[k] == no_run or any seen in 0..at { least[k] == key_at(seen) }
     }

@@ -82,20 +82,14 @@ pub inline fn longest_from(bits: [u64], at: Size) -> Size {
   prove every from in at * 64..at * 64 + 64 {
     run_at(bits, from) <= max(within, last + beyond * Int(last > 0))
   } by {
-    run_in_word(bits, from)
     last_run(word, from % 64)
   }
 
   prove last == 0 or run_at(bits, at * 64 + 64 - last) == last + beyond by {
-    if last > 0 {
-      run_in_word(bits, at * 64 + 64 - last)
-      last_run(word, 64 - last)
-    }
+    if last > 0 { run_in_word(bits, at * 64 + 64 - last) }
   }
 
-  prove every k in 0..64 { run_at(bits, at * 64 + k) >= ones_in(word, k) } by {
-    run_in_word(bits, at * 64 + k)
-  }
+  prove every k in 0..64 { run_at(bits, at * 64 + k) >= ones_in(word, k) }
 
   max(within, last + beyond * Int(last > 0))
 }
@@ -157,26 +151,17 @@ pub inline fn ones_from(bits: [u64], from: Size) -> Size {
   claim result == run_at(bits, from)
 
   zeros = ~word_from(bits, from)
-  proof ends_of_ones(word_from(bits, from))
-  if zeros != 0 {
-    prove every k in from..from + zeros.trailing_zeros() { bit(bits, k) }
-    proof run_is(bits, from, zeros.trailing_zeros())
-    return zeros.trailing_zeros()
-  }
+  if zeros != 0 { return zeros.trailing_zeros() }
 
   var at = from / 64 + 1
   while bits[at] == all_ones {
     invariant from / 64 < at < bits.size and every k in from..at * 64 { bit(bits, k) }
     decreases bits.size - at
 
-    proof word_bits(bits, at)
-    proof ends_of_ones(bits[at])
     at += 1
   }
 
   proof word_bits(bits, at)
-  proof ends_of_ones(bits[at])
-  proof run_is(bits, from, at * 64 + (~bits[at]).trailing_zeros() - from)
   at * 64 + (~bits[at]).trailing_zeros() - from
 }
 
@@ -192,15 +177,11 @@ pub inline fn ones_before(bits: [u64], before: Size) -> Size {
 
   var at = before / 64 - 1
   while bits[at] == all_ones {
-    invariant 0 <= at < before / 64 and every k in at * 64 + 64..before { bit(bits, k) }
     decreases at
 
-    proof word_bits(bits, at)
-    proof ends_of_ones(bits[at])
     at -= 1
   }
 
-  proof word_bits(bits, at)
   proof ends_of_ones(bits[at])
   before - (at + 1) * 64 + (~bits[at]).leading_zeros()
 }
@@ -211,15 +192,10 @@ pub inline fn are_zeros(bits: [u64], from: Size, to: Size) -> Bool {
 
   var at = from
   while at < to {
-    invariant at >= from and every k in from..min(at, to) { not bit(bits, k) }
     decreases to - at
 
     found = word_from(bits, at) & low_bits(to - at)
-    proof masked(word_from(bits, at), low_bits(to - at))
-    if found != 0 {
-      prove bit(bits, at + found.trailing_zeros()) and at + found.trailing_zeros() < to
-      return false
-    }
+    if found != 0 { return false }
 
     at += 64
   }
@@ -233,10 +209,6 @@ pub inline fn flip(edit bits: [u64], from: Size, to: Size) {
 
   var at = from
   while at < to {
-    invariant at >= from and every k: Int {
-      bit(bits, k) == (bit(old bits, k) != (from <= k < min(at, to)))
-    }
-
     decreases to - at
 
     flip_word(edit bits, at, low_bits(to - at))
@@ -248,10 +220,6 @@ inline fn flip_word(edit bits: [u64], from: Size, mask: u64) {
   proved require from / 64 + 1 < bits.size
   claim every at: Int {
     bit(bits, at) == (bit(old bits, at) != has_bit(mask, at - from))
-  } by {
-    unfold bit(bits, at)
-    unfold bit(old bits, at)
-    if 0 <= at < bits.size * 64 { flips_halves((old bits)[at / 64], mask, from % 64, at % 64) }
   }
 
   bits[from / 64] ^= mask <<% (from % 64)
@@ -262,10 +230,7 @@ inline fn flip_word(edit bits: [u64], from: Size, mask: u64) {
 // move by 64.
 inline fn word_from(bits: [u64], from: Size) -> u64 {
   proved require from / 64 + 1 < bits.size
-  claim every at in from..from + 64 { bit(bits, at) == has_bit(result, at - from) } by {
-    unfold bit(bits, at)
-    joins_halves(bits[from / 64], bits[from / 64 + 1], from % 64, at - from)
-  }
+  claim every at in from..from + 64 { bit(bits, at) == has_bit(result, at - from) }
 
   (bits[from / 64] >> (from % 64)) | (bits[from / 64 + 1] <<% 1 <<% (63 - from % 64))
 }

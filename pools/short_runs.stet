@@ -77,27 +77,12 @@ pub proof fn others_are_kept(
   claim if other != table or first < column - reach or first >= column - reach + lanes {
     after[at] == before[at]
   }
-
-  spec strip = (other - table) * max_short + length - 1
-  spec lane = first - column + reach
-  prove at - around_start(stride, table, column) == strip * stride + lane
-  if strip < 0 {
-    mul_monotonic(strip, -1, stride)
-  } else if strip >= max_short {
-    mul_monotonic(max_short, strip, stride)
-  } else if lane >= 0 {
-    index_splits(strip, lane, stride)
-  } else if strip > 0 {
-    index_splits(strip - 1, lane + stride, stride)
-  }
 }
 
 pub proof fn vector_of(stride: Stride, strip: Int) {
   require 0 <= strip < max_short
   claim 0 <= strip * stride <= reach * stride
-  claim every at in strip * stride..strip * stride + lanes { at % stride < lanes } by {
-    index_splits(strip, at - strip * stride, stride)
-  }
+  claim every at in strip * stride..strip * stride + lanes { at % stride < lanes }
 
   claim every earlier in 0..strip { earlier * stride + stride <= strip * stride }
 }

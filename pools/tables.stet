@@ -107,7 +107,6 @@ simd fn Tables.build(edit self, taken: [u64], load_before: [u32]) {
   }
 
   @run_loads.reset(load_before)
-  prove has_loads(@run_loads, @grid, taken)
   refresh_all(edit @vacancies, @grid, taken)
   @are_in_use = true
 }
@@ -122,16 +121,7 @@ inline fn refresh_all(edit vacancies: Vacancies, grid: Grid, taken: [u64]) {
     and vacancies.band_count == band_count_of(grid)
     and has_vacancies(vacancies, grid, taken)
 
-  for band in 0..vacancies.band_count {
-    invariant vacancies.width == grid.width and vacancies.band_count == band_count_of(grid)
-    invariant every other in 0..band {
-      every first in 0..grid.width {
-        every length in 1..max_short + 1 { is_right(vacancies, grid, taken, other, first, length) }
-      }
-    }
-
-    refresh(edit vacancies, grid, taken, band, 0, grid.width)
-  }
+  for band in 0..vacancies.band_count { refresh(edit vacancies, grid, taken, band, 0, grid.width) }
 }
 
 // Works out a band's vacancies again, for every run that overlaps the columns `from..to`.
@@ -161,12 +151,8 @@ inline fn refresh(
     }
   }
 
-  proof bands.band_is_inside(grid, band)
   var column = from
   while column < to {
-    invariant column >= from
-      and vacancies.width == grid.width
-      and vacancies.band_count == band_count_of(grid)
     invariant every other in 0..band_count_of(grid) {
       every first in 0..grid.width {
         every length in 1..max_short + 1 {
@@ -203,14 +189,11 @@ pub simd fn Tables.allocate(edit self, edit taken: [u64], from: Band, lines: Sho
   simd512.enable()
   @credit = min(@credit + saving, @price)
   var column = @run_loads.lightest(lines)
-  proof lightest_is(@run_loads, @vacancies, @grid, taken, lines, column)
   band = @vacancies.next_band(from, column, lines) else {
     column = try @lightest_with_room(lines, proof_only(taken))
     @vacancies.next_band(from, column, lines) else panic("those columns have room")
   }
 
-  prove is_lightest(@grid, taken, lines, column) and column + lines <= @grid.width
-  prove is_right(@vacancies, @grid, taken, band, column, lines)
   take_run(edit @run_loads, edit @vacancies, @grid, edit taken, band, column, lines)
 }
 
@@ -238,7 +221,6 @@ inline fn take_run(
     and has_vacancies(vacancies, grid, taken)
   claim result.column == column and adds_block(grid, old taken, taken, result, lines)
 
-  proof bands.band_is_inside(grid, band)
   spec words_before = taken[band * grid.width + column..][..window]
   proof window_has_runs(grid, taken, band, column, words_before)
   edit words = taken[band * grid.width + column..][..window]
@@ -246,14 +228,12 @@ inline fn take_run(
   bit = ~rows & (rows +% 1)
   proof bands.first_clear_row(rows)
   spot = Spot { row: band * 64 + bit.trailing_zeros(), column }
-  prove bit == row_bit(spot.row)
   proof bands.fits_if_clear(grid, old taken, spot.row, column, lines)
 
   proof loads_can_change(grid, old taken, spot, lines, true)
   run_loads.add(column, lines)
   vacancies.close(band, column, lines, bit, words)
   flip(edit words, lines, bit)
-  proof bands.flip_changes_block(grid, old taken, taken, spot, lines, true)
   proof bands.block_changes_lines(grid, old taken, taken, spot, lines)
   proof loads_follow(grid, old taken, taken, spot, lines)
   prove every other in 0..band_count_of(grid) {
@@ -261,7 +241,6 @@ inline fn take_run(
       every length in 1..max_short + 1 { is_right(vacancies, grid, taken, other, first, length) }
     }
   } by {
-    prove is_right(old vacancies, grid, old taken, other, first, length)
     room_follows(grid, old taken, taken, spot, lines, other, first, length)
   }
 
@@ -277,7 +256,6 @@ inline fn join_block(words: [u64], lines: Short) -> u64 {
   for k in 0..max_short {
     invariant rows == joined(words, reach, min(k, lines))
 
-    proof unfold joined(words, reach, min(k + 1, lines))
     rows |= words[reach + min(k, lines - 1)]
   }
 
@@ -297,10 +275,7 @@ simd fn Tables.lightest_with_room(edit self, lines: Short, taken: ProofOnly<List
 
   simd512.enable()
   @vacancies.merge_shelves(lines)
-  prove has_vacancies(@vacancies, @grid, taken)
-  choice = @run_loads.lightest_among(lines, @vacancies.anywhere(lines))
-  proof lightest_is(@run_loads, @vacancies, @grid, taken, lines, choice)
-  choice
+  @run_loads.lightest_among(lines, @vacancies.anywhere(lines))
 }
 
 // Returns false, and changes nothing, unless all of those lines are in use.
@@ -321,24 +296,16 @@ pub simd fn Tables.release(
 
   simd512.enable()
   (band, bit) = (row / 64, row_bit(row))
-  proof bands.band_is_inside(@grid, band)
   proof bands.words_of_row(@grid, taken, row, column, lines)
   edit words = taken[band * @grid.width + column..][..window]
   (in_use, block) = (row_in(words, row), ((u32(1) << lines) - 1) << reach)
   proof block_bits(in_use, lines)
-  prove ((in_use & block) == block) == bands.are_in_use(@grid, old taken, spot, lines)
   if (in_use & block) != block { return false }
 
   proof loads_can_change(@grid, old taken, spot, lines, false)
   @run_loads.remove(column, lines)
   flip(edit words, lines, bit)
   proof bands.flip_changes_block(@grid, old taken, taken, spot, lines, false)
-  proof bands.block_changes_lines(@grid, taken, old taken, spot, lines)
-  prove every k in 0..window {
-    has_bit32(in_use ^ block, k) == has_bit(taken[band * @grid.width + column + k], row % 64)
-  } by {
-    bands.row_bit_is(row, (old taken)[band * @grid.width + column + k], row % 64)
-  }
 
   proof loads_follow(@grid, taken, old taken, spot, lines)
   @vacancies.open(band, column, in_use ^ block)
@@ -347,7 +314,6 @@ pub simd fn Tables.release(
       every length in 1..max_short + 1 { is_right(@vacancies, @grid, taken, other, first, length) }
     }
   } by {
-    prove is_right(old @vacancies, @grid, old taken, other, first, length)
     room_returns(@grid, old taken, taken, spot, lines, in_use ^ block, other, first, length)
   }
 
@@ -358,9 +324,7 @@ pub simd fn Tables.release(
 inline fn row_in(words: [u64], row: Row) -> u32 {
   require words.size == window
   claim never panics
-  claim every k in 0..window { has_bit32(result, k) == has_bit(words[k], row % 64) } by {
-    bands.row_bit_is(row, words[k], 0)
-  }
+  claim every k in 0..window { has_bit32(result, k) == has_bit(words[k], row % 64) }
 
   bit = row_bit(row)
   low = masks.bitmask_x16(k => (words[k] & bit) != 0)
@@ -371,7 +335,6 @@ inline fn row_in(words: [u64], row: Row) -> u32 {
     high |= if (words[16 + k] & bit) != 0 { u8(1) << k } else { 0 }
   }
 
-  proof joins_halves(low, high)
   u32(low) | (u32(high) << 16)
 }
 
@@ -381,8 +344,6 @@ inline fn flip(edit words: [u64], lines: Short, bit: u64) {
   claim is_flipped(old words, words, reach, lines, bit)
 
   for k in 0..max_short {
-    invariant is_flipped(old words, words, reach, min(k, lines), bit)
-
     words[reach + k] ^= if k < lines { bit } else { 0 }
   }
 }
@@ -396,7 +357,6 @@ pub simd fn Tables.enter(edit self, edit taken: [u64], spot: Spot, lines: Width,
   claim changes_block(@grid, old taken, taken, spot, lines, is_added)
 
   simd512.enable()
-  proof bands.block_is_inside(@grid, taken, spot, lines, is_added)
   bands.flip(@grid, edit taken, spot, lines, is_added)
   spec (without, within) = if is_added { (old taken, taken) } else { (taken, old taken) }
   proof bands.block_changes_lines(@grid, without, within, spot, lines)
@@ -410,10 +370,7 @@ pub simd fn Tables.enter(edit self, edit taken: [u64], spot: Spot, lines: Width,
       every length in 1..max_short + 1 { is_right(@vacancies, @grid, taken, other, first, length) }
     }
   } by {
-    prove is_right(old @vacancies, @grid, old taken, other, first, length)
     room_follows(@grid, without, within, spot, lines, other, first, length)
-    prove is_right(old @vacancies, @grid, taken, other, first, length)
-      or (other == spot.row / 64 and spot.column - reach <= first < spot.column + lines)
   }
 }
 

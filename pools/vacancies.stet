@@ -6,8 +6,8 @@ import ../layout/shape { Width }
 import ./bands { Band, all_ones, joined, window }
 import ./grid { Column }
 import ./short_runs {
-  Short, Stride, around, around_start, differ_in_vectors, overlap, slot, entry_of, lanes, max_short,
-  reach, stride_for,
+  Short, Stride, around, around_start, differ_in_vectors, entry_of, lanes, max_short, overlap,
+  reach, slot, stride_for,
 }
 
 type Shelf = Int where 0 <= it <= (1 << 21) + 1
@@ -113,32 +113,12 @@ inline fn refresh_entries(edit entries: [u32], stride: Stride, bit: u32, taken: 
 
   var rows = [u64(0); lanes]
   for strip in 0..max_short {
-    invariant every k in 0..lanes { rows[k] == joined(taken, k, strip) }
-    invariant differ_in_vectors(old entries, entries, stride, 0)
     invariant every at in strip * stride..entries.size { entries[at] == (old entries)[at] }
-    invariant every s in 0..strip {
-      every j in 0..lanes {
-        entries[s * stride + j]
-          == refreshed((old entries)[s * stride + j], bit, joined(taken, j, s + 1))
-      }
-    }
 
     join_next(edit rows, taken, strip)
-    spec before = entries
     for k in 0..lanes {
-      invariant every at in 0..entries.size {
-        entries[at]
-          == if strip * stride <= at < strip * stride + k {
-            refreshed(before[at], bit, rows[at - strip * stride])
-          } else {
-            before[at]
-          }
-      }
-
       entries[strip * stride + k] = refreshed(entries[strip * stride + k], bit, rows[k])
     }
-
-    proof short_runs.vector_of(stride, strip)
   }
 }
 
@@ -150,9 +130,7 @@ inline fn refreshed(entry: u32, bit: u32, rows: u64) -> u32 {
 inline fn join_next(edit rows: [u64; lanes], taken: [u64], length: Size) {
   require taken.size == window, length < max_short
   proved require every k in 0..lanes { rows[k] == joined(taken, k, length) }
-  claim every k in 0..lanes { rows[k] == joined(taken, k, length + 1) } by {
-    unfold joined(taken, k, length + 1)
-  }
+  claim every k in 0..lanes { rows[k] == joined(taken, k, length + 1) }
 
   for k in 0..lanes { rows[k] |= taken[k + length] }
 }
@@ -186,7 +164,6 @@ pub inline fn Vacancies.close(
   }
 
   (stride, bit) = (@stride, u32(1) << (band % 32))
-  proof shelf_is_inside(self, band / 32)
   close_entries(
     edit around(edit @tables[band / 32 * max_short * stride..], stride, column),
     stride,
@@ -238,8 +215,6 @@ inline fn close_entries(
   }
 
   for strip in 0..max_short {
-    invariant every k in 0..lanes { rows[k] == joined(taken, k, strip) }
-    invariant differ_in_vectors(old entries, entries, stride, 0)
     invariant every at in strip * stride..entries.size { entries[at] == (old entries)[at] }
     invariant every s in 0..strip {
       every j in 0..lanes {
@@ -273,8 +248,6 @@ inline fn close_entries(
       prove kept == cleared_if(entry, bit, overlap(k, strip + 1, reach, lines) > 0)
       entries[strip * stride + k] = if rows[k] == ~row_bit { kept } else { entry }
     }
-
-    proof short_runs.vector_of(stride, strip)
   }
 }
 
@@ -301,7 +274,6 @@ pub inline fn Vacancies.open(edit self, band: Band, column: Column, taken: u32) 
   }
 
   (stride, bit) = (@stride, u32(1) << (band % 32))
-  proof shelf_is_inside(self, band / 32)
   open_entries(
     edit around(edit @tables[band / 32 * max_short * stride..], stride, column),
     stride,
@@ -337,7 +309,6 @@ inline fn open_entries(edit entries: [u32], stride: Stride, bit: u32, taken: u32
   var ahead = [u32(0); lanes]
   for k in 0..lanes { ahead[k] = taken >> k }
   for strip in 0..max_short {
-    invariant differ_in_vectors(old entries, entries, stride, 0)
     invariant every at in strip * stride..entries.size { entries[at] == (old entries)[at] }
     invariant every s in 0..strip {
       every j in 0..lanes {
@@ -362,8 +333,6 @@ inline fn open_entries(edit entries: [u32], stride: Stride, bit: u32, taken: u32
       entry = entries[strip * stride + k]
       entries[strip * stride + k] = if (ahead[k] & run) == 0 { entry | bit } else { entry }
     }
-
-    proof short_runs.vector_of(stride, strip)
   }
 }
 
@@ -400,7 +369,6 @@ pub inline fn Vacancies.next_band(self, from: Band, column: Column, lines: Short
   )
   if near != 0 {
     found = near.trailing_zeros()
-    prove @has((if found < 32 { shelf } else { next }) * 32 + found % 32, column, lines)
     return (if found < 32 { shelf } else { next }) * 32 + found % 32
   }
 
@@ -457,12 +425,10 @@ pub inline fn Vacancies.merge_shelves(edit self, lines: Short) {
   at = entry_of(@stride, 0, lines)
   @merged.fill(0)
   for shelf in 0..@shelf_count {
-    invariant @merged.size == old @merged.size
     invariant every first in 0..@width {
       (@merged[first] != 0) == any band in 0..shelf * 32 { (old self).has(band, first, lines) }
     }
 
-    proof shelf_is_inside(old self, shelf)
     bands = @tables[shelf * max_short * @stride + at..][..@merged.size]
     spec before = @merged
     for column in 0..bands.size { @merged[column] |= bands[column] }

@@ -82,45 +82,17 @@ proof fn lines_of_region(shape: Shape, region: Region, first: Int) {
   claim first == first_line_of(shape, region)
     and end_line_of(shape, region) == (region.start + region.size) / shape.line_size
   claim end_line_of(shape, region) - first <= region.size / shape.line_size
-
-  unfold first_line_of(shape, region)
-  unfold end_line_of(shape, region)
-  division_is_unique(
-    region.start + shape.line_size - 1,
-    shape.line_size,
-    first,
-    region.start + shape.line_size - 1 - first * shape.line_size,
-  )
-  quotient_bound(region.size, shape.line_size, end_line_of(shape, region) - first)
-}
-
-proof fn grid_has_no_more_lines(grid: Grid, colors: Colors, sets: Width, first: Size, end: Size) {
-  require is_grid_of(grid, colors, sets, first, end)
-  claim if colors.first + colors.count <= sets { grid.line_count() <= max(end - first, 0) }
-
-  if first < end and colors.first + colors.count <= sets {
-    prove end - first == (grid.rows - 1) * sets + (end - 1) % sets + 1 - first % sets
-    if grid.rows > 1 { mul_monotonic(grid.width, sets, grid.rows - 2) }
-  }
 }
 
 proof fn region_has_line(arena: Arena, line: Int) {
   claim arena.has_line(line)
     == (first_line_of(arena.shape, arena.region) <= line < end_line_of(arena.shape, arena.region))
-
-  unfold first_line_of(arena.shape, arena.region)
-  unfold end_line_of(arena.shape, arena.region)
-  quotient_bound(arena.region.start + arena.shape.line_size - 1, arena.shape.line_size, line + 1)
-  quotient_bound(arena.region.start + arena.region.size, arena.shape.line_size, line + 1)
 }
 
 // Lines are in order of their rows, and then of their colors.
 proof fn lines_are_in_order(sets: Int, a: Int, b: Int) {
   require sets >= 1, a >= 0, b >= 0
   claim (a <= b) == (a / sets < b / sets or (a / sets == b / sets and a % sets <= b % sets))
-
-  if a / sets < b / sets { mul_monotonic(a / sets + 1, b / sets, sets) }
-  if b / sets < a / sets { mul_monotonic(b / sets + 1, a / sets, sets) }
 }
 
 // The arena and a group's pool agree about each line that has one of the group's colors.
@@ -140,11 +112,7 @@ proof fn line_is(arena: Arena, group: GroupId, row: Int, column: Int) {
     (first_line_of(arena.shape, arena.region), end_line_of(arena.shape, arena.region))
   index_splits(arena.first_row + row, arena.members[group.index].colors.first + column, sets)
   region_has_line(arena, line)
-  lines_are_in_order(sets, first, line)
   if end > 0 { lines_are_in_order(sets, line, end - 1) }
-
-  prove arena.has_line(line) == arena.pool_of(group).grid().has(row, column)
-  unfold arena.is_in_use(line)
 }
 
 proof fn place_is(arena: Arena, group: GroupId, row: Int, column: Int, lines: Int) {
@@ -165,15 +133,6 @@ proof fn place_is(arena: Arena, group: GroupId, row: Int, column: Int, lines: In
   } by {
     line_is(arena, group, row, column + line - first)
   }
-
-  prove every at in column..column + lines {
-    arena.has_line(first + at - column) == pool.grid().has(row, at)
-      and arena.is_in_use(first + at - column) == pool.is_in_use(row, at)
-  } by {
-    line_is(arena, group, row, at)
-  }
-
-  unfold pool.fits(row, column, lines)
 }
 
 proof fn load_is(arena: Arena, group: GroupId, column: Int, lines: Int) {
@@ -188,7 +147,6 @@ proof fn load_is(arena: Arena, group: GroupId, column: Int, lines: Int) {
 
   decreases lines
 
-  unfold arena.load(color, lines)
   if arena.pool_of(group) is :hot(pool) {
     hot_pool.load_counts_lines(pool, column, lines)
     if lines > 0 {
@@ -200,14 +158,7 @@ proof fn load_is(arena: Arena, group: GroupId, column: Int, lines: Int) {
           == (pool.grid.has(row, last) and not pool.is_free(row, last))
       } by {
         line_is(arena, group, row, last)
-        unfold arena.pool_of(group).is_in_use(row, last)
       }
-
-      count_same(
-        range_list(0, pool.grid.rows),
-        row => arena.is_in_use((arena.first_row + row) * arena.shape.sets + color + lines - 1),
-        row => pool.grid.has(row, last) and not pool.is_free(row, last),
-      )
     }
   }
 }
@@ -230,16 +181,12 @@ proof fn takes_best_place(arena: Arena, group: GroupId, lines: Width, found: Spo
 
   if found is some(spot) {
     fit_is_inside(arena.pool_of(group), spot.row, spot.column, lines)
-    place_is(arena, group, spot.row, spot.column, lines)
   }
 }
 
 proof fn fit_is_inside(pool: Pool, row: Int, column: Int, lines: Width) {
   require pool.fits(row, column, lines)
   claim pool.grid().has(row, column) and pool.grid().has(row, column + lines - 1)
-
-  unfold pool.fits(row, column, lines)
-  prove not pool.is_in_use(row, column) and not pool.is_in_use(row, column + lines - 1)
 }
 
 proof fn beats_place(arena: Arena, group: GroupId, lines: Width, found: Spot?, line: Int) {
@@ -261,7 +208,6 @@ proof fn beats_place(arena: Arena, group: GroupId, lines: Width, found: Spot?, l
       prove arena.pool_of(group).prefers(spot, row, column, lines)
       load_is(arena, group, spot.column, lines)
       load_is(arena, group, column, lines)
-      lines_are_in_order(arena.shape.sets, arena.line_at(group, spot.row, spot.column), line)
     }
   }
 }
@@ -357,24 +303,7 @@ proof fn one_line_changes(
     )
   }
 
-  if line >= 0 and 0 <= column < colors.count {
-    prove line == before.line_at(group, row, column)
-    line_is(before, group, row, column)
-    line_is(after, group, row, column)
-    prove is_changed == (changed is some(spot) and spot.covers(lines, row, column))
-  } else {
-    prove every member in before.members {
-      after.pools[member.pool].is_in_use(row, line % before.shape.sets - member.colors.first)
-          == before.pools[member.pool].is_in_use(
-            row,
-            line % before.shape.sets - member.colors.first,
-          )
-        or line < 0
-    }
-
-    unfold after.is_in_use(line)
-    unfold before.is_in_use(line)
-  }
+  if line >= 0 and 0 <= column < colors.count { line_is(after, group, row, column) }
 }
 
 // A block that starts at the line `first` covers `count` lines.
@@ -392,8 +321,6 @@ proof fn block_is_at(arena: Arena, first: Int, size: Int, count: Int) {
   claim if arena.has_line(first + count - 1) {
     first * line_size + size <= arena.region.start + arena.region.size
   }
-
-  index_splits(first, 0, line_size)
 }
 
 // Lines that start at `color` in some row, and end within that row, have consecutive colors.

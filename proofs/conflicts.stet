@@ -28,7 +28,6 @@ proof fn pair_has_marks(bits: [u8], byte: Int) {
   claim every at in byte * 8..byte * 8 + 16 {
     is_marked(bits, at) == has_bit(bits.load_le16(byte), at - byte * 8)
   } by {
-    unfold is_marked(bits, at)
     pair_has_bits(bits[byte], bits[byte + 1], bits.load_le16(byte), at - byte * 8)
   }
 }
@@ -78,12 +77,6 @@ proof fn cache_follows(
   } by {
     history.run_is_held(so_far, first, count, placement, at)
   }
-
-  count_same(
-    range_list(0, count),
-    k => held(so_far, placement, set + k) != first.line + k,
-    k => (before.tags.get(set + k) else 0) != tag + k,
-  )
 }
 
 proof fn marks_follow(before: [u8], after: [u8], so_far: [Access], first: Access, count: Count) {
@@ -99,11 +92,6 @@ proof fn marks_follow(before: [u8], after: [u8], so_far: [Access], first: Access
     == range_list(0, count).count(k => not is_marked(before, first.line + k))
 
   history.run_has_accesses(so_far, first, count)
-  count_same(
-    range_list(0, count),
-    k => not was_used(so_far, first.line + k),
-    k => not is_marked(before, first.line + k),
-  )
 }
 
 proof fn run_extends(
@@ -131,18 +119,6 @@ proof fn run_extends(
     first_plain_line,
     sets,
   )
-
-  history.run_has_accesses(so_far, first, count)
-  prove every at in line..line + count {
-    access_to(block, at, first_plain_line, sets) == first.after(at - line)
-  } by {
-    division_is_unique(
-      first_plain_line + block.lines_before + at,
-      sets,
-      (first_plain_line + first.line) / sets,
-      first.plain_set + at - line,
-    )
-  }
 }
 
 proof fn tallies_follow(so_far: [Access], first: Access, count: Count) {
@@ -167,6 +143,4 @@ proof fn tallies_follow(so_far: [Access], first: Access, count: Count) {
   } by {
     history.run_has_conflicts(so_far, first, count, placement, group)
   }
-
-  history.run_has_accesses(so_far, first, count)
 }

@@ -89,17 +89,7 @@ pub proof fn run_has_accesses(history: [Access], first: Access, count: Int) {
 
   decreases count
 
-  unfold with_run(history, first, count)
-  if count > 0 {
-    run_has_accesses(history, first, count - 1)
-    prove after[..after.size - 1] == with_run(history, first, count - 1)
-    prove every line: Int {
-      was_used(after, line)
-        == (line == first.line + count - 1 or was_used(with_run(history, first, count - 1), line))
-    } by {
-      unfold was_used(after, line)
-    }
-  }
+  if count > 0 { run_has_accesses(history, first, count - 1) }
 }
 
 pub proof fn run_is_held(
@@ -115,21 +105,13 @@ pub proof fn run_is_held(
 
   decreases max(count, 0)
 
-  spec after = with_run(history, first, count)
-  unfold with_run(history, first, count)
-  if count > 0 {
-    run_is_held(history, first, count - 1, placement, set)
-    prove after[..after.size - 1] == with_run(history, first, count - 1)
-    unfold held(after, placement, set)
-  }
+  if count > 0 { run_is_held(history, first, count - 1, placement, set) }
 }
 
 proof fn held_line_was_used(history: [Access], placement: Placement, set: Int) {
   claim held(history, placement, set) == -1 or was_used(history, held(history, placement, set))
   decreases history.size
 
-  unfold held(history, placement, set)
-  unfold was_used(history, held(history, placement, set))
   if history.size > 0 {
     held_line_was_used(history[..history.size - 1], placement, set)
   }
@@ -163,15 +145,11 @@ pub proof fn run_has_conflicts(
 
   decreases count
 
-  spec after = with_run(history, first, count)
-  unfold with_run(history, first, count)
   if count > 0 {
     run_has_conflicts(history, first, count - 1, placement, group)
     run_has_accesses(history, first, count - 1)
     run_is_held(history, first, count - 1, placement, first.set(placement) + count - 1)
     held_line_was_used(history, placement, first.set(placement) + count - 1)
-    prove after[..after.size - 1] == with_run(history, first, count - 1)
-    unfold conflicts(after, placement, group)
   }
 }
 

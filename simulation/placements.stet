@@ -47,7 +47,6 @@ pub fn Placements.new(capacity: Size, largest: Placed) -> Placements {
     width = value.bit_width().ceil_div(8)
     offsets[field] = record_size
     masks[field] = (1 << value.bit_width()) - 1
-    prove width_of(masks[field]) == width by bits
     record_size += width
   }
 
@@ -61,12 +60,6 @@ pub fn Placements.push(edit self, placed: Placed) {
 
   start = @count * @record_size
   for field, value in placed.fields() {
-    invariant @bytes.size == old @bytes.size
-      and every at in 0..min(start, @bytes.size) { @bytes[at] == (old @bytes)[at] }
-    invariant every done in 0..field {
-      holds(@bytes, start + @offsets[done], @masks[done], placed.fields()[done])
-    }
-
     if (value & @masks[field]) != value { panic("no field is larger than it was said to be") }
     spec before = @bytes
     store(edit @bytes, start + @offsets[field], value, proof_only(@masks[field]))
@@ -77,32 +70,16 @@ pub fn Placements.push(edit self, placed: Placed) {
     }
   }
 
-  prove every index, earlier in @items {
-    every field in 0..field_count {
-      holds(@bytes, index * @record_size + @offsets[field], @masks[field], earlier.fields()[field])
-    }
-  } by {
-    mul_monotonic(index + 1, @count, @record_size)
-    still_holds(
-      old @bytes,
-      @bytes,
-      index * @record_size + @offsets[field],
-      @masks[field],
-      earlier.fields()[field],
-    )
-  }
-
   @count += 1
   @items = proof_only(@items + [placed])
 }
 
 inline fn store(edit bytes: [u8], at: Size, value: Size, mask: ProofOnly<Mask>) {
   proved require value & mask == value
-  claim holds(bytes, at, mask, value) by { unfold holds(bytes, at, mask, value) }
+  claim holds(bytes, at, mask, value)
   claim every earlier in 0..at { bytes[earlier] == (old bytes)[earlier] }
 
   bytes.store_le64(at, u64(value))
-  prove bytes.load_le64(at) == value
 }
 
 pub inline fn Placements.get(self, index: Size) -> Placed? {
@@ -110,18 +87,6 @@ pub inline fn Placements.get(self, index: Size) -> Placed? {
 
   if index >= @count { return none }
   record = @bytes[index * @record_size..][..max_record_size]
-  prove every field in 0..field_count {
-    record.load_le64(@offsets[field]) & u64(@masks[field]) == @items[index].fields()[field]
-  } by {
-    unfold holds(
-      @bytes,
-      index * @record_size + @offsets[field],
-      @masks[field],
-      @items[index].fields()[field],
-    )
-    loads_same(record, @offsets[field], @bytes, index * @record_size + @offsets[field])
-  }
-
   Placed {
     group: @field(record, 0),
     size: @field(record, 1),
@@ -162,13 +127,9 @@ proof fn still_holds(before: [u8], after: [u8], at: Int, mask: Mask, value: Int)
   require every byte in 0..min(at + width_of(mask), before.size) { before[byte] == after[byte] }
   claim holds(after, at, mask, value)
 
-  unfold holds(before, at, mask, value)
-  unfold holds(after, at, mask, value)
   prove every k in 0..8 {
     byte_of(before.load_le64(at), k) == before[at + k]
       and byte_of(after.load_le64(at), k) == after[at + k]
-  } by {
-    cases k
   }
 
   low_bytes_decide(before.load_le64(at), after.load_le64(at), mask)

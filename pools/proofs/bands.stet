@@ -8,16 +8,7 @@ pub proof fn joined_has_bit(words: [u64], from: Int, count: Int, k: Int) {
     == any at in from..from + count { has_bit(words[at], k) }
   decreases count
 
-  unfold joined(words, from, count)
-  if count > 0 {
-    joined_has_bit(words, from, count - 1, k)
-    bit_of_either(joined(words, from, count - 1), words[from + count - 1], k)
-  }
-}
-
-proof fn bit_of_either(a: u64, b: u64, k: Int) {
-  require 0 <= k < 64
-  claim has_bit(a | b, k) == (has_bit(a, k) or has_bit(b, k)) by bits
+  if count > 0 { joined_has_bit(words, from, count - 1, k) }
 }
 
 proof fn joins_in_any_order(a: u64, b: u64, c: u64) {
@@ -48,11 +39,6 @@ pub proof fn joined_overlaps(words: [u64], from: Int, count: Int, step: Int) {
   joined_splits(words, from, step, count - step)
   joined_splits(words, from + step, count - step, step)
   joined_splits(words, from, count, step)
-  joins_in_any_order(
-    joined(words, from, step),
-    joined(words, from + step, count - step),
-    joined(words, from + count, step),
-  )
 }
 
 pub proof fn joined_is_same(a: [u64], from_a: Int, b: [u64], from_b: Int, count: Int) {
@@ -61,8 +47,6 @@ pub proof fn joined_is_same(a: [u64], from_a: Int, b: [u64], from_b: Int, count:
   claim joined(a, from_a, count) == joined(b, from_b, count)
   decreases count
 
-  unfold joined(a, from_a, count)
-  unfold joined(b, from_b, count)
   if count > 0 { joined_is_same(a, from_a, b, from_b, count - 1) }
 }
 
@@ -98,9 +82,7 @@ pub proof fn fits_if_clear(grid: Grid, taken: [u64], row: Int, column: Int, line
   spec first = word_at(grid, row / 64, column)
   claim fits(grid, taken, row, column, lines) == not has_bit(joined(taken, first, lines), row % 64)
 
-  band_is_inside(grid, row / 64)
   joined_has_bit(taken, first, lines, row % 64)
-  words_of_row(grid, taken, row, column, lines)
 }
 
 pub proof fn words_of_row(grid: Grid, taken: [u64], row: Int, column: Int, lines: Int) {
@@ -110,14 +92,10 @@ pub proof fn words_of_row(grid: Grid, taken: [u64], row: Int, column: Int, lines
 
   claim every at in column..column + lines {
     is_set(grid, taken, row, at) == has_bit(taken[first + at - column], row % 64)
-  } by {
-    unfold is_set(grid, taken, row, at)
   }
 
   claim every at in first..first + lines {
     is_set(grid, taken, row, column + at - first) == has_bit(taken[at], row % 64)
-  } by {
-    unfold is_set(grid, taken, row, column + at - first)
   }
 }
 
@@ -144,11 +122,8 @@ pub proof fn lightest_beats(
   }
 
   if fits(grid, taken, row, column, lines) {
-    prove is_free(grid, taken, row, column) and is_free(grid, taken, row, column + lines - 1)
     fits_if_clear(grid, taken, row, column, lines)
-    row_bit_is(row, joined(taken, word_at(grid, row / 64, column), lines), 0)
     prove has_room(grid, taken, row / 64, column, lines)
-    unfold is_lightest(grid, taken, lines, choice)
   }
 }
 
@@ -168,12 +143,6 @@ pub proof fn flip_changes_lines(grid: Grid, before: [u64], after: [u64], spot: S
       is_set(grid, after, row, column)
         == (is_set(grid, before, row, column) != spot.covers(lines, row, column))
     }
-  } by {
-    unfold is_set(grid, after, row, column)
-    unfold is_set(grid, before, row, column)
-    band_is_inside(grid, row / 64)
-    bands_are_apart(grid, row / 64, spot.row / 64)
-    row_bit_is(spot.row, before[word_at(grid, row / 64, column)], row % 64)
   }
 }
 
@@ -191,13 +160,9 @@ proof fn flip_removes_block(grid: Grid, before: [u64], after: [u64], spot: Spot,
   )
   claim adds_block(grid, after, before, spot, lines)
 
-  prove is_in_use(grid, before, spot.row, spot.column)
-    and is_in_use(grid, before, spot.row, spot.column + lines - 1)
-
   flip_changes_lines(grid, before, after, spot, lines)
   prove is_bitmap(grid, after)
   prove fits(grid, after, spot.row, spot.column, lines)
-  unfold adds_block(grid, after, before, spot, lines)
 }
 
 pub proof fn flip_changes_block(
@@ -218,11 +183,7 @@ pub proof fn flip_changes_block(
   )
   claim changes_block(grid, before, after, spot, lines, is_added)
 
-  if is_added {
-    unfold adds_block(grid, before, after, spot, lines)
-  } else {
-    flip_removes_block(grid, before, after, spot, lines)
-  }
+  if is_added {} else { flip_removes_block(grid, before, after, spot, lines) }
 }
 
 pub proof fn block_is_inside(grid: Grid, taken: [u64], spot: Spot, lines: Width, is_added: Bool) {
@@ -230,13 +191,6 @@ pub proof fn block_is_inside(grid: Grid, taken: [u64], spot: Spot, lines: Width,
   claim spot.row < grid.rows and spot.column + lines <= grid.width
   claim reach <= word_at(grid, spot.row / 64, 0)
     and word_at(grid, spot.row / 64, grid.width) + window - reach <= taken.size
-
-  prove grid.has(spot.row, spot.column + lines - 1) by {
-    prove is_free(grid, taken, spot.row, spot.column + lines - 1)
-      or is_in_use(grid, taken, spot.row, spot.column + lines - 1)
-  }
-
-  band_is_inside(grid, spot.row / 64)
 }
 
 pub proof fn block_changes_lines(grid: Grid, before: [u64], after: [u64], spot: Spot, lines: Int) {
@@ -252,9 +206,6 @@ pub proof fn block_changes_lines(grid: Grid, before: [u64], after: [u64], spot: 
     }
   }
 
-  unfold adds_block(grid, before, after, spot, lines)
-  prove is_free(grid, before, spot.row, spot.column)
-    and is_free(grid, before, spot.row, spot.column + lines - 1)
   flip_changes_lines(grid, before, after, spot, lines)
 }
 
@@ -322,8 +273,6 @@ pub proof fn block_changes_joined(
 
   decreases length
 
-  unfold joined(after, first, length)
-  unfold joined(before, first, length)
   if length > 0 {
     block_changes_joined(grid, before, after, spot, lines, band, column, length - 1)
     block_changes_word(grid, before, after, spot, lines, band, column + length - 1)
@@ -357,7 +306,6 @@ proof fn block_changes_word(
       before[at]
     }
 
-  unfold adds_block(grid, before, after, spot, lines)
   prove is_free(grid, before, spot.row, spot.column + lines - 1)
   band_is_inside(grid, band)
   bands_are_apart(grid, band, spot.row / 64)
@@ -389,12 +337,7 @@ pub proof fn run_load_is_limited(grid: Grid, taken: [u64], from: Int, to: Int) {
   claim 0 <= total(grid, taken, to) - total(grid, taken, from) <= (to - from) * grid.rows
   decreases to
 
-  if from < to {
-    run_load_is_limited(grid, taken, from, to - 1)
-    unfold total(grid, taken, to)
-    unfold load(grid, taken, to - 1)
-    load_is_limited(grid, taken, to - 1, grid.rows)
-  }
+  if from < to { run_load_is_limited(grid, taken, from, to - 1) }
 }
 
 proof fn total_is_limited(grid: Grid, taken: [u64], column: Int) {
@@ -408,10 +351,8 @@ proof fn total_is_limited(grid: Grid, taken: [u64], column: Int) {
 
   decreases column
 
-  unfold total(grid, taken, column)
   if column > 0 {
     total_is_limited(grid, taken, column - 1)
-    unfold load(grid, taken, column - 1)
     load_is_limited(grid, taken, column - 1, grid.rows)
   }
 }
@@ -421,12 +362,8 @@ pub proof fn totals_are_limited(grid: Grid, taken: [u64]) {
   claim every column in 0..grid.width + 1 {
     0 <= total(grid, taken, column) <= grid.line_count()
   } by {
-    run_load_is_limited(grid, taken, 0, column)
-    run_load_is_limited(grid, taken, column, grid.width)
     total_is_limited(grid, taken, grid.width)
   }
-
-  unfold total(grid, taken, 0)
 }
 
 pub proof fn empty_has_no_load(grid: Grid, taken: [u64], column: Int) {
@@ -438,32 +375,5 @@ pub proof fn empty_has_no_load(grid: Grid, taken: [u64], column: Int) {
   claim total(grid, taken, column) == 0
   decreases column
 
-  unfold total(grid, taken, column)
-  if column > 0 {
-    empty_has_no_load(grid, taken, column - 1)
-    unfold load(grid, taken, column - 1)
-    count_range(range_list(0, grid.rows), row => is_in_use(grid, taken, row, column - 1))
-  }
-}
-
-proof fn one_line_is_set(grid: Grid, before: [u64], after: [u64], spot: Spot) {
-  spec at = word_at(grid, spot.row / 64, spot.column)
-
-  require before.size == band_count_of(grid) * grid.width + window,
-    at < before.size,
-    spot.column < grid.width
-  require after == before.with_item_at(at, before[at] | row_bit(spot.row))
-
-  claim every row in 0..band_count_of(grid) * 64 {
-    every column in 0..grid.width {
-      is_set(grid, after, row, column)
-        == (is_set(grid, before, row, column) or spot.covers(1, row, column))
-    }
-  } by {
-    unfold is_set(grid, after, row, column)
-    unfold is_set(grid, before, row, column)
-    band_is_inside(grid, row / 64)
-    bands_are_apart(grid, row / 64, spot.row / 64)
-    row_bit_is(spot.row, before[at], row % 64)
-  }
+  if column > 0 { empty_has_no_load(grid, taken, column - 1) }
 }

@@ -28,10 +28,6 @@ spec fn changed(key: u32, bits: ColumnBits, load: Int, is_added: Bool) -> u32 {
   if is_added { key +% (u32.wrap(load) <<% bits) } else { key -% (u32.wrap(load) <<% bits) }
 }
 
-proof fn columns_fit(width: Width) {
-  claim (width - 1).bit_width() <= 24 and width <= 1 << (width - 1).bit_width()
-}
-
 proof fn makes_key(load: u32, tag: u32, bits: ColumnBits) {
   require load < no_run >> bits, tag == no_run or tag < u32(1) << bits
   claim load << bits < no_run by bits
@@ -105,8 +101,6 @@ proof fn keys_are_in_order(loads: RunLoads, keys: [u32], length: Short, least: u
     }
   } by {
     keys_compare(keys[a], keys[b], bits)
-    key_has_column(keys[a], bits)
-    key_has_column(keys[b], bits)
   }
 }
 
@@ -159,9 +153,6 @@ proof fn keys_change(before: RunLoads, after: RunLoads, column: Int, lines: Shor
         is_added,
       )
     }
-  } by {
-    others_are_kept(before.keys, after.keys, stride, 0, column, 0, first, length)
-    prove slot(stride, 0, first, length) == start + (length - 1) * stride + (first - column + reach)
   }
 
   prove every length in 1..max_short + 1 {

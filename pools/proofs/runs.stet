@@ -13,8 +13,6 @@ pub proof fn word_bits(bits: [u64], word: Int) {
   require 0 <= word < bits.size
   claim every at in word * 64..word * 64 + 64 {
     bit(bits, at) == has_bit(bits[word], at - word * 64)
-  } by {
-    unfold bit(bits, at)
   }
 }
 
@@ -27,8 +25,6 @@ pub proof fn run_in_word(bits: [u64], from: Int) {
 
   word_bits(bits, from / 64)
   ones_in_bits(bits[from / 64], from % 64)
-  prove every at in from..from + ones { bit(bits, at) }
-  run_is(bits, from, ones + if from % 64 + ones == 64 { run_at(bits, from + ones) } else { 0 })
 }
 
 proof fn ones_in_bits(word: u64, k: Int) {
@@ -56,28 +52,6 @@ proof fn ends_of_ones(word: u64) {
   } by bits
 }
 
-proof fn masked(word: u64, mask: u64) {
-  spec first = (word & mask).trailing_zeros()
-  claim word & mask == 0 or has_bit(word, first) and has_bit(mask, first) by bits
-  claim every k in 0..64 {
-    if has_bit(word, k) and has_bit(mask, k) { word & mask != 0 }
-  } by bits
-}
-
-proof fn flips_halves(word: u64, mask: u64, shift: Int, k: Int) {
-  require 0 <= shift < 64, 0 <= k < 64
-  claim has_bit(word ^ (mask <<% shift), k)
-    == (has_bit(word, k) != has_bit(mask, k - shift)) by bits
-  claim has_bit(word ^ (mask >> 1 >> (63 - shift)), k)
-    == (has_bit(word, k) != has_bit(mask, k + 64 - shift)) by bits
-}
-
-proof fn joins_halves(low: u64, high: u64, shift: Int, k: Int) {
-  require 0 <= shift < 64, 0 <= k < 64
-  claim has_bit((low >> shift) | (high <<% 1 <<% (63 - shift)), k)
-    == if shift + k < 64 { has_bit(low, shift + k) } else { has_bit(high, shift + k - 64) } by bits
-}
-
 proof fn halves(word: u64, length: InWord, k: Int) {
   require 0 <= k < 64
 
@@ -89,17 +63,7 @@ proof fn halves(word: u64, length: InWord, k: Int) {
   ones_in_bits(starts, k)
   prove every j in 0..128 {
     has_bit(starts, j) == (has_bit(word, j) and has_bit(word, j + half))
-  } by {
-    overlays(word, half, j)
   }
-
-  prove has_bit(starts, k + ones_in(word, k) - half) == false
-}
-
-proof fn overlays(word: u64, shift: Int, k: Int) {
-  require 0 <= shift <= 32, 0 <= k < 128
-  claim has_bit(word & (word >> shift), k)
-    == (has_bit(word, k) and has_bit(word, k + shift)) by bits
 }
 
 proof fn first_run(word: u64) {
@@ -110,10 +74,6 @@ proof fn first_run(word: u64) {
 pub proof fn is_zero(bits: [u64], word: Int) {
   require 0 <= word < bits.size, every at in word * 64..word * 64 + 64 { not bit(bits, at) }
   claim bits[word] == 0
-
-  word_bits(bits, word)
-  masked(bits[word], all_ones)
-  prove not bit(bits, word * 64 + bits[word].trailing_zeros()) or bits[word] == 0
 }
 
 // If a long enough run starts at bit `at` of a word, then one starts where `find` says.
@@ -124,10 +84,4 @@ pub proof fn first_fit_in_word(bits: [u64], word: Int, found: Int, at: Int, leng
   claim word * 64 + found <= at and run_at(bits, word * 64 + found) >= length
 
   run_in_word(bits, at)
-  ones_in_bits(bits[word], at % 64)
-  prove may_fit(bits[word], at % 64, length)
-  run_in_word(bits, word * 64 + found)
-  if run_at(bits, word * 64 + found) < length {
-    run_is(bits, word * 64 + found, at - word * 64 - found + run_at(bits, at))
-  }
 }

@@ -54,7 +54,6 @@ proof fn load_fits(grid: Grid, taken: [u64], first: Int, length: Int) {
   claim 0 <= run_load(grid, taken, first, length) <= grid.rows * max_short
 
   bands.run_load_is_limited(grid, taken, first, min(first + length, grid.width))
-  mul_monotonic(min(first + length, grid.width) - first, max_short, grid.rows)
 }
 
 proof fn keys_have_total(run_loads: RunLoads, grid: Grid, taken: [u64], column: Int) {
@@ -62,14 +61,9 @@ proof fn keys_have_total(run_loads: RunLoads, grid: Grid, taken: [u64], column: 
   claim run_loads.total(column) == total(grid, taken, column)
   decreases column
 
-  unfold total(grid, taken, 0)
   if column >= max_short {
     keys_have_total(run_loads, grid, taken, column - max_short)
-    prove run_loads.load(column - max_short, max_short)
-      == run_load(grid, taken, column - max_short, max_short)
-  } else if column > 0 {
-    prove run_loads.load(0, column) == run_load(grid, taken, 0, column)
-  }
+  } else if column > 0 {}
 }
 
 proof fn window_has_runs(grid: Grid, taken: [u64], band: Int, column: Int, words: [u64]) {
@@ -82,43 +76,7 @@ proof fn window_has_runs(grid: Grid, taken: [u64], band: Int, column: Int, words
       joined(words, first - column + reach, length)
         == joined(taken, word_at(grid, band, first), length)
     }
-  } by {
-    bands.joined_is_same(words, first - column + reach, taken, word_at(grid, band, first), length)
   }
-}
-
-// The keys' choice among the runs with a vacancy is the lightest run that has room.
-proof fn lightest_is(
-  run_loads: RunLoads,
-  vacancies: Vacancies,
-  grid: Grid,
-  taken: [u64],
-  lines: Short,
-  choice: Size?,
-) {
-  require has_loads(run_loads, grid, taken), has_vacancies(vacancies, grid, taken)
-  require if choice is some(column) { column < grid.width }
-  require every band in 0..band_count_of(grid) {
-    every first in 0..grid.width - lines + 1 {
-      if vacancies.has(band, first, lines) {
-        choice is some(column) and run_loads.prefers(column, first, lines)
-      }
-    }
-  }
-
-  claim is_lightest(grid, taken, lines, choice)
-
-  prove every band in 0..band_count_of(grid) {
-    every first in 0..grid.width - lines + 1 {
-      if has_room(grid, taken, band, first, lines) {
-        choice is some(column) and bands.prefers(grid, taken, column, first, lines)
-      }
-    }
-  } by {
-    prove is_right(vacancies, grid, taken, band, first, lines)
-  }
-
-  unfold is_lightest(grid, taken, lines, choice)
 }
 
 proof fn loads_follow(grid: Grid, before: [u64], after: [u64], spot: Spot, lines: Int) {
@@ -135,7 +93,6 @@ proof fn loads_follow(grid: Grid, before: [u64], after: [u64], spot: Spot, lines
     load_fits(grid, after, first, length)
   }
 
-  bands.block_changes_lines(grid, before, after, spot, lines)
   bands.block_changes_totals(grid, before, after, spot, lines)
 }
 
@@ -233,15 +190,11 @@ proof fn room_returns(
 
   spec at = word_at(grid, band, first)
   room_follows(grid, after, before, spot, lines, band, first, length)
-  fills_last_row(joined(after, at, length), spot.row)
   if band == spot.row / 64 and is_near(first, spot.column) {
     bands.joined_has_bit(after, at, length, spot.row % 64)
     prove every word in at..at + length {
       has_bit32(left, word - start) == has_bit(after[word], spot.row % 64)
     }
-
-    unfold is_clear(left, first - spot.column + reach, length)
-    prove is_opened == not has_bit(joined(after, at, length), spot.row % 64)
   }
 }
 
@@ -251,12 +204,5 @@ proof fn block_bits(row: u32, lines: Short) {
     == every k in 0..32 { not (reach <= k < reach + lines) or has_bit32(row, k) } by bits
   claim every k in 0..32 {
     has_bit32(row ^ block, k) == (has_bit32(row, k) != (reach <= k < reach + lines))
-  } by bits
-}
-
-proof fn joins_halves(low: u16, high: u8) {
-  claim every k in 0..24 {
-    has_bit32(u32(low) | (u32(high) <<% 16), k)
-      == if k < 16 { has_bit(low, k) } else { has_bit(high, k - 16) }
   } by bits
 }

@@ -23,13 +23,6 @@ proof fn shelf_is_inside(vacancies: Vacancies, shelf: Int) {
   claim 0 <= start and start + max_short * vacancies.stride + lanes <= vacancies.tables.size
 }
 
-proof fn one_bit_changes(entry: u32, changed: Int, k: Int) {
-  require 0 <= changed < 32, 0 <= k < 32
-  claim has_bit32(entry | (u32(1) <<% changed), k) == (has_bit32(entry, k) or k == changed) by bits
-  claim has_bit32(entry & ~(u32(1) <<% changed), k)
-    == (has_bit32(entry, k) and k != changed) by bits
-}
-
 // What a change to one band's bit, in the entries around a column, does to any run in any band.
 proof fn entry_changes(
   before: Vacancies,
@@ -63,20 +56,6 @@ proof fn entry_changes(
   }
 
   shelf_is_inside(before, other / 32)
-  short_runs.vector_of(stride, length - 1)
-  short_runs.others_are_kept(
-    before.tables,
-    after,
-    stride,
-    band / 32,
-    column,
-    other / 32,
-    first,
-    length,
-  )
-  unfold is_marked(after, stride, other, first, length)
-  unfold is_marked(before.tables, stride, other, first, length)
-  one_bit_changes(before.tables[slot(stride, other / 32, first, length)], band % 32, other % 32)
 }
 
 proof fn run_is_clear(row: u32, first: Int, strip: Int) {
@@ -91,8 +70,6 @@ proof fn entry_has_bands(vacancies: Vacancies, shelf: Int, first: Int, length: I
   claim 0 <= at < vacancies.tables.size
   claim every band in shelf * 32..shelf * 32 + 32 {
     vacancies.has(band, first, length) == has_bit32(vacancies.tables[at], band - shelf * 32)
-  } by {
-    unfold is_marked(vacancies.tables, vacancies.stride, band, first, length)
   }
 
   claim if vacancies.tables[at] == 0 {
@@ -100,17 +77,7 @@ proof fn entry_has_bands(vacancies: Vacancies, shelf: Int, first: Int, length: I
   } else {
     vacancies.tables[at].trailing_zeros() < 32
       and vacancies.has(shelf * 32 + vacancies.tables[at].trailing_zeros(), first, length)
-  } by {
-    first_bit_of(vacancies.tables[at])
   }
-
-  shelf_is_inside(vacancies, shelf)
-  short_runs.vector_of(vacancies.stride, length - 1)
-}
-
-proof fn first_bit_of(entry: u32) {
-  claim entry == 0 or has_bit32(entry, entry.trailing_zeros()) by bits
-  claim entry != 0 or every k in 0..32 { not has_bit32(entry, k) } by bits
 }
 
 proof fn first_of_two(low: u32, mask: u32, high: u32) {
