@@ -7,10 +7,10 @@
 import ../layout/shape { Width }
 import ./bands {
   Band, adds_block, all_ones, are_in_use, band_count_of, can_change, changes_block, has_room,
-  has_totals, is_bitmap, is_lightest, is_set, joined, prefers, run_load, window, word_at,
+  has_totals, is_bitmap, is_lightest, joined, run_load, word_at,
 }
 import ./grid { Grid, Spot, row_bit }
-import ./short_runs { Short, overlap, reach }
+import ./short_runs { Short, reach }
 import ./tables { Tables }
 
 // The loads are added up in 32 bits, so that a vector holds more of them.

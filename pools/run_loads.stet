@@ -5,8 +5,8 @@ part proofs/run_loads
 import ../layout/shape { Width }
 import ./grid { Column, Grid }
 import ./short_runs {
-  Short, Stride, around, around_start, differ_in_vectors, entry_of, lanes, max_short,
-  others_are_kept, overlap, reach, slot, stride_for,
+  Short, Stride, around, around_start, differ_in_vectors, entry_of, lanes, max_short, overlap,
+  reach, slot, stride_for,
 }
 
 // The key of a run that passes the zone's last column has this bit, so it's never the least.
