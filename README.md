@@ -85,18 +85,32 @@ A hot allocation looks at each of its group's colors. Blocks of up to 8 lines th
 Without the tables, or for a longer block, there's a search. If the least loaded colors have no room, it reads a bit for every line that the group can use, which took up to 0.2 ms in a gigabyte. So leave some slack in hot groups that have long blocks.
 
 ## What's proved
-- An exclusive group shares no color with another group, and a bulk group shares none with a hot one. A group's colors never change.
-- A block is refused as too long exactly when it has more lines than its group has colors.
-- `allocate` and `free` don't use the heap.
+These hold for every shape, region and run of calls. The claims are on `Arena.new`, `allocate` and `free` in coloring.stet, on `Simulation` in conflicts.stet, and in proved.stet.
 
-**Checked on every call:** every line of a block lies within its group's colors. `allocate` checks the place that its search chose, and would panic if it strayed. It's proved that every byte of a block that passes has one of the group's colors.
-
-**Only tested,** against slow and obvious models:
-- A hot block takes the least loaded colors that have room, and gets the same place with or without the tables.
+**The arena**
+- An exclusive group shares no color with another group, and a bulk group shares none with a hot one. A group's colors never change, and are enough for the longest block that it lists.
+- Every byte of a block is inside the region, and has one of its group's colors. No two live blocks share a line.
+- A hot block takes the least loaded colors that have room, and the lowest of those that tie. That covers the search, the tables and each switch between them.
 - A bulk block takes the lowest address where it fits.
-- Blocks are inside the region, and no two live ones share a line.
-- A block is refused for lack of room only if there's none, and a refusal changes nothing.
-- How many colors each group gets, and that the listed hot blocks get sets of their own when the cache has enough.
-- The simulation's counts.
+- A block is refused as too long exactly when it has more lines than its group has colors. One that isn't empty is otherwise refused only if its group has no free place for it.
+- `allocate` takes just the block's lines, and `free` gives just those back. A refusal by either leaves the same lines in use.
+- A live block can always be freed. Any other is refused, unless it starts on one of the arena's lines, and all of its lines are in use in its group's colors.
+- `allocate` and `free` always return, don't panic and don't use the heap. The one exception is **checked on every call:** `allocate` panics if the arena has no group with that id.
 
-test/trading_day.sh also compares an optimized build's whole trading day with the addresses and counts that the package gave before it was tuned.
+**The simulation**
+- Each group's accesses and conflicts are those of a direct-mapped cache that takes one line at a time, with the same accesses for both placements. simulation/history.stet says what such a cache does.
+- An access is refused exactly when it isn't within its block, and then isn't counted.
+
+**Where the proofs stop**
+- What's said of live blocks supposes that an arena is only given its own blocks to free. One from an arena whose region overlaps may be accepted, and then frees lines that a live block has.
+- They don't say when `Arena.new` succeeds, or that it and the simulation never panic.
+- The simulation is proved to number lines through its blocks in order, and to count sets up from each block's first color. That matches the real addresses only for live blocks of the arena that it was given.
+- They say nothing about time, or about a real cache.
+
+**Only tested:**
+- Which shapes, groups and regions are accepted, how many colors each group gets, and that the listed hot blocks get sets of their own when the cache has enough.
+- That a hot block gets the same row with or without the tables, and when the tables are used.
+- The report's total, and how it prints.
+- That a block can't be freed twice, copied or forged, and an arena can't be copied. The compiler refuses those, and test/misuse.sh checks that it does.
+
+The tests also compare the pools, the arena and the simulation with slow and obvious models. test/tall_zones.stet checks an optimized build's answers against the rules in 65,536 rows, and in 2^23 rows with the largest loads that the tables can hold. test/trading_day.sh compares a whole trading day with the addresses and counts that the package gave before it was tuned.
