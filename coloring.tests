@@ -101,3 +101,15 @@ test "a block from a neighboring region with shorter lines is refused" {
   expect arena.free(other.allocate(other.group("a"), 8)) fails ForeignBlock {}
   expect fill(edit arena, "prices").is_empty()
 }
+
+// The inner arena divides one of the outer's blocks, so the outer has all of its lines in use.
+test "a block from an arena inside one of this arena's blocks is refused" {
+  name = each("prices", "log")
+  var outer = small_arena(Region { size: 1024 })
+  _ = outer.allocate(outer.group(name), 256)
+  page = outer.allocate(outer.group(name), 256)
+  var inner = small_arena(Region { start: page.address, size: page.size })
+
+  expect outer.free(inner.allocate(inner.group(name), 64)) fails ForeignBlock {}
+  expect fill(edit outer, name).is_empty()
+}
