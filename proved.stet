@@ -50,6 +50,16 @@ pub fn Ledger.free(edit self, index: Size) {
   @arena.free(block)
 }
 
+// A block of an arena whose region starts somewhere else is refused, however the two overlap. So
+// the mistake can't free a line that a live block has.
+pub fn Ledger.free_foreign(edit self, take other: Ledger, index: Size) {
+  require index < other.live.size, other.arena.region.start != @arena.region.start
+  claim fails
+
+  var blocks = take other.live
+  @arena.free(blocks.swap_remove(index))
+}
+
 // Take a byte of one live block and a byte of another. Both are in the region, and they're in
 // different lines. If the blocks' groups have to be kept apart, they're in different sets too.
 pub proof fn blocks_do_no_harm(ledger: Ledger, i: Size, j: Size, x: Size, y: Size) {
