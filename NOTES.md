@@ -5,7 +5,7 @@
 - **May bulk data share a color with a hot group that isn't exclusive?** No, since bulk data is confined "to the sets that remain".
 - **What does "least loaded" measure, for a block of several lines?** A color's load is the number of live blocks that have a line in it. A block takes the run of colors with the smallest total.
 - **Who gives way when the hot blocks outnumber the colors?** Bulk groups do, down to the length of their longest block. That shrinks their share of the region too.
-- **Should `free` tell apart arenas whose regions overlap?** It can't fully, since it doesn't record which block or group has a line. That would take memory for each line, or an id in each block.
+- **Should `free` tell apart arenas with the same `Region.start`?** It can't, since that's all that a block says about its arena.
 
 ## Rules that always hold
 1. Every cache line of a block lies within its group's colors.
@@ -23,7 +23,7 @@
 - A bulk block takes the lowest address where it fits.
 - Runs of colors are laid out from color 0, in the order of their first groups. A group that lists no blocks still has a color.
 - A group's `blocks` only size its colors. They aren't allocated for it, and nothing promises that they fit in the region.
-- `free` refuses another arena's block, unless it starts on one of this arena's lines, and all of its lines are in use here in the colors of the group with the same id. Arenas whose regions don't overlap can't be confused. Using another arena's GroupId, or simulating its blocks, is a mistake that may panic.
+- `free` refuses every block of an arena with another `Region.start`. If the starts are equal, it accepts one that begins on one of this arena's lines, with all of its lines in use here in the colors of the group with the same id. Using another arena's GroupId, or simulating its blocks, is a mistake that may panic.
 - A cache has at most 2^24 sets. A region has fewer than 2^32 lines, and ends by address 2^56.
 - The simulated caches have one line in each set, whatever the shape's `ways`. Their conflicts include the misses of data that's simply larger than the cache.
 - The plain placement starts each block on a new line, in the order that the blocks were given.

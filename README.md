@@ -94,7 +94,7 @@ These hold for every shape, region and run of calls. The claims are on `Arena.ne
 - A bulk block takes the lowest address where it fits.
 - A block is refused as too long exactly when it has more lines than its group has colors. One that isn't empty is otherwise refused only if its group has no free place for it.
 - `allocate` takes just the block's lines, and `free` gives just those back. A refusal by either leaves the same lines in use.
-- A live block can always be freed. Any other is refused, unless it starts on one of the arena's lines, and all of its lines are in use in its group's colors.
+- A live block can always be freed, and a block of an arena with another `Region.start` is always refused.
 - `allocate` and `free` always return, don't panic and don't use the heap. The one exception is **checked on every call:** `allocate` panics if the arena has no group with that id.
 
 **The simulation**
@@ -102,7 +102,7 @@ These hold for every shape, region and run of calls. The claims are on `Arena.ne
 - An access is refused exactly when it isn't within its block, and then isn't counted.
 
 **Where the proofs stop**
-- What's said of live blocks supposes that an arena is only given its own blocks to free. One from an arena whose region overlaps may be accepted, and then frees lines that a live block has.
+- What's said of live blocks supposes that an arena isn't asked to free a block of another arena with the same `Region.start`. It accepts one whose lines it has in use, and then hands out bytes that a live block has.
 - They don't say when `Arena.new` succeeds, or that it and the simulation never panic.
 - The simulation is proved to number lines through its blocks in order, and to count sets up from each block's first color. That matches the real addresses only for live blocks of the arena that it was given.
 - They say nothing about time, or about a real cache.

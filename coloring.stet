@@ -333,8 +333,9 @@ pub fn Arena.allocate(edit self, group: GroupId, size: Size) -> Block fails Refu
   Block { group, address, offset: address - @region.start, size }
 }
 
-// Makes a block's lines available again. A block from another arena is refused, unless this arena
-// has those very lines in use, in the colors of the block's group.
+// Makes a block's lines available again. A block from another arena is refused, unless the two
+// regions have the same start, and this arena has those very lines in use, in the colors of the
+// block's group.
 pub fn Arena.free(edit self, take block: Block) fails ForeignBlock {
   spec first = (old block).address / old @shape.line_size
   spec count = ((old block).size + old @shape.line_size - 1) / old @shape.line_size
@@ -342,7 +343,8 @@ pub fn Arena.free(edit self, take block: Block) fails ForeignBlock {
   claim never panics
   claim terminates
   claim succeeds
-    == (@has_group(block.group)
+    == (block.address == @region.start + block.offset
+      and @has_group(block.group)
       and block.size > 0
       and block.address % @shape.line_size == 0
       and @has_colors(block.group, first, count)
@@ -354,6 +356,7 @@ pub fn Arena.free(edit self, take block: Block) fails ForeignBlock {
       == ((old self).is_in_use(line) and not (succeeds and block.covers(@shape, line)))
   }
 
+  if block.address - block.offset != @region.start { fail ForeignBlock {} }
   member = @members.get(block.group.index) else fail ForeignBlock {}
   start = @shape.line_of(block.address)
   if start * @shape.line_size != block.address { fail ForeignBlock {} }

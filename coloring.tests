@@ -102,6 +102,17 @@ test "a block from a neighboring region with shorter lines is refused" {
   expect fill(edit arena, "prices").is_empty()
 }
 
+test "so is one from a region with the same start, if it begins partway through a line" {
+  groups = ["a", "b"].map(name => Group { name, heat: :bulk, blocks: [] })
+  var other = Arena.new(Shape.new(64, 8), groups, Region { size: 64 })
+  var arena = small_arena(Region { size: 512 })
+  expect fill(edit arena, "prices").size == 4
+
+  _ = other.allocate(other.group("a"), 8)
+  expect arena.free(other.allocate(other.group("a"), 8)) fails ForeignBlock {}
+  expect fill(edit arena, "prices").is_empty()
+}
+
 // The inner arena divides one of the outer's blocks, so the outer has all of its lines in use.
 test "a block from an arena inside one of this arena's blocks is refused" {
   name = each("prices", "log")
