@@ -1,4 +1,6 @@
 import random
+import sim
+import tasks
 import ./coloring { Group, Heat, Region }
 
 // There are 4 sets. Prices has a block of two lines, and then log has three blocks of two lines.
@@ -135,4 +137,17 @@ test "accesses of any length agree with going a line at a time" (seed: u32) {
 test "a simulation can have no blocks" {
   var simulation = Simulation.new(desk(0).0, [])
   expect simulation.touch_all(0) fails OutsideBlock {}
+}
+
+// Someone who wants to try a smaller cache might make an arena for it, and keep the old blocks. The
+// second block is in its sets 3 and 0, so counting up from 3 would miss the clash with the first.
+test "a block that doesn't keep to the arena's colors isn't simulated" {
+  groups = [Group { name: "prices", heat: :hot, blocks: [] }]
+  var larger = Arena.new(Shape.new(512, 64), groups, Region { size: 2048 })
+  blocks = [192, 128].map(size => larger.allocate(larger.group("prices"), size))
+  smaller = Arena.new(Shape.new(256, 64), groups, Region { size: 2048 })
+
+  sim.allow_panics(1)
+  expect tasks.isolated(() => Simulation.new(smaller, blocks[..1]).report) succeeds
+  expect tasks.isolated(() => Simulation.new(smaller, blocks).report) fails tasks.StopReport { .. }
 }
