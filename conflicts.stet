@@ -141,6 +141,9 @@ pub fn Simulation.new(arena: Arena, blocks: [Block]) -> Simulation {
   claim result.report.groups.map(tally => tally.name) == arena.group_names()
   claim result.blocks.items.size == blocks.size
   claim every at in 0..blocks.size { is_placed(result.blocks.items[at], arena.shape, blocks, at) }
+  claim every at, block in blocks {
+    follows_addresses(result.blocks.items[at], arena.shape, block)
+  }
 
   shape = arena.shape
   var largest = Placed { group: 0, size: 0, color: shape.sets - 1, lines_before: 0 }
@@ -181,6 +184,14 @@ spec fn is_placed(placed: Placed, shape: Shape, blocks: [Block], at: Int) -> Boo
     and placed.size == block.size
     and placed.color == block.address / shape.line_size % shape.sets
     and placed.lines_before == blocks[..at].sum(earlier => lines_of(shape, earlier.size))
+}
+
+// Whether each of a block's bytes is simulated in the line and the set that its address is in.
+spec fn follows_addresses(placed: Placed, shape: Shape, block: Block) -> Bool {
+  block.address % shape.line_size == 0 and every line in 0..lines_of(shape, block.size) {
+    access_to(placed, line, 0, shape.sets).colored_set
+      == (block.address / shape.line_size + line) % shape.sets
+  }
 }
 
 // Reads or writes `size` bytes at `offset` in a block, which is named by its position in the list.
