@@ -23,7 +23,8 @@
 - A bulk block takes the lowest address where it fits.
 - Runs of colors are laid out from color 0, in the order of their first groups. A group that lists no blocks still has a color.
 - A group's `blocks` only size its colors. They aren't allocated for it, and nothing promises that they fit in the region.
-- `free` refuses every block of an arena with another `Region.start`. If the starts are equal, it accepts one that begins on one of this arena's lines, with all of its lines in use here in the colors of the group with the same id. Using another arena's GroupId, or simulating its blocks, is a mistake that may panic.
+- `free` refuses every block of an arena with another `Region.start`. If the starts are equal, it accepts one that begins on one of this arena's lines, with all of its lines in use here in the colors of the group with the same id. Using another arena's GroupId is a mistake that may panic.
+- `Simulation.new` panics at a block that doesn't start on a line, or isn't within the colors of the group with its id. Only another arena's block can be like that.
 - A cache has at most 2^24 sets. A region has fewer than 2^32 lines, and ends by address 2^56.
 - The simulated caches have one line in each set, whatever the shape's `ways`. Their conflicts include the misses of data that's simply larger than the cache.
 - The plain placement starts each block on a new line, in the order that the blocks were given.

@@ -99,12 +99,13 @@ These hold for every shape, region and run of calls. The claims are on `Arena.ne
 
 **The simulation**
 - Each group's accesses and conflicts are those of a direct-mapped cache that takes one line at a time, with the same accesses for both placements. simulation/history.stet says what such a cache does.
+- Each line of a block is simulated in the set that its address maps to. That relies on the block being within its group's colors, which is **checked on every call** of `Simulation.new`. The arena's live blocks always pass.
 - An access is refused exactly when it isn't within its block, and then isn't counted.
 
 **Where the proofs stop**
 - What's said of live blocks supposes that an arena isn't asked to free a block of another arena with the same `Region.start`. It accepts one whose lines it has in use, and then hands out bytes that a live block has.
 - They don't say when `Arena.new` succeeds, or that it and the simulation never panic.
-- The simulation is proved to number lines through its blocks in order, and to count sets up from each block's first color. That matches the real addresses only for live blocks of the arena that it was given.
+- The simulation takes it that no two of its blocks share a line, which is only proved of one arena's live blocks.
 - They say nothing about time, or about a real cache.
 
 **Only tested:**

@@ -266,6 +266,20 @@ pub fn Arena.colors(self, group: GroupId) -> Colors {
 // Returns the size in bytes of the longest block that the group can have.
 pub fn Arena.longest_block(self, group: GroupId) -> Size { @colors(group).count * @shape.line_size }
 
+// Whether a block starts on a line and lies within its group's colors, as the arena's own all do.
+internal fn Arena.is_colored(self, block: Block) -> Bool {
+  spec first = block.address / @shape.line_size
+  spec count = (block.size + @shape.line_size - 1) / @shape.line_size
+  claim never panics
+  claim result == (block.address % @shape.line_size == 0 and @has_colors(block.group, first, count))
+  claim if result { first % @shape.sets + count <= @shape.sets }
+
+  member = @members.get(block.group.index) else return false
+  column = @shape.color_of(block.address) - member.colors.first
+  block.address % @shape.line_size == 0
+    and 0 <= column <= member.colors.count - @shape.lines_in(block.size)
+}
+
 // Returns a block of `size` bytes, all of whose lines have the group's colors. A hot block takes
 // the least loaded colors that have room, and a bulk block takes the lowest address.
 pub fn Arena.allocate(edit self, group: GroupId, size: Size) -> Block fails Refusal {

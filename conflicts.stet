@@ -133,9 +133,11 @@ spec fn extends(
 
 spec fn lines_of(shape: Shape, size: Int) -> Int { (size + shape.line_size - 1) / shape.line_size }
 
-// The blocks have to come from this arena. The plain placement takes them in the order given, from
-// the start of the region. It too starts each on a new line, so that only the colors differ.
+// The blocks have to come from this arena, and it panics at one that's outside its group's colors
+// here. The plain placement takes them in the order given, from the start of the region. It too
+// starts each on a new line, so that only the colors differ.
 pub fn Simulation.new(arena: Arena, blocks: [Block]) -> Simulation {
+  require blocks.all(block => arena.is_colored(block))
   claim result.history.size == 0 and result.shape == arena.shape
   claim result.first_plain_line == lines_of(arena.shape, arena.region.start)
   claim result.report.groups.map(tally => tally.name) == arena.group_names()
@@ -143,6 +145,8 @@ pub fn Simulation.new(arena: Arena, blocks: [Block]) -> Simulation {
   claim every at in 0..blocks.size { is_placed(result.blocks.items[at], arena.shape, blocks, at) }
   claim every at, block in blocks {
     follows_addresses(result.blocks.items[at], arena.shape, block)
+  } by {
+    colors_count_up(arena.shape, block, result.blocks.items[at])
   }
 
   shape = arena.shape

@@ -81,6 +81,12 @@ pub proof fn blocks_do_no_harm(ledger: Ledger, i: Size, j: Size, x: Size, y: Siz
   byte_is_in_lines(shape, b, y)
 }
 
+// `Simulation.new` checks each block that it's given, and a live one always passes.
+pub proof fn live_block_can_be_simulated(ledger: Ledger, index: Size) {
+  require index < ledger.live.size
+  claim ledger.arena.is_colored(ledger.live[index])
+}
+
 spec fn has_groups(arena: Arena, groups: [Group]) -> Bool {
   (every group: GroupId { arena.has_group(group) == (group.index < groups.size) })
     and every a: GroupId {
