@@ -89,10 +89,11 @@ These hold for every shape, region and run of calls. The claims are on `Arena.ne
 
 **The arena**
 - An exclusive group shares no color with another group, and a bulk group shares none with a hot one. A group's colors never change, and are enough for the longest block that it lists.
-- Every byte of a block is inside the region, and has one of its group's colors. No two live blocks share a line.
+- `group` finds every group by its name, and `group_names` lists them in order.
+- Every byte of a block is inside the region, and has one of its group's colors. No two live blocks share a line, and their slices `offset..end()` are inside the region and apart.
 - A hot block takes the least loaded colors that have room, and the lowest of those that tie. That covers the search, the tables and each switch between them.
 - A bulk block takes the lowest address where it fits.
-- A block is refused as too long exactly when it has more lines than its group has colors. One that isn't empty is otherwise refused only if its group has no free place for it.
+- A block is refused as too long exactly when it has more lines than its group has colors, which is when it's larger than `longest_block`. One that isn't empty is otherwise refused only if its group has no free place for it.
 - `allocate` takes just the block's lines, and `free` gives just those back. A refusal by either leaves the same lines in use.
 - A live block can always be freed, and a block of an arena with another `Region.start` is always refused.
 - `allocate` and `free` always return, don't panic and don't use the heap. The one exception is **checked on every call:** `allocate` panics if the arena has no group with that id.

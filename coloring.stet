@@ -248,13 +248,19 @@ fn grid_of(colors: Colors, sets: Width, first_line: Size, end_line: Size) -> Gri
 
 // Look each group up once, and keep its id.
 pub fn Arena.group(self, name: Str) -> GroupId fails UnknownGroup {
+  claim succeeds == any member in @members { member.name == name }
   claim if succeeds { @members[result.index].name == name }
 
   index = @members.find_where(member => member.name == name) else fail UnknownGroup { name }
   GroupId { index }
 }
 
-pub fn Arena.group_names(self) -> List<Text> { @members.map(member => member.name) }
+// They're in the order that the groups were given, which is that of their ids.
+pub fn Arena.group_names(self) -> List<Text> {
+  claim result.size == @members.size and every at, name in result { name == @members[at].name }
+
+  @members.map(member => member.name)
+}
 
 pub fn Arena.colors(self, group: GroupId) -> Colors {
   require group.index < @members.size
@@ -290,6 +296,7 @@ pub fn Arena.allocate(edit self, group: GroupId, size: Size) -> Block fails Refu
   claim terminates
   claim (fails :empty) == (size == 0)
   claim (fails :too_long) == (size > @colors(group).count * @shape.line_size)
+  claim (fails :too_long) == (size > @longest_block(group))
   claim if succeeds { result.group == group and result.size == size }
   claim if succeeds {
     result.address == @region.start + result.offset and result.offset + size <= @region.size

@@ -35,7 +35,7 @@ pub fn Ledger.allocate(edit self, group: GroupId, size: Size) {
 // A block that's live can always be freed.
 pub fn Ledger.free(edit self, index: Size) {
   require index < @live.size
-  claim succeeds
+  claim succeeds and @live.size == old @live.size - 1
 
   block = @live.swap_remove(index)
   proof covers_lines(@arena.shape, block)
@@ -79,6 +79,22 @@ pub proof fn blocks_do_no_harm(ledger: Ledger, i: Size, j: Size, x: Size, y: Siz
 
   byte_is_in_lines(shape, a, x)
   byte_is_in_lines(shape, b, y)
+}
+
+// A user finds a block's bytes at `offset..end()` of their memory. That's the size that they asked
+// for, it's inside the memory, and it's apart from every other live block's.
+pub proof fn slices_are_apart(ledger: Ledger, i: Size, j: Size) {
+  require i < ledger.live.size, j < ledger.live.size
+
+  spec (a, b) = (ledger.live[i], ledger.live[j])
+  claim a.end() - a.offset == a.size and a.end() <= ledger.arena.region.size
+  claim i == j or a.end() <= b.offset or b.end() <= a.offset
+
+  // If they overlapped, the later one's first byte would be in both.
+  spec byte = max(a.address, b.address)
+  if i != j and byte < a.address + a.size and byte < b.address + b.size {
+    blocks_do_no_harm(ledger, i, j, byte, byte)
+  }
 }
 
 // `Simulation.new` checks each block that it's given, and a live one always passes.
