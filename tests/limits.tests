@@ -1,0 +1,80 @@
+// No claim says when `Arena.new` succeeds, or that it and the simulation don't panic. This tries
+// them with every line size, and with addresses up to the last.
+
+import coloring { Arena, Block, Group, Heat, Region, Shape }
+import conflicts { Simulation, Tally }
+import random
+
+const top = 1 << 56
+
+// Returns a number up to 2^bits, which is often at or next to a power of two.
+fn edgy(edit rng: random.Rng, bits: Int) -> Size {
+  power = 1 << rng.below(min(bits, 56) + 1)
+  near = if rng.below(2) == 0 { power + rng.between(-1, 1) } else { rng.below(power) }
+  min(near, 1 << min(bits, 56))
+}
+
+// Groups that may share colors need them once, for the longest block among them.
+fn colors_needed(groups: [Group], line_size: Int) -> Int {
+  var longest = Map<Text, Int>()
+  for group in groups {
+    edit lines =
+      longest.get_or_insert(if group.is_exclusive { group.name } else { group.heat.name }, 1)
+    for size in group.blocks { lines = max(lines, size.ceil_div(line_size)) }
+  }
+
+  longest.values().sum()
+}
+
+// Goes through the blocks twice. The second time, a line misses if any other has its set.
+fn expect_simulated(arena: Arena, blocks: [Block]) {
+  (line_size, sets) = (arena.shape.line_size, arena.shape.sets)
+  colored = blocks.flat_map(block => List.filled_by(block.size.ceil_div(line_size), line => {
+    (block.address / line_size + line) % sets
+  }))
+
+  var simulation = Simulation.new(arena, blocks)
+  for index in 0..blocks.size { simulation.touch_all(index) }
+  for index, block in blocks { simulation.touch(index, 0, block.size) }
+
+  expect simulation.report.total() == Tally {
+    name: "total",
+    accesses: 2 * colored.size,
+    colored_conflicts: colored.count(set => colored.count(other => other == set) > 1),
+    plain_conflicts: (2 * (colored.size - sets)).clamp(0, colored.size),
+  }
+}
+
+test "an arena is made exactly when its groups and region fit, and can be simulated" (seed: u32) {
+  var rng = random.new(seed)
+  line_bits = rng.below(57)
+  line_size = 1 << line_bits
+  shape = Shape.new(max(edgy(edit rng, min(56 - line_bits, 7)), 1) * line_size, line_size)
+  groups = List.filled_by(rng.between(1, 4), at => Group {
+    name: "g{at}",
+    heat: Heat.all[rng.below(2)],
+    is_exclusive: rng.below(2) == 0,
+    blocks: List.filled_by(rng.below(3), _ => edgy(edit rng, line_bits + 3)),
+  })
+
+  size = edgy(edit rng, line_bits + 12)
+  last_start = top - size
+  for start in [0, edgy(edit rng, 56), last_start, min(last_start + 1, top)] {
+    region = Region { start, size }
+    if start > last_start or colors_needed(groups, line_size) > shape.sets {
+      expect Arena.new(shape, groups, region) fails
+      continue
+    }
+
+    var arena = Arena.new(shape, groups, region), blocks = List<Block>()
+    for group in groups {
+      id = arena.group(group.name)
+      for wanted in group.blocks + [arena.longest_block(id)] {
+        blocks.push(arena.allocate(id, max(wanted, 1)) catch :no_room { continue })
+      }
+    }
+
+    expect_simulated(arena, blocks)
+    for block in take blocks { arena.free(block) }
+  }
+}
