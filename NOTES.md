@@ -5,7 +5,10 @@
 - **May bulk data share a color with a hot group that isn't exclusive?** No, since bulk data is confined "to the sets that remain".
 - **What does "least loaded" measure, for a block of several lines?** A color's load is the number of live blocks that have a line in it. A block takes the run of colors with the smallest total.
 - **Who gives way when the hot blocks outnumber the colors?** Bulk groups do, down to the length of their longest block. That shrinks their share of the region too.
-- **Should `free` tell apart arenas with the same `Region.start`?** It can't, since that's all that a block says about its arena.
+- **Should each arena have an id?** It has none, so `free` can't tell apart arenas with the same `Region.start`, and that's 0 unless it's set. Freeing a block into the wrong one can break rule 5. Another arena's GroupId is taken for the group at the same position, which can put a log in the prices' colors. An id would stop both, but callers would have to supply one or grant the package `Random`, and blocks would be larger.
+- **Should a refused `free` hand the block back?** It doesn't, so the block's own arena can never free those lines. ForeignBlock could hold the block, which would change how callers catch it.
+- **May a block wrap from the last color to the first, if its group has every color?** No. So it can pass over lighter colors, or be refused in an empty region: 4,096 bytes at address 64 have no room for a block of that size, in a cache of 64 sets of 64 bytes. Allowing it would change both pools and the simulation.
+- **Should `Arena.new` refuse a region in which a group has no lines?** It doesn't, and each of that group's blocks gets `:no_room`. That can happen in a region that's smaller than `sets * line_size`, such as 64 KiB with 2,048 sets of 64 bytes.
 
 ## Rules that always hold
 1. Every cache line of a block lies within its group's colors.
@@ -18,12 +21,12 @@
 
 ## Other rules
 - A block takes whole lines, so two small blocks never share one. Lines that are only partly in the region aren't used.
-- A block never wraps from the last color to the first, even if its group has every color.
 - Of equally loaded colors, a hot block takes the lowest. Which of the free places with those colors it gets isn't promised.
 - A bulk block takes the lowest address where it fits.
 - Runs of colors are laid out from color 0, in the order of their first groups. A group that lists no blocks still has a color.
 - A group's `blocks` only size its colors. They aren't allocated for it, and nothing promises that they fit in the region.
-- `free` refuses every block of an arena with another `Region.start`. If the starts are equal, it accepts one that begins on one of this arena's lines, with all of its lines in use here in the colors of the group with the same id. Using another arena's GroupId is a mistake that may panic.
+- `free` refuses every block of an arena with another `Region.start`. If the starts are equal, it accepts one that begins on one of this arena's lines, with all of its lines in use here in the colors of the group with the same id.
+- A GroupId is just a position in the list of groups. An arena with no group there panics.
 - `Simulation.new` panics at a block that doesn't start on a line, or isn't within the colors of the group with its id. Only another arena's block can be like that.
 - A cache has at most 2^24 sets. A region has fewer than 2^32 lines, and ends by address 2^56.
 - The simulated caches have one line in each set, whatever the shape's `ways`. Their conflicts include the misses of data that's simply larger than the cache.

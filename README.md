@@ -49,7 +49,7 @@ The prices are never pushed out. The log pays for that, since it has fewer sets 
 | `arena.group(name)` | Returns the group's id. |
 | `arena.colors(id)`, `arena.longest_block(id)` | Say which colors the group has, and how many bytes its longest block can have. |
 | `arena.allocate(id, size)` | Returns a block that starts on a line, or fails with `:empty`, `:too_long` or `:no_room`. |
-| `arena.free(block)` | Gives a block back. Freeing one twice doesn't compile. |
+| `arena.free(block)` | Gives a block back. Freeing one twice doesn't compile. It fails for a block of an arena with another `Region.start`, and that block is then lost. |
 | `Simulation.new(arena, blocks)` | Makes two direct-mapped caches with the shape's sets: one for the blocks where they are, and one for the same blocks placed consecutively. |
 | `simulation.touch(index, offset, size)`, `touch_all(index)` | Access part of a block, or all of it, in both caches. |
 | `simulation.report` | Has each group's accesses and conflicts. A conflict is a miss on a line that was in the cache until another took its set. |
@@ -61,10 +61,12 @@ An exclusive group gets a run of colors to itself. The other hot groups share on
 2. Hot runs get a color for each of their other lines, or a proportional part if there aren't enough.
 3. Bulk runs share what remains, in proportion to their data. If there are none, the hot runs do.
 
-A run with a quarter of the colors can use a quarter of the region, so size the region for the group that needs the most. A block can't have more lines than its group has colors, so keep a large buffer in pages, as the demo does.
+The colors repeat every `sets * line_size` bytes. A run with a quarter of them can use a quarter of each such row, so size the region for the group that needs the most. A region of less than one row may have no lines at all for some groups. A block can't have more lines than its group has colors, so keep a large buffer in pages, as the demo does.
 
 ## Real addresses
 The arena only computes addresses, and never touches the region. Set `Region.start` to the address of the region's first byte if you know it. Stet doesn't reveal where a List is, so the example leaves it at 0. The real colors are then all shifted by the same amount, which keeps groups apart just as well if the List starts on a line. If it doesn't, a block's last bytes can reach one set further.
+
+If you have several arenas, give each a different `start`, such as a different multiple of `sets * line_size`. That's how `free` knows another arena's block.
 
 A cache that's indexed by physical address, as most second-level ones are, only follows these colors if the memory is physically contiguous, as in a huge page. One that hashes addresses doesn't follow them.
 
@@ -87,13 +89,15 @@ Without the tables, or for a longer block, there's a search. If the least loaded
 ## What's proved
 These hold for every shape, region and run of calls. The claims are on `Arena.new`, `allocate` and `free` in coloring.stet, on `Simulation` in conflicts.stet, and in proved.stet.
 
+A *place* for a block is a run of free lines in the region and in its group's colors. It never wraps from the last color to the first, even if the group has every color.
+
 **The arena**
 - An exclusive group shares no color with another group, and a bulk group shares none with a hot one. A group's colors never change, and are enough for the longest block that it lists.
 - `group` finds every group by its name, and `group_names` lists them in order.
 - Every byte of a block is inside the region, and has one of its group's colors. No two live blocks share a line, and their slices `offset..end()` are inside the region and apart.
-- A hot block takes the least loaded colors that have room, and the lowest of those that tie. That covers the search, the tables and each switch between them.
-- A bulk block takes the lowest address where it fits.
-- A block is refused as too long exactly when it has more lines than its group has colors, which is when it's larger than `longest_block`. One that isn't empty is otherwise refused only if its group has no free place for it.
+- A hot block takes the least loaded colors that have a place for it, and the lowest of those that tie. That covers the search, the tables and each switch between them.
+- A bulk block takes the place with the lowest address.
+- A block is refused as too long exactly when it has more lines than its group has colors, which is when it's larger than `longest_block`. One that isn't empty is otherwise refused only if its group has no place for it.
 - `allocate` takes just the block's lines, and `free` gives just those back. A refusal by either leaves the same lines in use.
 - A live block can always be freed, and a block of an arena with another `Region.start` is always refused.
 - `allocate` and `free` always return, don't panic and don't use the heap. The one exception is **checked on every call:** `allocate` panics if the arena has no group with that id.
@@ -105,12 +109,14 @@ These hold for every shape, region and run of calls. The claims are on `Arena.ne
 
 **Where the proofs stop**
 - What's said of live blocks supposes that an arena isn't asked to free a block of another arena with the same `Region.start`. It accepts one whose lines it has in use, and then hands out bytes that a live block has.
+- A GroupId is taken to be the arena's own. Another arena's means the group at the same position here.
 - They don't say when `Arena.new` succeeds, or that it and the simulation never panic.
 - The simulation takes it that no two of its blocks share a line, which is only proved of one arena's live blocks.
 - They say nothing about time, or about a real cache.
 
 **Only tested:**
 - Which shapes, groups and regions are accepted, how many colors each group gets, and that the listed hot blocks get sets of their own when the cache has enough.
+- That `Arena.new` and the simulation don't panic, for every line size and up to the last address.
 - That a hot block gets the same row with or without the tables, and when the tables are used.
 - The report's total, and how it prints.
 - That a block can't be freed twice, copied or forged, and an arena can't be copied. The compiler refuses those, and test/misuse.sh checks that it does.

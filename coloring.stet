@@ -23,7 +23,8 @@ pub type GroupError = division.GroupError
 pub type Colors = division.Colors
 
 // `size` bytes of memory, of which the first is at the address `start`. Only the lines that are
-// wholly inside it are used.
+// wholly inside it are used. Give each arena a different `start`, so that `free` can tell their
+// blocks apart.
 pub data Region { size: Size, start: Size = 0 }
 
 // Use a GroupId only with the arena that it came from.
@@ -164,7 +165,7 @@ pub spec fn Block.covers(self, shape: Shape, line: Int) -> Bool {
 }
 
 // Divides the cache's colors among the groups, and the region's lines along with them. So a group
-// that gets a quarter of the colors can use a quarter of the region.
+// that gets a quarter of the colors can use a quarter of each row of `sets` lines.
 pub fn Arena.new(shape: Shape, groups: [Group], region: Region) -> Arena
     fails GroupError | RegionTooLarge {
   claim if succeeds {
@@ -269,7 +270,8 @@ pub fn Arena.colors(self, group: GroupId) -> Colors {
   @members[group.index].colors
 }
 
-// Returns the size in bytes of the longest block that the group can have.
+// Returns the size in bytes of the longest block that the group's colors allow. A small region may
+// have no room for one.
 pub fn Arena.longest_block(self, group: GroupId) -> Size { @colors(group).count * @shape.line_size }
 
 // Whether a block starts on a line and lies within its group's colors, as the arena's own all do.
