@@ -145,8 +145,6 @@ pub fn Simulation.new(arena: Arena, blocks: [Block]) -> Simulation {
   claim every at in 0..blocks.size { is_placed(result.blocks.items[at], arena.shape, blocks, at) }
   claim every at, block in blocks {
     follows_addresses(result.blocks.items[at], arena.shape, block)
-  } by {
-    colors_count_up(arena.shape, block, result.blocks.items[at])
   }
 
   shape = arena.shape

@@ -23,22 +23,6 @@ spec fn has_state(colored: Cache, plain: Cache, touched: [u8], so_far: [Access])
     and has_marks(touched, so_far)
 }
 
-// The sets of a block that doesn't wrap around count up from its first.
-proof fn colors_count_up(shape: Shape, block: Block, placed: Placed) {
-  spec first = block.address / shape.line_size
-
-  require block.address % shape.line_size == 0, placed.color == first % shape.sets
-  require placed.color + lines_of(shape, block.size) <= shape.sets
-
-  claim follows_addresses(placed, shape, block)
-
-  prove every line in 0..lines_of(shape, block.size) {
-    placed.color + line == (first + line) % shape.sets
-  } by {
-    index_splits(first / shape.sets, placed.color + line, shape.sets)
-  }
-}
-
 proof fn pair_has_marks(bits: [u8], byte: Int) {
   require 0 <= byte <= bits.size - 2
   claim every at in byte * 8..byte * 8 + 16 {
