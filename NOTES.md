@@ -1,18 +1,13 @@
 # Notes
 
 ## Open questions
-- **Is a color one set, or a page's worth of sets?** It's one set, as SPEC.md says. So a block can have no more lines than its group has colors, and a large buffer has to be allocated in pieces.
-- **May bulk data share a color with a hot group that isn't exclusive?** No, since bulk data is confined "to the sets that remain".
-- **What does "least loaded" measure, for a block of several lines?** A color's load is the number of live blocks that have a line in it. A block takes the run of colors with the smallest total.
-- **Who gives way when the hot blocks outnumber the colors?** Bulk groups do, down to the length of their longest block. That shrinks their share of the region too.
 - **Should each arena have an id?** It has none, so `free` can't tell apart arenas with the same `Region.start`, and that's 0 unless it's set. Freeing a block into the wrong one can break rule 5. Another arena's GroupId is taken for the group at the same position, which can put a log in the prices' colors. An id would stop both, but callers would have to supply one or grant the package `Random`, and blocks would be larger.
 - **Should a refused `free` hand the block back?** It doesn't, so the block's own arena can never free those lines. ForeignBlock could hold the block, which would change how callers catch it.
-- **May a block wrap from the last color to the first, if its group has every color?** No. So it can pass over lighter colors, or be refused in an empty region: 4,096 bytes at address 64 have no room for a block of that size, in a cache of 64 sets of 64 bytes. Allowing it would change both pools and the simulation.
 - **Should `Arena.new` refuse a region in which a group has no lines?** It doesn't, and each of that group's blocks gets `:no_room`. That can happen in a region that's smaller than `sets * line_size`, such as 64 KiB with 2,048 sets of 64 bytes.
 
 ## Rules that always hold
 1. Every cache line of a block lies within its group's colors.
-2. An exclusive group shares no color with another group, and bulk data shares none with hot data.
+2. An exclusive group shares no color with another group, and bulk data shares none with hot data, exclusive or not.
 3. A hot block takes the least loaded colors that have room for it.
 4. A block that's too long for its group's colors is refused, and a refusal changes nothing.
 5. Every block is inside the region, and no two live blocks share a byte, or even a line.
@@ -20,6 +15,10 @@
 7. The simulation counts what a direct-mapped cache would do, with the same blocks and accesses for both placements.
 
 ## Other rules
+- A color is one set, and not a page's worth of sets. So a block can have no more lines than its group has colors, and a large buffer has to be allocated in pieces.
+- A color's load is the number of live blocks that have a line in it, and a run's load is the total over its colors.
+- When the hot blocks outnumber the colors, bulk groups give way, down to the length of their longest block. That shrinks their share of the region too.
+- A block never wraps past the last color, even if its group has every color. So it can pass over lighter colors.
 - A block takes whole lines, so two small blocks never share one. Lines that are only partly in the region aren't used.
 - Of equally loaded colors, a hot block takes the lowest. Which of the free places with those colors it gets isn't promised.
 - A bulk block takes the lowest address where it fits.
