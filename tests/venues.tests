@@ -1,0 +1,56 @@
+// A desk keeps an arena for each venue, and sizes each region by hand. These are its mistakes.
+
+import coloring { Arena, Group, Region, Shape }
+import conflicts { Simulation }
+import sim
+import tasks
+
+const prices = Group { name: "prices", heat: :hot, is_exclusive: true, blocks: [1024] }
+const log = Group { name: "log", heat: :bulk, blocks: [2048, 2048] }
+const spare = Group { name: "spare", heat: :bulk, blocks: [] }
+
+// There are 64 colors, of which the prices get 16. A row is 4,096 bytes.
+fn venue(groups: [Group], start: Size = 0, size: Size = 65_536) -> Arena {
+  Arena.new(Shape.new(48 << 10, 64, ways: 12), groups, Region { start, size })
+}
+
+test "a group id from an arena with another start gets no block" {
+  var a = venue([prices, log]), b = venue([log, prices], start: 65_536)
+  for size in [512, 0, 100_000] { expect a.allocate(b.group("log"), size) fails }
+  expect a.allocate(a.group("log"), 512).address == 1024
+  expect b.allocate(b.group("log"), 512).address == 65_536
+}
+
+test "ids from arenas with different starts aren't equal" {
+  (a, b) = (venue([prices, log]), venue([log, prices], start: 65_536))
+  expect a.group("prices") != b.group("log")
+  expect a.group("prices") == a.group("prices")
+}
+
+test "an id past the last group gets no block, but others with the same start pass for its own" {
+  var a = venue([prices, log])
+  c = venue([prices, log, spare])
+  expect a.allocate(c.group("spare"), each(64, 0, 100_000)) fails
+  expect a.allocate(c.group("log"), 64).address == 1024
+}
+
+test "colors and longest_block don't answer for a foreign id" {
+  a = venue([prices, log])
+  (b, c) = (venue([log, prices], start: 65_536), venue([prices, log, spare]))
+  id = each(b.group("log"), c.group("spare"))
+
+  sim.allow_panics(2)
+  expect tasks.isolated(() => a.colors(id)) fails tasks.StopReport { .. }
+  expect tasks.isolated(() => a.longest_block(id)) fails tasks.StopReport { .. }
+}
+
+// The block is in the colors that the first arena's prices have, and its group is first too.
+test "another arena's log isn't simulated as this one's prices" {
+  a = venue([prices, log])
+  var b = venue([log, prices], start: 65_536)
+  blocks = [b.allocate(b.group("log"), 512)]
+
+  sim.allow_panics(1)
+  expect tasks.isolated(() => Simulation.new(b, blocks).report) succeeds
+  expect tasks.isolated(() => Simulation.new(a, blocks).report) fails tasks.StopReport { .. }
+}
