@@ -60,6 +60,24 @@ pub fn Ledger.free_foreign(edit self, take other: Ledger, index: Size) {
   @arena.free(blocks.swap_remove(index))
 }
 
+// A group of an arena whose region starts somewhere else gets no block, whatever its position or
+// the size.
+pub fn Ledger.allocate_foreign(edit self, other: Arena, name: Str, size: Size) {
+  require other.region.start != @arena.region.start
+  claim fails and @live.size == old @live.size
+
+  @allocate(other.group(name), size)
+}
+
+// Nor can its id be mistaken for one of this arena's, by a caller or by a call that requires
+// `has_group`.
+pub proof fn ids_are_apart(arena: Arena, other: Arena, name: Str, other_name: Str) {
+  require other.region.start != arena.region.start
+  require arena.group(name) succeeds, other.group(other_name) succeeds
+  claim arena.has_group(arena.group(name)) and not arena.has_group(other.group(other_name))
+  claim arena.group(name) != other.group(other_name)
+}
+
 // Take a byte of one live block and a byte of another. Both are in the region, and they're in
 // different lines. If the blocks' groups have to be kept apart, they're in different sets too.
 pub proof fn blocks_do_no_harm(ledger: Ledger, i: Size, j: Size, x: Size, y: Size) {
@@ -101,6 +119,12 @@ pub proof fn slices_are_apart(ledger: Ledger, i: Size, j: Size) {
 pub proof fn live_block_can_be_simulated(ledger: Ledger, index: Size) {
   require index < ledger.live.size
   claim ledger.arena.is_colored(ledger.live[index])
+}
+
+// A block of an arena whose region starts somewhere else never does.
+pub proof fn foreign_block_is_not_simulated(arena: Arena, other: Ledger, index: Size) {
+  require index < other.live.size, other.arena.region.start != arena.region.start
+  claim not arena.is_colored(other.live[index])
 }
 
 spec fn has_groups(arena: Arena, groups: [Group]) -> Bool {
