@@ -1,7 +1,7 @@
 # Notes
 
 ## Open questions
-- **Should each arena have an id?** It has none, so `free` can't tell apart arenas with the same `Region.start`, and that's 0 unless it's set. Freeing a block into the wrong one can break rule 5. Another arena's GroupId is taken for the group at the same position, which can put a log in the prices' colors. An id would stop both, but callers would have to supply one or grant the package `Random`, and blocks would be larger.
+- **Should `Simulation.new` take a block whose group id is foreign?** It panics, since it would otherwise count that block under whichever group has the same position. So a second arena that's made just to simulate the first one's blocks needs the same `Region.start`.
 - **Should a refused `free` hand the block back?** It doesn't, so the block's own arena can never free those lines. ForeignBlock could hold the block, which would change how callers catch it.
 - **Should `Arena.new` refuse a region in which a group has no lines?** It doesn't, and each of that group's blocks gets `:no_room`. That can happen in a region that's smaller than `sets * line_size`, such as 64 KiB with 2,048 sets of 64 bytes.
 
@@ -13,6 +13,7 @@
 5. Every block is inside the region, and no two live blocks share a byte, or even a line.
 6. A block isn't refused for lack of room while its group has a place for it.
 7. The simulation counts what a direct-mapped cache would do, with the same blocks and accesses for both placements.
+8. A group id from an arena with another `Region.start` never gets a block.
 
 ## Other rules
 - A color is one set, and not a page's worth of sets. So a block can have no more lines than its group has colors, and a large buffer has to be allocated in pieces.
@@ -25,8 +26,9 @@
 - Runs of colors are laid out from color 0, in the order of their first groups. A group that lists no blocks still has a color.
 - A group's `blocks` only size its colors. They aren't allocated for it, and nothing promises that they fit in the region.
 - `free` refuses every block of an arena with another `Region.start`. If the starts are equal, it accepts one that begins on one of this arena's lines, with all of its lines in use here in the colors of the group with the same id.
-- A GroupId is just a position in the list of groups. An arena with no group there panics.
-- `Simulation.new` panics at a block that doesn't start on a line, or isn't within the colors of the group with its id. Only another arena's block can be like that.
+- An arena is known by its `Region.start` alone. A group id is foreign if it came from an arena with another start, or if this arena has no group at its position. `allocate` refuses it before it looks at the size, and `colors` and `longest_block` panic.
+- Ids are equal when their arenas' starts and their positions are.
+- `Simulation.new` panics at a block that has a foreign id, doesn't start on a line, or isn't within its group's colors. Only another arena's block can be like that.
 - A cache has at most 2^24 sets. A region has fewer than 2^32 lines, and ends by address 2^56.
 - The simulated caches have one line in each set, whatever the shape's `ways`. Their conflicts include the misses of data that's simply larger than the cache.
 - The plain placement starts each block on a new line, in the order that the blocks were given.

@@ -16,7 +16,7 @@ fn main() {
   ]
 
   var memory = List.filled(64 * 1024, u8(0))
-  var arena = Arena.new(shape, groups, Region { size: memory.size })
+  var arena = Arena.new(shape, groups, Region { start: 0, size: memory.size })  // See below.
   (prices, log) = (arena.group("prices"), arena.group("log"))
 
   var blocks: List<Block> = [arena.allocate(prices, 1024)]
@@ -40,15 +40,17 @@ log          640                576              144
 total        800                576              288
 ```
 
-The prices are never pushed out. The log pays for that, since it has fewer sets to itself. demo/main.stet is a longer example, of a trading loop. Build it with `stet build demo/main.stet -o tmp/demo`, and run `tmp/demo`.
+**If you have several arenas, give each a different `Region.start`,** such as a different multiple of `sets * line_size`. It's 0 unless you set it, and it's all that an arena is known by. Arenas with the same start can't be told apart, by `allocate` or by `free`. One would take the other's group id for its own group at that position, and could free a live block's lines when it's given the other's block.
+
+In this example, the prices are never pushed out. The log pays for that, since it has fewer sets to itself. demo/main.stet is a longer example, of a trading loop. Build it with `stet build demo/main.stet -o tmp/demo`, and run `tmp/demo`.
 
 | Call | What it does |
 |-|-|
 | `Shape.new(capacity, line_size, ways)` | Describes a cache. `ways` is 1 if it's left out. |
 | `Arena.new(shape, groups, region)` | Divides the colors. It fails if the groups' longest blocks need more than there are. |
-| `arena.group(name)` | Returns the group's id. |
-| `arena.colors(id)`, `arena.longest_block(id)` | Say which colors the group has, and how many bytes its longest block can have. |
-| `arena.allocate(id, size)` | Returns a block that starts on a line, or fails with `:empty`, `:too_long` or `:no_room`. |
+| `arena.group(name)` | Returns the group's id. It's *foreign* to an arena with another start, or with no group at its position. |
+| `arena.colors(id)`, `arena.longest_block(id)` | Say which colors the group has, and how many bytes its longest block can have. They panic at a foreign id. |
+| `arena.allocate(id, size)` | Returns a block that starts on a line, or fails with `:foreign_group`, `:empty`, `:too_long` or `:no_room`. |
 | `arena.free(block)` | Gives a block back. Freeing one twice doesn't compile. It fails for a block of an arena with another `Region.start`, and that block is then lost. |
 | `Simulation.new(arena, blocks)` | Makes two direct-mapped caches with the shape's sets: one for the blocks where they are, and one for the same blocks placed consecutively. |
 | `simulation.touch(index, offset, size)`, `touch_all(index)` | Access part of a block, or all of it, in both caches. |
@@ -65,8 +67,6 @@ The colors repeat every `sets * line_size` bytes. A run with a quarter of them c
 
 ## Real addresses
 The arena only computes addresses, and never touches the region. Set `Region.start` to the address of the region's first byte if you know it. Stet doesn't reveal where a List is, so the example leaves it at 0. The real colors are then all shifted by the same amount, which keeps groups apart just as well if the List starts on a line. If it doesn't, a block's last bytes can reach one set further.
-
-If you have several arenas, give each a different `start`, such as a different multiple of `sets * line_size`. That's how `free` knows another arena's block.
 
 A cache that's indexed by physical address, as most second-level ones are, only follows these colors if the memory is physically contiguous, as in a huge page. One that hashes addresses doesn't follow them.
 
@@ -97,19 +97,21 @@ A *place* for a block is a run of free lines in the region and in its group's co
 - Every byte of a block is inside the region, and has one of its group's colors. No two live blocks share a line, and their slices `offset..end()` are inside the region and apart.
 - A hot block takes the least loaded colors that have a place for it, and the lowest of those that tie. That covers the search, the tables and each switch between them.
 - A bulk block takes the place with the lowest address.
-- A block is refused as too long exactly when it has more lines than its group has colors, which is when it's larger than `longest_block`. One that isn't empty is otherwise refused only if its group has no place for it.
+- `allocate` refuses an id as foreign exactly when it is, whatever the size. Ids from arenas with different starts are never equal.
+- With one of the arena's own ids, a block is refused as too long exactly when it has more lines than its group has colors, which is when it's larger than `longest_block`. One that isn't empty is otherwise refused only if its group has no place for it.
 - `allocate` takes just the block's lines, and `free` gives just those back. A refusal by either leaves the same lines in use.
 - A live block can always be freed, and a block of an arena with another `Region.start` is always refused.
-- `allocate` and `free` always return, don't panic and don't use the heap. The one exception is **checked on every call:** `allocate` panics if the arena has no group with that id.
+- `allocate` and `free` always return, don't panic and don't use the heap.
 
 **The simulation**
 - Each group's accesses and conflicts are those of a direct-mapped cache that takes one line at a time, with the same accesses for both placements. simulation/history.stet says what such a cache does.
-- Each line of a block is simulated in the set that its address maps to. That relies on the block being within its group's colors, which is **checked on every call** of `Simulation.new`. The arena's live blocks always pass.
+- Each line of a block is simulated in the set that its address maps to. That relies on the block being within its group's colors, which is **checked on every call** of `Simulation.new`. The arena's live blocks always pass, and those of an arena with another start never do.
 - An access is refused exactly when it isn't within its block, and then isn't counted.
 
 **Where the proofs stop**
 - What's said of live blocks supposes that an arena isn't asked to free a block of another arena with the same `Region.start`. It accepts one whose lines it has in use, and then hands out bytes that a live block has.
-- A GroupId is taken to be the arena's own. Another arena's means the group at the same position here.
+- The id of another arena with the same start means the group at the same position here, if there is one.
+- That `colors` and `longest_block` don't answer for a foreign id is **checked on every call.**
 - They don't say when `Arena.new` succeeds, or that it and the simulation never panic.
 - The simulation takes it that no two of its blocks share a line, which is only proved of one arena's live blocks.
 - They say nothing about time, or about a real cache.

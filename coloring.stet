@@ -23,12 +23,13 @@ pub type GroupError = division.GroupError
 pub type Colors = division.Colors
 
 // `size` bytes of memory, of which the first is at the address `start`. Only the lines that are
-// wholly inside it are used. Give each arena a different `start`, so that `free` can tell their
-// blocks apart.
+// wholly inside it are used. An arena is known by its `start`, so give each a different one. Arenas
+// with the same start can't tell each other's group ids and blocks from their own.
 pub data Region { size: Size, start: Size = 0 }
 
-// Use a GroupId only with the arena that it came from.
-pub type GroupId { pub readonly index: Size }
+// A group's position in its arena's list, and that arena's `Region.start`. An id is foreign to an
+// arena that has another start, or no group at that position.
+pub type GroupId { pub readonly index: Size, pub readonly start: Size }
 
 pub GroupId is Equal
 
@@ -40,6 +41,7 @@ pub unique type Block {
   pub readonly offset: Size,
   pub readonly size: Size,
 }
+  claim @address == @group.start + @offset
 
 // Returns the offset just after the block's last byte.
 pub fn Block.end(self) -> Size { @offset + @size }
@@ -69,7 +71,7 @@ type Member { name: Text, heat: Heat, colors: Colors, pool: Size }
 pub data RegionTooLarge {}
 pub data UnknownGroup { name: Text }
 pub data ForeignBlock {}
-pub type Refusal = empty | too_long | no_room
+pub type Refusal = foreign_group | empty | too_long | no_room
 
 RegionTooLarge is Shown {
   fn text(self) -> Text {
@@ -88,6 +90,7 @@ ForeignBlock is Shown {
 Refusal is Shown {
   fn text(self) -> Text {
     match self {
+      :foreign_group => "the group's id didn't come from this arena"
       :empty => "a block needs at least one byte"
       :too_long => "the block has more lines than its group has colors"
       :no_room => "the region has no room for the block in its group's colors"
@@ -118,11 +121,9 @@ pub spec fn Arena.is_in_use(self, line: Int) -> Bool {
 
 // Whether `count` lines from `first` on have the group's colors, without wrapping around.
 pub spec fn Arena.has_colors(self, group: GroupId, first: Int, count: Int) -> Bool {
-  member = @members.get(group.index) else return false
-  first >= 0
-    and member.colors.first
-      <= first % @shape.sets
-      <= member.colors.first + member.colors.count - count
+  if not @has_group(group) { return false }
+  colors = @members[group.index].colors
+  first >= 0 and colors.first <= first % @shape.sets <= colors.first + colors.count - count
 }
 
 // Whether the group could have a block of `count` lines at the line `first`.
@@ -153,7 +154,13 @@ pub spec fn Arena.prefers(self, group: GroupId, a: Int, b: Int, count: Int) -> B
   }
 }
 
-pub spec fn Arena.has_group(self, group: GroupId) -> Bool { group.index < @members.size }
+// Whether an id isn't foreign.
+pub spec fn Arena.has_group(self, group: GroupId) -> Bool {
+  group.start == @region.start and group.index < @members.size
+}
+
+// The id of the group at this position.
+pub spec fn Arena.id_at(self, index: Size) -> GroupId { GroupId { index, start: @region.start } }
 
 pub spec fn Arena.heat(self, group: GroupId) -> Heat {
   if @members.get(group.index) is some(member) { member.heat } else { :bulk }
@@ -178,8 +185,7 @@ pub fn Arena.new(shape: Shape, groups: [Group], region: Region) -> Arena
 
   claim if succeeds {
     every a in 0..groups.size {
-      result.members[a].name == groups[a].name
-        and result.heat(GroupId { index: a }) == groups[a].heat
+      result.members[a].name == groups[a].name and result.heat(result.id_at(a)) == groups[a].heat
     }
   }
 
@@ -187,7 +193,7 @@ pub fn Arena.new(shape: Shape, groups: [Group], region: Region) -> Arena
     every a in 0..groups.size {
       every b in 0..a {
         if must_be_apart(groups[a], groups[b]) {
-          result.colors(GroupId { index: a }).is_apart_from(result.colors(GroupId { index: b }))
+          result.colors(result.id_at(a)).is_apart_from(result.colors(result.id_at(b)))
         }
       }
     }
@@ -196,7 +202,7 @@ pub fn Arena.new(shape: Shape, groups: [Group], region: Region) -> Arena
   // A block that a group lists is never too long for it.
   claim if succeeds {
     every a in 0..groups.size {
-      division.fits(shape, groups[a].blocks, result.colors(GroupId { index: a }).count)
+      division.fits(shape, groups[a].blocks, result.colors(result.id_at(a)).count)
     }
   }
 
@@ -250,10 +256,16 @@ fn grid_of(colors: Colors, sets: Width, first_line: Size, end_line: Size) -> Gri
 // Look each group up once, and keep its id.
 pub fn Arena.group(self, name: Str) -> GroupId fails UnknownGroup {
   claim succeeds == any member in @members { member.name == name }
-  claim if succeeds { @members[result.index].name == name }
+  claim if succeeds { @has_group(result) and @members[result.index].name == name }
 
   index = @members.find_where(member => member.name == name) else fail UnknownGroup { name }
-  GroupId { index }
+  GroupId { index, start: @region.start }
+}
+
+// Returns none for a foreign id.
+fn Arena.member(self, group: GroupId) -> read Member? {
+  if group.start != @region.start { return none }
+  @members.get(group.index)
 }
 
 // They're in the order that the groups were given, which is that of their ids.
@@ -263,8 +275,9 @@ pub fn Arena.group_names(self) -> List<Text> {
   @members.map(member => member.name)
 }
 
+// This and `longest_block` panic at a foreign id.
 pub fn Arena.colors(self, group: GroupId) -> Colors {
-  require group.index < @members.size
+  require @member(group) is not none
   claim never panics
 
   @members[group.index].colors
@@ -274,7 +287,8 @@ pub fn Arena.colors(self, group: GroupId) -> Colors {
 // have no room for one.
 pub fn Arena.longest_block(self, group: GroupId) -> Size { @colors(group).count * @shape.line_size }
 
-// Whether a block starts on a line and lies within its group's colors, as the arena's own all do.
+// Whether a block has one of this arena's groups, starts on a line and lies within that group's
+// colors, as the arena's own all do.
 internal fn Arena.is_colored(self, block: Block) -> Bool {
   spec first = block.address / @shape.line_size
   spec count = (block.size + @shape.line_size - 1) / @shape.line_size
@@ -282,7 +296,7 @@ internal fn Arena.is_colored(self, block: Block) -> Bool {
   claim result == (block.address % @shape.line_size == 0 and @has_colors(block.group, first, count))
   claim if result { first % @shape.sets + count <= @shape.sets }
 
-  member = @members.get(block.group.index) else return false
+  member = @member(block.group) else return false
   column = @shape.color_of(block.address) - member.colors.first
   block.address % @shape.line_size == 0
     and 0 <= column <= member.colors.count - @shape.lines_in(block.size)
@@ -291,14 +305,14 @@ internal fn Arena.is_colored(self, block: Block) -> Bool {
 // Returns a block of `size` bytes, all of whose lines have the group's colors. A hot block takes
 // the least loaded colors that have room, and a bulk block takes the lowest address.
 pub fn Arena.allocate(edit self, group: GroupId, size: Size) -> Block fails Refusal {
-  require group.index < @members.size
   spec count = (size + old @shape.line_size - 1) / old @shape.line_size
   claim never allocates
   claim never panics
   claim terminates
-  claim (fails :empty) == (size == 0)
-  claim (fails :too_long) == (size > @colors(group).count * @shape.line_size)
-  claim (fails :too_long) == (size > @longest_block(group))
+  claim (fails :foreign_group) == not @has_group(group)
+  claim (fails :empty) == (@has_group(group) and size == 0)
+  claim (fails :too_long) == (@has_group(group) and size > @colors(group).count * @shape.line_size)
+  claim (fails :too_long) == (@has_group(group) and size > @longest_block(group))
   claim if succeeds { result.group == group and result.size == size }
   claim if succeeds {
     result.address == @region.start + result.offset and result.offset + size <= @region.size
@@ -329,13 +343,14 @@ pub fn Arena.allocate(edit self, group: GroupId, size: Size) -> Block fails Refu
     @is_in_use(line) == ((old self).is_in_use(line) or succeeds and result.covers(@shape, line))
   }
 
+  member = @member(group) else fail :foreign_group
   if size == 0 { fail :empty }
-  colors = @colors(group)
+  colors = member.colors
   lines = @shape.lines_in(size)
   prove lines == count
   if lines > colors.count { fail :too_long }
 
-  found = @pools[@members[group.index].pool].allocate(lines)
+  found = @pools[member.pool].allocate(lines)
   proof takes_best_place(old self, group, lines, found)
   proof one_pool_changes(old self, self, group, found, lines, true)
   spot = found else fail :no_room
@@ -379,8 +394,7 @@ pub fn Arena.free(edit self, take block: Block) fails ForeignBlock {
       == ((old self).is_in_use(line) and not (succeeds and block.covers(@shape, line)))
   }
 
-  if block.address - block.offset != @region.start { fail ForeignBlock {} }
-  member = @members.get(block.group.index) else fail ForeignBlock {}
+  member = @member(block.group) else fail ForeignBlock {}
   start = @shape.line_of(block.address)
   if start * @shape.line_size != block.address { fail ForeignBlock {} }
   (row_in_memory, color) = @shape.row_and_color(start)

@@ -133,9 +133,9 @@ spec fn extends(
 
 spec fn lines_of(shape: Shape, size: Int) -> Int { (size + shape.line_size - 1) / shape.line_size }
 
-// The blocks have to come from this arena, and it panics at one that's outside its group's colors
-// here. The plain placement takes them in the order given, from the start of the region. It too
-// starts each on a new line, so that only the colors differ.
+// The blocks have to come from this arena, and it panics at one whose group's id is foreign, or
+// that's outside its group's colors here. The plain placement takes them in the order given, from
+// the start of the region. It too starts each on a new line, so that only the colors differ.
 pub fn Simulation.new(arena: Arena, blocks: [Block]) -> Simulation {
   require blocks.all(block => arena.is_colored(block))
   claim result.history.size == 0 and result.shape == arena.shape

@@ -128,12 +128,14 @@ pub proof fn foreign_block_is_not_simulated(arena: Arena, other: Ledger, index: 
 }
 
 spec fn has_groups(arena: Arena, groups: [Group]) -> Bool {
-  (every group: GroupId { arena.has_group(group) == (group.index < groups.size) })
+  (every group: GroupId {
+    arena.has_group(group) == (group.start == arena.region.start and group.index < groups.size)
+  })
     and every a: GroupId {
       every b: GroupId {
         if a != b
-            and a.index < groups.size
-            and b.index < groups.size
+            and arena.has_group(a)
+            and arena.has_group(b)
             and must_be_apart(groups[a.index], groups[b.index]) {
           arena.colors(a).is_apart_from(arena.colors(b))
         }

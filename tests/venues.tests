@@ -16,7 +16,7 @@ fn venue(groups: [Group], start: Size = 0, size: Size = 65_536) -> Arena {
 
 test "a group id from an arena with another start gets no block" {
   var a = venue([prices, log]), b = venue([log, prices], start: 65_536)
-  for size in [512, 0, 100_000] { expect a.allocate(b.group("log"), size) fails }
+  for size in [512, 0, 100_000] { expect a.allocate(b.group("log"), size) fails :foreign_group }
   expect a.allocate(a.group("log"), 512).address == 1024
   expect b.allocate(b.group("log"), 512).address == 65_536
 }
@@ -30,7 +30,7 @@ test "ids from arenas with different starts aren't equal" {
 test "an id past the last group gets no block, but others with the same start pass for its own" {
   var a = venue([prices, log])
   c = venue([prices, log, spare])
-  expect a.allocate(c.group("spare"), each(64, 0, 100_000)) fails
+  expect a.allocate(c.group("spare"), each(64, 0, 100_000)) fails :foreign_group
   expect a.allocate(c.group("log"), 64).address == 1024
 }
 
