@@ -1,6 +1,6 @@
 // A desk keeps an arena for each venue, and sizes each region by hand. These are its mistakes.
 
-import coloring { Arena, Group, Region, Shape }
+import coloring { Arena, Block, ForeignBlock, Group, Region, Shape }
 import conflicts { Simulation }
 import sim
 import tasks
@@ -53,4 +53,23 @@ test "another arena's log isn't simulated as this one's prices" {
   sim.allow_panics(1)
   expect tasks.isolated(() => Simulation.new(b, blocks).report) succeeds
   expect tasks.isolated(() => Simulation.new(a, blocks).report) fails tasks.StopReport { .. }
+}
+
+// Returns the block that the caller has after a `free` that has to be refused.
+fn refused_by(edit arena: Arena, take block: Block) -> Block {
+  arena.free(block) catch ForeignBlock { panic("the block is gone") }
+  panic("the block was accepted")
+}
+
+test "a block that's freed into the wrong arena comes back, and its own arena can free it" {
+  var a = venue([prices, log]), d = venue([prices, log], start: 131_072, size: 4096)
+  id = d.group("prices")
+  block = d.allocate(id, 1024)
+  expect block.address == 131_072
+
+  back = refused_by(edit a, block)
+  expect (back.group, back.address, back.offset, back.size) == (id, 131_072, 0, 1024)
+  expect d.allocate(id, 1) fails :no_room
+  d.free(back)
+  expect d.allocate(id, 1024).address == 131_072
 }
