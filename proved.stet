@@ -2,7 +2,7 @@
 // `allocate` and `free` are each about one call. Those here are about any run of calls, and say
 // what a user mustn't ever see in the blocks that they hold.
 
-import ./coloring { Arena, Block, Group, GroupId, Region, Shape }
+import ./coloring { Arena, Block, ForeignBlock, Group, GroupId, Region, Shape }
 import ./layout/division { must_be_apart }
 
 // An arena, with every block that it has handed out and hasn't been given back.
@@ -51,13 +51,14 @@ pub fn Ledger.free(edit self, index: Size) {
 }
 
 // A block of an arena whose region starts somewhere else is refused, however the two overlap. So
-// the mistake can't free a line that a live block has.
-pub fn Ledger.free_foreign(edit self, take other: Ledger, index: Size) {
+// the mistake can't free a line that a live block has. Nor does it lose the block: the other ledger
+// is whole again, so `Ledger.free` can free it there. Returns whether it was refused.
+pub fn Ledger.free_foreign(edit self, edit other: Ledger, index: Size) -> Bool {
   require index < other.live.size, other.arena.region.start != @arena.region.start
-  claim fails
+  claim result and identical(other.live, old other.live)
 
-  var blocks = take other.live
-  @arena.free(blocks.swap_remove(index))
+  @arena.free(other.live.remove(index)) catch ForeignBlock { return true }
+  false
 }
 
 // A group of an arena whose region starts somewhere else gets no block, whatever its position or
