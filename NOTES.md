@@ -2,18 +2,18 @@
 
 ## Open questions
 - **Should `Simulation.new` take a block whose group id is foreign?** It panics, since it would otherwise count that block under whichever group has the same position. So a second arena that's made just to simulate the first one's blocks needs the same `Region.start`.
-- **Should a refused `free` hand the block back?** It doesn't, so the block's own arena can never free those lines. ForeignBlock could hold the block, which would change how callers catch it.
 - **Should `Arena.new` refuse a region in which a group has no lines?** It doesn't, and each of that group's blocks gets `:no_room`. That can happen in a region that's smaller than `sets * line_size`, such as 64 KiB with 2,048 sets of 64 bytes.
 
 ## Rules that always hold
 1. Every cache line of a block lies within its group's colors.
 2. An exclusive group shares no color with another group, and bulk data shares none with hot data, exclusive or not.
 3. A hot block takes the least loaded colors that have room for it.
-4. A block that's too long for its group's colors is refused, and a refusal changes nothing.
+4. A block that's too long for its group's colors is refused.
 5. Every block is inside the region, and no two live blocks share a byte, or even a line.
 6. A block isn't refused for lack of room while its group has a place for it.
 7. The simulation counts what a direct-mapped cache would do, with the same blocks and accesses for both placements.
 8. A group id from an arena with another `Region.start` never gets a block.
+9. A refusal loses nothing. The arena is as it was, and a refused `free` hands the block back unchanged. Even so, no block can be copied, forged or freed twice.
 
 ## Other rules
 - A color is one set, and not a page's worth of sets. So a block can have no more lines than its group has colors, and a large buffer has to be allocated in pieces.

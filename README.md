@@ -51,7 +51,7 @@ In this example, the prices are never pushed out. The log pays for that, since i
 | `arena.group(name)` | Returns the group's id. It's *foreign* to an arena with another start, or with no group at its position. |
 | `arena.colors(id)`, `arena.longest_block(id)` | Say which colors the group has, and how many bytes its longest block can have. They panic at a foreign id. |
 | `arena.allocate(id, size)` | Returns a block that starts on a line, or fails with `:foreign_group`, `:empty`, `:too_long` or `:no_room`. |
-| `arena.free(block)` | Gives a block back. Freeing one twice doesn't compile. It fails for a block of an arena with another `Region.start`, and that block is then lost. |
+| `arena.free(block)` | Gives a block back. Freeing one twice doesn't compile. It refuses a block of an arena with another `Region.start`, and the failure holds the block: `a.free(block) catch ForeignBlock { block: back } { b.free(back) }`. |
 | `Simulation.new(arena, blocks)` | Makes two direct-mapped caches with the shape's sets: one for the blocks where they are, and one for the same blocks placed consecutively. |
 | `simulation.touch(index, offset, size)`, `touch_all(index)` | Access part of a block, or all of it, in both caches. |
 | `simulation.report` | Has each group's accesses and conflicts. A conflict is a miss on a line that was in the cache until another took its set. |
@@ -100,7 +100,7 @@ A *place* for a block is a run of free lines in the region and in its group's co
 - `allocate` refuses an id as foreign exactly when it is, whatever the size. Ids from arenas with different starts are never equal.
 - With one of the arena's own ids, a block is refused as too long exactly when it has more lines than its group has colors, which is when it's larger than `longest_block`. One that isn't empty is otherwise refused only if its group has no place for it.
 - `allocate` takes just the block's lines, and `free` gives just those back. A refusal by either leaves the same lines in use.
-- A live block can always be freed, and a block of an arena with another `Region.start` is always refused.
+- A live block can always be freed, and a block of an arena with another `Region.start` is always refused. Every refusal by `free` hands the same block back, and its own arena can then free it.
 - `allocate` and `free` always return, don't panic and don't use the heap.
 
 **The simulation**
@@ -121,6 +121,7 @@ A *place* for a block is a run of free lines in the region and in its group's co
 - That `Arena.new` and the simulation don't panic, for every line size and up to the last address.
 - That a hot block gets the same row with or without the tables, and when the tables are used.
 - The report's total, and how it prints.
-- That a block can't be freed twice, copied or forged, and an arena can't be copied. The compiler refuses those, and test/misuse.sh checks that it does.
+- That refusals don't change which row a later hot block gets.
+- That a block can't be freed twice, copied or forged, even by way of a refusal, and an arena can't be copied. The compiler refuses those, and test/misuse.sh checks that it does.
 
 The tests also compare the pools, the arena and the simulation with slow and obvious models. test/tall_zones.stet checks an optimized build's answers against the rules in 65,536 rows, and in 2^23 rows with the largest loads that the tables can hold. test/trading_day.sh compares a whole trading day with the addresses and counts that the package gave before it was tuned.

@@ -70,7 +70,10 @@ type Member { name: Text, heat: Heat, colors: Colors, pool: Size }
 
 pub data RegionTooLarge {}
 pub data UnknownGroup { name: Text }
-pub data ForeignBlock {}
+
+// Hands back the block that `free` refused, so that its own arena can still free it.
+pub data ForeignBlock { block: Block }
+
 pub type Refusal = foreign_group | empty | too_long | no_room
 
 RegionTooLarge is Shown {
@@ -373,7 +376,7 @@ pub fn Arena.allocate(edit self, group: GroupId, size: Size) -> Block fails Refu
 
 // Makes a block's lines available again. A block from another arena is refused, unless the two
 // regions have the same start, and this arena has those very lines in use, in the colors of the
-// block's group.
+// block's group. The failure holds the block.
 pub fn Arena.free(edit self, take block: Block) fails ForeignBlock {
   spec first = (old block).address / old @shape.line_size
   spec count = ((old block).size + old @shape.line_size - 1) / old @shape.line_size
@@ -387,6 +390,7 @@ pub fn Arena.free(edit self, take block: Block) fails ForeignBlock {
       and block.address % @shape.line_size == 0
       and @has_colors(block.group, first, count)
       and every line in first..first + count { (old self).is_in_use(line) })
+  claim if fails ForeignBlock(refusal) { identical(refusal.block, old block) }
 
   // Only its own lines change, and a refusal changes none.
   claim every line: Int {
@@ -394,15 +398,15 @@ pub fn Arena.free(edit self, take block: Block) fails ForeignBlock {
       == ((old self).is_in_use(line) and not (succeeds and block.covers(@shape, line)))
   }
 
-  member = @member(block.group) else fail ForeignBlock {}
+  member = @member(block.group) else fail ForeignBlock { block }
   start = @shape.line_of(block.address)
-  if start * @shape.line_size != block.address { fail ForeignBlock {} }
+  if start * @shape.line_size != block.address { fail ForeignBlock { block } }
   (row_in_memory, color) = @shape.row_and_color(start)
   prove @shape.lines_in(block.size) == count
-  lines = Width.of(@shape.lines_in(block.size)) else fail ForeignBlock {}
+  lines = Width.of(@shape.lines_in(block.size)) else fail ForeignBlock { block }
   proof run_is_in_use(self, block.group, start, lines)
-  row = Size.of(row_in_memory - @first_row) else fail ForeignBlock {}
-  column = Size.of(color - member.colors.first) else fail ForeignBlock {}
+  row = Size.of(row_in_memory - @first_row) else fail ForeignBlock { block }
+  column = Size.of(color - member.colors.first) else fail ForeignBlock { block }
 
   spot = Spot { row, column }
   was_in_use = @pools[member.pool].release(spot, lines)
@@ -415,5 +419,5 @@ pub fn Arena.free(edit self, take block: Block) fails ForeignBlock {
     false,
   )
   proof block_is_at(self, start, block.size, lines)
-  if not was_in_use { fail ForeignBlock {} }
+  if not was_in_use { fail ForeignBlock { block } }
 }

@@ -74,7 +74,7 @@ test "a block from another arena is refused" {
   var arena = small_arena(Region { start: 1024, size: 512 })
   expect fill(edit arena, name).size == 4
   var other = small_arena(Region { start: each(512, 1536), size: 512 })
-  expect arena.free(other.allocate(other.group(name), 64)) fails ForeignBlock {}
+  expect arena.free(other.allocate(other.group(name), 64)) fails ForeignBlock { .. }
   expect fill(edit arena, name).is_empty()
 }
 
@@ -85,9 +85,9 @@ test "a block from an arena with other groups or another shape is refused" {
   var arena = small_arena(Region { size: 512 })
   expect fill(edit arena, "prices").size == 4 and fill(edit arena, "log").size == 4
 
-  expect arena.free(other.allocate(other.group("a"), 1 << 40)) fails ForeignBlock {}
-  expect arena.free(twin.allocate(twin.group("b"), 1)) fails ForeignBlock {}
-  expect arena.free(twin.allocate(twin.group("c"), 1)) fails ForeignBlock {}
+  expect arena.free(other.allocate(other.group("a"), 1 << 40)) fails ForeignBlock { .. }
+  expect arena.free(twin.allocate(twin.group("b"), 1)) fails ForeignBlock { .. }
+  expect arena.free(twin.allocate(twin.group("c"), 1)) fails ForeignBlock { .. }
   expect fill(edit arena, "prices").is_empty() and fill(edit arena, "log").is_empty()
 }
 
@@ -98,7 +98,7 @@ test "a block from a neighboring region with shorter lines is refused" {
   var arena = small_arena(Region { start: 1024, size: 512 })
   expect fill(edit arena, "prices").size == 4
 
-  expect arena.free(other.allocate(other.group("a"), 8)) fails ForeignBlock {}
+  expect arena.free(other.allocate(other.group("a"), 8)) fails ForeignBlock { .. }
   expect fill(edit arena, "prices").is_empty()
 }
 
@@ -109,7 +109,7 @@ test "so is one from a region with the same start, if it begins partway through 
   expect fill(edit arena, "prices").size == 4
 
   _ = other.allocate(other.group("a"), 8)
-  expect arena.free(other.allocate(other.group("a"), 8)) fails ForeignBlock {}
+  expect arena.free(other.allocate(other.group("a"), 8)) fails ForeignBlock { .. }
   expect fill(edit arena, "prices").is_empty()
 }
 
@@ -121,6 +121,6 @@ test "a block from an arena inside one of this arena's blocks is refused" {
   page = outer.allocate(outer.group(name), 256)
   var inner = small_arena(Region { start: page.address, size: page.size })
 
-  expect outer.free(inner.allocate(inner.group(name), 64)) fails ForeignBlock {}
+  expect outer.free(inner.allocate(inner.group(name), 64)) fails ForeignBlock { .. }
   expect fill(edit outer, name).is_empty()
 }

@@ -57,7 +57,11 @@ pub fn Ledger.free_foreign(edit self, edit other: Ledger, index: Size) -> Bool {
   require index < other.live.size, other.arena.region.start != @arena.region.start
   claim result and identical(other.live, old other.live)
 
-  @arena.free(other.live.remove(index)) catch ForeignBlock { return true }
+  @arena.free(other.live.remove(index)) catch ForeignBlock { block } {
+    other.live.insert(index, block)
+    return true
+  }
+
   false
 }
 

@@ -6,7 +6,7 @@ mkdir -p tmp
 trap 'rm -f tmp/misuse.stet' EXIT
 check() {
   cat > tmp/misuse.stet <<END
-import ../coloring { Arena, Block, Group, Region, Shape }
+import ../coloring { Arena, Block, ForeignBlock, Group, GroupId, Region, Shape }
 
 fn main() {
   groups = [Group { name: "a", heat: :hot, blocks: [] }]
@@ -32,3 +32,17 @@ refused 'arena.free(block)' use-after-move
 refused 'arena.free(copy block)' unmet-trait
 refused 'var twin = copy arena; _ = twin.allocate(twin.group("a"), 1)' unmet-trait
 refused 'arena.free(Block { group: block.group, address: 0, offset: 0, size: 1 })' private-field
+refused '_ = arena.allocate(GroupId { index: 0, start: 0 }, 1)' private-field
+
+# A refusal holds the block, so the same has to go for that.
+after_refusal() {
+  echo "arena.free(arena.allocate(block.group, 1)) catch ForeignBlock(refusal) { $1 }"
+}
+
+check "$(after_refusal 'arena.free(refusal.block)')"
+refused 'arena.free(block) catch ForeignBlock {}' use-after-move
+refused "$(after_refusal 'arena.free(refusal.block); arena.free(refusal.block)')" use-after-move
+refused "$(after_refusal 'arena.free(refusal.block); fail refusal')" use-after-move
+refused "$(after_refusal 'arena.free(copy refusal.block)')" unmet-trait
+refused "$(after_refusal 'fail copy refusal')" unmet-trait
+refused "$(after_refusal 'var back = refusal.block; back.size = 128; arena.free(back)')" private-field

@@ -1,7 +1,7 @@
 // Checks the rules in NOTES.md from outside, by addresses alone. Nothing here knows about zones,
 // rows or pools.
 
-import coloring { Arena, Block, Group, GroupId, Region, Shape }
+import coloring { Arena, Block, ForeignBlock, Group, GroupId, Region, Shape }
 import random
 
 // What the test knows about an arena, apart from its groups' colors.
@@ -74,8 +74,10 @@ fn Trial.keep(edit self, take block: Block) {
   @blocks.push(block)
 }
 
-fn Trial.free_any(edit self, edit rng: random.Rng) {
-  block = @blocks.swap_remove(rng.below(@blocks.size))
+fn Trial.free_any(edit self, edit rng: random.Rng) { @free(rng.below(@blocks.size)) }
+
+fn Trial.free(edit self, index: Size) {
+  block = @blocks.swap_remove(index)
   for line in @world.lines_of(block.address, block.size) { _ = @used.swap_remove(line) }
   @arena.free(block)
 }
@@ -139,6 +141,40 @@ test "so does a run in a crowded region of two or three bands of 64 rows" (seed:
   for _ in 0..10 {
     for _ in 0..rng.below(4) { trial.free_any(edit rng) }
     for _ in 0..2 { trial.allocate_any(edit rng) }
+  }
+}
+
+// Two arenas get the same calls, but only one of them gets those that are refused.
+test "refusals change no later address, and lose no block" (seed: u32) {
+  var rng = random.new(seed)
+  world = random_world(edit rng)
+  elsewhere = Region { start: world.region.start + 1, size: 2 * world.sets * world.line_size }
+  var trial = Trial.new(world), twin = Trial.new(world)
+  var other = Trial.new(World { ..world, region: elsewhere }), returned = 0
+
+  for round in 1..=60 {
+    name = world.groups[rng.below(world.groups.size)].name
+    (group, foreign) = (trial.arena.group(name), other.arena.group(name))
+    longest = trial.arena.longest_block(group)
+    size = rng.between(1, longest)
+    expect trial.arena.allocate(foreign, size) fails :foreign_group
+    expect trial.arena.allocate(group, 0) fails :empty
+    expect trial.arena.allocate(group, longest + 1) fails :too_long
+    trial.arena.free(other.arena.allocate(foreign, size)) catch ForeignBlock { block: back } {
+      other.arena.free(back)
+      returned += 1
+    }
+
+    expect returned == round
+
+    trial.keep(trial.arena.allocate(group, size) catch :no_room { continue })
+    twin.keep(twin.arena.allocate(group, size))
+    expect trial.blocks.map(block => block.address) == twin.blocks.map(block => block.address)
+    if rng.below(3) == 0 {
+      at = rng.below(trial.blocks.size)
+      trial.free(at)
+      twin.free(at)
+    }
   }
 }
 

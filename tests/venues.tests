@@ -57,7 +57,7 @@ test "another arena's log isn't simulated as this one's prices" {
 
 // Returns the block that the caller has after a `free` that has to be refused.
 fn refused_by(edit arena: Arena, take block: Block) -> Block {
-  arena.free(block) catch ForeignBlock { panic("the block is gone") }
+  arena.free(block) catch ForeignBlock { block: back } { return back }
   panic("the block was accepted")
 }
 
