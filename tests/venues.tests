@@ -1,6 +1,6 @@
 // A desk keeps an arena for each venue, and sizes each region by hand. These are its mistakes.
 
-import coloring { Arena, Block, ForeignBlock, Group, Region, Shape }
+import coloring { Arena, Block, ForeignBlock, Group, Region, RegionTooLarge, Shape }
 import conflicts { Simulation }
 import sim
 import tasks
@@ -72,4 +72,56 @@ test "a block that's freed into the wrong arena comes back, and its own arena ca
   expect d.allocate(id, 1) fails :no_room
   d.free(back)
   expect d.allocate(id, 1024).address == 131_072
+}
+
+// There are 2,048 colors, of which the prices get 16. A row is 131,072 bytes.
+fn venue_with_large_cache(groups: [Group], size: Size) -> Arena {
+  Arena.new(Shape.new(2 << 20, 64, ways: 16), groups, Region { size })
+}
+
+test "a region that ends before the prices' colors do is refused" {
+  for size in [65_536, 131_071] { expect venue_with_large_cache([log, prices], size) fails }
+
+  var arena = venue_with_large_cache([log, prices], 131_072)
+  expect arena.allocate(arena.group("prices"), 1024).address == 130_048
+  expect venue_with_large_cache([prices, log], 65_536) succeeds
+}
+
+test "a region needs a place for each group's longest block, but not for all blocks at once" {
+  expect venue([prices, log], size: 0) fails
+  expect venue([prices, log], size: 3071) fails
+
+  var arena = venue([prices, log], size: 3072)
+  expect arena.allocate(arena.group("log"), 2048).address == 1024
+  expect arena.allocate(arena.group("log"), 2048) fails :no_room
+}
+
+test "a group that lists no blocks, or only empty ones, needs a place for one line" {
+  idle_log = Group { ..log, blocks: List.filled(each(0, 2), Size(0)) }
+  expect venue([prices, idle_log], size: 1024) fails
+  expect venue([prices, idle_log], size: 1088) succeeds
+}
+
+test "a region that starts partway through a group's colors may have to reach the next row" {
+  expect venue([prices, log], start: 64, size: 4096) fails
+
+  var arena = venue([prices, log], start: 64, size: 5056)
+  block = arena.allocate(arena.group("prices"), 1024)
+  expect (block.address, block.offset) == (4096, 4032)
+}
+
+test "a block doesn't wrap past the last color, even if its group has them all" {
+  everything = Group { name: "all", heat: :bulk, blocks: [4096] }
+  expect venue([everything], start: 64, size: 4096) fails
+
+  var arena = venue([everything], start: 64, size: 8128)
+  expect arena.allocate(arena.group("all"), 4096).address == 4096
+}
+
+test "Arena.new's other failures come before a region that's too small" {
+  expect venue([prices, prices], size: 0) fails :repeated_name("prices")
+  expect venue([], size: 0) fails :no_groups
+  expect venue([Group { ..log, blocks: [4097] }], size: 0) fails :block_too_long("log")
+  expect venue([prices, Group { ..log, blocks: [4096] }], size: 0) fails :too_few_colors(80)
+  expect venue([prices, log], start: 1 << 56, size: 1) fails RegionTooLarge {}
 }
