@@ -83,6 +83,15 @@ pub proof fn ids_are_apart(arena: Arena, other: Arena, name: Str, other_name: St
   claim arena.group(name) != other.group(other_name)
 }
 
+// If an arena is made at all, each group can have any one block that it lists, or a single byte.
+pub fn allocate_listed(shape: Shape, groups: [Group], region: Region, at: Size, size: Size) {
+  require at < groups.size, size > 0, size == 1 or groups[at].blocks.has(size)
+  claim succeeds
+
+  var arena = Arena.new(shape, groups, region) catch _ { return }
+  _ = arena.allocate(arena.group(groups[at].name), size)
+}
+
 // Take a byte of one live block and a byte of another. Both are in the region, and they're in
 // different lines. If the blocks' groups have to be kept apart, they're in different sets too.
 pub proof fn blocks_do_no_harm(ledger: Ledger, i: Size, j: Size, x: Size, y: Size) {
