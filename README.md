@@ -47,7 +47,7 @@ In this example, the prices are never pushed out. The log pays for that, since i
 | Call | What it does |
 |-|-|
 | `Shape.new(capacity, line_size, ways)` | Describes a cache. `ways` is 1 if it's left out. |
-| `Arena.new(shape, groups, region)` | Divides the colors. It fails if the groups' longest blocks need more than there are. |
+| `Arena.new(shape, groups, region)` | Divides the colors. It fails if the groups' longest blocks need more than there are, or with `RegionTooSmall { group, least_size }` if the region has no place for some group's longest block. |
 | `arena.group(name)` | Returns the group's id. It's *foreign* to an arena with another start, or with no group at its position. |
 | `arena.colors(id)`, `arena.longest_block(id)` | Say which colors the group has, and how many bytes its longest block can have. They panic at a foreign id. |
 | `arena.allocate(id, size)` | Returns a block that starts on a line, or fails with `:foreign_group`, `:empty`, `:too_long` or `:no_room`. |
@@ -63,7 +63,9 @@ An exclusive group gets a run of colors to itself. The other hot groups share on
 2. Hot runs get a color for each of their other lines, or a proportional part if there aren't enough.
 3. Bulk runs share what remains, in proportion to their data. If there are none, the hot runs do.
 
-The colors repeat every `sets * line_size` bytes. A run with a quarter of them can use a quarter of each such row, so size the region for the group that needs the most. A region of less than one row may have no lines at all for some groups. A block can't have more lines than its group has colors, so keep a large buffer in pages, as the demo does.
+The colors repeat every `sets * line_size` bytes. A run with a quarter of them can use a quarter of each such row, so size the region for the group that needs the most. A block can't have more lines than its group has colors, so keep a large buffer in pages, as the demo does.
+
+`Arena.new` refuses a region in which some group has no place for the longest block that it lists, or for one line if it lists no bytes. The failure names the first such group, and gives the least size that would do from the same start. That's only enough for any one listed block, and may not hold them all at once.
 
 ## Real addresses
 The arena only computes addresses, and never touches the region. Set `Region.start` to the address of the region's first byte if you know it. Stet doesn't reveal where a List is, so the example leaves it at 0. The real colors are then all shifted by the same amount, which keeps groups apart just as well if the List starts on a line. If it doesn't, a block's last bytes can reach one set further.
@@ -93,6 +95,8 @@ A *place* for a block is a run of free lines in the region and in its group's co
 
 **The arena**
 - An exclusive group shares no color with another group, and a bulk group shares none with a hot one. A group's colors never change, and are enough for the longest block that it lists.
+- In a new arena, any one block that a group lists can be allocated, unless it's empty, and every group can get a byte.
+- A region is refused as too large exactly when it's past the limits. If it isn't, and the colors can be divided, it's refused as too small exactly when some group has no place for its longest block. The failure has the first such group, and the least size in which all have one.
 - `group` finds every group by its name, and `group_names` lists them in order.
 - Every byte of a block is inside the region, and has one of its group's colors. No two live blocks share a line, and their slices `offset..end()` are inside the region and apart.
 - A hot block takes the least loaded colors that have a place for it, and the lowest of those that tie. That covers the search, the tables and each switch between them.
@@ -112,15 +116,15 @@ A *place* for a block is a run of free lines in the region and in its group's co
 - What's said of live blocks supposes that an arena isn't asked to free a block of another arena with the same `Region.start`. It accepts one whose lines it has in use, and then hands out bytes that a live block has.
 - The id of another arena with the same start means the group at the same position here, if there is one.
 - That `colors` and `longest_block` don't answer for a foreign id is **checked on every call.**
-- They don't say when `Arena.new` succeeds, or that it and the simulation never panic.
+- They don't say when the colors can be divided, or that `Arena.new` and the simulation never panic.
 - The simulation takes it that no two of its blocks share a line, which is only proved of one arena's live blocks.
 - They say nothing about time, or about a real cache.
 
 **Only tested:**
-- Which shapes, groups and regions are accepted, how many colors each group gets, and that the listed hot blocks get sets of their own when the cache has enough.
+- Which shapes and groups are accepted, how many colors each group gets, and that the listed hot blocks get sets of their own when the cache has enough.
 - That `Arena.new` and the simulation don't panic, for every line size and up to the last address.
 - That a hot block gets the same row with or without the tables, and when the tables are used.
-- The report's total, and how it prints.
+- The report's total, how it prints, and the message for a region that's too small.
 - That refusals don't change which row a later hot block gets.
 - That a block can't be freed twice, copied or forged, even by way of a refusal, and an arena can't be copied. The compiler refuses those, and test/misuse.sh checks that it does.
 

@@ -9,6 +9,7 @@ pub module
 part proofs/coloring
 
 import ./layout/division { divide, must_be_apart }
+import ./layout/room { check_room, have_places, is_right_refusal, lines_needed }
 import ./layout/shape
 import ./pools/grid { Grid, Spot }
 import ./pools/hot_pool { max_lines }
@@ -21,6 +22,7 @@ pub type Heat = division.Heat
 pub type Group = division.Group
 pub type GroupError = division.GroupError
 pub type Colors = division.Colors
+pub type RegionTooSmall = room.RegionTooSmall
 
 // `size` bytes of memory, of which the first is at the address `start`. Only the lines that are
 // wholly inside it are used. An arena is known by its `start`, so give each a different one. Arenas
@@ -175,9 +177,10 @@ pub spec fn Block.covers(self, shape: Shape, line: Int) -> Bool {
 }
 
 // Divides the cache's colors among the groups, and the region's lines along with them. So a group
-// that gets a quarter of the colors can use a quarter of each row of `sets` lines.
+// that gets a quarter of the colors can use a quarter of each row of `sets` lines. It refuses a
+// region in which some group would have no place for the longest block that it lists.
 pub fn Arena.new(shape: Shape, groups: [Group], region: Region) -> Arena
-    fails GroupError | RegionTooLarge {
+    fails GroupError | RegionTooLarge | RegionTooSmall {
   claim if succeeds {
     result.shape == shape and result.region == region and result.members.size == groups.size
   }
@@ -209,12 +212,36 @@ pub fn Arena.new(shape: Shape, groups: [Group], region: Region) -> Arena
     }
   }
 
+  // Each group can be found by its name, and has a place for the longest block that it lists.
+  claim if succeeds { division.have_distinct_names(groups) }
+  claim if succeeds {
+    every a in 0..groups.size {
+      any line: Int {
+        result.is_place(result.id_at(a), line, lines_needed(shape, groups[a]))
+      }
+    }
+  }
+
+  claim (fails RegionTooLarge)
+    == (region.start + region.size > 1 << 56 or region.size / shape.line_size > max_lines)
+
+  // A region is only too small if nothing else is wrong, and the failure says exactly why.
+  claim if divide(shape, groups) returns plan and not (fails RegionTooLarge) {
+    succeeds == have_places(shape, groups, plan, groups.size, region.start, region.size)
+  }
+
+  claim if fails RegionTooSmall(refusal) {
+    divide(shape, groups) returns plan
+      and is_right_refusal(refusal, shape, groups, plan, region.start, region.size)
+  }
+
   end = Size.of(region.start + region.size) else fail RegionTooLarge {}
   if region.size / shape.line_size > max_lines { fail RegionTooLarge {} }
   (first_line, end_line) = (shape.lines_in(region.start), end / shape.line_size)
   proof lines_of_region(shape, region, first_line)
 
   plan = divide(shape, groups)
+  check_room(shape, groups, plan, region.start, region.size)
   members = List.filled_by(groups.size, at => {
     (name, heat) = (groups[at].name, groups[at].heat)
     Member { name, heat, colors: plan.colors_of(at), pool: plan.zone_of[at] }
@@ -231,7 +258,16 @@ pub fn Arena.new(shape: Shape, groups: [Group], region: Region) -> Arena
     pools.push(Pool.new(zone.heat, grid_of(zone.colors, shape.sets, first_line, end_line)))
   }
 
-  Arena { shape, region, members, pools, first_row: first_line / shape.sets }
+  arena = Arena { shape, region, members, pools, first_row: first_line / shape.sets }
+  prove every a in 0..groups.size {
+    any line: Int {
+      arena.is_place(arena.id_at(a), line, lines_needed(shape, groups[a]))
+    }
+  } by {
+    unused_has_place(arena, a, groups[a])
+  }
+
+  arena
 }
 
 // Returns the part of the lines `first_line..end_line` that has the given colors.

@@ -56,16 +56,19 @@ test "colors follow the address, and only whole lines of the region are used" {
   expect fill(edit arena, "log") == [5376, 5440, 5504, 5568]
 }
 
-test "a region without a whole line has no room" {
-  var arena = small_arena(Region { start: each(0, 1, 448), size: each(0, 1, 63) })
-  expect fill(edit arena, "prices").is_empty() and fill(edit arena, "log").is_empty()
+test "a region without a whole line is refused" {
+  (start, needed) = each((0, 320), (1, 319), (448, 192))
+  expect small_arena(Region { start, size: each(0, 1, 63) }) fails RegionTooSmall {
+    group: "prices",
+    least_size,
+  } and least_size == needed
 }
 
 test "a region can reach the last address, but not pass it or have too many lines" {
   top = 1 << 56
-  var arena = small_arena(Region { start: top - 128, size: 128 })
-  expect fill(edit arena, "log") == [top - 128, top - 64]
-  expect small_arena(Region { start: top - 128, size: 129 }) fails RegionTooLarge {}
+  var arena = small_arena(Region { start: top - 384, size: 384 })
+  expect fill(edit arena, "log") == [top - 256, top - 192, top - 128, top - 64]
+  expect small_arena(Region { start: top - 384, size: 385 }) fails RegionTooLarge {}
   expect small_arena(Region { size: 64 << 32 }) fails RegionTooLarge {}
 }
 
@@ -119,7 +122,8 @@ test "a block from an arena inside one of this arena's blocks is refused" {
   var outer = small_arena(Region { size: 1024 })
   _ = outer.allocate(outer.group(name), 256)
   page = outer.allocate(outer.group(name), 256)
-  var inner = small_arena(Region { start: page.address, size: page.size })
+  groups = outer.group_names().map(each_name => Group { name: each_name, heat: :bulk, blocks: [] })
+  var inner = Arena.new(outer.shape, groups, Region { start: page.address, size: page.size })
 
   expect outer.free(inner.allocate(inner.group(name), 64)) fails ForeignBlock { .. }
   expect fill(edit outer, name).is_empty()

@@ -4,6 +4,7 @@
 
 import ./coloring { Arena, Block, ForeignBlock, Group, GroupId, Region, Shape }
 import ./layout/division { must_be_apart }
+import ./layout/room
 
 // An arena, with every block that it has handed out and hasn't been given back.
 pub unique type Ledger { groups: List<Group>, arena: Arena, live: List<Block> }
@@ -89,7 +90,16 @@ pub fn allocate_listed(shape: Shape, groups: [Group], region: Region, at: Size, 
   claim succeeds
 
   var arena = Arena.new(shape, groups, region) catch _ { return }
-  _ = arena.allocate(arena.group(groups[at].name), size)
+  group = arena.group(groups[at].name)
+  spec (count, longest) =
+    ((size + shape.line_size - 1) / shape.line_size, room.lines_needed(shape, groups[at]))
+  prove group == arena.id_at(at)
+  prove 1 <= count <= longest
+  prove every line: Int {
+    if arena.is_place(group, line, longest) { arena.is_place(group, line, count) }
+  }
+
+  _ = arena.allocate(group, size)
 }
 
 // Take a byte of one live block and a byte of another. Both are in the region, and they're in

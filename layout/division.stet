@@ -49,7 +49,23 @@ pub spec fn Colors.is_apart_from(self, other: Colors) -> Bool {
 
 pub fn Division.colors_of(self, group: Size) -> Colors { @zones[@zone_of[group]].colors }
 
+// Whether each group has colors in the cache, and enough for any block that it lists.
+pub spec fn Division.is_for(self, shape: Shape, groups: [Group]) -> Bool {
+  @zone_of.size == groups.size and every at in 0..groups.size {
+    @zones.get(@zone_of[at]) is some(zone)
+      and zone.colors.first + zone.colors.count <= shape.sets
+      and fits(shape, groups[at].blocks, zone.colors.count)
+  }
+}
+
+pub spec fn have_distinct_names(groups: [Group]) -> Bool {
+  every a in 0..groups.size {
+    every b in 0..a { groups[a].name != groups[b].name }
+  }
+}
+
 pub fn divide(shape: Shape, groups: [Group]) -> Division fails GroupError {
+  claim if succeeds { have_distinct_names(groups) }
   claim if succeeds { result.zone_of.size == groups.size }
   claim if succeeds {
     every zone in result.zones { zone.colors.first + zone.colors.count <= shape.sets }
@@ -90,6 +106,8 @@ pub fn divide(shape: Shape, groups: [Group]) -> Division fails GroupError {
 }
 
 fn check_groups(shape: Shape, groups: [Group]) fails GroupError {
+  claim if succeeds { have_distinct_names(groups) }
+
   if groups.is_empty() { fail :no_groups }
   var names = Set<Text>()
   for group in groups {

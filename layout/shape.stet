@@ -10,6 +10,7 @@ pub type Width = Int where 1 <= it <= max_sets
 // start again at 0 after `sets` lines.
 pub type Shape { pub readonly line_size: Size, pub readonly sets: Width }
   where line_size.is_power_of_two()
+  claim @sets * @line_size <= 1 << 56
 
 pub Shape is Equal
 

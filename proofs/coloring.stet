@@ -89,6 +89,25 @@ proof fn region_has_line(arena: Arena, line: Int) {
     == (first_line_of(arena.shape, arena.region) <= line < end_line_of(arena.shape, arena.region))
 }
 
+// While no line is in use, the place that `check_room` found for a group is one that it can have.
+proof fn unused_has_place(arena: Arena, at: Size, group: Group) {
+  require at < arena.members.size, every line: Int { not arena.is_in_use(line) }
+
+  spec (shape, region, colors) = (arena.shape, arena.region, arena.members[at].colors)
+  spec lines = lines_needed(shape, group)
+
+  require room.has_place(shape, group, colors, region.start, region.size)
+
+  claim any line: Int { arena.is_place(arena.id_at(at), line, lines) }
+
+  prove every first: Int {
+    if room.is_run(shape, colors, region.start, first, lines)
+        and (first + lines) * shape.line_size <= region.start + region.size {
+      arena.is_place(arena.id_at(at), first, lines)
+    }
+  }
+}
+
 // Lines are in order of their rows, and then of their colors.
 proof fn lines_are_in_order(sets: Int, a: Int, b: Int) {
   require sets >= 1, a >= 0, b >= 0

@@ -1,7 +1,7 @@
-// No claim says when `Arena.new` succeeds, or that it and the simulation don't panic. This tries
-// them with every line size, and with addresses up to the last.
+// No claim says which groups `Arena.new` accepts, or that it and the simulation don't panic. This
+// tries them with every line size, and with addresses up to the last.
 
-import coloring { Arena, Block, Group, Heat, Region, Shape }
+import coloring { Arena, Block, Group, Heat, Region, RegionTooSmall, Shape }
 import conflicts { Simulation, Tally }
 import random
 
@@ -26,6 +26,24 @@ fn colors_needed(groups: [Group], line_size: Int) -> Int {
   longest.values().sum()
 }
 
+// Returns the least size of a region at `start` in which each group has a place, by trying one line
+// after another. The colors don't depend on the region, so it takes them from a whole row.
+fn sizes_needed(shape: Shape, groups: [Group], start: Size) -> List<Int> {
+  (line_size, sets) = (shape.line_size, shape.sets)
+  arena = Arena.new(shape, groups, Region { size: sets * line_size })
+  groups.map(group => {
+    colors = arena.colors(arena.group(group.name))
+    var line = start.ceil_div(line_size), run = 0
+    while run == 0 or group.blocks.any(size => size > run * line_size) {
+      if line % sets == 0 { run = 0 }
+      run = if colors.has(line % sets) { run + 1 } else { 0 }
+      line += 1
+    }
+
+    line * line_size - start
+  })
+}
+
 // Goes through the blocks twice. The second time, a line misses if any other has its set.
 fn expect_simulated(arena: Arena, blocks: [Block]) {
   (line_size, sets) = (arena.shape.line_size, arena.shape.sets)
@@ -45,6 +63,24 @@ fn expect_simulated(arena: Arena, blocks: [Block]) {
   }
 }
 
+fn expect_usable(take arena: Arena, groups: [Group]) {
+  for group in groups {
+    id = arena.group(group.name)
+    for wanted in group.blocks + [1] { arena.free(arena.allocate(id, max(wanted, 1))) }
+  }
+
+  var blocks = List<Block>()
+  for group in groups {
+    id = arena.group(group.name)
+    for wanted in group.blocks + [arena.longest_block(id)] {
+      blocks.push(arena.allocate(id, max(wanted, 1)) catch :no_room { continue })
+    }
+  }
+
+  expect_simulated(arena, blocks)
+  for block in take blocks { arena.free(block) }
+}
+
 test "an arena is made exactly when its groups and region fit, and can be simulated" (seed: u32) {
   var rng = random.new(seed)
   line_bits = rng.below(57)
@@ -60,21 +96,22 @@ test "an arena is made exactly when its groups and region fit, and can be simula
   size = edgy(edit rng, line_bits + 12)
   last_start = top - size
   for start in [0, edgy(edit rng, 56), last_start, min(last_start + 1, top)] {
-    region = Region { start, size }
     if start > last_start or colors_needed(groups, line_size) > shape.sets {
-      expect Arena.new(shape, groups, region) fails
+      expect Arena.new(shape, groups, Region { start, size }) fails
+      expect not (Arena.new(shape, groups, Region { start, size }) fails RegionTooSmall { .. })
       continue
     }
 
-    var arena = Arena.new(shape, groups, region), blocks = List<Block>()
-    for group in groups {
-      id = arena.group(group.name)
-      for wanted in group.blocks + [arena.longest_block(id)] {
-        blocks.push(arena.allocate(id, max(wanted, 1)) catch :no_room { continue })
+    needs = sizes_needed(shape, groups, start)
+    least = needs.max() else panic("there's a group")
+    for tried in [size, least - 1, least].filter(tried => start + tried <= top) {
+      region = Region { start, size: tried }
+      if needs.find_where(need => need > tried) is some(at) {
+        expect Arena.new(shape, groups, region) fails RegionTooSmall(refusal)
+          and refusal == RegionTooSmall { group: groups[at].name, least_size: least }
+      } else {
+        expect_usable(Arena.new(shape, groups, region), groups)
       }
     }
-
-    expect_simulated(arena, blocks)
-    for block in take blocks { arena.free(block) }
   }
 }

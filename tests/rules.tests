@@ -1,7 +1,7 @@
 // Checks the rules in NOTES.md from outside, by addresses alone. Nothing here knows about zones,
 // rows or pools.
 
-import coloring { Arena, Block, ForeignBlock, Group, GroupId, Region, Shape }
+import coloring { Arena, Block, ForeignBlock, Group, GroupId, Region, RegionTooSmall, Shape }
 import random
 
 // What the test knows about an arena, apart from its groups' colors.
@@ -18,7 +18,12 @@ fn random_world(edit rng: random.Rng) -> World {
     blocks: List.filled_by(rng.below(5), _ => Size(1 + rng.below(3 * line_size))),
   })
 
-  region = Region { start: rng.below(3 * row_size), size: rng.below(4 * row_size) }
+  // A region that's too small grows until it's only just accepted.
+  var region = Region { start: rng.below(3 * row_size), size: rng.below(4 * row_size) }
+  _ = Arena.new(Shape.new(row_size, line_size), groups, region) catch RegionTooSmall(refusal) {
+    region.size = refusal.least_size
+  }
+
   World { line_size, sets, region, groups }
 }
 

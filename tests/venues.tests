@@ -1,6 +1,6 @@
 // A desk keeps an arena for each venue, and sizes each region by hand. These are its mistakes.
 
-import coloring { Arena, Block, ForeignBlock, Group, Region, RegionTooLarge, Shape }
+import coloring { Arena, Block, ForeignBlock, Group, Region, RegionTooLarge, RegionTooSmall, Shape }
 import conflicts { Simulation }
 import sim
 import tasks
@@ -80,7 +80,12 @@ fn venue_with_large_cache(groups: [Group], size: Size) -> Arena {
 }
 
 test "a region that ends before the prices' colors do is refused" {
-  for size in [65_536, 131_071] { expect venue_with_large_cache([log, prices], size) fails }
+  for size in [65_536, 131_071] {
+    expect venue_with_large_cache([log, prices], size) fails RegionTooSmall {
+      group: "prices",
+      least_size: 131_072,
+    }
+  }
 
   var arena = venue_with_large_cache([log, prices], 131_072)
   expect arena.allocate(arena.group("prices"), 1024).address == 130_048
@@ -88,8 +93,8 @@ test "a region that ends before the prices' colors do is refused" {
 }
 
 test "a region needs a place for each group's longest block, but not for all blocks at once" {
-  expect venue([prices, log], size: 0) fails
-  expect venue([prices, log], size: 3071) fails
+  expect venue([prices, log], size: 0) fails RegionTooSmall { group: "prices", least_size: 3072 }
+  expect venue([prices, log], size: 3071) fails RegionTooSmall { group: "log", least_size: 3072 }
 
   var arena = venue([prices, log], size: 3072)
   expect arena.allocate(arena.group("log"), 2048).address == 1024
@@ -98,12 +103,19 @@ test "a region needs a place for each group's longest block, but not for all blo
 
 test "a group that lists no blocks, or only empty ones, needs a place for one line" {
   idle_log = Group { ..log, blocks: List.filled(each(0, 2), Size(0)) }
-  expect venue([prices, idle_log], size: 1024) fails
+  expect venue([prices, idle_log], size: 1024) fails RegionTooSmall {
+    group: "log",
+    least_size: 1088,
+  }
+
   expect venue([prices, idle_log], size: 1088) succeeds
 }
 
 test "a region that starts partway through a group's colors may have to reach the next row" {
-  expect venue([prices, log], start: 64, size: 4096) fails
+  expect venue([prices, log], start: 64, size: 4096) fails RegionTooSmall {
+    group: "prices",
+    least_size: 5056,
+  }
 
   var arena = venue([prices, log], start: 64, size: 5056)
   block = arena.allocate(arena.group("prices"), 1024)
@@ -112,10 +124,32 @@ test "a region that starts partway through a group's colors may have to reach th
 
 test "a block doesn't wrap past the last color, even if its group has them all" {
   everything = Group { name: "all", heat: :bulk, blocks: [4096] }
-  expect venue([everything], start: 64, size: 4096) fails
+  expect venue([everything], start: 64, size: 4096) fails RegionTooSmall {
+    group: "all",
+    least_size: 8128,
+  }
 
   var arena = venue([everything], start: 64, size: 8128)
   expect arena.allocate(arena.group("all"), 4096).address == 4096
+}
+
+test "the failure's message has the group and the size" {
+  expect "{RegionTooSmall { group: "log", least_size: 3072 }}"
+    == "the region has no place for the longest block of log, and needs 3072 bytes to have one for every group"
+}
+
+test "the least size may be past the limits on a region" {
+  top = 1 << 56
+  expect venue([prices, log], start: top - 64, size: 64) fails RegionTooSmall {
+    group: "prices",
+    least_size: 3136,
+  }
+
+  huge = Shape.new(top, top)
+  expect Arena.new(huge, [log], Region { start: 1, size: 0 }) fails RegionTooSmall {
+    group: "log",
+    least_size: 0x1ff_ffff_ffff_ffff,
+  }
 }
 
 test "Arena.new's other failures come before a region that's too small" {
