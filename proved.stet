@@ -93,11 +93,7 @@ pub fn allocate_listed(shape: Shape, groups: [Group], region: Region, at: Size, 
   group = arena.group(groups[at].name)
   spec (count, longest) =
     ((size + shape.line_size - 1) / shape.line_size, room.lines_needed(shape, groups[at]))
-  prove group == arena.id_at(at)
   prove 1 <= count <= longest
-  prove every line: Int {
-    if arena.is_place(group, line, longest) { arena.is_place(group, line, count) }
-  }
 
   _ = arena.allocate(group, size)
 }

@@ -110,6 +110,7 @@ fn size_needed(shape: Shape, group: Group, colors: Colors, start: Size) -> Int {
     (row + 1) * shape.sets + colors.first
   }
 
+  // The block could go at `first`, and nowhere earlier.
   prove 1 <= lines <= colors.count and lines == lines_needed(shape, group)
   prove is_run(shape, colors, start, first, lines)
   prove every other: Int {
