@@ -82,7 +82,7 @@ These are nanoseconds on a shared Xeon, from bench/main.stet, for blocks of 1 to
 | 2,048 | hot | 120 | 160 | 430 |
 | 2,048 | bulk | 100 | 100 | 290 |
 
-bench/day.stet is a trading day in 256 MiB, with 15 million frees and allocations and then 10 million simulated accesses. It takes about 3 seconds for either of those caches, and 20 MB, most of which is its own list of blocks. Both benchmarks used AVX-512, and the day takes about a tenth longer with only AVX2.
+bench/day.stet is a trading day in 256 MiB, with 15 million frees and allocations and then 10 million simulated accesses. It takes about 3 seconds for either of those caches, and 23 MB, most of which is its own list of blocks, at 40 bytes each. Both benchmarks used AVX-512, and the day takes about a tenth longer with only AVX2.
 
 A hot allocation looks at each of its group's colors. Blocks of up to 8 lines then find their place in tables, even in a full region. The tables are built during one allocation, once enough such blocks have been allocated to repay a pass over the group's lines. They're set aside while longer blocks dominate, and the largest groups, from 2^27 lines up, may have none.
 
