@@ -1,7 +1,8 @@
 # Notes
 
 ## Open questions
-- **Should `Simulation.new` take a block whose group id is foreign?** It panics, since it would otherwise count that block under whichever group has the same position. So a second arena that's made just to simulate the first one's blocks needs the same `Region.start`.
+- **Should `Group` and `Arena.new` take buffers themselves?** Programs that use no buffers have to build unchanged. A new field would break one that takes a `Group` apart, and a new failure would break one that lists or matches those of `Arena.new`. So a group that lists buffers is a `BufferGroup`, and goes to `Arena.with_buffers`. If that break is acceptable, each pair can become one.
+- **Should the messages mention buffers?** They're as they were, so `RegionTooSmall` speaks of a group's "longest block" even when it's a buffer that needs the room.
 
 ## Rules that always hold
 1. Every cache line of a block lies within its group's colors.
@@ -13,10 +14,13 @@
 7. The simulation counts what a direct-mapped cache would do, with the same blocks and accesses for both placements.
 8. A group id from an arena with another `Region.start` never gets a block.
 9. A refusal loses nothing. The arena is as it was, and a refused `free` hands the block back unchanged. Even so, no block can be copied, forged or freed twice.
-10. In a new arena, any one block that a group lists, unless it's empty, can be allocated.
+10. In a new arena, any one block or buffer that a group lists, unless it's empty, can be allocated.
+11. A buffer's pages follow every rule for blocks. Every record of a live buffer is in one piece, inside the region and its group's colors, and shares no byte with another record or live block.
+12. A buffer is allocated or freed whole or not at all. After a refusal, later calls get the answers that they would have had without it.
+13. A refused `free_buffer` hands the buffer back. A buffer can't be copied, forged or freed twice, nor a page freed alone.
 
 ## Other rules
-- A color is one set, and not a page's worth of sets. So a block can have no more lines than its group has colors, and a large buffer has to be allocated in pieces.
+- A color is one set, and not a page's worth of sets. So a block can have no more lines than its group has colors, and anything longer has to be a buffer.
 - A color's load is the number of live blocks that have a line in it, and a run's load is the total over its colors.
 - When the hot blocks outnumber the colors, bulk groups give way, down to the length of their longest block. That shrinks their share of the region too.
 - A block never wraps past the last color, even if its group has every color. So it can pass over lighter colors.
@@ -24,13 +28,24 @@
 - Of equally loaded colors, a hot block takes the lowest. Which of the free places with those colors it gets isn't promised.
 - A bulk block takes the lowest address where it fits.
 - Runs of colors are laid out from color 0, in the order of their first groups. A group that lists no blocks still has a color.
-- A group's `blocks` aren't allocated for it, and nothing promises that they all fit in the region at once.
+- A group's `blocks` and `buffers` aren't allocated for it, and nothing promises that they all fit in the region at once.
 - `Arena.new` refuses a region in which, while it's empty, some group has no place for the longest block that it lists. A group that lists none, or only empty ones, needs a place for one line.
 - That failure comes after `Arena.new`'s others. It gives the first such group, in the order given, and the least size from the same start in which every group would have a place, even if that's past the limits on a region.
 - `free` refuses every block of an arena with another `Region.start`. If the starts are equal, it accepts one that begins on one of this arena's lines, with all of its lines in use here in the colors of the group with the same id.
 - An arena is known by its `Region.start` alone. A group id is foreign if it came from an arena with another start, or if this arena has no group at its position. `allocate` refuses it before it looks at the size, and `colors` and `longest_block` panic.
 - Ids are equal when their arenas' starts and their positions are.
-- `Simulation.new` panics at a block that has a foreign id, doesn't start on a line, or isn't within its group's colors. Only another arena's block can be like that.
+- `Simulation.new` panics at a block that has a foreign id, doesn't start on a line, or isn't within its group's colors. Only another arena's block can be like that. It panics at a buffer with such a page too. So a second arena that's made just to simulate the first one's blocks needs the same `Region.start`.
 - A cache has at most 2^24 sets. A region has fewer than 2^32 lines, and ends by address 2^56.
 - The simulated caches have one line in each set, whatever the shape's `ways`. Their conflicts include the misses of data that's simply larger than the cache.
 - The plain placement starts each block on a new line, in the order that the blocks were given.
+
+### Buffers
+- A full page has as many whole records, back to back, as fit in the longest block that the group's colors allow. The last page has those that remain. The pages go where they would if they were allocated as blocks, in order.
+- `allocate_buffer` gives the first refusal that applies: a foreign id, empty (either number is 0), too long (one record is, as a block), or no room (some page would have none).
+- Records and pages count from 0, and any past the last is refused.
+- `free_buffer` refuses a buffer if `free` would refuse any of its pages.
+- A listed buffer's `least_per_page` is kept between 1 and its count. An empty buffer counts for nothing.
+- When colors are divided, those least records count as a block for the run's longest, with the same failures. The buffer adds only its total bytes, rounded up to lines, to the run's data.
+- The region needs a place for a listed buffer's first page in as many rows as it has pages, or it's too small, as for a block.
+- If those rows would need a region past the limits, the failure is `BufferTooLarge` instead. It comes after the other failures, but before any group's `RegionTooSmall`. It names the first such group, in the order given, going by the colors that the groups would get.
+- A simulated access to a buffer is to all of it, or to some bytes of one record. It counts as it would if the pages were blocks, given in order after the other blocks. An access to a block never reaches a page.
