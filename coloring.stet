@@ -6,7 +6,7 @@
 
 pub module
 
-part proofs/coloring
+part buffers, proofs/coloring
 
 import ./layout/division { divide, must_be_apart }
 import ./layout/room { check_room, have_places, is_right_refusal, lines_needed }

@@ -25,7 +25,7 @@ pub type HotPool {
   taken: List<u64>,
   band_count: Band,
   // The band that the last block went into. Searches start here, and so skip those that filled up.
-  current_band: Band,
+  pub readonly current_band: Band,
   tables: Tables?,
   // These are only used within `lightest_with_room`, and are kept so that it needn't allocate.
   band_words: List<u64>,
@@ -136,6 +136,15 @@ pub inline fn HotPool.allocate(edit self, lines: Width) -> Spot? {
   proof bands.block_changes_lines(@grid, old @taken, @taken, spot, lines)
   @current_band = spot.row / 64
   spot
+}
+
+// Has the next search begin at a band that an earlier one did.
+pub fn HotPool.restart_search(edit self, band: Band) {
+  proved require band < max(band_count_of(@grid), 1)
+  claim never panics
+  claim identical(self, HotPool { ..old self, current_band: band })
+
+  @current_band = band
 }
 
 // `simd` also keeps this and `release_by_words` from being inlined into the path of short blocks.

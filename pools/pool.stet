@@ -2,6 +2,7 @@
 
 import ../layout/division { Heat }
 import ../layout/shape { Width }
+import ./bands { Band, band_count_of }
 import ./bulk_pool { BulkPool }
 import ./grid { Grid, Spot }
 import ./hot_pool { HotPool, max_lines }
@@ -121,6 +122,31 @@ pub inline fn Pool.release(edit self, spot: Spot, lines: Width) -> Bool {
     :hot(pool) => pool.release(spot, lines)
     :bulk(pool) => pool.release(spot, lines)
   }
+}
+
+pub fn Pool.row_count(self) -> Size {
+  claim result == @grid().rows
+
+  match self {
+    :hot(pool) => pool.grid.rows
+    :bulk(pool) => pool.grid.rows
+  }
+}
+
+// Which row a hot block gets depends on where its search begins, and each allocation moves that. So
+// to undo some allocations, release their lines, and pass `restart_search` what this was before.
+pub fn Pool.search_start(self) -> Band {
+  claim result < max(band_count_of(@grid()), 1)
+
+  if self is :hot(pool) { pool.current_band } else { 0 }
+}
+
+pub fn Pool.restart_search(edit self, band: Band) {
+  proved require band < max(band_count_of(@grid()), 1)
+  claim never panics
+  claim @follows(old self, none, 1, false) and (@heat() is :bulk or @search_start() == band)
+
+  if edit self is :hot(pool) { pool.restart_search(band) }
 }
 
 spec fn fits_in(either: Pool, row: Int, column: Int, lines: Int) -> Bool {

@@ -1,0 +1,87 @@
+// A desk's tables and logs, which are longer than their groups' colors.
+
+import coloring { Arena, Buffer, Group, OutsideBuffer, Region, Shape }
+
+// There are 64 colors, so a row is 4,096 bytes.
+fn cache() -> Shape { Shape.new(48 << 10, 64, ways: 12) }
+
+// The prices get colors 0 to 15, and the log gets the rest.
+fn venue(start: Size = 0, size: Size = 65_536) -> Arena {
+  groups = [
+    Group { name: "prices", heat: :hot, is_exclusive: true, blocks: [1024] },
+    Group { name: "log", heat: :bulk, blocks: [2048, 2048] },
+  ]
+
+  Arena.new(cache(), groups, Region { start, size })
+}
+
+// Returns each page's offset and size.
+fn pages_of(buffer: Buffer) -> List<(Int, Int)> {
+  var pages = List<(Int, Int)>()
+  for index in 0..buffer.page_count() {
+    page = buffer.page(index)
+    pages.push((page.offset, page.size))
+  }
+
+  pages
+}
+
+test "a bulk buffer's pages each take the lowest address where they fit" {
+  var a = venue()
+  log = a.group("log")
+  expect a.allocate(log, 128).offset == 1024
+
+  buffer = a.allocate_buffer(log, record_size: 100, count: 70)
+  expect (buffer.group, buffer.record_size, buffer.count) == (log, 100, 70)
+  expect pages_of(buffer) == [(5120, 3000), (9216, 3000), (1152, 1000)]
+  for (record, offset) in [(29, 8020), (30, 9216), (60, 1152), (69, 2052)] {
+    expect buffer.offset_of(record) == offset
+  }
+
+  expect buffer.offset_of(each(70, 1 << 56)) fails OutsideBuffer {}
+  expect buffer.page(3) fails OutsideBuffer {}
+  expect a.allocate(log, 64).offset == 2176
+}
+
+test "a hot buffer's pages each take the least loaded colors" {
+  var a = venue()
+  prices = a.group("prices")
+  expect a.allocate(prices, 256).offset == 0
+
+  pages = pages_of(a.allocate_buffer(prices, record_size: 32, count: 40))
+  expect pages.map(((offset, size)) => (offset % 4096, size)) == [(0, 1024), (4 * 64, 256)]
+}
+
+test "a buffer gets the first refusal that applies, and a refusal takes no room" {
+  var a = venue()
+  log = a.group("log")
+  expect a.allocate_buffer(venue(start: 65_536).group("log"), 0, 0) fails :foreign_group
+  expect a.allocate_buffer(log, record_size: 5000, count: 0) fails :empty
+  expect a.allocate_buffer(log, record_size: 0, count: 5) fails :empty
+  expect a.allocate_buffer(log, record_size: 3073, count: 1) fails :too_long
+  expect a.allocate_buffer(log, record_size: 1 << 56, count: 1 << 56) fails :too_long
+  expect a.allocate_buffer(log, record_size: 3072, count: 17) fails :no_room
+  expect a.allocate_buffer(log, record_size: 3072, count: 1 << 56) fails :no_room
+  expect a.allocate_buffer(log, record_size: 1, count: 1 << 56) fails :no_room
+
+  // Only the last of these 17 pages, which has one byte, has no room.
+  expect a.allocate_buffer(log, record_size: 1, count: 16 * 3072 + 1) fails :no_room
+
+  buffer = a.allocate_buffer(log, record_size: 3072, count: 16)
+  expect (buffer.page(0).offset, buffer.page(15).offset) == (1024, 62_464)
+}
+
+test "a short last page can go in a row that the region only has part of" {
+  var a = venue(start: 3072, size: 1024 + 4096)
+  buffer = a.allocate_buffer(a.group("log"), record_size: 1024, count: 4)
+  expect pages_of(buffer) == [(2048, 3072), (0, 1024)]
+}
+
+// A hot block's search begins in the 64 rows that the last one went into.
+test "a hot buffer that's refused many rows on doesn't move the next block" {
+  var a = venue(size: 200 * 4096)
+  prices = a.group("prices")
+  expect a.allocate(prices, 64).offset == 0
+  expect a.allocate_buffer(prices, record_size: 1024, count: 200) fails :no_room
+  expect a.allocate(prices, 64).offset == 64
+}
