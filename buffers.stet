@@ -21,8 +21,15 @@ pub data Page { offset: Size, size: Size }
 
 pub data OutsideBuffer {}
 
+// Hands back the buffer that `free_buffer` refused, so that its own arena can still free it.
+pub data ForeignBuffer { buffer: Buffer }
+
 OutsideBuffer is Shown {
   fn text(self) -> Text { "no such part of a buffer exists" }
+}
+
+ForeignBuffer is Shown {
+  fn text(self) -> Text { "the buffer didn't come from this arena" }
 }
 
 pub fn Buffer.page_count(self) -> Size { @offsets.size }
@@ -78,6 +85,25 @@ pub fn Arena.allocate_buffer(edit self, group: GroupId, record_size: Size, count
   }
 
   buffer
+}
+
+// Frees every page. If `free` would refuse any of them, it frees none, and the failure holds the
+// buffer.
+pub fn Arena.free_buffer(edit self, take buffer: Buffer) fails ForeignBuffer {
+  for index in 0..buffer.page_count() {
+    if not @can_free(buffer.block(index)) { fail ForeignBuffer { buffer } }
+  }
+
+  @free_pages(buffer)
+}
+
+fn Arena.can_free(self, block: Block) -> Bool {
+  if not @is_colored(block) { return false }
+  member = @members[block.group.index]
+  (row_in_memory, color) = @shape.row_and_color(@shape.line_of(block.address))
+  row = Size.of(row_in_memory - @first_row) else return false
+  spot = Spot { row, column: color - member.colors.first }
+  @pools[member.pool].can_release(spot, @shape.lines_in(block.size))
 }
 
 fn Arena.free_pages(edit self, buffer: Buffer) {

@@ -236,6 +236,20 @@ pub simd fn BulkPool.release(edit self, spot: Spot, lines: Width) -> Bool {
   true
 }
 
+// Returns what `release` would.
+pub fn BulkPool.can_release(self, spot: Spot, lines: Width) -> Bool {
+  claim never panics
+  claim result == every column in spot.column..spot.column + lines {
+    @grid.has(spot.row, column) and not @is_free(spot.row, column)
+  }
+
+  if not @grid.contains(spot, lines) { return false }
+  start = bit_of(@grid, spot.row, spot.column)
+  proof has_padding(@grid, @free)
+  prove is_line(@grid, start + lines - 1)
+  runs.are_zeros(@free, start, start + lines)
+}
+
 inline fn free_run(grid: Grid, edit free: [u64], edit longest: MaxTree, start: Size, end: Size) {
   proved require free.size == words_for(grid)
     and longest.size == free.size

@@ -233,6 +233,19 @@ simd fn HotPool.release_by_words(edit self, spot: Spot, lines: Width) -> Bool {
   true
 }
 
+// Returns what `release` would.
+pub fn HotPool.can_release(self, spot: Spot, lines: Width) -> Bool {
+  claim never panics
+  claim result == every column in spot.column..spot.column + lines {
+    @grid.has(spot.row, column) and not @is_free(spot.row, column)
+  }
+
+  if not @grid.contains(spot, lines) { return false }
+  proof bands.words_of_row(@grid, @taken, spot.row, spot.column, lines)
+  at = bands.word_of(@grid, spot)
+  @taken[at..at + lines].all(word => (word & row_bit(spot.row)) != 0)
+}
+
 // Marks a block's lines as taken or as free, and changes the loads to match.
 fn HotPool.flip(edit self, spot: Spot, lines: Width, is_added: Bool) {
   proved require can_change(@grid, @taken, spot, lines, is_added)

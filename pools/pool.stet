@@ -124,6 +124,17 @@ pub inline fn Pool.release(edit self, spot: Spot, lines: Width) -> Bool {
   }
 }
 
+// Returns what `release` would.
+pub fn Pool.can_release(self, spot: Spot, lines: Width) -> Bool {
+  claim never panics
+  claim result == every column in spot.column..spot.column + lines { @is_in_use(spot.row, column) }
+
+  match self {
+    :hot(pool) => pool.can_release(spot, lines)
+    :bulk(pool) => pool.can_release(spot, lines)
+  }
+}
+
 pub fn Pool.row_count(self) -> Size {
   claim result == @grid().rows
 

@@ -6,7 +6,7 @@ mkdir -p tmp
 trap 'rm -f tmp/misuse.stet' EXIT
 check() {
   cat > tmp/misuse.stet <<END
-import ../coloring { Arena, Block, ForeignBlock, Group, GroupId, Region, Shape }
+import ../coloring { Arena, Block, Buffer, ForeignBlock, ForeignBuffer, Group, GroupId, Region, Shape }
 
 fn main() {
   groups = [Group { name: "a", heat: :hot, blocks: [] }]
@@ -46,3 +46,26 @@ refused "$(after_refusal 'arena.free(refusal.block); fail refusal')" use-after-m
 refused "$(after_refusal 'arena.free(copy refusal.block)')" unmet-trait
 refused "$(after_refusal 'fail copy refusal')" unmet-trait
 refused "$(after_refusal 'var back = refusal.block; back.size = 128; arena.free(back)')" private-field
+
+# And for a buffer, whose pages mustn't come apart from it.
+with_buffer() {
+  echo "buffer = arena.allocate_buffer(block.group, 8, 2); $1; arena.free_buffer(buffer)"
+}
+
+check "$(with_buffer 'Console.print("{buffer.page(0).offset}")')"
+refused "$(with_buffer 'arena.free_buffer(buffer)')" use-after-move
+refused "$(with_buffer 'arena.free_buffer(copy buffer)')" unmet-trait
+refused "$(with_buffer 'arena.free(buffer.page(0))')" type-mismatch
+refused "$(with_buffer 'arena.free(buffer.block(0))')" not-public
+refused "$(with_buffer 'arena.free_pages(buffer)')" not-public
+refused 'var buffer = arena.allocate_buffer(block.group, 8, 2); buffer.count = 1' private-field
+refused 'arena.free_buffer(Buffer { ..arena.allocate_buffer(block.group, 8, 2), count: 1 })' \
+  private-field
+
+after_buffer_refusal() {
+  echo "arena.free_buffer(arena.allocate_buffer(block.group, 8, 2)) catch ForeignBuffer(e) { $1 }"
+}
+
+check "$(after_buffer_refusal 'arena.free_buffer(e.buffer)')"
+refused "$(after_buffer_refusal 'arena.free_buffer(e.buffer); fail e')" use-after-move
+refused "$(after_buffer_refusal 'fail copy e')" unmet-trait

@@ -1,6 +1,6 @@
 // A desk's tables and logs, which are longer than their groups' colors.
 
-import coloring { Arena, Buffer, Group, OutsideBuffer, Region, Shape }
+import coloring { Arena, Buffer, ForeignBuffer, Group, OutsideBuffer, Region, Shape }
 
 // There are 64 colors, so a row is 4,096 bytes.
 fn cache() -> Shape { Shape.new(48 << 10, 64, ways: 12) }
@@ -84,4 +84,58 @@ test "a hot buffer that's refused many rows on doesn't move the next block" {
   expect a.allocate(prices, 64).offset == 0
   expect a.allocate_buffer(prices, record_size: 1024, count: 200) fails :no_room
   expect a.allocate(prices, 64).offset == 64
+}
+
+// Returns the buffer that the caller has after a `free_buffer` that has to be refused.
+fn refused_by(edit arena: Arena, take buffer: Buffer) -> Buffer {
+  arena.free_buffer(buffer) catch ForeignBuffer { buffer: back } { return back }
+  panic("the buffer was accepted")
+}
+
+test "a buffer that's freed into the wrong arena comes back, and its own arena can free it" {
+  var a = venue(), d = venue(start: 131_072, size: 8192)
+  log = d.group("log")
+  buffer = d.allocate_buffer(log, record_size: 128, count: 48)
+  expect (buffer.offset_of(0), buffer.offset_of(24)) == (1024, 5120)
+
+  back = refused_by(edit a, buffer)
+  expect (back.group, back.record_size, back.count) == (log, 128, 48)
+  expect (back.offset_of(0), back.offset_of(24)) == (1024, 5120)
+  expect d.allocate(log, 1) fails :no_room
+  d.free_buffer(back)
+  expect pages_of(d.allocate_buffer(log, 128, 48)) == [(1024, 3072), (5120, 3072)]
+}
+
+test "no page is freed if a later one isn't in use" {
+  var a = venue(), e = venue()
+  (name, size, first) = each(("log", 3072, 1024), ("prices", 1024, 0))
+  group = a.group(name)
+  expect a.allocate(group, size).offset == first
+  buffer = e.allocate_buffer(group, record_size: size, count: 2)
+  pages = [(first, size), (first + 4096, size)]
+  expect pages_of(buffer) == pages
+
+  back = refused_by(edit a, buffer)
+  expect pages_of(back) == pages
+  expect a.allocate(group, 64).offset == first + 4096
+
+  // One of the second page's lines is now in use, which isn't enough.
+  e.free_buffer(refused_by(edit a, back))
+}
+
+test "a buffer is refused if its pages aren't on this arena's lines, or in its colors" {
+  groups = [Group { name: "all", heat: each(:hot, :bulk), blocks: [] }]
+  var fine = Arena.new(Shape.new(256, 32), groups, Region { size: 1024 })
+  all = fine.group("all")
+  _ = fine.allocate(all, 32)
+  buffer = fine.allocate_buffer(all, record_size: 32, count: 6)
+  expect pages_of(buffer) == [(32, 192)]
+
+  var other = Arena.new(each(Shape.new(256, 64), Shape.new(128, 32)), groups, Region { size: 1024 })
+  loop {
+    _ = other.allocate(all, 1) catch :no_room { break }
+  }
+
+  fine.free_buffer(refused_by(edit other, buffer))
+  expect other.allocate(all, 1) fails :no_room
 }

@@ -23,7 +23,7 @@ fn random_setting(edit rng: random.Rng) -> Setting {
 }
 
 // The twin's calls so far.
-type Call = allocate(Text, Size)
+type Call = allocate(Text, Size) | free(Size)
 
 type Twin { arena: Arena, blocks: List<Block> = [], calls: List<Call> = [] }
 
@@ -36,6 +36,10 @@ fn Twin.after(setting: Setting, calls: [Call]) -> Twin {
 fn Twin.make(edit self, call: Call) {
   match call {
     :allocate(name, size) => @blocks.push(@arena.allocate(@arena.group(name), size))
+    :free(offset) => {
+      at = @blocks.find_where(block => block.offset == offset) else panic("the block is live")
+      @arena.free(@blocks.swap_remove(at))
+    }
   }
 
   @calls.push(call)
@@ -86,9 +90,15 @@ test "pages go where blocks would, and a refusal changes no later answer" (seed:
   setting = random_setting(edit rng)
   rows = setting.region.size / (setting.shape.sets * setting.shape.line_size)
   var arena = Arena.new(setting.shape, setting.groups, setting.region)
-  var twin = Twin.after(setting, [])
+  var twin = Twin.after(setting, []), buffers = List<Buffer>()
 
-  for _ in 0..16 {
+  for _ in 0..20 {
+    if buffers.size > 0 and rng.below(5) == 0 {
+      buffer = buffers.swap_remove(rng.below(buffers.size))
+      for index in 0..buffer.page_count() { twin.make(:free(buffer.page(index).offset)) }
+      arena.free_buffer(buffer)
+    }
+
     name = setting.groups[rng.below(setting.groups.size)].name
     group = arena.group(name)
     longest = arena.longest_block(group)
@@ -106,7 +116,9 @@ test "pages go where blocks would, and a refusal changes no later answer" (seed:
     count = rng.between(1, rng.between(1, rows + 3) * (longest / size))
     sizes = cut_into_pages(size, count, longest)
     if twin.allocate_all(setting, name, sizes) is some(offsets) {
-      expect_pages(arena.allocate_buffer(group, size, count), offsets, sizes)
+      buffer = arena.allocate_buffer(group, size, count)
+      expect_pages(buffer, offsets, sizes)
+      buffers.push(buffer)
     } else {
       expect arena.allocate_buffer(group, size, count) fails :no_room
     }
