@@ -9,6 +9,7 @@ pub module
 part buffers, proofs/coloring
 
 import ./layout/division { divide, must_be_apart }
+import ./layout/listed_buffer
 import ./layout/room { check_room, have_places, is_right_refusal, lines_needed }
 import ./layout/shape
 import ./pools/grid { Grid, Spot }
@@ -19,10 +20,20 @@ pub type Shape = shape.Shape
 pub type ShapeError = shape.ShapeError
 pub type Width = shape.Width
 pub type Heat = division.Heat
-pub type Group = division.Group
+pub type BufferGroup = division.BufferGroup
+pub type ListedBuffer = listed_buffer.ListedBuffer
 pub type GroupError = division.GroupError
 pub type Colors = division.Colors
 pub type RegionTooSmall = room.RegionTooSmall
+
+// `blocks` has the size in bytes of each block that the group expects to hold at once. They decide
+// how many colors it gets, and don't limit what it may allocate later. A group that lists buffers
+// too is a BufferGroup, since another field here would break callers that take a Group apart.
+pub data Group { name: Text, heat: Heat, is_exclusive: Bool = false, blocks: List<Size> }
+
+internal fn Group.with_no_buffers(self) -> BufferGroup {
+  BufferGroup { name: @name, heat: @heat, is_exclusive: @is_exclusive, blocks: @blocks }
+}
 
 // `size` bytes of memory, of which the first is at the address `start`. Only the lines that are
 // wholly inside it are used. An arena is known by its `start`, so give each a different one. Arenas
@@ -180,6 +191,12 @@ pub spec fn Block.covers(self, shape: Shape, line: Int) -> Bool {
 // that gets a quarter of the colors can use a quarter of each row of `sets` lines. It refuses a
 // region in which some group would have no place for the longest block that it lists.
 pub fn Arena.new(shape: Shape, groups: [Group], region: Region) -> Arena
+    fails GroupError | RegionTooLarge | RegionTooSmall {
+  Arena.with_buffers(shape, groups.map(group => group.with_no_buffers()), region)
+}
+
+// The same, for groups that may list buffers beside their blocks.
+pub fn Arena.with_buffers(shape: Shape, groups: [BufferGroup], region: Region) -> Arena
     fails GroupError | RegionTooLarge | RegionTooSmall {
   claim if succeeds {
     result.shape == shape and result.region == region and result.members.size == groups.size

@@ -2,12 +2,12 @@
 // `allocate` and `free` are each about one call. Those here are about any run of calls, and say
 // what a user mustn't ever see in the blocks that they hold.
 
-import ./coloring { Arena, Block, ForeignBlock, Group, GroupId, Region, Shape }
+import ./coloring { Arena, Block, BufferGroup, ForeignBlock, Group, GroupId, Region, Shape }
 import ./layout/division { must_be_apart }
 import ./layout/room
 
 // An arena, with every block that it has handed out and hasn't been given back.
-pub unique type Ledger { groups: List<Group>, arena: Arena, live: List<Block> }
+pub unique type Ledger { groups: List<BufferGroup>, arena: Arena, live: List<Block> }
   claim has_groups(@arena, @groups) and every block in @live { is_placed(@arena, block) }
   claim every a in 0..@live.size {
     every b in 0..a { share_no_line(@arena.shape, @live[a], @live[b]) }
@@ -18,8 +18,8 @@ pub unique type Ledger { groups: List<Group>, arena: Arena, live: List<Block> }
     @arena.is_in_use(line) == any block in @live { block.covers(@arena.shape, line) }
   }
 
-pub fn Ledger.new(shape: Shape, groups: [Group], region: Region) -> Ledger {
-  Ledger { groups, arena: Arena.new(shape, groups, region), live: [] }
+pub fn Ledger.new(shape: Shape, groups: [BufferGroup], region: Region) -> Ledger {
+  Ledger { groups, arena: Arena.with_buffers(shape, groups, region), live: [] }
 }
 
 pub fn Ledger.allocate(edit self, group: GroupId, size: Size) {
@@ -91,8 +91,10 @@ pub fn allocate_listed(shape: Shape, groups: [Group], region: Region, at: Size, 
 
   var arena = Arena.new(shape, groups, region) catch _ { return }
   group = arena.group(groups[at].name)
-  spec (count, longest) =
-    ((size + shape.line_size - 1) / shape.line_size, room.lines_needed(shape, groups[at]))
+  spec (count, longest) = (
+    (size + shape.line_size - 1) / shape.line_size,
+    room.lines_needed(shape, groups[at].with_no_buffers()),
+  )
   prove 1 <= count <= longest
 
   _ = arena.allocate(group, size)
@@ -147,7 +149,7 @@ pub proof fn foreign_block_is_not_simulated(arena: Arena, other: Ledger, index: 
   claim not arena.is_colored(other.live[index])
 }
 
-spec fn has_groups(arena: Arena, groups: [Group]) -> Bool {
+spec fn has_groups(arena: Arena, groups: [BufferGroup]) -> Bool {
   (every group: GroupId {
     arena.has_group(group) == (group.start == arena.region.start and group.index < groups.size)
   })

@@ -4,13 +4,20 @@
 // within one. An exclusive group has a zone to itself. The other hot groups share one zone, and the
 // other bulk groups share another.
 
+import ./listed_buffer { ListedBuffer }
 import ./shape { Shape, Width }
 
 pub type Heat = hot | bulk
 
-// `blocks` has the size in bytes of each block that the group expects to hold at once. They decide
-// how many colors it gets, and don't limit what it may allocate later.
-pub data Group { name: Text, heat: Heat, is_exclusive: Bool = false, blocks: List<Size> }
+// `blocks` has the size in bytes of each block that the group expects to hold at once. They and its
+// `buffers` decide how many colors it gets, and don't limit what it may allocate later.
+pub data BufferGroup {
+  name: Text,
+  heat: Heat,
+  is_exclusive: Bool = false,
+  blocks: List<Size> = [],
+  buffers: List<ListedBuffer> = [],
+}
 
 // The colors from `first` up to, but not including, `first + count`.
 pub data Colors { first: Size, count: Width }
@@ -37,9 +44,9 @@ pub GroupError is Shown {
 }
 
 // What a zone's groups expect to hold, in lines. Even a zone with no blocks asks for one line.
-data Demand { heat: Heat, longest: Width, total: Size }
+data Demand { heat: Heat, longest: Width, total: i128 }
 
-pub spec fn must_be_apart(a: Group, b: Group) -> Bool {
+pub spec fn must_be_apart(a: BufferGroup, b: BufferGroup) -> Bool {
   a.is_exclusive or b.is_exclusive or a.heat != b.heat
 }
 
@@ -50,7 +57,7 @@ pub spec fn Colors.is_apart_from(self, other: Colors) -> Bool {
 pub fn Division.colors_of(self, group: Size) -> Colors { @zones[@zone_of[group]].colors }
 
 // Whether each group has colors in the cache, and enough for any block that it lists.
-pub spec fn Division.is_for(self, shape: Shape, groups: [Group]) -> Bool {
+pub spec fn Division.is_for(self, shape: Shape, groups: [BufferGroup]) -> Bool {
   @zone_of.size == groups.size and every at in 0..groups.size {
     @zones.get(@zone_of[at]) is some(zone)
       and zone.colors.first + zone.colors.count <= shape.sets
@@ -58,13 +65,13 @@ pub spec fn Division.is_for(self, shape: Shape, groups: [Group]) -> Bool {
   }
 }
 
-pub spec fn have_distinct_names(groups: [Group]) -> Bool {
+pub spec fn have_distinct_names(groups: [BufferGroup]) -> Bool {
   every a in 0..groups.size {
     every b in 0..a { groups[a].name != groups[b].name }
   }
 }
 
-pub fn divide(shape: Shape, groups: [Group]) -> Division fails GroupError {
+pub fn divide(shape: Shape, groups: [BufferGroup]) -> Division fails GroupError {
   claim if succeeds { have_distinct_names(groups) }
   claim if succeeds { result.zone_of.size == groups.size }
   claim if succeeds {
@@ -105,21 +112,22 @@ pub fn divide(shape: Shape, groups: [Group]) -> Division fails GroupError {
   Division { zones: lay_out(demands, widths_for(demands, shape.sets)), zone_of }
 }
 
-fn check_groups(shape: Shape, groups: [Group]) fails GroupError {
+fn check_groups(shape: Shape, groups: [BufferGroup]) fails GroupError {
   claim if succeeds { have_distinct_names(groups) }
 
   if groups.is_empty() { fail :no_groups }
   var names = Set<Text>()
   for group in groups {
     if not names.add(group.name) { fail :repeated_name(group.name) }
-    if group.blocks.any(size => shape.lines_in(size) > shape.sets) {
+    if group.blocks.any(size => shape.lines_in(size) > shape.sets)
+        or group.buffers.any(buffer => buffer.least_page_size() > shape.sets * shape.line_size) {
       fail :block_too_long(group.name)
     }
   }
 }
 
 // Returns each group's zone. Zones are numbered in the order of their first groups.
-fn assign_zones(groups: [Group]) -> List<Size> {
+fn assign_zones(groups: [BufferGroup]) -> List<Size> {
   claim result.size == groups.size
   claim every a in 0..groups.size {
     every b in 0..a {
@@ -155,7 +163,7 @@ pub spec fn fits(shape: Shape, blocks: [Size], colors: Int) -> Bool {
   every size in blocks { size <= colors * shape.line_size }
 }
 
-fn demands_of(shape: Shape, groups: [Group], zone_of: [Size]) -> List<Demand> {
+fn demands_of(shape: Shape, groups: [BufferGroup], zone_of: [Size]) -> List<Demand> {
   claim every zone in zone_of[..groups.size] { zone < result.size }
   claim every zone, demand in result {
     any at in 0..groups.size { zone_of[at] == zone and groups[at].heat == demand.heat }
@@ -177,6 +185,11 @@ fn demands_of(shape: Shape, groups: [Group], zone_of: [Size]) -> List<Demand> {
 
       demand.longest = max(demand.longest, shape.lines_in(size))
       demand.total += shape.lines_in(size)
+    }
+
+    for buffer in group.buffers {
+      demand.longest = max(demand.longest, shape.lines_in(Int(buffer.least_page_size())))
+      demand.total += buffer.total_lines(shape)
     }
   }
 
@@ -202,18 +215,18 @@ fn widths_for(demands: [Demand], sets: Width) -> List<Int> fails GroupError {
 
   wishes =
     demands.map(demand => if demand.heat is :hot { demand.total - demand.longest } else { 0 })
-  granted = min(wishes.sum(), sets - needed)
+  granted = Int(min(wishes.sum(), sets - needed))
   if granted > 0 { share_out(edit widths, granted, wishes) }
 
   heir: Heat = if demands.any(demand => demand.heat is :bulk) { :bulk } else { :hot }
-  weights = demands.map(demand => if demand.heat == heir { Int(demand.total) } else { 0 })
+  weights = demands.map(demand => if demand.heat == heir { demand.total } else { 0 })
   share_out(edit widths, sets - needed - granted, weights)
   widths
 }
 
 // Adds `colors` to the widths, in proportion to the weights. Rounding the running total, and not
 // each share, means that the shares add up exactly.
-fn share_out(edit widths: [Int], colors: Int, weights: [Int]) {
+fn share_out(edit widths: [Int], colors: Int, weights: [i128]) {
   require widths.size == weights.size
   proved require colors >= 0 and every weight in weights { weight >= 0 }
   claim every at in 0..widths.size { widths[at] >= (old widths)[at] }
@@ -221,14 +234,15 @@ fn share_out(edit widths: [Int], colors: Int, weights: [Int]) {
 
   whole = weights.sum()
   if whole <= 0 { panic("some zone has a weight") }
-  var weight_so_far = 0, given = 0
+  var weight_so_far: i128 = 0, given = 0
   for at, weight in weights {
     invariant weight_so_far == weights[..at].sum() and widths.sum() == (old widths).sum() + given
     invariant if at > 0 and weight_so_far == whole { given == colors }
     invariant given * whole <= colors * weight_so_far
 
     weight_so_far += weight
-    due = colors.mul_div(weight_so_far, whole, :floor) else panic("a share is at most the whole")
+    share = i128(colors).mul_div(weight_so_far, whole, :floor)
+    due = Int(share else panic("a share is at most the whole"))
     widths[at] += due - given
     given = due
   }

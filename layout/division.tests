@@ -1,14 +1,16 @@
 // In these tests a line is one byte, so a block's size is also its number of lines.
 fn cache_of(sets: Size) -> Shape { Shape.new(sets, 1) }
 
-fn own(name: Str, heat: Heat, blocks: [Size]) -> Group {
-  Group { name, heat, is_exclusive: true, blocks }
+fn own(name: Str, heat: Heat, blocks: [Size]) -> BufferGroup {
+  BufferGroup { name, heat, is_exclusive: true, blocks }
 }
 
-fn common(name: Str, heat: Heat, blocks: [Size]) -> Group { Group { name, heat, blocks } }
+fn common(name: Str, heat: Heat, blocks: [Size]) -> BufferGroup {
+  BufferGroup { name, heat, blocks }
+}
 
 // Returns each group's first color and number of colors.
-fn runs(sets: Size, groups: [Group]) -> List<(Int, Int)> {
+fn runs(sets: Size, groups: [BufferGroup]) -> List<(Int, Int)> {
   division = divide(cache_of(sets), groups)
   division.zone_of.map(zone => {
     colors = division.zones[zone].colors
@@ -64,13 +66,13 @@ type FewLines = Int where 0 <= it <= 9
 type FewSets = Int where 9 <= it <= 200
 data Wanted { heat: Heat, is_exclusive: Bool, blocks: List<FewLines> }
 
-fn may_share(a: Group, b: Group) -> Bool {
+fn may_share(a: BufferGroup, b: BufferGroup) -> Bool {
   a.name == b.name or (a.heat == b.heat and not a.is_exclusive and not b.is_exclusive)
 }
 
 test "any groups get colors by the rules" (sets: FewSets, first: Wanted, others: List<Wanted>) {
   wanted = [first] + others
-  groups = List.filled_by(wanted.size, at => Group {
+  groups = List.filled_by(wanted.size, at => BufferGroup {
     name: "g{at}",
     heat: wanted[at].heat,
     is_exclusive: wanted[at].is_exclusive,
@@ -106,4 +108,46 @@ test "any groups get colors by the rules" (sets: FewSets, first: Wanted, others:
       expect overlap == may_share(group, groups[other])
     }
   }
+}
+
+fn listing(name: Str, heat: Heat, buffers: [ListedBuffer]) -> BufferGroup {
+  BufferGroup { name, heat, is_exclusive: true, buffers }
+}
+
+test "a buffer's least records count as a block, but add nothing to its total" {
+  (least, width) = each((0, 2), (1, 2), (3, 6), (5, 10), (1000, 10))
+  buffer = ListedBuffer { record_size: 2, count: 5, least_per_page: least }
+  expect runs(16, [own("a", :hot, List.filled(20, Size(1))), listing("b", :bulk, [buffer])])
+    == [(0, 16 - width), (16 - width, width)]
+  expect runs(16, [listing("a", :hot, [buffer]), own("b", :bulk, [])]) == [(0, 10), (10, 6)]
+}
+
+test "each buffer's bytes are rounded up to lines once" {
+  buffers = List.filled(2, ListedBuffer { record_size: 10, count: 13 })
+  groups = [BufferGroup { name: "a", heat: :hot, blocks: [1], buffers }, own("b", :bulk, [])]
+  expect divide(Shape.new(1024, 64), groups).colors_of(0).count == 1 + 3 + 3
+}
+
+test "an empty buffer counts for nothing" {
+  (record_size, count) = each((0, 0), (0, 1 << 56), (1 << 56, 0))
+  buffer = ListedBuffer { record_size, count, least_per_page: each(0, 1, 1 << 56) }
+  expect runs(4, [listing("a", :hot, [buffer]), own("b", :bulk, [])]) == [(0, 1), (1, 3)]
+}
+
+test "least records that can't be given colors fail as a block does" {
+  top = 1 << 56
+  for (record_size, count, least_per_page) in [(9, 1, 1), (3, 5, 3), (top, top, top)] {
+    buffer = ListedBuffer { record_size, count, least_per_page }
+    expect runs(8, [listing("a", :bulk, [buffer])]) fails :block_too_long("a")
+  }
+
+  buffer = ListedBuffer { record_size: 2, count: 5, least_per_page: 2 }
+  expect runs(8, [own("a", :hot, [5]), listing("b", :bulk, [buffer])]) fails :too_few_colors(9)
+}
+
+test "totals that are too large for an Int are still shared in proportion" {
+  huge = ListedBuffer { record_size: 1 << 22, count: 1 << 56 }
+  heat = each(Heat.hot, Heat.bulk)
+  groups = [listing("a", heat, [huge, huge, huge]), listing("b", heat, [huge])]
+  expect runs(1 << 24, groups) == [(0, 10 << 20), (10 << 20, 6 << 20)]
 }

@@ -1,6 +1,6 @@
 // Checks that an empty region has a place for each group's longest block.
 
-import ./division { Colors, Division, Group }
+import ./division { Colors, Division, BufferGroup }
 import ./shape { Shape }
 
 // `group` is the first that has no place. `least_size` is the smallest size, from the same start,
@@ -15,7 +15,7 @@ pub RegionTooSmall is Shown {
 }
 
 // A group that lists no blocks, or only empty ones, still needs a line.
-pub spec fn lines_needed(shape: Shape, group: Group) -> Int {
+pub spec fn lines_needed(shape: Shape, group: BufferGroup) -> Int {
   (max(group.blocks.max() else 0, 1) + shape.line_size - 1) / shape.line_size
 }
 
@@ -27,7 +27,13 @@ pub spec fn is_run(shape: Shape, colors: Colors, start: Int, first: Int, lines: 
     and start <= first * shape.line_size
 }
 
-pub spec fn has_place(shape: Shape, group: Group, colors: Colors, start: Int, size: Int) -> Bool {
+pub spec fn has_place(
+  shape: Shape,
+  group: BufferGroup,
+  colors: Colors,
+  start: Int,
+  size: Int,
+) -> Bool {
   opaque
 
   lines = lines_needed(shape, group)
@@ -39,7 +45,7 @@ pub spec fn has_place(shape: Shape, group: Group, colors: Colors, start: Int, si
 // Whether each of the first `count` groups has a place in `size` bytes at `start`.
 pub spec fn have_places(
   shape: Shape,
-  groups: [Group],
+  groups: [BufferGroup],
   plan: Division,
   count: Int,
   start: Int,
@@ -56,7 +62,7 @@ pub spec fn have_places(
 pub spec fn is_right_refusal(
   refusal: RegionTooSmall,
   shape: Shape,
-  groups: [Group],
+  groups: [BufferGroup],
   plan: Division,
   start: Int,
   size: Int,
@@ -73,7 +79,7 @@ pub spec fn is_right_refusal(
     }
 }
 
-pub fn check_room(shape: Shape, groups: [Group], plan: Division, start: Size, size: Size)
+pub fn check_room(shape: Shape, groups: [BufferGroup], plan: Division, start: Size, size: Size)
     fails RegionTooSmall {
   proved require plan.is_for(shape, groups)
   claim succeeds == have_places(shape, groups, plan, groups.size, start, size)
@@ -93,7 +99,7 @@ pub fn check_room(shape: Shape, groups: [Group], plan: Division, start: Size, si
 }
 
 // Returns how far it is from `start` to the end of the first place for the group's longest block.
-fn size_needed(shape: Shape, group: Group, colors: Colors, start: Size) -> Int {
+fn size_needed(shape: Shape, group: BufferGroup, colors: Colors, start: Size) -> Int {
   proved require colors.first + colors.count <= shape.sets
     and division.fits(shape, group.blocks, colors.count)
   claim never panics

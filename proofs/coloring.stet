@@ -90,7 +90,7 @@ proof fn region_has_line(arena: Arena, line: Int) {
 }
 
 // While no line is in use, the place that `check_room` found for a group is one that it can have.
-proof fn unused_has_place(arena: Arena, at: Size, group: Group) {
+proof fn unused_has_place(arena: Arena, at: Size, group: BufferGroup) {
   require at < arena.members.size, every line: Int { not arena.is_in_use(line) }
 
   spec (shape, region, colors) = (arena.shape, arena.region, arena.members[at].colors)

@@ -1,0 +1,21 @@
+// What a group says about a buffer that it expects to hold. The sizes come from a caller, and their
+// products can be as large as 2^112.
+
+import ./shape { Shape }
+
+// `count` records of `record_size` bytes. The group gets enough colors for a page to hold at least
+// `least_per_page` of them, which is taken to be between 1 and `count`.
+pub data ListedBuffer { record_size: Size, count: Size, least_per_page: Size = 1 }
+
+pub fn ListedBuffer.is_empty(self) -> Bool { @record_size == 0 or @count == 0 }
+
+// Returns the size in bytes of the block that the group's colors have to allow. It's 0 if the
+// buffer is empty.
+pub fn ListedBuffer.least_page_size(self) -> i128 {
+  i128(min(max(@least_per_page, 1), @count)) * @record_size
+}
+
+// Returns how many lines the records would take if they were all in one piece.
+pub fn ListedBuffer.total_lines(self, shape: Shape) -> i128 {
+  (i128(@count) * @record_size + shape.line_size - 1) / shape.line_size
+}
