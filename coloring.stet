@@ -10,7 +10,9 @@ part buffers, proofs/coloring
 
 import ./layout/division { divide, must_be_apart }
 import ./layout/listed_buffer
-import ./layout/room { check_room, have_places, is_right_refusal, lines_needed }
+import ./layout/room {
+  check_buffer_limits, check_room, have_places, is_right_refusal, lines_needed,
+}
 import ./layout/shape
 import ./pools/grid { Grid, Spot }
 import ./pools/hot_pool { max_lines }
@@ -25,6 +27,7 @@ pub type ListedBuffer = listed_buffer.ListedBuffer
 pub type GroupError = division.GroupError
 pub type Colors = division.Colors
 pub type RegionTooSmall = room.RegionTooSmall
+pub type BufferTooLarge = room.BufferTooLarge
 
 // `blocks` has the size in bytes of each block that the group expects to hold at once. They decide
 // how many colors it gets, and don't limit what it may allocate later. A group that lists buffers
@@ -192,12 +195,19 @@ pub spec fn Block.covers(self, shape: Shape, line: Int) -> Bool {
 // region in which some group would have no place for the longest block that it lists.
 pub fn Arena.new(shape: Shape, groups: [Group], region: Region) -> Arena
     fails GroupError | RegionTooLarge | RegionTooSmall {
-  Arena.with_buffers(shape, groups.map(group => group.with_no_buffers()), region)
+  Arena.with_buffers(
+    shape,
+    groups.map(group => group.with_no_buffers()),
+    region,
+  ) catch BufferTooLarge(_) {
+    panic("no group lists a buffer")
+  }
 }
 
-// The same, for groups that may list buffers beside their blocks.
+// The same, for groups that may list buffers beside their blocks. The region also needs a place for
+// each buffer's first page, in as many rows as it has pages.
 pub fn Arena.with_buffers(shape: Shape, groups: [BufferGroup], region: Region) -> Arena
-    fails GroupError | RegionTooLarge | RegionTooSmall {
+    fails GroupError | RegionTooLarge | BufferTooLarge | RegionTooSmall {
   claim if succeeds {
     result.shape == shape and result.region == region and result.members.size == groups.size
   }
@@ -258,6 +268,7 @@ pub fn Arena.with_buffers(shape: Shape, groups: [BufferGroup], region: Region) -
   proof lines_of_region(shape, region, first_line)
 
   plan = divide(shape, groups)
+  check_buffer_limits(shape, groups, plan, region.start)
   check_room(shape, groups, plan, region.start, region.size)
   members = List.filled_by(groups.size, at => {
     (name, heat) = (groups[at].name, groups[at].heat)

@@ -1,6 +1,9 @@
-// Checks that an empty region has a place for each group's longest block.
+// Checks that an empty region has a place for each group's longest block, and rows for each of its
+// buffers.
 
+import ../pools/hot_pool { max_lines }
 import ./division { Colors, Division, BufferGroup }
+import ./listed_buffer { ListedBuffer }
 import ./shape { Shape }
 
 // `group` is the first that has no place. `least_size` is the smallest size, from the same start,
@@ -11,6 +14,15 @@ pub RegionTooSmall is Shown {
   fn text(self) -> Text {
     "the region has no place for the longest block of {@group}, "
       + "and needs {@least_size} bytes to have one for every group"
+  }
+}
+
+// `group` is the first that lists a buffer whose rows no region at this start could have.
+pub data BufferTooLarge { group: Text }
+
+pub BufferTooLarge is Shown {
+  fn text(self) -> Text {
+    "a buffer of {@group} needs more rows than a region can have"
   }
 }
 
@@ -79,6 +91,18 @@ pub spec fn is_right_refusal(
     }
 }
 
+// Refuses a buffer that has too few rows even in the largest region at `start`.
+pub fn check_buffer_limits(shape: Shape, groups: [BufferGroup], plan: Division, start: Size)
+    fails BufferTooLarge {
+  largest = min(i128((1 << 56) - start), i128(max_lines + 1) * shape.line_size - 1)
+  for at, group in groups {
+    if size_for_buffers(shape, group, plan.colors_of(at), start) > largest {
+      fail BufferTooLarge { group: group.name }
+    }
+  }
+}
+
+// Call `check_buffer_limits` first, or the least size may not fit in an Int.
 pub fn check_room(shape: Shape, groups: [BufferGroup], plan: Division, start: Size, size: Size)
     fails RegionTooSmall {
   proved require plan.is_for(shape, groups)
@@ -87,8 +111,12 @@ pub fn check_room(shape: Shape, groups: [BufferGroup], plan: Division, start: Si
     is_right_refusal(refusal, shape, groups, plan, start, size)
   }
 
-  needs =
-    List.filled_by(groups.size, at => size_needed(shape, groups[at], plan.colors_of(at), start))
+  needs = List.filled_by(groups.size, at => {
+    (group, colors) = (groups[at], plan.colors_of(at))
+    for_buffers = Int(size_for_buffers(shape, group, colors, start))
+    max(size_needed(shape, group, colors, start), for_buffers)
+  })
+
   at = needs.find_where(need => need > size) else return
   prove have_places(shape, groups, plan, at, start, size)
     and not have_places(shape, groups, plan, at + 1, start, size)
@@ -108,20 +136,55 @@ fn size_needed(shape: Shape, group: BufferGroup, colors: Colors, start: Size) ->
   }
 
   lines = shape.lines_in(max(group.blocks.max() else 0, 1))
+  prove 1 <= lines <= colors.count and lines == lines_needed(shape, group)
+  (first_place(shape, colors, start, lines) + lines) * shape.line_size - start
+}
+
+// Returns the least size that has the rows for any one of the group's buffers, or 0 if none needs
+// any.
+fn size_for_buffers(shape: Shape, group: BufferGroup, colors: Colors, start: Size) -> i128 {
+  var size: i128 = 0
+  for buffer in group.buffers {
+    if not buffer.is_empty() {
+      size = max(size, size_for_rows(shape, buffer, colors, start))
+    }
+  }
+
+  size
+}
+
+// Returns how far it is from `start` to the end of a place for the buffer's first page, in the last
+// of as many rows as it has pages.
+fn size_for_rows(shape: Shape, buffer: ListedBuffer, colors: Colors, start: Size) -> i128 {
+  per_page = colors.count * shape.line_size / buffer.record_size
+  pages = buffer.count.ceil_div(per_page)
+  lines = shape.lines_in(min(per_page, buffer.count) * buffer.record_size)
+
+  // Only the region's first row can begin partway through the colors.
+  first = i128(first_place(shape, colors, start, lines))
+  last = if pages == 1 {
+    first
+  } else {
+    (first / shape.sets + pages - 1) * shape.sets + colors.first
+  }
+
+  (last + lines) * shape.line_size - start
+}
+
+// Returns the first line, from the address `start` on, at which `lines` lines have these colors.
+fn first_place(shape: Shape, colors: Colors, start: Size, lines: Size) -> Int {
+  proved require colors.first + colors.count <= shape.sets and 1 <= lines <= colors.count
+  claim never panics
+  claim is_run(shape, colors, start, result, lines)
+  claim every other: Int {
+    if is_run(shape, colors, start, other, lines) { result <= other }
+  }
+
   (row, first_color) = shape.row_and_color(shape.lines_in(start))
   color = max(first_color, colors.first)
-  first = if color + lines <= colors.first + colors.count {
+  if color + lines <= colors.first + colors.count {
     row * shape.sets + color
   } else {
     (row + 1) * shape.sets + colors.first
   }
-
-  // The block could go at `first`, and nowhere earlier.
-  prove 1 <= lines <= colors.count and lines == lines_needed(shape, group)
-  prove is_run(shape, colors, start, first, lines)
-  prove every other: Int {
-    if is_run(shape, colors, start, other, lines) { first <= other }
-  }
-
-  (first + lines) * shape.line_size - start
 }

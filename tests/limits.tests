@@ -1,7 +1,9 @@
 // No claim says which groups `Arena.new` accepts, or that it and the simulation don't panic. This
 // tries them with every line size, and with addresses up to the last.
 
-import coloring { Arena, Block, Group, Heat, Region, RegionTooSmall, Shape }
+import coloring {
+  Arena, Block, BufferGroup, Group, Heat, ListedBuffer, Region, RegionTooSmall, Shape,
+}
 import conflicts { Simulation, Tally }
 import random
 
@@ -112,6 +114,40 @@ test "an arena is made exactly when its groups and region fit, and can be simula
       } else {
         expect_usable(Arena.new(shape, groups, region), groups)
       }
+    }
+  }
+}
+
+test "no listed size panics, and nor does any request for a buffer" (seed: u32) {
+  var rng = random.new(seed)
+  line_bits = rng.below(57)
+  line_size = 1 << line_bits
+  shape = Shape.new(max(edgy(edit rng, min(56 - line_bits, 7)), 1) * line_size, line_size)
+  groups = List.filled_by(rng.between(1, 3), at => BufferGroup {
+    name: "g{at}",
+    heat: Heat.all[rng.below(2)],
+    is_exclusive: rng.below(2) == 0,
+    buffers: List.filled_by(rng.below(3), _ => ListedBuffer {
+      record_size: edgy(edit rng, [line_bits + 3, 56][rng.below(2)]),
+      count: edgy(edit rng, [8, 56][rng.below(2)]),
+      least_per_page: edgy(edit rng, [1, 56][rng.below(2)]),
+    }),
+  })
+
+  size = edgy(edit rng, line_bits + 14)
+  for start in [0, edgy(edit rng, 56), top - size] {
+    // The other tests say which failure is right.
+    var arena = Arena.with_buffers(shape, groups, Region { start, size }) catch _ { continue }
+    for group in groups {
+      id = arena.group(group.name)
+      for listed in group.buffers.filter(buffer => buffer.record_size > 0 and buffer.count > 0) {
+        arena.free_buffer(arena.allocate_buffer(id, listed.record_size, listed.count))
+      }
+
+      (record_size, count) = (edgy(edit rng, line_bits + 8), edgy(edit rng, 56))
+      buffer = arena.allocate_buffer(id, record_size, count) catch _ { continue }
+      expect buffer.offset_of(count - 1) + record_size <= size
+      arena.free_buffer(buffer)
     }
   }
 }
