@@ -55,6 +55,10 @@ fn Buffer.block(self, index: Size) -> Block {
   Block { group: @group, address: @group.start + offset, offset, size: @page_size(index) }
 }
 
+internal fn Arena.has_colored_pages(self, buffer: Buffer) -> Bool {
+  every index in 0..buffer.page_count() { @is_colored(buffer.block(index)) }
+}
+
 // Returns a buffer of `count` records. A full page has as many as fit in the group's longest block,
 // and the pages go where they would if they were allocated as blocks, in order. It fails with
 // `:too_long` if one record is, and with `:no_room` if some page has none.

@@ -6,7 +6,7 @@ pub module
 part proofs/conflicts
 
 import unicode
-import ./coloring { Arena, Block, Shape, Width }
+import ./coloring { Arena, Block, Buffer, OutsideBuffer, Shape, Width }
 import ./pools/hot_pool { max_lines }
 import ./simulation/cache { Cache, Count, lanes }
 import ./simulation/history { Access, Placement, accesses, conflicts, held, was_used, with_run }
@@ -53,11 +53,16 @@ OutsideBlock is Shown {
 
 type LineCount = Int where 0 <= it <= max_lines
 
-// Lines are numbered through all the blocks in order. Live blocks never share a line, so a line's
-// number identifies it in both caches, and is less than 2^32 - 1.
+// What a simulation knows about a buffer. Its pages are kept apart from the blocks, so that no
+// block's index can name one.
+data PlacedBuffer { record_size: Size, count: Size, per_page: Size, pages: List<Placed> }
+
+// Lines are numbered through all the blocks in order, and then the buffers' pages. Live ones never
+// share a line, so a line's number identifies it in both caches, and is less than 2^32 - 1.
 pub type Simulation {
   shape: Shape,
   blocks: Placements,
+  buffers: List<PlacedBuffer>,
   first_plain_line: Size,
   colored: Cache,
   plain: Cache,
@@ -133,11 +138,13 @@ spec fn extends(
 
 spec fn lines_of(shape: Shape, size: Int) -> Int { (size + shape.line_size - 1) / shape.line_size }
 
-// The blocks have to come from this arena, and it panics at one whose group's id is foreign, or
-// that's outside its group's colors here. The plain placement takes them in the order given, from
-// the start of the region. It too starts each on a new line, so that only the colors differ.
-pub fn Simulation.new(arena: Arena, blocks: [Block]) -> Simulation {
+// The blocks and buffers have to come from this arena, and it panics at one whose group's id is
+// foreign, or that's outside its group's colors here. The plain placement takes the blocks and then
+// the pages in the order given, from the start of the region. It too starts each on a new line, so
+// that only the colors differ.
+pub fn Simulation.new(arena: Arena, blocks: [Block], buffers: [Buffer] = []) -> Simulation {
   require blocks.all(block => arena.is_colored(block))
+  require buffers.all(buffer => arena.has_colored_pages(buffer))
   claim result.history.size == 0 and result.shape == arena.shape
   claim result.first_plain_line == lines_of(arena.shape, arena.region.start)
   claim result.report.groups.map(tally => tally.name) == arena.group_names()
@@ -168,15 +175,38 @@ pub fn Simulation.new(arena: Arena, blocks: [Block]) -> Simulation {
     lines_before += shape.lines_in(block.size)
   }
 
+  var placed_buffers = List<PlacedBuffer>()
+  for buffer in buffers {
+    placed_buffers.push(place_buffer(shape, buffer, edit lines_before))
+  }
+
   Simulation {
     shape,
     blocks: placements,
+    buffers: placed_buffers,
     first_plain_line: shape.lines_in(arena.region.start),
     colored: Cache.new(shape.sets),
     plain: Cache.new(shape.sets),
     touched: List.filled(lines_before / 8 + 2, u8(0)),
     report: Report { groups: arena.group_names().map(name => Tally { name }) },
     history: proof_only([]),
+  }
+}
+
+fn place_buffer(shape: Shape, buffer: Buffer, edit lines_before: LineCount) -> PlacedBuffer {
+  var pages = List<Placed>()
+  for index in 0..buffer.page_count() {
+    page = buffer.page(index) catch _ { panic("the buffer has that page") }
+    color = shape.color_of(buffer.group.start + page.offset)
+    pages.push(Placed { group: buffer.group.index, size: page.size, color, lines_before })
+    lines_before += shape.lines_in(page.size)
+  }
+
+  PlacedBuffer {
+    record_size: buffer.record_size,
+    count: buffer.count,
+    per_page: buffer.per_page,
+    pages,
   }
 }
 
@@ -223,6 +253,28 @@ pub simd fn Simulation.touch_all(edit self, index: Size) fails OutsideBlock {
 
   block = @blocks.get(index) else fail OutsideBlock {}
   @touch_lines(block, 0, @shape.lines_in(block.size))
+}
+
+// Reads or writes `size` bytes at `offset` in one record of a buffer, which is named by its
+// position in the list of buffers.
+pub simd fn Simulation.touch_record(edit self, index: Size, record: Size, offset: Size, size: Size)
+    fails OutsideBuffer {
+  buffer = @buffers.get(index) else fail OutsideBuffer {}
+  if record >= buffer.count or offset + size > buffer.record_size { fail OutsideBuffer {} }
+  page = buffer.pages[record / buffer.per_page]
+  from = record % buffer.per_page * buffer.record_size + offset
+  if size > 0 {
+    @touch_lines(page, @shape.line_of(from), @shape.lines_in(from + size))
+  }
+}
+
+// Reads or writes the whole of a buffer, from its first page to its last.
+pub simd fn Simulation.touch_buffer(edit self, index: Size) fails OutsideBuffer {
+  if index >= @buffers.size { fail OutsideBuffer {} }
+  for at in 0..@buffers[index].pages.size {
+    page = @buffers[index].pages[at]
+    @touch_lines(page, 0, @shape.lines_in(page.size))
+  }
 }
 
 // Touches the lines `from..to` of a block.

@@ -1,6 +1,9 @@
 // A desk's tables and logs, which are longer than their groups' colors.
 
 import coloring { Arena, Buffer, ForeignBuffer, Group, OutsideBuffer, Region, Shape }
+import conflicts { OutsideBlock, Simulation, Tally }
+import sim
+import tasks
 
 // There are 64 colors, so a row is 4,096 bytes.
 fn cache() -> Shape { Shape.new(48 << 10, 64, ways: 12) }
@@ -138,4 +141,57 @@ test "a buffer is refused if its pages aren't on this arena's lines, or in its c
 
   fine.free_buffer(refused_by(edit other, buffer))
   expect other.allocate(all, 1) fails :no_room
+}
+
+// A block of prices, and a log of 70 records of 100 bytes.
+fn simulated_desk() -> Simulation {
+  var a = venue()
+  blocks = [a.allocate(a.group("prices"), 1024)]
+  buffers = [a.allocate_buffer(a.group("log"), record_size: 100, count: 70)]
+  Simulation.new(a, blocks, buffers)
+}
+
+test "a whole buffer is simulated a page after another" {
+  var simulation = simulated_desk()
+  for _ in 0..10 {
+    simulation.touch_all(0)
+    simulation.touch_buffer(0)
+  }
+
+  expect simulation.report.groups == [
+    Tally { name: "prices", accesses: 160, colored_conflicts: 0, plain_conflicts: 144 },
+    Tally { name: "log", accesses: 1100, colored_conflicts: 990, plain_conflicts: 972 },
+  ]
+}
+
+test "an access to a record is counted, and one that isn't within a record is refused" {
+  var simulation = simulated_desk()
+  for record in [1, 31, 1] { simulation.touch_record(0, record, offset: 0, size: 100) }
+  simulation.touch_record(0, record: 69, offset: each(5, 100), size: 0)
+
+  expect simulation.touch_record(0, record: 70, offset: 0, size: each(0, 1)) fails OutsideBuffer {}
+  expect simulation.touch_record(0, record: 0, offset: 99, size: 2) fails OutsideBuffer {}
+  expect simulation.touch_record(0, 1 << 56, 1 << 56, 1 << 56) fails OutsideBuffer {}
+  expect simulation.touch_record(0, 0, 1 << 56, 1 << 56) fails OutsideBuffer {}
+  expect simulation.touch_record(1, record: 0, offset: 0, size: 1) fails OutsideBuffer {}
+  expect simulation.touch_buffer(1) fails OutsideBuffer {}
+
+  // A page isn't the block after the last.
+  expect simulation.touch(1, 0, 1) fails OutsideBlock {}
+  expect simulation.touch_all(1) fails OutsideBlock {}
+
+  expect simulation.report.groups == [
+    Tally { name: "prices" },
+    Tally { name: "log", accesses: 9, colored_conflicts: 3, plain_conflicts: 0 },
+  ]
+}
+
+test "another arena's buffer isn't simulated" {
+  a = venue()
+  var d = venue(start: 131_072)
+  buffers = [d.allocate_buffer(d.group("log"), record_size: 100, count: 70)]
+
+  sim.allow_panics(1)
+  expect tasks.isolated(() => Simulation.new(d, [], buffers).report) succeeds
+  expect tasks.isolated(() => Simulation.new(a, [], buffers).report) fails tasks.StopReport { .. }
 }

@@ -1,7 +1,8 @@
 // One arena gets buffers. Its twin gets their pages as blocks, cut by hand, and never sees a call
-// that's refused. They have to agree on every offset.
+// that's refused. They have to agree on every offset and every count.
 
 import coloring { Arena, Block, Buffer, Group, Heat, OutsideBuffer, Region, Shape }
+import conflicts { Simulation }
 import random
 
 data Setting { shape: Shape, groups: List<Group>, region: Region }
@@ -122,5 +123,63 @@ test "pages go where blocks would, and a refusal changes no later answer" (seed:
     } else {
       expect arena.allocate_buffer(group, size, count) fails :no_room
     }
+  }
+}
+
+test "a buffer's accesses count as its pages' would, after the other blocks" (seed: u32) {
+  var rng = random.new(seed)
+  drawn = random_setting(edit rng)
+  size = 20 * drawn.shape.sets * drawn.shape.line_size
+  setting = Setting { ..drawn, region: Region { ..drawn.region, size } }
+  var arena = Arena.new(setting.shape, setting.groups, setting.region)
+  var twin = Twin.after(setting, []), blocks = List<Block>(), buffers = List<Buffer>()
+
+  for _ in 0..rng.below(4) {
+    name = setting.groups[rng.below(setting.groups.size)].name
+    block_size = rng.between(1, arena.longest_block(arena.group(name)))
+    blocks.push(arena.allocate(arena.group(name), block_size))
+    twin.make(:allocate(name, block_size))
+  }
+
+  // For each record of each buffer, this has the twin's block that it's in, and its offset there.
+  var homes = List<List<(Size, Size)>>()
+  for index in 0..rng.between(1, 3) {
+    name = setting.groups[rng.below(setting.groups.size)].name
+    longest = arena.longest_block(arena.group(name))
+    record_size = rng.between(1, rng.between(1, longest))
+    count = rng.between(1, 4 * (longest / record_size))
+    buffers.push(arena.allocate_buffer(arena.group(name), record_size, count))
+    homes.push([])
+    for page_size in cut_into_pages(record_size, count, longest) {
+      for at in 0..page_size by record_size { homes[index].push((twin.blocks.size, at)) }
+      twin.make(:allocate(name, page_size))
+    }
+  }
+
+  var simulation = Simulation.new(arena, blocks, buffers)
+  var by_hand = Simulation.new(twin.arena, twin.blocks)
+  for _ in 0..30 {
+    index = rng.below(buffers.size)
+    match rng.below(5) {
+      0 => for at in 0..blocks.size {
+        simulation.touch_all(at)
+        by_hand.touch_all(at)
+      }
+      1 => {
+        simulation.touch_buffer(index)
+        for (page, at) in homes[index] {
+          if at == 0 { by_hand.touch_all(page) }
+        }
+      }
+      else => {
+        (record, offset) = (rng.below(buffers[index].count), rng.below(buffers[index].record_size))
+        length = rng.between(0, buffers[index].record_size - offset)
+        simulation.touch_record(index, record, offset, length)
+        (page, at) = homes[index][record]
+        by_hand.touch(page, at + offset, length)
+      }
+    }
+
+    expect simulation.report.groups == by_hand.report.groups
   }
 }
