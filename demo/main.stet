@@ -2,7 +2,7 @@
 // It prints the groups' colors, and the conflicts that the loop has with and without them.
 
 import random
-import ../coloring { Arena, Block, Group, Region, Shape }
+import ../coloring { Arena, Block, BufferGroup, ListedBuffer, Region, Shape }
 import ../conflicts { Simulation }
 
 const price_size = 16
@@ -12,25 +12,25 @@ const entry_size = 128
 const table_size = 8192
 const book_size = 4096
 
-// A block can't be longer than its group's colors, so the 256 KiB log is made of pages.
-const page_size = 4096
-const page_count = 64
+// The 256 KiB log is longer than any group's colors, so it's a buffer.
+const entry_count = 2048
 
-// These are the blocks' positions in the list.
+// These are positions in the list of blocks, and in the list of buffers.
 const table_block = 0
 const book_block = 1
-const first_page_block = 2
+const log_buffer = 0
 
 fn main() {
   shape = Shape.new(capacity: 32 * 1024, line_size: 64)
+  entries = ListedBuffer { record_size: entry_size, count: entry_count, least_per_page: 32 }
   groups = [
-    Group { name: "prices", heat: :hot, is_exclusive: true, blocks: [table_size] },
-    Group { name: "orders", heat: :hot, is_exclusive: true, blocks: [book_size] },
-    Group { name: "log", heat: :bulk, blocks: List.filled(page_count, Size(page_size)) },
+    BufferGroup { name: "prices", heat: :hot, is_exclusive: true, blocks: [table_size] },
+    BufferGroup { name: "orders", heat: :hot, is_exclusive: true, blocks: [book_size] },
+    BufferGroup { name: "log", heat: :bulk, buffers: [entries] },
   ]
 
   var memory = List.filled(512 * 1024, u8(0))
-  var arena = Arena.new(shape, groups, Region { size: memory.size })
+  var arena = Arena.with_buffers(shape, groups, Region { size: memory.size })
   var blocks = List<Block>()
   for group in groups {
     id = arena.group(group.name)
@@ -39,13 +39,13 @@ fn main() {
     Console.print("{group.name} has colors {colors.first} to {colors.first + colors.count - 1}")
   }
 
-  var simulation = Simulation.new(arena, blocks), rng = random.new(1)
+  buffers = [arena.allocate_buffer(arena.group("log"), entry_size, entry_count)]
+
+  var simulation = Simulation.new(arena, blocks, buffers), rng = random.new(1)
   for tick in 0..20_000 {
-    logged = tick * entry_size % (page_count * page_size)
     writes = [
       (table_block, rng.below(table_size / price_size) * price_size, price_size),
       (book_block, rng.below(book_size / order_size) * order_size, order_size),
-      (first_page_block + logged / page_size, logged % page_size, entry_size),
     ]
 
     for (index, offset, size) in writes {
@@ -53,6 +53,10 @@ fn main() {
       bytes.store_le64(offset, u64(tick))
       simulation.touch(index, offset, size)
     }
+
+    entry = tick % entry_count
+    memory.store_le64(buffers[log_buffer].offset_of(entry), u64(tick))
+    simulation.touch_record(log_buffer, entry, 0, entry_size)
   }
 
   Console.print("\n{simulation.report}")
