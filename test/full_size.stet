@@ -2,6 +2,7 @@
 
 import bitset { BitSet }
 import coloring { Arena, Block, Group, Region, Shape }
+import conflicts { Simulation }
 import random
 
 data Broken { rule: Text }
@@ -66,9 +67,38 @@ fn use_the_limits() {
   }
 }
 
+// Each group's buffer has every line of its colors, once one with a record more has been refused.
+fn fill_with_buffers(shape: Shape, rows: Size) {
+  row_size = shape.sets * 64
+  var arena = new_arena(shape, Region { size: rows * row_size })
+  for name in ["hot", "bulk"] {
+    group = arena.group(name)
+    count = rows * arena.colors(group).count
+    for too_many in [count + 1, 1 << 56] {
+      _ = arena.allocate_buffer(group, 64, too_many) catch :no_room { continue }
+      fail Broken { rule: "a buffer that's larger than its group's lines is refused" }
+    }
+
+    buffers = [arena.allocate_buffer(group, 64, count)]
+    last = (rows - 1) * row_size + arena.colors(group).first * 64 + arena.longest_block(group) - 64
+    insist(buffers[0].offset_of(count - 1) == last, "the last record is in the last row")
+
+    var simulation = Simulation.new(arena, [], buffers)
+    simulation.touch_buffer(0)
+    simulation.touch_record(0, 0, 0, 64)
+    total = simulation.report.total()
+    insist(total.accesses == count + 1 and total.colored_conflicts == 1, "each line is counted")
+
+    for buffer in take buffers { arena.free_buffer(buffer) }
+    insist(arena.allocate_buffer(group, 64, count).page_count() == rows, "every page was freed")
+  }
+}
+
 fn main() {
   region = Region { start: 70_001, size: 64 << 20 }
   fill_and_empty(Shape.new(48 << 10, 64, ways: 12), region)
   fill_and_empty(Shape.new(2 << 20, 64, ways: 16), region)
   use_the_limits()
+  fill_with_buffers(Shape.new(48 << 10, 64, ways: 12), 1 << 20)
+  fill_with_buffers(Shape.new(64 << 24, 64), 3)
 }
