@@ -2,6 +2,8 @@
 
 part of coloring
 
+import cost
+
 // `count` records of `record_size` bytes. Every page but the last has `per_page` of them, back to
 // back. A Buffer can't be copied, so it can't be freed twice.
 pub unique type Buffer {
@@ -15,6 +17,17 @@ pub unique type Buffer {
 }
   claim @record_size >= 1 and @per_page >= 1
   claim (@offsets.size - 1) * @per_page < @count <= @offsets.size * @per_page
+  claim every index, offset in @offsets {
+    @group.start + offset + bytes_in_page(@record_size, @count, @per_page, index) <= 1 << 56
+  }
+
+  // No two pages share a byte.
+  claim every a in 0..@offsets.size {
+    every b in 0..a {
+      @offsets[a] + bytes_in_page(@record_size, @count, @per_page, a) <= @offsets[b]
+        or @offsets[b] + bytes_in_page(@record_size, @count, @per_page, b) <= @offsets[a]
+    }
+  }
 
 // Where one of a buffer's pages is. `offset` counts from the start of the region.
 pub data Page { offset: Size, size: Size }
@@ -32,30 +45,134 @@ ForeignBuffer is Shown {
   fn text(self) -> Text { "the buffer didn't come from this arena" }
 }
 
+// A page has the records from `index * per_page` up to the next page's first, or the last of all.
+pub spec fn bytes_in_page(record_size: Int, count: Int, per_page: Int, index: Int) -> Int {
+  opaque
+
+  claim if record_size >= 1 and per_page >= 1 and index * per_page < count { result >= 1 }
+
+  (min((index + 1) * per_page, count) - index * per_page) * record_size
+}
+
+// A page as a block, so that the rules for blocks can be said of it.
+pub spec fn Buffer.as_block(self, index: Int) -> Block {
+  require 0 <= index < @offsets.size
+  claim result.size >= 1
+
+  Block {
+    group: @group,
+    address: @group.start + @offsets[index],
+    offset: @offsets[index],
+    size: bytes_in_page(@record_size, @count, @per_page, index),
+  }
+}
+
+// Whether one of the first `pages` pages has a byte in this line.
+pub spec fn Buffer.covers(self, shape: Shape, pages: Int, line: Int) -> Bool {
+  any index in 0..min(pages, @offsets.size) { @as_block(index).covers(shape, line) }
+}
+
+// Whether a block starts on a line, in a place that its group could have.
+pub spec fn Arena.could_place(self, block: Block) -> Bool {
+  count = (block.size + @shape.line_size - 1) / @shape.line_size
+  block.address % @shape.line_size == 0
+    and block.offset + block.size <= @region.size
+    and @is_place(block.group, block.address / @shape.line_size, count)
+}
+
+// Whether `free` would accept a block.
+pub spec fn Arena.holds(self, block: Block) -> Bool {
+  first = block.address / @shape.line_size
+  count = (block.size + @shape.line_size - 1) / @shape.line_size
+  block.size > 0
+    and block.address % @shape.line_size == 0
+    and @has_colors(block.group, first, count)
+    and every line in first..first + count { @is_in_use(line) }
+}
+
+pub spec fn Arena.holds_pages(self, buffer: Buffer) -> Bool {
+  every index in 0..buffer.offsets.size { @holds(buffer.as_block(index)) }
+}
+
+// Whether the group has a place for `count` lines in a row. Rows count from the region's first.
+pub spec fn Arena.has_place_in_row(self, group: GroupId, row: Int, count: Int) -> Bool {
+  opaque
+
+  first = (@first_row + row) * @shape.sets
+  any line in first..first + @shape.sets { @is_place(group, line, count) }
+}
+
+pub spec fn Arena.rows_with_place(self, group: GroupId, count: Int) -> Int {
+  opaque
+
+  range_list(0, row_count(@shape, @region)).count(row => @has_place_in_row(group, row, count))
+}
+
+// Whether there's a place for such a buffer's first page in as many rows as it would have pages.
+pub spec fn Arena.has_rows_for(self, group: GroupId, record_size: Int, count: Int) -> Bool {
+  if not @has_group(group) { return false }
+  longest = @members[group.index].colors.count * @shape.line_size
+  1 <= record_size <= longest
+    and @rows_with_place(group, room.first_page_lines(@shape, record_size, count, longest))
+      >= room.pages_needed(record_size, count, longest)
+}
+
 pub fn Buffer.page_count(self) -> Size { @offsets.size }
 
 pub fn Buffer.page(self, index: Size) -> Page fails OutsideBuffer {
+  claim never panics
+  claim succeeds == (index < @page_count())
+  claim if succeeds {
+    result.offset == @as_block(index).offset and result.size == @as_block(index).size
+  }
+
   if index >= @offsets.size { fail OutsideBuffer {} }
   Page { offset: @offsets[index], size: @page_size(index) }
 }
 
 fn Buffer.page_size(self, index: Size) -> Size {
+  proved require index < @offsets.size
+  claim never panics
+  claim result == @as_block(index).size
+
   min(@per_page, @count - index * @per_page) * @record_size
 }
 
 // Returns the offset in the region of a record's first byte. Records count from 0.
 pub fn Buffer.offset_of(self, record: Size) -> Size fails OutsideBuffer {
+  spec index = record / @per_page
+  claim never allocates
+  claim never panics
+  claim cost.steps() <= 10
+  claim succeeds == (record < @count)
+
+  // A page's records follow each other from its first byte, and each ends within it.
+  claim if succeeds {
+    index < @page_count()
+      and result == @as_block(index).offset + (record - index * @per_page) * @record_size
+      and @as_block(index).offset <= result
+      and result + @record_size <= @as_block(index).offset + @as_block(index).size
+  }
+
   if record >= @count { fail OutsideBuffer {} }
+  proof record_is_in_page(@record_size, @count, @per_page, @offsets.size, record)
   @offsets[record / @per_page] + record % @per_page * @record_size
 }
 
 // A caller must never get one of these, since `free` would take it.
 fn Buffer.block(self, index: Size) -> Block {
+  proved require index < @offsets.size
+  claim never panics
+  claim identical(result, @as_block(index))
+
   offset = @offsets[index]
   Block { group: @group, address: @group.start + offset, offset, size: @page_size(index) }
 }
 
 internal fn Arena.has_colored_pages(self, buffer: Buffer) -> Bool {
+  claim never panics
+  claim result == every index in 0..buffer.page_count() { @is_colored(buffer.as_block(index)) }
+
   every index in 0..buffer.page_count() { @is_colored(buffer.block(index)) }
 }
 
@@ -64,10 +181,43 @@ internal fn Arena.has_colored_pages(self, buffer: Buffer) -> Bool {
 // `:too_long` if one record is, and with `:no_room` if some page has none.
 pub fn Arena.allocate_buffer(edit self, group: GroupId, record_size: Size, count: Size) -> Buffer
     fails Refusal {
+  claim never panics
+  claim terminates
+  claim (fails :foreign_group) == not @has_group(group)
+  claim (fails :empty) == (@has_group(group) and (record_size == 0 or count == 0))
+  claim (fails :too_long)
+    == (@has_group(group) and count > 0 and record_size > @longest_block(group))
+  claim if count > 0 and (old self).has_rows_for(group, record_size, count) { succeeds }
+  claim if succeeds {
+    result.group == group and result.record_size == record_size and result.count == count
+  }
+
+  // A full page has as many records as fit in the longest block.
+  claim if succeeds {
+    0 <= @longest_block(group) - result.per_page * record_size < record_size
+  }
+
+  claim if succeeds {
+    every index in 0..result.page_count() { (old self).could_place(result.as_block(index)) }
+  }
+
+  // Only its own lines change, and a refusal changes none.
+  claim every line: Int {
+    @is_in_use(line)
+      == ((old self).is_in_use(line)
+        or succeeds and result.covers(@shape, result.page_count(), line))
+  }
+
   member = @member(group) else fail :foreign_group
   if record_size == 0 or count == 0 { fail :empty }
   per_page = @longest_block(group) / record_size
   if per_page == 0 { fail :too_long }
+
+  spec first_lines = room.first_page_lines(@shape, record_size, count, @longest_block(group))
+  spec pages = room.pages_needed(record_size, count, @longest_block(group))
+  spec rows = @rows_with_place(group, first_lines)
+  prove (pages - 1) * per_page < count <= pages * per_page
+  proof rows_are_in_pool(self, group, first_lines)
 
   // A full page takes over half of the group's colors, so no row has two. Without this, a huge
   // count would only be refused after it had filled the region.
@@ -77,23 +227,66 @@ pub fn Arena.allocate_buffer(edit self, group: GroupId, record_size: Size, count
   search_start = @pools[pool].search_start()
   var buffer = Buffer { group, record_size, count: 0, per_page, offsets: [] }
   while buffer.count < count {
+    invariant @members == old @members and @shape == old @shape and @region == old @region
+    invariant buffer.group == group
+      and buffer.record_size == record_size
+      and buffer.per_page == per_page
+    invariant buffer.count == min(buffer.offsets.size * per_page, count)
+    invariant has_added(old self, self, buffer)
+    invariant @rows_with_place(group, first_lines) >= rows - buffer.offsets.size
+    decreases count - buffer.count
+
     records = min(per_page, count - buffer.count)
+    prove buffer.offsets.size < pages
+    prove 1 <= records * record_size <= min(per_page, count) * record_size <= @longest_block(group)
+    spec (before, shorter) = (self, buffer)
+    proof row_has_room(self, group, first_lines, records * record_size)
     page = @allocate(group, records * record_size) catch refusal {
+      proof added_pages_are_held(old self, self, buffer)
       @free_pages(buffer)
-      @pools[pool].restart_search(search_start)
+      @restart_search(group, search_start)
       fail refusal
     }
 
+    proof takes_one_row(before, self, page, first_lines)
+    proof page_is_apart(old self, before, buffer, page)
+    proof pages_are_kept(record_size, buffer.count, per_page, buffer.offsets.size, records)
     buffer.offsets.push(page.offset)
     buffer.count += records
+    proof page_is_added(old self, before, self, shorter, buffer, page)
   }
 
   buffer
 }
 
+fn Arena.restart_search(edit self, group: GroupId, band: Band) {
+  proved require @has_group(group) and band < max(band_count_of(@pool_of(group).grid()), 1)
+  claim never panics
+  claim @members == old @members and @shape == old @shape and @region == old @region
+  claim every line: Int { @is_in_use(line) == (old self).is_in_use(line) }
+
+  @pools[@members[group.index].pool].restart_search(band)
+  proof one_pool_changes(old self, self, group, none, 1, false)
+}
+
 // Frees every page. If `free` would refuse any of them, it frees none, and the failure holds the
 // buffer.
 pub fn Arena.free_buffer(edit self, take buffer: Buffer) fails ForeignBuffer {
+  claim never allocates
+  claim never panics
+  claim terminates
+  claim succeeds == (old self).holds_pages(old buffer)
+  claim if fails ForeignBuffer(refusal) {
+    identical(refusal.buffer, old buffer) and identical(self, old self)
+  }
+
+  claim if succeeds {
+    every line: Int {
+      @is_in_use(line)
+        == ((old self).is_in_use(line) and not buffer.covers(@shape, buffer.page_count(), line))
+    }
+  }
+
   for index in 0..buffer.page_count() {
     if not @can_free(buffer.block(index)) { fail ForeignBuffer { buffer } }
   }
@@ -102,16 +295,36 @@ pub fn Arena.free_buffer(edit self, take buffer: Buffer) fails ForeignBuffer {
 }
 
 fn Arena.can_free(self, block: Block) -> Bool {
+  proved require block.size > 0
+  claim never panics
+  claim result == @holds(block)
+
   if not @is_colored(block) { return false }
   member = @members[block.group.index]
-  (row_in_memory, color) = @shape.row_and_color(@shape.line_of(block.address))
+  (start, lines) = (@shape.line_of(block.address), @shape.lines_in(block.size))
+  proof run_is_in_use(self, block.group, start, lines)
+  (row_in_memory, color) = @shape.row_and_color(start)
   row = Size.of(row_in_memory - @first_row) else return false
-  spot = Spot { row, column: color - member.colors.first }
-  @pools[member.pool].can_release(spot, @shape.lines_in(block.size))
+  @pools[member.pool].can_release(Spot { row, column: color - member.colors.first }, lines)
 }
 
 fn Arena.free_pages(edit self, buffer: Buffer) {
+  proved require @holds_pages(buffer)
+  claim never panics
+  claim terminates
+  claim @members == old @members and @shape == old @shape and @region == old @region
+  claim every line: Int {
+    @is_in_use(line)
+      == ((old self).is_in_use(line) and not buffer.covers(@shape, buffer.page_count(), line))
+  }
+
   for index in 0..buffer.page_count() {
+    invariant @members == old @members and @shape == old @shape and @region == old @region
+    invariant every line: Int {
+      @is_in_use(line) == ((old self).is_in_use(line) and not buffer.covers(@shape, index, line))
+    }
+
+    proof page_is_still_held(old self, self, buffer, index)
     @free(buffer.block(index)) catch _ { panic("each page is in use") }
   }
 }

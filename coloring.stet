@@ -6,7 +6,7 @@
 
 pub module
 
-part buffers, proofs/coloring
+part buffers, proofs/buffers, proofs/coloring
 
 import ./layout/division { divide, must_be_apart }
 import ./layout/listed_buffer
@@ -14,6 +14,7 @@ import ./layout/room {
   check_buffer_limits, check_room, have_places, is_right_refusal, lines_needed,
 }
 import ./layout/shape
+import ./pools/bands { Band, band_count_of }
 import ./pools/grid { Grid, Spot }
 import ./pools/hot_pool { max_lines }
 import ./pools/pool { Pool }
@@ -34,8 +35,21 @@ pub type BufferTooLarge = room.BufferTooLarge
 // too is a BufferGroup, since another field here would break callers that take a Group apart.
 pub data Group { name: Text, heat: Heat, is_exclusive: Bool = false, blocks: List<Size> }
 
-internal fn Group.with_no_buffers(self) -> BufferGroup {
-  BufferGroup { name: @name, heat: @heat, is_exclusive: @is_exclusive, blocks: @blocks }
+internal fn with_no_buffers(groups: [Group]) -> List<BufferGroup> {
+  claim result.size == groups.size and every at, group in groups {
+    result[at].name == group.name
+      and result[at].heat == group.heat
+      and result[at].is_exclusive == group.is_exclusive
+      and result[at].blocks == group.blocks
+      and result[at].buffers.is_empty()
+  }
+
+  groups.map((Group { name, heat, is_exclusive, blocks }) => BufferGroup {
+    name,
+    heat,
+    is_exclusive,
+    blocks,
+  })
 }
 
 // `size` bytes of memory, of which the first is at the address `start`. Only the lines that are
@@ -195,11 +209,25 @@ pub spec fn Block.covers(self, shape: Shape, line: Int) -> Bool {
 // region in which some group would have no place for the longest block that it lists.
 pub fn Arena.new(shape: Shape, groups: [Group], region: Region) -> Arena
     fails GroupError | RegionTooLarge | RegionTooSmall {
-  Arena.with_buffers(
-    shape,
-    groups.map(group => group.with_no_buffers()),
-    region,
-  ) catch BufferTooLarge(_) {
+  // So the claims on `Arena.with_buffers` hold here too.
+  spec listed = with_no_buffers(groups)
+  claim if succeeds {
+    Arena.with_buffers(shape, listed, region) returns arena and identical(arena, result)
+  }
+
+  claim if fails GroupError(error) {
+    Arena.with_buffers(shape, listed, region) fails GroupError(same) and same == error
+  }
+
+  claim if fails RegionTooLarge {
+    Arena.with_buffers(shape, listed, region) fails RegionTooLarge
+  }
+
+  claim if fails RegionTooSmall(refusal) {
+    Arena.with_buffers(shape, listed, region) fails RegionTooSmall(same) and same == refusal
+  }
+
+  Arena.with_buffers(shape, with_no_buffers(groups), region) catch BufferTooLarge(_) {
     panic("no group lists a buffer")
   }
 }
@@ -239,6 +267,21 @@ pub fn Arena.with_buffers(shape: Shape, groups: [BufferGroup], region: Region) -
     }
   }
 
+  // Its pages can have the least records that a listed buffer asks for, and the rows are there.
+  claim if succeeds {
+    every a in 0..groups.size {
+      division.fits_pages(shape, groups[a].buffers, result.colors(result.id_at(a)).count)
+    }
+  }
+
+  claim if succeeds {
+    every a in 0..groups.size {
+      every buffer in groups[a].buffers {
+        buffer.is_empty() or result.has_rows_for(result.id_at(a), buffer.record_size, buffer.count)
+      }
+    }
+  }
+
   // Each group can be found by its name, and has a place for the longest block that it lists.
   claim if succeeds { division.have_distinct_names(groups) }
   claim if succeeds {
@@ -255,6 +298,13 @@ pub fn Arena.with_buffers(shape: Shape, groups: [BufferGroup], region: Region) -
   // A region is only too small if nothing else is wrong, and the failure says exactly why.
   claim if divide(shape, groups) returns plan and not (fails RegionTooLarge) {
     succeeds == have_places(shape, groups, plan, groups.size, region.start, region.size)
+      and (fails BufferTooLarge)
+        == not room.are_within_limits(shape, groups, plan, groups.size, region.start)
+  }
+
+  claim if fails BufferTooLarge(refusal) {
+    divide(shape, groups) returns plan
+      and room.names_first_too_large(refusal, shape, groups, plan, region.start)
   }
 
   claim if fails RegionTooSmall(refusal) {
@@ -268,6 +318,7 @@ pub fn Arena.with_buffers(shape: Shape, groups: [BufferGroup], region: Region) -
   proof lines_of_region(shape, region, first_line)
 
   plan = divide(shape, groups)
+  proof room.places_are_within_limits(shape, groups, plan, region.start, region.size)
   check_buffer_limits(shape, groups, plan, region.start)
   check_room(shape, groups, plan, region.start, region.size)
   members = List.filled_by(groups.size, at => {
@@ -293,6 +344,14 @@ pub fn Arena.with_buffers(shape: Shape, groups: [BufferGroup], region: Region) -
     }
   } by {
     unused_has_place(arena, a, groups[a])
+  }
+
+  prove every a in 0..groups.size {
+    every buffer in groups[a].buffers {
+      buffer.is_empty() or arena.has_rows_for(arena.id_at(a), buffer.record_size, buffer.count)
+    }
+  } by {
+    unused_has_rows(arena, a, buffer)
   }
 
   arena

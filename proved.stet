@@ -2,7 +2,9 @@
 // `allocate` and `free` are each about one call. Those here are about any run of calls, and say
 // what a user mustn't ever see in the blocks that they hold.
 
-import ./coloring { Arena, Block, BufferGroup, ForeignBlock, Group, GroupId, Region, Shape }
+import ./coloring {
+  Arena, Block, BufferGroup, BufferTooLarge, ForeignBlock, Group, GroupId, Region, Shape,
+}
 import ./layout/division { must_be_apart }
 import ./layout/room
 
@@ -93,11 +95,20 @@ pub fn allocate_listed(shape: Shape, groups: [Group], region: Region, at: Size, 
   group = arena.group(groups[at].name)
   spec (count, longest) = (
     (size + shape.line_size - 1) / shape.line_size,
-    room.lines_needed(shape, groups[at].with_no_buffers()),
+    room.lines_needed(shape, coloring.with_no_buffers(groups)[at]),
   )
   prove 1 <= count <= longest
 
   _ = arena.allocate(group, size)
+}
+
+// `Arena.new` panics at the one failure that it doesn't pass on, which it can't get.
+pub proof fn no_buffer_is_too_large(shape: Shape, groups: [Group], region: Region) {
+  claim not (Arena.with_buffers(
+    shape,
+    coloring.with_no_buffers(groups),
+    region,
+  ) fails BufferTooLarge)
 }
 
 // Take a byte of one live block and a byte of another. Both are in the region, and they're in

@@ -56,12 +56,13 @@ pub spec fn Colors.is_apart_from(self, other: Colors) -> Bool {
 
 pub fn Division.colors_of(self, group: Size) -> Colors { @zones[@zone_of[group]].colors }
 
-// Whether each group has colors in the cache, and enough for any block that it lists.
+// Whether each group has colors in the cache, and enough for any block or least page that it lists.
 pub spec fn Division.is_for(self, shape: Shape, groups: [BufferGroup]) -> Bool {
   @zone_of.size == groups.size and every at in 0..groups.size {
     @zones.get(@zone_of[at]) is some(zone)
       and zone.colors.first + zone.colors.count <= shape.sets
       and fits(shape, groups[at].blocks, zone.colors.count)
+      and fits_pages(shape, groups[at].buffers, zone.colors.count)
   }
 }
 
@@ -104,6 +105,12 @@ pub fn divide(shape: Shape, groups: [BufferGroup]) -> Division fails GroupError 
 
   claim if succeeds {
     every a in 0..groups.size { fits(shape, groups[a].blocks, result.colors_of(a).count) }
+  }
+
+  claim if succeeds {
+    every a in 0..groups.size {
+      fits_pages(shape, groups[a].buffers, result.colors_of(a).count)
+    }
   }
 
   check_groups(shape, groups)
@@ -163,6 +170,13 @@ pub spec fn fits(shape: Shape, blocks: [Size], colors: Int) -> Bool {
   every size in blocks { size <= colors * shape.line_size }
 }
 
+// Whether that many colors allow each of these buffers its least records to a page.
+pub spec fn fits_pages(shape: Shape, buffers: [ListedBuffer], colors: Int) -> Bool {
+  every buffer in buffers {
+    buffer.least_records() * buffer.record_size <= colors * shape.line_size
+  }
+}
+
 fn demands_of(shape: Shape, groups: [BufferGroup], zone_of: [Size]) -> List<Demand> {
   claim every zone in zone_of[..groups.size] { zone < result.size }
   claim every zone, demand in result {
@@ -170,6 +184,9 @@ fn demands_of(shape: Shape, groups: [BufferGroup], zone_of: [Size]) -> List<Dema
   }
 
   claim every at in 0..groups.size { fits(shape, groups[at].blocks, result[zone_of[at]].longest) }
+  claim every at in 0..groups.size {
+    fits_pages(shape, groups[at].buffers, result[zone_of[at]].longest)
+  }
 
   var demands = List<Demand>()
   for at, group in groups {
@@ -187,7 +204,11 @@ fn demands_of(shape: Shape, groups: [BufferGroup], zone_of: [Size]) -> List<Dema
       demand.total += shape.lines_in(size)
     }
 
-    for buffer in group.buffers {
+    spec longest_block = demand.longest
+    for done, buffer in group.buffers {
+      invariant demand.longest >= longest_block
+        and fits_pages(shape, group.buffers[..done], demand.longest)
+
       demand.longest = max(demand.longest, shape.lines_in(Int(buffer.least_page_size())))
       demand.total += buffer.total_lines(shape)
     }

@@ -54,7 +54,112 @@ pub spec fn has_place(
   }
 }
 
-// Whether each of the first `count` groups has a place in `size` bytes at `start`.
+// Whether a row of `sets` lines has a place for `lines` lines. Rows count from address 0.
+pub spec fn row_has_place(
+  shape: Shape,
+  colors: Colors,
+  start: Int,
+  size: Int,
+  row: Int,
+  lines: Int,
+) -> Bool {
+  opaque
+
+  any first in row * shape.sets..(row + 1) * shape.sets {
+    is_run(shape, colors, start, first, lines) and (first + lines) * shape.line_size <= start + size
+  }
+}
+
+// These two are for records that aren't empty, in pages of at most `longest` bytes.
+pub spec fn pages_needed(record_size: Int, count: Int, longest: Int) -> Int {
+  require 1 <= record_size <= longest
+
+  (count + longest / record_size - 1) / (longest / record_size)
+}
+
+pub spec fn first_page_lines(shape: Shape, record_size: Int, count: Int, longest: Int) -> Int {
+  require 1 <= record_size <= longest
+
+  (min(longest / record_size, count) * record_size + shape.line_size - 1) / shape.line_size
+}
+
+// Whether there's a place for the buffer's first page in as many rows as it has pages. In an empty
+// region, the rows that have one follow each other.
+pub spec fn has_rows(
+  shape: Shape,
+  buffer: ListedBuffer,
+  colors: Colors,
+  start: Int,
+  size: Int,
+) -> Bool {
+  opaque
+
+  if buffer.is_empty() { return true }
+  longest = colors.count * shape.line_size
+  if buffer.record_size > longest { return false }
+  lines = first_page_lines(shape, buffer.record_size, buffer.count, longest)
+  any from: Int {
+    every row in from..from + pages_needed(buffer.record_size, buffer.count, longest) {
+      row_has_place(shape, colors, start, size, row, lines)
+    }
+  }
+}
+
+pub spec fn has_all_rows(
+  shape: Shape,
+  group: BufferGroup,
+  colors: Colors,
+  start: Int,
+  size: Int,
+) -> Bool {
+  every buffer in group.buffers { has_rows(shape, buffer, colors, start, size) }
+}
+
+// The size of the largest region at `start` that's within the limits.
+pub spec fn largest_size(shape: Shape, start: Int) -> Int {
+  min((1 << 56) - start, (max_lines + 1) * shape.line_size - 1)
+}
+
+// Whether the buffers of the first `count` groups would each have their rows in that region.
+pub spec fn are_within_limits(
+  shape: Shape,
+  groups: [BufferGroup],
+  plan: Division,
+  count: Int,
+  start: Int,
+) -> Bool {
+  require plan.is_for(shape, groups), count <= groups.size
+
+  every at in 0..count {
+    has_all_rows(
+      shape,
+      groups[at],
+      plan.zones[plan.zone_of[at]].colors,
+      start,
+      largest_size(shape, start),
+    )
+  }
+}
+
+// Whether it names the first group that has a buffer which wouldn't.
+pub spec fn names_first_too_large(
+  refusal: BufferTooLarge,
+  shape: Shape,
+  groups: [BufferGroup],
+  plan: Division,
+  start: Int,
+) -> Bool {
+  require plan.is_for(shape, groups)
+
+  any at in 0..groups.size {
+    refusal.group == groups[at].name
+      and are_within_limits(shape, groups, plan, at, start)
+      and not are_within_limits(shape, groups, plan, at + 1, start)
+  }
+}
+
+// Whether each of the first `count` groups has a place, and rows for its buffers, in `size` bytes
+// at `start`.
 pub spec fn have_places(
   shape: Shape,
   groups: [BufferGroup],
@@ -67,6 +172,7 @@ pub spec fn have_places(
 
   every at in 0..count {
     has_place(shape, groups[at], plan.zones[plan.zone_of[at]].colors, start, size)
+      and has_all_rows(shape, groups[at], plan.zones[plan.zone_of[at]].colors, start, size)
   }
 }
 
@@ -94,18 +200,29 @@ pub spec fn is_right_refusal(
 // Refuses a buffer that has too few rows even in the largest region at `start`.
 pub fn check_buffer_limits(shape: Shape, groups: [BufferGroup], plan: Division, start: Size)
     fails BufferTooLarge {
+  proved require plan.is_for(shape, groups)
+  claim never panics
+  claim succeeds == are_within_limits(shape, groups, plan, groups.size, start)
+  claim if fails BufferTooLarge(refusal) {
+    names_first_too_large(refusal, shape, groups, plan, start)
+  }
+
   largest = min(i128((1 << 56) - start), i128(max_lines + 1) * shape.line_size - 1)
   for at, group in groups {
+    invariant are_within_limits(shape, groups, plan, at, start)
+
     if size_for_buffers(shape, group, plan.colors_of(at), start) > largest {
       fail BufferTooLarge { group: group.name }
     }
   }
 }
 
-// Call `check_buffer_limits` first, or the least size may not fit in an Int.
+// It comes after `check_buffer_limits`, so the least size fits in an Int.
 pub fn check_room(shape: Shape, groups: [BufferGroup], plan: Division, start: Size, size: Size)
     fails RegionTooSmall {
   proved require plan.is_for(shape, groups)
+    and are_within_limits(shape, groups, plan, groups.size, start)
+  claim never panics
   claim succeeds == have_places(shape, groups, plan, groups.size, start, size)
   claim if fails RegionTooSmall(refusal) {
     is_right_refusal(refusal, shape, groups, plan, start, size)
@@ -143,19 +260,44 @@ fn size_needed(shape: Shape, group: BufferGroup, colors: Colors, start: Size) ->
 // Returns the least size that has the rows for any one of the group's buffers, or 0 if none needs
 // any.
 fn size_for_buffers(shape: Shape, group: BufferGroup, colors: Colors, start: Size) -> i128 {
-  var size: i128 = 0
-  for buffer in group.buffers {
-    if not buffer.is_empty() {
-      size = max(size, size_for_rows(shape, buffer, colors, start))
+  proved require colors.first + colors.count <= shape.sets
+    and division.fits_pages(shape, group.buffers, colors.count)
+  claim never panics
+  claim result >= 0
+  claim every size: Int {
+    if size >= 0 {
+      has_all_rows(shape, group, colors, start, size) == (size >= result)
     }
   }
 
-  size
+  var least: i128 = 0
+  for done, buffer in group.buffers {
+    invariant least >= 0 and every size: Int {
+      if size >= 0 {
+        (every earlier in group.buffers[..done] { has_rows(shape, earlier, colors, start, size) })
+          == (size >= least)
+      }
+    }
+
+    if not buffer.is_empty() {
+      least = max(least, size_for_rows(shape, buffer, colors, start))
+    }
+  }
+
+  least
 }
 
 // Returns how far it is from `start` to the end of a place for the buffer's first page, in the last
 // of as many rows as it has pages.
 fn size_for_rows(shape: Shape, buffer: ListedBuffer, colors: Colors, start: Size) -> i128 {
+  proved require colors.first + colors.count <= shape.sets
+    and not buffer.is_empty()
+    and buffer.record_size <= colors.count * shape.line_size
+  claim never panics
+  claim every size: Int {
+    has_rows(shape, buffer, colors, start, size) == (size >= result)
+  }
+
   per_page = colors.count * shape.line_size / buffer.record_size
   pages = buffer.count.ceil_div(per_page)
   lines = shape.lines_in(min(per_page, buffer.count) * buffer.record_size)
@@ -168,6 +310,23 @@ fn size_for_rows(shape: Shape, buffer: ListedBuffer, colors: Colors, start: Size
     (first / shape.sets + pages - 1) * shape.sets + colors.first
   }
 
+  prove pages >= 1
+    and pages == pages_needed(buffer.record_size, buffer.count, colors.count * shape.line_size)
+  prove 1 <= lines <= colors.count
+    and lines
+      == first_page_lines(shape, buffer.record_size, buffer.count, colors.count * shape.line_size)
+  prove last == first_in_row(shape, colors, first, first / shape.sets + pages - 1)
+  prove every size: Int {
+    has_rows(shape, buffer, colors, start, size)
+      == ((last + lines) * shape.line_size <= start + size)
+  } by {
+    rows_end_at(shape, colors, start, size, Int(first), lines, pages)
+  }
+
+  prove pages <= 1 << 56 and 0 <= last <= first + pages * shape.sets
+  prove (pages + 1) * shape.sets * shape.line_size <= 1 << 113
+  prove (last + lines) * shape.line_size
+    <= first * shape.line_size + (pages + 1) * shape.sets * shape.line_size
   (last + lines) * shape.line_size - start
 }
 
@@ -175,10 +334,8 @@ fn size_for_rows(shape: Shape, buffer: ListedBuffer, colors: Colors, start: Size
 fn first_place(shape: Shape, colors: Colors, start: Size, lines: Size) -> Int {
   proved require colors.first + colors.count <= shape.sets and 1 <= lines <= colors.count
   claim never panics
-  claim is_run(shape, colors, start, result, lines)
-  claim every other: Int {
-    if is_run(shape, colors, start, other, lines) { result <= other }
-  }
+  claim is_first_run(shape, colors, start, result, lines)
+  claim result * shape.line_size < start + 2 * shape.sets * shape.line_size
 
   (row, first_color) = shape.row_and_color(shape.lines_in(start))
   color = max(first_color, colors.first)
@@ -186,5 +343,147 @@ fn first_place(shape: Shape, colors: Colors, start: Size, lines: Size) -> Int {
     row * shape.sets + color
   } else {
     (row + 1) * shape.sets + colors.first
+  }
+}
+
+spec fn is_first_run(shape: Shape, colors: Colors, start: Int, first: Int, lines: Int) -> Bool {
+  is_run(shape, colors, start, first, lines)
+    and every other in 0..first { not is_run(shape, colors, start, other, lines) }
+}
+
+// Where a row's first place is, given the region's, which isn't in a later row.
+spec fn first_in_row(shape: Shape, colors: Colors, first: Int, row: Int) -> Int {
+  if row == first / shape.sets { first } else { row * shape.sets + colors.first }
+}
+
+proof fn row_place_is(
+  shape: Shape,
+  colors: Colors,
+  start: Int,
+  size: Int,
+  first: Int,
+  lines: Int,
+  row: Int,
+) {
+  require colors.first + colors.count <= shape.sets,
+    lines >= 1,
+    is_first_run(shape, colors, start, first, lines)
+
+  spec line = first_in_row(shape, colors, first, row)
+  claim row_has_place(shape, colors, start, size, row, lines)
+    == (row >= first / shape.sets and (line + lines) * shape.line_size <= start + size)
+
+  prove every other in row * shape.sets..(row + 1) * shape.sets {
+    if is_run(shape, colors, start, other, lines) {
+      row >= first / shape.sets
+        and line <= other
+        and (line + lines) * shape.line_size <= (other + lines) * shape.line_size
+    }
+  } by {
+    index_splits(row, other - row * shape.sets, shape.sets)
+  }
+
+  if row >= first / shape.sets {
+    index_splits(row, colors.first, shape.sets)
+    prove first <= line and row * shape.sets <= line < (row + 1) * shape.sets
+    prove is_run(shape, colors, start, line, lines)
+  }
+}
+
+// Some rows all have a place exactly when the earliest that could do.
+proof fn rows_end_at(
+  shape: Shape,
+  colors: Colors,
+  start: Int,
+  size: Int,
+  first: Int,
+  lines: Int,
+  rows: Int,
+) {
+  require colors.first + colors.count <= shape.sets,
+    lines >= 1,
+    rows >= 1,
+    is_first_run(shape, colors, start, first, lines)
+
+  require first <= Int.max_value()
+
+  spec first_row = first / shape.sets
+  spec last = first_in_row(shape, colors, first, first_row + rows - 1)
+  claim (any from: Int {
+    every row in from..from + rows { row_has_place(shape, colors, start, size, row, lines) }
+  }) == ((last + lines) * shape.line_size <= start + size)
+
+  if (last + lines) * shape.line_size <= start + size {
+    prove every row in first_row..first_row + rows {
+      row_has_place(shape, colors, start, size, row, lines)
+    } by {
+      row_place_is(shape, colors, start, size, first, lines, row)
+      prove first_in_row(shape, colors, first, row) <= last
+    }
+
+    prove any from: Int {
+      from == first_row
+        and every row in from..from + rows { row_has_place(shape, colors, start, size, row, lines) }
+    }
+  } else {
+    prove every from: Int {
+      not (row_has_place(shape, colors, start, size, from, lines)
+        and row_has_place(shape, colors, start, size, from + rows - 1, lines))
+    } by {
+      row_place_is(shape, colors, start, size, first, lines, from)
+      row_place_is(shape, colors, start, size, first, lines, from + rows - 1)
+      prove if from >= first_row { last <= first_in_row(shape, colors, first, from + rows - 1) }
+    }
+  }
+}
+
+// Buffers that have their rows in a region that's within the limits have them in the largest.
+pub proof fn places_are_within_limits(
+  shape: Shape,
+  groups: [BufferGroup],
+  plan: Division,
+  start: Size,
+  size: Size,
+) {
+  require plan.is_for(shape, groups), size <= largest_size(shape, start)
+  claim if have_places(shape, groups, plan, groups.size, start, size) {
+    are_within_limits(shape, groups, plan, groups.size, start)
+  }
+
+  prove every at in 0..groups.size {
+    every buffer in groups[at].buffers {
+      if has_rows(shape, buffer, plan.zones[plan.zone_of[at]].colors, start, size) {
+        has_rows(
+          shape,
+          buffer,
+          plan.zones[plan.zone_of[at]].colors,
+          start,
+          largest_size(shape, start),
+        )
+      }
+    }
+  } by {
+    rows_stay(
+      shape,
+      buffer,
+      plan.zones[plan.zone_of[at]].colors,
+      start,
+      size,
+      largest_size(shape, start),
+    )
+  }
+}
+
+proof fn rows_stay(
+  shape: Shape,
+  buffer: ListedBuffer,
+  colors: Colors,
+  start: Int,
+  size: Int,
+  larger: Int,
+) {
+  require size <= larger
+  claim if has_rows(shape, buffer, colors, start, size) {
+    has_rows(shape, buffer, colors, start, larger)
   }
 }
