@@ -6,7 +6,7 @@ pub module
 part proofs/conflicts
 
 import unicode
-import ./coloring { Arena, Block, Buffer, OutsideBuffer, Shape, Width }
+import ./coloring { Arena, Block, Buffer, OutsideBuffer, Shape, Width, bytes_in_page }
 import ./pools/hot_pool { max_lines }
 import ./simulation/cache { Cache, Count, lanes }
 import ./simulation/history { Access, Placement, accesses, conflicts, held, was_used, with_run }
@@ -75,6 +75,7 @@ pub type Simulation {
   claim every block in @blocks.items {
     block.lines_before + lines_of(@shape, block.size) <= max_lines
   }
+  claim every buffer in @buffers { is_paged(buffer, @shape) }
   claim has_state(@colored, @plain, @touched, @history)
   claim every method {
     @report.groups.size == old @report.groups.size
@@ -83,12 +84,23 @@ pub type Simulation {
 
   claim every method {
     @blocks.items == old @blocks.items
+      and @buffers == old @buffers
       and @shape == old @shape
       and @first_plain_line == old @first_plain_line
   }
 
   // The report counts what a direct-mapped cache would do with those accesses, in each placement.
   claim every group, tally in @report.groups { is_tally_of(tally, @history, group) }
+
+spec fn is_paged(buffer: PlacedBuffer, shape: Shape) -> Bool {
+  buffer.record_size >= 1
+    and buffer.per_page >= 1
+    and buffer.count <= buffer.pages.size * buffer.per_page
+    and every at, page in buffer.pages {
+      page.size == bytes_in_page(buffer.record_size, buffer.count, buffer.per_page, at)
+        and page.lines_before + lines_of(shape, page.size) <= max_lines
+    }
+}
 
 spec fn is_tally_of(tally: Tally, so_far: [Access], group: Int) -> Bool {
   tally.accesses == accesses(so_far, group) and has_conflicts_of(tally, so_far, group)
@@ -117,6 +129,23 @@ spec fn Simulation.adds_lines(self, before: Simulation, index: Int, from: Int, t
     and extends(before.history, @history, block, from, to, @first_plain_line, @shape.sets)
 }
 
+// The same, for the lines of `size` bytes at `offset` in a buffer's record.
+spec fn Simulation.adds_bytes(
+  self,
+  before: Simulation,
+  buffer: PlacedBuffer,
+  record: Int,
+  offset: Int,
+  size: Int,
+) -> Bool {
+  if buffer.per_page == 0 { return false }
+  index = record / buffer.per_page
+  byte = (record - index * buffer.per_page) * buffer.record_size + offset
+  (from, to) = (byte / @shape.line_size, lines_of(@shape, byte + size))
+  buffer.pages.get(index) is some(page)
+    and extends(before.history, @history, page, from, to, @first_plain_line, @shape.sets)
+}
+
 spec fn extends(
   before: [Access],
   after: [Access],
@@ -136,6 +165,14 @@ spec fn extends(
   }
 }
 
+// An access to each line of each of these pages, in order.
+spec fn accesses_to(pages: [Placed], shape: Shape, first_plain_line: Int) -> [Access] {
+  pages.flat_map(
+    page => range_list(0, lines_of(shape, page.size))
+      .map(line => access_to(page, line, first_plain_line, shape.sets))
+  )
+}
+
 spec fn lines_of(shape: Shape, size: Int) -> Int { (size + shape.line_size - 1) / shape.line_size }
 
 // The blocks and buffers have to come from this arena, and it panics at one whose group's id is
@@ -152,6 +189,18 @@ pub fn Simulation.new(arena: Arena, blocks: [Block], buffers: [Buffer] = []) -> 
   claim every at in 0..blocks.size { is_placed(result.blocks.items[at], arena.shape, blocks, at) }
   claim every at, block in blocks {
     follows_addresses(result.blocks.items[at], arena.shape, block)
+  }
+
+  // Each page is placed as a block would be, after the blocks and the earlier pages.
+  spec block_lines = blocks.sum(block => lines_of(arena.shape, block.size))
+  claim result.buffers.size == buffers.size
+  claim every at, buffer in buffers {
+    is_placed_buffer(
+      result.buffers[at],
+      arena.shape,
+      buffer,
+      block_lines + lines_in_buffers(arena.shape, buffers[..at]),
+    )
   }
 
   shape = arena.shape
@@ -176,8 +225,20 @@ pub fn Simulation.new(arena: Arena, blocks: [Block], buffers: [Buffer] = []) -> 
   }
 
   var placed_buffers = List<PlacedBuffer>()
-  for buffer in buffers {
-    placed_buffers.push(place_buffer(shape, buffer, edit lines_before))
+  for done, buffer in buffers {
+    invariant placed_buffers.size == done
+      and lines_before == block_lines + lines_in_buffers(shape, buffers[..done])
+    invariant every at in 0..done {
+      is_paged(placed_buffers[at], shape)
+        and is_placed_buffer(
+          placed_buffers[at],
+          shape,
+          buffers[at],
+          block_lines + lines_in_buffers(shape, buffers[..at]),
+        )
+    }
+
+    placed_buffers.push(place_buffer(arena, buffer, edit lines_before))
   }
 
   Simulation {
@@ -193,9 +254,23 @@ pub fn Simulation.new(arena: Arena, blocks: [Block], buffers: [Buffer] = []) -> 
   }
 }
 
-fn place_buffer(shape: Shape, buffer: Buffer, edit lines_before: LineCount) -> PlacedBuffer {
+fn place_buffer(arena: Arena, buffer: Buffer, edit lines_before: LineCount) -> PlacedBuffer {
+  proved require arena.has_colored_pages(buffer)
+  claim is_paged(result, arena.shape)
+    and is_placed_buffer(result, arena.shape, buffer, old lines_before)
+  claim lines_before == old lines_before + lines_in_pages(arena.shape, buffer, buffer.page_count())
+
+  shape = arena.shape
   var pages = List<Placed>()
   for index in 0..buffer.page_count() {
+    invariant pages.size == index
+      and lines_before == old lines_before + lines_in_pages(shape, buffer, index)
+    invariant every at, placed in pages {
+      is_placed_page(placed, shape, buffer, at, old lines_before)
+        and placed.lines_before + lines_of(shape, placed.size) <= max_lines
+    }
+
+    prove arena.is_colored(buffer.as_block(index))
     page = buffer.page(index) catch _ { panic("the buffer has that page") }
     color = shape.color_of(buffer.group.start + page.offset)
     pages.push(Placed { group: buffer.group.index, size: page.size, color, lines_before })
@@ -216,6 +291,36 @@ spec fn is_placed(placed: Placed, shape: Shape, blocks: [Block], at: Int) -> Boo
     and placed.size == block.size
     and placed.color == block.address / shape.line_size % shape.sets
     and placed.lines_before == blocks[..at].sum(earlier => lines_of(shape, earlier.size))
+}
+
+// `first` is the number of the buffer's first line.
+spec fn is_placed_buffer(placed: PlacedBuffer, shape: Shape, buffer: Buffer, first: Int) -> Bool {
+  opaque
+
+  placed.record_size == buffer.record_size
+    and placed.count == buffer.count
+    and placed.per_page == buffer.per_page
+    and placed.pages.size == buffer.page_count()
+    and every at, page in placed.pages { is_placed_page(page, shape, buffer, at, first) }
+}
+
+spec fn is_placed_page(placed: Placed, shape: Shape, buffer: Buffer, at: Int, first: Int) -> Bool {
+  0 <= at < buffer.page_count()
+    and placed.group == buffer.group.index
+    and placed.size == buffer.as_block(at).size
+    and placed.lines_before == first + lines_in_pages(shape, buffer, at)
+    and follows_addresses(placed, shape, buffer.as_block(at))
+}
+
+// The lines of a buffer's first `pages` pages.
+spec fn lines_in_pages(shape: Shape, buffer: Buffer, pages: Int) -> Int {
+  range_list(0, pages).sum(
+    at => lines_of(shape, bytes_in_page(buffer.record_size, buffer.count, buffer.per_page, at))
+  )
+}
+
+spec fn lines_in_buffers(shape: Shape, buffers: [Buffer]) -> Int {
+  buffers.sum(buffer => lines_in_pages(shape, buffer, buffer.page_count()))
 }
 
 // Whether each of a block's bytes is simulated in the line and the set that its address is in.
@@ -259,8 +364,21 @@ pub simd fn Simulation.touch_all(edit self, index: Size) fails OutsideBlock {
 // position in the list of buffers.
 pub simd fn Simulation.touch_record(edit self, index: Size, record: Size, offset: Size, size: Size)
     fails OutsideBuffer {
+  claim succeeds
+    == (@buffers.get(index) is some(buffer)
+      and record < buffer.count
+      and offset + size <= buffer.record_size)
+  claim if succeeds and size > 0 {
+    @adds_bytes(old self, @buffers[index], record, offset, size)
+  } else {
+    @history == old @history
+  }
+
   buffer = @buffers.get(index) else fail OutsideBuffer {}
   if record >= buffer.count or offset + size > buffer.record_size { fail OutsideBuffer {} }
+  proof coloring.record_is_in_page(
+    buffer.record_size, buffer.count, buffer.per_page, buffer.pages.size, record,
+  )
   page = buffer.pages[record / buffer.per_page]
   from = record % buffer.per_page * buffer.record_size + offset
   if size > 0 {
@@ -270,8 +388,19 @@ pub simd fn Simulation.touch_record(edit self, index: Size, record: Size, offset
 
 // Reads or writes the whole of a buffer, from its first page to its last.
 pub simd fn Simulation.touch_buffer(edit self, index: Size) fails OutsideBuffer {
+  claim succeeds == (index < @buffers.size)
+  claim @history
+    == if succeeds {
+      old @history + accesses_to(@buffers[index].pages, @shape, @first_plain_line)
+    } else {
+      old @history
+    }
+
   if index >= @buffers.size { fail OutsideBuffer {} }
   for at in 0..@buffers[index].pages.size {
+    invariant @history
+      == old @history + accesses_to(@buffers[index].pages[..at], @shape, @first_plain_line)
+
     page = @buffers[index].pages[at]
     @touch_lines(page, 0, @shape.lines_in(page.size))
   }

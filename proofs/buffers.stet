@@ -11,7 +11,13 @@ internal proof fn covers_lines(shape: Shape, block: Block) {
   claim every line: Int { block.covers(shape, line) == (first <= line < first + count) }
 }
 
-proof fn record_is_in_page(record_size: Int, count: Int, per_page: Int, pages: Int, record: Int) {
+internal proof fn record_is_in_page(
+  record_size: Int,
+  count: Int,
+  per_page: Int,
+  pages: Int,
+  record: Int,
+) {
   require record_size >= 1, per_page >= 1, 0 <= record < count <= pages * per_page
 
   spec (index, before) = (record / per_page, record % per_page * record_size)
