@@ -1,27 +1,54 @@
 // This file is only here for its proofs, and the package's users can't import it. The claims on
 // `allocate` and `free` are each about one call. Those here are about any run of calls, and say
-// what a user mustn't ever see in the blocks that they hold.
+// what a user mustn't ever see in the blocks and buffers that they hold.
 
 import ./coloring {
-  Arena, Block, BufferGroup, BufferTooLarge, ForeignBlock, Group, GroupId, Region, Shape,
+  Arena, Block, Buffer, BufferGroup, BufferTooLarge, ForeignBlock, ForeignBuffer, Group, GroupId,
+  ListedBuffer, Region, Shape, covers_lines,
 }
 import ./layout/division { must_be_apart }
 import ./layout/room
 
-// An arena, with every block that it has handed out and hasn't been given back.
-pub unique type Ledger { groups: List<BufferGroup>, arena: Arena, live: List<Block> }
+// An arena, with every block and buffer that it has handed out and hasn't been given back.
+pub unique type Ledger {
+  groups: List<BufferGroup>,
+  arena: Arena,
+  live: List<Block>,
+  buffers: List<Buffer>,
+}
   claim has_groups(@arena, @groups) and every block in @live { is_placed(@arena, block) }
   claim every a in 0..@live.size {
     every b in 0..a { share_no_line(@arena.shape, @live[a], @live[b]) }
   }
 
-  // No line leaks, so the loads and the room that `allocate` goes by are those of the live blocks.
+  claim every buffer in @buffers { has_placed_pages(@arena, buffer) }
+  claim every buffer in @buffers {
+    every block in @live {
+      every line: Int {
+        not (has_line(@arena.shape, buffer, line) and block.covers(@arena.shape, line))
+      }
+    }
+  }
+
+  claim every a in 0..@buffers.size {
+    every b in 0..a {
+      every line: Int {
+        not (has_line(@arena.shape, @buffers[a], line)
+          and has_line(@arena.shape, @buffers[b], line))
+      }
+    }
+  }
+
+  // No line leaks, so the loads and the room that `allocate` goes by are those of the live blocks
+  // and pages.
   claim every line: Int {
-    @arena.is_in_use(line) == any block in @live { block.covers(@arena.shape, line) }
+    @arena.is_in_use(line)
+      == ((any block in @live { block.covers(@arena.shape, line) })
+        or any buffer in @buffers { has_line(@arena.shape, buffer, line) })
   }
 
 pub fn Ledger.new(shape: Shape, groups: [BufferGroup], region: Region) -> Ledger {
-  Ledger { groups, arena: Arena.with_buffers(shape, groups, region), live: [] }
+  Ledger { groups, arena: Arena.with_buffers(shape, groups, region), live: [], buffers: [] }
 }
 
 pub fn Ledger.allocate(edit self, group: GroupId, size: Size) {
@@ -68,6 +95,38 @@ pub fn Ledger.free_foreign(edit self, edit other: Ledger, index: Size) -> Bool {
   false
 }
 
+pub fn Ledger.allocate_buffer(edit self, group: GroupId, record_size: Size, count: Size) {
+  spec before = @arena
+  buffer = @arena.allocate_buffer(group, record_size, count)
+  proof pages_were_free(before, buffer)
+  prove has_placed_pages(@arena, buffer)
+  @buffers.push(buffer)
+}
+
+// A buffer that's live can always be freed.
+pub fn Ledger.free_buffer(edit self, index: Size) {
+  require index < @buffers.size
+  claim succeeds and @buffers.size == old @buffers.size - 1
+
+  buffer = @buffers.swap_remove(index)
+  proof pages_are_held(@arena, buffer)
+  @arena.free_buffer(buffer)
+}
+
+// One of an arena whose region starts somewhere else is refused, and isn't lost to its own.
+pub fn Ledger.free_foreign_buffer(edit self, edit other: Ledger, index: Size) -> Bool {
+  require index < other.buffers.size, other.arena.region.start != @arena.region.start
+  claim result and identical(other.buffers, old other.buffers)
+
+  prove not @arena.holds(other.buffers[index].as_block(0))
+  @arena.free_buffer(other.buffers.remove(index)) catch ForeignBuffer { buffer } {
+    other.buffers.insert(index, buffer)
+    return true
+  }
+
+  false
+}
+
 // A group of an arena whose region starts somewhere else gets no block, whatever its position or
 // the size.
 pub fn Ledger.allocate_foreign(edit self, other: Arena, name: Str, size: Size) {
@@ -100,6 +159,43 @@ pub fn allocate_listed(shape: Shape, groups: [Group], region: Region, at: Size, 
   prove 1 <= count <= longest
 
   _ = arena.allocate(group, size)
+}
+
+// So can a group that lists buffers too.
+pub fn allocate_listed_block(
+  shape: Shape,
+  groups: [BufferGroup],
+  region: Region,
+  at: Size,
+  size: Size,
+) {
+  require at < groups.size, size > 0, size == 1 or groups[at].blocks.has(size)
+  claim succeeds
+
+  var arena = Arena.with_buffers(shape, groups, region) catch _ { return }
+  group = arena.group(groups[at].name)
+  spec (count, longest) =
+    ((size + shape.line_size - 1) / shape.line_size, room.lines_needed(shape, groups[at]))
+  prove 1 <= count <= longest
+
+  _ = arena.allocate(group, size)
+}
+
+// And it can have any one of those buffers, with as many records to a page as it asked for. Returns
+// whether it got them.
+pub fn allocate_listed_buffer(
+  shape: Shape,
+  groups: [BufferGroup],
+  region: Region,
+  at: Size,
+  listed: ListedBuffer,
+) -> Bool {
+  require at < groups.size, groups[at].buffers.has(listed), listed.record_size > 0, listed.count > 0
+  claim succeeds and result
+
+  var arena = Arena.with_buffers(shape, groups, region) catch _ { return true }
+  buffer = arena.allocate_buffer(arena.group(groups[at].name), listed.record_size, listed.count)
+  buffer.per_page >= min(listed.least_per_page, listed.count)
 }
 
 // `Arena.new` panics at the one failure that it doesn't pass on, which it can't get.
@@ -148,6 +244,43 @@ pub proof fn slices_are_apart(ledger: Ledger, i: Size, j: Size) {
   }
 }
 
+// A user finds a record's bytes at `offset_of(record)` of their memory. Each of them is inside the
+// region and has one of its group's colors, and no live block has a byte in the same line.
+pub proof fn records_do_no_harm(ledger: Ledger, i: Size, record: Size, byte: Size) {
+  require i < ledger.buffers.size
+
+  spec (buffer, arena) = (ledger.buffers[i], ledger.arena)
+
+  require record < buffer.count, byte < buffer.record_size
+
+  spec line = (arena.region.start + buffer.offset_of(record) + byte) / arena.shape.line_size
+  claim buffer.offset_of(record) + byte < arena.region.size
+  claim arena.colors(buffer.group).has(line % arena.shape.sets)
+  claim every block in ledger.live { not block.covers(arena.shape, line) }
+
+  byte_is_in_page(arena, buffer, record, byte)
+}
+
+// Nor does a record share a byte with another, in the same buffer or a different one.
+pub proof fn records_are_apart(ledger: Ledger, i: Size, j: Size, r: Size, s: Size) {
+  require i < ledger.buffers.size, j < ledger.buffers.size, i != j or r != s
+
+  spec (a, b) = (ledger.buffers[i], ledger.buffers[j])
+
+  require r < a.count, s < b.count
+
+  spec (x, y) = (a.offset_of(r), b.offset_of(s))
+  claim x + a.record_size <= y or y + b.record_size <= x
+
+  if i == j {
+    prove r / a.per_page != s / a.per_page or x - y == (r - s) * a.record_size
+  } else if x < y + b.record_size and y < x + a.record_size {
+    // The later one's first byte would be in both.
+    byte_is_in_page(ledger.arena, a, r, max(x, y) - x)
+    byte_is_in_page(ledger.arena, b, s, max(x, y) - y)
+  }
+}
+
 // `Simulation.new` checks each block that it's given, and a live one always passes.
 pub proof fn live_block_can_be_simulated(ledger: Ledger, index: Size) {
   require index < ledger.live.size
@@ -158,6 +291,16 @@ pub proof fn live_block_can_be_simulated(ledger: Ledger, index: Size) {
 pub proof fn foreign_block_is_not_simulated(arena: Arena, other: Ledger, index: Size) {
   require index < other.live.size, other.arena.region.start != arena.region.start
   claim not arena.is_colored(other.live[index])
+}
+
+// The same goes for buffers.
+pub proof fn only_own_buffer_is_simulated(arena: Arena, ledger: Ledger, index: Size) {
+  require index < ledger.buffers.size
+  claim ledger.arena.has_colored_pages(ledger.buffers[index])
+  claim arena.region.start == ledger.arena.region.start
+    or not arena.has_colored_pages(ledger.buffers[index])
+
+  prove is_placed(ledger.arena, ledger.buffers[index].as_block(0))
 }
 
 spec fn has_groups(arena: Arena, groups: [BufferGroup]) -> Bool {
@@ -188,6 +331,17 @@ spec fn is_placed(arena: Arena, block: Block) -> Bool {
     )
 }
 
+spec fn has_placed_pages(arena: Arena, buffer: Buffer) -> Bool {
+  buffer.page_count() > 0
+    and every index in 0..buffer.page_count() { is_placed(arena, buffer.as_block(index)) }
+}
+
+spec fn has_line(shape: Shape, buffer: Buffer, line: Int) -> Bool {
+  opaque
+
+  buffer.covers(shape, buffer.page_count(), line)
+}
+
 spec fn first_line(shape: Shape, block: Block) -> Int { block.address / shape.line_size }
 
 spec fn line_count(shape: Shape, block: Block) -> Int {
@@ -199,15 +353,50 @@ spec fn share_no_line(shape: Shape, a: Block, b: Block) -> Bool {
     or first_line(shape, b) + line_count(shape, b) <= first_line(shape, a)
 }
 
-proof fn covers_lines(shape: Shape, block: Block) {
-  require block.address % shape.line_size == 0, block.size > 0
-
-  spec (first, count) = (first_line(shape, block), line_count(shape, block))
-  claim count > 0 and block.covers(shape, first)
-  claim every line: Int { block.covers(shape, line) == (first <= line < first + count) }
-}
-
 proof fn byte_is_in_lines(shape: Shape, block: Block, byte: Size) {
   require block.address % shape.line_size == 0, block.address <= byte < block.address + block.size
   claim 0 <= byte / shape.line_size - first_line(shape, block) < line_count(shape, block)
+}
+
+proof fn byte_is_in_page(arena: Arena, buffer: Buffer, record: Size, byte: Size) {
+  require has_placed_pages(arena, buffer), record < buffer.count, byte < buffer.record_size
+
+  spec address = arena.region.start + buffer.offset_of(record) + byte
+  spec line = address / arena.shape.line_size
+  claim buffer.offset_of(record) + byte < arena.region.size and has_line(arena.shape, buffer, line)
+  claim arena.has_group(buffer.group) and arena.colors(buffer.group).has(line % arena.shape.sets)
+
+  spec page = buffer.as_block(record / buffer.per_page)
+  prove is_placed(arena, page)
+  byte_is_in_lines(arena.shape, page, address)
+  covers_lines(arena.shape, page)
+  prove page.covers(arena.shape, line)
+}
+
+proof fn pages_were_free(arena: Arena, buffer: Buffer) {
+  require every index in 0..buffer.page_count() { arena.could_place(buffer.as_block(index)) }
+  claim every line: Int {
+    not (has_line(arena.shape, buffer, line) and arena.is_in_use(line))
+  }
+
+  prove every index in 0..buffer.page_count() {
+    every line: Int {
+      not (buffer.as_block(index).covers(arena.shape, line) and arena.is_in_use(line))
+    }
+  } by {
+    covers_lines(arena.shape, buffer.as_block(index))
+  }
+}
+
+proof fn pages_are_held(arena: Arena, buffer: Buffer) {
+  require has_placed_pages(arena, buffer)
+  require every line: Int {
+    not has_line(arena.shape, buffer, line) or arena.is_in_use(line)
+  }
+
+  claim arena.holds_pages(buffer)
+
+  prove every index in 0..buffer.page_count() { arena.holds(buffer.as_block(index)) } by {
+    covers_lines(arena.shape, buffer.as_block(index))
+  }
 }

@@ -57,7 +57,7 @@ spec fn has_added_block(before: Arena, after: Arena, block: Block) -> Bool {
     }
 }
 
-internal proof fn added_pages_are_held(before: Arena, after: Arena, buffer: Buffer) {
+proof fn added_pages_are_held(before: Arena, after: Arena, buffer: Buffer) {
   require is_same_region(before, after), has_added(before, after, buffer)
   claim after.holds_pages(buffer)
 

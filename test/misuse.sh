@@ -69,3 +69,6 @@ after_buffer_refusal() {
 check "$(after_buffer_refusal 'arena.free_buffer(e.buffer)')"
 refused "$(after_buffer_refusal 'arena.free_buffer(e.buffer); fail e')" use-after-move
 refused "$(after_buffer_refusal 'fail copy e')" unmet-trait
+
+# The claims speak of a page as a block, but code can't.
+refused "$(with_buffer 'arena.free(buffer.as_block(0))')" proof-only-function
