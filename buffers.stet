@@ -155,7 +155,6 @@ pub fn Buffer.offset_of(self, record: Size) -> Size fails OutsideBuffer {
   }
 
   if record >= @count { fail OutsideBuffer {} }
-  proof record_is_in_page(@record_size, @count, @per_page, @offsets.size, record)
   @offsets[record / @per_page] + record % @per_page * @record_size
 }
 
@@ -266,7 +265,6 @@ fn Arena.restart_search(edit self, group: GroupId, band: Band) {
   claim every line: Int { @is_in_use(line) == (old self).is_in_use(line) }
 
   @pools[@members[group.index].pool].restart_search(band)
-  proof one_pool_changes(old self, self, group, none, 1, false)
 }
 
 // Frees every page. If `free` would refuse any of them, it frees none, and the failure holds the
@@ -319,7 +317,7 @@ fn Arena.free_pages(edit self, buffer: Buffer) {
   }
 
   for index in 0..buffer.page_count() {
-    invariant @members == old @members and @shape == old @shape and @region == old @region
+    // The earlier pages' lines have been freed, and no others.
     invariant every line: Int {
       @is_in_use(line) == ((old self).is_in_use(line) and not buffer.covers(@shape, index, line))
     }

@@ -270,7 +270,6 @@ fn place_buffer(arena: Arena, buffer: Buffer, edit lines_before: LineCount) -> P
         and placed.lines_before + lines_of(shape, placed.size) <= max_lines
     }
 
-    prove arena.is_colored(buffer.as_block(index))
     page = buffer.page(index) catch _ { panic("the buffer has that page") }
     color = shape.color_of(buffer.group.start + page.offset)
     pages.push(Placed { group: buffer.group.index, size: page.size, color, lines_before })

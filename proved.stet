@@ -272,9 +272,7 @@ pub proof fn records_are_apart(ledger: Ledger, i: Size, j: Size, r: Size, s: Siz
   spec (x, y) = (a.offset_of(r), b.offset_of(s))
   claim x + a.record_size <= y or y + b.record_size <= x
 
-  if i == j {
-    prove r / a.per_page != s / a.per_page or x - y == (r - s) * a.record_size
-  } else if x < y + b.record_size and y < x + a.record_size {
+  if i != j and x < y + b.record_size and y < x + a.record_size {
     // The later one's first byte would be in both.
     byte_is_in_page(ledger.arena, a, r, max(x, y) - x)
     byte_is_in_page(ledger.arena, b, s, max(x, y) - y)
@@ -369,22 +367,12 @@ proof fn byte_is_in_page(arena: Arena, buffer: Buffer, record: Size, byte: Size)
   spec page = buffer.as_block(record / buffer.per_page)
   prove is_placed(arena, page)
   byte_is_in_lines(arena.shape, page, address)
-  covers_lines(arena.shape, page)
-  prove page.covers(arena.shape, line)
 }
 
 proof fn pages_were_free(arena: Arena, buffer: Buffer) {
   require every index in 0..buffer.page_count() { arena.could_place(buffer.as_block(index)) }
   claim every line: Int {
     not (has_line(arena.shape, buffer, line) and arena.is_in_use(line))
-  }
-
-  prove every index in 0..buffer.page_count() {
-    every line: Int {
-      not (buffer.as_block(index).covers(arena.shape, line) and arena.is_in_use(line))
-    }
-  } by {
-    covers_lines(arena.shape, buffer.as_block(index))
   }
 }
 
@@ -396,7 +384,5 @@ proof fn pages_are_held(arena: Arena, buffer: Buffer) {
 
   claim arena.holds_pages(buffer)
 
-  prove every index in 0..buffer.page_count() { arena.holds(buffer.as_block(index)) } by {
-    covers_lines(arena.shape, buffer.as_block(index))
-  }
+  prove every index in 0..buffer.page_count() { arena.holds(buffer.as_block(index)) }
 }

@@ -209,8 +209,6 @@ pub fn check_buffer_limits(shape: Shape, groups: [BufferGroup], plan: Division, 
 
   largest = min(i128((1 << 56) - start), i128(max_lines + 1) * shape.line_size - 1)
   for at, group in groups {
-    invariant are_within_limits(shape, groups, plan, at, start)
-
     if size_for_buffers(shape, group, plan.colors_of(at), start) > largest {
       fail BufferTooLarge { group: group.name }
     }
@@ -253,7 +251,6 @@ fn size_needed(shape: Shape, group: BufferGroup, colors: Colors, start: Size) ->
   }
 
   lines = shape.lines_in(max(group.blocks.max() else 0, 1))
-  prove 1 <= lines <= colors.count and lines == lines_needed(shape, group)
   (first_place(shape, colors, start, lines) + lines) * shape.line_size - start
 }
 
@@ -271,14 +268,7 @@ fn size_for_buffers(shape: Shape, group: BufferGroup, colors: Colors, start: Siz
   }
 
   var least: i128 = 0
-  for done, buffer in group.buffers {
-    invariant least >= 0 and every size: Int {
-      if size >= 0 {
-        (every earlier in group.buffers[..done] { has_rows(shape, earlier, colors, start, size) })
-          == (size >= least)
-      }
-    }
-
+  for buffer in group.buffers {
     if not buffer.is_empty() {
       least = max(least, size_for_rows(shape, buffer, colors, start))
     }
@@ -310,12 +300,6 @@ fn size_for_rows(shape: Shape, buffer: ListedBuffer, colors: Colors, start: Size
     (first / shape.sets + pages - 1) * shape.sets + colors.first
   }
 
-  prove pages >= 1
-    and pages == pages_needed(buffer.record_size, buffer.count, colors.count * shape.line_size)
-  prove 1 <= lines <= colors.count
-    and lines
-      == first_page_lines(shape, buffer.record_size, buffer.count, colors.count * shape.line_size)
-  prove last == first_in_row(shape, colors, first, first / shape.sets + pages - 1)
   prove every size: Int {
     has_rows(shape, buffer, colors, start, size)
       == ((last + lines) * shape.line_size <= start + size)
@@ -324,9 +308,6 @@ fn size_for_rows(shape: Shape, buffer: ListedBuffer, colors: Colors, start: Size
   }
 
   prove pages <= 1 << 56 and 0 <= last <= first + pages * shape.sets
-  prove (pages + 1) * shape.sets * shape.line_size <= 1 << 113
-  prove (last + lines) * shape.line_size
-    <= first * shape.line_size + (pages + 1) * shape.sets * shape.line_size
   (last + lines) * shape.line_size - start
 }
 
@@ -373,21 +354,7 @@ proof fn row_place_is(
   claim row_has_place(shape, colors, start, size, row, lines)
     == (row >= first / shape.sets and (line + lines) * shape.line_size <= start + size)
 
-  prove every other in row * shape.sets..(row + 1) * shape.sets {
-    if is_run(shape, colors, start, other, lines) {
-      row >= first / shape.sets
-        and line <= other
-        and (line + lines) * shape.line_size <= (other + lines) * shape.line_size
-    }
-  } by {
-    index_splits(row, other - row * shape.sets, shape.sets)
-  }
-
-  if row >= first / shape.sets {
-    index_splits(row, colors.first, shape.sets)
-    prove first <= line and row * shape.sets <= line < (row + 1) * shape.sets
-    prove is_run(shape, colors, start, line, lines)
-  }
+  if row >= first / shape.sets { prove is_run(shape, colors, start, line, lines) }
 }
 
 // Some rows all have a place exactly when the earliest that could do.
@@ -418,7 +385,6 @@ proof fn rows_end_at(
       row_has_place(shape, colors, start, size, row, lines)
     } by {
       row_place_is(shape, colors, start, size, first, lines, row)
-      prove first_in_row(shape, colors, first, row) <= last
     }
 
     prove any from: Int {
@@ -429,10 +395,6 @@ proof fn rows_end_at(
     prove every from: Int {
       not (row_has_place(shape, colors, start, size, from, lines)
         and row_has_place(shape, colors, start, size, from + rows - 1, lines))
-    } by {
-      row_place_is(shape, colors, start, size, first, lines, from)
-      row_place_is(shape, colors, start, size, first, lines, from + rows - 1)
-      prove if from >= first_row { last <= first_in_row(shape, colors, first, from + rows - 1) }
     }
   }
 }

@@ -245,8 +245,6 @@ pub fn BulkPool.can_release(self, spot: Spot, lines: Width) -> Bool {
 
   if not @grid.contains(spot, lines) { return false }
   start = bit_of(@grid, spot.row, spot.column)
-  proof has_padding(@grid, @free)
-  prove is_line(@grid, start + lines - 1)
   runs.are_zeros(@free, start, start + lines)
 }
 

@@ -105,7 +105,6 @@ proof fn page_is_added(
 
   claim has_added(first, after, longer)
 
-  prove first.could_place(page)
   prove every line: Int {
     longer.covers(first.shape, pages + 1, line)
       == (shorter.covers(first.shape, pages, line) or page.covers(first.shape, line))
@@ -148,11 +147,6 @@ proof fn row_has_room(arena: Arena, group: GroupId, lines: Int, size: Int) {
   prove every line: Int {
     if arena.is_place(group, line, lines) { arena.is_place(group, line, count) }
   }
-
-  count_range(
-    range_list(0, row_count(arena.shape, arena.region)),
-    row => arena.has_place_in_row(group, row, lines),
-  )
 }
 
 // A block is within one row, so every other row keeps its places.
@@ -192,13 +186,9 @@ proof fn row_keeps_place(before: Arena, after: Arena, block: Block, row: Int, li
 
   spec count = (block.size + before.shape.line_size - 1) / before.shape.line_size
   covers_lines(before.shape, block)
-  prove first % sets + count <= sets
   prove first + count <= start or start + sets <= first
   prove every line in start..start + sets {
     if before.is_place(block.group, line, lines) { after.is_place(block.group, line, lines) }
-  } by {
-    index_splits(before.first_row + row, line - start, sets)
-    prove line + lines <= start + sets
   }
 }
 
@@ -232,7 +222,6 @@ proof fn unused_has_rows(arena: Arena, at: Size, buffer: ListedBuffer) {
     spec longest = colors.count * shape.line_size
     spec lines = room.first_page_lines(shape, buffer.record_size, buffer.count, longest)
     spec pages = room.pages_needed(buffer.record_size, buffer.count, longest)
-    prove lines >= 1 and pages >= 1
     prove every from: Int {
       if every row in from..from + pages {
         room.row_has_place(shape, colors, region.start, region.size, row, lines)
@@ -260,6 +249,8 @@ proof fn unused_rows_count(arena: Arena, at: Size, from: Int, pages: Int, lines:
   claim arena.rows_with_place(arena.id_at(at), lines) >= pages
 
   spec first = from - arena.first_row
+
+  // Each of those rows has a place in the arena, and the first and the last are in the region.
   prove every row in first..first + pages {
     arena.has_place_in_row(arena.id_at(at), row, lines)
   } by {
@@ -292,10 +283,8 @@ proof fn unused_row_has_place(arena: Arena, at: Size, row: Int, lines: Int) {
       arena.is_place(arena.id_at(at), first, lines) and 0 <= row < row_count(shape, region)
     }
   } by {
-    prove arena.has_line(first)
     region_has_line(arena, first)
     index_splits(arena.first_row + row, first - start, shape.sets)
     lines_are_in_order(shape.sets, first_line_of(shape, region), first)
-    lines_are_in_order(shape.sets, first, end_line_of(shape, region) - 1)
   }
 }
