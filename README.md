@@ -56,6 +56,61 @@ In this example, the prices are never pushed out. The log pays for that, since i
 | `simulation.touch(index, offset, size)`, `touch_all(index)` | Access part of a block, or all of it, in both caches. |
 | `simulation.report` | Has each group's accesses and conflicts. A conflict is a miss on a line that was in the cache until another took its set. |
 
+## Tables and logs
+No block can be longer than its group's colors, which in this cache is 4 KiB at most. A *buffer* holds any count of equally sized records, in *pages* that follow every rule for blocks. A full page has as many whole records as fit in the group's longest block, and the last has those that remain. This has an 8 KiB table and a 1 MiB log:
+
+```stet
+import desk/coloring { Arena, BufferGroup, ListedBuffer, Region, Shape }
+import desk/coloring/conflicts { Simulation }
+
+fn main() {
+  shape = Shape.new(capacity: 48 * 1024, line_size: 64, ways: 12)
+  quotes = ListedBuffer { record_size: 16, count: 512 }
+  entries = ListedBuffer { record_size: 128, count: 8192, least_per_page: 8 }
+  groups = [
+    BufferGroup { name: "prices", heat: :hot, is_exclusive: true, buffers: [quotes] },
+    BufferGroup { name: "log", heat: :bulk, buffers: [entries] },
+  ]
+
+  var memory = List.filled(4 * 1024 * 1024, u8(0))
+  var arena = Arena.with_buffers(shape, groups, Region { size: memory.size })
+  prices = arena.allocate_buffer(arena.group("prices"), record_size: 16, count: 512)
+  log = arena.allocate_buffer(arena.group("log"), record_size: 128, count: 8192)
+
+  memory[prices.offset_of(300)..][..prices.record_size].fill(7)
+  Console.print("log entry 9 is at {log.offset_of(9)}, in one of {log.page_count()} pages")
+
+  // Read the whole table, and then write 8 bytes of entry 9, in a simulated cache.
+  buffers = [prices, log]
+  var simulation = Simulation.new(arena, [], buffers)
+  simulation.touch_buffer(0)
+  simulation.touch_record(1, record: 9, offset: 0, size: 8)
+
+  for buffer in take buffers { arena.free_buffer(buffer) }
+}
+```
+```text
+log entry 9 is at 7296, in one of 1024 pages
+```
+
+**Each page needs a row of the region,** which here is 4 KiB, so a buffer with few colors needs a region many times its size. Hot data gets its colors first, and `least_per_page` is how a bulk buffer holds on to enough:
+
+| The log asks for | The table's colors | The log's colors | The log's pages | Least region |
+|-|-:|-:|-|-:|
+| at least 8 records to a page | 48 | 16 | 1,024 of 1 KiB | 4 MiB |
+| no least page | 62 | 2 | 8,192 of 128 bytes | 32 MiB |
+
+| Call | What it does |
+|-|-|
+| `Arena.with_buffers(shape, groups, region)` | Is `Arena.new` for a list of `BufferGroup`s, which are `Group`s that may list `buffers` beside their `blocks`. It can also fail with `BufferTooLarge { group }`, if a buffer's rows would need a region past the limits. |
+| `ListedBuffer { record_size, count, least_per_page }` | Describes a buffer that a group expects to hold. `least_per_page` is 1 if it's left out, and is kept between 1 and `count`. An empty buffer counts for nothing. |
+| `arena.allocate_buffer(id, record_size, count)` | Returns a buffer, listed or not, whose pages go where they would as blocks, in order. Or it takes nothing, and fails with `:foreign_group`, `:empty`, `:too_long` (one record is) or `:no_room`. It uses the heap, for 8 bytes a page. |
+| `buffer.offset_of(record)` | Returns a record's offset in the region, in constant time. Records count from 0, and it fails with `OutsideBuffer` past the last. |
+| `buffer.page_count()`, `buffer.page(index)` | Say how many pages there are, and one's `offset` and `size`. A buffer also has its `group`, `record_size`, `count` and `per_page`. |
+| `arena.free_buffer(buffer)` | Frees every page. If `free` would refuse any, it frees none, and fails with `ForeignBuffer { buffer }`. |
+| `Simulation.new(arena, blocks, buffers)` | Simulates the buffers' pages too, as if they were blocks given after the others. |
+| `simulation.touch_record(index, record, offset, size)`, `touch_buffer(index)` | Access part of one record, or the whole buffer. `index` is its position in `buffers`. Any other access fails with `OutsideBuffer`. |
+
 ## How colors are divided
 An exclusive group gets a run of colors to itself. The other hot groups share one run, and the other bulk groups share another. The sizes in `blocks` decide how long the runs are:
 
@@ -63,9 +118,11 @@ An exclusive group gets a run of colors to itself. The other hot groups share on
 2. Hot runs get a color for each of their other lines, or a proportional part if there aren't enough.
 3. Bulk runs share what remains, in proportion to their data. If there are none, the hot runs do.
 
-The colors repeat every `sets * line_size` bytes. A run with a quarter of them can use a quarter of each such row, so size the region for the group that needs the most. A block can't have more lines than its group has colors, so keep a large buffer in pages, as the demo does.
+A listed buffer's least records count as a block in step 1. In the others, it counts as its total bytes, rounded up to lines.
 
-`Arena.new` refuses a region in which some group has no place for the longest block that it lists, or for one line if it lists no bytes. The failure names the first such group, and gives the least size that would do from the same start. That's only enough for any one listed block, and may not hold them all at once.
+The colors repeat every `sets * line_size` bytes. A run with a quarter of them can use a quarter of each such row, so size the region for the group that needs the most. A block can't have more lines than its group has colors, so keep anything longer in a buffer, as the demo does with its log.
+
+`Arena.new` refuses a region in which some group has no place for the longest block that it lists, or for one line if it lists no bytes. `Arena.with_buffers` also needs a place for each listed buffer's first page, in as many rows as it has pages. The failure names the first group that's short, and gives the least size that would do from the same start. That's only enough for any one listed block or buffer, and may not hold them all at once.
 
 ## Real addresses
 The arena only computes addresses, and never touches the region. Set `Region.start` to the address of the region's first byte if you know it. Stet doesn't reveal where a List is, so the example leaves it at 0. The real colors are then all shifted by the same amount, which keeps groups apart just as well if the List starts on a line. If it doesn't, a block's last bytes can reach one set further.
@@ -88,15 +145,17 @@ A hot allocation looks at each of its group's colors. Blocks of up to 8 lines th
 
 Without the tables, or for a longer block, there's a search. If the least loaded colors have no room, it reads a bit for every line that the group can use, which took up to 0.2 ms in a gigabyte. So leave some slack in hot groups that have long blocks.
 
+A buffer takes one allocation for each page. One that's refused may take as long, since its pages are tried and then freed, unless it has more full pages than the region has rows.
+
 ## What's proved
-These hold for every shape, region and run of calls. The claims are on `Arena.new`, `allocate` and `free` in coloring.stet, on `Simulation` in conflicts.stet, and in proved.stet.
+These hold for every shape, region and run of calls. The claims are on `Arena.with_buffers`, `allocate` and `free` in coloring.stet, in buffers.stet, on `Simulation` in conflicts.stet, and in proved.stet. `Arena.new` is proved to end as `Arena.with_buffers` does for groups with no buffers.
 
 A *place* for a block is a run of free lines in the region and in its group's colors. It never wraps from the last color to the first, even if the group has every color.
 
 **The arena**
 - An exclusive group shares no color with another group, and a bulk group shares none with a hot one. A group's colors never change, and are enough for the longest block that it lists.
 - In a new arena, any one block that a group lists can be allocated, unless it's empty, and every group can get a byte.
-- A region is refused as too large exactly when it's past the limits. If it isn't, and the colors can be divided, it's refused as too small exactly when some group has no place for its longest block. The failure has the first such group, and the least size in which all have one.
+- A region is refused as too large exactly when it's past the limits. If it isn't, the colors can be divided and no buffer is too large, it's refused as too small exactly when some group has no place for its longest block, or too few rows for a buffer. The failure has the first such group, and the least size in which none is short.
 - `group` finds every group by its name, and `group_names` lists them in order.
 - Every byte of a block is inside the region, and has one of its group's colors. No two live blocks share a line, and their slices `offset..end()` are inside the region and apart.
 - A hot block takes the least loaded colors that have a place for it, and the lowest of those that tie. That covers the search, the tables and each switch between them.
@@ -107,25 +166,36 @@ A *place* for a block is a run of free lines in the region and in its group's co
 - A live block can always be freed, and a block of an arena with another `Region.start` is always refused. Every refusal by `free` hands the same block back, and its own arena can then free it.
 - `allocate` and `free` always return, don't panic and don't use the heap.
 
+**Buffers**
+- Every record of a live buffer is in one piece within a page, inside the region and its group's colors. It shares no byte with another record, and no line with a live block.
+- A full page has as many records as fit in the longest block, back to back. `offset_of` refuses exactly those past the last, takes a fixed number of steps and doesn't use the heap.
+- `allocate_buffer` takes just its pages' lines, which were free, and a refusal leaves the same lines in use. It refuses as foreign, empty or too long exactly when that's the first to apply. It isn't refused for lack of room if its first page has a place in as many rows as it has pages.
+- `free_buffer` succeeds exactly when `free` would accept every page, and then gives back just their lines. Otherwise it changes nothing, and hands the same buffer back. A live buffer can always be freed, and one of an arena with another `Region.start` is always refused.
+- In a new arena, any one buffer that a group lists can be allocated, unless it's empty, and a full page has room for its least records.
+- If the region is within the limits and the colors can be divided, the failure is `BufferTooLarge` exactly when some buffer has too few rows in the largest region at that start. It names the first such group.
+- `allocate_buffer` and `free_buffer` always return and don't panic, whatever the numbers. `free_buffer` doesn't allocate.
+
 **The simulation**
 - Each group's accesses and conflicts are those of a direct-mapped cache that takes one line at a time, with the same accesses for both placements. simulation/history.stet says what such a cache does.
 - Each line of a block is simulated in the set that its address maps to. That relies on the block being within its group's colors, which is **checked on every call** of `Simulation.new`. The arena's live blocks always pass, and those of an arena with another start never do.
-- An access is refused exactly when it isn't within its block, and then isn't counted.
+- A buffer's pages are simulated as blocks that follow the others, with the same check. An access to a record reaches the lines of those bytes in its page, and one to a whole buffer reaches every line in order.
+- An access is refused exactly when it isn't within its block, or its buffer and record, and then isn't counted.
 
 **Where the proofs stop**
-- What's said of live blocks supposes that an arena isn't asked to free a block of another arena with the same `Region.start`. It accepts one whose lines it has in use, and then hands out bytes that a live block has.
+- What's said of live blocks and buffers supposes that an arena isn't asked to free one of another arena with the same `Region.start`. It accepts one whose lines it has in use, and then hands out bytes that a live block has.
 - The id of another arena with the same start means the group at the same position here, if there is one.
 - That `colors` and `longest_block` don't answer for a foreign id is **checked on every call.**
-- They don't say when the colors can be divided, or that `Arena.new` and the simulation never panic.
-- The simulation takes it that no two of its blocks share a line, which is only proved of one arena's live blocks.
-- They say nothing about time, or about a real cache.
+- They don't say when the colors can be divided, or that making an arena and the simulation never panic.
+- The simulation takes it that no two of its blocks or pages share a line, which is only proved of one arena's live ones.
+- They say nothing about a real cache, or about time, apart from the steps of `offset_of`.
 
 **Only tested:**
 - Which shapes and groups are accepted, how many colors each group gets, and that the listed hot blocks get sets of their own when the cache has enough.
-- That `Arena.new` and the simulation don't panic, for every line size and up to the last address.
+- That making an arena and the simulation don't panic, for every line size and up to the last address, and that no size of a listed buffer makes `Arena.with_buffers` panic.
+- That a buffer's pages go where they would as blocks, and that it only has no room if one of them would have none.
 - That a hot block gets the same row with or without the tables, and when the tables are used.
 - The report's total, how it prints, and the message for a region that's too small.
-- That refusals don't change which row a later hot block gets.
-- That a block can't be freed twice, copied or forged, even by way of a refusal, and an arena can't be copied. The compiler refuses those, and test/misuse.sh checks that it does.
+- That refusals, of a buffer too, don't change which row a later hot block gets.
+- That a block or a buffer can't be freed twice, copied or forged, even by way of a refusal, a page can't be freed alone, and an arena can't be copied. The compiler refuses those, and test/misuse.sh checks that it does.
 
-The tests also compare the pools, the arena and the simulation with slow and obvious models. test/tall_zones.stet checks an optimized build's answers against the rules in 65,536 rows, and in 2^23 rows with the largest loads that the tables can hold. test/trading_day.sh compares a whole trading day with the addresses and counts that the package gave before it was tuned.
+The tests also compare the pools, the arena and the simulation with slow and obvious models, and buffers with pages that are cut by hand. test/tall_zones.stet checks an optimized build's answers against the rules in 65,536 rows, and in 2^23 rows with the largest loads that the tables can hold. test/trading_day.sh compares a whole trading day with the addresses and counts that the package gave before it was tuned.
