@@ -168,7 +168,7 @@ A *place* for a block is a run of free lines in the region and in its group's co
 
 **Buffers**
 - Every record of a live buffer is in one piece within a page, inside the region and its group's colors. It shares no byte with another record, and no line with a live block.
-- A full page has as many records as fit in the longest block, back to back. `offset_of` refuses exactly those past the last, takes a fixed number of steps and doesn't use the heap.
+- A full page has as many records as fit in the longest block, back to back. `offset_of` refuses exactly those past the last, and doesn't use the heap.
 - `allocate_buffer` takes just its pages' lines, which were free, and a refusal leaves the same lines in use. It refuses as foreign, empty or too long exactly when that's the first to apply. It isn't refused for lack of room if its first page has a place in as many rows as it has pages.
 - `free_buffer` succeeds exactly when `free` would accept every page, and then gives back just their lines. Otherwise it changes nothing, and hands the same buffer back. A live buffer can always be freed, and one of an arena with another `Region.start` is always refused.
 - In a new arena, any one buffer that a group lists can be allocated, unless it's empty, and a full page has room for its least records.
@@ -187,7 +187,7 @@ A *place* for a block is a run of free lines in the region and in its group's co
 - That `colors` and `longest_block` don't answer for a foreign id is **checked on every call.**
 - They don't say when the colors can be divided, or that making an arena and the simulation never panic.
 - The simulation takes it that no two of its blocks or pages share a line, which is only proved of one arena's live ones.
-- They say nothing about a real cache, or about time, apart from the steps of `offset_of`.
+- They say nothing about time, or about a real cache.
 
 **Only tested:**
 - Which shapes and groups are accepted, how many colors each group gets, and that the listed hot blocks get sets of their own when the cache has enough.

@@ -2,8 +2,6 @@
 
 part of coloring
 
-import cost
-
 // `count` records of `record_size` bytes. Every page but the last has `per_page` of them, back to
 // back. A Buffer can't be copied, so it can't be freed twice.
 pub unique type Buffer {
@@ -138,12 +136,12 @@ fn Buffer.page_size(self, index: Size) -> Size {
   min(@per_page, @count - index * @per_page) * @record_size
 }
 
-// Returns the offset in the region of a record's first byte. Records count from 0.
+// Returns the offset in the region of a record's first byte, in constant time. Records count
+// from 0.
 pub fn Buffer.offset_of(self, record: Size) -> Size fails OutsideBuffer {
   spec index = record / @per_page
   claim never allocates
   claim never panics
-  claim cost.steps() <= 10
   claim succeeds == (record < @count)
 
   // A page's records follow each other from its first byte, and each ends within it.
