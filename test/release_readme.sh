@@ -1,0 +1,15 @@
+#!/bin/sh
+# Releases README.md's examples, as a user who pastes them into a new project would.
+set -e
+. test/users/project.sh
+
+release_prints first_example "$(readme_example 1)" <<END
+group   accesses  colored conflicts  plain conflicts
+prices       160                  0              144
+log          640                576              144
+total        800                576              288
+END
+
+release_prints second_example "$(readme_example 2)" <<END
+log entry 9 is at 7296, in one of 1024 pages
+END
