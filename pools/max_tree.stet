@@ -89,6 +89,17 @@ pub inline fn MaxTree.raise(edit self, at: Size, value: u32) {
   loop {
     invariant node == @first_leaf + at or node < @first_leaf
 
+    // Only the first pass changes a leaf. The prover works that out here, but not in a program that
+    // adds the package.
+    invariant every leaf in @first_leaf..@nodes.size {
+      @nodes[leaf]
+        == if leaf == @first_leaf + at and node != leaf {
+          max((old @nodes)[leaf], value)
+        } else {
+          (old @nodes)[leaf]
+        }
+    }
+
     invariant every other in 0..@first_leaf {
       other == node or @nodes[other] == largest_child(@nodes, other)
     }
@@ -118,6 +129,12 @@ pub inline fn MaxTree.set(edit self, at: Size, value: u32) {
       node == @first_leaf + at and largest == value
     } else {
       largest == largest_child(@nodes, node)
+    }
+
+    // As in `raise`, a program that adds the package has to be told which leaf changes.
+    invariant every leaf in @first_leaf..@nodes.size {
+      @nodes[leaf]
+        == if leaf == @first_leaf + at and node != leaf { value } else { (old @nodes)[leaf] }
     }
 
     invariant every other in 0..@first_leaf {

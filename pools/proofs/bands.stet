@@ -28,6 +28,14 @@ proof fn joined_splits(words: [u64], from: Int, first: Int, second: Int) {
   if second > 0 {
     joined_splits(words, from, first, second - 1)
     unfold joined(words, from, first + second)
+
+    // Without this, the lemma is only proved for the values that code can hold, which isn't enough
+    // in a program that adds the package.
+    joins_in_any_order(
+      joined(words, from, first),
+      joined(words, from + first, second - 1),
+      words.get(from + first + second - 1) else 0,
+    )
   }
 }
 

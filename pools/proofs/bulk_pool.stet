@@ -100,7 +100,12 @@ proof fn stays_right_when_freed(
   length: Int,
 ) {
   require 0 <= first <= start < end <= last, is_right(before, word, length)
-  require every at: Int { bit(after, at) == (bit(before, at) or start <= at < end) }
+
+  // A lemma's lists can be of any size, and `every at: Int` would only cover 64-bit positions.
+  require every at in 0..max(before.size, after.size) * 64 {
+    bit(after, at) == (bit(before, at) or start <= at < end)
+  }
+
   require not bit(after, first - 1),
     not bit(after, last),
     every at in first..last { bit(after, at) }
