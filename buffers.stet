@@ -189,7 +189,9 @@ pub fn Arena.allocate_buffer(edit self, group: GroupId, record_size: Size, count
     result.group == group and result.record_size == record_size and result.count == count
   }
 
-  // A full page has as many records as fit in the longest block.
+  // A full page has as many records as fit in the longest block. A caller's proof may need either
+  // form of that.
+  claim if succeeds { result.per_page == @longest_block(group) / record_size }
   claim if succeeds {
     0 <= @longest_block(group) - result.per_page * record_size < record_size
   }

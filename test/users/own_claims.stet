@@ -115,7 +115,12 @@ fn place_two(edit arena: Arena, a: GroupId, b: GroupId, size: Size) -> (Block, B
   }
 
   first = arena.allocate(a, size)
-  (first, arena.allocate(b, size))
+  second = arena.allocate(b, size)
+
+  // If they overlapped, the later one's first line would be in both.
+  spec line = max(first.address, second.address) / arena.shape.line_size
+  prove not (first.covers(arena.shape, line) and second.covers(arena.shape, line))
+  (first, second)
 }
 
 fn borrow_block(edit arena: Arena, group: GroupId, size: Size) {
