@@ -1,9 +1,5 @@
 # Notes
 
-## Open questions
-- **Should `Group` and `Arena.new` take buffers themselves?** Programs that use no buffers have to build unchanged. A new field would break one that takes a `Group` apart, and a new failure would break one that lists or matches those of `Arena.new`. So a group that lists buffers is a `BufferGroup`, and goes to `Arena.with_buffers`. If that break is acceptable, each pair can become one.
-- **Should the messages mention buffers?** They're as they were, so `RegionTooSmall` speaks of a group's "longest block" even when it's a buffer that needs the room.
-
 ## Rules that always hold
 1. Every cache line of a block lies within its group's colors.
 2. An exclusive group shares no color with another group, and bulk data shares none with hot data, exclusive or not.
@@ -18,6 +14,8 @@
 11. A buffer's pages follow every rule for blocks. Every record of a live buffer is in one piece, inside the region and its group's colors, and shares no byte with another record or live block.
 12. A buffer is allocated or freed whole or not at all. After a refusal, later calls get the answers that they would have had without it.
 13. A refused `free_buffer` hands the buffer back. A buffer can't be copied, forged or freed twice, nor a page freed alone.
+14. A correct program that adds the package can be proved and released as it is, with no edit to its copy and no extra option, even if its own claims rest on the package's. The release gives the answers that an ordinary build does.
+15. A program that uses no buffers builds unchanged. So `Group` and `Arena.new` stay as they are, beside `BufferGroup` and `Arena.with_buffers`.
 
 ## Other rules
 - A color is one set, and not a page's worth of sets. So a block can have no more lines than its group has colors, and anything longer has to be a buffer.
@@ -31,6 +29,7 @@
 - A group's `blocks` and `buffers` aren't allocated for it, and nothing promises that they all fit in the region at once.
 - `Arena.new` refuses a region in which, while it's empty, some group has no place for the longest block that it lists. A group that lists none, or only empty ones, needs a place for one line.
 - That failure comes after `Arena.new`'s others. It gives the first such group, in the order given, and the least size from the same start in which every group would have a place, even if that's past the limits on a region.
+- Its message is the same for blocks and buffers: "the region is too small for a block or a buffer of NAME, and needs SIZE bytes to suit every group".
 - `free` refuses every block of an arena with another `Region.start`. If the starts are equal, it accepts one that begins on one of this arena's lines, with all of its lines in use here in the colors of the group with the same id.
 - An arena is known by its `Region.start` alone. A group id is foreign if it came from an arena with another start, or if this arena has no group at its position. `allocate` refuses it before it looks at the size, and `colors` and `longest_block` panic.
 - Ids are equal when their arenas' starts and their positions are.
