@@ -12,8 +12,8 @@ pub data RegionTooSmall { group: Text, least_size: Int }
 
 pub RegionTooSmall is Shown {
   fn text(self) -> Text {
-    "the region has no place for the longest block of {@group}, "
-      + "and needs {@least_size} bytes to have one for every group"
+    "the region is too small for a block or a buffer of {@group}, "
+      + "and needs {@least_size} bytes to suit every group"
   }
 }
 

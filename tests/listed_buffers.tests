@@ -44,6 +44,12 @@ test "a region needs a row for each page of a table, and of a log" {
   expect log.offset_of(8192) fails OutsideBuffer {}
 }
 
+test "the message for a region that's too small suits a group that only lists a buffer" {
+  expect open(table_and_log(8), 4_194_303) fails RegionTooSmall(refusal)
+    and "{refusal}"
+      == "the region is too small for a block or a buffer of log, and needs 4194304 bytes to suit every group"
+}
+
 test "a log that asks for no least page gives way to the table, and needs more rows" {
   var groups = table_and_log(0)
   if each(false, true) {

@@ -135,7 +135,11 @@ test "a block doesn't wrap past the last color, even if its group has them all" 
 
 test "the failure's message has the group and the size" {
   expect "{RegionTooSmall { group: "log", least_size: 3072 }}"
-    == "the region has no place for the longest block of log, and needs 3072 bytes to have one for every group"
+    == "the region is too small for a block or a buffer of log, and needs 3072 bytes to suit every group"
+
+  expect venue([prices, log], size: 1000) fails RegionTooSmall(refusal)
+    and "{refusal}"
+      == "the region is too small for a block or a buffer of prices, and needs 3072 bytes to suit every group"
 }
 
 test "the least size may be past the limits on a region" {
