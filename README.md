@@ -2,7 +2,7 @@
 
 An allocator that keeps a program's hottest blocks out of each other's cache sets, and confines bulk data to the sets that remain. An address's *color* is the set that it maps to. You give it a cache's shape and named groups of blocks. It divides the colors among the groups, and hands out blocks of a byte region accordingly.
 
-Add it to a Stet project with `stet add PATH-TO-THIS-FOLDER desk/coloring`.
+Add it to a Stet project with `stet add PATH-TO-THIS-FOLDER desk/coloring`. `stet prove` and `stet release` then need nothing more. The first of them proves again the package's claims that your program relies on, which takes about half a minute on four cores, or longer if you have many claims of your own.
 
 ```stet
 import desk/coloring { Arena, Block, Group, Region, Shape }
@@ -150,6 +150,8 @@ A buffer takes one allocation for each page. One that's refused may take as long
 ## What's proved
 These hold for every shape, region and run of calls. The claims are on `Arena.with_buffers`, `allocate` and `free` in coloring.stet, in buffers.stet, on `Simulation` in conflicts.stet, and in proved.stet. `Arena.new` is proved to end as `Arena.with_buffers` does for groups with no buffers.
 
+Your own claims can rest on those of the calls, as test/users/own_claims.stet shows. proved.stet can't be imported, so a claim about several calls may need a `prove` step, as `place_two` does there.
+
 A *place* for a block is a run of free lines in the region and in its group's colors. It never wraps from the last color to the first, even if the group has every color.
 
 **The arena**
@@ -194,6 +196,7 @@ A *place* for a block is a run of free lines in the region and in its group's co
 - That making an arena and the simulation don't panic, for every line size and up to the last address, and that no size of a listed buffer makes `Arena.with_buffers` panic.
 - That a buffer's pages go where they would as blocks, and that it only has no room if one of them would have none.
 - That a hot block gets the same row with or without the tables, and when the tables are used.
+- That a program which adds the package can be proved and released, and then prints what an ordinary build does. test/release_readme.sh tries the two examples above, each in a new project, and test/release_programs.sh tries three more programs. slow/release_claims.sh tries one with claims on making an arena, on blocks, on buffers and on the simulation.
 - The report's total, how it prints, and the message for a region that's too small.
 - That refusals, of a buffer too, don't change which row a later hot block gets.
 - That a block or a buffer can't be freed twice, copied or forged, even by way of a refusal, a page can't be freed alone, and an arena can't be copied. The compiler refuses those, and test/misuse.sh checks that it does.
