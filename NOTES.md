@@ -1,21 +1,27 @@
 # Notes
 
+## Open questions
+- Should a hot block that could grow where it is move instead, if other colors are less loaded? The ticket says that it stays, so rule 3 is taken to be about where a block is put, when it's new or has to move. One that grows in place can end up on busier colors than a new block would get.
+
 ## Rules that always hold
 1. Every cache line of a block lies within its group's colors.
 2. An exclusive group shares no color with another group, and bulk data shares none with hot data, exclusive or not.
-3. A hot block takes the least loaded colors that have room for it.
+3. A hot block takes the least loaded colors that have room for it, when it's allocated and when a resize moves it.
 4. A block that's too long for its group's colors is refused.
 5. Every block is inside the region, and no two live blocks share a byte, or even a line.
 6. A block isn't refused for lack of room while its group has a place for it.
 7. The simulation counts what a direct-mapped cache would do, with the same blocks and accesses for both placements.
 8. A group id from an arena with another `Region.start` never gets a block.
-9. A refusal loses nothing. The arena is as it was, and a refused `free` hands the block back unchanged. Even so, no block can be copied, forged or freed twice.
+9. A refusal loses nothing. The arena is as it was, and a refused `free` or `resize` hands the block back unchanged and still live. Even so, no block can be copied, forged, freed twice or used after it was resized.
 10. In a new arena, any one block or buffer that a group lists, unless it's empty, can be allocated.
 11. A buffer's pages follow every rule for blocks. Every record of a live buffer is in one piece, inside the region and its group's colors, and shares no byte with another record or live block.
 12. A buffer is allocated or freed whole or not at all. After a refusal, later calls get the answers that they would have had without it.
-13. A refused `free_buffer` hands the buffer back. A buffer can't be copied, forged or freed twice, nor a page freed alone.
+13. A refused `free_buffer` hands the buffer back. A buffer can't be copied, forged or freed twice, nor a page freed alone, and neither can be resized.
 14. A correct program that adds the package can be proved and released as it is, with no edit to its copy and no extra option, even if its own claims rest on the package's. The release gives the answers that an ordinary build does.
 15. A program that uses no buffers builds unchanged. So `Group` and `Arena.new` stay as they are, beside `BufferGroup` and `Arena.with_buffers`.
+16. A resized block follows every rule for blocks. However often it's resized, freeing it gives back all that it ever took.
+17. A program that never resizes builds unchanged, gets the same answers and is no slower. So `Refusal` gets no new case, and `resize` has a failure of its own.
+18. `allocate`, `free` and `resize` don't use the heap.
 
 ## Other rules
 - A color is one set, and not a page's worth of sets. So a block can have no more lines than its group has colors, and anything longer has to be a buffer.
@@ -37,6 +43,12 @@
 - A cache has at most 2^24 sets. A region has fewer than 2^32 lines, and ends by address 2^56.
 - The simulated caches have one line in each set, whatever the shape's `ways`. Their conflicts include the misses of data that's simply larger than the cache.
 - The plain placement starts each block on a new line, in the order that the blocks were given.
+
+### Resizing
+- A block that needs no more lines stays where it is, and any that it no longer needs are free again.
+- One that needs more stays if the lines straight after it are free. They have to be in the region and in its group's colors, and it never wraps past the last color.
+- Otherwise it goes where a new block of that size would if it had just been freed, which may overlap where it was.
+- `resize` gives the first refusal that applies: foreign (`free` would refuse the block), empty, too long (as for a new block), or no room (it can neither stay nor move).
 
 ### Buffers
 - A full page has as many whole records, back to back, as fit in the longest block that the group's colors allow. The last page has those that remain. The pages go where they would if they were allocated as blocks, in order.
