@@ -208,6 +208,19 @@ inline fn take_run(grid: Grid, edit free: [u64], edit longest: MaxTree, start: S
   }
 }
 
+// Returns false, and changes nothing, unless all of those lines are free.
+pub fn BulkPool.allocate_at(edit self, spot: Spot, lines: Width) -> Bool {
+  if not @grid.contains(spot, lines) { return false }
+  start = bit_of(@grid, spot.row, spot.column)
+  if runs.ones_from(@free, start) < lines { return false }
+
+  // Lines can only be taken from the front of a run, so any before these are taken and given back.
+  first = start - runs.ones_before(@free, start)
+  take_run(@grid, edit @free, edit @longest, first, start + lines - first)
+  if first < start { free_run(@grid, edit @free, edit @longest, first, start) }
+  true
+}
+
 // Returns false, and changes nothing, unless all of those lines are in use. `simd` keeps it from
 // being inlined into the path of hot blocks.
 pub simd fn BulkPool.release(edit self, spot: Spot, lines: Width) -> Bool {

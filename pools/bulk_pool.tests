@@ -77,3 +77,37 @@ test "a run that was merged across words isn't offered again once it's taken" {
   expect pool.allocate(11) is none
   expect pool.allocate(10) == Spot { row: 0, column: 290 }
 }
+
+test "lines from the middle of a run leave a run on each side" {
+  var pool = whole_rows(300, 1)
+  for column in [0, 100, 200] { expect pool.allocate(100) == Spot { row: 0, column } }
+  for column in [200, 100, 0] { expect pool.release(Spot { row: 0, column }, 100) }
+  expect pool.allocate_at(Spot { row: 0, column: 140 }, 10)
+  expect pool.allocate(151) is none
+  expect pool.allocate(141) == Spot { row: 0, column: 150 }
+  expect pool.allocate(140) == Spot { row: 0, column: 0 }
+}
+
+test "given lines are taken exactly when they're free, and later blocks go around them" (
+  seed: u32,
+) {
+  var rng = random.new(seed)
+  (width, rows) = ([1, 7, 63, 64, 65, 150, 300][rng.below(7)], rng.below(5))
+  var (plain, grid) = pool_and_grid(width, rows, rng.below(width + 1), rng.below(width + 1))
+  var pool = BulkPool.new(grid)
+
+  for _ in 0..100 {
+    lines = 1 + rng.below(1 + rng.below(width))
+    if plain.live.size > 0 and rng.below(3) == 0 {
+      (spot, freed_lines) = plain.remove(rng.below(plain.live.size))
+      expect pool.release(spot, freed_lines)
+    } else if rng.below(3) > 0 {
+      spot = Spot { row: rng.below(rows + 1), column: rng.below(width + 1) }
+      expect pool.allocate_at(spot, lines) == plain.add_if_free(spot, lines)
+    } else {
+      spot = pool.allocate(lines)
+      expect spot == plain.first_fit(lines)
+      if spot is some(found) { plain.add(found, lines) }
+    }
+  }
+}

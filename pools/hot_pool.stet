@@ -138,6 +138,16 @@ pub inline fn HotPool.allocate(edit self, lines: Width) -> Spot? {
   spot
 }
 
+// Returns false, and changes nothing, unless all of those lines are free. The next search begins
+// where it would have, so this undoes a `release`.
+pub fn HotPool.allocate_at(edit self, spot: Spot, lines: Width) -> Bool {
+  if not @grid.contains(spot, lines) { return false }
+  at = bands.word_of(@grid, spot)
+  if @taken[at..at + lines].any(word => (word & row_bit(spot.row)) != 0) { return false }
+  @flip(spot, lines, is_added: true)
+  true
+}
+
 // Has the next search begin at a band that an earlier one did.
 pub fn HotPool.restart_search(edit self, band: Band) {
   proved require band < max(band_count_of(@grid), 1)

@@ -115,6 +115,27 @@ test "places are the same while the tables are built, used and set aside" (seed:
   }
 }
 
+test "given lines are taken exactly when they're free, with or without the tables" (seed: u32) {
+  var rng = random.new(seed)
+  (width, rows) = [(9, 70), (16, 9), (24, 12), (47, 5)][rng.below(4)]
+  var (plain, grid) = pool_and_grid(width, rows, rng.below(width + 1), rng.below(width + 1))
+  var pool = HotPool.new(grid)
+  has_tables = each(false, true)
+  if not has_tables { pool.tables = none }
+
+  for _ in 0..80 {
+    spot = Spot { row: rng.below(rows + 1), column: rng.below(width + 1) }
+    lines = 1 + rng.below(1 + rng.below(width))
+    expect pool.allocate_at(spot, lines) == plain.add_if_free(spot, lines)
+    _ = allocate_in_both(edit pool, edit plain, rng.between(1, 8))
+    if rng.below(3) > 0 {
+      release_in_both(edit pool, edit plain, rng.below(plain.live.size))
+    }
+  }
+
+  expect pool.uses_tables() == has_tables
+}
+
 test "the tables lead to the only room, in any of several thousand rows" {
   set_time_limit(120s)
   var rng = random.new(1)

@@ -46,6 +46,15 @@ pub fn PlainPool.add(edit self, spot: Spot, lines: Int) {
   @last_row = spot.row
 }
 
+// Takes those lines if they're free, and leaves `last_row` as it was.
+pub fn PlainPool.add_if_free(edit self, spot: Spot, lines: Int) -> Bool {
+  if not @fits(spot, lines) { return false }
+  last_row = @last_row
+  @add(spot, lines)
+  @last_row = last_row
+  true
+}
+
 pub fn PlainPool.remove(edit self, index: Size) -> (Spot, Int) {
   (spot, lines) = @live.swap_remove(index)
   @rows[spot.row][spot.column..spot.column + lines].fill(:free)

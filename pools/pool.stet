@@ -110,6 +110,14 @@ pub inline fn Pool.allocate(edit self, lines: Width) -> Spot? {
   found
 }
 
+// Returns false, and changes nothing, unless all of those lines are free.
+pub fn Pool.allocate_at(edit self, spot: Spot, lines: Width) -> Bool {
+  match edit self {
+    :hot(pool) => pool.allocate_at(spot, lines)
+    :bulk(pool) => pool.allocate_at(spot, lines)
+  }
+}
+
 // Returns false, and changes nothing, unless all of those lines are in use.
 pub inline fn Pool.release(edit self, spot: Spot, lines: Width) -> Bool {
   claim never panics
