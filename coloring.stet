@@ -6,7 +6,7 @@
 
 pub module
 
-part buffers, proofs/buffers, proofs/coloring
+part buffers, resizing, proofs/buffers, proofs/coloring
 
 import ./layout/division { divide, must_be_apart }
 import ./layout/listed_buffer
@@ -71,7 +71,7 @@ pub unique type Block {
   pub readonly offset: Size,
   pub readonly size: Size,
 }
-  claim @address == @group.start + @offset
+  claim @address == @group.start + @offset and @size > 0
 
 // Returns the offset just after the block's last byte.
 pub fn Block.end(self) -> Size { @offset + @size }

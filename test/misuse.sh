@@ -6,7 +6,9 @@ mkdir -p tmp
 trap 'rm -f tmp/misuse.stet' EXIT
 check() {
   cat > tmp/misuse.stet <<END
-import ../coloring { Arena, Block, Buffer, ForeignBlock, ForeignBuffer, Group, GroupId, Region, Shape }
+import ../coloring {
+  Arena, Block, Buffer, ForeignBlock, ForeignBuffer, Group, GroupId, NotResized, Region, Shape,
+}
 
 fn main() {
   groups = [Group { name: "a", heat: :hot, blocks: [] }]
@@ -72,3 +74,17 @@ refused "$(after_buffer_refusal 'fail copy e')" unmet-trait
 
 # The claims speak of a page as a block, but code can't.
 refused "$(with_buffer 'arena.free(buffer.as_block(0))')" proof-only-function
+
+# A resize uses a block up, and its refusal holds the only one. It takes no buffer or page.
+after_resize_refusal() {
+  echo "_ = arena.resize(arena.allocate(block.group, 1), 0) catch NotResized(e) { $1 }"
+}
+
+check "$(after_resize_refusal 'arena.free(arena.resize(e.block, 2))')"
+refused '_ = arena.resize(block, 2)' use-after-move
+refused '_ = arena.resize(block, 0) catch NotResized {}' use-after-move
+refused "$(after_resize_refusal 'arena.free(e.block); fail e')" use-after-move
+refused "$(after_resize_refusal 'fail copy e')" unmet-trait
+refused '_ = arena.resize(arena.allocate_buffer(block.group, 8, 2), 1)' type-mismatch
+refused "$(with_buffer '_ = arena.resize(buffer.page(0), 1)')" type-mismatch
+refused 'arena.release_lines(block, 0, 1)' not-public

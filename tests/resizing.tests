@@ -1,0 +1,159 @@
+// An order book's block, which follows its price levels up and down.
+
+import coloring { Arena, Block, Group, Heat, NotResized, Region, ResizeRefusal, Shape }
+import conflicts { Simulation }
+
+// There are 64 colors, so a row is 4,096 bytes. The prices get the first 1,024, and the log the
+// rest.
+fn venue(start: Size = 0, size: Size = 4096) -> Arena {
+  groups = [
+    Group { name: "prices", heat: :hot, is_exclusive: true, blocks: [1024] },
+    Group { name: "log", heat: :bulk, blocks: [2048, 2048] },
+  ]
+
+  Arena.new(Shape.new(48 << 10, 64, ways: 12), groups, Region { start, size })
+}
+
+fn allocated_at(edit arena: Arena, name: Str, size: Size, offset: Size) -> Block {
+  block = arena.allocate(arena.group(name), size)
+  expect block.offset == offset
+  block
+}
+
+fn resized_at(edit arena: Arena, take block: Block, size: Size, offset: Size) -> Block {
+  group = block.group
+  resized = arena.resize(block, size)
+  expect (resized.group, resized.offset, resized.size) == (group, offset, size)
+  expect resized.address == arena.region.start + offset
+  resized
+}
+
+// Returns the block that the refusal hands back.
+fn refused(edit arena: Arena, take block: Block, size: Size, expected: ResizeRefusal) -> Block {
+  before = (block.group, block.address, block.offset, block.size)
+  _ = arena.resize(block, size) catch NotResized { reason, block: back } {
+    expect reason == expected and (back.group, back.address, back.offset, back.size) == before
+    return back
+  }
+
+  panic("the block was resized")
+}
+
+test "a block grows where it is, within its lines and into those after them" {
+  var a = venue(), book = allocated_at(edit a, "prices", 100, 0)
+  for size in [128, 300] { book = resized_at(edit a, book, size, 0) }
+  expect a.allocate(a.group("prices"), 64).offset == 320
+}
+
+test "a block that shrinks gives back the lines that it no longer needs" {
+  var a = venue()
+  book = resized_at(edit a, allocated_at(edit a, "prices", 1024, 0), 130, 0)
+  other = allocated_at(edit a, "prices", 832, 192)
+  a.free(book)
+  a.free(other)
+  expect a.allocate(a.group("prices"), 1024).offset == 0
+}
+
+test "a block that can't grow where it is moves, and is simulated at its new size" {
+  var a = venue()
+  (first, second) =
+    (allocated_at(edit a, "prices", 128, 0), allocated_at(edit a, "prices", 128, 128))
+  blocks = [resized_at(edit a, first, 192, 256), second, allocated_at(edit a, "prices", 128, 0)]
+
+  var simulation = Simulation.new(a, blocks)
+  simulation.touch_all(0)
+  expect simulation.report.total().accesses == 3
+}
+
+test "a bulk block stays where it can grow, though a lower address is free" {
+  var a = venue()
+  (first, second) = (allocated_at(edit a, "log", 512, 1024), allocated_at(edit a, "log", 64, 1536))
+  a.free(first)
+  _ = resized_at(edit a, second, 256, 1536)
+}
+
+test "a block can move to a place that overlaps its old one" {
+  var a = venue()
+  (first, second) = (allocated_at(edit a, "log", 128, 1024), allocated_at(edit a, "log", 128, 1152))
+  _ = allocated_at(edit a, "log", 2816, 1280)
+  a.free(first)
+  _ = resized_at(edit a, second, 256, 1024)
+  expect a.allocate(a.group("log"), 1) fails :no_room
+}
+
+test "a refusal gives its reason, and the block is still live" {
+  var a = venue(), first = allocated_at(edit a, "prices", 512, 0)
+  second = allocated_at(edit a, "prices", 512, 512)
+  refusals: List<(Size, ResizeRefusal)> = [
+    (0, :empty),
+    (1025, :too_long),
+    (1 << 56, :too_long),
+    (513, :no_room),
+  ]
+  for (size, reason) in refusals {
+    first = refused(edit a, first, size, reason)
+    expect a.allocate(a.group("prices"), 1) fails :no_room
+  }
+
+  a.free(second)
+  _ = resized_at(edit a, first, 1024, 0)
+}
+
+test "another arena's block is foreign whatever the size, and its own arena can resize it" {
+  var a = venue(), b = venue(start: 4096), block = allocated_at(edit a, "log", 64, 1024)
+  if each(false, true) { _ = allocated_at(edit b, "log", 64, 1024) }
+  for size in [128, 0, 64, 1 << 56] { block = refused(edit b, block, size, :foreign_block) }
+  _ = resized_at(edit a, block, 128, 1024)
+}
+
+test "so is a block of an arena with the same start, unless all of its lines are in use" {
+  (name, offset) = each(("prices", 0), ("log", 1024))
+  var a = venue(), twin = venue(), block = allocated_at(edit twin, name, 128, offset)
+  _ = allocated_at(edit a, name, 64, offset)
+  for size in [0, 64, 128, 192] { block = refused(edit a, block, size, :foreign_block) }
+  expect a.allocate(a.group(name), 64).offset == offset + 64
+}
+
+test "a hot block stays where it can grow, though other colors are less loaded" {
+  var a = venue(size: 8192)
+  first = allocated_at(edit a, "prices", 1024, 0)
+  book = allocated_at(edit a, "prices", 64, 4096)
+  _ = resized_at(edit a, first, 256, 0)
+  _ = resized_at(edit a, book, 128, 4096)
+}
+
+test "a block doesn't grow into another group's colors, though those lines are free" {
+  var a = venue(size: 8192)
+  _ = allocated_at(edit a, "prices", 960, 0)
+
+  // Its own color is the only one with no other block, so it moves to a run that ends there.
+  _ = resized_at(edit a, allocated_at(edit a, "prices", 64, 960), 128, 4096 + 896)
+}
+
+test "nor past the last color, or into a line that's partly outside the region" {
+  groups = [Group { name: "all", heat: each(Heat.all), blocks: [] }]
+  var a = Arena.new(Shape.new(256, 64), groups, Region { size: 256 + 191 })
+  _ = allocated_at(edit a, "all", 192, 0)
+  moved = resized_at(edit a, allocated_at(edit a, "all", 64, 192), 128, 256)
+  _ = refused(edit a, moved, 129, :no_room)
+}
+
+test "nor into a buffer's page" {
+  var a = venue()
+  block = allocated_at(edit a, "log", 64, 1024)
+  buffer = a.allocate_buffer(a.group("log"), record_size: 64, count: 2)
+  _ = resized_at(edit a, block, 65, 1216)
+  a.free_buffer(buffer)
+}
+
+test "a refusal says why in words" {
+  var a = venue()
+  (reason, words) = each(
+    (ResizeRefusal.foreign_block, "the block didn't come from this arena"),
+    (ResizeRefusal.empty, "a block needs at least one byte"),
+    (ResizeRefusal.too_long, "the block has more lines than its group has colors"),
+    (ResizeRefusal.no_room, "the region has no room for the block in its group's colors"),
+  )
+
+  expect "{NotResized { reason, block: a.allocate(a.group("log"), 1) }}" == words
+}
