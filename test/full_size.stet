@@ -1,7 +1,7 @@
 // Fills a large region to its last line, and then tries the largest cache and region there can be.
 
 import bitset { BitSet }
-import coloring { Arena, Block, Group, Region, Shape }
+import coloring { Arena, Block, Group, NotResized, Region, Shape }
 import conflicts { Simulation }
 import random
 
@@ -94,11 +94,58 @@ fn fill_with_buffers(shape: Shape, rows: Size) {
   }
 }
 
+// Every block of a full region is resized twice, and then the region has to be whole again.
+fn resize_when_full(shape: Shape, region: Region) {
+  var arena = new_arena(shape, region), blocks = List<Block>(), rng = random.new(2)
+  for name in ["hot", "bulk"] { fill(edit arena, name, edit blocks) }
+  for _ in 0..2 {
+    var resized = List<Block>(), used = BitSet.new()
+    for block in take blocks {
+      resized.push(arena.resize(block, rng.between(1, 512)) catch NotResized { block: back, .. } {
+        back
+      })
+    }
+
+    blocks = resized
+    for block in blocks {
+      for line in block.address / 64..(block.address + block.size).ceil_div(64) {
+        insist(used.add(line), "no line is in two blocks")
+      }
+    }
+  }
+
+  for block in take blocks { arena.free(block) }
+  var again = List<Block>()
+  for name in ["hot", "bulk"] { fill(edit arena, name, edit again) }
+  whole_lines = (region.start + region.size) / 64 - region.start.ceil_div(64)
+  insist(again.sum(block => block.size.ceil_div(64)) == whole_lines, "no line was lost")
+}
+
+fn resize_at_the_limits() {
+  var arena = new_arena(Shape.new(64 << 24, 64), Region { size: (64 << 32) - 1 })
+  for name in ["hot", "bulk"] {
+    group = arena.group(name)
+    longest = arena.longest_block(group)
+    var block = arena.allocate(group, 1)
+    address = block.address
+    for size in [longest, 1] {
+      block = arena.resize(block, size)
+      insist(block.address == address, "a block with free lines after it stays")
+    }
+
+    _ = arena.allocate(group, 1)
+    insist(arena.resize(block, longest).address == address + (64 << 24), "it moves to the next row")
+  }
+}
+
 fn main() {
   region = Region { start: 70_001, size: 64 << 20 }
   fill_and_empty(Shape.new(48 << 10, 64, ways: 12), region)
   fill_and_empty(Shape.new(2 << 20, 64, ways: 16), region)
   use_the_limits()
+  resize_when_full(Shape.new(48 << 10, 64, ways: 12), region)
+  resize_when_full(Shape.new(2 << 20, 64, ways: 16), region)
+  resize_at_the_limits()
   fill_with_buffers(Shape.new(48 << 10, 64, ways: 12), 1 << 20)
   fill_with_buffers(Shape.new(64 << 24, 64), 3)
 }

@@ -1,7 +1,10 @@
 // Checks the rules in NOTES.md from outside, by addresses alone. Nothing here knows about zones,
 // rows or pools.
 
-import coloring { Arena, Block, ForeignBlock, Group, GroupId, Region, RegionTooSmall, Shape }
+import coloring {
+  Arena, Block, ForeignBlock, Group, GroupId, NotResized, Region, RegionTooSmall, ResizeRefusal,
+  Shape,
+}
 import random
 
 // What the test knows about an arena, apart from its groups' colors.
@@ -180,6 +183,125 @@ test "refusals change no later address, and lose no block" (seed: u32) {
       trial.free(at)
       twin.free(at)
     }
+  }
+}
+
+// Resizes a block, and checks the answer against the places that there'd be without it. The block
+// then comes last in the list. Returns the reason if it was refused.
+fn Trial.resize(edit self, index: Size, size: Size) -> ResizeRefusal? {
+  block = @blocks.swap_remove(index)
+  (group, old_address, old_size) = (block.group, block.address, block.size)
+  for line in @world.lines_of(old_address, old_size) { _ = @used.swap_remove(line) }
+  longest = @arena.colors(group).count * @world.line_size
+  places = if size > 0 { @world.places(@arena, @used, group, size) } else { [] }
+
+  resized = @arena.resize(block, size) catch NotResized { reason, block: back } {
+    expect places.is_empty()
+    expect reason == if size == 0 { :empty } else if size > longest { :too_long } else { :no_room }
+    expect (back.group, back.address, back.size) == (group, old_address, old_size)
+    @keep(back)
+    return reason
+  }
+
+  expect resized.group == group and resized.size == size
+  expect resized.offset == resized.address - @world.region.start
+  (_, load) = places.first_where(((address, _)) => address == resized.address)
+    else panic("the block isn't in a free place of its group's colors")
+  if places.any(((address, _)) => address == old_address) {
+    expect resized.address == old_address
+  } else if @world.groups[group.index].heat is :hot {
+    expect places.all(((_, other_load)) => load <= other_load)
+  } else {
+    expect resized.address == places[0].0
+  }
+
+  @keep(resized)
+  expect_kept_apart(@world, @blocks)
+  none
+}
+
+// Half of the sizes are near the block's own, and a few are empty or too long.
+fn Trial.any_new_size(self, edit rng: random.Rng, index: Size) -> Size {
+  (block, near) = (@blocks[index], 2 * @world.line_size)
+  if rng.below(2) == 0 {
+    return rng.between(max(block.size - near, 0), block.size + near)
+  }
+
+  rng.between(0, @arena.longest_block(block.group) + near)
+}
+
+// Takes single lines until there's no room, and returns their addresses in order.
+fn Trial.remaining_lines(edit self) -> List<Size> {
+  var addresses = List<Size>()
+  for declared in @world.groups {
+    group = @arena.group(declared.name)
+    loop {
+      addresses.push((@arena.allocate(group, 1) catch :no_room { break }).address)
+    }
+  }
+
+  addresses.sorted()
+}
+
+test "a run with resizes keeps the rules, and freeing its blocks gives back every line" (
+  seed: u32,
+) {
+  var rng = random.new(seed), trial = Trial.new(random_world(edit rng))
+  for _ in 0..60 {
+    if trial.blocks.is_empty() or rng.below(3) == 0 {
+      trial.allocate_any(edit rng)
+    } else if rng.below(6) == 0 {
+      trial.free_any(edit rng)
+    } else {
+      index = rng.below(trial.blocks.size)
+      _ = trial.resize(index, trial.any_new_size(edit rng, index))
+    }
+  }
+
+  while not trial.blocks.is_empty() { trial.free_any(edit rng) }
+  var fresh = Trial.new(trial.world)
+  expect trial.remaining_lines() == fresh.remaining_lines()
+}
+
+// The twin frees and allocates in place of each move, and never sees a refusal. Which row a hot
+// block gets depends on the calls before it only if there are several bands of 64 rows.
+test "a block moves exactly as if it were freed and allocated, and a refusal changes nothing" (
+  seed: u32,
+) {
+  set_time_limit(120s)
+  var rng = random.new(seed)
+  drawn = random_world(edit rng)
+  sets = min(drawn.sets, 16)
+  region = Region { ..drawn.region, size: rng.between(65 * sets, 140 * sets) * drawn.line_size }
+  world = World { ..drawn, sets, region }
+  var trial = Trial.new(world), twin = Trial.new(world)
+
+  group = trial.arena.group(world.groups[0].name)
+  loop {
+    size = rng.between(1, rng.between(1, trial.arena.longest_block(group)))
+    trial.keep(trial.arena.allocate(group, size) catch :no_room { break })
+    twin.keep(twin.arena.allocate(group, size))
+  }
+
+  for _ in 0..12 {
+    index = rng.below(trial.blocks.size)
+    (address, size) = (trial.blocks[index].address, trial.any_new_size(edit rng, index))
+    if trial.resize(index, size) is not none {
+      twin.blocks.push(twin.blocks.swap_remove(index))
+    } else if trial.blocks[trial.blocks.size - 1].address == address {
+      expect twin.resize(index, size) is none
+    } else {
+      twin.free(index)
+      twin.keep(twin.arena.allocate(group, size))
+    }
+
+    freed = rng.below(trial.blocks.size)
+    new_size = rng.between(1, trial.blocks[freed].size)
+    trial.free(freed)
+    twin.free(freed)
+    trial.keep(trial.arena.allocate(group, new_size))
+    twin.keep(twin.arena.allocate(group, new_size))
+    expect trial.blocks.map(block => block.address) == twin.blocks.map(block => block.address)
   }
 }
 
