@@ -6,7 +6,7 @@
 
 pub module
 
-part buffers, resizing, proofs/buffers, proofs/coloring
+part buffers, resizing, proofs/buffers, proofs/coloring, proofs/resizing
 
 import ./layout/division { divide, must_be_apart }
 import ./layout/listed_buffer

@@ -20,21 +20,123 @@ NotResized is Shown {
   }
 }
 
+// These four are what the arena's terms would be if the block had just been freed.
+
+pub spec fn Arena.is_in_use_without(self, block: Block, line: Int) -> Bool {
+  @is_in_use(line) and not block.covers(@shape, line)
+}
+
+pub spec fn Arena.is_place_without(self, block: Block, first: Int, count: Int) -> Bool {
+  @has_colors(block.group, first, count) and every line in first..first + count {
+    @has_line(line) and not @is_in_use_without(block, line)
+  }
+}
+
+pub spec fn Arena.load_without(self, block: Block, color: Int, count: Int) -> Int {
+  opaque
+
+  decreases max(count, 0)
+
+  if count <= 0 { return 0 }
+  @load_without(block, color, count - 1) + range_list(0, row_count(@shape, @region))
+    .count(row => @is_in_use_without(block, (@first_row + row) * @shape.sets + color + count - 1))
+}
+
+pub spec fn Arena.prefers_without(self, block: Block, a: Int, b: Int, count: Int) -> Bool {
+  (color_a, color_b) = (a % @shape.sets, b % @shape.sets)
+  (load_a, load_b) = (@load_without(block, color_a, count), @load_without(block, color_b, count))
+  match @heat(block.group) {
+    :hot => load_a < load_b or (load_a == load_b and color_a <= color_b)
+    :bulk => a <= b
+  }
+}
+
 // Returns the block at `size` bytes, in the same group. It stays where it is if it needs no more
 // lines, or if those after it are free and have its group's colors. Otherwise it goes where a new
 // block would if it had just been freed. The two places may overlap, and no bytes are copied.
 pub fn Arena.resize(edit self, take block: Block, size: Size) -> Block fails NotResized {
+  spec before = old self
+  spec given = old block
+  spec line_size = before.shape.line_size
+  spec first = given.address / line_size
+  spec count = (size + line_size - 1) / line_size
+  spec can_stay = before.is_place_without(given, first, count)
+  claim never allocates
+  claim never panics
+  claim terminates
+  claim if fails NotResized(refusal) {
+    identical(refusal.block, given)
+      and refusal.reason
+        == if not before.holds(given) {
+          :foreign_block
+        } else if size == 0 {
+          :empty
+        } else if size > @longest_block(given.group) {
+          :too_long
+        } else {
+          :no_room
+        }
+  }
+
+  claim if succeeds {
+    before.holds(given) and result.group == given.group and result.size == size
+  }
+
+  claim if succeeds {
+    result.address % line_size == 0
+      and result.offset + size <= @region.size
+      and before.is_place_without(given, result.address / line_size, count)
+  }
+
+  claim if succeeds {
+    every byte in result.address..result.address + size {
+      @colors(given.group).has(byte / line_size % @shape.sets)
+    }
+  }
+
+  // It stays if it can, as it always can when it needs no more lines.
+  claim if before.holds(given)
+      and size > 0
+      and (can_stay or count <= (given.size + line_size - 1) / line_size) {
+    succeeds and result.address == given.address
+  }
+
+  // Otherwise it takes the best place that there is without it, and is only refused if there's
+  // none.
+  claim if before.holds(given) and size > 0 and not can_stay {
+    every line: Int {
+      if before.is_place_without(given, line, count) {
+        succeeds and before.prefers_without(given, result.address / line_size, line, count)
+      }
+    }
+  }
+
+  // Only its old lines and its new ones change, and a refusal changes none.
+  claim every line: Int {
+    @is_in_use(line)
+      == if succeeds {
+        before.is_in_use_without(given, line) or result.covers(@shape, line)
+      } else {
+        before.is_in_use(line)
+      }
+  }
+
   if not @can_free(block) { fail NotResized { reason: :foreign_block, block } }
   if size == 0 { fail NotResized { reason: :empty, block } }
   if size > @longest_block(block.group) { fail NotResized { reason: :too_long, block } }
 
   (lines, needed) = (@shape.lines_in(block.size), @shape.lines_in(size))
+  proof held_block_is_in_region(self, block)
+  proof covers_lines(@shape, block)
+  proof block_is_at(self, first, size, needed)
   if needed < lines { @release_lines(block, needed, lines) }
   if needed <= lines or @allocate_lines(block, lines, needed) {
+    proof place_has_bytes(before, block, size)
     return Block { group: block.group, address: block.address, offset: block.offset, size }
   }
 
   @release_lines(block, 0, lines)
+  proof freed_is_without(before, self, block, needed)
   @allocate(block.group, size) catch _ {
     // The checks above leave only a lack of room, and nothing has taken the block's lines.
     _ = @allocate_lines(block, 0, lines)
@@ -45,18 +147,62 @@ pub fn Arena.resize(edit self, take block: Block, size: Size) -> Block fails Not
 // Takes the lines `from..to`, counting from the block's first. Returns false, and changes nothing,
 // unless they're free, and a block that starts there could reach them.
 fn Arena.allocate_lines(edit self, block: Block, from: Size, to: Size) -> Bool {
+  spec first = block.address / old @shape.line_size
+  proved require @starts_within(block) and from < to <= @members[block.group.index].colors.count
+  claim never panics
+  claim terminates
+  claim is_same_region(self, old self)
+  claim result
+    == (@has_colors(block.group, first, to) and every line in first + from..first + to {
+      @has_line(line) and not (old self).is_in_use(line)
+    })
+
+  claim every line: Int {
+    @is_in_use(line) == ((old self).is_in_use(line) or result and from <= line - first < to)
+  }
+
   spot = @spot_in(block, from)
-  @pools[@members[block.group.index].pool].allocate_at(spot, to - from)
+  proof run_is_free(self, block.group, first, from, to)
+  were_free = @pools[@members[block.group.index].pool].allocate_at(spot, to - from)
+  proof one_pool_changes(
+    old self,
+    self,
+    block.group,
+    if were_free { spot } else { none },
+    to - from,
+    true,
+  )
+  were_free
 }
 
 // Frees the block's lines `from..to`.
 fn Arena.release_lines(edit self, block: Block, from: Size, to: Size) {
+  spec first = block.address / old @shape.line_size
+  proved require @starts_within(block) and from < to and @has_colors(block.group, first, to)
+  proved require every line in first + from..first + to { @is_in_use(line) }
+  claim never panics
+  claim terminates
+  claim is_same_region(self, old self)
+  claim every line: Int {
+    @is_in_use(line) == ((old self).is_in_use(line) and not (from <= line - first < to))
+  }
+
   spot = @spot_in(block, from)
+  proof place_is(self, block.group, spot.row, spot.column, to - from)
   _ = @pools[@members[block.group.index].pool].release(spot, to - from)
+  proof one_pool_changes(old self, self, block.group, spot, to - from, false)
 }
 
 // Returns the spot in a block's pool that's `lines` after its first line, in the same row.
 fn Arena.spot_in(self, block: Block, lines: Size) -> Spot {
+  spec first = block.address / @shape.line_size
+  proved require @starts_within(block) and lines <= @shape.sets
+  claim never panics
+  claim result.row == first / @shape.sets - @first_row
+    and result.column == first % @shape.sets - @members[block.group.index].colors.first + lines
+  claim @line_at(block.group, result.row, result.column) == first + lines
+
+  proof row_is_in_region(self, first)
   (row_in_memory, color) = @shape.row_and_color(@shape.line_of(block.address))
   Spot {
     row: row_in_memory - @first_row,

@@ -141,10 +141,22 @@ pub inline fn HotPool.allocate(edit self, lines: Width) -> Spot? {
 // Returns false, and changes nothing, unless all of those lines are free. The next search begins
 // where it would have, so this undoes a `release`.
 pub fn HotPool.allocate_at(edit self, spot: Spot, lines: Width) -> Bool {
+  claim never panics
+  claim terminates
+  claim @grid == old @grid and result == (old self).fits(spot.row, spot.column, lines)
+  claim every row in 0..@grid.rows {
+    every column in 0..@grid.width {
+      @is_free(row, column)
+        == ((old self).is_free(row, column) and not (result and spot.covers(lines, row, column)))
+    }
+  }
+
   if not @grid.contains(spot, lines) { return false }
+  proof bands.words_of_row(@grid, @taken, spot.row, spot.column, lines)
   at = bands.word_of(@grid, spot)
   if @taken[at..at + lines].any(word => (word & row_bit(spot.row)) != 0) { return false }
   @flip(spot, lines, is_added: true)
+  proof bands.block_changes_lines(@grid, old @taken, @taken, spot, lines)
   true
 }
 

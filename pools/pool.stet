@@ -112,6 +112,12 @@ pub inline fn Pool.allocate(edit self, lines: Width) -> Spot? {
 
 // Returns false, and changes nothing, unless all of those lines are free.
 pub fn Pool.allocate_at(edit self, spot: Spot, lines: Width) -> Bool {
+  claim never panics
+  claim terminates
+  claim result == (old self).fits(spot.row, spot.column, lines)
+  claim @follows(old self, if result { spot } else { none }, lines, true)
+
+  proof fits_is(self, spot.row, spot.column, lines)
   match edit self {
     :hot(pool) => pool.allocate_at(spot, lines)
     :bulk(pool) => pool.allocate_at(spot, lines)
