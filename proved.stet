@@ -1,10 +1,10 @@
 // This file is only here for its proofs, and the package's users can't import it. The claims on
-// `allocate` and `free` are each about one call. Those here are about any run of calls, and say
-// what a user mustn't ever see in the blocks and buffers that they hold.
+// `allocate`, `free` and `resize` are each about one call. Those here are about any run of calls,
+// and say what a user mustn't ever see in the blocks and buffers that they hold.
 
 import ./coloring {
   Arena, Block, Buffer, BufferGroup, BufferTooLarge, ForeignBlock, ForeignBuffer, Group, GroupId,
-  ListedBuffer, Region, Shape, covers_lines,
+  ListedBuffer, NotResized, Region, ResizeRefusal, Shape, covers_lines,
 }
 import ./layout/division { must_be_apart }
 import ./layout/room
@@ -90,6 +90,57 @@ pub fn Ledger.free_foreign(edit self, edit other: Ledger, index: Size) -> Bool {
   @arena.free(other.live.remove(index)) catch ForeignBlock { block } {
     other.live.insert(index, block)
     return true
+  }
+
+  false
+}
+
+// A resized block is as live as any other, so the ledger's claims hold for it, and no line that it
+// once had is left in use. A refused one is live as it was. A live block is never foreign, and can
+// always shrink.
+pub fn Ledger.resize(edit self, index: Size, size: Size) -> ResizeRefusal? {
+  require index < @live.size
+  claim succeeds and @live.size == old @live.size and result != :foreign_block
+  claim if result is none { @live[index].size == size } else { identical(@live, old @live) }
+  claim if 0 < size <= (old @live)[index].size {
+    result is none and @live[index].offset == (old @live)[index].offset
+  }
+
+  block = @live.remove(index)
+  proof covers_lines(@arena.shape, block)
+  prove @arena.holds(block)
+  prove every other in @live {
+    every line: Int {
+      not (block.covers(@arena.shape, line) and other.covers(@arena.shape, line))
+    }
+  } by {
+    covers_lines(@arena.shape, other)
+  }
+
+  resized = @arena.resize(block, size) catch NotResized { reason, block: back } {
+    @live.insert(index, back)
+    return reason
+  }
+
+  proof covers_lines(@arena.shape, resized)
+  prove is_placed(@arena, resized)
+  prove every other in @live { share_no_line(@arena.shape, resized, other) } by {
+    covers_lines(@arena.shape, other)
+  }
+
+  @live.insert(index, resized)
+  none
+}
+
+// A block of an arena whose region starts somewhere else is refused as foreign, whatever the size,
+// and isn't lost to its own. Returns whether it was.
+pub fn Ledger.resize_foreign(edit self, edit other: Ledger, index: Size, size: Size) -> Bool {
+  require index < other.live.size, other.arena.region.start != @arena.region.start
+  claim result and identical(other.live, old other.live)
+
+  _ = @arena.resize(other.live.remove(index), size) catch NotResized { reason, block } {
+    other.live.insert(index, block)
+    return reason is :foreign_block
   }
 
   false
