@@ -40,7 +40,7 @@ log          640                576              144
 total        800                576              288
 ```
 
-**If you have several arenas, give each a different `Region.start`,** such as a different multiple of `sets * line_size`. It's 0 unless you set it, and it's all that an arena is known by. Arenas with the same start can't be told apart, by `allocate` or by `free`. One would take the other's group id for its own group at that position, and could free a live block's lines when it's given the other's block.
+**If you have several arenas, give each a different `Region.start`,** such as a different multiple of `sets * line_size`. It's 0 unless you set it, and it's all that an arena is known by. Arenas with the same start can't be told apart, by `allocate`, `free` or `resize`. One would take the other's group id for its own group at that position, and could free a live block's lines when it's given the other's block.
 
 In this example, the prices are never pushed out. The log pays for that, since it has fewer sets to itself. demo/main.stet is a longer example, of a trading loop. Build it with `stet build demo/main.stet -o tmp/demo`, and run `tmp/demo`.
 
@@ -52,6 +52,7 @@ In this example, the prices are never pushed out. The log pays for that, since i
 | `arena.colors(id)`, `arena.longest_block(id)` | Say which colors the group has, and how many bytes its longest block can have. They panic at a foreign id. |
 | `arena.allocate(id, size)` | Returns a block that starts on a line, or fails with `:foreign_group`, `:empty`, `:too_long` or `:no_room`. |
 | `arena.free(block)` | Gives a block back. Freeing one twice doesn't compile. It refuses a block of an arena with another `Region.start`, and the failure holds the block: `a.free(block) catch ForeignBlock { block: back } { b.free(back) }`. |
+| `arena.resize(block, size)` | Uses the block up, and returns it at that size, in the same place if it can. Or it fails with `NotResized { reason, block }`. See [Resizing a block](#resizing-a-block). |
 | `Simulation.new(arena, blocks)` | Makes two direct-mapped caches with the shape's sets: one for the blocks where they are, and one for the same blocks placed consecutively. |
 | `simulation.touch(index, offset, size)`, `touch_all(index)` | Access part of a block, or all of it, in both caches. |
 | `simulation.report` | Has each group's accesses and conflicts. A conflict is a miss on a line that was in the cache until another took its set. |
@@ -111,6 +112,58 @@ log entry 9 is at 7296, in one of 1024 pages
 | `Simulation.new(arena, blocks, buffers)` | Simulates the buffers' pages too, as if they were blocks given after the others. |
 | `simulation.touch_record(index, record, offset, size)`, `touch_buffer(index)` | Access part of one record, or the whole buffer. `index` is its position in `buffers`. Any other access fails with `OutsideBuffer`. |
 
+## Resizing a block
+`arena.resize(block, size)` returns a live block at a new size, in the same group. It's an ordinary block, and the one that you passed in is used up. Buffers and their pages can't be resized.
+
+- If it needs no more lines, it stays where it is, and any that it no longer needs are free again.
+- If it needs more, it stays if the lines straight after it are free, in the region and in its group's colors. It never wraps past the last color. A hot block stays even if other colors are less loaded.
+- Otherwise it moves to where a new block would go if it had just been freed.
+
+**If the offset changes, copy the bytes yourself,** before you write to any other new block. The two places may overlap, which `copy_items` allows.
+
+```stet
+import desk/coloring { Arena, Group, NotResized, Region, Shape }
+
+fn main() {
+  shape = Shape.new(capacity: 48 * 1024, line_size: 64, ways: 12)
+  groups = [
+    Group { name: "prices", heat: :hot, is_exclusive: true, blocks: [1024] },
+    Group { name: "log", heat: :bulk, blocks: [2048, 2048] },
+  ]
+
+  var memory = List.filled(4096, u8(0))
+  var arena = Arena.new(shape, groups, Region { size: memory.size })
+  var book = arena.allocate(arena.group("prices"), 100)
+  neighbor = arena.allocate(arena.group("prices"), 128)
+  memory[book.offset..book.end()].fill(7)
+
+  for size in [128, 192, 320, 2000, 64] {
+    (old_offset, old_size) = (book.offset, book.size)
+    book = arena.resize(book, size) catch NotResized(refusal) {
+      Console.print("{refusal}")
+      refusal.block  // It's still live, with its old place and size.
+    }
+
+    // A block only moves when it grows, so all of its old bytes fit.
+    if book.offset != old_offset { memory.copy_items(old_offset, book.offset, old_size) }
+    Console.print("{book.size} bytes at {book.offset}, starting with {memory[book.offset]}")
+  }
+
+  arena.free(book)
+  arena.free(neighbor)
+}
+```
+```text
+128 bytes at 0, starting with 7
+192 bytes at 256, starting with 7
+320 bytes at 256, starting with 7
+the block has more lines than its group has colors
+320 bytes at 256, starting with 7
+64 bytes at 256, starting with 7
+```
+
+The refusal's `reason` is a `ResizeRefusal`, and is the first of these that applies: `:foreign_block` (`free` would refuse it), `:empty`, `:too_long` or `:no_room` (it can neither stay nor move). A simulation keeps the places and sizes that it was given, so make a new one after a resize.
+
 ## How colors are divided
 An exclusive group gets a run of colors to itself. The other hot groups share one run, and the other bulk groups share another. The sizes in `blocks` decide how long the runs are:
 
@@ -145,10 +198,12 @@ A hot allocation looks at each of its group's colors. Blocks of up to 8 lines th
 
 Without the tables, or for a longer block, there's a search. If the least loaded colors have no room, it reads a bit for every line that the group can use, which took up to 0.2 ms in a gigabyte. So leave some slack in hot groups that have long blocks.
 
+A resize that stays only changes the lines that it gains or loses. One that moves or has no room costs about a free and an allocation.
+
 A buffer takes one allocation for each page. One that's refused may take as long, since its pages are tried and then freed, unless it has more full pages than the region has rows.
 
 ## What's proved
-These hold for every shape, region and run of calls. The claims are on `Arena.with_buffers`, `allocate` and `free` in coloring.stet, in buffers.stet, on `Simulation` in conflicts.stet, and in proved.stet. `Arena.new` is proved to end as `Arena.with_buffers` does for groups with no buffers.
+These hold for every shape, region and run of calls. The claims are on `Arena.with_buffers`, `allocate` and `free` in coloring.stet, in resizing.stet and buffers.stet, on `Simulation` in conflicts.stet, and in proved.stet. `Arena.new` is proved to end as `Arena.with_buffers` does for groups with no buffers.
 
 Your own claims can rest on those of the calls, as test/users/own_claims.stet shows. proved.stet can't be imported, so a claim about several calls may need a `prove` step, as `place_two` does there.
 
@@ -160,13 +215,20 @@ A *place* for a block is a run of free lines in the region and in its group's co
 - A region is refused as too large exactly when it's past the limits. If it isn't, the colors can be divided and no buffer is too large, it's refused as too small exactly when some group has no place for its longest block, or too few rows for a buffer. The failure has the first such group, and the least size in which none is short.
 - `group` finds every group by its name, and `group_names` lists them in order.
 - Every byte of a block is inside the region, and has one of its group's colors. No two live blocks share a line, and their slices `offset..end()` are inside the region and apart.
-- A hot block takes the least loaded colors that have a place for it, and the lowest of those that tie. That covers the search, the tables and each switch between them.
-- A bulk block takes the place with the lowest address.
+- A new hot block takes the least loaded colors that have a place for it, and the lowest of those that tie. That covers the search, the tables and each switch between them.
+- A new bulk block takes the place with the lowest address.
 - `allocate` refuses an id as foreign exactly when it is, whatever the size. Ids from arenas with different starts are never equal.
 - With one of the arena's own ids, a block is refused as too long exactly when it has more lines than its group has colors, which is when it's larger than `longest_block`. One that isn't empty is otherwise refused only if its group has no place for it.
 - `allocate` takes just the block's lines, and `free` gives just those back. A refusal by either leaves the same lines in use.
 - A live block can always be freed, and a block of an arena with another `Region.start` is always refused. Every refusal by `free` hands the same block back, and its own arena can then free it.
 - `allocate` and `free` always return, don't panic and don't use the heap.
+
+**Resizing**
+- A resized block has the size that was asked for, in the same group. Like any live block, it's inside the region and its group's colors, shares no line with another or with a buffer, and can be freed, simulated or resized again.
+- It stays where it is exactly when that would be a place for it if it had just been freed, which it always is if it needs no more lines. Otherwise it takes the least loaded colors or the lowest address, as a new block would if it had just been freed.
+- Afterward, just its new lines are in use in place of its old ones. So however often it's resized, freeing it gives back all that it ever took.
+- A refusal has the first reason that applies, hands the same block back and leaves the same lines in use. The block is foreign exactly when `free` would refuse it, and has no room only if it would have no place once freed.
+- `resize` always returns, doesn't panic and doesn't use the heap.
 
 **Buffers**
 - Every record of a live buffer is in one piece within a page, inside the region and its group's colors. It shares no byte with another record, and no line with a live block.
@@ -184,7 +246,7 @@ A *place* for a block is a run of free lines in the region and in its group's co
 - An access is refused exactly when it isn't within its block, or its buffer and record, and then isn't counted.
 
 **Where the proofs stop**
-- What's said of live blocks and buffers supposes that an arena isn't asked to free one of another arena with the same `Region.start`. It accepts one whose lines it has in use, and then hands out bytes that a live block has.
+- What's said of live blocks and buffers supposes that an arena isn't asked to free or resize one of another arena with the same `Region.start`. It accepts one whose lines it has in use, and then hands out bytes that a live block has.
 - The id of another arena with the same start means the group at the same position here, if there is one.
 - That `colors` and `longest_block` don't answer for a foreign id is **checked on every call.**
 - They don't say when the colors can be divided, or that making an arena and the simulation never panic.
@@ -196,9 +258,10 @@ A *place* for a block is a run of free lines in the region and in its group's co
 - That making an arena and the simulation don't panic, for every line size and up to the last address, and that no size of a listed buffer makes `Arena.with_buffers` panic.
 - That a buffer's pages go where they would as blocks, and that it only has no room if one of them would have none.
 - That a hot block gets the same row with or without the tables, and when the tables are used.
-- That a program which adds the package can be proved and released, and then prints what an ordinary build does. test/release_readme.sh tries the two examples above, each in a new project, and test/release_programs.sh tries three more programs. slow/release_claims.sh tries one with claims on making an arena, on blocks, on buffers and on the simulation.
-- The report's total, how it prints, and the message for a region that's too small.
-- That refusals, of a buffer too, don't change which row a later hot block gets.
-- That a block or a buffer can't be freed twice, copied or forged, even by way of a refusal, a page can't be freed alone, and an arena can't be copied. The compiler refuses those, and test/misuse.sh checks that it does.
+- That a program which adds the package can be proved and released, and then prints what an ordinary build does. test/release_readme.sh tries the three examples above, each in a new project, and test/release_programs.sh tries three more programs. slow/release_claims.sh tries one with claims on making an arena, on blocks, on resizing, on buffers and on the simulation.
+- The report's total, how it prints, and the messages for a region that's too small and a refused resize.
+- That refusals, of a buffer or a resize too, don't change which row a later hot block gets.
+- That a hot block which moves gets the same row as it would if it were freed and allocated.
+- That a block or a buffer can't be freed twice, copied or forged, even by way of a refusal, a block can't be used after it's resized, a page can't be freed alone, neither it nor a buffer can be resized, and an arena can't be copied. The compiler refuses those, and test/misuse.sh checks that it does.
 
 The tests also compare the pools, the arena and the simulation with slow and obvious models, and buffers with pages that are cut by hand. test/tall_zones.stet checks an optimized build's answers against the rules in 65,536 rows, and in 2^23 rows with the largest loads that the tables can hold. test/trading_day.sh compares a whole trading day with the addresses and counts that the package gave before it was tuned.

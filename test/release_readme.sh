@@ -13,3 +13,12 @@ END
 release_prints second_example "$(readme_example 2)" <<END
 log entry 9 is at 7296, in one of 1024 pages
 END
+
+release_prints third_example "$(readme_example 3)" <<END
+128 bytes at 0, starting with 7
+192 bytes at 256, starting with 7
+320 bytes at 256, starting with 7
+the block has more lines than its group has colors
+320 bytes at 256, starting with 7
+64 bytes at 256, starting with 7
+END

@@ -16,6 +16,10 @@ fn use_block(edit arena: Arena, name: Str) {
   Console.print("a block at {blocks[0].offset} had {simulation.report.total().accesses} accesses")
 
   for block in take blocks { arena.free(block) }
+
+  resized = arena.resize(arena.allocate(group, 100), 300)
+  Console.print("a block at {resized.offset} grew to {resized.size} bytes")
+  arena.free(resized)
 }
 
 fn use_buffer(edit arena: Arena, name: Str, listed: ListedBuffer) {

@@ -3,7 +3,7 @@
 
 import coloring {
   Arena, Block, Buffer, BufferGroup, BufferTooLarge, ForeignBlock, ForeignBuffer, Group, GroupId,
-  ListedBuffer, Region, RegionTooLarge, RegionTooSmall, Shape,
+  ListedBuffer, NotResized, Region, RegionTooLarge, RegionTooSmall, Shape,
 }
 import conflicts { Simulation }
 
@@ -138,6 +138,54 @@ fn give_back(edit arena: Arena, take block: Block) {
   claim if fails ForeignBlock(refusal) { identical(refusal.block, old block) }
 
   arena.free(block)
+}
+
+fn change_size(edit arena: Arena, take block: Block, size: Size) -> Block {
+  spec given = old block
+  spec shape = old arena.shape
+  spec lines = (size + shape.line_size - 1) / shape.line_size
+  claim never allocates
+  claim never panics
+  claim terminates
+  claim if fails NotResized(refusal) {
+    identical(refusal.block, given)
+      and (refusal.reason is :foreign_block) == not (old arena).holds(given)
+      and every line: Int { arena.is_in_use(line) == (old arena).is_in_use(line) }
+  }
+
+  claim if succeeds {
+    result.group == given.group and result.size == size and result.end() <= arena.region.size
+  }
+
+  claim if succeeds {
+    every byte in result.address..result.address + size {
+      arena.colors(given.group).has(byte / shape.line_size % shape.sets)
+    }
+  }
+
+  claim if (old arena).holds(given) and 0 < size <= given.size {
+    succeeds and result.offset == given.offset
+  }
+
+  claim if (old arena).holds(given) and size > 0 {
+    every line: Int {
+      if (old arena).is_place_without(given, line, lines) {
+        succeeds
+          and (result.offset == given.offset
+            or (old arena).prefers_without(given, result.address / shape.line_size, line, lines))
+      }
+    }
+  }
+
+  arena.resize(block, size)
+}
+
+fn borrow_and_resize(edit arena: Arena, group: GroupId, size: Size, new_size: Size) {
+  claim never fails ForeignBlock
+  claim every line: Int { arena.is_in_use(line) == (old arena).is_in_use(line) }
+
+  block = arena.allocate(group, size)
+  arena.free(arena.resize(block, new_size) catch NotResized { block: back, .. } { back })
 }
 
 fn place_buffer(edit arena: Arena, group: GroupId, record_size: Size, count: Size) -> Buffer {
