@@ -202,7 +202,6 @@ fn Arena.spot_in(self, block: Block, lines: Size) -> Spot {
     and result.column == first % @shape.sets - @members[block.group.index].colors.first + lines
   claim @line_at(block.group, result.row, result.column) == first + lines
 
-  proof row_is_in_region(self, first)
   (row_in_memory, color) = @shape.row_and_color(@shape.line_of(block.address))
   Spot {
     row: row_in_memory - @first_row,

@@ -222,14 +222,11 @@ pub fn BulkPool.allocate_at(edit self, spot: Spot, lines: Width) -> Bool {
 
   if not @grid.contains(spot, lines) { return false }
   start = bit_of(@grid, spot.row, spot.column)
-  proof has_padding(@grid, @free)
-  proof row_is(@grid, spot.row)
   proof fit_is_run(self, spot.row, spot.column, lines)
   if runs.ones_from(@free, start) < lines { return false }
 
   // Lines can only be taken from the front of a run, so any before these are taken and given back.
   first = start - runs.ones_before(@free, start)
-  proof runs.run_is(@free, first, start - first + run_at(@free, start))
   proof run_is_in_a_row(@grid, @free, first)
   take_run(@grid, edit @free, edit @longest, first, start + lines - first)
   if first < start { free_run(@grid, edit @free, edit @longest, first, start) }

@@ -8,14 +8,6 @@ spec fn Arena.starts_within(self, block: Block) -> Bool {
   @has_colors(block.group, first, 1) and @has_line(first)
 }
 
-proof fn row_is_in_region(arena: Arena, line: Int) {
-  require arena.has_line(line)
-  claim line / arena.shape.sets >= arena.first_row
-
-  region_has_line(arena, line)
-  lines_are_in_order(arena.shape.sets, first_line_of(arena.shape, arena.region), line)
-}
-
 proof fn held_block_is_in_region(arena: Arena, block: Block) {
   require arena.holds(block)
 
@@ -25,7 +17,6 @@ proof fn held_block_is_in_region(arena: Arena, block: Block) {
 
   spec row = first / arena.shape.sets - arena.first_row
   spec column = first % arena.shape.sets - arena.members[block.group.index].colors.first
-  prove first == arena.line_at(block.group, row, column)
   prove every line in first..first + count { arena.has_line(line) } by {
     line_is(arena, block.group, row, column + line - first)
   }
@@ -45,12 +36,8 @@ proof fn run_is_free(arena: Arena, group: GroupId, first: Int, from: Size, to: S
 
   claim if pool.fits(row, column, to - from) { row < pool.grid().rows }
 
-  prove first + from == arena.line_at(group, row, column)
   if pool.fits(row, column, to - from) { fit_is_inside(pool, row, column, to - from) }
-  if arena.has_colors(group, first, to) {
-    line_is(arena, group, row, column)
-    place_is(arena, group, row, column, to - from)
-  }
+  if arena.has_colors(group, first, to) { place_is(arena, group, row, column, to - from) }
 }
 
 // A block that stays has its group's colors at its new size.
@@ -91,11 +78,5 @@ proof fn freed_has_load(before: Arena, after: Arena, block: Block, color: Size, 
   claim after.load(color, count) == before.load_without(block, color, count)
   decreases count
 
-  if count > 0 {
-    freed_has_load(before, after, block, color, count - 1)
-    prove every row in 0..row_count(before.shape, before.region) {
-      line = (before.first_row + row) * before.shape.sets + color + count - 1
-      after.is_in_use(line) == before.is_in_use_without(block, line)
-    }
-  }
+  if count > 0 { freed_has_load(before, after, block, color, count - 1) }
 }
