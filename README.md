@@ -119,7 +119,7 @@ log entry 9 is at 7296, in one of 1024 pages
 - If it needs more, it stays if the lines straight after it are free, in the region and in its group's colors. It never wraps past the last color. A hot block stays even if other colors are less loaded.
 - Otherwise it moves to where a new block would go if it had just been freed.
 
-**If the offset changes, copy the bytes yourself,** before you write to any other new block. The two places may overlap, which `copy_items` allows.
+**If the offset changes, copy the bytes yourself,** before you write to any block that's been allocated or resized since, as it may have the old lines. The two places may overlap, which `copy_items` allows.
 
 ```stet
 import desk/coloring { Arena, Group, NotResized, Region, Shape }
@@ -203,30 +203,31 @@ A resize that stays only changes the lines that it gains or loses. One that move
 A buffer takes one allocation for each page. One that's refused may take as long, since its pages are tried and then freed, unless it has more full pages than the region has rows.
 
 ## What's proved
-These hold for every shape, region and run of calls. The claims are on `Arena.with_buffers`, `allocate` and `free` in coloring.stet, in resizing.stet and buffers.stet, on `Simulation` in conflicts.stet, and in proved.stet. `Arena.new` is proved to end as `Arena.with_buffers` does for groups with no buffers.
+These hold for every shape, region and run of calls. The claims are on `Arena.with_buffers`, `allocate` and `free` in coloring.stet, in resizing.stet and buffers.stet, on `Simulation` in conflicts.stet, and in proved.stet. `Arena.new` is proved to give the same arena or failure as `Arena.with_buffers` does for groups with no buffers.
 
 Your own claims can rest on those of the calls, as test/users/own_claims.stet shows. proved.stet can't be imported, so a claim about several calls may need a `prove` step, as `place_two` does there.
 
-A *place* for a block is a run of free lines in the region and in its group's colors. It never wraps from the last color to the first, even if the group has every color.
+A *place* for a block is a run of free lines in the region and in its group's colors. It never wraps from the last color to the first, even if the group has every color. A color's *load* is the number of live blocks and pages that have a line in it, and a place's load is the total over its colors. A *row* is `sets` lines of memory, one of each color.
 
 **The arena**
 - An exclusive group shares no color with another group, and a bulk group shares none with a hot one. A group's colors never change, and are enough for the longest block that it lists.
 - In a new arena, any one block that a group lists can be allocated, unless it's empty, and every group can get a byte.
-- A region is refused as too large exactly when it's past the limits. If it isn't, the colors can be divided and no buffer is too large, it's refused as too small exactly when some group has no place for its longest block, or too few rows for a buffer. The failure has the first such group, and the least size in which none is short.
+- A region is refused as too large exactly when it's past the limits: its size is 2^32 lines or more, or it ends after the address 2^56.
+- If nothing else is wrong, a region is refused as too small exactly when some group has no place for its longest block, or too few rows for a buffer. The failure has the first such group, and the least size in which none is short.
 - `group` finds every group by its name, and `group_names` lists them in order.
 - Every byte of a block is inside the region, and has one of its group's colors. No two live blocks share a line, and their slices `offset..end()` are inside the region and apart.
-- A new hot block takes the least loaded colors that have a place for it, and the lowest of those that tie. That covers the search, the tables and each switch between them.
+- A new hot block takes the least loaded colors that have a place for it, and the lowest of those that tie.
 - A new bulk block takes the place with the lowest address.
 - `allocate` refuses an id as foreign exactly when it is, whatever the size. Ids from arenas with different starts are never equal.
-- With one of the arena's own ids, a block is refused as too long exactly when it has more lines than its group has colors, which is when it's larger than `longest_block`. One that isn't empty is otherwise refused only if its group has no place for it.
+- With one of the arena's own ids, a block is refused as too long exactly when it's larger than `longest_block`, and so has more lines than its group has colors. Any other block that isn't empty is refused only if its group has no place for it.
 - `allocate` takes just the block's lines, and `free` gives just those back. A refusal by either leaves the same lines in use.
 - A live block can always be freed, and a block of an arena with another `Region.start` is always refused. Every refusal by `free` hands the same block back, and its own arena can then free it.
 - `allocate` and `free` always return, don't panic and don't use the heap.
 
 **Resizing**
 - A resized block has the size that was asked for, in the same group. Like any live block, it's inside the region and its group's colors, shares no line with another or with a buffer, and can be freed, simulated or resized again.
-- It stays where it is exactly when that would be a place for it if it had just been freed, which it always is if it needs no more lines. Otherwise it takes the least loaded colors or the lowest address, as a new block would if it had just been freed.
-- Afterward, just its new lines are in use in place of its old ones. So however often it's resized, freeing it gives back all that it ever took.
+- It stays where it is exactly when it needs no more lines, or the lines straight after it are free and make a place together with its own. Otherwise it takes the least loaded colors or the lowest address, as a new block would if it had just been freed.
+- It gives back the lines that it no longer has and takes those that it gains, and no others change. So however often it's resized, freeing it gives back all that it ever took.
 - A refusal has the first reason that applies, hands the same block back and leaves the same lines in use. The block is foreign exactly when `free` would refuse it, and has no room only if it would have no place once freed.
 - `resize` always returns, doesn't panic and doesn't use the heap.
 
@@ -237,10 +238,10 @@ A *place* for a block is a run of free lines in the region and in its group's co
 - `free_buffer` succeeds exactly when `free` would accept every page, and then gives back just their lines. Otherwise it changes nothing, and hands the same buffer back. A live buffer can always be freed, and one of an arena with another `Region.start` is always refused.
 - In a new arena, any one buffer that a group lists can be allocated, unless it's empty, and a full page has room for its least records.
 - If the region is within the limits and the colors can be divided, the failure is `BufferTooLarge` exactly when some buffer has too few rows in the largest region at that start. It names the first such group.
-- `allocate_buffer` and `free_buffer` always return and don't panic, whatever the numbers. `free_buffer` doesn't allocate.
+- `allocate_buffer` and `free_buffer` always return and don't panic, whatever the numbers. `free_buffer` doesn't use the heap.
 
 **The simulation**
-- Each group's accesses and conflicts are those of a direct-mapped cache that takes one line at a time, with the same accesses for both placements. simulation/history.stet says what such a cache does.
+- Each group's accesses and conflicts are those of a direct-mapped cache, with the same accesses for both placements. It has one line in each set, whatever the shape's `ways`. simulation/history.stet says what such a cache does.
 - Each line of a block is simulated in the set that its address maps to. That relies on the block being within its group's colors, which is **checked on every call** of `Simulation.new`. The arena's live blocks always pass, and those of an arena with another start never do.
 - A buffer's pages are simulated as blocks that follow the others, with the same check. An access to a record reaches the lines of those bytes in its page, and one to a whole buffer reaches every line in order.
 - An access is refused exactly when it isn't within its block, or its buffer and record, and then isn't counted.
@@ -248,16 +249,20 @@ A *place* for a block is a run of free lines in the region and in its group's co
 **Where the proofs stop**
 - What's said of live blocks and buffers supposes that an arena isn't asked to free or resize one of another arena with the same `Region.start`. It accepts one whose lines it has in use, and then hands out bytes that a live block has.
 - The id of another arena with the same start means the group at the same position here, if there is one.
+- Each arena divides the colors by itself, so an exclusive group can share them with another arena's groups.
+- A hot block gets the least loaded colors only when it's allocated or moves. Hot blocks can come to share sets as they're freed and resized, even if they'd all fit side by side.
+- Nothing makes you free a block or a buffer. If you drop one, or a refusal that holds one, its lines stay in use.
 - That `colors` and `longest_block` don't answer for a foreign id is **checked on every call.**
-- They don't say when the colors can be divided, or that making an arena and the simulation never panic.
+- The proofs don't say when the colors can be divided, or that making an arena and the simulation never panic.
 - The simulation takes it that no two of its blocks or pages share a line, which is only proved of one arena's live ones.
+- The proofs don't yet satisfy Stet's `must` lines on panics. Under `must only panic explicitly`, a release needs your own test that a block or a record is inside your memory before you index it. Under `must not panic`, it's refused. REVIEWS.md has both cases.
 - They say nothing about time, or about a real cache.
 
 **Only tested:**
 - Which shapes and groups are accepted, how many colors each group gets, and that the listed hot blocks get sets of their own when the cache has enough.
 - That making an arena and the simulation don't panic, for every line size and up to the last address, and that no size of a listed buffer makes `Arena.with_buffers` panic.
 - That a buffer's pages go where they would as blocks, and that it only has no room if one of them would have none.
-- That a hot block gets the same row with or without the tables, and when the tables are used.
+- That the tables which speed up hot blocks (see [Speed](#speed)) don't change which row a block gets, and when they're used. Its colors are proved either way.
 - That a program which adds the package can be proved and released, and then prints what an ordinary build does. test/release_readme.sh tries the three examples above, each in a new project, and test/release_programs.sh tries three more programs. slow/release_claims.sh tries one with claims on making an arena, on blocks, on resizing, on buffers and on the simulation.
 - The report's total, how it prints, and the messages for a region that's too small and a refused resize.
 - That refusals, of a buffer or a resize too, don't change which row a later hot block gets.
