@@ -48,3 +48,23 @@ Each was seen, and the documents allow it, except perhaps the last. Unless it sa
 - Empty, wide and multi-line group names in a report, and listed hot buffers whose records don't divide a line.
 - More ways to copy, forge or edit a block, all of which the compiler refused.
 - Whether a List starts on a line, which README.md leaves open. Those of 4 KiB, 64 KiB and 4 MiB did, in one native build.
+
+## 2027-01-08, a second look at the same code
+No new bug was found. The bug and the gaps above weren't tried again, and the code hasn't changed since.
+
+### More gaps for the owner to decide
+Each was seen, and the documents allow it. The cache is that of README.md's examples.
+
+1. **An arena that's made again over the same memory accepts the old one's buffers and ids.** This is the earlier review's gap 1 with only one arena alive, as in a daily reset, where the region's real start can't be changed. With the first example's groups, allocate a log buffer of 48 records of 128 bytes, make the arena again, and allocate another. `free_buffer` accepts the old one, and the next buffer is at 1,024, on top of the live one. A simulation of those two counts conflicts between records that are the same bytes. If the new arena lists the log first, the old log id allocates in the exclusive colors of the prices.
+2. **A hot group's listed blocks can evict each other once they're replaced, with no resize.** In 64 KiB, let the prices list blocks of 512, 256 and 256 bytes, and allocate them in that order. Free the first and the last, and allocate 256 and then 512. Those are at 0 and 4,096, with four colors in common while four are idle. Ten passes over the three have 72 colored conflicts in 160 accesses, and no plain ones.
+3. **A few small blocks can keep a buffer out of a group that's mostly free.** In the second example's arena, allocate 16,384 log blocks of 64 bytes, and free all but every 16th. The log is then 94% free, and has no room for a buffer of 8 records of 128 bytes, since its one page needs a whole row. One of 7 records fits.
+4. **The report doesn't say that it ignores `ways`.** The first example prints the same 576 colored and 288 plain conflicts for its 48 KiB cache of 12 ways as for 4 KiB with one. Its three blocks would never evict each other in 12 ways. SPEC.md asks for a direct-mapped cache, but someone who sees only the table could take it for the one that they described.
+
+### What else was tried
+- **Other builds.** 1,000 random setups, with 1 to 1,024 sets and starts up to near 2^56, against a model written from README.md that also checks how the colors are divided. They had 1.2 million blocks and pages, 163,000 resizes and a million simulated accesses, and all agreed. The output was the same with AVX-512, without it, with `--min` and `--dev`, as JavaScript and as WebAssembly.
+- **Rule 14 in other kinds of project.** A server, a web page, a library for Python, C and JavaScript, a program that gets the package through another, and programs for Linux on arm64 and RISC-V were all released. Only the program that goes through another package was run.
+- **Rule 14 in other kinds of program.** These were released and run: an arena that four tasks share through a `locked type`, one that's used in a `const`, and one in a type with claims of its own. README.md's examples were released under `must terminate`. Each of the 24 functions with claims in test/users/own_claims.stet was proved and released alone, with an empty cache, in under 40 s.
+- `stet prove deps` and `stet publish` pass. Publishing lists the claims that stop users from taking the proofs on trust, so they prove them again, as README.md says.
+- **Times in 1 GiB.** A buffer that takes nearly every row was allocated, freed or refused in 21 ms at most, with up to 53,248 sets. Blocks of one size, for 17 sizes, filled every place in about a second at most, and no call took 0.3 ms, even one that built the tables.
+- 4,096 tries at an arena whose groups each list 500 buffers, with numbers from 0 to 2^56. None panicked, and each of the 1,220 that were made could allocate its listed buffer, unless that was empty.
+- A `const` block, which could be freed twice, doesn't compile. Lists of 11 sizes from 4 KiB to 256 MiB all started on a line, in one native build.
