@@ -21,6 +21,13 @@ program() {
     -e 's#^import conflicts#import desk/coloring/conflicts#' "test/users/$1.stet"
 }
 
+# Puts `must only panic explicitly` before a program. The files here can't have that line, since in
+# this project it would cover the package's own modules too.
+strictly() {
+  printf 'must only panic explicitly\n\n'
+  cat
+}
+
 quietly() {
   "$@" > "$work/log" 2>&1 || { echo "$name: failed: $*"; cat "$work/log"; exit 1; }
 }
