@@ -17,7 +17,7 @@
 11. A buffer's pages follow every rule for blocks. Every record of a live buffer is in one piece, inside the region and its group's colors, and shares no byte with another record or live block.
 12. A buffer is allocated or freed whole or not at all. After a refusal, later calls get the answers that they would have had without it.
 13. A refused `free_buffer` hands the buffer back. A buffer can't be copied, forged or freed twice, nor a page freed alone, and neither can be resized.
-14. A correct program that adds the package can be proved and released as it is, with no edit to its copy and no extra option, even if its own claims rest on the package's. The release gives the answers that an ordinary build does.
+14. A correct program that adds the package can be proved and released as it is, with no edit to its copy and no extra option, even if its own claims rest on the package's. The release gives the answers that an ordinary build does. Under `must only panic explicitly`, it needs no bounds test for a block, a resized block or a record, if its memory has the region's size. This rule doesn't cover `must not panic`.
 15. A program that uses no buffers builds unchanged. So `Group` and `Arena.new` stay as they are, beside `BufferGroup` and `Arena.with_buffers`.
 16. A resized block follows every rule for blocks. However often it's resized, freeing it gives back all that it ever took.
 17. A program that never resizes builds unchanged, gets the same answers and is no slower. So `Refusal` gets no new case, and `resize` has a failure of its own.

@@ -4,6 +4,8 @@ An allocator that keeps a program's hottest blocks out of each other's cache set
 
 Add it to a Stet project with `stet add PATH-TO-THIS-FOLDER desk/coloring`. `stet prove` and `stet release` then need nothing more. The first of them proves again the package's claims that your program relies on, which takes about half a minute on four cores, or longer if you have many claims of your own.
 
+That goes for a program under `must only panic explicitly` too. If its memory has the region's size, it needs no bounds test to use a block, a resized block, a page or a record. A helper that's passed one has to say what it relies on, as in `require block.end() <= memory.size`. A program under `must not panic` can't be released.
+
 ```stet
 import desk/coloring { Arena, Block, Group, Region, Shape }
 import desk/coloring/conflicts { Simulation }
@@ -255,7 +257,7 @@ A *place* for a block is a run of free lines in the region and in its group's co
 - That `colors` and `longest_block` don't answer for a foreign id is **checked on every call.**
 - The proofs don't say when the colors can be divided, or that making an arena and the simulation never panic.
 - The simulation takes it that no two of its blocks or pages share a line, which is only proved of one arena's live ones.
-- The proofs don't yet satisfy Stet's `must` lines on panics. Under `must only panic explicitly`, a release needs your own test that a block or a record is inside your memory before you index it. Under `must not panic`, it's refused. REVIEWS.md has both cases.
+- They aren't enough for `must not panic`, under which a release is refused.
 - They say nothing about time, or about a real cache.
 
 **Only tested:**
@@ -263,7 +265,7 @@ A *place* for a block is a run of free lines in the region and in its group's co
 - That making an arena and the simulation don't panic, for every line size and up to the last address, and that no size of a listed buffer makes `Arena.with_buffers` panic.
 - That a buffer's pages go where they would as blocks, and that it only has no room if one of them would have none.
 - That the tables which speed up hot blocks (see [Speed](#speed)) don't change which row a block gets, and when they're used. Its colors are proved either way.
-- That a program which adds the package can be proved and released, and then prints what an ordinary build does. test/release_readme.sh tries the three examples above, each in a new project, and test/release_programs.sh tries three more programs. slow/release_claims.sh tries one with claims on making an arena, on blocks, on resizing, on buffers and on the simulation.
+- That a program which adds the package can be proved and released, and then prints what an ordinary build does. test/release_readme.sh tries the three examples above, each in a new project, and test/release_programs.sh tries three more programs. test/release_strict.sh and test/release_bytes.sh try four that use their memory under `must only panic explicitly`. slow/release_claims.sh tries one with claims on making an arena, on blocks, on resizing, on buffers and on the simulation.
 - The report's total, how it prints, and the messages for a region that's too small and a refused resize.
 - That refusals, of a buffer or a resize too, don't change which row a later hot block gets.
 - That a hot block which moves gets the same row as it would if it were freed and allocated.

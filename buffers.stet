@@ -166,8 +166,23 @@ fn Buffer.block(self, index: Size) -> Block {
   Block { group: @group, address: @group.start + offset, offset, size: @page_size(index) }
 }
 
+// Whether each page starts on a line, and lies within its group's colors.
+internal spec fn Buffer.is_colored_in(self, arena: Arena) -> Bool {
+  line_size = arena.shape.line_size
+  every index in 0..@offsets.size {
+    page = @as_block(index)
+    page.address % line_size == 0
+      and arena.has_colors(
+        @group,
+        page.address / line_size,
+        (page.size + line_size - 1) / line_size,
+      )
+  }
+}
+
 internal fn Arena.has_colored_pages(self, buffer: Buffer) -> Bool {
   claim never panics
+  claim result == buffer.is_colored_in(self)
   claim result == every index in 0..buffer.page_count() { @is_colored(buffer.as_block(index)) }
 
   every index in 0..buffer.page_count() { @is_colored(buffer.block(index)) }

@@ -255,7 +255,7 @@ pub fn Simulation.new(arena: Arena, blocks: [Block], buffers: [Buffer] = []) -> 
 }
 
 fn place_buffer(arena: Arena, buffer: Buffer, edit lines_before: LineCount) -> PlacedBuffer {
-  proved require arena.has_colored_pages(buffer)
+  proved require buffer.is_colored_in(arena)
   claim is_paged(result, arena.shape)
     and is_placed_buffer(result, arena.shape, buffer, old lines_before)
   claim lines_before == old lines_before + lines_in_pages(arena.shape, buffer, buffer.page_count())

@@ -94,7 +94,7 @@ pub spec fn has_rows(
 ) -> Bool {
   opaque
 
-  if buffer.is_empty() { return true }
+  if not buffer.has_bytes() { return true }
   longest = colors.count * shape.line_size
   if buffer.record_size > longest { return false }
   lines = first_page_lines(shape, buffer.record_size, buffer.count, longest)
@@ -281,7 +281,7 @@ fn size_for_buffers(shape: Shape, group: BufferGroup, colors: Colors, start: Siz
 // of as many rows as it has pages.
 fn size_for_rows(shape: Shape, buffer: ListedBuffer, colors: Colors, start: Size) -> i128 {
   proved require colors.first + colors.count <= shape.sets
-    and not buffer.is_empty()
+    and buffer.has_bytes()
     and buffer.record_size <= colors.count * shape.line_size
   claim never panics
   claim every size: Int {

@@ -42,7 +42,7 @@ pub fn BulkPool.new(grid: Grid) -> BulkPool {
     every column in 0..grid.width { result.is_free(row, column) == grid.has(row, column) }
   }
 
-  words = words_for(grid)
+  words = bit_of(grid, grid.rows, 0) / 64 + 3
   var free = List.filled(words, u64(0)), longest = MaxTree.new(words)
   proof no_bits(free)
   for row in 0..grid.rows {
@@ -75,8 +75,6 @@ pub fn BulkPool.new(grid: Grid) -> BulkPool {
 
   BulkPool { grid, free, longest }
 }
-
-fn words_for(grid: Grid) -> Size { (first_bit + grid.rows * (grid.width + 1)) / 64 + 3 }
 
 inline fn bit_of(grid: Grid, row: Row, column: Column) -> Size {
   claim result == position(grid, row, column)
@@ -197,7 +195,7 @@ inline fn take_run(grid: Grid, edit free: [u64], edit longest: MaxTree, start: S
     }
 
     // The words inside a long block seldom had a run of their own.
-    if (word < at) & (at < last) and longest.get(at) == 0 { continue }
+    if (word < at) & (at < last) and longest.is_zero(at) { continue }
     length = runs.longest_from(free, at)
     prove every from in at * 64..at * 64 + 64 { run_at(free, from) <= grid.width } by {
       run_is_in_a_row(grid, free, from)

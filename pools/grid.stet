@@ -43,8 +43,12 @@ pub spec fn Grid.line_count(self) -> Int {
   }
 }
 
+pub spec fn Grid.has_block(self, spot: Spot, lines: Int) -> Bool {
+  @has(spot.row, spot.column) and @has(spot.row, spot.column + lines - 1)
+}
+
 pub fn Grid.contains(self, spot: Spot, lines: Width) -> Bool {
-  claim result == (@has(spot.row, spot.column) and @has(spot.row, spot.column + lines - 1))
+  claim result == @has_block(spot, lines)
 
   (from, to) = @columns_in(spot.row)
   spot.row < @rows and from <= spot.column and spot.column + lines <= to

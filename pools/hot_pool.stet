@@ -10,7 +10,7 @@ import ./bands {
   has_totals, is_bitmap, is_lightest, joined, run_load, word_at,
 }
 import ./grid { Grid, Spot, row_bit }
-import ./short_runs { Short, reach }
+import ./short_runs { Short, max_short, reach }
 import ./tables { Tables }
 
 // The loads are added up in 32 bits, so that a vector holds more of them.
@@ -172,7 +172,7 @@ pub fn HotPool.restart_search(edit self, band: Band) {
 // `simd` also keeps this and `release_by_words` from being inlined into the path of short blocks.
 simd fn HotPool.allocate_by_search(edit self, lines: Width) -> Spot? {
   require lines <= @grid.width
-  proved require if @tables is some(tables) and tables.are_in_use { Short.of(lines) is none }
+  proved require if @tables is some(tables) and tables.are_in_use { lines > max_short }
   claim never panics
   claim terminates
   claim @grid == old @grid and is_lightest(@grid, old @taken, lines, result?.column)
@@ -237,7 +237,7 @@ pub inline fn HotPool.release(edit self, spot: Spot, lines: Width) -> Bool {
 }
 
 simd fn HotPool.release_by_words(edit self, spot: Spot, lines: Width) -> Bool {
-  proved require @grid.contains(spot, lines)
+  proved require @grid.has_block(spot, lines)
   claim never panics
   claim terminates
   claim @grid == old @grid and result == are_in_use(@grid, old @taken, spot, lines)

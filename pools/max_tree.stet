@@ -32,10 +32,16 @@ pub fn MaxTree.new(size: Size) -> MaxTree {
   MaxTree { size, nodes, first_leaf }
 }
 
-pub fn MaxTree.get(self, at: Size) -> u32 {
-  proved require at < @size
+pub spec fn MaxTree.get(self, at: Size) -> u32 {
+  require at < @size
 
   @nodes[@first_leaf + at]
+}
+
+pub fn MaxTree.is_zero(self, at: Size) -> Bool {
+  proved require at < @size
+
+  @nodes[@first_leaf + at] == 0
 }
 
 // Returns the position of the first number that's at least `least`.

@@ -27,6 +27,9 @@ pub type RunLoads {
 // Every load has to be less than this, to fit in a key.
 pub spec fn load_limit(width: Width) -> Int { Int(no_run) >> (width - 1).bit_width() }
 
+// The same, in a form that a `proved require` can use.
+pub spec fn RunLoads.limit(self) -> Int { Int(no_run) >> @column_bits }
+
 // The load that's kept for the run of `length` columns at `first`.
 pub spec fn RunLoads.load(self, first: Int, length: Int) -> Int {
   load_in(@keys.get(slot(@stride, 0, first, length)) else 0, @column_bits)
@@ -67,9 +70,7 @@ pub fn RunLoads.new(width: Width) -> RunLoads {
 pub fn RunLoads.reset(edit self, load_before: [u32]) {
   proved require load_before.size == @width + 1
   proved require every length in 1..max_short + 1 {
-    every first in 0..@width {
-      0 <= load_between(load_before, first, length) < load_limit(@width)
-    }
+    every first in 0..@width { 0 <= load_between(load_before, first, length) < @limit() }
   }
 
   claim never panics
@@ -168,7 +169,7 @@ pub inline fn RunLoads.add(edit self, column: Column, lines: Short) {
   proved require @is_ready() and column + lines <= @width
   proved require every length in 1..max_short + 1 {
     every first in 0..@width {
-      @load(first, length) + overlap(first, length, column, lines) < load_limit(@width)
+      @load(first, length) + overlap(first, length, column, lines) < @limit()
     }
   }
 
@@ -263,7 +264,7 @@ pub inline fn RunLoads.lightest(self, lines: Short) -> Column {
 
 // The same, among the runs whose item in `room` isn't 0.
 pub inline fn RunLoads.lightest_among(self, lines: Short, room: [u32]) -> Column? {
-  proved require @is_ready() and room.size >= stride_for(@width) - lanes
+  proved require @is_ready() and room.size >= @stride - lanes
   claim never panics
   claim terminates
   claim if result is some(column) { column + lines <= @width and room[column] != 0 }

@@ -59,7 +59,7 @@ pub fn Tables.new(grid: Grid) -> Tables? {
 // now on. It also brings `load_before` up to date, which the pool doesn't do while they're in use.
 pub fn Tables.before_search(edit self, lines: Width, taken: [u64], edit load_before: [u32]) {
   proved require is_bitmap(@grid, taken)
-    and @grid.line_count() <= u32.max_value()
+    and @grid.line_count() < 1 << 32
     and load_before.size == @grid.width + 1
   proved require if @are_in_use {
     @agree_with(taken) and @grid.width >= max_short
@@ -287,7 +287,7 @@ pub simd fn Tables.release(
   lines: Short,
 ) -> Bool {
   spec spot = Spot { row, column }
-  proved require @agree_with(taken) and @grid.contains(spot, lines)
+  proved require @agree_with(taken) and @grid.has_block(spot, lines)
   claim never panics
   claim terminates
   claim @grid == old @grid and @are_in_use == old @are_in_use and @agree_with(taken)
@@ -379,7 +379,7 @@ inline fn enter_load(edit run_loads: RunLoads, from: Size, to: Size, is_added: B
   proved require run_loads.is_ready() and from <= to <= run_loads.width
   proved require every length in 1..max_short + 1 {
     every first in 0..run_loads.width {
-      0 <= load_after(run_loads, first, length, from, to, is_added) < load_limit(run_loads.width)
+      0 <= load_after(run_loads, first, length, from, to, is_added) < run_loads.limit()
     }
   }
 

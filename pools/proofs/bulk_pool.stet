@@ -6,6 +6,8 @@ spec fn position(grid: Grid, row: Int, column: Int) -> Int {
   first_bit + row * (grid.width + 1) + column
 }
 
+spec fn words_for(grid: Grid) -> Int { position(grid, grid.rows, 0) / 64 + 3 }
+
 // Whether a bit stands for one of the region's lines, and isn't padding.
 spec fn is_line(grid: Grid, at: Int) -> Bool {
   opaque

@@ -4,7 +4,7 @@ part of tables
 
 spec fn are_for(run_loads: RunLoads, vacancies: Vacancies, grid: Grid) -> Bool {
   run_loads.width == grid.width
-    and grid.rows * max_short < load_limit(grid.width)
+    and grid.rows * max_short < run_loads.limit()
     and vacancies.width == grid.width
     and vacancies.band_count == band_count_of(grid)
 }
