@@ -33,6 +33,29 @@ test "a log pushes prices out of the cache only in the plain placement" {
     """
 }
 
+test "a report for a cache of 12 ways says that it was simulated with one" {
+  groups = [
+    Group { name: "prices", heat: :hot, is_exclusive: true, blocks: [1024] },
+    Group { name: "log", heat: :bulk, blocks: [2048, 2048] },
+  ]
+
+  var arena = Arena.new(Shape.new(48 << 10, 64, ways: 12), groups, Region { size: 65_536 })
+  var blocks: List<Block> = [arena.allocate(arena.group("prices"), 1024)]
+  for _ in 0..2 { blocks.push(arena.allocate(arena.group("log"), 2048)) }
+  var simulation = Simulation.new(arena, blocks)
+  for _ in 0..10 {
+    for index in 0..3 { simulation.touch_all(index) }
+  }
+
+  expect "{simulation.report}" == """
+    group   accesses  colored conflicts  plain conflicts
+    prices       160                  0              144
+    log          640                576              144
+    total        800                576              288
+    Simulated as a direct-mapped cache: one line in each set, whatever the ways.
+    """
+}
+
 test "an access counts each line that it covers" {
   (arena, blocks) = desk(0)
   for (offset, size, lines) in [(0, 64, 1), (63, 2, 2), (64, 36, 1), (5, 0, 0), (100, 0, 0)] {
