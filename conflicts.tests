@@ -56,6 +56,12 @@ test "a report for a cache of 12 ways says that it was simulated with one" {
     """
 }
 
+test "so does any other report, in its last line" (rows: List<(Text, u32)>) {
+  report = Report { groups: rows.map(((name, accesses)) => Tally { name, accesses }) }
+  expect "{report}".lines().last()
+    == "Simulated as a direct-mapped cache: one line in each set, whatever the ways."
+}
+
 test "an access counts each line that it covers" {
   (arena, blocks) = desk(0)
   for (offset, size, lines) in [(0, 64, 1), (63, 2, 2), (64, 36, 1), (5, 0, 0), (100, 0, 0)] {
