@@ -40,6 +40,7 @@ group   accesses  colored conflicts  plain conflicts
 prices       160                  0              144
 log          640                576              144
 total        800                576              288
+Simulated as a direct-mapped cache: one line in each set, whatever the ways.
 ```
 
 **If you have several arenas, give each a different `Region.start`,** such as a different multiple of `sets * line_size`. It's 0 unless you set it, and it's all that an arena is known by. Arenas with the same start can't be told apart, by `allocate`, `free` or `resize`. One would take the other's group id for its own group at that position, and could free a live block's lines when it's given the other's block.
@@ -57,7 +58,7 @@ In this example, the prices are never pushed out. The log pays for that, since i
 | `arena.resize(block, size)` | Uses the block up, and returns it at that size, in the same place if it can. Or it fails with `NotResized { reason, block }`. See [Resizing a block](#resizing-a-block). |
 | `Simulation.new(arena, blocks)` | Makes two direct-mapped caches with the shape's sets: one for the blocks where they are, and one for the same blocks placed consecutively. |
 | `simulation.touch(index, offset, size)`, `touch_all(index)` | Access part of a block, or all of it, in both caches. |
-| `simulation.report` | Has each group's accesses and conflicts. A conflict is a miss on a line that was in the cache until another took its set. |
+| `simulation.report` | Has each group's accesses and conflicts. A conflict is a miss on a line that was in the cache until another took its set. It prints as above, always with that last line. |
 
 ## Tables and logs
 No block can be longer than its group's colors, which in this cache is 4 KiB at most. A *buffer* holds any count of equally sized records, in *pages* that follow every rule for blocks. A full page has as many whole records as fit in the group's longest block, and the last has those that remain. This has an 8 KiB table and a 1 MiB log:

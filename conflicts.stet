@@ -21,7 +21,8 @@ pub data Tally {
   plain_conflicts: Int = 0,
 }
 
-// Has a tally for each of the arena's groups, in order. It prints as a table.
+// Has a tally for each of the arena's groups, in order. It prints as a table, and then a line that
+// says what kind of cache the counts are for.
 pub data Report { groups: List<Tally> }
 
 pub fn Report.total(self) -> Tally {
@@ -41,7 +42,8 @@ Report is Shown {
       rows.push([tally.name] + counts.map(count => count.with_commas()))
     }
 
-    unicode.format_table(rows, [:left, :right, :right, :right]).trim_end()
+    table = unicode.format_table(rows, [:left, :right, :right, :right])
+    table + "Simulated as a direct-mapped cache: one line in each set, whatever the ways."
   }
 }
 

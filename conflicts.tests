@@ -30,6 +30,7 @@ test "a log pushes prices out of the cache only in the plain placement" {
     prices         6                  0                4
     log           18                 12               12
     total         24                 12               16
+    Simulated as a direct-mapped cache: one line in each set, whatever the ways.
     """
 }
 

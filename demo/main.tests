@@ -14,6 +14,7 @@ test "coloring leaves the prices and the orders with no conflicts" {
     orders    20,000                  0            4,863
     log       40,000             35,904           35,904
     total     80,000             35,904           49,299
+    Simulated as a direct-mapped cache: one line in each set, whatever the ways.
 
     """
 }

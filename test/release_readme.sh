@@ -8,6 +8,7 @@ group   accesses  colored conflicts  plain conflicts
 prices       160                  0              144
 log          640                576              144
 total        800                576              288
+Simulated as a direct-mapped cache: one line in each set, whatever the ways.
 END
 
 release_prints second_example "$(readme_example 2)" <<END
