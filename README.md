@@ -43,7 +43,7 @@ total        800                576              288
 Simulated as a direct-mapped cache: one line in each set, whatever the ways.
 ```
 
-**If you have several arenas, give each a different `Region.start`,** such as a different multiple of `sets * line_size`. It's 0 unless you set it, and it's all that an arena is known by. Arenas with the same start can't be told apart, by `allocate`, `free` or `resize`. One would take the other's group id for its own group at that position, and could free a live block's lines when it's given the other's block.
+**If you have several arenas, give each a different `Region.start`,** such as a different multiple of `sets * line_size`. It's 0 unless you set it, and it's all that an arena is known by. Arenas with the same start can't be told apart, by `allocate`, `free` or `resize`. One would take the other's group id for its own group at that position, and could free a live block's lines when it's given the other's block. **An arena that's made again over the same memory has the same limit,** even once the old one is gone. See [Resetting an arena](#resetting-an-arena).
 
 In this example, the prices are never pushed out. The log pays for that, since it has fewer sets to itself. demo/main.stet is a longer example, of a trading loop. Build it with `stet build demo/main.stet -o tmp/demo`, and run `tmp/demo`.
 
@@ -167,6 +167,42 @@ the block has more lines than its group has colors
 
 The refusal's `reason` is a `ResizeRefusal`, and is the first of these that applies: `:foreign_block` (`free` would refuse it), `:empty`, `:too_long` or `:no_room` (it can neither stay nor move). A simulation keeps the places and sizes that it was given, so make a new one after a resize.
 
+## Resetting an arena
+An arena that's made again with the same `Region.start` takes the old one's ids, blocks and buffers for its own. Freeing yesterday's buffer can then free the lines of today's, and the next one lands on top of it. So **move the start one row further on at each reset.** A row is `sets * line_size` bytes, so that changes no offset or color, and the memory stays where it is.
+
+```stet
+import desk/coloring { Arena, ForeignBuffer, Group, Region, Shape }
+
+fn arena_for(day: Size, size: Size) -> Arena {
+  shape = Shape.new(capacity: 48 * 1024, line_size: 64, ways: 12)
+  groups = [
+    Group { name: "prices", heat: :hot, is_exclusive: true, blocks: [1024] },
+    Group { name: "log", heat: :bulk, blocks: [2048, 2048] },
+  ]
+
+  Arena.new(shape, groups, Region { start: day * shape.sets * shape.line_size, size })
+}
+
+fn main() {
+  memory = List.filled(64 * 1024, u8(0))
+  var arena = arena_for(day: 0, size: memory.size)
+  stale = arena.allocate_buffer(arena.group("log"), record_size: 128, count: 48)
+
+  arena = arena_for(day: 1, size: memory.size)
+  log = arena.group("log")  // Yesterday's id is foreign now.
+  first = arena.allocate_buffer(log, record_size: 128, count: 48)
+  arena.free_buffer(stale) catch ForeignBuffer(refusal) { Console.print("{refusal}") }
+  second = arena.allocate_buffer(log, record_size: 128, count: 48)
+  Console.print("today's buffers start at {first.offset_of(0)} and {second.offset_of(0)}")
+}
+```
+```text
+the buffer didn't come from this arena
+today's buffers start at 1024 and 9216
+```
+
+A block's `address` does move with the start, so find its bytes by `offset`. With several arenas, give none a start that another has had. And the arena can't stop you from writing through an old block or buffer, whose offsets are now those of new ones.
+
 ## How colors are divided
 An exclusive group gets a run of colors to itself. The other hot groups share one run, and the other bulk groups share another. The sizes in `blocks` decide how long the runs are:
 
@@ -250,7 +286,7 @@ A *place* for a block is a run of free lines in the region and in its group's co
 - An access is refused exactly when it isn't within its block, or its buffer and record, and then isn't counted.
 
 **Where the proofs stop**
-- What's said of live blocks and buffers supposes that an arena isn't asked to free or resize one of another arena with the same `Region.start`. It accepts one whose lines it has in use, and then hands out bytes that a live block has.
+- What's said of live blocks and buffers supposes that an arena isn't asked to free or resize one of another arena with the same `Region.start`, even an arena that it replaced. It accepts one whose lines it has in use, and then hands out bytes that a live block has.
 - The id of another arena with the same start means the group at the same position here, if there is one.
 - Each arena divides the colors by itself, so an exclusive group can share them with another arena's groups.
 - A hot block gets the least loaded colors only when it's allocated or moves. Hot blocks can come to share sets as they're freed and resized, even if they'd all fit side by side.
@@ -266,7 +302,8 @@ A *place* for a block is a run of free lines in the region and in its group's co
 - That making an arena and the simulation don't panic, for every line size and up to the last address, and that no size of a listed buffer makes `Arena.with_buffers` panic.
 - That a buffer's pages go where they would as blocks, and that it only has no room if one of them would have none.
 - That the tables which speed up hot blocks (see [Speed](#speed)) don't change which row a block gets, and when they're used. Its colors are proved either way.
-- That a program which adds the package can be proved and released, and then prints what an ordinary build does. test/release_readme.sh tries the three examples above, each in a new project, and test/release_programs.sh tries three more programs. test/release_strict.sh and test/release_bytes.sh try four that use their memory under `must only panic explicitly`. slow/release_claims.sh tries one with claims on making an arena, on blocks, on resizing, on buffers and on the simulation.
+- That a program which adds the package can be proved and released, and then prints what an ordinary build does. test/release_readme.sh tries the four examples above, each in a new project, and test/release_programs.sh tries three more programs. test/release_strict.sh and test/release_bytes.sh try four that use their memory under `must only panic explicitly`. slow/release_claims.sh tries one with claims on making an arena, on blocks, on resizing, on buffers and on the simulation.
+- That a start which is whole rows further on changes no offset or color.
 - The report's total, how it prints, and the messages for a region that's too small and a refused resize.
 - That refusals, of a buffer or a resize too, don't change which row a later hot block gets.
 - That a hot block which moves gets the same row as it would if it were freed and allocated.

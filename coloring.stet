@@ -53,8 +53,9 @@ internal fn with_no_buffers(groups: [Group]) -> List<BufferGroup> {
 }
 
 // `size` bytes of memory, of which the first is at the address `start`. Only the lines that are
-// wholly inside it are used. An arena is known by its `start`, so give each a different one. Arenas
-// with the same start can't tell each other's group ids and blocks from their own.
+// wholly inside it are used. An arena is known by its `start`, so give each a different one, even
+// if it replaces another over the same memory. Arenas with the same start can't tell each other's
+// group ids and blocks from their own.
 pub data Region { size: Size, start: Size = 0 }
 
 // A group's position in its arena's list, and that arena's `Region.start`. An id is foreign to an

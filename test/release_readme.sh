@@ -23,3 +23,8 @@ the block has more lines than its group has colors
 320 bytes at 256, starting with 7
 64 bytes at 256, starting with 7
 END
+
+release_prints fourth_example "$(readme_example 4)" <<END
+the buffer didn't come from this arena
+today's buffers start at 1024 and 9216
+END
