@@ -104,6 +104,8 @@ log entry 9 is at 7296, in one of 1024 pages
 | at least 8 records to a page | 48 | 16 | 1,024 of 1 KiB | 4 MiB |
 | no least page | 62 | 2 | 8,192 of 128 bytes | 32 MiB |
 
+**Scattered small blocks can keep a buffer out of a group that's mostly free,** since a page is never split to fit. If the log above had one block of 64 bytes in each row, it would be 94% free, and have no room for a buffer of 8 entries. So allocate buffers first, or give them an exclusive group.
+
 | Call | What it does |
 |-|-|
 | `Arena.with_buffers(shape, groups, region)` | Is `Arena.new` for a list of `BufferGroup`s, which are `Group`s that may list `buffers` beside their `blocks`. It can also fail with `BufferTooLarge { group }`, if a buffer's rows would need a region past the limits. |
