@@ -114,12 +114,68 @@ test "so is a block of an arena with the same start, unless all of its lines are
   expect a.allocate(a.group(name), 64).offset == offset + 64
 }
 
-test "a hot block stays where it can grow, though other colors are less loaded" {
-  var a = venue(size: 8192)
+// Returns the accesses and the colored conflicts.
+fn ten_passes(arena: Arena, blocks: [Block]) -> (Int, Int) {
+  var simulation = Simulation.new(arena, blocks)
+  for _ in 0..10 {
+    for index in 0..blocks.size { simulation.touch_all(index) }
+  }
+
+  total = simulation.report.total()
+  (total.accesses, total.colored_conflicts)
+}
+
+test "a hot block that could grow onto a neighbor's colors moves to idle ones" {
+  var a = venue(size: 65_536)
+  first = allocated_at(edit a, "prices", 256, 0)
+  second = allocated_at(edit a, "prices", 256, 256)
+  third = allocated_at(edit a, "prices", 512, 512)
+  last = allocated_at(edit a, "prices", 256, 4096)
+  a.free(first)
+  a.free(third)
+  blocks = [second, resized_at(edit a, last, 512, 8 * 64)]
+  expect ten_passes(a, blocks) == (120, 0)
+}
+
+test "so does one whose neighbor has shrunk" {
+  var a = venue(size: 65_536)
   first = allocated_at(edit a, "prices", 1024, 0)
-  book = allocated_at(edit a, "prices", 64, 4096)
+  second = allocated_at(edit a, "prices", 64, 4096)
+  blocks = [resized_at(edit a, first, 256, 0), resized_at(edit a, second, 256, 4 * 64)]
+  expect ten_passes(a, blocks) == (80, 0)
+}
+
+test "a growing hot block stays on a tie, though a new block would take lower colors" {
+  var a = venue(size: 65_536)
+  first = allocated_at(edit a, "prices", 256, 0)
+  second = allocated_at(edit a, "prices", 64, 256)
+  a.free(first)
+  _ = resized_at(edit a, second, 256, 256)
+}
+
+test "it also stays if the lighter colors have no room" {
+  var a = venue(size: 8448)
+  first = allocated_at(edit a, "prices", 1024, 0)
+  _ = allocated_at(edit a, "prices", 1024, 4096)
+  third = allocated_at(edit a, "prices", 64, 8192)
+  _ = resized_at(edit a, first, 960, 0)
+  _ = resized_at(edit a, third, 128, 8192)
+}
+
+test "a hot block that gains no line stays, though other colors are idle" {
+  var a = venue(size: 65_536)
+  first = allocated_at(edit a, "prices", 1024, 0)
+  var second = allocated_at(edit a, "prices", 100, 4096)
   _ = resized_at(edit a, first, 256, 0)
-  _ = resized_at(edit a, book, 128, 4096)
+  for size in [128, 64] { second = resized_at(edit a, second, size, 4096) }
+}
+
+test "so does a bulk block that grows" {
+  var a = venue(size: 65_536)
+  first = allocated_at(edit a, "log", 3072, 1024)
+  second = allocated_at(edit a, "log", 64, 5120)
+  _ = resized_at(edit a, first, 256, 1024)
+  _ = resized_at(edit a, second, 256, 5120)
 }
 
 test "a block doesn't grow into another group's colors, though those lines are free" {
