@@ -20,7 +20,7 @@ NotResized is Shown {
   }
 }
 
-// These four are what the arena's terms would be if the block had just been freed.
+// These five are what the arena's terms would be if the block had just been freed.
 
 pub spec fn Arena.is_in_use_without(self, block: Block, line: Int) -> Bool {
   @is_in_use(line) and not block.covers(@shape, line)
@@ -51,6 +51,16 @@ pub spec fn Arena.prefers_without(self, block: Block, a: Int, b: Int, count: Int
   }
 }
 
+// Whether no place for `count` lines is less loaded than those from the line `first` on.
+pub spec fn Arena.is_lightest_without(self, block: Block, first: Int, count: Int) -> Bool {
+  every line: Int {
+    if @is_place_without(block, line, count) {
+      @load_without(block, first % @shape.sets, count)
+        <= @load_without(block, line % @shape.sets, count)
+    }
+  }
+}
+
 // Returns the block at `size` bytes, in the same group. It stays where it is if it needs no more
 // lines, or if those after it are free and have its group's colors. Otherwise it goes where a new
 // block would if it had just been freed. The two places may overlap, and no bytes are copied.
@@ -60,6 +70,8 @@ pub fn Arena.resize(edit self, take block: Block, size: Size) -> Block fails Not
   spec line_size = before.shape.line_size
   spec first = given.address / line_size
   spec count = (size + line_size - 1) / line_size
+  spec gains_lines = count > (given.size + line_size - 1) / line_size
+  spec is_hot = before.heat(given.group) is :hot
   spec can_stay = before.is_place_without(given, first, count)
   claim never allocates
   claim never panics
@@ -92,6 +104,11 @@ pub fn Arena.resize(edit self, take block: Block, size: Size) -> Block fails Not
     every byte in result.address..result.address + size {
       @colors(given.group).has(byte / line_size % @shape.sets)
     }
+  }
+
+  // A hot block never gains lines on busier colors than it could have had.
+  claim if succeeds and gains_lines and is_hot {
+    before.is_lightest_without(given, result.address / line_size, count)
   }
 
   // It stays if it can, as it always can when it needs no more lines.

@@ -207,10 +207,12 @@ fn Trial.resize(edit self, index: Size, size: Size) -> ResizeRefusal? {
   expect resized.offset == resized.address - @world.region.start
   (_, load) = places.first_where(((address, _)) => address == resized.address)
     else panic("the block isn't in a free place of its group's colors")
-  if places.any(((address, _)) => address == old_address) {
-    expect resized.address == old_address
-  } else if @world.groups[group.index].heat is :hot {
+  gains_lines = size.ceil_div(@world.line_size) > old_size.ceil_div(@world.line_size)
+  if gains_lines and @world.groups[group.index].heat is :hot {
     expect places.all(((_, other_load)) => load <= other_load)
+    expect (resized.address == old_address) == places.has((old_address, load))
+  } else if places.any(((address, _)) => address == old_address) {
+    expect resized.address == old_address
   } else {
     expect resized.address == places[0].0
   }
