@@ -1,12 +1,12 @@
 # Notes
 
 ## Open questions
-- Should a hot block that could grow where it is move instead, if other colors are less loaded? The ticket says that it stays, so rule 3 is taken to be about where a block is put, when it's new or has to move. One that grows in place can end up on busier colors than a new block would get.
+There are none.
 
 ## Rules that always hold
 1. Every cache line of a block lies within its group's colors.
 2. An exclusive group shares no color with another group, and bulk data shares none with hot data, exclusive or not.
-3. A hot block takes the least loaded colors that have room for it, when it's allocated and when a resize moves it.
+3. Whenever a hot block is allocated or gains lines, no place with room for it is less loaded than the one that it gets.
 4. A block that's too long for its group's colors is refused.
 5. Every block is inside the region, and no two live blocks share a byte, or even a line.
 6. A block isn't refused for lack of room while its group has a place for it.
@@ -29,7 +29,7 @@
 - When the hot blocks outnumber the colors, bulk groups give way, down to the length of their longest block. That shrinks their share of the region too.
 - A block never wraps past the last color, even if its group has every color. So it can pass over lighter colors.
 - A block takes whole lines, so two small blocks never share one. Lines that are only partly in the region aren't used.
-- Of equally loaded colors, a hot block takes the lowest. Which of the free places with those colors it gets isn't promised.
+- Of equally loaded colors, a hot block that's new or moves takes the lowest. Which of the free places with those colors it gets isn't promised.
 - A bulk block takes the lowest address where it fits.
 - Runs of colors are laid out from color 0, in the order of their first groups. A group that lists no blocks still has a color.
 - A group's `blocks` and `buffers` aren't allocated for it, and nothing promises that they all fit in the region at once.
@@ -46,7 +46,8 @@
 
 ### Resizing
 - A block that needs no more lines stays where it is, and any that it no longer needs are free again.
-- One that needs more stays if the lines straight after it are free. They have to be in the region and in its group's colors, and it never wraps past the last color.
+- One that needs more can stay if the lines straight after it are free. They have to be in the region and in its group's colors, and it never wraps past the last color.
+- A bulk block stays if it can. A hot one stays only if it can, and no place with room for its new size is less loaded. Its own lines count as free, and add no load. On a tie, it stays.
 - Otherwise it goes where a new block of that size would if it had just been freed, which may overlap where it was.
 - `resize` gives the first refusal that applies: foreign (`free` would refuse the block), empty, too long (as for a new block), or no room (it can neither stay nor move).
 

@@ -55,7 +55,7 @@ In this example, the prices are never pushed out. The log pays for that, since i
 | `arena.colors(id)`, `arena.longest_block(id)` | Say which colors the group has, and how many bytes its longest block can have. They panic at a foreign id. |
 | `arena.allocate(id, size)` | Returns a block that starts on a line, or fails with `:foreign_group`, `:empty`, `:too_long` or `:no_room`. |
 | `arena.free(block)` | Gives a block back. Freeing one twice doesn't compile. It refuses a block of an arena with another `Region.start`, and the failure holds the block: `a.free(block) catch ForeignBlock { block: back } { b.free(back) }`. |
-| `arena.resize(block, size)` | Uses the block up, and returns it at that size, in the same place if it can. Or it fails with `NotResized { reason, block }`. See [Resizing a block](#resizing-a-block). |
+| `arena.resize(block, size)` | Uses the block up, and returns it at that size. It may move if it grows. Or it fails with `NotResized { reason, block }`. See [Resizing a block](#resizing-a-block). |
 | `Simulation.new(arena, blocks)` | Makes two direct-mapped caches with the shape's sets: one for the blocks where they are, and one for the same blocks placed consecutively. |
 | `simulation.touch(index, offset, size)`, `touch_all(index)` | Access part of a block, or all of it, in both caches. |
 | `simulation.report` | Has each group's accesses and conflicts. A conflict is a miss on a line that was in the cache until another took its set. It prints as above, always with that last line. |
@@ -121,7 +121,8 @@ log entry 9 is at 7296, in one of 1024 pages
 `arena.resize(block, size)` returns a live block at a new size, in the same group. It's an ordinary block, and the one that you passed in is used up. Buffers and their pages can't be resized.
 
 - If it needs no more lines, it stays where it is, and any that it no longer needs are free again.
-- If it needs more, it stays if the lines straight after it are free, in the region and in its group's colors. It never wraps past the last color. A hot block stays even if other colors are less loaded.
+- If it needs more, it can stay if the lines straight after it are free, in the region and in its group's colors. It never wraps past the last color.
+- A bulk block stays if it can. A hot one stays only if it can, and no place with room for its new size is less loaded. Its own lines count as free, and add no load. On a tie, it stays.
 - Otherwise it moves to where a new block would go if it had just been freed.
 
 **If the offset changes, copy the bytes yourself,** before you write to any block that's been allocated or resized since, as it may have the old lines. The two places may overlap, which `copy_items` allows.
@@ -267,7 +268,8 @@ A *place* for a block is a run of free lines in the region and in its group's co
 
 **Resizing**
 - A resized block has the size that was asked for, in the same group. Like any live block, it's inside the region and its group's colors, shares no line with another or with a buffer, and can be freed, simulated or resized again.
-- It stays where it is exactly when it needs no more lines, or the lines straight after it are free and make a place together with its own. Otherwise it takes the least loaded colors or the lowest address, as a new block would if it had just been freed.
+- When a hot block gains lines, no place with room for it is less loaded than the one that it gets. Its own lines count as free, and add no load.
+- A block stays where it is if it needs no more lines. It also stays if the lines straight after it make a place together with its own, unless it's hot and another place is less loaded. Otherwise it takes the least loaded colors or the lowest address, as a new block would if it had just been freed.
 - It gives back the lines that it no longer has and takes those that it gains, and no others change. So however often it's resized, freeing it gives back all that it ever took.
 - A refusal has the first reason that applies, hands the same block back and leaves the same lines in use. The block is foreign exactly when `free` would refuse it, and has no room only if it would have no place once freed.
 - `resize` always returns, doesn't panic and doesn't use the heap.
@@ -291,7 +293,7 @@ A *place* for a block is a run of free lines in the region and in its group's co
 - What's said of live blocks and buffers supposes that an arena isn't asked to free or resize one of another arena with the same `Region.start`, even an arena that it replaced. It accepts one whose lines it has in use, and then hands out bytes that a live block has.
 - The id of another arena with the same start means the group at the same position here, if there is one.
 - Each arena divides the colors by itself, so an exclusive group can share them with another arena's groups.
-- A hot block gets the least loaded colors only when it's allocated or moves. Hot blocks can come to share sets as they're freed and resized, even if they'd all fit side by side.
+- A hot block gets the least loaded colors when it's allocated or gains lines, and isn't moved at any other time. So hot blocks can come to share sets as they're freed and resized, even if they'd all fit side by side.
 - Nothing makes you free a block or a buffer. If you drop one, or a refusal that holds one, its lines stay in use.
 - That `colors` and `longest_block` don't answer for a foreign id is **checked on every call.**
 - The proofs don't say when the colors can be divided, or that making an arena and the simulation never panic.

@@ -1,4 +1,4 @@
-// Gives a live block a new size, in the same place if it can.
+// Gives a live block a new size, and moves it if it has to.
 
 part of coloring
 
@@ -62,8 +62,9 @@ pub spec fn Arena.is_lightest_without(self, block: Block, first: Int, count: Int
 }
 
 // Returns the block at `size` bytes, in the same group. It stays where it is if it needs no more
-// lines, or if those after it are free and have its group's colors. Otherwise it goes where a new
-// block would if it had just been freed. The two places may overlap, and no bytes are copied.
+// lines. One that gains lines stays if those after it are free and have its group's colors, unless
+// it's hot and another place is less loaded. Otherwise it goes where a new block would if it had
+// just been freed. The two places may overlap, and no bytes are copied.
 pub fn Arena.resize(edit self, take block: Block, size: Size) -> Block fails NotResized {
   spec before = old self
   spec given = old block
@@ -72,7 +73,9 @@ pub fn Arena.resize(edit self, take block: Block, size: Size) -> Block fails Not
   spec count = (size + line_size - 1) / line_size
   spec gains_lines = count > (given.size + line_size - 1) / line_size
   spec is_hot = before.heat(given.group) is :hot
-  spec can_stay = before.is_place_without(given, first, count)
+  spec stays = not gains_lines
+    or (before.is_place_without(given, first, count)
+      and (not is_hot or before.is_lightest_without(given, first, count)))
   claim never allocates
   claim never panics
   claim terminates
@@ -111,16 +114,13 @@ pub fn Arena.resize(edit self, take block: Block, size: Size) -> Block fails Not
     before.is_lightest_without(given, result.address / line_size, count)
   }
 
-  // It stays if it can, as it always can when it needs no more lines.
-  claim if before.holds(given)
-      and size > 0
-      and (can_stay or count <= (given.size + line_size - 1) / line_size) {
+  claim if before.holds(given) and size > 0 and stays {
     succeeds and result.address == given.address
   }
 
   // Otherwise it takes the best place that there is without it, and is only refused if there's
   // none.
-  claim if before.holds(given) and size > 0 and not can_stay {
+  claim if before.holds(given) and size > 0 and not stays {
     every line: Int {
       if before.is_place_without(given, line, count) {
         succeeds and before.prefers_without(given, result.address / line_size, line, count)
@@ -147,18 +147,67 @@ pub fn Arena.resize(edit self, take block: Block, size: Size) -> Block fails Not
   proof covers_lines(@shape, block)
   proof block_is_at(self, first, size, needed)
   if needed < lines { @release_lines(block, needed, lines) }
-  if needed <= lines or @allocate_lines(block, lines, needed) {
+  if needed <= lines or @grow_or_release(block, lines, needed) {
     proof place_has_bytes(before, block, size)
     return Block { group: block.group, address: block.address, offset: block.offset, size }
   }
 
-  @release_lines(block, 0, lines)
   proof freed_is_without(before, self, block, needed)
   @allocate(block.group, size) catch _ {
     // The checks above leave only a lack of room, and nothing has taken the block's lines.
     _ = @allocate_lines(block, 0, lines)
     fail NotResized { reason: :no_room, block }
   }
+}
+
+// Makes a block of `lines` lines longer where it is, if it should stay. Otherwise it frees them,
+// and returns false.
+fn Arena.grow_or_release(edit self, block: Block, lines: Size, needed: Size) -> Bool {
+  spec before = old self
+  spec first = block.address / before.shape.line_size
+  proved require @holds(block) and lines == (block.size + @shape.line_size - 1) / @shape.line_size
+  proved require lines < needed <= @members[block.group.index].colors.count
+  claim never panics
+  claim terminates
+  claim is_same_region(self, before)
+  claim result
+    == (before.is_place_without(block, first, needed)
+      and (@heat(block.group) is :bulk or before.is_lightest_without(block, first, needed)))
+  claim every line: Int {
+    @is_in_use(line)
+      == (before.is_in_use_without(block, line) or result and 0 <= line - first < needed)
+  }
+
+  proof held_block_is_in_region(self, block)
+  proof covers_lines(@shape, block)
+  if @members[block.group.index].heat is :bulk {
+    if @allocate_lines(block, lines, needed) { return true }
+    @release_lines(block, 0, lines)
+    return false
+  }
+
+  // A hot block is freed first, so that its own lines count as free and add no load.
+  @release_lines(block, 0, lines)
+  proof freed_is_without(before, self, block, needed)
+  @is_lightest_place(block, needed) and @allocate_lines(block, 0, needed)
+}
+
+// Returns whether a hot block's first `count` lines would be a place, and none is less loaded.
+fn Arena.is_lightest_place(edit self, block: Block, count: Width) -> Bool {
+  spec first = block.address / old @shape.line_size
+  proved require @starts_within(block) and @heat(block.group) is :hot
+  proved require count <= @members[block.group.index].colors.count
+  claim never panics
+  claim terminates
+  claim is_same_region(self, old self)
+  claim result == (old self).is_lightest(block.group, first, count)
+  claim every line: Int { @is_in_use(line) == (old self).is_in_use(line) }
+
+  spot = @spot_in(block, 0)
+  proof lightest_is(self, block.group, first, count)
+  is_lightest = @pools[@members[block.group.index].pool].is_lightest_place(spot, count)
+  proof one_pool_changes(old self, self, block.group, none, count, false)
+  is_lightest
 }
 
 // Takes the lines `from..to`, counting from the block's first. Returns false, and changes nothing,

@@ -112,6 +112,16 @@ pub spec fn is_lightest(grid: Grid, taken: [u64], lines: Int, choice: Size?) -> 
   }
 }
 
+// Whether some run that's free in a row is less loaded than the one at `column`.
+pub spec fn has_lighter(grid: Grid, taken: [u64], column: Int, lines: Int) -> Bool {
+  any row in 0..grid.rows {
+    any other in 0..grid.width {
+      fits(grid, taken, row, other, lines)
+        and run_load(grid, taken, other, lines) < run_load(grid, taken, column, lines)
+    }
+  }
+}
+
 // Whether the run at `a` is lighter than the one at `b`, or as light and no later.
 pub spec fn prefers(grid: Grid, taken: [u64], a: Int, b: Int, lines: Int) -> Bool {
   (load_a, load_b) = (run_load(grid, taken, a, lines), run_load(grid, taken, b, lines))

@@ -58,6 +58,10 @@ pub spec fn HotPool.load(self, column: Int, lines: Int) -> Int {
   run_load(@grid, @taken, column, lines)
 }
 
+pub spec fn HotPool.has_lighter(self, column: Int, lines: Int) -> Bool {
+  bands.has_lighter(@grid, @taken, column, lines)
+}
+
 pub proof fn load_counts_lines(pool: HotPool, column: Int, lines: Int) {
   require column >= 0, lines >= 0, column + lines <= pool.grid.width
 
@@ -151,13 +155,48 @@ pub fn HotPool.allocate_at(edit self, spot: Spot, lines: Width) -> Bool {
     }
   }
 
-  if not @grid.contains(spot, lines) { return false }
-  proof bands.words_of_row(@grid, @taken, spot.row, spot.column, lines)
-  at = bands.word_of(@grid, spot)
-  if @taken[at..at + lines].any(word => (word & row_bit(spot.row)) != 0) { return false }
+  if not @are_free(spot, lines) { return false }
   @flip(spot, lines, is_added: true)
   proof bands.block_changes_lines(@grid, old @taken, @taken, spot, lines)
   true
+}
+
+fn HotPool.are_free(self, spot: Spot, lines: Width) -> Bool {
+  claim never panics
+  claim result == @fits(spot.row, spot.column, lines)
+  claim if result { @grid.has_block(spot, lines) }
+
+  if not @grid.contains(spot, lines) { return false }
+  proof bands.words_of_row(@grid, @taken, spot.row, spot.column, lines)
+  at = bands.word_of(@grid, spot)
+  @taken[at..at + lines].all(word => (word & row_bit(spot.row)) == 0)
+}
+
+// Returns whether those lines are free, and no place for as many is less loaded. It changes no
+// later answer.
+pub simd fn HotPool.is_lightest_place(edit self, spot: Spot, lines: Width) -> Bool {
+  claim never panics
+  claim terminates
+  claim @grid == old @grid and @taken == old @taken and @current_band == old @current_band
+  claim result == (@fits(spot.row, spot.column, lines) and not @has_lighter(spot.column, lines))
+
+  if not @are_free(spot, lines) { return false }
+  if edit @tables is some(tables) and tables.are_in_use and Short.of(lines) is some(short) {
+    return not tables.has_lighter(proof_only(@taken), spot.column, short)
+  }
+
+  best = @search(lines)
+  proof if best is some(other) { bands.room_is_in_a_row(@grid, @taken, other.column, lines) }
+  proof bands.lightest_decides(@grid, @taken, lines, best?.column, spot.column)
+  not (best is some(other) and @load_of(other.column, lines) < @load_of(spot.column, lines))
+}
+
+fn HotPool.load_of(self, column: Size, lines: Width) -> Int {
+  proved require column + lines <= @grid.width and has_totals(@grid, @taken, @load_before)
+  claim never panics
+  claim result == @load(column, lines)
+
+  Int(@load_before[column + lines]) - Int(@load_before[column])
 }
 
 // Has the next search begin at a band that an earlier one did.
@@ -182,6 +221,24 @@ simd fn HotPool.allocate_by_search(edit self, lines: Width) -> Spot? {
     @taken == old @taken
   }
 
+  spot = try @search(lines)
+  @flip(spot, lines, is_added: true)
+  spot
+}
+
+// Returns the place that a new block would get, and leaves `load_before` up to date.
+inline fn HotPool.search(edit self, lines: Width) -> Spot? {
+  proved require lines <= @grid.width
+  proved require if @tables is some(tables) and tables.are_in_use { lines > max_short }
+  claim never panics
+  claim terminates
+  claim @grid == old @grid and @taken == old @taken and @current_band == old @current_band
+  claim has_totals(@grid, @taken, @load_before)
+    and is_lightest(@grid, @taken, lines, result?.column)
+  claim if result is some(spot) {
+    spot.column + lines <= @grid.width and @fits(spot.row, spot.column, lines)
+  }
+
   if edit @tables is some(tables) { tables.before_search(lines, @taken, edit @load_before) }
   (starts, ends) = (@load_before[..@load_before.size - lines], @load_before[lines..])
   prove every column in 0..starts.size {
@@ -200,7 +257,6 @@ simd fn HotPool.allocate_by_search(edit self, lines: Width) -> Spot? {
     @free_spot(column, lines) else panic("those columns have room")
   }
 
-  @flip(spot, lines, is_added: true)
   spot
 }
 

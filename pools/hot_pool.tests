@@ -136,6 +136,26 @@ test "given lines are taken exactly when they're free, with or without the table
   expect pool.uses_tables() == has_tables
 }
 
+test "a place is the lightest exactly when a new block's would be no lighter" (seed: u32) {
+  var rng = random.new(seed)
+  (width, rows) = [(9, 70), (16, 9), (24, 6), (47, 3)][rng.below(4)]
+  var (plain, grid) = pool_and_grid(width, rows, rng.below(width + 1), rng.below(width + 1))
+  var pool = HotPool.new(grid)
+  if each(false, true) { pool.tables = none }
+  while allocate_in_both(edit pool, edit plain, rng.between(1, 8)) {}
+
+  for _ in 0..20 {
+    (spot, freed) = plain.remove(rng.below(plain.live.size))
+    expect pool.release(spot, freed)
+    lines = rng.between(1, min(freed + 3, width))
+    expected = plain.fits(spot, lines)
+      and plain.lightest_fit(lines) is some(best)
+      and plain.load(best.column, lines) == plain.load(spot.column, lines)
+    expect pool.is_lightest_place(spot, lines) == expected
+    expect allocate_in_both(edit pool, edit plain, rng.between(1, freed))
+  }
+}
+
 test "the tables lead to the only room, in any of several thousand rows" {
   set_time_limit(120s)
   var rng = random.new(1)

@@ -72,10 +72,14 @@ fn PlainPool.next_fit(self, column: Size, lines: Int) -> Spot? {
   none
 }
 
+pub fn PlainPool.load(self, column: Size, lines: Int) -> Int {
+  @loads[column..column + lines].sum()
+}
+
 // Returns a place in the first of the least loaded runs that are free in some row.
 pub fn PlainPool.lightest_fit(self, lines: Int) -> Spot? {
   columns = List.filled_by(@loads.size - lines + 1, column => column)
-  for column in columns.sorted_by(first => @loads[first..first + lines].sum()) {
+  for column in columns.sorted_by(first => @load(first, lines)) {
     if @next_fit(column, lines) is some(spot) { return spot }
   }
 

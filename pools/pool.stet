@@ -63,6 +63,10 @@ pub spec fn Pool.is_best(self, found: Spot?, lines: Int) -> Bool {
     }
 }
 
+pub spec fn Pool.is_lightest(self, row: Int, column: Int, lines: Int) -> Bool {
+  self is :hot(pool) and @fits(row, column, lines) and not pool.has_lighter(column, lines)
+}
+
 // Whether the lines at `changed` are now in use, or are now free, and all others are as they were.
 pub spec fn Pool.follows(self, before: Pool, changed: Spot?, lines: Int, are_in_use: Bool) -> Bool {
   @heat() == before.heat() and @grid() == before.grid() and every row in 0..@grid().rows {
@@ -121,6 +125,20 @@ pub fn Pool.allocate_at(edit self, spot: Spot, lines: Width) -> Bool {
   match edit self {
     :hot(pool) => pool.allocate_at(spot, lines)
     :bulk(pool) => pool.allocate_at(spot, lines)
+  }
+}
+
+// Returns whether this is a hot pool in which those lines are free, and no place is less loaded.
+pub fn Pool.is_lightest_place(edit self, spot: Spot, lines: Width) -> Bool {
+  claim never panics
+  claim terminates
+  claim result == (old self).is_lightest(spot.row, spot.column, lines)
+  claim @follows(old self, none, lines, false)
+
+  proof fits_is(self, spot.row, spot.column, lines)
+  match edit self {
+    :hot(pool) => pool.is_lightest_place(spot, lines)
+    :bulk(_) => false
   }
 }
 

@@ -279,6 +279,18 @@ pub inline fn RunLoads.lightest_among(self, lines: Short, room: [u32]) -> Column
   if key < no_run { @column_of(key) } else { none }
 }
 
+// Returns whether the run at `a` is less loaded than the one at `b`.
+pub inline fn RunLoads.is_lighter(self, a: Column, b: Column, lines: Short) -> Bool {
+  proved require @is_ready() and a + lines <= @width and b + lines <= @width
+  claim never panics
+  claim result == (@load(a, lines) < @load(b, lines))
+
+  proof whole_run(self, a, lines)
+  proof whole_run(self, b, lines)
+  keys = @strip(lines)
+  (keys[a] >> @column_bits) < (keys[b] >> @column_bits)
+}
+
 inline fn RunLoads.column_of(self, key: u32) -> Column { Int(key & ((u32(1) << @column_bits) - 1)) }
 
 inline fn least_key(count: Size, key_at: fn(Size) -> u32) -> u32 {

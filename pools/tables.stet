@@ -278,6 +278,32 @@ simd fn Tables.lightest_with_room(edit self, lines: Short, taken: ProofOnly<List
   @run_loads.lightest_among(lines, @vacancies.anywhere(lines))
 }
 
+// Returns whether some place is less loaded than the run at `column`.
+pub simd fn Tables.has_lighter(
+  edit self,
+  taken: ProofOnly<List<u64>>,
+  column: Column,
+  lines: Short,
+) -> Bool {
+  proved require @agree_with(taken) and column + lines <= @grid.width
+  claim never panics
+  claim terminates
+  claim @grid == old @grid and @are_in_use == old @are_in_use and @agree_with(taken)
+  claim result == bands.has_lighter(@grid, taken, column, lines)
+
+  simd512.enable()
+  first_choice = @run_loads.lightest(lines)
+  if not @run_loads.is_lighter(first_choice, column, lines) { return false }
+  best = if @vacancies.next_band(0, first_choice, lines) is none {
+    @lightest_with_room(lines, taken)
+  } else {
+    first_choice
+  }
+
+  proof bands.lightest_decides(@grid, taken, lines, best, column)
+  best is some(other) and @run_loads.is_lighter(other, column, lines)
+}
+
 // Returns false, and changes nothing, unless all of those lines are in use.
 pub simd fn Tables.release(
   edit self,

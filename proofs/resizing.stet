@@ -40,6 +40,89 @@ proof fn run_is_free(arena: Arena, group: GroupId, first: Int, from: Size, to: S
   if arena.has_colors(group, first, to) { place_is(arena, group, row, column, to - from) }
 }
 
+spec fn Arena.is_lightest(self, group: GroupId, first: Int, count: Int) -> Bool {
+  @is_place(group, first, count) and every line: Int {
+    if @is_place(group, line, count) {
+      @load(first % @shape.sets, count) <= @load(line % @shape.sets, count)
+    }
+  }
+}
+
+// The arena and a hot group's pool agree on whether a place is one of the least loaded.
+proof fn lightest_is(arena: Arena, group: GroupId, first: Int, count: Width) {
+  require arena.has_colors(group, first, 1),
+    count <= arena.members[group.index].colors.count,
+    arena.heat(group) is :hot
+
+  spec sets = arena.shape.sets
+  spec row = first / sets - arena.first_row
+  spec column = first % sets - arena.members[group.index].colors.first
+  claim arena.is_lightest(group, first, count)
+    == arena.pool_of(group).is_lightest(row, column, count)
+
+  run_is_free(arena, group, first, 0, count)
+  if arena.pool_of(group) is :hot(pool) and arena.is_place(group, first, count) {
+    place_is_in_pool(arena, group, first, count)
+    prove every line: Int {
+      if arena.is_place(group, line, count)
+          and arena.load(line % sets, count) < pool.load(column, count) {
+        pool.has_lighter(column, count)
+      }
+    } by {
+      place_is_in_pool(arena, group, line, count)
+    }
+
+    prove every other_row in 0..pool.grid.rows {
+      every other in 0..pool.grid.width {
+        if pool.fits(other_row, other, count)
+            and pool.load(other, count) < pool.load(column, count) {
+          not arena.is_lightest(group, first, count)
+        }
+      }
+    } by {
+      place_is_in_arena(arena, group, other_row, other, count)
+    }
+  }
+}
+
+proof fn place_is_in_pool(arena: Arena, group: GroupId, line: Int, count: Width) {
+  require arena.has_group(group)
+
+  spec row = line / arena.shape.sets - arena.first_row
+  spec column = line % arena.shape.sets - arena.members[group.index].colors.first
+  claim if arena.pool_of(group) is :hot(pool) and arena.is_place(group, line, count) {
+    pool.grid.has(row, column)
+      and pool.fits(row, column, count)
+      and pool.load(column, count) == arena.load(line % arena.shape.sets, count)
+  }
+
+  if arena.is_place(group, line, count) {
+    prove line == arena.line_at(group, row, column)
+    place_is(arena, group, row, column, count)
+    fit_is_inside(arena.pool_of(group), row, column, count)
+    load_is(arena, group, column, count)
+  }
+}
+
+proof fn place_is_in_arena(arena: Arena, group: GroupId, row: Size, column: Size, count: Width) {
+  require arena.has_group(group)
+
+  spec line = arena.line_at(group, row, column)
+  claim if arena.pool_of(group) is :hot(pool) and pool.fits(row, column, count) {
+    0 <= line <= 1 << 56
+      and arena.is_place(group, line, count)
+      and pool.load(column, count) == arena.load(line % arena.shape.sets, count)
+  }
+
+  if arena.pool_of(group) is :hot(pool) and pool.fits(row, column, count) {
+    prove pool.is_free(row, column + count - 1)
+    line_is(arena, group, row, column)
+    place_is(arena, group, row, column, count)
+    load_is(arena, group, column, count)
+    prove arena.has_line(line)
+  }
+}
+
 // A block that stays has its group's colors at its new size.
 proof fn place_has_bytes(arena: Arena, block: Block, size: Size) {
   spec (line_size, sets) = (arena.shape.line_size, arena.shape.sets)

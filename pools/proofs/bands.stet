@@ -135,6 +135,68 @@ pub proof fn lightest_beats(
   }
 }
 
+// So a run only has to be compared with that one.
+pub proof fn lightest_decides(grid: Grid, taken: [u64], lines: Int, choice: Size?, column: Int) {
+  require is_bitmap(grid, taken), lines >= 1, is_lightest(grid, taken, lines, choice)
+  require if choice is some(chosen) {
+    chosen + lines <= grid.width
+      and any band in 0..band_count_of(grid) { has_room(grid, taken, band, chosen, lines) }
+  }
+
+  claim has_lighter(grid, taken, column, lines)
+    == (choice is some(chosen)
+      and run_load(grid, taken, chosen, lines) < run_load(grid, taken, column, lines))
+
+  if choice is some(chosen) { room_is_in_a_row(grid, taken, chosen, lines) }
+  prove every row in 0..grid.rows {
+    every other in 0..grid.width {
+      if fits(grid, taken, row, other, lines) {
+        choice is some(chosen) and prefers(grid, taken, chosen, other, lines)
+      }
+    }
+  } by {
+    lightest_beats(grid, taken, lines, choice, row, other)
+  }
+}
+
+pub proof fn room_is_in_a_row(grid: Grid, taken: [u64], column: Int, lines: Int) {
+  require is_bitmap(grid, taken), lines >= 1, 0 <= column <= grid.width - lines
+  claim (any band in 0..band_count_of(grid) { has_room(grid, taken, band, column, lines) })
+    == any row in 0..grid.rows { fits(grid, taken, row, column, lines) }
+
+  prove every band in 0..band_count_of(grid) {
+    if has_room(grid, taken, band, column, lines) {
+      any row in 0..grid.rows { fits(grid, taken, row, column, lines) }
+    }
+  } by {
+    band_has_row(grid, taken, band, column, lines)
+  }
+
+  prove every row in 0..grid.rows {
+    if fits(grid, taken, row, column, lines) { has_room(grid, taken, row / 64, column, lines) }
+  } by {
+    fits_if_clear(grid, taken, row, column, lines)
+  }
+}
+
+proof fn band_has_row(grid: Grid, taken: [u64], band: Int, column: Int, lines: Int) {
+  require is_bitmap(grid, taken),
+    lines >= 1,
+    0 <= column <= grid.width - lines,
+    0 <= band < band_count_of(grid)
+  claim if has_room(grid, taken, band, column, lines) {
+    any row in 0..grid.rows { fits(grid, taken, row, column, lines) }
+  }
+
+  spec rows = joined(taken, word_at(grid, band, column), lines)
+  if rows != all_ones {
+    spec row = band * 64 + (~rows).trailing_zeros()
+    first_clear_row(rows)
+    fits_if_clear(grid, taken, row, column, lines)
+    prove fits(grid, taken, row, column, lines) and is_free(grid, taken, row, column)
+  }
+}
+
 pub proof fn flip_changes_lines(grid: Grid, before: [u64], after: [u64], spot: Spot, lines: Int) {
   require before.size == band_count_of(grid) * grid.width + window,
     spot.row < grid.rows,

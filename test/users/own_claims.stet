@@ -177,6 +177,10 @@ fn change_size(edit arena: Arena, take block: Block, size: Size) -> Block {
     }
   }
 
+  claim if succeeds and arena.heat(given.group) is :hot and size >= given.size + shape.line_size {
+    (old arena).is_lightest_without(given, result.address / shape.line_size, lines)
+  }
+
   arena.resize(block, size)
 }
 
