@@ -1,0 +1,73 @@
+// Times long hot blocks in a crowded group, against the same group while it's roomy. Their offsets
+// have to be those that the package gave when it searched every row for them.
+
+import coloring { Arena, Block, Group, GroupId, Region, Shape }
+import random
+
+// A search of every row takes about 400 times as long as an allocation in a roomy group.
+const most_times_slower = 80
+
+data Broken { rule: Text }
+
+type Trial {
+  arena: Arena,
+  books: GroupId,
+  sizes: (Size, Size),
+  rng: random.Rng = random.new(1),
+  blocks: List<Block> = [],
+  lines_in_use: Int = 0,
+  checksum: u64 = 0,
+}
+
+// The books get half of the colors.
+fn Trial.new(shape: Shape, sizes: (Size, Size)) -> Trial {
+  groups = [
+    Group { name: "books", heat: :hot, blocks: List.filled(shape.sets / 64, 2048) },
+    Group { name: "log", heat: :bulk, blocks: [2048] },
+  ]
+
+  arena = Arena.new(shape, groups, Region { size: 1 << 30 })
+  books = arena.group("books")
+  Trial { arena, books, sizes }
+}
+
+fn Trial.percent_full(self) -> Int { @lines_in_use * 64 * 100 / (@arena.region.size / 2) }
+
+fn Trial.allocate(edit self) {
+  block = @arena.allocate(@books, @rng.between(@sizes.0, @sizes.1)) catch :no_room { return }
+  @lines_in_use += block.size.ceil_div(64)
+  @checksum = @checksum *% 31 +% u64(block.offset)
+  @blocks.push(block)
+}
+
+// Other programs may be running, so each stretch is judged by its middle batch of 100 steps.
+fn median(times: [Duration]) -> Duration { times.sorted()[times.size / 2] }
+
+fn Trial.fill_to(edit self, percent: Int) -> Duration {
+  var times = List<Duration>()
+  while @percent_full() < percent {
+    start = Clock.monotonic()
+    for _ in 0..100 { @allocate() }
+    times.push(Clock.monotonic() - start)
+  }
+
+  median(times)
+}
+
+fn check(shape: Shape, sizes: (Size, Size), checksum: u64) {
+  var trial = Trial.new(shape, sizes)
+  roomy = trial.fill_to(80)
+  _ = trial.fill_to(85)
+  crowded = trial.fill_to(90)
+  Console.print("100 blocks of {sizes}: {roomy} up to 80%, and {crowded} from 85% to 90%")
+
+  if trial.checksum != checksum {
+    fail Broken { rule: "the offsets changed: {trial.checksum}" }
+  }
+
+  if crowded > roomy * most_times_slower { fail Broken { rule: "a crowded group is quick" } }
+}
+
+fn main() {
+  check(Shape.new(2 << 20, 64, ways: 16), (513, 2048), 4113874361852066176)
+}
