@@ -20,13 +20,13 @@ type Trial {
 }
 
 // The books get half of the colors.
-fn Trial.new(shape: Shape, sizes: (Size, Size)) -> Trial {
+fn Trial.new(sizes: (Size, Size)) -> Trial {
   groups = [
-    Group { name: "books", heat: :hot, blocks: List.filled(shape.sets / 64, 2048) },
+    Group { name: "books", heat: :hot, blocks: List.filled(32, 2048) },
     Group { name: "log", heat: :bulk, blocks: [2048] },
   ]
 
-  arena = Arena.new(shape, groups, Region { size: 1 << 30 })
+  arena = Arena.new(Shape.new(2 << 20, 64, ways: 16), groups, Region { size: 1 << 30 })
   books = arena.group("books")
   Trial { arena, books, sizes }
 }
@@ -38,6 +38,12 @@ fn Trial.allocate(edit self) {
   @lines_in_use += block.size.ceil_div(64)
   @checksum = @checksum *% 31 +% u64(block.offset)
   @blocks.push(block)
+}
+
+fn Trial.free_any(edit self) {
+  block = @blocks.swap_remove(@rng.below(@blocks.size))
+  @lines_in_use -= block.size.ceil_div(64)
+  @arena.free(block)
 }
 
 // Other programs may be running, so each stretch is judged by its middle batch of 100 steps.
@@ -54,20 +60,42 @@ fn Trial.fill_to(edit self, percent: Int) -> Duration {
   median(times)
 }
 
-fn check(shape: Shape, sizes: (Size, Size), checksum: u64) {
-  var trial = Trial.new(shape, sizes)
+// Frees blocks at random, and allocates others to keep the group that full.
+fn Trial.churn_at(edit self, percent: Int) -> Duration {
+  var times = List<Duration>()
+  for _ in 0..100 {
+    start = Clock.monotonic()
+    for _ in 0..100 {
+      while @percent_full() >= percent { @free_any() }
+      @allocate()
+    }
+
+    times.push(Clock.monotonic() - start)
+  }
+
+  median(times)
+}
+
+fn check(sizes: (Size, Size), checksum: u64) {
+  var trial = Trial.new(sizes)
   roomy = trial.fill_to(80)
   _ = trial.fill_to(85)
   crowded = trial.fill_to(90)
-  Console.print("100 blocks of {sizes}: {roomy} up to 80%, and {crowded} from 85% to 90%")
+  churning = trial.churn_at(90)
+  Console.print("100 of {sizes}: {roomy} to 80%, {crowded} from 85%, {churning} with frees at 90%")
 
   if trial.checksum != checksum {
     fail Broken { rule: "the offsets changed: {trial.checksum}" }
   }
 
-  if crowded > roomy * most_times_slower { fail Broken { rule: "a crowded group is quick" } }
+  if max(crowded, churning) > roomy * most_times_slower {
+    fail Broken { rule: "a crowded group is quick" }
+  }
 }
 
 fn main() {
-  check(Shape.new(2 << 20, 64, ways: 16), (513, 2048), 4113874361852066176)
+  check((513, 2048), 6_462_979_585_864_232_192)
+  check((1, 2048), 8_564_784_253_065_618_176)
+  check((513, 1024), 17_708_045_610_202_983_424)
+  check((1, 4096), 17_569_236_044_004_133_824)
 }
