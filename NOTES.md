@@ -20,7 +20,7 @@ There are none.
 14. A correct program that adds the package can be proved and released as it is, with no edit to its copy and no extra option, even if its own claims rest on the package's. The release gives the answers that an ordinary build does. Under `must only panic explicitly`, it needs no bounds test for a block, a resized block or a record, if its memory has the region's size. This rule doesn't cover `must not panic`.
 15. A program that uses no buffers builds unchanged. So `Group` and `Arena.new` stay as they are, beside `BufferGroup` and `Arena.with_buffers`.
 16. A resized block follows every rule for blocks. However often it's resized, freeing it gives back all that it ever took.
-17. A program that never resizes builds unchanged, gets the same answers and is no slower. So `Refusal` gets no new case, and `resize` has a failure of its own.
+17. A program that never grows a hot block gets the same answers and is no slower, and one that never resizes builds unchanged. So `Refusal` gets no new case, and `resize` has a failure of its own.
 18. `allocate`, `free` and `resize` don't use the heap.
 
 ## Other rules

@@ -238,9 +238,18 @@ bench/day.stet is a trading day in 256 MiB, with 15 million frees and allocation
 
 A hot allocation looks at each of its group's colors. Blocks of up to 8 lines then find their place in tables, even in a full region. The tables are built during one allocation, once enough such blocks have been allocated to repay a pass over the group's lines. They're set aside while longer blocks dominate, and the largest groups, from 2^27 lines up, may have none.
 
-Without the tables, or for a longer block, there's a search. If the least loaded colors have no room, it reads a bit for every line that the group can use, which took up to 0.2 ms in a gigabyte. So leave some slack in hot groups that have long blocks.
+Without the tables, or for a longer block, there's a search. If the least loaded colors have no room, it tries the next, and the group remembers which had none until lines there are freed. These are nanoseconds on a shared EPYC, from test/crowded.stet, for a hot group with 1,024 of 2,048 colors in 1 GiB:
 
-A resize that stays only changes the lines that it gains or loses. One that moves or has no room costs about a free and an allocation.
+| Bytes in a block | Allocate, up to 80% full | Allocate, from 85% to 90% | Free and allocate, at 90% |
+|-|-:|-:|-:|
+| 513 to 1,024 | 120 | 270 | 1,600 |
+| 513 to 2,048 | 130 | 350 | 7,000 |
+| 1 to 2,048 | 140 | 250 | 900 |
+| 1 to 4,096 | 130 | 900 | 18,000 |
+
+A search still reads a bit for every line that the group can use if many tries fail, or if it's the first to need them after many frees. That took about 60 µs there, and up to 0.2 ms on the Xeon. So leave some slack in hot groups whose long blocks come and go.
+
+A resize only changes the lines that it gains or loses if the block gains none, or is bulk and stays. Any other costs about a free and an allocation, or half as much again for a hot block that could have stayed and moves.
 
 A buffer takes one allocation for each page. One that's refused may take as long, since its pages are tried and then freed, unless it has more full pages than the region has rows.
 
@@ -305,7 +314,7 @@ A *place* for a block is a run of free lines in the region and in its group's co
 - Which shapes and groups are accepted, how many colors each group gets, and that the listed hot blocks get sets of their own when the cache has enough.
 - That making an arena and the simulation don't panic, for every line size and up to the last address, and that no size of a listed buffer makes `Arena.with_buffers` panic.
 - That a buffer's pages go where they would as blocks, and that it only has no room if one of them would have none.
-- That the tables which speed up hot blocks (see [Speed](#speed)) don't change which row a block gets, and when they're used. Its colors are proved either way.
+- That the tables which speed up hot blocks, and what a crowded group remembers (see [Speed](#speed)), don't change which row a block gets, and when they're used. Its colors are proved either way.
 - That a program which adds the package can be proved and released, and then prints what an ordinary build does. test/release_readme.sh tries the four examples above, each in a new project, and test/release_programs.sh tries three more programs. test/release_strict.sh and test/release_bytes.sh try four that use their memory under `must only panic explicitly`. slow/release_claims.sh tries one with claims on making an arena, on blocks, on resizing, on buffers and on the simulation.
 - That a start which is whole rows further on changes no offset or color.
 - The report's total, how it prints, and the messages for a region that's too small and a refused resize.
@@ -313,4 +322,4 @@ A *place* for a block is a run of free lines in the region and in its group's co
 - That a hot block which moves gets the same row as it would if it were freed and allocated.
 - That a block or a buffer can't be freed twice, copied or forged, even by way of a refusal, a block can't be used after it's resized, a page can't be freed alone, neither it nor a buffer can be resized, and an arena can't be copied. The compiler refuses those, and test/misuse.sh checks that it does.
 
-The tests also compare the pools, the arena and the simulation with slow and obvious models, and buffers with pages that are cut by hand. test/tall_zones.stet checks an optimized build's answers against the rules in 65,536 rows, and in 2^23 rows with the largest loads that the tables can hold. test/trading_day.sh compares a whole trading day with the addresses and counts that the package gave before it was tuned.
+The tests also compare the pools, the arena and the simulation with slow and obvious models, and buffers with pages that are cut by hand. test/tall_zones.stet checks an optimized build's answers against the rules in 65,536 rows, and in 2^23 rows with the largest loads that the tables can hold. test/trading_day.sh compares a whole trading day with the addresses and counts that the package gave before it was tuned. test/crowded.stet does so for long blocks in a crowded group, and checks that they stay quick.

@@ -162,7 +162,7 @@ pub fn Arena.resize(edit self, take block: Block, size: Size) -> Block fails Not
 
 // Makes a block of `lines` lines longer where it is, if it should stay. Otherwise it frees them,
 // and returns false.
-fn Arena.grow_or_release(edit self, block: Block, lines: Size, needed: Size) -> Bool {
+inline fn Arena.grow_or_release(edit self, block: Block, lines: Size, needed: Size) -> Bool {
   spec before = old self
   spec first = block.address / before.shape.line_size
   proved require @holds(block) and lines == (block.size + @shape.line_size - 1) / @shape.line_size

@@ -2,13 +2,15 @@
 //
 // A color's load is the number of live blocks that have a line in it. The colors are chosen first,
 // and then a row where they're all free. Only in a zone that's nearly full can there be no such
-// row, and then every row is searched. Short blocks usually skip the searches, by way of tables.
+// row. Then the next lightest colors are tried, passing over those that are known to have no room.
+// Short blocks usually skip the searches, by way of tables.
 
 import ../layout/shape { Width }
 import ./bands {
   Band, adds_block, all_ones, are_in_use, band_count_of, can_change, changes_block, has_room,
   has_totals, is_bitmap, is_lightest, joined, run_load, word_at,
 }
+import ./gaps { Gaps }
 import ./grid { Grid, Spot, row_bit }
 import ./short_runs { Short, max_short, reach }
 import ./tables { Tables }
@@ -27,6 +29,7 @@ pub type HotPool {
   // The band that the last block went into. Searches start here, and so skip those that filled up.
   pub readonly current_band: Band,
   tables: Tables?,
+  gaps: Gaps,
   // These are only used within `lightest_with_room`, and are kept so that it needn't allocate.
   band_words: List<u64>,
   blocked: List<u64>,
@@ -36,6 +39,7 @@ pub type HotPool {
   claim @load_before.size == @grid.width + 1
   claim @band_words.size == @grid.width and @blocked.size == @grid.width
   claim if @tables is some(tables) { tables.grid == @grid }
+  claim @gaps.width == @grid.width and @gaps.agree_with(@grid, @taken)
 
   // Whichever way the next block is placed, the loads that it goes by are the true ones.
   claim if @tables is some(tables) and tables.are_in_use {
@@ -84,7 +88,8 @@ pub fn HotPool.new(grid: Grid) -> HotPool {
     every column in 0..grid.width { result.is_free(row, column) == grid.has(row, column) }
   }
 
-  taken = bands.empty_bitmap(grid)
+  (taken, unknown) = (bands.empty_bitmap(grid), Gaps.new(grid.width))
+  proof gaps.no_limits_agree(unknown, grid, taken)
 
   HotPool {
     grid,
@@ -93,6 +98,7 @@ pub fn HotPool.new(grid: Grid) -> HotPool {
     band_count: grid.rows.ceil_div(64),
     current_band: 0,
     tables: Tables.new(grid),
+    gaps: unknown,
     band_words: List.filled(grid.width, u64(0)),
     blocked: List.filled(grid.width, u64(0)),
   }
@@ -138,6 +144,7 @@ pub inline fn HotPool.allocate(edit self, lines: Width) -> Spot? {
   }
 
   proof bands.block_changes_lines(@grid, old @taken, @taken, spot, lines)
+  proof gaps.block_keeps_limits(@gaps, @grid, old @taken, @taken, spot, lines)
   @current_band = spot.row / 64
   spot
 }
@@ -252,12 +259,7 @@ inline fn HotPool.search(edit self, lines: Width) -> Spot? {
   // It's the lightest of all runs, so if it has room, it's the lightest that has.
   prove is_lightest(@grid, @taken, lines, first_choice)
 
-  spot = @free_spot(first_choice, lines) else {
-    column = try @lightest_with_room(lines)
-    @free_spot(column, lines) else panic("those columns have room")
-  }
-
-  spot
+  @free_spot(first_choice, lines) else @next_choice(first_choice, lines)
 }
 
 // Returns false, and changes nothing, unless all of those lines are in use.
@@ -277,14 +279,15 @@ pub inline fn HotPool.release(edit self, spot: Spot, lines: Width) -> Bool {
   }
 
   if not @grid.contains(spot, lines) { return false }
-  was_in_use = if edit @tables is some(tables)
-      and tables.are_in_use
-      and Short.of(lines) is some(short) {
-    tables.release(edit @taken, spot.row, spot.column, short)
-  } else {
-    @release_by_words(spot, lines)
+  if edit @tables is some(tables) and tables.are_in_use and Short.of(lines) is some(short) {
+    if not tables.release(edit @taken, spot.row, spot.column, short) { return false }
+    proof bands.block_changes_lines(@grid, @taken, old @taken, spot, lines)
+    proof gaps.block_keeps_limits(@gaps, @grid, @taken, old @taken, spot, lines)
+    @gaps.after_free(@grid, @taken, spot, lines)
+    return true
   }
 
+  was_in_use = @release_by_words(spot, lines)
   proof if was_in_use {
     bands.block_changes_lines(@grid, @taken, old @taken, spot, lines)
   }
@@ -324,8 +327,8 @@ pub fn HotPool.can_release(self, spot: Spot, lines: Width) -> Bool {
   @taken[at..at + lines].all(word => (word & row_bit(spot.row)) != 0)
 }
 
-// Marks a block's lines as taken or as free, and changes the loads to match.
-fn HotPool.flip(edit self, spot: Spot, lines: Width, is_added: Bool) {
+// Marks a block's lines as taken or as free, and changes the loads and the gaps to match.
+inline fn HotPool.flip(edit self, spot: Spot, lines: Width, is_added: Bool) {
   proved require can_change(@grid, @taken, spot, lines, is_added)
   claim never panics
   claim terminates
@@ -342,6 +345,14 @@ fn HotPool.flip(edit self, spot: Spot, lines: Width, is_added: Bool) {
     add_load(edit @load_before[spot.column + 1..], lines, if is_added { 1 } else { minus_one })
     prove has_totals(@grid, @taken, @load_before)
   }
+
+  proof if is_added {
+    gaps.block_keeps_limits(@gaps, @grid, old @taken, @taken, spot, lines)
+  } else {
+    gaps.block_keeps_limits(@gaps, @grid, @taken, old @taken, spot, lines)
+  }
+
+  if not is_added { @gaps.after_free(@grid, @taken, spot, lines) }
 }
 
 // Finds a row in which the run of columns that starts at `column` is free.
@@ -353,6 +364,9 @@ fn HotPool.free_spot(self, column: Size, lines: Width) -> Spot? {
   } else {
     every band in 0..@band_count { not has_room(@grid, @taken, band, column, lines) }
   }
+
+  proof gaps.room_is_within_limits(@gaps, @grid, @taken, lines)
+  if not @gaps.allow(column, lines) { return none }
 
   var band = @current_band
   for step in 0..@band_count {
@@ -385,7 +399,71 @@ fn HotPool.free_spot(self, column: Size, lines: Width) -> Spot? {
   none
 }
 
-// Returns the first column of the least loaded run, among those that are free in some row.
+// Goes on with a search whose first choice has no room. It tries the next lightest runs in turn,
+// for a fraction of the time that it would take to look at them all, and then does that.
+simd fn HotPool.next_choice(edit self, first_choice: Size, lines: Width) -> Spot? {
+  proved require first_choice + lines <= @grid.width and has_totals(@grid, @taken, @load_before)
+  proved require every band in 0..@band_count {
+    not has_room(@grid, @taken, band, first_choice, lines)
+  }
+
+  claim never panics
+  claim terminates
+  claim identical(self, HotPool {
+    ..old self,
+    gaps: @gaps,
+    blocked: @blocked,
+    band_words: @band_words,
+  })
+
+  claim is_lightest(@grid, @taken, lines, result?.column)
+  claim if result is some(spot) {
+    spot.column + lines <= @grid.width and @fits(spot.row, spot.column, lines)
+  }
+
+  // A try reads a run in each band, and then chooses again. With nothing known, few would succeed.
+  cost_of_try = @band_count * (lines + 16) + @grid.width / 4 + 1
+  tries = if @gaps.renew(@taken.size) { 1 + @taken.size / cost_of_try } else { 0 }
+  @gaps.rule_out(first_choice, lines)
+  proof gaps.can_rule_out(old @gaps, @gaps, @grid, @taken, lines)
+  for _ in 0..tries {
+    invariant tries == 0 or @gaps.are_kept()
+    invariant @gaps.width == @grid.width and @gaps.agree_with(@grid, @taken)
+
+    column = try @lightest_left(lines)
+    if @free_spot(column, lines) is some(spot) { return spot }
+    spec before = @gaps
+    @gaps.rule_out(column, lines)
+    proof gaps.can_rule_out(before, @gaps, @grid, @taken, lines)
+  }
+
+  @free_spot(try @lightest_with_room(lines), lines) else panic("those columns have room")
+}
+
+// Returns the first column of the least loaded run that may have room.
+inline fn HotPool.lightest_left(self, lines: Width) -> Size? {
+  proved require lines <= @grid.width
+    and has_totals(@grid, @taken, @load_before)
+    and @gaps.are_kept()
+  claim never panics
+  claim is_lightest(@grid, @taken, lines, result)
+  claim if result is some(column) {
+    column + lines <= @grid.width and lines <= @gaps.limit(column)
+  }
+
+  (starts, ends) = (@load_before[..@load_before.size - lines], @load_before[lines..])
+  prove every column in 0..starts.size {
+    ends[column] -% starts[column] == run_load(@grid, @taken, column, lines)
+  } by {
+    bands.run_load_is_limited(@grid, @taken, column, column + lines)
+  }
+
+  proof gaps.room_is_within_limits(@gaps, @grid, @taken, lines)
+  @gaps.lightest(starts, ends, lines)
+}
+
+// Returns the first column of the least loaded run, among those that are free in some row. It
+// rules out all that aren't.
 fn HotPool.lightest_with_room(edit self, lines: Width) -> Size? {
   proved require lines <= @grid.width and has_totals(@grid, @taken, @load_before)
   claim never panics
@@ -398,6 +476,8 @@ fn HotPool.lightest_with_room(edit self, lines: Width) -> Size? {
 
   edit blocked = @blocked[..@grid.width - lines + 1]
   find_room(edit blocked, edit @band_words, @grid, @taken, lines)
+  @gaps.rule_out_all(blocked, lines)
+  proof gaps.can_rule_out(old @gaps, @gaps, @grid, @taken, lines)
 
   var best: Size? = none, best_load = Int.max_value()
   for column, rows in blocked {
@@ -443,49 +523,64 @@ inline fn find_room(
         == any seen in 0..band { has_room(grid, taken, seen, column, lines) }
     }
 
-    band_words.copy_from(taken[reach + band * grid.width..][..grid.width])
+    words = taken[reach + band * grid.width..][..grid.width]
     prove every column in 0..blocked.size {
-      joined(band_words, column, lines) == joined(taken, word_at(grid, band, column), lines)
+      joined(words, column, lines) == joined(taken, word_at(grid, band, column), lines)
     } by {
-      bands.joined_is_same(band_words, column, taken, word_at(grid, band, column), lines)
+      bands.joined_is_same(words, column, taken, word_at(grid, band, column), lines)
     }
 
-    unblock_free_runs(edit blocked, edit band_words, lines)
+    unblock_free_runs(edit blocked, edit band_words, words, lines)
   }
 }
 
 // Clears a bit of `blocked[c]` for each row of the band in which the run at column c is free. Each
-// pass doubles the number of columns that have been joined into each of the band's words.
-simd fn unblock_free_runs(edit blocked: [u64], edit band: [u64], lines: Width) {
-  require blocked.size == band.size - lines + 1
+// pass doubles the number of its `words` that have been joined into each item of `band`.
+simd fn unblock_free_runs(edit blocked: [u64], edit band: [u64], words: [u64], lines: Width) {
+  require band.size == words.size, lines <= words.size, blocked.size == band.size - lines + 1
   claim never panics
   claim terminates
   claim every column in 0..blocked.size {
-    blocked[column] == (old blocked)[column] & joined(old band, column, lines)
+    blocked[column] == (old blocked)[column] & joined(words, column, lines)
   }
 
-  var count = 1
+  var count = min(lines, 2)
+  for column in 0..band.size - count + 1 {
+    band[column] = words[column] | words[column + count - 1]
+  }
 
-  while count < lines {
-    invariant 1 <= count <= lines and every column in 0..band.size - count + 1 {
-      band[column] == joined(old band, column, count)
-    }
+  prove every column in 0..band.size - count + 1 {
+    band[column] == joined(words, column, count)
+  } by {
+    unfold joined(words, column, count) 3
+  }
+
+  while 2 * count < lines {
+    invariant 1 <= count <= lines
+      and every column in 0..band.size - count + 1 { band[column] == joined(words, column, count) }
 
     decreases lines - count
 
-    step = min(count, lines - count)
-    for column in 0..band.size - step { band[column] |= band[column + step] }
+    for column in 0..band.size - count { band[column] |= band[column + count] }
 
-    prove every column in 0..band.size - count - step + 1 {
-      band[column] == joined(old band, column, count + step)
+    prove every column in 0..band.size - 2 * count + 1 {
+      band[column] == joined(words, column, count + count)
     } by {
-      bands.joined_overlaps(old band, column, count, step)
+      bands.joined_overlaps(words, column, count, count)
     }
 
-    count += step
+    count += count
   }
 
-  for column in 0..blocked.size { blocked[column] &= band[column] }
+  // Two of those words now cover a run, and may overlap.
+  step = lines - count
+  prove every column in 0..blocked.size {
+    band[column] | band[column + step] == joined(words, column, lines)
+  } by {
+    bands.joined_overlaps(words, column, count, step)
+  }
+
+  for column in 0..blocked.size { blocked[column] &= band[column] | band[column + step] }
 }
 
 // Returns the first column of the least loaded run, whether or not it has room. The two slices have

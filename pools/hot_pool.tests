@@ -197,6 +197,35 @@ test "a tall zone's tables are set aside and built again, with blocks of every l
   }
 }
 
+// These zones are large enough to keep their gaps. A few frees widen them, and many make the
+// pool forget them. The short blocks bring in the tables, whose frees take another path.
+test "places are the same while a crowded zone's gaps are learned, widened and forgotten" {
+  set_time_limit(120s)
+  var rng = random.new(each(0..3))
+  (width, rows) = each((40, 1700), (520, 200), (4000, 5))
+  var (plain, grid) = pool_and_grid(width, rows, rng.below(width), rng.below(width))
+  var pool = HotPool.new(grid)
+  loop {
+    lines = rng.between(5, 24)
+    plain.add(pool.allocate(lines) else break, lines)
+  }
+
+  for (least, most, most_freed) in [(9, 24, 1), (1, 12, 2), (9, 24, 4), (1, 24, 1)] {
+    while least == 1 and not pool.uses_tables() { _ = allocate_in_both(edit pool, edit plain, 1) }
+    for _ in 0..15 {
+      for _ in 0..rng.between(1, most_freed) {
+        release_in_both(edit pool, edit plain, rng.below(plain.live.size))
+      }
+
+      for _ in 0..3 {
+        _ = allocate_in_both(edit pool, edit plain, rng.between(least, most))
+      }
+
+      expect allocate_in_both(edit pool, edit plain, 40) or not pool.gaps.allow(0, 40)
+    }
+  }
+}
+
 test "a zone has tables exactly when its loads fit in their keys" {
   for (width, rows) in [(1, 1 << 28), (24, 1 << 23), (1 << 20, 1 << 8)] {
     grid = Grid { width, rows, first_row_from: 0, last_row_to: width }
