@@ -206,7 +206,6 @@ fn Arena.is_lightest_place(edit self, block: Block, count: Width) -> Bool {
   spot = @spot_in(block, 0)
   proof lightest_is(self, block.group, first, count)
   is_lightest = @pools[@members[block.group.index].pool].is_lightest_place(spot, count)
-  proof one_pool_changes(old self, self, block.group, none, count, false)
   is_lightest
 }
 

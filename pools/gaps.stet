@@ -164,9 +164,6 @@ pub simd fn Gaps.lightest(self, starts: [u32], ends: [u32], lines: Width) -> Siz
       limits[seen] < needed or ends[seen] -% starts[seen] != least or first <= seen
     }
 
-    invariant first == u32.max_value()
-      or (first < column and limits[first] >= needed and ends[first] -% starts[first] == least)
-
     is_match = (limits[column] >= needed) & (ends[column] -% starts[column] == least)
     first = min(first, if is_match { u32.wrap(column) } else { u32.max_value() })
   }
@@ -187,8 +184,6 @@ pub inline fn Gaps.after_free(edit self, grid: Grid, taken: [u64], spot: Spot, l
     @credit = max(@credit - cost_of_free, 0)
     if @credit > 0 { @widen(grid, taken, spot, lines) }
   }
-
-  proof if not @are_kept() { no_limits_agree(self, grid, taken) }
 }
 
 fn Gaps.widen(edit self, grid: Grid, taken: [u64], spot: Spot, lines: Width) {
@@ -204,12 +199,6 @@ fn Gaps.widen(edit self, grid: Grid, taken: [u64], spot: Spot, lines: Width) {
     @limits[column] = max(@limits[column], u32(to - column))
   }
 
-  prove every row in 0..grid.rows {
-    every column in 0..grid.width { not fits(grid, taken, row, column, @limit(column) + 1) }
-  } by {
-    cases fits(grid, taken, row, column, (old self).limit(column) + 1)
-  }
-
   @credit = max(@credit - (to - from), 0)
 }
 
@@ -222,8 +211,6 @@ inline fn gap_around(grid: Grid, taken: [u64], spot: Spot, lines: Width) -> (Siz
   claim not is_free(grid, taken, spot.row, result.0 - 1)
     and not is_free(grid, taken, spot.row, result.1)
 
-  proof bands.band_is_inside(grid, spot.row / 64)
-  proof bands.words_of_row(grid, taken, spot.row, 0, grid.width)
   words = taken[bands.word_of(grid, Spot { ..spot, column: 0 })..][..grid.width]
   var from = spot.column, to: Size = spot.column + lines
   while from > 0 and (words[from - 1] & row_bit(spot.row)) == 0 {

@@ -88,8 +88,7 @@ pub fn HotPool.new(grid: Grid) -> HotPool {
     every column in 0..grid.width { result.is_free(row, column) == grid.has(row, column) }
   }
 
-  (taken, unknown) = (bands.empty_bitmap(grid), Gaps.new(grid.width))
-  proof gaps.no_limits_agree(unknown, grid, taken)
+  taken = bands.empty_bitmap(grid)
 
   HotPool {
     grid,
@@ -98,7 +97,7 @@ pub fn HotPool.new(grid: Grid) -> HotPool {
     band_count: grid.rows.ceil_div(64),
     current_band: 0,
     tables: Tables.new(grid),
-    gaps: unknown,
+    gaps: Gaps.new(grid.width),
     band_words: List.filled(grid.width, u64(0)),
     blocked: List.filled(grid.width, u64(0)),
   }
@@ -428,7 +427,6 @@ simd fn HotPool.next_choice(edit self, first_choice: Size, lines: Width) -> Spot
   proof gaps.can_rule_out(old @gaps, @gaps, @grid, @taken, lines)
   for _ in 0..tries {
     invariant tries == 0 or @gaps.are_kept()
-    invariant @gaps.width == @grid.width and @gaps.agree_with(@grid, @taken)
 
     column = try @lightest_left(lines)
     if @free_spot(column, lines) is some(spot) { return spot }
@@ -549,11 +547,7 @@ simd fn unblock_free_runs(edit blocked: [u64], edit band: [u64], words: [u64], l
     band[column] = words[column] | words[column + count - 1]
   }
 
-  prove every column in 0..band.size - count + 1 {
-    band[column] == joined(words, column, count)
-  } by {
-    unfold joined(words, column, count) 3
-  }
+  prove every column in 0..band.size - count + 1 { band[column] == joined(words, column, count) }
 
   while 2 * count < lines {
     invariant 1 <= count <= lines

@@ -286,7 +286,6 @@ pub inline fn RunLoads.is_lighter(self, a: Column, b: Column, lines: Short) -> B
   claim result == (@load(a, lines) < @load(b, lines))
 
   proof whole_run(self, a, lines)
-  proof whole_run(self, b, lines)
   keys = @strip(lines)
   (keys[a] >> @column_bits) < (keys[b] >> @column_bits)
 }

@@ -115,7 +115,6 @@ proof fn place_is_in_arena(arena: Arena, group: GroupId, row: Size, column: Size
   }
 
   if arena.pool_of(group) is :hot(pool) and pool.fits(row, column, count) {
-    prove pool.is_free(row, column + count - 1)
     line_is(arena, group, row, column)
     place_is(arena, group, row, column, count)
     load_is(arena, group, column, count)

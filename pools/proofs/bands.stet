@@ -154,8 +154,6 @@ pub proof fn lightest_decides(grid: Grid, taken: [u64], lines: Int, choice: Size
         choice is some(chosen) and prefers(grid, taken, chosen, other, lines)
       }
     }
-  } by {
-    lightest_beats(grid, taken, lines, choice, row, other)
   }
 }
 
@@ -191,7 +189,6 @@ proof fn band_has_row(grid: Grid, taken: [u64], band: Int, column: Int, lines: I
   spec rows = joined(taken, word_at(grid, band, column), lines)
   if rows != all_ones {
     spec row = band * 64 + (~rows).trailing_zeros()
-    first_clear_row(rows)
     fits_if_clear(grid, taken, row, column, lines)
     prove fits(grid, taken, row, column, lines) and is_free(grid, taken, row, column)
   }

@@ -2,17 +2,6 @@
 
 part of gaps
 
-pub proof fn no_limits_agree(gaps: Gaps, grid: Grid, taken: [u64]) {
-  require not gaps.are_kept()
-  claim gaps.agree_with(grid, taken)
-
-  prove every row in 0..grid.rows {
-    every column in 0..grid.width { not fits(grid, taken, row, column, gaps.limit(column) + 1) }
-  } by {
-    prove not is_free(grid, taken, row, grid.width)
-  }
-}
-
 pub proof fn block_keeps_limits(
   gaps: Gaps,
   grid: Grid,
