@@ -247,7 +247,7 @@ Without the tables, or for a longer block, there's a search. If the least loaded
 | 1 to 2,048 | 140 | 250 | 900 |
 | 1 to 4,096 | 130 | 900 | 18,000 |
 
-A search still reads a bit for every line that the group can use if many tries fail, or if it's the first to need them after many frees. That took about 60 µs there, and up to 0.2 ms on the Xeon. So leave some slack in hot groups whose long blocks come and go.
+A search still reads a bit for every line that the group can use if many tries fail, or if one does after many frees have made the group forget. That took about 60 µs there, and up to 0.2 ms on the Xeon. So leave some slack in hot groups whose long blocks come and go.
 
 A resize only changes the lines that it gains or loses if the block gains none, or is bulk and stays. Any other costs about a free and an allocation, or half as much again for a hot block that could have stayed and moves.
 

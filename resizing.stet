@@ -205,8 +205,7 @@ fn Arena.is_lightest_place(edit self, block: Block, count: Width) -> Bool {
 
   spot = @spot_in(block, 0)
   proof lightest_is(self, block.group, first, count)
-  is_lightest = @pools[@members[block.group.index].pool].is_lightest_place(spot, count)
-  is_lightest
+  @pools[@members[block.group.index].pool].is_lightest_place(spot, count)
 }
 
 // Takes the lines `from..to`, counting from the block's first. Returns false, and changes nothing,

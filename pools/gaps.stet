@@ -7,7 +7,6 @@
 
 part proofs/gaps
 
-import hint
 import ../layout/shape { Width, max_sets }
 import ./bands { all_ones, band_count_of, fits, has_room, is_bitmap, is_free }
 import ./grid { Grid, Spot, row_bit }
@@ -180,20 +179,19 @@ pub inline fn Gaps.after_free(edit self, grid: Grid, taken: [u64], spot: Spot, l
   claim @width == old @width and @agree_with(grid, taken)
 
   if @credit > 0 {
-    hint.cold_path()
     @credit = max(@credit - cost_of_free, 0)
     if @credit > 0 { @widen(grid, taken, spot, lines) }
   }
 }
 
-fn Gaps.widen(edit self, grid: Grid, taken: [u64], spot: Spot, lines: Width) {
+// `simd` keeps this from being inlined into the path of short blocks.
+simd fn Gaps.widen(edit self, grid: Grid, taken: [u64], spot: Spot, lines: Width) {
   proved require @width == grid.width and is_bitmap(grid, taken) and grid.has_block(spot, lines)
   proved require @are_kept() and @agree_apart_from(grid, taken, spot, lines)
   claim never panics
   claim terminates
   claim @width == old @width and (not @are_kept() or @agree_with(grid, taken))
 
-  hint.no_inline()
   (from, to) = gap_around(grid, taken, spot, lines)
   for column in from..spot.column + lines {
     @limits[column] = max(@limits[column], u32(to - column))
