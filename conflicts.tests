@@ -2,9 +2,10 @@ import random
 import sim
 import tasks
 import ./coloring { Group, Heat, Region }
+import ./tests/desk { venue }
 
 // There are 4 sets. Prices has a block of two lines, and then log has three blocks of two lines.
-fn desk(start: Size) -> (Arena, List<Block>) {
+fn four_blocks(start: Size) -> (Arena, List<Block>) {
   groups = [
     Group { name: "prices", heat: :hot, is_exclusive: true, blocks: [100] },
     Group { name: "log", heat: :bulk, blocks: [128] },
@@ -19,7 +20,7 @@ fn desk(start: Size) -> (Arena, List<Block>) {
 // In the plain placement, the log's second block lands on the prices, and its third on its first.
 // Colored, all three land on each other. The first of the three rounds only has first misses.
 test "a log pushes prices out of the cache only in the plain placement" {
-  (arena, blocks) = desk(0)
+  (arena, blocks) = four_blocks(0)
   var simulation = Simulation.new(arena, blocks)
   for _ in 0..3 {
     for index in 0..4 { simulation.touch_all(index) }
@@ -35,12 +36,7 @@ test "a log pushes prices out of the cache only in the plain placement" {
 }
 
 test "a report for a cache of 12 ways says that it was simulated with one" {
-  groups = [
-    Group { name: "prices", heat: :hot, is_exclusive: true, blocks: [1024] },
-    Group { name: "log", heat: :bulk, blocks: [2048, 2048] },
-  ]
-
-  var arena = Arena.new(Shape.new(48 << 10, 64, ways: 12), groups, Region { size: 65_536 })
+  var arena = venue()
   var blocks: List<Block> = [arena.allocate(arena.group("prices"), 1024)]
   for _ in 0..2 { blocks.push(arena.allocate(arena.group("log"), 2048)) }
   var simulation = Simulation.new(arena, blocks)
@@ -64,7 +60,7 @@ test "so does any other report, in its last line" (rows: List<(Text, u32)>) {
 }
 
 test "an access counts each line that it covers" {
-  (arena, blocks) = desk(0)
+  (arena, blocks) = four_blocks(0)
   for (offset, size, lines) in [(0, 64, 1), (63, 2, 2), (64, 36, 1), (5, 0, 0), (100, 0, 0)] {
     var simulation = Simulation.new(arena, blocks)
     simulation.touch(0, offset, size)
@@ -73,7 +69,7 @@ test "an access counts each line that it covers" {
 }
 
 test "an access outside the blocks is refused, and isn't counted" {
-  (arena, blocks) = desk(0)
+  (arena, blocks) = four_blocks(0)
   var simulation = Simulation.new(arena, blocks)
   expect simulation.touch(0, 99, 2) fails OutsideBlock {}
   expect simulation.touch(0, 1 << 56, 1 << 56) fails OutsideBlock {}
@@ -95,7 +91,7 @@ test "the counts agree with a search of the history" (
   start: u8,
   reads: List<(BlockIndex, Offset)>,
 ) {
-  (arena, blocks) = desk(start)
+  (arena, blocks) = four_blocks(start)
   var simulation = Simulation.new(arena, blocks)
   var expected: List<Tally> = [Tally { name: "prices" }, Tally { name: "log" }]
   var colored_history = List<Int>(), plain_history = List<Int>()
@@ -165,7 +161,7 @@ test "accesses of any length agree with going a line at a time" (seed: u32) {
 }
 
 test "a simulation can have no blocks" {
-  var simulation = Simulation.new(desk(0).0, [])
+  var simulation = Simulation.new(four_blocks(0).0, [])
   expect simulation.touch_all(0) fails OutsideBlock {}
 }
 

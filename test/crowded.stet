@@ -3,11 +3,10 @@
 
 import coloring { Arena, Block, Group, GroupId, Region, Shape }
 import random
+import ./support/checks { insist }
 
 // A search of every row takes about 400 times as long as an allocation in a roomy group.
 const most_times_slower = 80
-
-data Broken { rule: Text }
 
 type Trial {
   arena: Arena,
@@ -85,13 +84,9 @@ fn check(sizes: (Size, Size), checksum: u64, with_frees: Int? = most_times_slowe
   churning = trial.churn_at(90)
   Console.print("100 of {sizes}: {roomy} to 80%, {crowded} from 85%, {churning} with frees at 90%")
 
-  if trial.checksum != checksum {
-    fail Broken { rule: "the offsets changed: {trial.checksum}" }
-  }
-
-  if crowded > roomy * most_times_slower or (with_frees is some(most) and churning > roomy * most) {
-    fail Broken { rule: "a crowded group is quick" }
-  }
+  insist(trial.checksum == checksum, "the offsets changed: {trial.checksum}")
+  insist(crowded <= roomy * most_times_slower, "a crowded group is quick")
+  if with_frees is some(most) { insist(churning <= roomy * most, "a crowded group is quick") }
 }
 
 fn main() {

@@ -4,12 +4,7 @@ import bitset { BitSet }
 import coloring { Arena, Block, Group, NotResized, Region, Shape }
 import conflicts { Simulation }
 import random
-
-data Broken { rule: Text }
-
-fn insist(holds: Bool, rule: Str) {
-  if not holds { fail Broken { rule } }
-}
+import ./support/checks { Broken, insist }
 
 // The hot group gets the first quarter of the colors, and the bulk group gets the rest.
 fn new_arena(shape: Shape, region: Region) -> Arena {

@@ -4,15 +4,10 @@
 
 import coloring { Arena, Block, Group, GroupId, Heat, Region, Shape }
 import random
+import ./support/checks { insist }
 
 // A line is one byte and the one group has every color, so an address is `row * colors + color`.
 const colors = 24
-
-data Broken { rule: Text }
-
-fn insist(holds: Bool, rule: Str) {
-  if not holds { fail Broken { rule } }
-}
 
 // The rows before `first_row` are taken for good. They add the same load to every color, so the
 // model leaves them out.

@@ -4,30 +4,7 @@ import coloring { Arena, Buffer, ForeignBuffer, Group, OutsideBuffer, Region, Sh
 import conflicts { OutsideBlock, Simulation, Tally }
 import sim
 import tasks
-
-// There are 64 colors, so a row is 4,096 bytes.
-fn cache() -> Shape { Shape.new(48 << 10, 64, ways: 12) }
-
-// The prices get colors 0 to 15, and the log gets the rest.
-fn venue(start: Size = 0, size: Size = 65_536) -> Arena {
-  groups = [
-    Group { name: "prices", heat: :hot, is_exclusive: true, blocks: [1024] },
-    Group { name: "log", heat: :bulk, blocks: [2048, 2048] },
-  ]
-
-  Arena.new(cache(), groups, Region { start, size })
-}
-
-// Returns each page's offset and size.
-fn pages_of(buffer: Buffer) -> List<(Int, Int)> {
-  var pages = List<(Int, Int)>()
-  for index in 0..buffer.page_count() {
-    page = buffer.page(index)
-    pages.push((page.offset, page.size))
-  }
-
-  pages
-}
+import ./desk { pages_of, venue }
 
 test "a bulk buffer's pages each take the lowest address where they fit" {
   var a = venue()

@@ -6,6 +6,7 @@ import coloring {
 }
 import conflicts { Simulation, Tally }
 import random
+import ./desk { size_for }
 
 const top = 1 << 56
 
@@ -26,24 +27,6 @@ fn colors_needed(groups: [Group], line_size: Int) -> Int {
   }
 
   longest.values().sum()
-}
-
-// Returns the least size of a region at `start` in which each group has a place, by trying one line
-// after another. The colors don't depend on the region, so it takes them from a whole row.
-fn sizes_needed(shape: Shape, groups: [Group], start: Size) -> List<Int> {
-  (line_size, sets) = (shape.line_size, shape.sets)
-  arena = Arena.new(shape, groups, Region { size: sets * line_size })
-  groups.map(group => {
-    colors = arena.colors(arena.group(group.name))
-    var line = start.ceil_div(line_size), run = 0
-    while run == 0 or group.blocks.any(size => size > run * line_size) {
-      if line % sets == 0 { run = 0 }
-      run = if colors.has(line % sets) { run + 1 } else { 0 }
-      line += 1
-    }
-
-    line * line_size - start
-  })
 }
 
 // Goes through the blocks twice. The second time, a line misses if any other has its set.
@@ -104,7 +87,13 @@ test "an arena is made exactly when its groups and region fit, and can be simula
       continue
     }
 
-    needs = sizes_needed(shape, groups, start)
+    // The colors don't depend on the region, so they're taken from a whole row.
+    ample = Arena.new(shape, groups, Region { size: shape.sets * line_size })
+    needs = groups.map(group => {
+      colors = ample.colors(ample.group(group.name))
+      size_for(shape, colors, start, max(group.blocks.max() else 0, 1), rows: 1)
+    })
+
     least = needs.max() else panic("there's a group")
     for tried in [size, least - 1, least].filter(tried => start + tried <= top) {
       region = Region { start, size: tried }

@@ -5,12 +5,12 @@ import coloring {
   RegionTooLarge, RegionTooSmall, Shape,
 }
 import random
+import ./desk { cache, size_for }
 
 const top = 1 << 56
 
-// There are 64 colors, so a row is 4,096 bytes.
 fn open(groups: [BufferGroup], size: Size, start: Size = 0) -> Arena {
-  Arena.with_buffers(Shape.new(48 << 10, 64, ways: 12), groups, Region { start, size })
+  Arena.with_buffers(cache(), groups, Region { start, size })
 }
 
 fn table_and_log(least_per_page: Size) -> List<BufferGroup> {
@@ -128,20 +128,6 @@ test "that failure names the first such group, and only comes before a region th
   expect open([huge, only(4097, 1)], 0) fails :block_too_long("all")
   expect open([huge, BufferGroup { ..small, heat: :hot }], 0) fails :too_few_colors(128)
   expect open([huge], top) fails RegionTooLarge {}
-}
-
-// Returns the least size at `start` that has a place for `bytes` in that many rows, by trying one
-// line after another.
-fn size_for(shape: Shape, colors: Colors, start: Size, bytes: Int, rows: Int) -> Int {
-  var line = start.ceil_div(shape.line_size), run = 0, rows_with_place = Set<Int>()
-  while rows_with_place.size < rows {
-    if line % shape.sets == 0 { run = 0 }
-    run = if colors.has(line % shape.sets) { run + 1 } else { 0 }
-    if run * shape.line_size >= bytes { _ = rows_with_place.add(line / shape.sets) }
-    line += 1
-  }
-
-  line * shape.line_size - start
 }
 
 fn size_for_group(arena: Arena, group: BufferGroup, start: Size) -> Int {

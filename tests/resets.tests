@@ -1,34 +1,22 @@
 // A desk makes its arena again each day, over the same memory and with a start one row further on.
 
-import coloring { Arena, Buffer, ForeignBlock, ForeignBuffer, Group, Region, Shape }
+import coloring { ForeignBlock, ForeignBuffer }
+import ./desk { pages_of, venue }
 
 const row = 4096
 
-fn arena_at(start: Size) -> Arena {
-  groups = [
-    Group { name: "prices", heat: :hot, is_exclusive: true, blocks: [1024] },
-    Group { name: "log", heat: :bulk, blocks: [2048, 2048] },
-  ]
-
-  Arena.new(Shape.new(48 << 10, 64, ways: 12), groups, Region { start, size: 65_536 })
-}
-
-fn page_offsets(buffer: Buffer) -> List<Size> {
-  List.filled_by(buffer.page_count(), index => buffer.page(index).offset)
-}
-
 test "the next day's arena refuses the old buffer and id, and hands out no live byte" {
-  var arena = arena_at(0)
+  var arena = venue()
   old_log = arena.group("log")
   stale = arena.allocate_buffer(old_log, 128, 48)
-  expect page_offsets(stale) == [1024, 5120]
+  expect pages_of(stale) == [(1024, 3072), (5120, 3072)]
 
-  arena = arena_at(row)
+  arena = venue(start: row)
   log = arena.group("log")
-  expect page_offsets(arena.allocate_buffer(log, 128, 48)) == [1024, 5120]
+  expect pages_of(arena.allocate_buffer(log, 128, 48)) == [(1024, 3072), (5120, 3072)]
   expect arena.free_buffer(stale) fails ForeignBuffer { .. }
   expect arena.allocate_buffer(old_log, 128, 48) fails :foreign_group
-  expect page_offsets(arena.allocate_buffer(log, 128, 48)) == [9216, 13_312]
+  expect pages_of(arena.allocate_buffer(log, 128, 48)) == [(9216, 3072), (13_312, 3072)]
 }
 
 type BlockSize = Int where 1 <= it <= 1024
@@ -38,7 +26,8 @@ test "any later day has the same offsets and colors, and refuses the old blocks"
   days_between: u16,
   requests: List<(Bool, BlockSize)>,
 ) {
-  var earlier = arena_at(start), later = arena_at(Int(start) + (Int(days_between) + 1) * row)
+  var earlier = venue(start: start)
+  var later = venue(start: Int(start) + (Int(days_between) + 1) * row)
   for (is_hot, size) in requests {
     name = if is_hot { "prices" } else { "log" }
     stale = earlier.allocate(earlier.group(name), size) catch :no_room {

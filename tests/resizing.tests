@@ -2,23 +2,10 @@
 
 import coloring { Arena, Block, Group, Heat, NotResized, Region, ResizeRefusal, Shape }
 import conflicts { Simulation }
+import ./desk { allocated_at, venue }
 
-// There are 64 colors, so a row is 4,096 bytes. The prices get the first 1,024, and the log the
-// rest.
-fn venue(start: Size = 0, size: Size = 4096) -> Arena {
-  groups = [
-    Group { name: "prices", heat: :hot, is_exclusive: true, blocks: [1024] },
-    Group { name: "log", heat: :bulk, blocks: [2048, 2048] },
-  ]
-
-  Arena.new(Shape.new(48 << 10, 64, ways: 12), groups, Region { start, size })
-}
-
-fn allocated_at(edit arena: Arena, name: Str, size: Size, offset: Size) -> Block {
-  block = arena.allocate(arena.group(name), size)
-  expect block.offset == offset
-  block
-}
+// In a region of one row, a block's offset decides its colors.
+const one_row = 4096
 
 fn resized_at(edit arena: Arena, take block: Block, size: Size, offset: Size) -> Block {
   group = block.group
@@ -40,13 +27,13 @@ fn refused(edit arena: Arena, take block: Block, size: Size, expected: ResizeRef
 }
 
 test "a block grows where it is, within its lines and into those after them" {
-  var a = venue(), book = allocated_at(edit a, "prices", 100, 0)
+  var a = venue(size: one_row), book = allocated_at(edit a, "prices", 100, 0)
   for size in [128, 300] { book = resized_at(edit a, book, size, 0) }
   expect a.allocate(a.group("prices"), 64).offset == 320
 }
 
 test "a block that shrinks gives back the lines that it no longer needs" {
-  var a = venue()
+  var a = venue(size: one_row)
   book = resized_at(edit a, allocated_at(edit a, "prices", 1024, 0), 130, 0)
   other = allocated_at(edit a, "prices", 832, 192)
   a.free(book)
@@ -55,7 +42,7 @@ test "a block that shrinks gives back the lines that it no longer needs" {
 }
 
 test "a block that can't grow where it is moves, and is simulated at its new size" {
-  var a = venue()
+  var a = venue(size: one_row)
   (first, second) =
     (allocated_at(edit a, "prices", 128, 0), allocated_at(edit a, "prices", 128, 128))
   blocks = [resized_at(edit a, first, 192, 256), second, allocated_at(edit a, "prices", 128, 0)]
@@ -66,14 +53,14 @@ test "a block that can't grow where it is moves, and is simulated at its new siz
 }
 
 test "a bulk block stays where it can grow, though a lower address is free" {
-  var a = venue()
+  var a = venue(size: one_row)
   (first, second) = (allocated_at(edit a, "log", 512, 1024), allocated_at(edit a, "log", 64, 1536))
   a.free(first)
   _ = resized_at(edit a, second, 256, 1536)
 }
 
 test "a block can move to a place that overlaps its old one" {
-  var a = venue()
+  var a = venue(size: one_row)
   (first, second) = (allocated_at(edit a, "log", 128, 1024), allocated_at(edit a, "log", 128, 1152))
   _ = allocated_at(edit a, "log", 2816, 1280)
   a.free(first)
@@ -82,7 +69,7 @@ test "a block can move to a place that overlaps its old one" {
 }
 
 test "a refusal gives its reason, and the block is still live" {
-  var a = venue(), first = allocated_at(edit a, "prices", 512, 0)
+  var a = venue(size: one_row), first = allocated_at(edit a, "prices", 512, 0)
   second = allocated_at(edit a, "prices", 512, 512)
   refusals: List<(Size, ResizeRefusal)> = [
     (0, :empty),
@@ -100,7 +87,9 @@ test "a refusal gives its reason, and the block is still live" {
 }
 
 test "another arena's block is foreign whatever the size, and its own arena can resize it" {
-  var a = venue(), b = venue(start: 4096), block = allocated_at(edit a, "log", 64, 1024)
+  var a = venue(size: one_row)
+  var b = venue(start: 4096, size: one_row)
+  var block = allocated_at(edit a, "log", 64, 1024)
   if each(false, true) { _ = allocated_at(edit b, "log", 64, 1024) }
   for size in [128, 0, 64, 1 << 56] { block = refused(edit b, block, size, :foreign_block) }
   _ = resized_at(edit a, block, 128, 1024)
@@ -108,7 +97,9 @@ test "another arena's block is foreign whatever the size, and its own arena can 
 
 test "so is a block of an arena with the same start, unless all of its lines are in use" {
   (name, offset) = each(("prices", 0), ("log", 1024))
-  var a = venue(), twin = venue(), block = allocated_at(edit twin, name, 128, offset)
+  var a = venue(size: one_row)
+  var twin = venue(size: one_row)
+  var block = allocated_at(edit twin, name, 128, offset)
   _ = allocated_at(edit a, name, 64, offset)
   for size in [0, 64, 128, 192] { block = refused(edit a, block, size, :foreign_block) }
   expect a.allocate(a.group(name), 64).offset == offset + 64
@@ -195,7 +186,7 @@ test "nor past the last color, or into a line that's partly outside the region" 
 }
 
 test "nor into a buffer's page" {
-  var a = venue()
+  var a = venue(size: one_row)
   block = allocated_at(edit a, "log", 64, 1024)
   buffer = a.allocate_buffer(a.group("log"), record_size: 64, count: 2)
   _ = resized_at(edit a, block, 65, 1216)
@@ -203,7 +194,7 @@ test "nor into a buffer's page" {
 }
 
 test "a refusal says why in words" {
-  var a = venue()
+  var a = venue(size: one_row)
   (reason, words) = each(
     (ResizeRefusal.foreign_block, "the block didn't come from this arena"),
     (ResizeRefusal.empty, "a block needs at least one byte"),

@@ -4,38 +4,32 @@ import coloring { Arena, Block, ForeignBlock, Group, Region, RegionTooLarge, Reg
 import conflicts { Simulation }
 import sim
 import tasks
+import ./desk { log, prices, venue }
 
-const prices = Group { name: "prices", heat: :hot, is_exclusive: true, blocks: [1024] }
-const log = Group { name: "log", heat: :bulk, blocks: [2048, 2048] }
 const spare = Group { name: "spare", heat: :bulk, blocks: [] }
 
-// There are 64 colors, of which the prices get 16. A row is 4,096 bytes.
-fn venue(groups: [Group], start: Size = 0, size: Size = 65_536) -> Arena {
-  Arena.new(Shape.new(48 << 10, 64, ways: 12), groups, Region { start, size })
-}
-
 test "a group id from an arena with another start gets no block" {
-  var a = venue([prices, log]), b = venue([log, prices], start: 65_536)
+  var a = venue(), b = venue([log, prices], start: 65_536)
   for size in [512, 0, 100_000] { expect a.allocate(b.group("log"), size) fails :foreign_group }
   expect a.allocate(a.group("log"), 512).address == 1024
   expect b.allocate(b.group("log"), 512).address == 65_536
 }
 
 test "ids from arenas with different starts aren't equal" {
-  (a, b) = (venue([prices, log]), venue([log, prices], start: 65_536))
+  (a, b) = (venue(), venue([log, prices], start: 65_536))
   expect a.group("prices") != b.group("log")
   expect a.group("prices") == a.group("prices")
 }
 
 test "an id past the last group gets no block, but others with the same start pass for its own" {
-  var a = venue([prices, log])
+  var a = venue()
   c = venue([prices, log, spare])
   expect a.allocate(c.group("spare"), each(64, 0, 100_000)) fails :foreign_group
   expect a.allocate(c.group("log"), 64).address == 1024
 }
 
 test "colors and longest_block don't answer for a foreign id" {
-  a = venue([prices, log])
+  a = venue()
   (b, c) = (venue([log, prices], start: 65_536), venue([prices, log, spare]))
   id = each(b.group("log"), c.group("spare"))
 
@@ -46,7 +40,7 @@ test "colors and longest_block don't answer for a foreign id" {
 
 // The block is in the colors that the first arena's prices have, and its group is first too.
 test "another arena's log isn't simulated as this one's prices" {
-  a = venue([prices, log])
+  a = venue()
   var b = venue([log, prices], start: 65_536)
   blocks = [b.allocate(b.group("log"), 512)]
 
@@ -62,7 +56,7 @@ fn refused_by(edit arena: Arena, take block: Block) -> Block {
 }
 
 test "a block that's freed into the wrong arena comes back, and its own arena can free it" {
-  var a = venue([prices, log]), d = venue([prices, log], start: 131_072, size: 4096)
+  var a = venue(), d = venue(start: 131_072, size: 4096)
   id = d.group("prices")
   block = d.allocate(id, 1024)
   expect block.address == 131_072
@@ -93,10 +87,10 @@ test "a region that ends before the prices' colors do is refused" {
 }
 
 test "a region needs a place for each group's longest block, but not for all blocks at once" {
-  expect venue([prices, log], size: 0) fails RegionTooSmall { group: "prices", least_size: 3072 }
-  expect venue([prices, log], size: 3071) fails RegionTooSmall { group: "log", least_size: 3072 }
+  expect venue(size: 0) fails RegionTooSmall { group: "prices", least_size: 3072 }
+  expect venue(size: 3071) fails RegionTooSmall { group: "log", least_size: 3072 }
 
-  var arena = venue([prices, log], size: 3072)
+  var arena = venue(size: 3072)
   expect arena.allocate(arena.group("log"), 2048).address == 1024
   expect arena.allocate(arena.group("log"), 2048) fails :no_room
 }
@@ -112,12 +106,9 @@ test "a group that lists no blocks, or only empty ones, needs a place for one li
 }
 
 test "a region that starts partway through a group's colors may have to reach the next row" {
-  expect venue([prices, log], start: 64, size: 4096) fails RegionTooSmall {
-    group: "prices",
-    least_size: 5056,
-  }
+  expect venue(start: 64, size: 4096) fails RegionTooSmall { group: "prices", least_size: 5056 }
 
-  var arena = venue([prices, log], start: 64, size: 5056)
+  var arena = venue(start: 64, size: 5056)
   block = arena.allocate(arena.group("prices"), 1024)
   expect (block.address, block.offset) == (4096, 4032)
 }
@@ -137,17 +128,14 @@ test "the failure's message has the group and the size" {
   expect "{RegionTooSmall { group: "log", least_size: 3072 }}"
     == "the region is too small for a block or a buffer of log, and needs 3072 bytes to suit every group"
 
-  expect venue([prices, log], size: 1000) fails RegionTooSmall(refusal)
+  expect venue(size: 1000) fails RegionTooSmall(refusal)
     and "{refusal}"
       == "the region is too small for a block or a buffer of prices, and needs 3072 bytes to suit every group"
 }
 
 test "the least size may be past the limits on a region" {
   top = 1 << 56
-  expect venue([prices, log], start: top - 64, size: 64) fails RegionTooSmall {
-    group: "prices",
-    least_size: 3136,
-  }
+  expect venue(start: top - 64, size: 64) fails RegionTooSmall { group: "prices", least_size: 3136 }
 
   huge = Shape.new(top, top)
   expect Arena.new(huge, [log], Region { start: 1, size: 0 }) fails RegionTooSmall {
@@ -161,5 +149,5 @@ test "Arena.new's other failures come before a region that's too small" {
   expect venue([], size: 0) fails :no_groups
   expect venue([Group { ..log, blocks: [4097] }], size: 0) fails :block_too_long("log")
   expect venue([prices, Group { ..log, blocks: [4096] }], size: 0) fails :too_few_colors(80)
-  expect venue([prices, log], start: 1 << 56, size: 1) fails RegionTooLarge {}
+  expect venue(start: 1 << 56, size: 1) fails RegionTooLarge {}
 }
