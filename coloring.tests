@@ -105,7 +105,7 @@ test "a block from a neighboring region with shorter lines is refused" {
   expect fill(edit arena, "prices").is_empty()
 }
 
-test "so is one from a region with the same start, if it begins partway through a line" {
+test "a block from a region with the same start is refused if it begins partway through a line" {
   groups = ["a", "b"].map(name => Group { name, heat: :bulk, blocks: [] })
   var other = Arena.new(Shape.new(64, 8), groups, Region { size: 64 })
   var arena = small_arena(Region { size: 512 })

@@ -53,7 +53,7 @@ test "a report for a cache of 12 ways says that it was simulated with one" {
     """
 }
 
-test "so does any other report, in its last line" (rows: List<(Text, u32)>) {
+test "every report ends by saying that its cache was direct-mapped" (rows: List<(Text, u32)>) {
   report = Report { groups: rows.map(((name, accesses)) => Tally { name, accesses }) }
   expect "{report}".lines().last()
     == "Simulated as a direct-mapped cache: one line in each set, whatever the ways."

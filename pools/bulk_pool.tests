@@ -25,7 +25,7 @@ test "lines that aren't in use can't be released" {
   expect pool == before
 }
 
-test "it agrees with a plain first fit" (seed: u32) {
+test "a bulk pool agrees with a plain first fit" (seed: u32) {
   var rng = random.new(seed)
   width = [1, 2, 7, 32, 63, 64, 65, 128, 150, 300][rng.below(10)]
   var (plain, grid) = pool_and_grid(width, rng.below(7), rng.below(width + 1), rng.below(width + 1))
@@ -45,7 +45,7 @@ test "it agrees with a plain first fit" (seed: u32) {
 }
 
 // Both zones have over 256 words, so their trees have three levels.
-test "it agrees with a plain first fit in a tall zone that's full" {
+test "a bulk pool agrees with a plain first fit in a tall zone that's full" {
   set_time_limit(120s)
   var rng = random.new(1)
   (width, rows) = each((9, 1700), (150, 120))

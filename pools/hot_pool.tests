@@ -50,7 +50,7 @@ test "lines that aren't in use can't be released" {
   expect pool == before
 }
 
-test "it takes the places that a plain search does" (seed: u32) {
+test "a hot pool takes the places that a plain search does" (seed: u32) {
   var rng = random.new(seed)
   (width, rows) =
     [(1, 0), (5, 1), (8, 3), (19, 4), (70, 2), (2, 64), (3, 66), (2, 129)][rng.below(8)]

@@ -1,6 +1,6 @@
 import random
 
-test "it finds what a search from the start does, at every depth" (seed: u32) {
+test "a tree finds what a search from the start does, at every depth" (seed: u32) {
   var rng = random.new(seed)
   size = [1, 15, 16, 17, 256, 257, 4096, 4097][rng.below(8)]
   var tree = MaxTree.new(size), plain = List.filled(size, u32(0))

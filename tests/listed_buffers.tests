@@ -121,7 +121,7 @@ test "a buffer whose rows would need a region past the limits has a failure of i
   }
 }
 
-test "that failure names the first such group, and only comes before a region that's too small" {
+test "BufferTooLarge names the first group at fault, and only comes before RegionTooSmall" {
   (small, huge) = (only(4096, 2, name: "small"), only(4096, top, name: "huge"))
   expect open([small, huge, only(1, top)], 0) fails BufferTooLarge { group: "huge" }
   expect open([huge, huge], 0) fails :repeated_name("huge")

@@ -53,7 +53,7 @@ fn simulate_and_free(edit arena: Arena, take blocks: List<Block>) -> Report
   simulation.report
 }
 
-test "and all that the calls on blocks fail with" {
+test "a caller can still list and match all that the calls on blocks fail with" {
   var arena = open(Shape.new(512, 64), Group { name: "log", heat: :bulk, blocks: [] }, 128)
   log = arena.group("log")
   block = arena.allocate(log, 128)

@@ -68,7 +68,7 @@ test "a block can move to a place that overlaps its old one" {
   expect a.allocate(a.group("log"), 1) fails :no_room
 }
 
-test "a refusal gives its reason, and the block is still live" {
+test "a refused resize gives its reason, and the block is still live" {
   var a = venue(size: one_row), first = allocated_at(edit a, "prices", 512, 0)
   second = allocated_at(edit a, "prices", 512, 512)
   refusals: List<(Size, ResizeRefusal)> = [
@@ -95,7 +95,7 @@ test "another arena's block is foreign whatever the size, and its own arena can 
   _ = resized_at(edit a, block, 128, 1024)
 }
 
-test "so is a block of an arena with the same start, unless all of its lines are in use" {
+test "a block of an arena with the same start is foreign, unless all of its lines are in use" {
   (name, offset) = each(("prices", 0), ("log", 1024))
   var a = venue(size: one_row)
   var twin = venue(size: one_row)
@@ -128,7 +128,7 @@ test "a hot block that could grow onto a neighbor's colors moves to idle ones" {
   expect ten_passes(a, blocks) == (120, 0)
 }
 
-test "so does one whose neighbor has shrunk" {
+test "a growing hot block moves to the colors that a neighbor gave up by shrinking" {
   var a = venue(size: 65_536)
   first = allocated_at(edit a, "prices", 1024, 0)
   second = allocated_at(edit a, "prices", 64, 4096)
@@ -144,7 +144,7 @@ test "a growing hot block stays on a tie, though a new block would take lower co
   _ = resized_at(edit a, second, 256, 256)
 }
 
-test "it also stays if the lighter colors have no room" {
+test "a growing hot block stays if the lighter colors have no room" {
   var a = venue(size: 8448)
   first = allocated_at(edit a, "prices", 1024, 0)
   _ = allocated_at(edit a, "prices", 1024, 4096)
@@ -161,7 +161,7 @@ test "a hot block that gains no line stays, though other colors are idle" {
   for size in [128, 64] { second = resized_at(edit a, second, size, 4096) }
 }
 
-test "so does a bulk block that grows" {
+test "a growing bulk block stays, though other colors are idle" {
   var a = venue(size: 65_536)
   first = allocated_at(edit a, "log", 3072, 1024)
   second = allocated_at(edit a, "log", 64, 5120)
@@ -177,7 +177,7 @@ test "a block doesn't grow into another group's colors, though those lines are f
   _ = resized_at(edit a, allocated_at(edit a, "prices", 64, 960), 128, 4096 + 896)
 }
 
-test "nor past the last color, or into a line that's partly outside the region" {
+test "a block doesn't grow past the last color, or into a line that's partly outside the region" {
   groups = [Group { name: "all", heat: each(Heat.all), blocks: [] }]
   var a = Arena.new(Shape.new(256, 64), groups, Region { size: 256 + 191 })
   _ = allocated_at(edit a, "all", 192, 0)
@@ -185,7 +185,7 @@ test "nor past the last color, or into a line that's partly outside the region" 
   _ = refused(edit a, moved, 129, :no_room)
 }
 
-test "nor into a buffer's page" {
+test "a block doesn't grow into a buffer's page" {
   var a = venue(size: one_row)
   block = allocated_at(edit a, "log", 64, 1024)
   buffer = a.allocate_buffer(a.group("log"), record_size: 64, count: 2)
@@ -193,7 +193,7 @@ test "nor into a buffer's page" {
   a.free_buffer(buffer)
 }
 
-test "a refusal says why in words" {
+test "a refused resize says why in words" {
   var a = venue(size: one_row)
   (reason, words) = each(
     (ResizeRefusal.foreign_block, "the block didn't come from this arena"),

@@ -130,7 +130,7 @@ test "any run of allocations and frees keeps the rules" (seed: u32) {
   }
 }
 
-test "so does a run in a crowded region of two or three bands of 64 rows" (seed: u32) {
+test "a run in a crowded region of two or three bands of 64 rows keeps the rules" (seed: u32) {
   set_time_limit(120s)
   var rng = random.new(seed)
   drawn = random_world(edit rng)
