@@ -2,7 +2,7 @@
 
 import coloring { Arena, Block, Group, Heat, NotResized, Region, ResizeRefusal, Shape }
 import conflicts { Simulation }
-import ./desk { allocated_at, venue }
+import ./desk { allocated_at, log, pages_of, venue }
 
 // In a region of one row, a block's offset decides its colors.
 const one_row = 4096
@@ -136,6 +136,27 @@ test "a growing hot block moves to the colors that a neighbor gave up by shrinki
   expect ten_passes(a, blocks) == (80, 0)
 }
 
+test "a page's load counts when a hot block grows" {
+  var a = venue()
+  buffer = a.allocate_buffer(a.group("prices"), record_size: 64, count: 20)
+  expect pages_of(buffer) == [(0, 1024), (4096, 256)]
+  filler = allocated_at(edit a, "prices", 768, 4352)
+  block = allocated_at(edit a, "prices", 64, 8192)
+  a.free(filler)
+
+  is_buffer_freed = each(false, true)
+  if is_buffer_freed { a.free_buffer(buffer) }
+  _ = resized_at(edit a, block, 128, if is_buffer_freed { 8192 } else { 4352 })
+}
+
+test "hot groups that share colors share their loads" {
+  var a = venue(["bids", "asks"].map(name => Group { name, heat: :hot, blocks: [512] }) + [log])
+  (bids, asks) = (allocated_at(edit a, "bids", 1024, 0), allocated_at(edit a, "asks", 64, 4096))
+  _ = resized_at(edit a, bids, 256, 0)
+  _ = resized_at(edit a, asks, 256, 256)
+  _ = allocated_at(edit a, "bids", 512, 512)
+}
+
 test "a growing hot block stays on a tie, though a new block would take lower colors" {
   var a = venue(size: 65_536)
   first = allocated_at(edit a, "prices", 256, 0)
@@ -183,6 +204,17 @@ test "a block doesn't grow past the last color, or into a line that's partly out
   _ = allocated_at(edit a, "all", 192, 0)
   moved = resized_at(edit a, allocated_at(edit a, "all", 64, 192), 128, 256)
   _ = refused(edit a, moved, 129, :no_room)
+}
+
+test "in a region that starts partway through a line, blocks only grow into its whole lines" {
+  var a = venue(start: 70, size: 8192)
+  _ = resized_at(edit a, allocated_at(edit a, "prices", 100, 4026), 1024, 4026)
+  block = refused(edit a, allocated_at(edit a, "prices", 896, 58), 897, :no_room)
+  _ = allocated_at(edit a, "prices", 1, 8122)
+  expect a.allocate(a.group("prices"), 1) fails :no_room
+
+  a.free(block)
+  _ = allocated_at(edit a, "prices", 896, 58)
 }
 
 test "a block doesn't grow into a buffer's page" {

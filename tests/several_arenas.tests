@@ -4,7 +4,7 @@ import coloring { Arena, Block, ForeignBlock, Group }
 import conflicts { Simulation }
 import sim
 import tasks
-import ./desk { log, prices, venue }
+import ./desk { allocated_at, log, prices, venue }
 
 const spare = Group { name: "spare", heat: :bulk, blocks: [] }
 
@@ -66,4 +66,12 @@ test "a block that's freed into the wrong arena comes back, and its own arena ca
   expect d.allocate(id, 1) fails :no_room
   d.free(back)
   expect d.allocate(id, 1024).address == 131_072
+}
+
+test "an arena can't tell its blocks from those of another with the same start" {
+  var first = venue(), second = venue()
+  own = allocated_at(edit first, "prices", 1024, 0)
+  first.free(allocated_at(edit second, "prices", 256, 0))
+  expect first.free(own) fails ForeignBlock { .. }
+  _ = allocated_at(edit first, "prices", 256, 0)
 }
