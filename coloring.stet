@@ -13,10 +13,10 @@ import ./layout/listed_buffer
 import ./layout/room {
   check_buffer_limits, check_room, have_places, is_right_refusal, lines_needed,
 }
-import ./layout/shape
+import ./layout/shape { max_lines }
 import ./pools/bands { Band, band_count_of }
 import ./pools/grid { Grid, Spot }
-import ./pools/hot_pool { max_lines }
+import ./pools/hot_pool
 import ./pools/pool { Pool }
 
 pub type Shape = shape.Shape

@@ -7,7 +7,7 @@ part proofs/conflicts
 
 import unicode
 import ./coloring { Arena, Block, Buffer, OutsideBuffer, Shape, Width, bytes_in_page }
-import ./pools/hot_pool { max_lines }
+import ./layout/shape { max_lines }
 import ./simulation/cache { Cache, Count, lanes }
 import ./simulation/history { Access, Placement, accesses, conflicts, held, was_used, with_run }
 import ./simulation/placements { Placed, Placements }

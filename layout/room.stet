@@ -1,10 +1,9 @@
 // Checks that an empty region has a place for each group's longest block, and rows for each of its
 // buffers.
 
-import ../pools/hot_pool { max_lines }
 import ./division { Colors, Division, BufferGroup }
 import ./listed_buffer { ListedBuffer }
-import ./shape { Shape }
+import ./shape { Shape, max_lines }
 
 // `group` is the first that has no place. `least_size` is the smallest size, from the same start,
 // in which every group would have one. It may be past the limits on a region.

@@ -1,7 +1,12 @@
-// The geometry of a cache, which decides the color of each address.
+// The geometry of a cache, which decides the color of each address, and the limits on a cache and
+// on a region.
 
 // This is a gigabyte of 64-byte lines in each way. The arena keeps a few words for every set.
 pub const max_sets = 1 << 24
+
+// The most lines that a region can have. A hot pool's loads and a simulation's tags then fit in 32
+// bits, so that a vector holds more of them.
+pub const max_lines = (1 << 32) - 1
 
 // A number of neighboring colors.
 pub type Width = Int where 1 <= it <= max_sets

@@ -5,7 +5,7 @@
 // row. Then the next lightest colors are tried, passing over those that are known to have no room.
 // Short blocks usually skip the searches, by way of tables.
 
-import ../layout/shape { Width }
+import ../layout/shape { Width, max_lines }
 import ./bands {
   Band, adds_block, all_ones, are_in_use, band_count_of, can_change, changes_block, has_room,
   has_totals, is_bitmap, is_lightest, joined, run_load, word_at,
@@ -14,9 +14,6 @@ import ./gaps { Gaps }
 import ./grid { Grid, Spot, row_bit }
 import ./short_runs { Short, max_short, reach }
 import ./tables { Tables }
-
-// The loads are added up in 32 bits, so that a vector holds more of them.
-pub const max_lines = (1 << 32) - 1
 
 pub type HotPool {
   pub readonly grid: Grid,

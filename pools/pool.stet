@@ -1,11 +1,11 @@
 // A zone's pool, of either heat, with what the two kinds promise in the same terms.
 
 import ../layout/division { Heat }
-import ../layout/shape { Width }
+import ../layout/shape { Width, max_lines }
 import ./bands { Band, band_count_of }
 import ./bulk_pool { BulkPool }
 import ./grid { Grid, Spot }
-import ./hot_pool { HotPool, max_lines }
+import ./hot_pool { HotPool }
 
 pub type Pool = hot(HotPool) | bulk(BulkPool)
 
