@@ -5,15 +5,19 @@
 // row. Then the next lightest colors are tried, passing over those that are known to have no room.
 // Short blocks usually skip the searches, by way of tables.
 
+part hot_search, proofs/hot_pool
+
 import ../layout/shape { Width, max_lines }
 import ./bands {
   Band, adds_block, all_ones, are_in_use, band_count_of, can_change, changes_block, has_room,
-  has_totals, is_bitmap, is_lightest, joined, run_load, word_at,
+  has_totals, is_bitmap, is_lightest, joined, run_load,
 }
+import ./full_scan
 import ./gaps { Gaps }
 import ./grid { Grid, Spot, row_bit }
 import ./short_runs { Short, max_short, reach }
 import ./tables { Tables }
+import ./totals { add_load, minus_one }
 
 pub type HotPool {
   pub readonly grid: Grid,
@@ -61,21 +65,6 @@ pub spec fn HotPool.load(self, column: Int, lines: Int) -> Int {
 
 pub spec fn HotPool.has_lighter(self, column: Int, lines: Int) -> Bool {
   bands.has_lighter(@grid, @taken, column, lines)
-}
-
-pub proof fn load_counts_lines(pool: HotPool, column: Int, lines: Int) {
-  require column >= 0, lines >= 0, column + lines <= pool.grid.width
-
-  spec last = column + lines - 1
-  claim pool.load(column, lines)
-    == if lines == 0 {
-      0
-    } else {
-      pool.load(column, lines - 1) + range_list(0, pool.grid.rows)
-        .count(row => pool.grid.has(row, last) and not pool.is_free(row, last))
-    }
-
-  unfold bands.total(pool.grid, pool.taken, column + lines)
 }
 
 pub fn HotPool.new(grid: Grid) -> HotPool {
@@ -229,35 +218,6 @@ simd fn HotPool.allocate_by_search(edit self, lines: Width) -> Spot? {
   spot
 }
 
-// Returns the place that a new block would get, and leaves `load_before` up to date.
-inline fn HotPool.search(edit self, lines: Width) -> Spot? {
-  proved require lines <= @grid.width
-  proved require if @tables is some(tables) and tables.are_in_use { lines > max_short }
-  claim never panics
-  claim terminates
-  claim @grid == old @grid and @taken == old @taken and @current_band == old @current_band
-  claim has_totals(@grid, @taken, @load_before)
-    and is_lightest(@grid, @taken, lines, result?.column)
-  claim if result is some(spot) {
-    spot.column + lines <= @grid.width and @fits(spot.row, spot.column, lines)
-  }
-
-  if edit @tables is some(tables) { tables.before_search(lines, @taken, edit @load_before) }
-  (starts, ends) = (@load_before[..@load_before.size - lines], @load_before[lines..])
-  prove every column in 0..starts.size {
-    ends[column] -% starts[column] == run_load(@grid, @taken, column, lines)
-  } by {
-    bands.run_load_is_limited(@grid, @taken, column, column + lines)
-  }
-
-  first_choice = lightest(starts, ends)
-
-  // It's the lightest of all runs, so if it has room, it's the lightest that has.
-  prove is_lightest(@grid, @taken, lines, first_choice)
-
-  @free_spot(first_choice, lines) else @next_choice(first_choice, lines)
-}
-
 // Returns false, and changes nothing, unless all of those lines are in use.
 pub inline fn HotPool.release(edit self, spot: Spot, lines: Width) -> Bool {
   claim never panics
@@ -349,307 +309,4 @@ inline fn HotPool.flip(edit self, spot: Spot, lines: Width, is_added: Bool) {
   }
 
   if not is_added { @gaps.after_free(@grid, @taken, spot, lines) }
-}
-
-// Finds a row in which the run of columns that starts at `column` is free.
-fn HotPool.free_spot(self, column: Size, lines: Width) -> Spot? {
-  proved require column + lines <= @grid.width
-  claim never panics
-  claim if result is some(spot) {
-    spot.column == column and @fits(spot.row, column, lines)
-  } else {
-    every band in 0..@band_count { not has_room(@grid, @taken, band, column, lines) }
-  }
-
-  proof gaps.room_is_within_limits(@gaps, @grid, @taken, lines)
-  if not @gaps.allow(column, lines) { return none }
-
-  var band = @current_band
-  for step in 0..@band_count {
-    invariant band < max(@band_count, 1)
-      and (band == @current_band + step or band == @current_band + step - @band_count)
-    invariant every seen in 0..@band_count {
-      if @current_band <= seen < @current_band + step or seen < @current_band + step - @band_count {
-        not has_room(@grid, @taken, seen, column, lines)
-      }
-    }
-
-    proof bands.band_is_inside(@grid, band)
-    at = reach + band * @grid.width + column
-    var rows: u64 = 0
-    for count, word in @taken[at..at + lines] {
-      invariant rows == joined(@taken, at, count)
-
-      rows |= word
-    }
-
-    if rows != all_ones {
-      proof bands.first_clear_row(rows)
-      proof bands.fits_if_clear(@grid, @taken, band * 64 + (~rows).trailing_zeros(), column, lines)
-      return Spot { row: band * 64 + (~rows).trailing_zeros(), column }
-    }
-
-    band = if band + 1 == @band_count { 0 } else { band + 1 }
-  }
-
-  none
-}
-
-// Goes on with a search whose first choice has no room. It tries the next lightest runs in turn,
-// for a fraction of the time that it would take to look at them all, and then does that.
-simd fn HotPool.next_choice(edit self, first_choice: Size, lines: Width) -> Spot? {
-  proved require first_choice + lines <= @grid.width and has_totals(@grid, @taken, @load_before)
-  proved require every band in 0..@band_count {
-    not has_room(@grid, @taken, band, first_choice, lines)
-  }
-
-  claim never panics
-  claim terminates
-  claim identical(self, HotPool {
-    ..old self,
-    gaps: @gaps,
-    blocked: @blocked,
-    band_words: @band_words,
-  })
-
-  claim is_lightest(@grid, @taken, lines, result?.column)
-  claim if result is some(spot) {
-    spot.column + lines <= @grid.width and @fits(spot.row, spot.column, lines)
-  }
-
-  // A try reads a run in each band, and then chooses again. With nothing known, few would succeed.
-  cost_of_try = @band_count * (lines + 16) + @grid.width / 4 + 1
-  tries = if @gaps.renew(@taken.size) { 1 + @taken.size / cost_of_try } else { 0 }
-  @gaps.rule_out(first_choice, lines)
-  proof gaps.can_rule_out(old @gaps, @gaps, @grid, @taken, lines)
-  for _ in 0..tries {
-    invariant tries == 0 or @gaps.are_kept()
-
-    column = try @lightest_left(lines)
-    if @free_spot(column, lines) is some(spot) { return spot }
-    spec before = @gaps
-    @gaps.rule_out(column, lines)
-    proof gaps.can_rule_out(before, @gaps, @grid, @taken, lines)
-  }
-
-  @free_spot(try @lightest_with_room(lines), lines) else panic("those columns have room")
-}
-
-// Returns the first column of the least loaded run that may have room.
-inline fn HotPool.lightest_left(self, lines: Width) -> Size? {
-  proved require lines <= @grid.width
-    and has_totals(@grid, @taken, @load_before)
-    and @gaps.are_kept()
-  claim never panics
-  claim is_lightest(@grid, @taken, lines, result)
-  claim if result is some(column) {
-    column + lines <= @grid.width and lines <= @gaps.limit(column)
-  }
-
-  (starts, ends) = (@load_before[..@load_before.size - lines], @load_before[lines..])
-  prove every column in 0..starts.size {
-    ends[column] -% starts[column] == run_load(@grid, @taken, column, lines)
-  } by {
-    bands.run_load_is_limited(@grid, @taken, column, column + lines)
-  }
-
-  proof gaps.room_is_within_limits(@gaps, @grid, @taken, lines)
-  @gaps.lightest(starts, ends, lines)
-}
-
-// Returns the first column of the least loaded run, among those that are free in some row. It
-// rules out all that aren't.
-fn HotPool.lightest_with_room(edit self, lines: Width) -> Size? {
-  proved require lines <= @grid.width and has_totals(@grid, @taken, @load_before)
-  claim never panics
-  claim terminates
-  claim @grid == old @grid and @taken == old @taken and is_lightest(@grid, @taken, lines, result)
-  claim if result is some(column) {
-    column + lines <= @grid.width
-      and any band in 0..@band_count { has_room(@grid, @taken, band, column, lines) }
-  }
-
-  edit blocked = @blocked[..@grid.width - lines + 1]
-  find_room(edit blocked, edit @band_words, @grid, @taken, lines)
-  @gaps.rule_out_all(blocked, lines)
-  proof gaps.can_rule_out(old @gaps, @gaps, @grid, @taken, lines)
-
-  var best: Size? = none, best_load = Int.max_value()
-  for column, rows in blocked {
-    invariant if best is some(chosen) {
-      chosen < column
-        and blocked[chosen] != all_ones
-        and best_load == run_load(@grid, @taken, chosen, lines)
-    } else {
-      best_load == Int.max_value()
-    }
-
-    proof bands.run_load_is_limited(@grid, @taken, column, column + lines)
-    load = Int(@load_before[column + lines] - @load_before[column])
-    if rows != all_ones and load < best_load { (best, best_load) = (column, load) }
-  }
-
-  best
-}
-
-// Leaves `blocked[c]` as all 1s unless the run at column c is free in some row.
-inline fn find_room(
-  edit blocked: [u64],
-  edit band_words: [u64],
-  grid: Grid,
-  taken: [u64],
-  lines: Width,
-) {
-  proved require is_bitmap(grid, taken)
-    and band_words.size == grid.width
-    and lines <= grid.width
-    and blocked.size == grid.width - lines + 1
-  claim never panics
-  claim terminates
-  claim every column in 0..blocked.size {
-    (blocked[column] != all_ones)
-      == any band in 0..band_count_of(grid) { has_room(grid, taken, band, column, lines) }
-  }
-
-  blocked.fill(all_ones)
-  for band in 0..grid.rows.ceil_div(64) {
-    invariant every column in 0..blocked.size {
-      (blocked[column] != all_ones)
-        == any seen in 0..band { has_room(grid, taken, seen, column, lines) }
-    }
-
-    words = taken[reach + band * grid.width..][..grid.width]
-    prove every column in 0..blocked.size {
-      joined(words, column, lines) == joined(taken, word_at(grid, band, column), lines)
-    } by {
-      bands.joined_is_same(words, column, taken, word_at(grid, band, column), lines)
-    }
-
-    unblock_free_runs(edit blocked, edit band_words, words, lines)
-  }
-}
-
-// Clears a bit of `blocked[c]` for each row of the band in which the run at column c is free. Each
-// pass doubles the number of its `words` that have been joined into each item of `band`.
-simd fn unblock_free_runs(edit blocked: [u64], edit band: [u64], words: [u64], lines: Width) {
-  require band.size == words.size, lines <= words.size, blocked.size == band.size - lines + 1
-  claim never panics
-  claim terminates
-  claim every column in 0..blocked.size {
-    blocked[column] == (old blocked)[column] & joined(words, column, lines)
-  }
-
-  var count = min(lines, 2)
-  for column in 0..band.size - count + 1 {
-    band[column] = words[column] | words[column + count - 1]
-  }
-
-  prove every column in 0..band.size - count + 1 { band[column] == joined(words, column, count) }
-
-  while 2 * count < lines {
-    invariant 1 <= count <= lines
-      and every column in 0..band.size - count + 1 { band[column] == joined(words, column, count) }
-
-    decreases lines - count
-
-    for column in 0..band.size - count { band[column] |= band[column + count] }
-
-    prove every column in 0..band.size - 2 * count + 1 {
-      band[column] == joined(words, column, count + count)
-    } by {
-      bands.joined_overlaps(words, column, count, count)
-    }
-
-    count += count
-  }
-
-  // Two of those words now cover a run, and may overlap.
-  step = lines - count
-  prove every column in 0..blocked.size {
-    band[column] | band[column + step] == joined(words, column, lines)
-  } by {
-    bands.joined_overlaps(words, column, count, step)
-  }
-
-  for column in 0..blocked.size { blocked[column] &= band[column] | band[column + step] }
-}
-
-// Returns the first column of the least loaded run, whether or not it has room. The two slices have
-// the total load before each run's start, and before its end.
-simd fn lightest(starts: [u32], ends: [u32]) -> Size {
-  require starts.size == ends.size
-  proved require starts.size > 0
-  claim never panics
-  claim terminates
-  claim result < starts.size
-  claim every column in 0..starts.size {
-    ends[result] -% starts[result] <= ends[column] -% starts[column]
-  }
-
-  claim every column in 0..result {
-    ends[result] -% starts[result] != ends[column] -% starts[column]
-  }
-
-  // The totals never fall, so these differences don't wrap.
-  var least = u32.max_value()
-  for column in 0..starts.size {
-    invariant every seen in 0..column { least <= ends[seen] -% starts[seen] }
-    invariant if column == 0 {
-      least == u32.max_value()
-    } else {
-      any seen in 0..column { least == ends[seen] -% starts[seen] }
-    }
-
-    least = min(least, ends[column] -% starts[column])
-  }
-
-  // A loop that stops at the first match isn't vectorized, so this one tests 32 runs at a time.
-  var at: Size = 0
-  while at + 32 <= starts.size {
-    invariant at <= starts.size and every seen in 0..at { ends[seen] -% starts[seen] != least }
-
-    var found: u32 = 0
-    for k in 0..32 {
-      invariant every j in 0..32 {
-        has_bit32(found, j) == (j < k and ends[at + j] -% starts[at + j] == least)
-      }
-
-      found |= if ends[at + k] -% starts[at + k] == least { u32(1) << k } else { 0 }
-    }
-
-    if found != 0 { return at + found.trailing_zeros() }
-    at += 32
-  }
-
-  for column in at..starts.size {
-    if ends[column] -% starts[column] == least { return column }
-  }
-
-  panic("there's at least one run")
-}
-
-const minus_one = u32.max_value()
-
-// Adds `change`, modulo 2^32, to the load of each column of a run. `totals` starts with the first
-// total that includes the run's first column.
-simd fn add_load(edit totals: [u32], lines: Width, change: u32) {
-  proved require lines <= totals.size and (change == 1 or change == minus_one)
-  claim never panics
-  claim every at in 0..totals.size {
-    totals[at] == moved((old totals)[at], min(at + 1, lines), change)
-  }
-
-  var added: u32 = 0
-  for done, edit total in totals[..lines] {
-    invariant added == moved(0, done, change)
-
-    added +%= change
-    total +%= added
-  }
-
-  for edit total in totals[lines..] { total +%= added }
-}
-
-spec fn moved(total: u32, count: Int, change: u32) -> u32 {
-  if change == 1 { total +% u32.wrap(count) } else { total -% u32.wrap(count) }
 }
