@@ -100,7 +100,7 @@ pub spec fn has_room(grid: Grid, taken: [u64], band: Int, column: Int, lines: In
 }
 
 // Whether `choice` is the first of the least loaded runs that have room, or none if none has.
-pub spec fn is_lightest(grid: Grid, taken: [u64], lines: Int, choice: Size?) -> Bool {
+pub spec fn is_best_choice(grid: Grid, taken: [u64], lines: Int, choice: Size?) -> Bool {
   opaque
 
   every band in 0..band_count_of(grid) {

@@ -128,7 +128,7 @@ pub simd fn Gaps.rule_out_all(edit self, blocked: [u64], lines: Width) {
 
 // Returns the first column of the least loaded run that isn't ruled out. The two slices have the
 // total load before each run's start, and before its end.
-pub simd fn Gaps.lightest(self, starts: [u32], ends: [u32], lines: Width) -> Size? {
+pub simd fn Gaps.lightest_not_ruled_out(self, starts: [u32], ends: [u32], lines: Width) -> Size? {
   require starts.size == ends.size
   proved require @are_kept() and starts.size <= @width
   claim never panics

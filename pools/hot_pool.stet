@@ -1,16 +1,15 @@
 // Places the blocks of a hot zone, each on the least loaded colors that have room for it.
 //
 // A color's load is the number of live blocks that have a line in it. The colors are chosen first,
-// and then a row where they're all free. Only in a zone that's nearly full can there be no such
-// row. Then the next lightest colors are tried, passing over those that are known to have no room.
-// Short blocks usually skip the searches, by way of tables.
+// and then a row where they're all free. hot_search.stet has that search, which short blocks
+// usually skip by way of tables.stet.
 
 part hot_search, proofs/hot_pool
 
 import ../layout/shape { Width, max_lines }
 import ./bands {
   Band, adds_block, all_ones, are_in_use, band_count_of, can_change, changes_block, has_room,
-  has_totals, is_bitmap, is_lightest, joined, run_load,
+  has_totals, is_bitmap, is_best_choice, joined, run_load,
 }
 import ./full_scan
 import ./gaps { Gaps }
@@ -31,7 +30,7 @@ pub type HotPool {
   pub readonly current_band: Band,
   tables: Tables?,
   gaps: Gaps,
-  // These are only used within `lightest_with_room`, and are kept so that it needn't allocate.
+  // These are only used within `choice_by_full_scan`, and are kept so that it needn't allocate.
   band_words: List<u64>,
   blocked: List<u64>,
 }
@@ -109,7 +108,7 @@ pub inline fn HotPool.allocate(edit self, lines: Width) -> Spot? {
       }
     }
   } by {
-    bands.lightest_beats(@grid, old @taken, lines, result?.column, row, column)
+    bands.best_choice_beats(@grid, old @taken, lines, result?.column, row, column)
   }
 
   claim every row in 0..@grid.rows {
@@ -179,7 +178,7 @@ pub simd fn HotPool.is_lightest_place(edit self, spot: Spot, lines: Width) -> Bo
 
   best = @search(lines)
   proof if best is some(other) { bands.room_is_in_a_row(@grid, @taken, other.column, lines) }
-  proof bands.lightest_decides(@grid, @taken, lines, best?.column, spot.column)
+  proof bands.best_choice_decides(@grid, @taken, lines, best?.column, spot.column)
   not (best is some(other) and @load_of(other.column, lines) < @load_of(spot.column, lines))
 }
 
@@ -206,7 +205,7 @@ simd fn HotPool.allocate_by_search(edit self, lines: Width) -> Spot? {
   proved require if @tables is some(tables) and tables.are_in_use { lines > max_short }
   claim never panics
   claim terminates
-  claim @grid == old @grid and is_lightest(@grid, old @taken, lines, result?.column)
+  claim @grid == old @grid and is_best_choice(@grid, old @taken, lines, result?.column)
   claim if result is some(spot) {
     adds_block(@grid, old @taken, @taken, spot, lines)
   } else {

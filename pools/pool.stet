@@ -63,6 +63,8 @@ pub spec fn Pool.is_best(self, found: Spot?, lines: Int) -> Bool {
     }
 }
 
+// Whether those lines are a place in a hot pool, and none is less loaded. Unlike `is_best`, it
+// holds for each of the places that tie.
 pub spec fn Pool.is_lightest(self, row: Int, column: Int, lines: Int) -> Bool {
   self is :hot(pool) and @fits(row, column, lines) and not pool.has_lighter(column, lines)
 }

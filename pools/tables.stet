@@ -11,7 +11,7 @@ import cpu/simd512
 import ../layout/shape { Width }
 import ./bands {
   Band, adds_block, all_ones, band_count_of, can_change, changes_block, has_room, has_totals,
-  is_bitmap, is_flipped, is_lightest, joined, run_load, total, window, word_at,
+  is_bitmap, is_flipped, is_best_choice, joined, run_load, total, window, word_at,
 }
 import ./grid { Column, Grid, Row, Spot, row_bit }
 import ./run_loads { RunLoads, has_keys_for, load_between, load_limit }
@@ -179,7 +179,7 @@ pub simd fn Tables.allocate(edit self, edit taken: [u64], from: Band, lines: Sho
   claim never panics
   claim terminates
   claim @grid == old @grid and @are_in_use == old @are_in_use and @agree_with(taken)
-  claim is_lightest(@grid, old taken, lines, result?.column)
+  claim is_best_choice(@grid, old taken, lines, result?.column)
   claim if result is some(spot) {
     adds_block(@grid, old taken, taken, spot, lines)
   } else {
@@ -267,7 +267,7 @@ simd fn Tables.lightest_with_room(edit self, lines: Short, taken: ProofOnly<List
   claim never panics
   claim terminates
   claim @grid == old @grid and @are_in_use == old @are_in_use and @agree_with(taken)
-  claim is_lightest(@grid, taken, lines, result)
+  claim is_best_choice(@grid, taken, lines, result)
   claim if result is some(column) {
     column + lines <= @grid.width
       and any band in 0..band_count_of(@grid) { @vacancies.has(band, column, lines) }
@@ -300,7 +300,7 @@ pub simd fn Tables.has_lighter(
     first_choice
   }
 
-  proof bands.lightest_decides(@grid, taken, lines, best, column)
+  proof bands.best_choice_decides(@grid, taken, lines, best, column)
   best is some(other) and @run_loads.is_lighter(other, column, lines)
 }
 

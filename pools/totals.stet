@@ -27,7 +27,7 @@ pub simd fn add_load(edit totals: [u32], lines: Width, change: u32) {
 
 // Returns the first column of the least loaded run, whether or not it has room. The two slices have
 // the total load before each run's start, and before its end.
-pub simd fn lightest(starts: [u32], ends: [u32]) -> Size {
+pub simd fn lightest_of_all(starts: [u32], ends: [u32]) -> Size {
   require starts.size == ends.size
   proved require starts.size > 0
   claim never panics

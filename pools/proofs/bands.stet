@@ -116,7 +116,7 @@ pub proof fn first_clear_row(rows: u64) {
 }
 
 // The lightest run with room is preferred to every run that fits in some row.
-pub proof fn lightest_beats(
+pub proof fn best_choice_beats(
   grid: Grid,
   taken: [u64],
   lines: Int,
@@ -124,7 +124,7 @@ pub proof fn lightest_beats(
   row: Size,
   column: Int,
 ) {
-  require is_bitmap(grid, taken), lines >= 1, is_lightest(grid, taken, lines, choice)
+  require is_bitmap(grid, taken), lines >= 1, is_best_choice(grid, taken, lines, choice)
   claim if fits(grid, taken, row, column, lines) {
     choice is some(chosen) and prefers(grid, taken, chosen, column, lines)
   }
@@ -136,8 +136,8 @@ pub proof fn lightest_beats(
 }
 
 // So a run only has to be compared with that one.
-pub proof fn lightest_decides(grid: Grid, taken: [u64], lines: Int, choice: Size?, column: Int) {
-  require is_bitmap(grid, taken), lines >= 1, is_lightest(grid, taken, lines, choice)
+pub proof fn best_choice_decides(grid: Grid, taken: [u64], lines: Int, choice: Size?, column: Int) {
+  require is_bitmap(grid, taken), lines >= 1, is_best_choice(grid, taken, lines, choice)
   require if choice is some(chosen) {
     chosen + lines <= grid.width
       and any band in 0..band_count_of(grid) { has_room(grid, taken, band, chosen, lines) }
