@@ -225,6 +225,17 @@ pub inline fn word_of(grid: Grid, spot: Spot) -> Size {
   reach + spot.row / 64 * grid.width + spot.column
 }
 
+// Returns whether `flip` may be called.
+pub inline fn can_flip(grid: Grid, taken: [u64], spot: Spot, lines: Width, is_added: Bool) -> Bool {
+  proved require is_bitmap(grid, taken) and grid.has_block(spot, lines)
+  claim never panics
+  claim result == can_change(grid, taken, spot, lines, is_added)
+
+  proof words_of_row(grid, taken, spot.row, spot.column, lines)
+  at = word_of(grid, spot)
+  taken[at..at + lines].all(word => ((word & row_bit(spot.row)) == 0) == is_added)
+}
+
 // Marks a block's lines as taken or as free.
 pub inline fn flip(grid: Grid, edit taken: [u64], spot: Spot, lines: Width, is_added: Bool) {
   proved require is_bitmap(grid, taken) and can_change(grid, taken, spot, lines, is_added)

@@ -157,10 +157,7 @@ fn HotPool.are_free(self, spot: Spot, lines: Width) -> Bool {
   claim result == @fits(spot.row, spot.column, lines)
   claim if result { @grid.has_block(spot, lines) }
 
-  if not @grid.contains(spot, lines) { return false }
-  proof bands.words_of_row(@grid, @taken, spot.row, spot.column, lines)
-  at = bands.word_of(@grid, spot)
-  @taken[at..at + lines].all(word => (word & row_bit(spot.row)) == 0)
+  @grid.contains(spot, lines) and bands.can_flip(@grid, @taken, spot, lines, is_added: true)
 }
 
 // Returns whether those lines are free, and no place for as many is less loaded. It changes no
@@ -261,10 +258,7 @@ simd fn HotPool.release_by_words(edit self, spot: Spot, lines: Width) -> Bool {
     @taken == old @taken
   }
 
-  proof bands.words_of_row(@grid, @taken, spot.row, spot.column, lines)
-  at = bands.word_of(@grid, spot)
-
-  if @taken[at..at + lines].any(word => (word & row_bit(spot.row)) == 0) { return false }
+  if not bands.can_flip(@grid, @taken, spot, lines, is_added: false) { return false }
   @flip(spot, lines, is_added: false)
   true
 }
@@ -276,10 +270,7 @@ pub fn HotPool.can_release(self, spot: Spot, lines: Width) -> Bool {
     @grid.has(spot.row, column) and not @is_free(spot.row, column)
   }
 
-  if not @grid.contains(spot, lines) { return false }
-  proof bands.words_of_row(@grid, @taken, spot.row, spot.column, lines)
-  at = bands.word_of(@grid, spot)
-  @taken[at..at + lines].all(word => (word & row_bit(spot.row)) != 0)
+  @grid.contains(spot, lines) and bands.can_flip(@grid, @taken, spot, lines, is_added: false)
 }
 
 // Marks a block's lines as taken or as free, and changes the loads and the gaps to match.
