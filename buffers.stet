@@ -70,24 +70,6 @@ pub spec fn Buffer.covers(self, shape: Shape, pages: Int, line: Int) -> Bool {
   any index in 0..min(pages, @offsets.size) { @as_block(index).covers(shape, line) }
 }
 
-// Whether a block starts on a line, in a place that its group could have.
-pub spec fn Arena.could_place(self, block: Block) -> Bool {
-  count = (block.size + @shape.line_size - 1) / @shape.line_size
-  block.address % @shape.line_size == 0
-    and block.offset + block.size <= @region.size
-    and @is_place(block.group, block.address / @shape.line_size, count)
-}
-
-// Whether `free` would accept a block.
-pub spec fn Arena.holds(self, block: Block) -> Bool {
-  first = block.address / @shape.line_size
-  count = (block.size + @shape.line_size - 1) / @shape.line_size
-  block.size > 0
-    and block.address % @shape.line_size == 0
-    and @has_colors(block.group, first, count)
-    and every line in first..first + count { @is_in_use(line) }
-}
-
 pub spec fn Arena.holds_pages(self, buffer: Buffer) -> Bool {
   every index in 0..buffer.offsets.size { @holds(buffer.as_block(index)) }
 }
@@ -305,20 +287,6 @@ pub fn Arena.free_buffer(edit self, take buffer: Buffer) fails ForeignBuffer {
   }
 
   @free_pages(buffer)
-}
-
-fn Arena.can_free(self, block: Block) -> Bool {
-  proved require block.size > 0
-  claim never panics
-  claim result == @holds(block)
-
-  if not @is_colored(block) { return false }
-  member = @members[block.group.index]
-  (start, lines) = (@shape.line_of(block.address), @shape.lines_in(block.size))
-  proof run_is_in_use(self, block.group, start, lines)
-  (row_in_memory, color) = @shape.row_and_color(start)
-  row = Size.of(row_in_memory - @first_row) else return false
-  @pools[member.pool].can_release(Spot { row, column: color - member.colors.first }, lines)
 }
 
 fn Arena.free_pages(edit self, buffer: Buffer) {

@@ -6,7 +6,7 @@
 
 pub module
 
-part buffers, resizing, proofs/buffers, proofs/coloring, proofs/resizing
+part buffers, resizing, specs/coloring, proofs/buffers, proofs/coloring, proofs/resizing
 
 import ./layout/division { divide, must_be_apart }
 import ./layout/listed_buffer
@@ -130,79 +130,6 @@ Refusal is Shown {
       :no_room => "the region has no room for the block in its group's colors"
     }
   }
-}
-
-// The claims below are written in these terms. Line n is the one at the address `n * line_size`,
-// and its color is `n % sets`.
-
-// Whether all of a line's bytes are in the region.
-pub spec fn Arena.has_line(self, line: Int) -> Bool {
-  @region.start <= line * @shape.line_size
-    and (line + 1) * @shape.line_size <= @region.start + @region.size
-}
-
-// Whether a line has been allocated, and hasn't been freed since.
-pub spec fn Arena.is_in_use(self, line: Int) -> Bool {
-  opaque
-
-  line >= 0 and any member in @members {
-    @pools[member.pool].is_in_use(
-      line / @shape.sets - @first_row,
-      line % @shape.sets - member.colors.first,
-    )
-  }
-}
-
-// Whether `count` lines from `first` on have the group's colors, without wrapping around.
-pub spec fn Arena.has_colors(self, group: GroupId, first: Int, count: Int) -> Bool {
-  if not @has_group(group) { return false }
-  colors = @members[group.index].colors
-  first >= 0 and colors.first <= first % @shape.sets <= colors.first + colors.count - count
-}
-
-// Whether the group could have a block of `count` lines at the line `first`.
-pub spec fn Arena.is_place(self, group: GroupId, first: Int, count: Int) -> Bool {
-  @has_colors(group, first, count)
-    and every line in first..first + count { @has_line(line) and not @is_in_use(line) }
-}
-
-// The number of lines in use that have any of the `count` colors from `color` on. The rows are all
-// those that the region reaches.
-pub spec fn Arena.load(self, color: Int, count: Int) -> Int {
-  opaque
-
-  decreases max(count, 0)
-
-  if count <= 0 { return 0 }
-  @load(color, count - 1) + range_list(0, row_count(@shape, @region))
-    .count(row => @is_in_use((@first_row + row) * @shape.sets + color + count - 1))
-}
-
-// Whether a block in this group should go at the line `a` rather than `b`, or either would do.
-pub spec fn Arena.prefers(self, group: GroupId, a: Int, b: Int, count: Int) -> Bool {
-  (color_a, color_b) = (a % @shape.sets, b % @shape.sets)
-  match @heat(group) {
-    :hot => @load(color_a, count) < @load(color_b, count)
-      or (@load(color_a, count) == @load(color_b, count) and color_a <= color_b)
-    :bulk => a <= b
-  }
-}
-
-// Whether an id isn't foreign.
-pub spec fn Arena.has_group(self, group: GroupId) -> Bool {
-  group.start == @region.start and group.index < @members.size
-}
-
-// The id of the group at this position.
-pub spec fn Arena.id_at(self, index: Size) -> GroupId { GroupId { index, start: @region.start } }
-
-pub spec fn Arena.heat(self, group: GroupId) -> Heat {
-  if @members.get(group.index) is some(member) { member.heat } else { :bulk }
-}
-
-// Whether one of a block's bytes is in this line. The block has to start on a line.
-pub spec fn Block.covers(self, shape: Shape, line: Int) -> Bool {
-  @address <= line * shape.line_size < @address + @size
 }
 
 // Divides the cache's colors among the groups, and the region's lines along with them. So a group
@@ -544,4 +471,18 @@ pub fn Arena.free(edit self, take block: Block) fails ForeignBlock {
   )
   proof block_is_at(self, start, block.size, lines)
   if not was_in_use { fail ForeignBlock { block } }
+}
+
+fn Arena.can_free(self, block: Block) -> Bool {
+  proved require block.size > 0
+  claim never panics
+  claim result == @holds(block)
+
+  if not @is_colored(block) { return false }
+  member = @members[block.group.index]
+  (start, lines) = (@shape.line_of(block.address), @shape.lines_in(block.size))
+  proof run_is_in_use(self, block.group, start, lines)
+  (row_in_memory, color) = @shape.row_and_color(start)
+  row = Size.of(row_in_memory - @first_row) else return false
+  @pools[member.pool].can_release(Spot { row, column: color - member.colors.first }, lines)
 }

@@ -2,15 +2,6 @@
 
 part of coloring
 
-internal proof fn covers_lines(shape: Shape, block: Block) {
-  require block.address % shape.line_size == 0, block.size > 0
-
-  spec first = block.address / shape.line_size
-  spec count = (block.size + shape.line_size - 1) / shape.line_size
-  claim count > 0 and block.covers(shape, first)
-  claim every line: Int { block.covers(shape, line) == (first <= line < first + count) }
-}
-
 internal proof fn record_is_in_page(
   record_size: Int,
   count: Int,
@@ -33,10 +24,6 @@ proof fn pages_are_kept(record_size: Int, count: Int, per_page: Int, pages: Int,
     bytes_in_page(record_size, count + records, per_page, index)
       == bytes_in_page(record_size, count, per_page, index)
   }
-}
-
-spec fn is_same_region(a: Arena, b: Arena) -> Bool {
-  a.members == b.members and a.shape == b.shape and a.region == b.region
 }
 
 // Whether `after` is `before` with a buffer's pages, in places that were free.
@@ -64,16 +51,6 @@ proof fn added_pages_are_held(before: Arena, after: Arena, buffer: Buffer) {
   prove every index in 0..buffer.offsets.size { after.holds(buffer.as_block(index)) } by {
     covers_lines(before.shape, buffer.as_block(index))
   }
-}
-
-// Of two blocks that start on lines, and overlap, the later one's first line is in both.
-proof fn overlap_has_line(shape: Shape, a: Block, b: Block) {
-  require a.address % shape.line_size == 0, b.address % shape.line_size == 0, a.size > 0, b.size > 0
-
-  spec line = max(a.address, b.address) / shape.line_size
-  claim a.address + a.size <= b.address
-    or b.address + b.size <= a.address
-    or (a.covers(shape, line) and b.covers(shape, line))
 }
 
 proof fn page_is_apart(first: Arena, before: Arena, buffer: Buffer, page: Block) {

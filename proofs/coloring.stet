@@ -65,6 +65,10 @@ spec fn is_laid_out(
     }
 }
 
+spec fn is_same_region(a: Arena, b: Arena) -> Bool {
+  a.members == b.members and a.shape == b.shape and a.region == b.region
+}
+
 spec fn Arena.pool_of(self, group: GroupId) -> Pool {
   require @has_group(group)
 
@@ -340,6 +344,25 @@ proof fn block_is_at(arena: Arena, first: Int, size: Int, count: Int) {
   claim if arena.has_line(first + count - 1) {
     first * line_size + size <= arena.region.start + arena.region.size
   }
+}
+
+internal proof fn covers_lines(shape: Shape, block: Block) {
+  require block.address % shape.line_size == 0, block.size > 0
+
+  spec first = block.address / shape.line_size
+  spec count = (block.size + shape.line_size - 1) / shape.line_size
+  claim count > 0 and block.covers(shape, first)
+  claim every line: Int { block.covers(shape, line) == (first <= line < first + count) }
+}
+
+// Of two blocks that start on lines, and overlap, the later one's first line is in both.
+proof fn overlap_has_line(shape: Shape, a: Block, b: Block) {
+  require a.address % shape.line_size == 0, b.address % shape.line_size == 0, a.size > 0, b.size > 0
+
+  spec line = max(a.address, b.address) / shape.line_size
+  claim a.address + a.size <= b.address
+    or b.address + b.size <= a.address
+    or (a.covers(shape, line) and b.covers(shape, line))
 }
 
 // Lines that start at `color` in some row, and end within that row, have consecutive colors.
