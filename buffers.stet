@@ -154,11 +154,7 @@ internal spec fn Buffer.is_colored_in(self, arena: Arena) -> Bool {
   every index in 0..@offsets.size {
     page = @as_block(index)
     page.address % line_size == 0
-      and arena.has_colors(
-        @group,
-        page.address / line_size,
-        (page.size + line_size - 1) / line_size,
-      )
+      and arena.has_colors(@group, page.address / line_size, lines_of(arena.shape, page.size))
   }
 }
 

@@ -13,7 +13,7 @@ import ./layout/listed_buffer
 import ./layout/room {
   check_buffer_limits, check_room, have_places, is_right_refusal, lines_needed,
 }
-import ./layout/shape { max_lines }
+import ./layout/shape { lines_of, max_lines }
 import ./pools/bands { Band, band_count_of }
 import ./pools/grid { Grid, Spot }
 import ./pools/hot_pool
@@ -345,7 +345,7 @@ pub fn Arena.longest_block(self, group: GroupId) -> Size { @colors(group).count 
 // colors, as the arena's own all do.
 internal fn Arena.is_colored(self, block: Block) -> Bool {
   spec first = block.address / @shape.line_size
-  spec count = (block.size + @shape.line_size - 1) / @shape.line_size
+  spec count = lines_of(@shape, block.size)
   claim never panics
   claim result == (block.address % @shape.line_size == 0 and @has_colors(block.group, first, count))
   claim if result { first % @shape.sets + count <= @shape.sets }
@@ -359,7 +359,7 @@ internal fn Arena.is_colored(self, block: Block) -> Bool {
 // Returns a block of `size` bytes, all of whose lines have the group's colors. A hot block takes
 // the least loaded colors that have room, and a bulk block takes the lowest address.
 pub fn Arena.allocate(edit self, group: GroupId, size: Size) -> Block fails Refusal {
-  spec count = (size + old @shape.line_size - 1) / old @shape.line_size
+  spec count = lines_of(old @shape, size)
   claim never allocates
   claim never panics
   claim terminates
@@ -430,7 +430,7 @@ pub fn Arena.allocate(edit self, group: GroupId, size: Size) -> Block fails Refu
 // block's group. The failure holds the block.
 pub fn Arena.free(edit self, take block: Block) fails ForeignBlock {
   spec first = (old block).address / old @shape.line_size
-  spec count = ((old block).size + old @shape.line_size - 1) / old @shape.line_size
+  spec count = lines_of(old @shape, (old block).size)
   claim never allocates
   claim never panics
   claim terminates

@@ -7,7 +7,7 @@ part proofs/conflicts
 
 import unicode
 import ./coloring { Arena, Block, Buffer, OutsideBuffer, Shape, Width, bytes_in_page }
-import ./layout/shape { max_lines }
+import ./layout/shape { lines_of, max_lines }
 import ./simulation/cache { Cache, Count, lanes }
 import ./simulation/history { Access, Placement, accesses, conflicts, held, was_used, with_run }
 import ./simulation/placements { Placed, Placements }
@@ -174,8 +174,6 @@ spec fn accesses_to(pages: [Placed], shape: Shape, first_plain_line: Int) -> [Ac
       .map(line => access_to(page, line, first_plain_line, shape.sets))
   )
 }
-
-spec fn lines_of(shape: Shape, size: Int) -> Int { (size + shape.line_size - 1) / shape.line_size }
 
 // The blocks and buffers have to come from this arena, and it panics at one whose group's id is
 // foreign, or that's outside its group's colors here. The plain placement takes the blocks and then

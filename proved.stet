@@ -8,6 +8,7 @@ import ./coloring {
 }
 import ./layout/division { must_be_apart }
 import ./layout/room
+import ./layout/shape { lines_of }
 
 // An arena, with every block and buffer that it has handed out and hasn't been given back.
 pub unique type Ledger {
@@ -203,10 +204,8 @@ pub fn allocate_listed(shape: Shape, groups: [Group], region: Region, at: Size, 
 
   var arena = Arena.new(shape, groups, region) catch _ { return }
   group = arena.group(groups[at].name)
-  spec (count, longest) = (
-    (size + shape.line_size - 1) / shape.line_size,
-    room.lines_needed(shape, coloring.with_no_buffers(groups)[at]),
-  )
+  spec (count, longest) =
+    (lines_of(shape, size), room.lines_needed(shape, coloring.with_no_buffers(groups)[at]))
   prove 1 <= count <= longest
 
   _ = arena.allocate(group, size)
@@ -225,8 +224,7 @@ pub fn allocate_listed_block(
 
   var arena = Arena.with_buffers(shape, groups, region) catch _ { return }
   group = arena.group(groups[at].name)
-  spec (count, longest) =
-    ((size + shape.line_size - 1) / shape.line_size, room.lines_needed(shape, groups[at]))
+  spec (count, longest) = (lines_of(shape, size), room.lines_needed(shape, groups[at]))
   prove 1 <= count <= longest
 
   _ = arena.allocate(group, size)
@@ -376,7 +374,7 @@ spec fn is_placed(arena: Arena, block: Block) -> Bool {
     and arena.has_colors(
       block.group,
       first_line(arena.shape, block),
-      line_count(arena.shape, block),
+      lines_of(arena.shape, block.size),
     )
 }
 
@@ -393,18 +391,14 @@ spec fn has_line(shape: Shape, buffer: Buffer, line: Int) -> Bool {
 
 spec fn first_line(shape: Shape, block: Block) -> Int { block.address / shape.line_size }
 
-spec fn line_count(shape: Shape, block: Block) -> Int {
-  (block.size + shape.line_size - 1) / shape.line_size
-}
-
 spec fn share_no_line(shape: Shape, a: Block, b: Block) -> Bool {
-  first_line(shape, a) + line_count(shape, a) <= first_line(shape, b)
-    or first_line(shape, b) + line_count(shape, b) <= first_line(shape, a)
+  first_line(shape, a) + lines_of(shape, a.size) <= first_line(shape, b)
+    or first_line(shape, b) + lines_of(shape, b.size) <= first_line(shape, a)
 }
 
 proof fn byte_is_in_lines(shape: Shape, block: Block, byte: Size) {
   require block.address % shape.line_size == 0, block.address <= byte < block.address + block.size
-  claim 0 <= byte / shape.line_size - first_line(shape, block) < line_count(shape, block)
+  claim 0 <= byte / shape.line_size - first_line(shape, block) < lines_of(shape, block.size)
 }
 
 proof fn byte_is_in_page(arena: Arena, buffer: Buffer, record: Size, byte: Size) {

@@ -70,8 +70,8 @@ pub fn Arena.resize(edit self, take block: Block, size: Size) -> Block fails Not
   spec given = old block
   spec line_size = before.shape.line_size
   spec first = given.address / line_size
-  spec count = (size + line_size - 1) / line_size
-  spec gains_lines = count > (given.size + line_size - 1) / line_size
+  spec count = lines_of(before.shape, size)
+  spec gains_lines = count > lines_of(before.shape, given.size)
   spec is_hot = before.heat(given.group) is :hot
   spec stays = not gains_lines
     or (before.is_place_without(given, first, count)
@@ -165,7 +165,7 @@ pub fn Arena.resize(edit self, take block: Block, size: Size) -> Block fails Not
 inline fn Arena.grow_or_release(edit self, block: Block, lines: Size, needed: Size) -> Bool {
   spec before = old self
   spec first = block.address / before.shape.line_size
-  proved require @holds(block) and lines == (block.size + @shape.line_size - 1) / @shape.line_size
+  proved require @holds(block) and lines == lines_of(@shape, block.size)
   proved require lines < needed <= @members[block.group.index].colors.count
   claim never panics
   claim terminates

@@ -3,7 +3,7 @@
 
 import ./division { Colors, Division, BufferGroup }
 import ./listed_buffer { ListedBuffer }
-import ./shape { Shape, max_lines }
+import ./shape { Shape, lines_of, max_lines }
 
 // `group` is the first that has no place. `least_size` is the smallest size, from the same start,
 // in which every group would have one. It may be past the limits on a region.
@@ -27,7 +27,7 @@ pub BufferTooLarge is Shown {
 
 // A group that lists no blocks, or only empty ones, still needs a line.
 pub spec fn lines_needed(shape: Shape, group: BufferGroup) -> Int {
-  (max(group.blocks.max() else 0, 1) + shape.line_size - 1) / shape.line_size
+  lines_of(shape, max(group.blocks.max() else 0, 1))
 }
 
 // Whether `lines` lines from `first` on have these colors, without wrapping around, and don't begin
@@ -79,6 +79,7 @@ pub spec fn pages_needed(record_size: Int, count: Int, longest: Int) -> Int {
 pub spec fn first_page_lines(shape: Shape, record_size: Int, count: Int, longest: Int) -> Int {
   require 1 <= record_size <= longest
 
+  // Users' proofs need this to be spelled out. See `lines_of`.
   (min(longest / record_size, count) * record_size + shape.line_size - 1) / shape.line_size
 }
 

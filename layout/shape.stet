@@ -66,7 +66,14 @@ pub fn Shape.row_and_color(self, line: Size) -> (Size, Size) {
 // Returns the number of lines in a block that starts on a line's first byte.
 pub fn Shape.lines_in(self, size: Size) -> Size {
   claim (result - 1) * @line_size < size <= result * @line_size
-  claim result == (size + @line_size - 1) / @line_size
+  claim result == lines_of(self, size)
 
   (size + @line_size - 1) >> @line_size.trailing_zeros()
+}
+
+// What `lines_in` has to return. Specs and claims use this, so that they don't rest on that code.
+// A few spell it out, since with this call a user's proof that a listed buffer gets its least page
+// passes the prover's limit. That's `has_least_page` in test/users/own_claims.stet.
+pub spec fn lines_of(shape: Shape, size: Int) -> Int {
+  (size + shape.line_size - 1) / shape.line_size
 }

@@ -113,7 +113,7 @@ proof fn rows_are_in_pool(arena: Arena, group: GroupId, lines: Int) {
 
 // A place for the first page is one for any page.
 proof fn row_has_room(arena: Arena, group: GroupId, lines: Int, size: Int) {
-  spec count = (size + arena.shape.line_size - 1) / arena.shape.line_size
+  spec count = lines_of(arena.shape, size)
 
   require size >= 1, count <= lines
 
@@ -161,7 +161,7 @@ proof fn row_keeps_place(before: Arena, after: Arena, block: Block, row: Int, li
     after.has_place_in_row(block.group, row, lines)
   }
 
-  spec count = (block.size + before.shape.line_size - 1) / before.shape.line_size
+  spec count = lines_of(before.shape, block.size)
   covers_lines(before.shape, block)
   prove first + count <= start or start + sets <= first
   prove every line in start..start + sets {

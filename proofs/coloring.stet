@@ -7,7 +7,7 @@ spec fn first_line_of(shape: Shape, region: Region) -> Int {
 
   claim result >= 0
 
-  (region.start + shape.line_size - 1) / shape.line_size
+  lines_of(shape, region.start)
 }
 
 spec fn end_line_of(shape: Shape, region: Region) -> Int {
@@ -350,7 +350,7 @@ internal proof fn covers_lines(shape: Shape, block: Block) {
   require block.address % shape.line_size == 0, block.size > 0
 
   spec first = block.address / shape.line_size
-  spec count = (block.size + shape.line_size - 1) / shape.line_size
+  spec count = lines_of(shape, block.size)
   claim count > 0 and block.covers(shape, first)
   claim every line: Int { block.covers(shape, line) == (first <= line < first + count) }
 }

@@ -12,7 +12,7 @@ proof fn held_block_is_in_region(arena: Arena, block: Block) {
   require arena.holds(block)
 
   spec first = block.address / arena.shape.line_size
-  spec count = (block.size + arena.shape.line_size - 1) / arena.shape.line_size
+  spec count = lines_of(arena.shape, block.size)
   claim every line in first..first + count { arena.has_line(line) }
 
   spec row = first / arena.shape.sets - arena.first_row
@@ -125,7 +125,7 @@ proof fn place_is_in_arena(arena: Arena, group: GroupId, row: Size, column: Size
 // A block that stays has its group's colors at its new size.
 proof fn place_has_bytes(arena: Arena, block: Block, size: Size) {
   spec (line_size, sets) = (arena.shape.line_size, arena.shape.sets)
-  spec (first, count) = (block.address / line_size, (size + line_size - 1) / line_size)
+  spec (first, count) = (block.address / line_size, lines_of(arena.shape, size))
 
   require block.address % line_size == 0, arena.has_colors(block.group, first, count)
 

@@ -75,6 +75,7 @@ pub spec fn Block.covers(self, shape: Shape, line: Int) -> Bool {
 
 // Whether a block starts on a line, in a place that its group could have.
 pub spec fn Arena.could_place(self, block: Block) -> Bool {
+  // Users' proofs need this to be spelled out. See `lines_of`.
   count = (block.size + @shape.line_size - 1) / @shape.line_size
   block.address % @shape.line_size == 0
     and block.offset + block.size <= @region.size
@@ -84,7 +85,7 @@ pub spec fn Arena.could_place(self, block: Block) -> Bool {
 // Whether `free` would accept a block.
 pub spec fn Arena.holds(self, block: Block) -> Bool {
   first = block.address / @shape.line_size
-  count = (block.size + @shape.line_size - 1) / @shape.line_size
+  count = lines_of(@shape, block.size)
   block.size > 0
     and block.address % @shape.line_size == 0
     and @has_colors(block.group, first, count)
