@@ -279,7 +279,7 @@ pub fn Arena.free_buffer(edit self, take buffer: Buffer) fails ForeignBuffer {
   }
 
   for index in 0..buffer.page_count() {
-    if not @can_free(buffer.block(index)) { fail ForeignBuffer { buffer } }
+    if @spot_if_held(buffer.block(index)) is none { fail ForeignBuffer { buffer } }
   }
 
   @free_pages(buffer)

@@ -429,18 +429,10 @@ pub fn Arena.allocate(edit self, group: GroupId, size: Size) -> Block fails Refu
 // regions have the same start, and this arena has those very lines in use, in the colors of the
 // block's group. The failure holds the block.
 pub fn Arena.free(edit self, take block: Block) fails ForeignBlock {
-  spec first = (old block).address / old @shape.line_size
-  spec count = lines_of(old @shape, (old block).size)
   claim never allocates
   claim never panics
   claim terminates
-  claim succeeds
-    == (block.address == @region.start + block.offset
-      and @has_group(block.group)
-      and block.size > 0
-      and block.address % @shape.line_size == 0
-      and @has_colors(block.group, first, count)
-      and every line in first..first + count { (old self).is_in_use(line) })
+  claim succeeds == (old self).holds(old block)
   claim if fails ForeignBlock(refusal) { identical(refusal.block, old block) }
 
   // Only its own lines change, and a refusal changes none.
@@ -449,18 +441,13 @@ pub fn Arena.free(edit self, take block: Block) fails ForeignBlock {
       == ((old self).is_in_use(line) and not (succeeds and block.covers(@shape, line)))
   }
 
-  member = @member(block.group) else fail ForeignBlock { block }
-  start = @shape.line_of(block.address)
-  if start * @shape.line_size != block.address { fail ForeignBlock { block } }
-  (row_in_memory, color) = @shape.row_and_color(start)
-  prove @shape.lines_in(block.size) == count
+  spec first = block.address / @shape.line_size
+  proof if @holds(block) { held_block_is_in_region(self, block) }
+  spot = @spot_of(block) else fail ForeignBlock { block }
   lines = Width.of(@shape.lines_in(block.size)) else fail ForeignBlock { block }
-  proof run_is_in_use(self, block.group, start, lines)
-  row = Size.of(row_in_memory - @first_row) else fail ForeignBlock { block }
-  column = Size.of(color - member.colors.first) else fail ForeignBlock { block }
+  proof run_is_in_use(self, block.group, first, lines)
 
-  spot = Spot { row, column }
-  was_in_use = @pools[member.pool].release(spot, lines)
+  was_in_use = @pools[@members[block.group.index].pool].release(spot, lines)
   proof one_pool_changes(
     old self,
     self,
@@ -469,20 +456,39 @@ pub fn Arena.free(edit self, take block: Block) fails ForeignBlock {
     lines,
     false,
   )
-  proof block_is_at(self, start, block.size, lines)
+  proof block_is_at(self, first, block.size, lines)
   if not was_in_use { fail ForeignBlock { block } }
 }
 
-fn Arena.can_free(self, block: Block) -> Bool {
-  proved require block.size > 0
+// Returns the block's spot if `free` would accept it. `free` doesn't call this, since a pool checks
+// the lines as it releases them, and would then read them twice.
+inline fn Arena.spot_if_held(self, block: Block) -> Spot? {
   claim never panics
-  claim result == @holds(block)
+  claim (result is not none) == @holds(block)
+  claim if result is some(spot) { @starts_at(block, spot) }
 
-  if not @is_colored(block) { return false }
-  member = @members[block.group.index]
-  (start, lines) = (@shape.line_of(block.address), @shape.lines_in(block.size))
-  proof run_is_in_use(self, block.group, start, lines)
-  (row_in_memory, color) = @shape.row_and_color(start)
-  row = Size.of(row_in_memory - @first_row) else return false
-  @pools[member.pool].can_release(Spot { row, column: color - member.colors.first }, lines)
+  proof if @holds(block) { held_block_is_in_region(self, block) }
+  spot = try @spot_of(block)
+  lines = try Width.of(@shape.lines_in(block.size))
+  proof run_is_in_use(self, block.group, block.address / @shape.line_size, lines)
+  if @pools[@members[block.group.index].pool].can_release(spot, lines) { spot } else { none }
+}
+
+// Returns the row and column of a block's first line, in its group's pool. Another arena's block
+// may have none, or one that's past the pool's end.
+inline fn Arena.spot_of(self, block: Block) -> Spot? {
+  claim never panics
+  claim if result is some(spot) {
+    @starts_at(block, spot)
+  } else {
+    block.address % @shape.line_size != 0 or not @starts_within(block)
+  }
+
+  member = try @member(block.group)
+  line = @shape.line_of(block.address)
+  if line * @shape.line_size != block.address { return none }
+  (row_in_memory, color) = @shape.row_and_color(line)
+  row = try Size.of(row_in_memory - @first_row)
+  column = try Size.of(color - member.colors.first)
+  Spot { row, column }
 }

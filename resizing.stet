@@ -138,7 +138,7 @@ pub fn Arena.resize(edit self, take block: Block, size: Size) -> Block fails Not
       }
   }
 
-  if not @can_free(block) { fail NotResized { reason: :foreign_block, block } }
+  start = @spot_if_held(block) else fail NotResized { reason: :foreign_block, block }
   if size == 0 { fail NotResized { reason: :empty, block } }
   if size > @longest_block(block.group) { fail NotResized { reason: :too_long, block } }
 
@@ -146,8 +146,8 @@ pub fn Arena.resize(edit self, take block: Block, size: Size) -> Block fails Not
   proof held_block_is_in_region(self, block)
   proof covers_lines(@shape, block)
   proof block_is_at(self, first, size, needed)
-  if needed < lines { @release_lines(block, needed, lines) }
-  if needed <= lines or @grow_or_release(block, lines, needed) {
+  if needed < lines { @release_lines(block, start, needed, lines) }
+  if needed <= lines or @grow_or_release(block, start, lines, needed) {
     proof place_has_bytes(before, block, size)
     return Block { group: block.group, address: block.address, offset: block.offset, size }
   }
@@ -155,16 +155,23 @@ pub fn Arena.resize(edit self, take block: Block, size: Size) -> Block fails Not
   proof freed_is_without(before, self, block, needed)
   @allocate(block.group, size) catch _ {
     // The checks above leave only a lack of room, and nothing has taken the block's lines.
-    _ = @allocate_lines(block, 0, lines)
+    _ = @allocate_lines(block, start, 0, lines)
     fail NotResized { reason: :no_room, block }
   }
 }
 
 // Makes a block of `lines` lines longer where it is, if it should stay. Otherwise it frees them,
-// and returns false.
-inline fn Arena.grow_or_release(edit self, block: Block, lines: Size, needed: Size) -> Bool {
+// and returns false. Here and below, `start` is the spot of the block's first line.
+inline fn Arena.grow_or_release(
+  edit self,
+  block: Block,
+  start: Spot,
+  lines: Size,
+  needed: Size,
+) -> Bool {
   spec before = old self
   spec first = block.address / before.shape.line_size
+  proved require @starts_at(block, start)
   proved require @holds(block) and lines == lines_of(@shape, block.size)
   proved require lines < needed <= @members[block.group.index].colors.count
   claim never panics
@@ -181,20 +188,21 @@ inline fn Arena.grow_or_release(edit self, block: Block, lines: Size, needed: Si
   proof held_block_is_in_region(self, block)
   proof covers_lines(@shape, block)
   if @members[block.group.index].heat is :bulk {
-    if @allocate_lines(block, lines, needed) { return true }
-    @release_lines(block, 0, lines)
+    if @allocate_lines(block, start, lines, needed) { return true }
+    @release_lines(block, start, 0, lines)
     return false
   }
 
   // A hot block is freed first, so that its own lines count as free and add no load.
-  @release_lines(block, 0, lines)
+  @release_lines(block, start, 0, lines)
   proof freed_is_without(before, self, block, needed)
-  @is_lightest_place(block, needed) and @allocate_lines(block, 0, needed)
+  @is_lightest_place(block, start, needed) and @allocate_lines(block, start, 0, needed)
 }
 
 // Returns whether a hot block's first `count` lines would be a place, and none is less loaded.
-fn Arena.is_lightest_place(edit self, block: Block, count: Width) -> Bool {
+fn Arena.is_lightest_place(edit self, block: Block, start: Spot, count: Width) -> Bool {
   spec first = block.address / old @shape.line_size
+  proved require @starts_at(block, start)
   proved require @starts_within(block) and @heat(block.group) is :hot
   proved require count <= @members[block.group.index].colors.count
   claim never panics
@@ -203,15 +211,15 @@ fn Arena.is_lightest_place(edit self, block: Block, count: Width) -> Bool {
   claim result == (old self).is_lightest(block.group, first, count)
   claim every line: Int { @is_in_use(line) == (old self).is_in_use(line) }
 
-  spot = @spot_in(block, 0)
   proof lightest_is(self, block.group, first, count)
-  @pools[@members[block.group.index].pool].is_lightest_place(spot, count)
+  @pools[@members[block.group.index].pool].is_lightest_place(start, count)
 }
 
 // Takes the lines `from..to`, counting from the block's first. Returns false, and changes nothing,
 // unless they're free, and a block that starts there could reach them.
-fn Arena.allocate_lines(edit self, block: Block, from: Size, to: Size) -> Bool {
+fn Arena.allocate_lines(edit self, block: Block, start: Spot, from: Size, to: Size) -> Bool {
   spec first = block.address / old @shape.line_size
+  proved require @starts_at(block, start)
   proved require @starts_within(block) and from < to <= @members[block.group.index].colors.count
   claim never panics
   claim terminates
@@ -225,7 +233,7 @@ fn Arena.allocate_lines(edit self, block: Block, from: Size, to: Size) -> Bool {
     @is_in_use(line) == ((old self).is_in_use(line) or result and from <= line - first < to)
   }
 
-  spot = @spot_in(block, from)
+  spot = Spot { ..start, column: start.column + from }
   proof run_is_free(self, block.group, first, from, to)
   were_free = @pools[@members[block.group.index].pool].allocate_at(spot, to - from)
   proof one_pool_changes(
@@ -240,8 +248,9 @@ fn Arena.allocate_lines(edit self, block: Block, from: Size, to: Size) -> Bool {
 }
 
 // Frees the block's lines `from..to`.
-fn Arena.release_lines(edit self, block: Block, from: Size, to: Size) {
+fn Arena.release_lines(edit self, block: Block, start: Spot, from: Size, to: Size) {
   spec first = block.address / old @shape.line_size
+  proved require @starts_at(block, start)
   proved require @starts_within(block) and from < to and @has_colors(block.group, first, to)
   proved require every line in first + from..first + to { @is_in_use(line) }
   claim never panics
@@ -251,24 +260,8 @@ fn Arena.release_lines(edit self, block: Block, from: Size, to: Size) {
     @is_in_use(line) == ((old self).is_in_use(line) and not (from <= line - first < to))
   }
 
-  spot = @spot_in(block, from)
+  spot = Spot { ..start, column: start.column + from }
   proof place_is(self, block.group, spot.row, spot.column, to - from)
   _ = @pools[@members[block.group.index].pool].release(spot, to - from)
   proof one_pool_changes(old self, self, block.group, spot, to - from, false)
-}
-
-// Returns the spot in a block's pool that's `lines` after its first line, in the same row.
-fn Arena.spot_in(self, block: Block, lines: Size) -> Spot {
-  spec first = block.address / @shape.line_size
-  proved require @starts_within(block) and lines <= @shape.sets
-  claim never panics
-  claim result.row == first / @shape.sets - @first_row
-    and result.column == first % @shape.sets - @members[block.group.index].colors.first + lines
-  claim @line_at(block.group, result.row, result.column) == first + lines
-
-  (row_in_memory, color) = @shape.row_and_color(@shape.line_of(block.address))
-  Spot {
-    row: row_in_memory - @first_row,
-    column: color - @members[block.group.index].colors.first + lines,
-  }
 }

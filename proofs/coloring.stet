@@ -81,6 +81,21 @@ spec fn Arena.line_at(self, group: GroupId, row: Int, column: Int) -> Int {
   (@first_row + row) * @shape.sets + @members[group.index].colors.first + column
 }
 
+// Whether a block's first line is in the region, and has one of its group's colors.
+spec fn Arena.starts_within(self, block: Block) -> Bool {
+  first = block.address / @shape.line_size
+  @has_colors(block.group, first, 1) and @has_line(first)
+}
+
+// Whether a block starts on the line that has this row and column in its group's pool.
+spec fn Arena.starts_at(self, block: Block, spot: Spot) -> Bool {
+  first = block.address / @shape.line_size
+  @has_group(block.group)
+    and block.address % @shape.line_size == 0
+    and spot.row == first / @shape.sets - @first_row
+    and spot.column == first % @shape.sets - @members[block.group.index].colors.first
+}
+
 proof fn lines_of_region(shape: Shape, region: Region, first: Int) {
   require (first - 1) * shape.line_size < region.start <= first * shape.line_size
   claim first == first_line_of(shape, region)
@@ -253,6 +268,20 @@ proof fn run_is_in_use(arena: Arena, group: GroupId, first: Size, lines: Width) 
   }
 
   if arena.has_colors(group, first, lines) { place_is(arena, group, row, column, lines) }
+}
+
+proof fn held_block_is_in_region(arena: Arena, block: Block) {
+  require arena.holds(block)
+
+  spec first = block.address / arena.shape.line_size
+  spec count = lines_of(arena.shape, block.size)
+  claim every line in first..first + count { arena.has_line(line) }
+
+  spec row = first / arena.shape.sets - arena.first_row
+  spec column = first % arena.shape.sets - arena.members[block.group.index].colors.first
+  prove every line in first..first + count { arena.has_line(line) } by {
+    line_is(arena, block.group, row, column + line - first)
+  }
 }
 
 // A change to some lines of one group's pool changes those lines of the arena, and no others.

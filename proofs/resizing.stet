@@ -2,26 +2,6 @@
 
 part of coloring
 
-// Whether a block's first line is in the region, and has one of its group's colors.
-spec fn Arena.starts_within(self, block: Block) -> Bool {
-  first = block.address / @shape.line_size
-  @has_colors(block.group, first, 1) and @has_line(first)
-}
-
-proof fn held_block_is_in_region(arena: Arena, block: Block) {
-  require arena.holds(block)
-
-  spec first = block.address / arena.shape.line_size
-  spec count = lines_of(arena.shape, block.size)
-  claim every line in first..first + count { arena.has_line(line) }
-
-  spec row = first / arena.shape.sets - arena.first_row
-  spec column = first % arena.shape.sets - arena.members[block.group.index].colors.first
-  prove every line in first..first + count { arena.has_line(line) } by {
-    line_is(arena, block.group, row, column + line - first)
-  }
-}
-
 // What a group's pool says of the lines `from..to`, counting from the line `first`.
 proof fn run_is_free(arena: Arena, group: GroupId, first: Int, from: Size, to: Size) {
   require arena.has_colors(group, first, 1), from < to <= arena.members[group.index].colors.count
