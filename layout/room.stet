@@ -1,6 +1,8 @@
 // Checks that an empty region has a place for each group's longest block, and rows for each of its
 // buffers.
 
+part specs/room, proofs/room
+
 import ./division { Colors, Division, BufferGroup }
 import ./listed_buffer { ListedBuffer }
 import ./shape { Shape, lines_of, max_lines }
@@ -25,178 +27,6 @@ pub BufferTooLarge is Shown {
   }
 }
 
-// A group that lists no blocks, or only empty ones, still needs a line.
-pub spec fn lines_needed(shape: Shape, group: BufferGroup) -> Int {
-  lines_of(shape, max(group.blocks.max() else 0, 1))
-}
-
-// Whether `lines` lines from `first` on have these colors, without wrapping around, and don't begin
-// before the address `start`.
-pub spec fn is_run(shape: Shape, colors: Colors, start: Int, first: Int, lines: Int) -> Bool {
-  first >= 0
-    and colors.first <= first % shape.sets <= colors.first + colors.count - lines
-    and start <= first * shape.line_size
-}
-
-pub spec fn has_place(
-  shape: Shape,
-  group: BufferGroup,
-  colors: Colors,
-  start: Int,
-  size: Int,
-) -> Bool {
-  opaque
-
-  lines = lines_needed(shape, group)
-  any first: Int {
-    is_run(shape, colors, start, first, lines) and (first + lines) * shape.line_size <= start + size
-  }
-}
-
-// Whether a row of `sets` lines has a place for `lines` lines. Rows count from address 0.
-pub spec fn row_has_place(
-  shape: Shape,
-  colors: Colors,
-  start: Int,
-  size: Int,
-  row: Int,
-  lines: Int,
-) -> Bool {
-  opaque
-
-  any first in row * shape.sets..(row + 1) * shape.sets {
-    is_run(shape, colors, start, first, lines) and (first + lines) * shape.line_size <= start + size
-  }
-}
-
-// These two are for records that aren't empty, in pages of at most `longest` bytes.
-pub spec fn pages_needed(record_size: Int, count: Int, longest: Int) -> Int {
-  require 1 <= record_size <= longest
-
-  (count + longest / record_size - 1) / (longest / record_size)
-}
-
-pub spec fn first_page_lines(shape: Shape, record_size: Int, count: Int, longest: Int) -> Int {
-  require 1 <= record_size <= longest
-
-  // Users' proofs need this to be spelled out. See `lines_of`.
-  (min(longest / record_size, count) * record_size + shape.line_size - 1) / shape.line_size
-}
-
-// Whether there's a place for the buffer's first page in as many rows as it has pages. In an empty
-// region, the rows that have one follow each other.
-pub spec fn has_rows(
-  shape: Shape,
-  buffer: ListedBuffer,
-  colors: Colors,
-  start: Int,
-  size: Int,
-) -> Bool {
-  opaque
-
-  if not buffer.has_bytes() { return true }
-  longest = colors.count * shape.line_size
-  if buffer.record_size > longest { return false }
-  lines = first_page_lines(shape, buffer.record_size, buffer.count, longest)
-  any from: Int {
-    every row in from..from + pages_needed(buffer.record_size, buffer.count, longest) {
-      row_has_place(shape, colors, start, size, row, lines)
-    }
-  }
-}
-
-pub spec fn has_all_rows(
-  shape: Shape,
-  group: BufferGroup,
-  colors: Colors,
-  start: Int,
-  size: Int,
-) -> Bool {
-  every buffer in group.buffers { has_rows(shape, buffer, colors, start, size) }
-}
-
-// The size of the largest region at `start` that's within the limits.
-pub spec fn largest_size(shape: Shape, start: Int) -> Int {
-  min((1 << 56) - start, (max_lines + 1) * shape.line_size - 1)
-}
-
-// Whether the buffers of the first `count` groups would each have their rows in that region.
-pub spec fn are_within_limits(
-  shape: Shape,
-  groups: [BufferGroup],
-  plan: Division,
-  count: Int,
-  start: Int,
-) -> Bool {
-  require plan.is_for(shape, groups), count <= groups.size
-
-  every at in 0..count {
-    has_all_rows(
-      shape,
-      groups[at],
-      plan.zones[plan.zone_of[at]].colors,
-      start,
-      largest_size(shape, start),
-    )
-  }
-}
-
-// Whether it names the first group that has a buffer which wouldn't.
-pub spec fn names_first_too_large(
-  refusal: BufferTooLarge,
-  shape: Shape,
-  groups: [BufferGroup],
-  plan: Division,
-  start: Int,
-) -> Bool {
-  require plan.is_for(shape, groups)
-
-  any at in 0..groups.size {
-    refusal.group == groups[at].name
-      and are_within_limits(shape, groups, plan, at, start)
-      and not are_within_limits(shape, groups, plan, at + 1, start)
-  }
-}
-
-// Whether each of the first `count` groups has a place, and rows for its buffers, in `size` bytes
-// at `start`.
-pub spec fn have_places(
-  shape: Shape,
-  groups: [BufferGroup],
-  plan: Division,
-  count: Int,
-  start: Int,
-  size: Int,
-) -> Bool {
-  require plan.is_for(shape, groups), count <= groups.size
-
-  every at in 0..count {
-    has_place(shape, groups[at], plan.zones[plan.zone_of[at]].colors, start, size)
-      and has_all_rows(shape, groups[at], plan.zones[plan.zone_of[at]].colors, start, size)
-  }
-}
-
-// Whether it names the first group that has no place, and gives the least size in which all do.
-pub spec fn is_right_refusal(
-  refusal: RegionTooSmall,
-  shape: Shape,
-  groups: [BufferGroup],
-  plan: Division,
-  start: Int,
-  size: Int,
-) -> Bool {
-  require plan.is_for(shape, groups)
-
-  (any at in 0..groups.size {
-    refusal.group == groups[at].name
-      and have_places(shape, groups, plan, at, start, size)
-      and not have_places(shape, groups, plan, at + 1, start, size)
-  })
-    and every other: Int {
-      have_places(shape, groups, plan, groups.size, start, other) == (other >= refusal.least_size)
-    }
-}
-
 // Refuses a buffer that has too few rows even in the largest region at `start`.
 pub fn check_buffer_limits(shape: Shape, groups: [BufferGroup], plan: Division, start: Size)
     fails BufferTooLarge {
@@ -209,7 +39,7 @@ pub fn check_buffer_limits(shape: Shape, groups: [BufferGroup], plan: Division, 
 
   largest = min(i128((1 << 56) - start), i128(max_lines + 1) * shape.line_size - 1)
   for at, group in groups {
-    if size_for_buffers(shape, group, plan.colors_of(at), start) > largest {
+    if end_of_furthest_buffer(shape, group, plan.colors_of(at), start) > largest {
       fail BufferTooLarge { group: group.name }
     }
   }
@@ -228,8 +58,8 @@ pub fn check_room(shape: Shape, groups: [BufferGroup], plan: Division, start: Si
 
   needs = List.filled_by(groups.size, at => {
     (group, colors) = (groups[at], plan.colors_of(at))
-    for_buffers = Int(size_for_buffers(shape, group, colors, start))
-    max(size_needed(shape, group, colors, start), for_buffers)
+    for_buffers = Int(end_of_furthest_buffer(shape, group, colors, start))
+    max(end_of_longest_block(shape, group, colors, start), for_buffers)
   })
 
   at = needs.find_where(need => need > size) else return
@@ -242,7 +72,7 @@ pub fn check_room(shape: Shape, groups: [BufferGroup], plan: Division, start: Si
 }
 
 // Returns how far it is from `start` to the end of the first place for the group's longest block.
-fn size_needed(shape: Shape, group: BufferGroup, colors: Colors, start: Size) -> Int {
+fn end_of_longest_block(shape: Shape, group: BufferGroup, colors: Colors, start: Size) -> Int {
   proved require colors.first + colors.count <= shape.sets
     and division.fits(shape, group.blocks, colors.count)
   claim never panics
@@ -256,7 +86,7 @@ fn size_needed(shape: Shape, group: BufferGroup, colors: Colors, start: Size) ->
 
 // Returns the least size that has the rows for any one of the group's buffers, or 0 if none needs
 // any.
-fn size_for_buffers(shape: Shape, group: BufferGroup, colors: Colors, start: Size) -> i128 {
+fn end_of_furthest_buffer(shape: Shape, group: BufferGroup, colors: Colors, start: Size) -> i128 {
   proved require colors.first + colors.count <= shape.sets
     and division.fits_pages(shape, group.buffers, colors.count)
   claim never panics
@@ -270,7 +100,7 @@ fn size_for_buffers(shape: Shape, group: BufferGroup, colors: Colors, start: Siz
   var least: i128 = 0
   for buffer in group.buffers {
     if not buffer.is_empty() {
-      least = max(least, size_for_rows(shape, buffer, colors, start))
+      least = max(least, end_of_last_page(shape, buffer, colors, start))
     }
   }
 
@@ -279,7 +109,7 @@ fn size_for_buffers(shape: Shape, group: BufferGroup, colors: Colors, start: Siz
 
 // Returns how far it is from `start` to the end of a place for the buffer's first page, in the last
 // of as many rows as it has pages.
-fn size_for_rows(shape: Shape, buffer: ListedBuffer, colors: Colors, start: Size) -> i128 {
+fn end_of_last_page(shape: Shape, buffer: ListedBuffer, colors: Colors, start: Size) -> i128 {
   proved require colors.first + colors.count <= shape.sets
     and buffer.has_bytes()
     and buffer.record_size <= colors.count * shape.line_size
@@ -324,128 +154,5 @@ fn first_place(shape: Shape, colors: Colors, start: Size, lines: Size) -> Int {
     row * shape.sets + color
   } else {
     (row + 1) * shape.sets + colors.first
-  }
-}
-
-spec fn is_first_run(shape: Shape, colors: Colors, start: Int, first: Int, lines: Int) -> Bool {
-  is_run(shape, colors, start, first, lines)
-    and every other in 0..first { not is_run(shape, colors, start, other, lines) }
-}
-
-// Where a row's first place is, given the region's, which isn't in a later row.
-spec fn first_in_row(shape: Shape, colors: Colors, first: Int, row: Int) -> Int {
-  if row == first / shape.sets { first } else { row * shape.sets + colors.first }
-}
-
-proof fn row_place_is(
-  shape: Shape,
-  colors: Colors,
-  start: Int,
-  size: Int,
-  first: Int,
-  lines: Int,
-  row: Int,
-) {
-  require colors.first + colors.count <= shape.sets,
-    lines >= 1,
-    is_first_run(shape, colors, start, first, lines)
-
-  spec line = first_in_row(shape, colors, first, row)
-  claim row_has_place(shape, colors, start, size, row, lines)
-    == (row >= first / shape.sets and (line + lines) * shape.line_size <= start + size)
-
-  if row >= first / shape.sets { prove is_run(shape, colors, start, line, lines) }
-}
-
-// Some rows all have a place exactly when the earliest that could do.
-proof fn rows_end_at(
-  shape: Shape,
-  colors: Colors,
-  start: Int,
-  size: Int,
-  first: Int,
-  lines: Int,
-  rows: Int,
-) {
-  require colors.first + colors.count <= shape.sets,
-    lines >= 1,
-    rows >= 1,
-    is_first_run(shape, colors, start, first, lines)
-
-  require first <= Int.max_value()
-
-  spec first_row = first / shape.sets
-  spec last = first_in_row(shape, colors, first, first_row + rows - 1)
-  claim (any from: Int {
-    every row in from..from + rows { row_has_place(shape, colors, start, size, row, lines) }
-  }) == ((last + lines) * shape.line_size <= start + size)
-
-  if (last + lines) * shape.line_size <= start + size {
-    prove every row in first_row..first_row + rows {
-      row_has_place(shape, colors, start, size, row, lines)
-    } by {
-      row_place_is(shape, colors, start, size, first, lines, row)
-    }
-
-    prove any from: Int {
-      from == first_row
-        and every row in from..from + rows { row_has_place(shape, colors, start, size, row, lines) }
-    }
-  } else {
-    prove every from: Int {
-      not (row_has_place(shape, colors, start, size, from, lines)
-        and row_has_place(shape, colors, start, size, from + rows - 1, lines))
-    }
-  }
-}
-
-// Buffers that have their rows in a region that's within the limits have them in the largest.
-pub proof fn places_are_within_limits(
-  shape: Shape,
-  groups: [BufferGroup],
-  plan: Division,
-  start: Size,
-  size: Size,
-) {
-  require plan.is_for(shape, groups), size <= largest_size(shape, start)
-  claim if have_places(shape, groups, plan, groups.size, start, size) {
-    are_within_limits(shape, groups, plan, groups.size, start)
-  }
-
-  prove every at in 0..groups.size {
-    every buffer in groups[at].buffers {
-      if has_rows(shape, buffer, plan.zones[plan.zone_of[at]].colors, start, size) {
-        has_rows(
-          shape,
-          buffer,
-          plan.zones[plan.zone_of[at]].colors,
-          start,
-          largest_size(shape, start),
-        )
-      }
-    }
-  } by {
-    rows_stay(
-      shape,
-      buffer,
-      plan.zones[plan.zone_of[at]].colors,
-      start,
-      size,
-      largest_size(shape, start),
-    )
-  }
-}
-
-proof fn rows_stay(
-  shape: Shape,
-  buffer: ListedBuffer,
-  colors: Colors,
-  start: Int,
-  size: Int,
-  larger: Int,
-) {
-  require size <= larger
-  claim if has_rows(shape, buffer, colors, start, size) {
-    has_rows(shape, buffer, colors, start, larger)
   }
 }
