@@ -1,5 +1,7 @@
 // A zone's pool, of either heat, with what the two kinds promise in the same terms.
 
+part proofs/pool
+
 import ../layout/division { Heat }
 import ../layout/shape { Width, max_lines }
 import ./bands { Band, band_count_of }
@@ -192,15 +194,4 @@ pub fn Pool.restart_search(edit self, band: Band) {
   claim @follows(old self, none, 1, false) and (@heat() is :bulk or @search_start() == band)
 
   if edit self is :hot(pool) { pool.restart_search(band) }
-}
-
-spec fn fits_in(either: Pool, row: Int, column: Int, lines: Int) -> Bool {
-  match either {
-    :hot(pool) => pool.fits(row, column, lines)
-    :bulk(pool) => pool.fits(row, column, lines)
-  }
-}
-
-proof fn fits_is(pool: Pool, row: Int, column: Int, lines: Int) {
-  claim pool.fits(row, column, lines) == fits_in(pool, row, column, lines)
 }

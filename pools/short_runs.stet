@@ -4,6 +4,8 @@
 // short block overlaps start within 16 neighboring columns, so it changes one vector of each strip.
 // That vector starts 7 columns before the block, so the strips have padding on both sides.
 
+part proofs/short_runs
+
 import ../layout/shape { Width, max_sets }
 import ./grid { Column }
 
@@ -55,34 +57,4 @@ pub spec fn differ_in_vectors(before: [u32], after: [u32], stride: Stride, start
     before[at] == after[at]
       or (start <= at < start + reach * stride + lanes and (at - start) % stride < lanes)
   }
-}
-
-// A change around a column only reaches the entries of runs that start near it, in that table.
-pub proof fn others_are_kept(
-  before: [u32],
-  after: [u32],
-  stride: Stride,
-  table: Int,
-  column: Int,
-  other: Int,
-  first: Int,
-  length: Int,
-) {
-  spec at = slot(stride, other, first, length)
-
-  require 0 <= column < stride - lanes, 0 <= first < stride - lanes, 1 <= length <= max_short
-  require 0 <= at < before.size,
-    differ_in_vectors(before, after, stride, around_start(stride, table, column))
-
-  claim if other != table or first < column - reach or first >= column - reach + lanes {
-    after[at] == before[at]
-  }
-}
-
-pub proof fn vector_of(stride: Stride, strip: Int) {
-  require 0 <= strip < max_short
-  claim 0 <= strip * stride <= reach * stride
-  claim every at in strip * stride..strip * stride + lanes { at % stride < lanes }
-
-  claim every earlier in 0..strip { earlier * stride + stride <= strip * stride }
 }

@@ -1,5 +1,7 @@
 // A direct-mapped cache that loads up to 8 neighboring lines at once.
 
+part proofs/cache
+
 import ../layout/shape { Width }
 import ./history { ones_are_counted }
 
@@ -45,10 +47,4 @@ pub inline fn Cache.load(edit self, set: Size, tag: u32, count: Count) -> Int {
   proof ones_are_counted(missed, count, k => ((old @tags).get(set + k) else 0) != tag + k)
   proof has_no_more_ones(missed, count)
   missed.count_ones()
-}
-
-proof fn has_no_more_ones(mask: u8, count: Count) {
-  claim if every k in 0..lanes { k < count or not has_bit(mask, k) } {
-    (u32(mask) & ((u32(1) <<% count) -% 1)).count_ones() == mask.count_ones()
-  } by bits
 }

@@ -1,6 +1,8 @@
 // What a simulation knows about its blocks. There may be millions, and they're read at random, so
 // each field takes only the bytes that its largest value needs. That's usually 7 or 8 for a block.
 
+part proofs/placements
+
 // `lines_before` counts the lines of the earlier blocks.
 pub data Placed { group: Size, size: Size, color: Size, lines_before: Size }
 
@@ -120,27 +122,4 @@ spec fn holds(bytes: [u8], at: Int, mask: Mask, value: Int) -> Bool {
   opaque
 
   0 <= at <= bytes.size - 8 and bytes.load_le64(at) & u64(mask) == value
-}
-
-proof fn still_holds(before: [u8], after: [u8], at: Int, mask: Mask, value: Int) {
-  require holds(before, at, mask, value), before.size == after.size
-  require every byte in 0..min(at + width_of(mask), before.size) { before[byte] == after[byte] }
-  claim holds(after, at, mask, value)
-
-  prove every k in 0..8 {
-    byte_of(before.load_le64(at), k) == before[at + k]
-      and byte_of(after.load_le64(at), k) == after[at + k]
-  }
-
-  low_bytes_decide(before.load_le64(at), after.load_le64(at), mask)
-}
-
-spec fn byte_of(word: u64, k: Int) -> Int {
-  if 0 <= k < 8 { (word >> (8 * k)) & 255 } else { 0 }
-}
-
-proof fn low_bytes_decide(a: u64, b: u64, mask: Mask) {
-  claim if every k in 0..8 { k >= width_of(mask) or byte_of(a, k) == byte_of(b, k) } {
-    a & u64(mask) == b & u64(mask)
-  } by bits
 }
