@@ -9,6 +9,8 @@ pub data ListedBuffer { record_size: Size, count: Size, least_per_page: Size = 1
 
 pub fn ListedBuffer.is_empty(self) -> Bool { @record_size == 0 or @count == 0 }
 
+// This is `not is_empty()` for a `proved require`, which mustn't reach ordinary code (see
+// AGENTS.md). Users' claims may call it too.
 pub spec fn ListedBuffer.has_bytes(self) -> Bool { @record_size > 0 and @count > 0 }
 
 // Returns the size in bytes of the block that the group's colors have to allow. It's 0 if the

@@ -24,10 +24,8 @@ pub type RunLoads {
   claim @stride == stride_for(@width) and @column_bits == (@width - 1).bit_width()
   claim @keys.size == max_short * @stride + lanes
 
-// Every load has to be less than this, to fit in a key.
-pub spec fn load_limit(width: Width) -> Int { Int(no_run) >> (width - 1).bit_width() }
-
-// The same, in a form that a `proved require` can use.
+// Every load has to be less than this, to fit in a key. It goes by `column_bits` and not the width,
+// since a `proved require` mustn't reach ordinary code such as `bit_width`.
 pub spec fn RunLoads.limit(self) -> Int { Int(no_run) >> @column_bits }
 
 // The load that's kept for the run of `length` columns at `first`.
@@ -52,7 +50,9 @@ pub spec fn RunLoads.prefers(self, a: Int, b: Int, length: Int) -> Bool {
 
 // Returns whether every load that the grid can have fits in a key.
 pub fn has_keys_for(grid: Grid) -> Bool {
-  claim result == (grid.rows * max_short < load_limit(grid.width))
+  claim every loads: RunLoads {
+    if loads.width == grid.width { result == (grid.rows * max_short < loads.limit()) }
+  }
 
   grid.rows * max_short < Int(no_run) >> (grid.width - 1).bit_width()
 }
@@ -98,7 +98,7 @@ pub fn RunLoads.reset(edit self, load_before: [u32]) {
       }
 
       // A run that passes the end needs its load too, or freeing a block would borrow `no_run`.
-      prove 0 <= load_between(load_before, column, lines) < load_limit(width)
+      prove 0 <= load_between(load_before, column, lines) < @limit()
       load = load_before[min(column + lines, width)] - load_before[column]
       tag = if column + lines <= width { u32(column) } else { no_run }
       proof makes_key(load, tag, bits)

@@ -14,7 +14,7 @@ import ./bands {
   is_bitmap, is_flipped, is_best_choice, joined, run_load, total, window, word_at,
 }
 import ./grid { Column, Grid, Row, Spot, row_bit }
-import ./run_loads { RunLoads, has_keys_for, load_between, load_limit }
+import ./run_loads { RunLoads, has_keys_for, load_between }
 import ./short_runs { Short, max_short, overlap, reach }
 import ./vacancies { Vacancies, is_clear, is_near }
 
@@ -31,7 +31,7 @@ pub type Tables {
   credit: Size = 0,
   price: Size,
 }
-  claim @run_loads.width == @grid.width and @grid.rows * max_short < load_limit(@grid.width)
+  claim @run_loads.width == @grid.width and @grid.rows * max_short < @run_loads.limit()
   claim @vacancies.width == @grid.width and @vacancies.band_count == band_count_of(@grid)
 
 // Whether every entry is right for this bitmap.
@@ -100,7 +100,7 @@ simd fn Tables.build(edit self, taken: [u64], load_before: [u32]) {
   prove every length in 1..max_short + 1 {
     every first in 0..@grid.width {
       load_between(load_before, first, length) == run_load(@grid, taken, first, length)
-        and 0 <= run_load(@grid, taken, first, length) < load_limit(@grid.width)
+        and 0 <= run_load(@grid, taken, first, length) < @run_loads.limit()
     }
   } by {
     load_fits(@grid, taken, first, length)

@@ -124,7 +124,7 @@ proof fn keys_change(before: RunLoads, after: RunLoads, column: Int, lines: Shor
   require every length in 1..max_short + 1 {
     every first in 0..width {
       if is_added {
-        before.load(first, length) + overlap(first, length, column, lines) < load_limit(width)
+        before.load(first, length) + overlap(first, length, column, lines) < before.limit()
       } else {
         before.load(first, length) >= overlap(first, length, column, lines)
       }

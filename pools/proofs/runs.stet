@@ -2,13 +2,6 @@
 
 part of runs
 
-pub proof fn run_is(bits: [u64], from: Int, length: Int) {
-  require length >= 0,
-    not bit(bits, from + length),
-    every at in from..from + length { bit(bits, at) }
-  claim run_at(bits, from) == length
-}
-
 pub proof fn word_bits(bits: [u64], word: Int) {
   require 0 <= word < bits.size
   claim every at in word * 64..word * 64 + 64 {

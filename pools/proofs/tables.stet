@@ -63,7 +63,10 @@ proof fn keys_have_total(run_loads: RunLoads, grid: Grid, taken: [u64], column: 
 
   if column >= max_short {
     keys_have_total(run_loads, grid, taken, column - max_short)
-  } else if column > 0 {}
+  } else if column > 0 {
+    // These columns are one short run, whose load has a key of its own.
+    prove run_loads.load(0, column) == run_load(grid, taken, 0, column)
+  }
 }
 
 proof fn window_has_runs(grid: Grid, taken: [u64], band: Int, column: Int, words: [u64]) {
