@@ -2,6 +2,8 @@
 // `allocate`, `free` and `resize` are each about one call. Those here are about any run of calls,
 // and say what a user mustn't ever see in the blocks and buffers that they hold.
 
+part proofs/proved
+
 import ./coloring {
   Arena, Block, Buffer, BufferGroup, BufferTooLarge, ForeignBlock, ForeignBuffer, Group, GroupId,
   ListedBuffer, NotResized, Region, ResizeRefusal, Shape, covers_lines,
@@ -54,12 +56,8 @@ pub fn Ledger.new(shape: Shape, groups: [BufferGroup], region: Region) -> Ledger
 
 pub fn Ledger.allocate(edit self, group: GroupId, size: Size) {
   block = @arena.allocate(group, size)
-  proof covers_lines(@arena.shape, block)
+  proof lines_are_apart(@arena.shape, block, @live)
   prove is_placed(@arena, block)
-  prove every other in @live { share_no_line(@arena.shape, block, other) } by {
-    covers_lines(@arena.shape, other)
-  }
-
   @live.push(block)
 }
 
@@ -69,15 +67,7 @@ pub fn Ledger.free(edit self, index: Size) {
   claim succeeds and @live.size == old @live.size - 1
 
   block = @live.swap_remove(index)
-  proof covers_lines(@arena.shape, block)
-  prove every other in @live {
-    every line: Int {
-      not (block.covers(@arena.shape, line) and other.covers(@arena.shape, line))
-    }
-  } by {
-    covers_lines(@arena.shape, other)
-  }
-
+  proof lines_are_apart(@arena.shape, block, @live)
   @arena.free(block)
 }
 
@@ -108,27 +98,15 @@ pub fn Ledger.resize(edit self, index: Size, size: Size) -> ResizeRefusal? {
   }
 
   block = @live.remove(index)
-  proof covers_lines(@arena.shape, block)
+  proof lines_are_apart(@arena.shape, block, @live)
   prove @arena.holds(block)
-  prove every other in @live {
-    every line: Int {
-      not (block.covers(@arena.shape, line) and other.covers(@arena.shape, line))
-    }
-  } by {
-    covers_lines(@arena.shape, other)
-  }
-
   resized = @arena.resize(block, size) catch NotResized { reason, block: back } {
     @live.insert(index, back)
     return reason
   }
 
-  proof covers_lines(@arena.shape, resized)
+  proof lines_are_apart(@arena.shape, resized, @live)
   prove is_placed(@arena, resized)
-  prove every other in @live { share_no_line(@arena.shape, resized, other) } by {
-    covers_lines(@arena.shape, other)
-  }
-
   @live.insert(index, resized)
   none
 }
@@ -197,22 +175,18 @@ pub proof fn ids_are_apart(arena: Arena, other: Arena, name: Str, other_name: St
   claim arena.group(name) != other.group(other_name)
 }
 
-// If an arena is made at all, each group can have any one block that it lists, or a single byte.
-pub fn allocate_listed(shape: Shape, groups: [Group], region: Region, at: Size, size: Size) {
+// If `Arena.new` succeeds, each group can have any one block that it lists, or a single byte.
+pub fn new_has_listed_block(shape: Shape, groups: [Group], region: Region, at: Size, size: Size) {
   require at < groups.size, size > 0, size == 1 or groups[at].blocks.has(size)
   claim succeeds
 
   var arena = Arena.new(shape, groups, region) catch _ { return }
-  group = arena.group(groups[at].name)
-  spec (count, longest) =
-    (lines_of(shape, size), room.lines_needed(shape, coloring.with_no_buffers(groups)[at]))
-  prove 1 <= count <= longest
-
-  _ = arena.allocate(group, size)
+  proof is_within_longest(shape, coloring.with_no_buffers(groups)[at], size)
+  _ = arena.allocate(arena.group(groups[at].name), size)
 }
 
-// So can a group that lists buffers too.
-pub fn allocate_listed_block(
+// The same goes for `Arena.with_buffers`. Each of the two is claimed of the call that a user makes.
+pub fn with_buffers_has_listed_block(
   shape: Shape,
   groups: [BufferGroup],
   region: Region,
@@ -223,16 +197,13 @@ pub fn allocate_listed_block(
   claim succeeds
 
   var arena = Arena.with_buffers(shape, groups, region) catch _ { return }
-  group = arena.group(groups[at].name)
-  spec (count, longest) = (lines_of(shape, size), room.lines_needed(shape, groups[at]))
-  prove 1 <= count <= longest
-
-  _ = arena.allocate(group, size)
+  proof is_within_longest(shape, groups[at], size)
+  _ = arena.allocate(arena.group(groups[at].name), size)
 }
 
-// And it can have any one of those buffers, with as many records to a page as it asked for. Returns
-// whether it got them.
-pub fn allocate_listed_buffer(
+// A group can also have any one buffer that it lists, with as many records to a page as it asked
+// for. Returns whether it got them.
+pub fn with_buffers_has_listed_buffer(
   shape: Shape,
   groups: [BufferGroup],
   region: Region,
@@ -394,40 +365,4 @@ spec fn first_line(shape: Shape, block: Block) -> Int { block.address / shape.li
 spec fn share_no_line(shape: Shape, a: Block, b: Block) -> Bool {
   first_line(shape, a) + lines_of(shape, a.size) <= first_line(shape, b)
     or first_line(shape, b) + lines_of(shape, b.size) <= first_line(shape, a)
-}
-
-proof fn byte_is_in_lines(shape: Shape, block: Block, byte: Size) {
-  require block.address % shape.line_size == 0, block.address <= byte < block.address + block.size
-  claim 0 <= byte / shape.line_size - first_line(shape, block) < lines_of(shape, block.size)
-}
-
-proof fn byte_is_in_page(arena: Arena, buffer: Buffer, record: Size, byte: Size) {
-  require has_placed_pages(arena, buffer), record < buffer.count, byte < buffer.record_size
-
-  spec address = arena.region.start + buffer.offset_of(record) + byte
-  spec line = address / arena.shape.line_size
-  claim buffer.offset_of(record) + byte < arena.region.size and has_line(arena.shape, buffer, line)
-  claim arena.has_group(buffer.group) and arena.colors(buffer.group).has(line % arena.shape.sets)
-
-  spec page = buffer.as_block(record / buffer.per_page)
-  prove is_placed(arena, page)
-  byte_is_in_lines(arena.shape, page, address)
-}
-
-proof fn pages_were_free(arena: Arena, buffer: Buffer) {
-  require every index in 0..buffer.page_count() { arena.could_place(buffer.as_block(index)) }
-  claim every line: Int {
-    not (has_line(arena.shape, buffer, line) and arena.is_in_use(line))
-  }
-}
-
-proof fn pages_are_held(arena: Arena, buffer: Buffer) {
-  require has_placed_pages(arena, buffer)
-  require every line: Int {
-    not has_line(arena.shape, buffer, line) or arena.is_in_use(line)
-  }
-
-  claim arena.holds_pages(buffer)
-
-  prove every index in 0..buffer.page_count() { arena.holds(buffer.as_block(index)) }
 }
