@@ -66,14 +66,17 @@ pub fn Shape.row_and_color(self, line: Size) -> (Size, Size) {
 // Returns the number of lines in a block that starts on a line's first byte.
 pub fn Shape.lines_in(self, size: Size) -> Size {
   claim (result - 1) * @line_size < size <= result * @line_size
-  claim result == lines_of(self, size)
+
+  // Users' proofs need this to be spelled out. See `lines_of`.
+  claim result == (size + @line_size - 1) / @line_size
 
   (size + @line_size - 1) >> @line_size.trailing_zeros()
 }
 
 // What `lines_in` has to return. Specs and claims use this, so that they don't rest on that code.
-// A few spell it out, since with this call a user's proof that a listed buffer gets its least page
-// passes the prover's limit. That's `has_least_page` in test/users/own_claims.stet.
+// Three spell it out, since with this call a user's proof passes the prover's limit. In
+// test/users/own_claims.stet, that's `touch_byte` for the claim on `lines_in`, and `has_least_page`
+// for `could_place` and `first_page_lines`.
 pub spec fn lines_of(shape: Shape, size: Int) -> Int {
   (size + shape.line_size - 1) / shape.line_size
 }
