@@ -443,8 +443,8 @@ pub fn Arena.free(edit self, take block: Block) fails ForeignBlock {
 
   spec first = block.address / @shape.line_size
   proof if @holds(block) { held_block_is_in_region(self, block) }
-  spot = @spot_of(block) else fail ForeignBlock { block }
   lines = Width.of(@shape.lines_in(block.size)) else fail ForeignBlock { block }
+  spot = @spot_of(block) else fail ForeignBlock { block }
   proof run_is_in_use(self, block.group, first, lines)
 
   was_in_use = @pools[@members[block.group.index].pool].release(spot, lines)
