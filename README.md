@@ -65,6 +65,7 @@ The rest of this page uses these terms:
 - A *zone* is a run of neighboring colors. An exclusive group has a zone to itself. The other hot groups share one, and the other bulk groups share another.
 - A *place* for a block is a run of free lines in the region and in its group's colors. It never wraps from the last color to the first, even if the group has every color.
 - A *buffer* holds any count of equally sized records, in blocks that are called its *pages*.
+- A group *lists* the blocks and buffers that it expects to hold. A listed buffer can ask for a least number of records to a page.
 - A color's *load* is the number of live blocks and pages that have a line in it. A place's load is the total over its colors.
 
 ### Proved
@@ -96,7 +97,7 @@ These hold for every cache, region and run of calls.
 - `free_buffer` succeeds exactly when `free` would accept every page, and then gives back just their lines. Otherwise it changes nothing. A live buffer can always be freed, and one of an arena with another `Region.start` is always refused.
 
 **Every call that allocates, frees or resizes**
-- A refusal leaves the same lines in use. It hands back any block or buffer that was passed in, which its own arena can then free.
+- A refusal leaves the same lines in use. It hands back any block or buffer that was passed in. If that was live, its own arena can still free it.
 - The call always returns and doesn't panic, whatever the numbers.
 - `allocate`, `free`, `resize` and `free_buffer` don't use the heap, and nor does `offset_of`.
 
@@ -300,7 +301,7 @@ The sizes in the groups' `blocks` decide how many colors each zone gets. Those b
 A listed buffer's least records count as a block in step 1. In the others, it counts as its total bytes, rounded up to lines.
 
 ## Sizing a region
-A zone with a quarter of the colors can use a quarter of each row, so size the region for the group that needs the most. Making an arena fails with the first of these that applies:
+A zone with a quarter of the colors can use a quarter of each row, so size the region for the group that needs the most. If the colors can be divided, making an arena fails with the first of these that applies:
 
 | Failure | When it happens |
 |-|-|
@@ -360,4 +361,4 @@ The tests compare the arena, its parts and the simulation with slow and obvious 
 - test/trading_day.sh compares a whole trading day with the addresses and counts that the package gave before it was tuned. test/crowded.stet does so for long blocks in a crowded group, and checks that they stay quick.
 - test/misuse.sh checks what the compiler has to refuse.
 - test/release_readme.sh releases the four examples above, each in a new project, and test/release_programs.sh releases three more programs. test/release_strict.sh and test/release_bytes.sh release four that use their memory under `must only panic explicitly`.
-- slow/release_claims.sh releases two programs with claims of their own, on every call and in all of the package's public terms.
+- slow/release_claims.sh releases two programs with claims of their own, which cover every call and use every public spec function.

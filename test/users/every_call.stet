@@ -1,4 +1,4 @@
-// Makes every call in README.md's two tables, for a hot group and for a bulk one.
+// Makes every call in README.md's tables of calls, for a hot group and for a bulk one.
 
 import coloring { Arena, BufferGroup, Group, ListedBuffer, Region, Shape }
 import conflicts { Simulation }
