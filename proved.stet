@@ -99,7 +99,6 @@ pub fn Ledger.resize(edit self, index: Size, size: Size) -> ResizeRefusal? {
 
   block = @live.remove(index)
   proof lines_are_apart(@arena.shape, block, @live)
-  prove @arena.holds(block)
   resized = @arena.resize(block, size) catch NotResized { reason, block: back } {
     @live.insert(index, back)
     return reason

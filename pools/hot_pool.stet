@@ -9,11 +9,11 @@ part hot_search, proofs/hot_pool
 import ../layout/shape { Width, max_lines }
 import ./bands {
   Band, adds_block, all_ones, are_in_use, band_count_of, can_change, changes_block, has_room,
-  has_totals, is_bitmap, is_best_choice, joined, run_load,
+  has_totals, is_best_choice, is_bitmap, joined, run_load,
 }
 import ./full_scan
 import ./gaps { Gaps }
-import ./grid { Grid, Spot, row_bit }
+import ./grid { Grid, Spot }
 import ./short_runs { Short, max_short, reach }
 import ./tables { Tables }
 import ./totals { add_load, minus_one }

@@ -11,7 +11,7 @@ import cpu/simd512
 import ../layout/shape { Width }
 import ./bands {
   Band, adds_block, all_ones, band_count_of, can_change, changes_block, has_room, has_totals,
-  is_bitmap, is_flipped, is_best_choice, joined, run_load, total, window, word_at,
+  is_best_choice, is_bitmap, is_flipped, joined, run_load, total, window, word_at,
 }
 import ./grid { Column, Grid, Row, Spot, row_bit }
 import ./run_loads { RunLoads, has_keys_for, load_between }
